@@ -1,0 +1,71 @@
+// What warehouses and laboratories tell the worker, one JSON object to a line.
+import json { Json }
+
+pub type LotName = Text where not it.is_empty(), "can't be empty"
+pub type Grams = Int where it >= 1
+pub type Loss = Int where it >= 0
+
+// A warehouse or a laboratory has a folder of its name.
+pub type PartyName = Text where is_party_name(it), "isn't a name that a folder can have"
+
+fn is_party_name(name: Str) -> Bool {
+  1 <= name.size <= 255 and not name.starts_with(".") and name.bytes.all(b => b >= ' ' and b != '/')
+}
+
+pub type Role = warehouse | lab
+pub data Party { role: Role, name: PartyName }
+
+// Some grams of a lot. `to` names another warehouse that they're sent to.
+pub data Part { lot: LotName, grams: Grams, to: PartyName? = none }
+
+pub data Purchase { id: Text, lot: LotName, grams: Grams }
+pub data Split { id: Text, from: Part, into: Parts, loss: Loss = 0 }
+pub data Blend { id: Text, from: Parts, into: Part, loss: Loss = 0 }
+pub data Request { id: Text, lot: LotName, grams: Grams }
+pub data Ack { id: Text, notice: Int }
+pub type Parts = List<Part> where not it.is_empty(), "can't be empty"
+
+pub type WarehouseReport =
+  | purchase(Purchase)
+  | split(Split)
+  | blend(Blend)
+  | ship(Request)
+  | ack(Ack)
+
+// `retest_of` names the failed tests of the same lot that this one overturns, each as LAB/ID.
+pub data Pass { id: Text, lot: LotName, retest_of: List<Text> = [] }
+pub data Sample { id: Text, lot: LotName }
+pub type LabReport = passed(Pass) | failed(Sample)
+
+pub data Unreadable { line: Text, why: Text }
+
+// One line of a feed, with its sender.
+pub type Report =
+  | warehouse(PartyName, WarehouseReport)
+  | lab(PartyName, LabReport)
+  | unreadable(Party, Unreadable)
+
+pub WarehouseReport is Json { tag = :member("type") }
+pub LabReport is Json { tag = :member("type") }
+Sample is Json
+
+pub fn parse(sender: Party, line: [u8]) -> List<Report> {
+  [decode(sender, line)] catch e {
+    text = line.utf8_lossy()
+    var found: List<Report> = [:unreadable(sender, Unreadable { line: text, why: "{e}" })]
+
+    // A result that can't be read may be a failure, so it counts as one if it names its lot.
+    if sender.role is :lab and json.try_decode<Sample>(text) is some(sample) {
+      found.push(:lab(sender.name, :failed(sample)))
+    }
+
+    found
+  }
+}
+
+fn decode(sender: Party, line: [u8]) -> Report {
+  match sender.role {
+    :warehouse => :warehouse(sender.name, json.decode<WarehouseReport>(line))
+    :lab => :lab(sender.name, json.decode<LabReport>(line))
+  }
+}

@@ -1,0 +1,46 @@
+const huila = Party { role: :warehouse, name: "huila" }
+const cenicafe = Party { role: :lab, name: "cenicafe" }
+
+fn is_unreadable(sender: Party, line: Str) -> Bool { parse(sender, line) is [:unreadable(_, _)] }
+
+test "a split is read, and fields that aren't ours are skipped" {
+  line = `{"type":"split","id":"7","clerk":"Luz","from":{"lot":"A","grams":9},`
+    + `"into":[{"lot":"B","grams":8,"to":"armenia"}],"loss":1}`
+  split = Split {
+    id: "7",
+    from: Part { lot: "A", grams: 9 },
+    into: [Part { lot: "B", grams: 8, to: "armenia" }],
+    loss: 1,
+  }
+
+  expect parse(huila, line) == [:warehouse("huila", :split(split))]
+}
+
+test "grams are a positive whole number" {
+  grams = each("0", "-1", "1.5", `"7"`, "9223372036854775808")
+  expect is_unreadable(huila, `{"type":"purchase","id":"1","lot":"A","grams":` + grams + "}")
+}
+
+test "a movement needs a source, a loss that isn't negative, and a destination that's a name" {
+  line = each(
+    `{"type":"blend","id":"1","from":[],"into":{"lot":"B","grams":1}}`,
+    `{"type":"blend","id":"1","from":[{"lot":"A","grams":1}],"into":{"lot":"B","grams":2},"loss":-1}`,
+    `{"type":"blend","id":"1","from":[{"lot":"A","grams":1}],"into":{"lot":"B","grams":1,"to":".."}}`,
+    `{"type":"blend","id":"1","from":[{"lot":"A","grams":1}],"into":{"lot":"B","grams":1,"to":"a/b"}}`,
+  )
+  expect is_unreadable(huila, line)
+}
+
+test "a warehouse can't pass its own coffee" {
+  expect is_unreadable(huila, `{"type":"passed","id":"1","lot":"A"}`)
+}
+
+test "a result that can't be read counts as a failure of the lot that it names" {
+  expect parse(cenicafe, `{"type":"FAILED","id":"1","lot":"A"}`)
+    is [:unreadable(_, _), :lab("cenicafe", :failed(Sample { id: "1", lot: "A" }))]
+  expect is_unreadable(cenicafe, `{"type":"failed","id":"1"}`)
+}
+
+test "any line gives some report" (sender: Party, line: List<u8>) {
+  expect not parse(sender, line).is_empty()
+}
