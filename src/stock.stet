@@ -1,0 +1,115 @@
+// The books: how many grams of each lot there are, and where the rest went.
+import ./reports { Grams, Loss, LotName, Part }
+
+pub data Movement { from: List<Part>, into: List<Part>, loss: Loss }
+
+pub type Stock {
+  pub readonly grams: Map<LotName, Int> = Map(),
+  pub readonly bought: i128 = 0,
+  pub readonly shipped: i128 = 0,
+  pub readonly lost: i128 = 0,
+}
+  // Every gram that was bought is in stock, shipped or declared lost.
+  claim @bought == @grams.values().sum() + @shipped + @lost
+  claim every _, left in @grams { left >= 0 }
+
+pub fn Stock.new() -> Stock { Stock {} }
+
+fn weight(parts: [Part]) -> i128 {
+  claim result == parts.sum(part => part.grams)
+
+  parts.sum(part => i128(part.grams))
+}
+
+pub fn Movement.is_balanced(self) -> Bool {
+  claim result == (@from.sum(part => part.grams) == @into.sum(part => part.grams) + @loss)
+
+  weight(@from) == weight(@into) + @loss
+}
+
+pub fn has_repeat(parts: [Part]) -> Bool {
+  claim if not result { are_distinct(parts) }
+
+  var seen = Set<LotName>()
+  for at, part in parts {
+    invariant are_distinct(parts[..at]) and every i in 0..at { seen.has(parts[i].lot) }
+
+    if not seen.add(part.lot) { return true }
+  }
+
+  false
+}
+
+pub spec fn are_distinct(parts: [Part]) -> Bool {
+  every i in 0..parts.size {
+    every j in 0..i { parts[i].lot != parts[j].lot }
+  }
+}
+
+pub fn Stock.has_enough(self, lot: LotName, wanted: Grams) -> Bool {
+  @grams.get(lot) is some(left) and left >= wanted
+}
+
+pub fn Stock.buy(edit self, lot: LotName, grams: Grams) {
+  require not @grams.has(lot)
+  claim @grams.get(lot) == grams and @bought == old @bought + grams
+  claim @shipped == old @shipped and @lost == old @lost
+
+  @grams[lot] = grams
+  @bought += grams
+}
+
+pub fn Stock.ship(edit self, lot: LotName, grams: Grams) {
+  require @has_enough(lot, grams)
+  claim @grams.get(lot) == (old @grams)[lot] - grams and @shipped == old @shipped + grams
+  claim @bought == old @bought and @lost == old @lost
+
+  @grams[lot] -= grams
+  @shipped += grams
+}
+
+pub fn Stock.move(edit self, movement: Movement) {
+  require movement.is_balanced()
+  require not has_repeat(movement.from) and not has_repeat(movement.into)
+  require movement.from.all(part => @has_enough(part.lot, part.grams))
+  require movement.into.all(part => not @grams.has(part.lot))
+
+  // Only the declared loss leaves the books.
+  claim @lost == old @lost + movement.loss
+  claim @bought == old @bought and @shipped == old @shipped
+
+  draw(edit @grams, movement.from)
+  fill(edit @grams, movement.into)
+  @lost += movement.loss
+}
+
+fn draw(edit grams: Map<LotName, Int>, parts: [Part]) {
+  proved require are_distinct(parts)
+  proved require every part in parts { grams.has(part.lot) and grams[part.lot] >= part.grams }
+  proved require every _, left in grams { left >= 0 }
+  claim grams.values().sum() == (old grams).values().sum() - parts.sum(part => part.grams)
+  claim every _, left in grams { left >= 0 }
+  claim every lot: LotName { grams.has(lot) == (old grams).has(lot) }
+
+  for at, part in parts {
+    invariant grams.values().sum() == (old grams).values().sum() - parts[..at].sum(p => p.grams)
+    invariant every i in at..parts.size { grams.get(parts[i].lot) == (old grams).get(parts[i].lot) }
+
+    grams[part.lot] -= part.grams
+  }
+}
+
+fn fill(edit grams: Map<LotName, Int>, parts: [Part]) {
+  proved require are_distinct(parts)
+  proved require every part in parts { not grams.has(part.lot) }
+  proved require every _, left in grams { left >= 0 }
+  claim grams.values().sum() == (old grams).values().sum() + parts.sum(part => part.grams)
+  claim every _, left in grams { left >= 0 }
+
+  for at, part in parts {
+    invariant grams.values().sum() == (old grams).values().sum() + parts[..at].sum(p => p.grams)
+    invariant every i in at..parts.size { not grams.has(parts[i].lot) }
+
+    grams[part.lot] = part.grams
+  }
+}
