@@ -1,0 +1,28 @@
+const mold = Failure { lot: "A", test: "lab/1" }
+const pesticide = Failure { lot: "B", test: "lab/2" }
+
+test "a lot stays held until the last of its holds is lifted" {
+  var holds = Holds.new()
+  _ = holds.impose(mold)
+  for (parent, child) in [("C", "D"), ("A", "C"), ("B", "C")] { _ = holds.link(parent, child) }
+  expect holds.impose(pesticide) == Set.of(["B", "C", "D"])
+  expect holds.on("D") == [mold, pesticide] and holds.on("A") == [mold]
+
+  _ = holds.lift(mold)
+  expect holds.on("D") == [pesticide] and holds.on("A") == []
+  _ = holds.lift(pesticide)
+  expect holds.on("D") == []
+}
+
+test "a retest can overtake the failure that it overturns" {
+  var holds = Holds.new()
+  _ = holds.lift(mold)
+  _ = holds.impose(mold)
+  expect holds.on("A") == []
+}
+
+test "links that form a cycle are followed once" {
+  var holds = Holds.new()
+  for (parent, child) in [("A", "B"), ("B", "A"), ("B", "B")] { _ = holds.link(parent, child) }
+  expect holds.impose(mold) == Set.of(["A", "B"])
+}
