@@ -43,7 +43,8 @@ pub proof fn vouching_covers_ancestors(ancestry: Ancestry, line: [LotName]) {
 }
 
 pub fn Ancestry.add(edit self, lot: LotName, from: [LotName]) {
-  require not @sources.has(lot) and from.all(source => @sources.has(source))
+  require not @sources.has(lot)
+  proved require every source in from { @sources.has(source) }
   claim @sources.has(lot) and @sources[lot] == from
   claim every other: LotName {
     other == lot or @sources.get(other) == (old @sources).get(other)
