@@ -42,15 +42,23 @@ pub proof fn vouching_covers_ancestors(ancestry: Ancestry, line: [LotName]) {
   if line.size > 1 { vouching_covers_ancestors(ancestry, line[..line.size - 1]) }
 }
 
-pub fn Ancestry.add(edit self, lot: LotName, from: [LotName]) {
-  require not @sources.has(lot)
+// Adds new lots that were all made from the same sources.
+pub fn Ancestry.add(edit self, lots: [LotName], from: [LotName]) {
+  proved require every lot in lots { not @sources.has(lot) }
   proved require every source in from { @sources.has(source) }
-  claim @sources.has(lot) and @sources[lot] == from
+  claim every lot in lots { @sources.has(lot) and @sources[lot] == from }
   claim every other: LotName {
-    other == lot or @sources.get(other) == (old @sources).get(other)
+    lots.has(other) or @sources.get(other) == (old @sources).get(other)
   }
 
-  @sources[lot] = copy from
+  for at, lot in lots {
+    invariant every done in lots[..at] { @sources.has(done) and @sources[done] == from }
+    invariant every other: LotName {
+      lots[..at].has(other) or @sources.get(other) == (old @sources).get(other)
+    }
+
+    @sources[lot] = copy from
+  }
 }
 
 pub fn Ancestry.pass(edit self, lot: LotName) { @passed.add(lot) }

@@ -1,9 +1,9 @@
 test "a blend waits for every purchase in it, and its own pass is no substitute" {
   var ancestry = Ancestry.new()
   ancestry.pass("A")
-  for purchase in ["A", "B"] { ancestry.add(purchase, []) }
-  ancestry.add("C", ["A", "B"])
-  ancestry.add("D", ["C", "B"])
+  for purchase in ["A", "B"] { ancestry.add([purchase], []) }
+  ancestry.add(["C"], ["A", "B"])
+  ancestry.add(["D"], ["C", "B"])
   ancestry.pass("D")
 
   expect ancestry.untested("A") == [] and ancestry.untested("D") == ["B"]
@@ -13,10 +13,10 @@ test "a blend waits for every purchase in it, and its own pass is no substitute"
 
 test "a lot that's split and blended back a thousand times is searched once" {
   var ancestry = Ancestry.new()
-  ancestry.add("L0", [])
+  ancestry.add(["L0"], [])
   for n in 0..1000 {
-    for half in ["a", "b"] { ancestry.add("L{n}{half}", ["L{n}"]) }
-    ancestry.add("L{n + 1}", ["L{n}a", "L{n}b"])
+    for half in ["a", "b"] { ancestry.add(["L{n}{half}"], ["L{n}"]) }
+    ancestry.add(["L{n + 1}"], ["L{n}a", "L{n}b"])
   }
 
   expect ancestry.untested("L1000") == ["L0"]

@@ -64,16 +64,32 @@ pub fn Holds.on(self, lot: LotName) -> List<Failure> {
 
 // Each of the three changes below returns the lots whose holds it may have changed.
 
-pub fn Holds.link(edit self, parent: LotName, child: LotName) -> Set<LotName> {
+// Notes that some of each parent went into each child.
+pub fn Holds.link(edit self, parents: [LotName], made: [LotName]) -> Set<LotName> {
   claim every a: LotName, b: LotName {
-    has(@children, a, b) == (has(old @children, a, b) or (a == parent and b == child))
+    has(@children, a, b) == (has(old @children, a, b) or (parents.has(a) and made.has(b)))
   }
 
-  claim identical(@failed, old @failed) and identical(@lifted, old @lifted)
+  var touched = Set<LotName>()
+  for at, parent in parents {
+    invariant every a: LotName, b: LotName {
+      has(@children, a, b) == (has(old @children, a, b) or (parents[..at].has(a) and made.has(b)))
+    }
+
+    touched.add_all(@link_parent(parent, made))
+  }
+
+  touched
+}
+
+fn Holds.link_parent(edit self, parent: LotName, made: [LotName]) -> Set<LotName> {
+  claim every a: LotName, b: LotName {
+    has(@children, a, b) == (has(old @children, a, b) or (a == parent and made.has(b)))
+  }
 
   arriving = @on(parent)
-  reached = if arriving.is_empty() { Set<LotName>() } else { descendants(@children, child) }
-  @children.get_or_insert(parent, Set()).add(child)
+  reached = if arriving.is_empty() { Set<LotName>() } else { descendants(@children, made) }
+  @children.get_or_insert(parent, Set()).extend(made)
   mark(edit @marks, reached, arriving)
   reached
 }
@@ -82,7 +98,7 @@ pub fn Holds.impose(edit self, failure: Failure) -> Set<LotName> {
   claim @failed.has(failure)
   claim identical(@children, old @children) and identical(@lifted, old @lifted)
 
-  reached = descendants(@children, failure.lot)
+  reached = descendants(@children, [failure.lot])
   @failed.add(failure)
   mark(edit @marks, reached, [failure])
   reached
@@ -97,19 +113,19 @@ pub fn Holds.lift(edit self, failure: Failure) -> Set<LotName> {
   claim identical(@children, old @children) and identical(@failed, old @failed)
 
   @lifted.add(failure)
-  descendants(@children, failure.lot)
+  descendants(@children, [failure.lot])
 }
 
-// These include the lot itself.
-fn descendants(children: Map<LotName, Set<LotName>>, lot: LotName) -> Set<LotName> {
-  claim result.has(lot)
+// These include the lots themselves.
+fn descendants(children: Map<LotName, Set<LotName>>, lots: [LotName]) -> Set<LotName> {
+  claim every lot in lots { result.has(lot) }
   claim every a: LotName, b: LotName {
     if result.has(a) and has(children, a, b) { result.has(b) }
   }
 
-  var found = Set<LotName>(), waiting: List<LotName> = [lot]
+  var found = Set<LotName>(), waiting = copy lots
   while waiting.pop() is some(next) {
-    invariant found.has(lot) or waiting.has(lot)
+    invariant every lot in lots { found.has(lot) or waiting.has(lot) }
     invariant every a: LotName, b: LotName {
       if found.has(a) and has(children, a, b) { found.has(b) or waiting.has(b) }
     }

@@ -4,7 +4,7 @@ const pesticide = Failure { lot: "B", test: "lab/2" }
 test "a lot stays held until the last of its holds is lifted" {
   var holds = Holds.new()
   _ = holds.impose(mold)
-  for (parent, child) in [("C", "D"), ("A", "C"), ("B", "C")] { _ = holds.link(parent, child) }
+  for (parent, child) in [("C", "D"), ("A", "C"), ("B", "C")] { _ = holds.link([parent], [child]) }
   expect holds.impose(pesticide) == Set.of(["B", "C", "D"])
   expect holds.on("D") == [mold, pesticide] and holds.on("A") == [mold]
 
@@ -23,6 +23,6 @@ test "a retest can overtake the failure that it overturns" {
 
 test "links that form a cycle are followed once" {
   var holds = Holds.new()
-  for (parent, child) in [("A", "B"), ("B", "A"), ("B", "B")] { _ = holds.link(parent, child) }
+  for (parent, child) in [("A", "B"), ("B", "A"), ("B", "B")] { _ = holds.link([parent], [child]) }
   expect holds.impose(mold) == Set.of(["A", "B"])
 }

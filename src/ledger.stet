@@ -1,21 +1,35 @@
 // Joins the books, the ancestry and the holds, and decides what may ship.
 import ./ancestry { Ancestry }
 import ./holds { Failure, Holds, has }
+import ./parking { Origin, Parking }
 import ./reports { Grams, LotName }
-import ./stock { Stock }
+import ./stock { Movement, Stock, has_repeat }
 
 pub type Ledger {
   pub readonly stock: Stock = Stock.new(),
   pub readonly ancestry: Ancestry = Ancestry.new(),
   pub readonly holds: Holds = Holds.new(),
+  pub readonly parking: Parking = Parking.new(),
 }
+  claim every lot: LotName { @stock.grams.has(lot) == @ancestry.sources.has(lot) }
+
   // Holds follow every movement on the books.
   claim every parent: LotName, child: LotName {
     if @ancestry.is_source(parent, child) { has(@holds.children, parent, child) }
   }
 
+  // They follow the parked ones too.
+  claim every _, movement in @parking.movements { is_followed(@holds, movement) }
+
+spec fn is_followed(graph: Holds, movement: Movement) -> Bool {
+  every source in movement.from {
+    every made in movement.into { has(graph.children, source.lot, made.lot) }
+  }
+}
+
 // Why a purchase or a movement can't go on the books.
 pub type Refusal = unbalanced | lot_named_twice | name_taken(LotName) | too_little(LotName)
+pub data Refused { origin: Origin, why: Refusal }
 
 // Why coffee can't ship.
 pub type Denial = held(List<Failure>) | unknown | untested(List<LotName>) | too_little(Int)
@@ -120,9 +134,79 @@ pub fn Ledger.pass_test(edit self, lot: LotName, retest_of: [Text]) -> Set<LotNa
   touched
 }
 
-pub fn Ledger.buy(edit self, lot: LotName, grams: Grams) -> Refusal? {
-  if @stock.grams.has(lot) { return :name_taken(lot) }
+// Returns the reports that were refused, which are this one or parked ones that it completed.
+pub fn Ledger.buy(edit self, origin: Origin, lot: LotName, grams: Grams) -> List<Refused> {
+  if @stock.grams.has(lot) or @parking.maker_of(lot) is not none {
+    return [Refused { origin, why: :name_taken(lot) }]
+  }
+
   @stock.buy(lot, grams)
-  @ancestry.add(lot, [])
-  none
+  @ancestry.add([lot], [])
+  @settle(@parking.wake(lot))
+}
+
+// Has holds follow a movement, whatever the books make of it. Returns the lots whose holds that may
+// have changed.
+pub fn Ledger.follow(edit self, movement: Movement) -> Set<LotName> {
+  claim is_followed(@holds, movement)
+
+  @holds.link(movement.from.map(part => part.lot), movement.into.map(part => part.lot))
+}
+
+// Books a movement, parks it or refuses it. Returns the reports that were refused, as `buy` does.
+pub fn Ledger.move(edit self, origin: Origin, movement: Movement) -> List<Refused> {
+  proved require is_followed(@holds, movement)
+
+  if @flaw_in(origin, movement) is some(why) { return [Refused { origin, why }] }
+  @parking.add(origin, movement)
+  @settle([origin])
+}
+
+// Finds what's wrong with a movement whatever its sources turn out to be.
+fn Ledger.flaw_in(self, origin: Origin, movement: Movement) -> Refusal? {
+  if not movement.is_balanced() { return :unbalanced }
+  if has_repeat(movement.from + movement.into) { return :lot_named_twice }
+  taken = try movement.into.first_where(part => {
+    @stock.grams.has(part.lot) or (@parking.maker_of(part.lot) is some(maker) and maker != origin)
+  })
+
+  :name_taken(taken.lot)
+}
+
+// Books those of these parked movements whose sources are known, and then any that they complete.
+fn Ledger.settle(edit self, take origins: List<Origin>) -> List<Refused> {
+  var refused = List<Refused>(), next = 0
+  while origins.get(next) is some(origin) {
+    next += 1
+    movement = @parking.movements.get(origin) else continue
+    if movement.from.last_where(part => not @stock.grams.has(part.lot)) is some(missing) {
+      @parking.wait(origin, missing.lot)
+      continue
+    }
+
+    @parking.remove(origin)
+    if movement.from.first_where(part => not @stock.has_enough(part.lot, part.grams))
+        is some(short) {
+      refused.push(Refused { origin, why: :too_little(short.lot) })
+      continue
+    }
+
+    @book(movement)
+    for part in movement.into { origins.append(@parking.wake(part.lot)) }
+  }
+
+  refused
+}
+
+fn Ledger.book(edit self, movement: Movement) {
+  proved require is_followed(@holds, movement)
+
+  // Each new lot descends from every source of the movement.
+  claim every made in movement.into {
+    every source in movement.from { @ancestry.is_source(source.lot, made.lot) }
+  }
+
+  // allow(slow-guard): it loops over this one movement's lots.
+  @stock.move(movement)
+  @ancestry.add(movement.into.map(part => part.lot), movement.from.map(part => part.lot))
 }

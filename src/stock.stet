@@ -77,6 +77,9 @@ pub fn Stock.move(edit self, movement: Movement) {
   // Only the declared loss leaves the books.
   claim @lost == old @lost + movement.loss
   claim @bought == old @bought and @shipped == old @shipped
+  claim every lot: LotName {
+    @grams.has(lot) == ((old @grams).has(lot) or movement.into.any(part => part.lot == lot))
+  }
 
   draw(edit @grams, movement.from)
   fill(edit @grams, movement.into)
@@ -105,6 +108,9 @@ fn fill(edit grams: Map<LotName, Int>, parts: [Part]) {
   proved require every _, left in grams { left >= 0 }
   claim grams.values().sum() == (old grams).values().sum() + parts.sum(part => part.grams)
   claim every _, left in grams { left >= 0 }
+  claim every lot: LotName {
+    grams.has(lot) == ((old grams).has(lot) or parts.any(part => part.lot == lot))
+  }
 
   for at, part in parts {
     invariant grams.values().sum() == (old grams).values().sum() + parts[..at].sum(p => p.grams)
