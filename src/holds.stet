@@ -7,6 +7,10 @@ import ./reports { LotName }
 // A failed test, named as LAB/ID, and the lot that was sampled.
 pub data Failure { lot: LotName, test: Text }
 
+pub fn describe(failures: [Failure]) -> Text {
+  failures.map(failure => "{failure.test} on {failure.lot}").join(", ")
+}
+
 pub type Holds {
   pub readonly children: Map<LotName, Set<LotName>> = Map(),
   pub readonly failed: Set<Failure> = Set(),

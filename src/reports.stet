@@ -15,6 +15,8 @@ fn is_party_name(name: Str) -> Bool {
 pub type Role = warehouse | lab
 pub data Party { role: Role, name: PartyName }
 
+pub fn Party.warehouse(name: PartyName) -> Party { Party { role: :warehouse, name } }
+
 // Some grams of a lot. `to` names another warehouse that they're sent to.
 pub data Part { lot: LotName, grams: Grams, to: PartyName? = none }
 

@@ -1,0 +1,156 @@
+// All of the worker's state. It takes reports one at a time, and fills the mailbags. The same
+// reports in the same order always give the same state, which is how a restart recovers it.
+import ./holds { Failure }
+import ./ledger { Denial, Ledger, Refusal }
+import ./mailbag { Cleared, Denied, Mailbag, Message, Refused }
+import ./parking { Origin }
+import ./reports { Grams, LabReport, LotName, Party, PartyName, Report, Request, WarehouseReport }
+import ./stock { Movement }
+
+pub data Shipment { origin: Origin, lot: LotName, grams: Grams }
+
+pub type Desk {
+  pub readonly ledger: Ledger = Ledger.new(),
+  pub readonly bags: Map<Party, Mailbag> = Map(),
+  pub readonly shipments: List<Shipment> = [],
+  // The warehouses that may have some of each lot, and how many grams of it each has shipped.
+  keepers: Map<LotName, List<Keeper>> = Map(),
+  seen: Set<Report> = Set(),
+}
+
+data Keeper { warehouse: PartyName, shipped: Int = 0 }
+
+pub fn Desk.new() -> Desk { Desk {} }
+
+pub fn Desk.has_seen(self, report: Report) -> Bool { @seen.has(report) }
+
+pub fn Desk.receive(edit self, report: Report) {
+  // A report that's repeated changes nothing.
+  claim if (old self).has_seen(report) { identical(self, old self) }
+
+  if @has_seen(report) { return }
+  @seen.add(report)
+  match report {
+    :warehouse(name, sent) => @receive_from_warehouse(name, sent)
+    :lab(name, sent) => @receive_from_lab(name, sent)
+    :unreadable(sender, sent) =>
+      @answer(sender, :refused(Refused { line: sent.line, why: sent.why }))
+  }
+}
+
+pub fn Desk.mark_sent(edit self, party: Party, numbers: [Int]) {
+  @bags.get_or_insert(party, Mailbag.new()).mark_sent(numbers)
+}
+
+fn Desk.receive_from_lab(edit self, lab: PartyName, report: LabReport) {
+  touched = match report {
+    :passed(pass) => @ledger.pass_test(pass.lot, pass.retest_of)
+    :failed(sample) => @ledger.fail_test(Failure { lot: sample.lot, test: "{lab}/{sample.id}" })
+  }
+
+  for lot in touched { @update_orders(lot) }
+}
+
+fn Desk.receive_from_warehouse(edit self, warehouse: PartyName, report: WarehouseReport) {
+  match report {
+    :purchase(purchase) => {
+      @refuse(@ledger.buy(Origin { warehouse, id: purchase.id }, purchase.lot, purchase.grams))
+      @add_keeper(purchase.lot, warehouse)
+      @update_orders(purchase.lot)
+    }
+    :split(split) => @move(
+      Origin { warehouse, id: split.id },
+      Movement { from: [split.from], into: split.into, loss: split.loss },
+    )
+    :blend(blend) => @move(
+      Origin { warehouse, id: blend.id },
+      Movement { from: blend.from, into: [blend.into], loss: blend.loss },
+    )
+    :ship(request) => @ship(warehouse, request)
+    :ack(ack) => {
+      party = Party.warehouse(warehouse)
+      if not @bags.get_or_insert(party, Mailbag.new()).acknowledge(ack.notice) {
+        @answer(party, :refused(Refused {
+          id: ack.id,
+          why: "there has been no notice {ack.notice}",
+        }))
+      }
+    }
+  }
+}
+
+fn Desk.move(edit self, origin: Origin, movement: Movement) {
+  var touched = @ledger.follow(movement)
+  @refuse(@ledger.move(origin, movement))
+  for part in movement.from + movement.into {
+    @add_keeper(part.lot, origin.warehouse)
+    if part.to is some(destination) { @add_keeper(part.lot, destination) }
+    touched.add(part.lot)
+  }
+
+  for lot in touched { @update_orders(lot) }
+}
+
+fn Desk.ship(edit self, warehouse: PartyName, request: Request) {
+  Request { id, lot, grams } = request
+  @add_keeper(lot, warehouse)
+  if @ledger.ship(lot, grams) is some(denial) {
+    @answer(Party.warehouse(warehouse), :denied(Denied { id, lot, why: explain_denial(denial) }))
+    @update_orders(lot)
+    return
+  }
+
+  @shipments.push(Shipment { origin: Origin { warehouse, id }, lot, grams })
+  for edit keeper in @keepers[lot] {
+    if keeper.warehouse == warehouse { keeper.shipped += grams }
+  }
+
+  @answer(Party.warehouse(warehouse), :cleared(Cleared { id, lot, grams }))
+}
+
+fn Desk.add_keeper(edit self, lot: LotName, warehouse: PartyName) {
+  edit keepers = @keepers.get_or_insert(lot, [])
+  if not keepers.any(keeper => keeper.warehouse == warehouse) { keepers.push(Keeper { warehouse }) }
+}
+
+// Brings what the lot's keepers have been told up to date with its holds.
+fn Desk.update_orders(edit self, lot: LotName) {
+  keepers = @keepers.get(lot) else return
+  failed = @ledger.holds.on(lot)
+  is_used_up = @ledger.stock.grams.get(lot) == 0
+  for keeper in keepers {
+    edit bag = @bags.get_or_insert(Party.warehouse(keeper.warehouse), Mailbag.new())
+    if not is_used_up or keeper.shipped > 0 or bag.is_holding(lot) {
+      bag.order(lot, failed, keeper.shipped)
+    }
+  }
+}
+
+fn Desk.refuse(edit self, reports: [ledger.Refused]) {
+  for report in reports {
+    message = Refused { id: report.origin.id, why: explain_refusal(report.why) }
+    @answer(Party.warehouse(report.origin.warehouse), :refused(message))
+  }
+}
+
+fn Desk.answer(edit self, party: Party, take message: Message) {
+  @bags.get_or_insert(party, Mailbag.new()).answer(message)
+}
+
+fn explain_refusal(why: Refusal) -> Text {
+  match why {
+    :unbalanced => "the grams that went in aren't those that came out plus the loss"
+    :lot_named_twice => "it names a lot twice"
+    :name_taken(lot) => "there's already a lot {lot}"
+    :too_little(lot) => "there isn't that much left of {lot}"
+  }
+}
+
+fn explain_denial(why: Denial) -> Text {
+  match why {
+    :held(failures) => "held by {holds.describe(failures)}"
+    :unknown => "it, or one of its sources, hasn't been reported"
+    :untested(lots) => "no passed test yet for {lots.sorted().join(", ")}"
+    :too_little(left) => "only {left} g are left"
+  }
+}
