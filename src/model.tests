@@ -1,0 +1,266 @@
+// Compares the desk with a slow model that keeps every report and works each answer out afresh.
+import random
+import ./desk { Desk }
+import ./reports {
+  Ack, Blend, Grams, LotName, Part, Party, PartyName, Pass, Purchase, Report, Request, Sample,
+  Split,
+}
+
+const warehouses: List<PartyName> = ["huila", "cauca", "port"]
+
+// A purchase or a movement.
+data Making { warehouse: PartyName, from: List<Part>, into: List<Part> }
+
+type Model {
+  makings: List<Making> = [],
+  passes: List<Pass> = [],
+  failures: List<Sample> = [],
+  asked: List<(PartyName, LotName)> = [],
+  cleared: List<(PartyName, Request)> = [],
+}
+
+fn names(parts: [Part], lot: Str) -> Bool { parts.any(part => part.lot == lot) }
+
+// The lot, and every lot that it contains some of.
+fn Model.contents(self, lot: LotName) -> Set<LotName> {
+  var found = Set.of([lot]), size = 0
+  while size < found.size {
+    size = found.size
+    for making in @makings {
+      if making.into.any(part => found.has(part.lot)) {
+        found.extend(making.from.map(part => part.lot))
+      }
+    }
+  }
+
+  found
+}
+
+fn Model.holds_on(self, lot: LotName) -> Set<Text> {
+  contents = @contents(lot)
+  Set.of(
+    @failures
+      .filter(sample => contents.has(sample.lot))
+      .filter(
+        sample => not @passes.any(
+          pass => pass.lot == sample.lot and pass.retest_of.has("lab/{sample.id}")
+        )
+      )
+      .map(sample => "lab/{sample.id} {sample.lot}")
+  )
+}
+
+fn Model.is_known(self, lot: LotName) -> Bool {
+  @contents(lot).all(source => @makings.any(making => names(making.into, source)))
+}
+
+fn Model.has_passed(self, lot: LotName) -> Bool {
+  @contents(lot).all(source => {
+    is_purchase = @makings.any(making => making.from.is_empty() and names(making.into, source))
+    not is_purchase or @passes.any(pass => pass.lot == source)
+  })
+}
+
+// This supposes that every report is true, so that none is refused.
+fn Model.grams_left(self, lot: LotName) -> Int {
+  var left = -@cleared.sum(((_, request)) => if request.lot == lot { request.grams } else { 0 })
+  for making in @makings.filter(each => each.from.all(part => @is_known(part.lot))) {
+    for part in making.into {
+      if part.lot == lot { left += part.grams }
+    }
+
+    for part in making.from {
+      if part.lot == lot { left -= part.grams }
+    }
+  }
+
+  left
+}
+
+fn Model.has_handled(self, warehouse: PartyName, lot: LotName) -> Bool {
+  @asked.has((warehouse, lot)) or @makings.any(making => (making.from + making.into).any(part => {
+    part.lot == lot and (making.warehouse == warehouse or part.to == warehouse)
+  }))
+}
+
+// Returns true if the desk cleared a request.
+fn step(edit model: Model, edit office: Desk, report: Report) -> Bool {
+  shipments = office.shipments.size
+  office.receive(report)
+  is_cleared = office.shipments.size > shipments
+  match report {
+    :lab(_, :passed(pass)) => model.passes.push(pass)
+    :lab(_, :failed(sample)) => model.failures.push(sample)
+    :warehouse(warehouse, :purchase(bought)) => model.makings.push(Making {
+      warehouse,
+      from: [],
+      into: [Part { lot: bought.lot, grams: bought.grams }],
+    })
+    :warehouse(warehouse, :split(split)) =>
+      model.makings.push(Making { warehouse, from: [split.from], into: split.into })
+    :warehouse(warehouse, :blend(blend)) =>
+      model.makings.push(Making { warehouse, from: blend.from, into: [blend.into] })
+    :warehouse(warehouse, :ship(request)) => {
+      model.asked.push((warehouse, request.lot))
+      if is_cleared { model.cleared.push((warehouse, request)) }
+    }
+    :warehouse(_, :ack(_)) | :unreadable(_, _) => {}
+  }
+
+  is_cleared
+}
+
+// A warehouse that may have some of a lot, or shipped some, has been told just what holds it. No
+// warehouse is left with a hold that's out of date.
+fn check_orders(model: Model, office: Desk, lots: [LotName]) {
+  for lot in lots {
+    expected = model.holds_on(lot)
+    for warehouse in warehouses {
+      failed = office.bags.get(Party.warehouse(warehouse))?.orders.get(lot)?.failed else []
+      told = Set.of(failed.map(failure => "{failure.test} {failure.lot}"))
+      has_shipped = model.cleared.any(((by, request)) => by == warehouse and request.lot == lot)
+      if not model.has_handled(warehouse, lot) {
+        expect told.is_empty()
+      } else if has_shipped or office.ledger.stock.grams.get(lot) != 0 or not told.is_empty() {
+        expect told == expected
+      }
+    }
+  }
+}
+
+// Makes up a season in which every report is true, and shuffles its reports.
+fn season(seed: u64) -> (List<Report>, List<LotName>) {
+  var rng = random.new(seed), all = List<Report>(), lots = List<Part>()
+  for n in 0..12 {
+    warehouse = warehouses[rng.below(3)]
+    var from = List<Part>()
+    for edit lot in lots {
+      if from.size < 3 and lot.grams > 40 and rng.below(lots.size) == 0 {
+        taken = 8 + rng.below(lot.grams / 2)
+        from.push(Part { lot: lot.lot, grams: taken })
+        lot.grams -= taken
+      }
+    }
+
+    loss = rng.below(3)
+    grams = from.sum(part => part.grams) - loss
+    made = Part {
+      lot: "L{n}",
+      grams: if from.is_empty() { 1000 } else { grams },
+      to: warehouses[rng.below(3)],
+    }
+
+    match from {
+      [] => {
+        all.push(:warehouse(warehouse, :purchase(Purchase {
+          id: "{n}",
+          lot: made.lot,
+          grams: made.grams,
+        })))
+
+        if rng.below(8) > 0 {
+          all.push(:lab("lab", :passed(Pass { id: "p{n}", lot: made.lot })))
+        }
+
+        lots.push(made)
+      }
+      [source] => {
+        into = [Part { ..made, grams: grams / 2 }, Part { lot: "M{n}", grams: grams - grams / 2 }]
+        all.push(:warehouse(warehouse, :split(Split { id: "{n}", from: source, into, loss })))
+        lots.extend(into)
+      }
+      else => {
+        all.push(:warehouse(warehouse, :blend(Blend { id: "{n}", from, into: made, loss })))
+        lots.push(made)
+      }
+    }
+
+    if rng.below(4) == 0 {
+      all.push(:lab("lab", :failed(Sample { id: "f{n}", lot: made.lot })))
+      retest = Pass { id: "r{n}", lot: made.lot, retest_of: ["lab/f{n}"] }
+      if rng.below(3) > 0 { all.push(:lab("lab", :passed(retest))) }
+    }
+  }
+
+  for lot in lots {
+    all.push(:warehouse(warehouses[rng.below(3)], :ship(Request {
+      id: lot.lot,
+      lot: lot.lot,
+      grams: lot.grams,
+    })))
+  }
+
+  rng.shuffle(edit all)
+  (all, lots.map(lot => lot.lot))
+}
+
+test "a season's reports, in any order, give the model's clearances, holds and grams" (seed: u64) {
+  set_time_limit(120s)
+  (all, lots) = season(seed)
+  var model = Model {}, office = Desk.new()
+  for report in all {
+    is_cleared = step(edit model, edit office, report)
+    if report is :warehouse(_, :ship(Request { lot, .. })) {
+      expect is_cleared
+        == (model.is_known(lot) and model.has_passed(lot) and model.holds_on(lot).is_empty())
+    }
+
+    check_orders(model, office, lots)
+  }
+
+  expect office.ledger.parking.movements.is_empty()
+  for lot in lots {
+    expect office.ledger.stock.grams.get(lot) == model.grams_left(lot)
+  }
+}
+
+// With so few names and grams, reports often clash, overdraw a lot or go round in a circle.
+type Name = a | b | c | d
+type Few = Int where 0 <= it <= 2
+
+type Muddle =
+  | buy(Few, Name)
+  | split(Few, Name, Name, Name, Few)
+  | blend(Few, Name, Name, Name, Few)
+  | ship(Few, Name)
+  | fail_test(Few, Name)
+  | retest(Few, Name)
+  | ack(Few, Few)
+
+fn part(name: Name, grams: Grams) -> Part { Part { lot: name.name, grams } }
+
+fn Muddle.report(self, id: Text) -> Report {
+  match self {
+    :buy(at, lot) => :warehouse(warehouses[at], :purchase(Purchase { id, lot: lot.name, grams: 2 }))
+    :split(at, from, left, right, reused) => :warehouse(warehouses[at], :split(Split {
+      id: "{reused}",
+      from: part(from, 2),
+      into: [part(left, 1), part(right, 1)],
+    }))
+    :blend(at, left, right, into, loss) => :warehouse(warehouses[at], :blend(Blend {
+      id,
+      from: [part(left, 1), part(right, 1)],
+      into: part(into, 2),
+      loss,
+    }))
+    :ship(at, lot) => :warehouse(warehouses[at], :ship(Request { id, lot: lot.name, grams: 1 }))
+    :fail_test(test, lot) => :lab("lab", :failed(Sample { id: "{test}", lot: lot.name }))
+    :retest(test, lot) =>
+      :lab("lab", :passed(Pass { id, lot: lot.name, retest_of: ["lab/{test}"] }))
+    :ack(at, notice) => :warehouse(warehouses[at], :ack(Ack { id, notice }))
+  }
+}
+
+test "however muddled the reports are, held coffee is never cleared, and its keepers are told" (
+  muddles: List<Muddle>,
+) {
+  set_time_limit(120s)
+  var model = Model {}, office = Desk.new()
+  for n, muddle in muddles {
+    if step(edit model, edit office, muddle.report("n{n}")) and muddle is :ship(_, lot) {
+      expect model.holds_on(lot.name).is_empty()
+    }
+
+    check_orders(model, office, Name.all.map(name => name.name))
+  }
+}
