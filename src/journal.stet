@@ -1,0 +1,80 @@
+// What the worker has taken in, in order. Replaying it rebuilds the desk, with the same answers
+// and notice numbers. So a change to the desk's rules has to leave old entries' outcomes alone.
+//
+// Each line is one batch: a CRC-32 in hex, a space and the entries as JSON. A batch is synced
+// before the next is begun, so a crash can only damage the last.
+import crc
+import io
+import json { Json }
+import ./desk { Desk }
+import ./reports { Party, Report }
+
+pub type Entry = report(Report) | sent(Party, List<Int>)
+
+data Batch { entries: List<Entry> }
+Batch is Json { is_saved = true }
+
+pub data Damaged { line: Int }
+
+Damaged is Shown {
+  fn text(self) -> LogLine { "line {@line} of the journal is damaged" }
+}
+
+// While this exists, no other worker can open the journal.
+pub type Journal { log: io.Appender }
+
+pub fn apply(edit state: Desk, entry: Entry) {
+  match entry {
+    :report(report) => state.receive(report)
+    :sent(party, numbers) => state.mark_sent(party, numbers)
+  }
+}
+
+pub fn open(folder: Path) -> (Journal, Desk) {
+  var log = io.open_appender("{folder}/journal", wait: 0s)
+  (state, end) = replay(log.file)
+  if end < log.size { Log.line("dropping the journal's unfinished last line") }
+  log.cut_to(end)
+
+  // A worker that was killed may have written a batch and not synced it.
+  log.sync()
+  (Journal { log }, state)
+}
+
+// This takes no lock, so it works beside a running worker.
+pub fn read(folder: Path) -> Desk { replay(io.open("{folder}/journal")).0 }
+
+pub fn Journal.add(edit self, entries: [Entry]) {
+  // A batch that was added will outlast a power cut.
+  claim if succeeds { io.Appender.sync returned _ }
+
+  text = json.encode(Batch { entries })
+  @log.add("{checksum(text)} {text}\n")
+  @log.sync()
+}
+
+fn checksum(text: [u8]) -> Text { Int(crc.crc32(0, text)).hex(8) }
+
+// Also returns where the last whole batch ends.
+fn replay(file: io.File) -> (Desk, Size) {
+  var state = Desk.new()
+  var reader = file.reader(max_bytes: file.size())
+  var end: Size = 0
+  var line_number = 0
+  var torn: Int? = none
+  while reader.read_until('\n') is some(line) {
+    line_number += 1
+    (sum, rest) = line.cut(' ')
+    if rest is some(text) and sum == checksum(text).bytes {
+      if torn is some(earlier) { fail Damaged { line: earlier } }
+      if reader.position() == end + line.size { break }  // Its line feed is missing.
+      batch = json.decode<Batch>(text) catch _ { fail Damaged { line: line_number } }
+      for entry in batch.entries { apply(edit state, entry) }
+      end += line.size + 1
+    } else if torn is none {
+      torn = line_number
+    }
+  }
+
+  (state, end)
+}
