@@ -71,3 +71,22 @@ fn decode(sender: Party, line: [u8]) -> Report {
     :lab => :lab(sender.name, json.decode<LabReport>(line))
   }
 }
+
+// Reads whole lines, and then a last one that has no line feed yet, if it's a whole object.
+pub fn parse_feed(sender: Party, lines: [u8], unfinished: [u8]) -> List<Report> {
+  var found = List<Report>()
+  for line in lines.split('\n') {
+    if not trim(line).is_empty() { found.append(parse(sender, trim(line))) }
+  }
+
+  if is_object(trim(unfinished)) { found.append(parse(sender, trim(unfinished))) }
+  found
+}
+
+// Some programs begin a file with a byte-order mark.
+fn trim(line: [u8]) -> [u8] { (line.strip_prefix("\u{feff}") else line).trim() }
+
+fn is_object(text: [u8]) -> Bool {
+  _ = json.parse(text) catch _ { return false }
+  text.starts_with("\{")
+}

@@ -44,3 +44,10 @@ test "a result that can't be read counts as a failure of the lot that it names" 
 test "any line gives some report" (sender: Party, line: List<u8>) {
   expect not parse(sender, line).is_empty()
 }
+
+test "a last line is read without its line feed, but not before it's whole" {
+  line = `{"type":"failed","id":"1","lot":"A"}`
+  expect parse_feed(cenicafe, "", line) == parse(cenicafe, line)
+  expect parse_feed(cenicafe, "", line[..each(0..line.size)]) == []
+  expect parse_feed(cenicafe, "\u{feff}{line}\r\n\r\n", "") == parse(cenicafe, line)
+}

@@ -1,0 +1,98 @@
+// Each party's folder, with the reports that it writes and the notices that it's sent.
+//
+// Other people write in these folders, so no link in them is followed. Calls on them are made off
+// this thread, so that one stuck disk holds up only the party that it belongs to.
+import cores
+import io
+import ./reports { Party, PartyName, Role }
+
+// How much of a feed is read at a time, unless one line is longer.
+const piece_bytes = 256 * 1024
+
+fn group(role: Role) -> Str {
+  match role {
+    :warehouse => "warehouses"
+    :lab => "labs"
+  }
+}
+
+pub fn of(party: Party) -> Text { "{group(party.role)}/{party.name}" }
+
+pub fn create(top: Path) {
+  folder = io.Folder.open_or_create(top)
+  for role in Role.all { folder.make_folders(group(role)) }
+}
+
+pub fn parties(top: Path, role: Role) -> List<Party> {
+  io.Folder.open_to_read(top)
+    .list_names(group(role))
+    .filter_map(name => Party { role, name: try PartyName.of(name) })
+}
+
+// How far a feed has been read.
+pub type Position {
+  at: Size = 0,
+  // The line that ends there, to tell a file that has grown from one that was written again.
+  last_line: List<u8> = [],
+  // The file as it was when it was last read to its end.
+  finished: io.Stat? = none,
+  identity: io.Stat? = none,
+}
+
+pub fn Position.start() -> Position { Position {} }
+
+// `unfinished` follows the last line feed, and its writer may still be adding to it.
+pub data Piece {
+  lines: List<u8> = [],
+  unfinished: List<u8> = [],
+  is_last: Bool = true,
+  next: Position,
+}
+
+// A feed that was replaced or cut is read again from its top.
+pub fn read_reports(top: Path, party: Party, position: Position) -> Piece {
+  cores.without_blocking(
+    () => read_piece(io.Folder.open_to_read(top), "{of(party)}/reports.jsonl", position)
+  )
+}
+
+fn read_piece(folder: io.Folder, name: Str, position: Position) -> Piece {
+  stat = folder.stat(name) else return Piece { next: Position {} }
+  if position.finished == stat { return Piece { next: position } }
+
+  file = folder.open(name)
+  var next = if position.is_in(file) { position } else { Position { identity: file.stat() } }
+  var bytes = List<u8>(), is_last = false
+  while not is_last and (bytes.size < piece_bytes or bytes.find_last('\n') is none) {
+    is_last = not file.read_more(next.at + bytes.size, edit bytes)
+  }
+
+  rest = bytes.split_off((bytes.find_last('\n') else -1) + 1)
+  if not bytes.is_empty() {
+    next.at += bytes.size
+    next.last_line = copy bytes[(bytes[..bytes.size - 1].find_last('\n') else -1) + 1..]
+  }
+
+  next.finished = if is_last { stat } else { none }
+  Piece { lines: bytes, unfinished: if is_last { rest } else { [] }, is_last, next }
+}
+
+fn Position.is_in(self, file: io.File) -> Bool {
+  @identity is some(identity)
+    and identity.is_same_file(file.stat())
+    and file.read_exact(@at - @last_line.size, @last_line.size) == @last_line
+}
+
+// The notices are on the disk when this returns. It fails at once if someone has locked the file.
+pub fn add_notices(top: Path, party: Party, lines: Str) {
+  cores.without_blocking(() => {
+    folder = io.Folder.open_to_edit(top)
+    folder.make_folders(of(party))
+    var file = folder.open_appender("{of(party)}/notices.jsonl", wait: 0s, append_only: true)
+
+    // A crash may have left half a line, which the party may already have read.
+    if file.size > 0 and file.file.read_exact(file.size - 1, 1) != "\n".bytes { file.add("\n") }
+    file.add(lines)
+    file.sync()
+  })
+}
