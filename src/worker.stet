@@ -1,0 +1,207 @@
+// The running worker. Its tasks share the inbox and the desk:
+//
+//   the scout           finds parties, and gives each a reader and a courier
+//   a party's reader    feed -> inbox
+//   the clerk           inbox -> journal -> desk
+//   a party's courier   desk -> notices
+//
+// The desk only learns what's in the journal, so no notice is sent that a crash could take back.
+import tasks
+import ./desk { Desk }
+import ./folders { Position }
+import ./inbox { Batch, Inbox }
+import ./journal { Entry, Journal }
+import ./mailbag { Notice }
+import ./reports { Party, Report }
+
+const poll_interval = 250ms
+const retry_interval = 1s
+const batch_size = 1000
+
+// Readers pause while this many entries are waiting for the clerk.
+const max_backlog = 10_000
+
+const inbox_changed = tasks.Notify.new()
+const desk_changed = tasks.Notify.new()
+const party_found = tasks.Notify.new()
+
+shared port Intake = Inbox { add, backlog, is_current, lab_read, labs_listed, take_batch, ticket }
+shared port Office = State { apply, due, mark_sent, mail_state, unseen, addressees }
+shared port Roster = Parties { add, next }
+
+// Clearances that an earlier run left unsent wait for `is_current`, since a failure may have been
+// written while no worker was running.
+type State { desk: Desk, is_current: Bool = false }
+
+// While this stays the same, a party has no new mail.
+data MailState { count: Int = 0, is_current: Bool = false }
+
+fn State.apply(edit self, batch: Batch) {
+  for entry in batch.entries { journal.apply(edit @desk, entry) }
+  if batch.is_current { @is_current = true }
+  desk_changed.wake_all()
+}
+
+fn State.unseen(self, take found: List<Report>) -> List<Report> {
+  found.retain(report => not @desk.has_seen(report))
+  found
+}
+
+fn State.addressees(self) -> List<Party> { @desk.bags.keys() }
+
+fn State.mail_state(self, party: Party) -> MailState {
+  MailState { count: @desk.bags.get(party)?.count else 0, is_current: @is_current }
+}
+
+fn State.due(self, party: Party, since: Int) -> List<Notice> {
+  bag = @desk.bags.get(party) else return []
+  bag.due(since).filter(due => @is_current or due.message is not :cleared(_))
+}
+
+fn State.mark_sent(edit self, party: Party, numbers: List<Int>) { @desk.mark_sent(party, numbers) }
+
+type Parties { known: Set<Party> = Set(), new: Deque<Party> = Deque() }
+
+fn Parties.add(edit self, parties: List<Party>) {
+  for party in parties {
+    if @known.add(party) { @new.push_back(party) }
+  }
+
+  party_found.wake_all()
+}
+
+fn Parties.next(edit self) -> Party? { @new.pop_front() }
+
+// Runs until the process is stopped, or the worker's own folder fails.
+pub fn run(top: Path, repeat_interval: Duration) {
+  folders.create(top)
+  var (log, recovered) = journal.open(top)
+  with Intake = Inbox.new(), Office = State { desk: recovered }, Roster = Parties {} {
+    _ = tasks.all(
+      () => clerk(edit log),
+      () => scout(top),
+      () => tasks.workers(
+        max_tasks: tasks.unlimited,
+        () => party_found.wait_for_item(() => Roster.next()),
+        party => {
+          _ = tasks.all(() => reader(top, party), () => courier(top, party, repeat_interval))
+        },
+      ),
+    )
+  }
+}
+
+fn scout(top: Path) {
+  loop {
+    ticket = Intake.ticket()
+    labs = folders.parties(top, :lab)
+    Intake.labs_listed(labs, ticket)
+    inbox_changed.wake_all()
+
+    // Coffee can be sent to a warehouse that has no folder yet.
+    Roster.add(labs + folders.parties(top, :warehouse) + Office.addressees())
+    if tasks.sleep(poll_interval) is not :woke { return }
+  }
+}
+
+fn clerk(edit log: Journal) {
+  claim before Office.apply(batch) {
+    batch.entries.is_empty() or Journal.add(_, batch.entries) returned _
+  }
+
+  var is_current = false
+  while inbox_changed.wait_until(
+    forever,
+    () => Intake.backlog() > 0 or (not is_current and Intake.is_current()),
+  ) {
+    batch = Intake.take_batch(batch_size)
+    inbox_changed.wake_all()
+    if not batch.entries.is_empty() { log.add(batch.entries) }
+    Office.apply(batch)
+    is_current = is_current or batch.is_current
+    for entry in batch.entries { log_entry(entry) }
+  }
+}
+
+fn log_entry(entry: Entry) {
+  match entry {
+    :report(:lab(lab, :failed(sample))) =>
+      Log.line("lot {sample.lot} failed test {lab}/{sample.id}")
+    :report(:unreadable(sender, line)) =>
+      Log.line("{folders.of(sender)} sent a line that can't be read: {line.why}")
+    else => {}
+  }
+}
+
+fn reader(top: Path, party: Party) {
+  var position = Position.start(), trouble = Trouble { job: "reading {folders.of(party)}" }
+  while inbox_changed.wait_until(forever, () => Intake.backlog() < max_backlog) {
+    ticket = Intake.ticket()
+    piece = folders.read_reports(top, party, position) catch e {
+      if not trouble.pause_after("{e}") { return }
+      continue
+    }
+
+    trouble.end()
+    position = piece.next
+    found = Office.unseen(reports.parse_feed(party, piece.lines, piece.unfinished))
+    Intake.add(found.map(report => :report(report)))
+    if piece.is_last and party.role is :lab { Intake.lab_read(party, ticket) }
+    inbox_changed.wake_all()
+    if tasks.sleep(if piece.is_last { poll_interval } else { 0s }) is not :woke { return }
+  }
+}
+
+// Sends new notices at once, and all the unacknowledged orders at every interval.
+fn courier(top: Path, party: Party, repeat_interval: Duration) {
+  var sent = MailState {}, trouble = Trouble { job: "writing to {folders.of(party)}" }
+  var next_repeat = Clock.monotonic() + repeat_interval
+  loop {
+    _ = desk_changed.wait_until(
+      next_repeat - Clock.monotonic(),
+      () => Office.mail_state(party) != sent,
+    )
+    if tasks.is_canceled() { return }
+
+    is_repeat = Clock.monotonic() >= next_repeat
+    state = Office.mail_state(party)
+    deliver(top, party, Office.due(party, if is_repeat { 0 } else { sent.count })) catch e {
+      if not trouble.pause_after("{e}") { return }
+      continue
+    }
+
+    trouble.end()
+    sent = state
+    if is_repeat { next_repeat = Clock.monotonic() + repeat_interval }
+  }
+}
+
+fn deliver(top: Path, party: Party, notices: [Notice]) {
+  if notices.is_empty() { return }
+  folders.add_notices(top, party, notices.map(notice => notice.line()).join(""))
+
+  // If a crash keeps this out of the journal, the answers are sent again with the same numbers.
+  answers = notices.filter(due => not due.message.is_order()).map(due => due.notice)
+  if answers.is_empty() { return }
+  Office.mark_sent(party, answers)
+  Intake.add([:sent(party, answers)])
+  inbox_changed.wake_all()
+}
+
+// Logs a job's failure once, and not at every retry.
+type Trouble { job: Text, last: Text? = none }
+
+// Returns false if the task should stop.
+fn Trouble.pause_after(edit self, failure: Str) -> Bool {
+  if tasks.is_canceled() { return false }
+  if @last != failure {
+    Log.line("{@job} failed, and will be tried again: {failure}")
+  }
+
+  @last = failure
+  tasks.sleep(retry_interval) is :woke
+}
+
+fn Trouble.end(edit self) {
+  if @last.take() is not none { Log.line("{@job} works again") }
+}
