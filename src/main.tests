@@ -1,6 +1,9 @@
 // These tests run the real worker on a simulated machine.
+import io
 import json
-import server/scenarios { HostProcess, read_file, run_command, start_command, wait, write_file }
+import server/scenarios {
+  HostProcess, main_host, read_file, run_command, start_command, wait, write_file,
+}
 import ./lines { ack, blend, failed, passed, purchase, ship, transfer }
 
 const huila = "warehouses/huila"
@@ -14,6 +17,11 @@ fn start_worker() -> HostProcess { start_command("run d --repeat 10s") }
 fn report(party: Str, lines: [Text]) {
   path = "d/{party}/reports.jsonl"
   write_file(path, ((read_file(path) else "").bytes) + lines.join("\n") + "\n")
+}
+
+// A test puts a folder in a file's place, so that the worker can't use the file.
+fn clear_folder(path: Path) {
+  main_host().run_function(() => io.remove_tree(path) catch e { panic("{e}") })
 }
 
 // Returns each whole notice in brief, as in "2 hold C".
@@ -72,5 +80,96 @@ test "a second worker refuses to start, and so does one with a bad interval" wit
     second = run_command("run d")
     expect second.exit_code == 1 and second.stderr.contains("another worker")
     expect run_command("run e --repeat 0s").exit_code == 2
+  })
+}
+
+test "a feed that can't be read holds up no hold, and a laboratory's holds up requests"
+    with scenarios {
+  with_machine(() => {
+    for party in ["labs/other", port] { write_file("d/{party}/reports.jsonl/folder", "") }
+    write_file("d/{port}/notices.jsonl/folder", "")
+    process = start_worker()
+    report(lab, [passed("A"), failed("1", "B")])
+    report(huila, [
+      purchase("A", 1),
+      purchase("B", 2),
+      transfer("B", "C", 1, "port"),
+      ship("s1", "A", 1),
+    ])
+    wait(5s)
+    expect notices(huila) == ["1 hold B", "2 hold C"]
+    expect process.stderr().count("labs/other") == 2  // One line names it, and its file.
+
+    clear_folder("d/labs/other/reports.jsonl")
+    clear_folder("d/warehouses/port/notices.jsonl")
+    wait(2s)
+    expect notices(huila)[2..] == ["3 cleared A"] and notices(port) == ["1 hold C"]
+  })
+}
+
+test "a clearance that couldn't be sent is kept back by a failure that came while the worker was down"
+    with scenarios {
+  with_machine(() => {
+    write_file("d/{huila}/notices.jsonl/folder", "")
+    first = start_worker()
+    report(lab, [passed("A")])
+    report(huila, [purchase("A", 1), ship("s1", "A", 1)])
+    wait(2s)
+    first.signal(:kill)
+    clear_folder("d/warehouses/huila/notices.jsonl")
+
+    report(lab, [failed("1", "A")])
+    _ = start_worker()
+    wait(2s)
+    expect notices(huila) == ["2 hold A"]
+  })
+}
+
+test "warehouses that ask at once, behind a written failure, get no more than is clean and in stock"
+    with scenarios {
+  with_machine(() => {
+    report(lab, [passed("A"), passed("B")])
+    report(huila, [purchase("A", 10), purchase("B", 10)])
+    _ = start_worker()
+    wait(1s)
+
+    simulate(only: [], () => {
+      report(lab, [failed("1", "B")])
+      for party in [huila, port] { report(party, [ship("a", "A", 6), ship("b", "B", 1)]) }
+      wait(2s)
+    })
+
+    wait(5s)
+    all = notices(huila) + notices(port)
+    expect all.count(notice => notice.ends_with("cleared A")) == 1
+    expect all.count(notice => notice.ends_with("denied A")) == 1
+    expect all.count(notice => notice.ends_with("denied B")) == 2
+  })
+}
+
+test "whatever fails, each request gets one answer and each hold arrives" with scenarios {
+  set_time_limit(120s)
+  with_machine(() => {
+    report(lab, [passed("A"), passed("B"), failed("1", "B")])
+    report(huila, [
+      purchase("A", 10),
+      purchase("B", 1),
+      ship("s1", "A", 6),
+      ship("s2", "A", 4),
+      ship("s3", "B", 1),
+    ])
+    simulate(() => {
+      process = start_worker()
+      wait(1s)
+      process.signal(:kill)
+      _ = process.wait_for_exit(1m)
+    })
+
+    _ = start_worker()
+    wait(2s)
+
+    // A notice may come twice, but its number never gets another meaning.
+    expect Set.of(notices(huila))
+      == Set.of(["1 hold B", "2 cleared A", "3 cleared A", "4 denied B"])
   })
 }
