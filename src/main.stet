@@ -1,5 +1,8 @@
 import cli
 import io
+import printf
+import ./journal
+import ./views
 import ./worker
 
 // Follows coffee through splits and blends, and holds every lot that a failed test affects.
@@ -7,6 +10,8 @@ data Options { command: Command }
 
 type Command =
   | run(folder: cli.File, Run)  // follow the feeds and send notices, until stopped
+  | departed(folder: cli.File)  // list the affected lots that have already left
+  | status(folder: cli.File)    // show the books, failed tests, parked movements and open notices
 
 data Run {
   repeat: Interval = 5m,  // how often unacknowledged holds and lifts are sent again
@@ -20,7 +25,14 @@ Run is cli.Cli { repeat as "--repeat DURATION" }
 fn run(command: Command) {
   match command {
     :run(folder, options) => worker.run(folder.path(), options.repeat)
+    :departed(folder) => print(views.departed(journal.read(folder.path())))
+    :status(folder) => print(views.status(journal.read(folder.path())))
   }
+}
+
+// The lines have names in them that other people chose.
+fn print(lines: [Text]) {
+  for line in lines { Console.print(printf.replace_control_chars(line)) }
 }
 
 fn main() -> u8 {

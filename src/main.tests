@@ -2,7 +2,7 @@
 import io
 import json
 import server/scenarios {
-  HostProcess, main_host, read_file, run_command, start_command, wait, write_file,
+  CommandResult, HostProcess, main_host, read_file, run_command, start_command, wait, write_file,
 }
 import ./lines { ack, blend, failed, passed, purchase, ship, transfer }
 
@@ -171,5 +171,48 @@ test "whatever fails, each request gets one answer and each hold arrives" with s
     // A notice may come twice, but its number never gets another meaning.
     expect Set.of(notices(huila))
       == Set.of(["1 hold B", "2 cleared A", "3 cleared A", "4 denied B"])
+  })
+}
+
+test "departed lists just the shipments that a hold covers now" with scenarios {
+  with_machine(() => {
+    expect run_command("departed d").exit_code == 1
+    _ = start_worker()
+    report(lab, [passed("A"), passed("B")])
+    report(huila, [purchase("A", 9), purchase("B", 9), blend([("A", 4), ("B", 4)], "C", 8)])
+    report(huila, [ship("s1", "B", 5), ship("s2", "C", 3)])
+    wait(2s)
+    expect run_command("departed d") == CommandResult {}
+
+    report(lab, [failed("1", "A")])
+    wait(1s)
+    expect run_command("departed d")
+      == CommandResult { stdout: "C: 3 g left huila on request s2, and is held by lab/1 on A\n" }
+
+    report(lab, [passed("A", ["lab/1"])])
+    wait(1s)
+    expect run_command("departed d") == CommandResult {}
+  })
+}
+
+test "status shows the books and all that's waiting" with scenarios {
+  with_machine(() => {
+    _ = start_worker()
+    report(huila, [
+      purchase("A", 9),
+      blend([("A", 4)], "B", 3, loss: 1),
+      blend([("B", 3), ("X", 1)], "C", 4),
+    ])
+    wait(1s)
+    report(lab, [failed("1", "C"), failed("2", "A\n"), failed("3", "B"), passed("B", ["lab/3"])])
+    wait(1s)
+    expect run_command("status d").stdout.lines() == [
+      "bought 9 g = 8 g in stock + 0 g shipped + 1 g lost",
+      "failed: lab/1 on C, which isn't on the books",
+      "failed: lab/2 on A\u{fffd}, which isn't on the books",
+      "parked: huila/C waits for X",
+      "unacknowledged: huila's notice 4, lift B",
+      "unacknowledged: huila's notice 5, hold C",
+    ]
   })
 }

@@ -1,0 +1,62 @@
+// What the commands `departed` and `status` print, as lines.
+import ./desk { Desk, Shipment }
+import ./holds
+
+// Returns the shipments that a hold now covers, oldest first.
+fn affected_shipments(state: Desk) -> List<Shipment> {
+  state.shipments.filter(shipment => not state.ledger.holds.on(shipment.lot).is_empty())
+}
+
+pub fn departed(state: Desk) -> List<Text> {
+  affected_shipments(state).map(shipment => {
+    failed = holds.describe(state.ledger.holds.on(shipment.lot))
+    origin = shipment.origin
+    "{shipment.lot}: {shipment.grams} g left {origin.warehouse} on request {origin.id}, and is held by {failed}"
+  })
+}
+
+pub fn status(state: Desk) -> List<Text> {
+  stock = state.ledger.stock
+  in_stock = stock.grams.values().sum(grams => i128(grams))
+  books = "bought {stock.bought} g = {in_stock} g in stock + {stock.shipped} g shipped + {stock.lost} g lost"
+  [books] + failures(state) + parked(state) + unacknowledged(state)
+}
+
+// A laboratory that misspells a lot's name holds nothing, so that's pointed out.
+fn failures(state: Desk) -> List<Text> {
+  standing = state.ledger.holds.failed.difference(state.ledger.holds.lifted)
+  standing.map(failure => {
+    remark = if state.ledger.stock.grams.has(failure.lot) {
+      ""
+    } else {
+      ", which isn't on the books"
+    }
+
+    "failed: {holds.describe([failure])}{remark}"
+  })
+}
+
+fn parked(state: Desk) -> List<Text> {
+  state.ledger.parking.movements.map((origin, movement) => {
+    missing =
+      movement.from.map(part => part.lot).filter(lot => not state.ledger.stock.grams.has(lot))
+    "parked: {origin.warehouse}/{origin.id} waits for {missing.join(", ")}"
+  })
+}
+
+fn unacknowledged(state: Desk) -> List<Text> {
+  var lines = List<Text>()
+  for party, bag in state.bags {
+    for due in bag.due(0) {
+      order = match due.message {
+        :hold(hold) => "hold {hold.lot}"
+        :lift(lift) => "lift {lift.lot}"
+        :cleared(_) | :denied(_) | :refused(_) => continue
+      }
+
+      lines.push("unacknowledged: {party.name}'s notice {due.notice}, {order}")
+    }
+  }
+
+  lines
+}
