@@ -16,7 +16,7 @@ fn group(role: Role) -> Str {
   }
 }
 
-pub fn of(party: Party) -> Text { "{group(party.role)}/{party.name}" }
+fn folder_of(party: Party) -> Text { "{group(party.role)}/{party.name}" }
 
 pub fn create(top: Path) {
   folder = io.Folder.open_or_create(top)
@@ -52,7 +52,7 @@ pub data Piece {
 // A feed that was replaced or cut is read again from its top.
 pub fn read_reports(top: Path, party: Party, position: Position) -> Piece {
   cores.without_blocking(
-    () => read_piece(io.Folder.open_to_read(top), "{of(party)}/reports.jsonl", position)
+    () => read_piece(io.Folder.open_to_read(top), "{folder_of(party)}/reports.jsonl", position)
   )
 }
 
@@ -87,8 +87,8 @@ fn Position.is_in(self, file: io.File) -> Bool {
 pub fn add_notices(top: Path, party: Party, lines: Str) {
   cores.without_blocking(() => {
     folder = io.Folder.open_to_edit(top)
-    folder.make_folders(of(party))
-    var file = folder.open_appender("{of(party)}/notices.jsonl", wait: 0s, append_only: true)
+    folder.make_folders(folder_of(party))
+    var file = folder.open_appender("{folder_of(party)}/notices.jsonl", wait: 0s, append_only: true)
 
     // A crash may have left half a line, which the party may already have read.
     if file.size > 0 and file.file.read_exact(file.size - 1, 1) != "\n".bytes { file.add("\n") }

@@ -98,7 +98,7 @@ test "a feed that can't be read holds up no hold, and a laboratory's holds up re
     ])
     wait(5s)
     expect notices(huila) == ["1 hold B", "2 hold C"]
-    expect process.stderr().count("labs/other") == 2  // One line names it, and its file.
+    expect process.stderr().count("reading other's reports failed") == 1
 
     clear_folder("d/labs/other/reports.jsonl")
     clear_folder("d/warehouses/port/notices.jsonl")

@@ -128,13 +128,13 @@ fn log_entry(entry: Entry) {
     :report(:lab(lab, :failed(sample))) =>
       Log.line("lot {sample.lot} failed test {lab}/{sample.id}")
     :report(:unreadable(sender, line)) =>
-      Log.line("{folders.of(sender)} sent a line that can't be read: {line.why}")
+      Log.line("{sender.name} sent a line that can't be read: {line.why}")
     else => {}
   }
 }
 
 fn reader(top: Path, party: Party) {
-  var position = Position.start(), trouble = Trouble { job: "reading {folders.of(party)}" }
+  var position = Position.start(), trouble = Trouble { job: "reading {party.name}'s reports" }
   while inbox_changed.wait_until(forever, () => Intake.backlog() < max_backlog) {
     ticket = Intake.ticket()
     piece = folders.read_reports(top, party, position) catch e {
@@ -154,7 +154,7 @@ fn reader(top: Path, party: Party) {
 
 // Sends new notices at once, and all the unacknowledged orders at every interval.
 fn courier(top: Path, party: Party, repeat_interval: Duration) {
-  var sent = MailState {}, trouble = Trouble { job: "writing to {folders.of(party)}" }
+  var sent = MailState {}, trouble = Trouble { job: "writing {party.name}'s notices" }
   var next_repeat = Clock.monotonic() + repeat_interval
   loop {
     _ = desk_changed.wait_until(
@@ -189,10 +189,10 @@ fn deliver(top: Path, party: Party, notices: [Notice]) {
 }
 
 // Logs a job's failure once, and not at every retry.
-type Trouble { job: Text, last: Text? = none }
+type Trouble { job: LogLine, last: LogLine? = none }
 
 // Returns false if the task should stop.
-fn Trouble.pause_after(edit self, failure: Str) -> Bool {
+fn Trouble.pause_after(edit self, failure: LogLine) -> Bool {
   if tasks.is_canceled() { return false }
   if @last != failure {
     Log.line("{@job} failed, and will be tried again: {failure}")

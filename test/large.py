@@ -1,0 +1,67 @@
+#!/usr/bin/env python3
+# A silo is topped up and shipped from again and again, across many warehouses, and then the first
+# purchase fails. The movements are written newest first, so they all have to be parked.
+import json, os, subprocess, sys, time
+
+ROUNDS = int(sys.argv[1]) if len(sys.argv) > 1 else 25_000
+WAREHOUSES = [f"warehouses/w{n}" for n in range(100)]
+PROGRAM = os.environ["PROGRAM"]
+
+
+def report(party, reports):
+    os.makedirs(f"d/{party}", exist_ok=True)
+    with open(f"d/{party}/reports.jsonl", "a") as feed:
+        feed.writelines(json.dumps(each) + "\n" for each in reports)
+
+
+def report_rounds(make):
+    for first, party in enumerate(WAREHOUSES):
+        rounds = reversed(range(first, ROUNDS, len(WAREHOUSES)))
+        report(party, (each for n in rounds for each in make(n)))
+
+
+def count_notices(kind):
+    paths = [f"d/{party}/notices.jsonl" for party in WAREHOUSES]
+    return sum(open(path).read().count(f'"type":"{kind}"') for path in paths if os.path.exists(path))
+
+
+def run(command):
+    return subprocess.run([PROGRAM, command, "d"], capture_output=True, text=True).stdout
+
+
+def wait_for(what, test):
+    began = time.time()
+    while not test():
+        assert worker.poll() is None and time.time() < began + 120, what
+        time.sleep(0.2)
+    print(f"{what}: {time.time() - began:.1f} s", flush=True)
+
+
+def top_up(n):
+    sources = [{"lot": f"P{n}", "grams": 1000}] + ([{"lot": f"S{n - 1}", "grams": 500}] if n else [])
+    silo = {"lot": f"S{n}", "grams": 1490 if n else 990}
+    yield {"type": "purchase", "id": f"p{n}", "lot": f"P{n}", "grams": 1000}
+    yield {"type": "blend", "id": f"b{n}", "from": sources, "into": silo, "loss": 10}
+
+
+report_rounds(top_up)
+report("labs/lab", ({"type": "passed", "id": f"t{n}", "lot": f"P{n}"} for n in range(ROUNDS)))
+worker = subprocess.Popen([PROGRAM, "run", "d", "--repeat", "1h"])
+try:
+    books = f"bought {1000 * ROUNDS} g = {990 * ROUNDS} g in stock + 0 g shipped + {10 * ROUNDS} g lost\n"
+    wait_for("booked", lambda: run("status") == books)
+
+    report_rounds(lambda n: [{"type": "ship", "id": f"s{n}", "lot": f"S{n}", "grams": 400}])
+    wait_for("cleared", lambda: count_notices("cleared") == ROUNDS)
+
+    # Each silo but the last is known to two warehouses, the one that filled it and the next.
+    report("labs/lab", [{"type": "failed", "id": "late", "lot": "P0"}])
+    wait_for("held", lambda: count_notices("hold") == 2 * ROUNDS - 1)
+    assert len(run("departed").splitlines()) == ROUNDS
+
+    report("labs/lab", [{"type": "passed", "id": "again", "lot": "P0", "retest_of": ["lab/late"]}])
+    wait_for("lifted", lambda: count_notices("lift") == 2 * ROUNDS - 1)
+    assert run("departed") == ""
+finally:
+    worker.kill()
+    worker.wait()
