@@ -28,6 +28,11 @@ pub fn Desk.receive(edit self, report: Report) {
   // A report that's repeated changes nothing.
   claim if (old self).has_seen(report) { identical(self, old self) }
 
+  // A clearance is only ever for the lot and the grams that the ledger has just let go.
+  claim before Mailbag.answer(_, message) {
+    if message is :cleared(cleared) { Ledger.ship(_, cleared.lot, cleared.grams) returned none }
+  }
+
   if @has_seen(report) { return }
   @seen.add(report)
   match report {

@@ -111,6 +111,10 @@ pub fn Ledger.fail_test(edit self, failure: Failure) -> Set<LotName> {
 }
 
 pub fn Ledger.pass_test(edit self, lot: LotName, retest_of: [Text]) -> Set<LotName> {
+  claim every other: LotName {
+    @ancestry.passed.has(other) == (other == lot or (old @ancestry).passed.has(other))
+  }
+
   // A pass lifts the holds that it names, and no others.
   claim every failure: Failure, covered: LotName {
     @holds.covers(failure, covered)
