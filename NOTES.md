@@ -13,3 +13,21 @@
 4. Every gram that was bought is in stock, shipped or declared lost. None is made up, and none is used twice.
 5. A warehouse with held coffee is told again and again until it acknowledges, and no other warehouse can delay that.
 6. A crash or a repeated report never loses a report, or counts one twice.
+
+## Other rules
+- A movement or a request may take part of a lot. The rest stays in stock under the same name.
+- A lot's grams are counted for the whole federation, so any warehouse may draw on it or ship it.
+- A hold goes to each warehouse that has named the lot in a report, or been sent it by `to`. If the lot is used up, a new hold goes only to those that shipped some.
+- A warehouse gets a new hold, which it has to acknowledge, whenever the list of failed tests on its lot changes. Lifts are repeated until they're acknowledged too.
+- Unacknowledged holds and lifts are all sent again at each `--repeat`, and whenever the worker starts.
+- A pass that doesn't name a failed test lifts nothing, however late it comes. Any laboratory may retest, and a retest may arrive before the failure. A failed retest is a new hold.
+- A movement is refused if it doesn't balance, names a lot twice, makes a lot whose name is taken, or draws more than is left. A parked one can be refused for that last reason when its sources arrive.
+- A parked movement reserves its new lots' names, but no grams. Reporting a movement under the same id replaces it. Otherwise a different report under an old id is just a new report.
+- Holds follow a movement even if it was refused or replaced, since the coffee may really have been mixed. Only a retest frees a lot that was linked by mistake.
+- A request is answered once, and a denied one isn't kept for later. It waits until every laboratory's feed has been read to its end, so while one can't be read, no request is answered. Holds still go out.
+- If a hold overtakes a clearance that hasn't been sent, the clearance waits for the lift. Its grams still count as shipped, and `departed` lists them.
+- A line that can't be read is refused and logged. If it's a laboratory's, and its `id` and `lot` can be read, it also counts as a failed test.
+- Lot names are compared exactly, so `a` isn't `A`. `status` points out failed tests of lots that aren't on the books.
+- A feed that's replaced, or cut short, is read again from its top. An edit to its earlier lines may go unnoticed until a restart. A missing feed counts as empty.
+- No link in a party's folder is followed. A folder whose name begins with a dot, or has a control character, isn't a party.
+- The worker exits with 1 if another is running on its folder, if it can't list the parties or write its journal, or if the journal is damaged before its last line. A damaged last line is dropped, and its reports are read again from the feeds.
