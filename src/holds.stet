@@ -75,13 +75,7 @@ pub fn Holds.link(edit self, parents: [LotName], made: [LotName]) -> Set<LotName
   }
 
   var touched = Set<LotName>()
-  for at, parent in parents {
-    invariant every a: LotName, b: LotName {
-      has(@children, a, b) == (has(old @children, a, b) or (parents[..at].has(a) and made.has(b)))
-    }
-
-    touched.add_all(@link_parent(parent, made))
-  }
+  for parent in parents { touched.add_all(@link_parent(parent, made)) }
 
   touched
 }

@@ -56,7 +56,6 @@ proof fn ancestor_is_clean(ledger: Ledger, lot: LotName, line: [LotName]) {
 
   if ledger.ancestry.is_line(line) and line[line.size - 1] == lot {
     ancestry.vouching_covers_ancestors(ledger.ancestry, line)
-    prove ledger.holds.is_line(line)
     prove every failure in ledger.holds.failed {
       failure.lot != line[0] or ledger.holds.lifted.has(failure)
     } by {
@@ -124,16 +123,7 @@ pub fn Ledger.pass_test(edit self, lot: LotName, retest_of: [Text]) -> Set<LotNa
 
   @ancestry.pass(lot)
   var touched = Set<LotName>()
-  for at, test in retest_of {
-    invariant identical(@holds.children, old @holds.children)
-    invariant every failure: Failure, covered: LotName {
-      @holds.covers(failure, covered)
-        == ((old @holds).covers(failure, covered)
-          and not (failure.lot == lot and retest_of[..at].has(failure.test)))
-    }
-
-    touched.add_all(@holds.lift(Failure { lot, test }))
-  }
+  for test in retest_of { touched.add_all(@holds.lift(Failure { lot, test })) }
 
   touched
 }

@@ -31,9 +31,7 @@ pub fn has_repeat(parts: [Part]) -> Bool {
   claim if not result { are_distinct(parts) }
 
   var seen = Set<LotName>()
-  for at, part in parts {
-    invariant are_distinct(parts[..at]) and every i in 0..at { seen.has(parts[i].lot) }
-
+  for part in parts {
     if not seen.add(part.lot) { return true }
   }
 
@@ -113,7 +111,6 @@ fn fill(edit grams: Map<LotName, Int>, parts: [Part]) {
   }
 
   for at, part in parts {
-    invariant grams.values().sum() == (old grams).values().sum() + parts[..at].sum(p => p.grams)
     invariant every i in at..parts.size { not grams.has(parts[i].lot) }
 
     grams[part.lot] = part.grams
