@@ -70,7 +70,7 @@ Notices are numbered for each party, and may arrive twice. For each lot, the hol
 
 - A request is cleared only if every lot in its history is on the books, every purchase in that history has passed, and none of those lots has a failed test that still stands. A denial always has a cause.
 - A failed test that stands covers every lot that was reported to contain some of it, however far down, and whether the movement was booked, parked or refused.
-- A retest lifts the holds that it names, and no others.
+- A retest lifts the holds that it names, and no others. Nothing else ends a hold.
 - The grams bought equal those in stock, shipped and lost. No lot goes below zero, and a movement loses just what it declares.
 - Sending a hold, or acknowledging another notice, doesn't stop it from being due again. A clearance isn't due while its warehouse has a hold on that lot.
 - Reports take effect only after the journal has been synced, and a repeated one changes nothing.

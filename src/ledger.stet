@@ -21,6 +21,19 @@ pub type Ledger {
   // They follow the parked ones too.
   claim every _, movement in @parking.movements { is_followed(@holds, movement) }
 
+  // No link is ever forgotten, and only a pass can end a hold.
+  claim every method {
+    every parent: LotName, child: LotName {
+      if has(old @holds.children, parent, child) { has(@holds.children, parent, child) }
+    }
+  }
+
+  claim every method except [pass_test] {
+    every failure: Failure {
+      if (old @holds).stands(failure) { @holds.stands(failure) }
+    }
+  }
+
 spec fn is_followed(graph: Holds, movement: Movement) -> Bool {
   every source in movement.from {
     every made in movement.into { has(graph.children, source.lot, made.lot) }
