@@ -5,6 +5,7 @@ import server/scenarios {
   CommandResult, HostProcess, main_host, read_file, run_command, start_command, wait, write_file,
 }
 import ./lines { ack, blend, failed, passed, purchase, ship, transfer }
+import ./old_journals { overdrawn, topped_up }
 
 const huila = "warehouses/huila"
 const port = "warehouses/port"
@@ -214,5 +215,31 @@ test "status shows the books and all that's waiting" with scenarios {
       "unacknowledged: huila's notice 4, lift B",
       "unacknowledged: huila's notice 5, hold C",
     ]
+  })
+}
+
+fn write_journal(batches: [Text]) { write_file("d/journal", batches.join("\n") + "\n") }
+
+test "an old folder's clearance of a topped-up lot stands, with its number and its grams"
+    with scenarios {
+  with_machine(() => {
+    books = "bought 100000 g = 50000 g in stock + 50000 g shipped + 0 g lost\n"
+    write_journal(topped_up[..7])
+    expect run_command("status d") == CommandResult { stdout: books }
+
+    write_journal(topped_up[..8])
+    expect run_command("departed d") == CommandResult {
+      stdout: "C: 50000 g left huila on request 4, and is held by cenicafe/t2 on U\n",
+    }
+
+    write_journal(topped_up)
+    expect run_command("status d") == CommandResult {
+      stdout: "{books}failed: cenicafe/t2 on U\nunacknowledged: huila's notice 4, hold C\n",
+    }
+
+    write_journal(overdrawn)
+    expect run_command("status d") == CommandResult {
+      stdout: "bought 70000 g = 9500 g in stock + 60000 g shipped + 500 g lost\n",
+    }
   })
 }

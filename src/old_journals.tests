@@ -1,0 +1,29 @@
+// Journals that were written when requests took no account of refused movements.
+
+// C is topped up with the untested U, and 50000 g of it are cleared. In the last two lines, U fails
+// and huila acknowledges the hold on U.
+pub const topped_up: List<Text> = [
+  `d72671de {"entries":[{"report":{"lab":["cenicafe",{"type":"passed","id":"t1","lot":"C","retest_of":[]}]}}]}`,
+  `af4fefa4 {"entries":[{"report":{"warehouse":["huila",{"type":"purchase","id":"1","lot":"C","grams":70000}]}}]}`,
+  `0d8f8458 {"entries":[{"report":{"warehouse":["huila",{"type":"purchase","id":"2","lot":"U","grams":30000}]}}]}`,
+  `17ac0402 {"entries":[{"report":{"warehouse":["huila",{"type":"blend","id":"3","from":[{"lot":"U","grams":30000}],"into":{"lot":"C","grams":30000},"loss":0}]}}]}`,
+  `833db25d {"entries":[{"sent":[{"role":"warehouse","name":"huila"},[1]]}]}`,
+  `63d6a418 {"entries":[{"report":{"warehouse":["huila",{"type":"ship","id":"4","lot":"C","grams":50000}]}}]}`,
+  `05a9c0f3 {"entries":[{"sent":[{"role":"warehouse","name":"huila"},[2]]}]}`,
+  `95df5c2c {"entries":[{"report":{"lab":["cenicafe",{"type":"failed","id":"t2","lot":"U"}]}}]}`,
+  `3eefa8f0 {"entries":[{"report":{"warehouse":["huila",{"type":"ack","id":"5","notice":3}]}}]}`,
+]
+
+// C is topped up with the unreported X, and 60000 g of it are cleared. That leaves too little for
+// the first of two splits.
+pub const overdrawn: List<Text> = [
+  `d72671de {"entries":[{"report":{"lab":["cenicafe",{"type":"passed","id":"t1","lot":"C","retest_of":[]}]}}]}`,
+  `af4fefa4 {"entries":[{"report":{"warehouse":["huila",{"type":"purchase","id":"1","lot":"C","grams":70000}]}}]}`,
+  `cc40d2c9 {"entries":[{"report":{"warehouse":["huila",{"type":"blend","id":"2","from":[{"lot":"C","grams":70000},{"lot":"X","grams":30000}],"into":{"lot":"C","grams":100000},"loss":0}]}}]}`,
+  `833db25d {"entries":[{"sent":[{"role":"warehouse","name":"huila"},[1]]}]}`,
+  `42a1d08c {"entries":[{"report":{"warehouse":["huila",{"type":"ship","id":"3","lot":"C","grams":60000}]}}]}`,
+  `05a9c0f3 {"entries":[{"sent":[{"role":"warehouse","name":"huila"},[2]]}]}`,
+  `639fcb94 {"entries":[{"report":{"warehouse":["huila",{"type":"split","id":"4","from":{"lot":"C","grams":20000},"into":[{"lot":"S","grams":20000}],"loss":0}]}}]}`,
+  `cef51356 {"entries":[{"sent":[{"role":"warehouse","name":"huila"},[3]]}]}`,
+  `f78f6aab {"entries":[{"report":{"warehouse":["huila",{"type":"split","id":"5","from":{"lot":"C","grams":10000},"into":[{"lot":"T","grams":9500}],"loss":500}]}}]}`,
+]
