@@ -7,10 +7,10 @@ pub fn purchase(lot: Str, grams: Int) -> Text {
   json.object().put("type", "purchase").put("id", lot).put("lot", lot).put("grams", grams).finish()
 }
 
-// Its id is the name of the lot that it makes.
-pub fn blend(from: [(Str, Int)], into: Str, grams: Int, loss: Int = 0) -> Text {
+// Unless it's given an id, that's the name of the lot that it makes.
+pub fn blend(from: [(Str, Int)], into: Str, grams: Int, loss: Int = 0, id: Str? = none) -> Text {
   sources = from.map(((lot, taken)) => part(lot, taken)).join(",")
-  "\{\"type\":\"blend\",\"id\":\"{into}\",\"from\":[{sources}],\"into\":{part(into, grams)},\"loss\":{loss}\}"
+  "\{\"type\":\"blend\",\"id\":\"{id else into}\",\"from\":[{sources}],\"into\":{part(into, grams)},\"loss\":{loss}\}"
 }
 
 // A split into one part, which goes to another warehouse.

@@ -35,6 +35,10 @@ fn notices(party: Str) -> List<Text> {
 
 data Brief is json.Json { notice: Int, type: Text, lot: Text = "-" }
 
+fn last_notice(party: Str) -> Text {
+  (read_file("d/{party}/notices.jsonl") else "").lines().last() else ""
+}
+
 test "a hold is repeated until it's acknowledged, and so is its lift" with scenarios {
   with_machine(() => {
     _ = start_worker()
@@ -215,6 +219,23 @@ test "status shows the books and all that's waiting" with scenarios {
       "unacknowledged: huila's notice 4, lift B",
       "unacknowledged: huila's notice 5, hold C",
     ]
+  })
+}
+
+test "a lot that was topped up with untested coffee is denied until that passes" with scenarios {
+  with_machine(() => {
+    _ = start_worker()
+    report(lab, [passed("C")])
+    report(huila, [purchase("C", 70000), purchase("U", 30000)])
+    report(huila, [blend([("U", 30000)], "C", 30000, id: "3"), ship("4", "C", 70000)])
+    wait(2s)
+    expect last_notice(huila)
+      == `{"type":"denied","notice":2,"id":"4","lot":"C","why":"no passed test yet for U"}`
+
+    report(lab, [passed("U")])
+    report(huila, [ship("5", "C", 70000)])
+    wait(2s)
+    expect notices(huila) == ["1 refused -", "2 denied C", "3 cleared C"]
   })
 }
 
