@@ -9,7 +9,7 @@ import ./reports {
 const warehouses: List<PartyName> = ["huila", "cauca", "port"]
 
 // A purchase or a movement.
-data Making { warehouse: PartyName, from: List<Part>, into: List<Part> }
+data Making { warehouse: PartyName, id: Text, from: List<Part>, into: List<Part> }
 
 type Model {
   makings: List<Making> = [],
@@ -22,11 +22,13 @@ type Model {
 fn names(parts: [Part], lot: Str) -> Bool { parts.any(part => part.lot == lot) }
 
 // The lot, and every lot that it contains some of.
-fn Model.contents(self, lot: LotName) -> Set<LotName> {
+fn Model.contents(self, lot: LotName) -> Set<LotName> { trace_back(lot, @makings) }
+
+fn trace_back(lot: LotName, makings: [Making]) -> Set<LotName> {
   var found = Set.of([lot]), size = 0
   while size < found.size {
     size = found.size
-    for making in @makings {
+    for making in makings {
       if making.into.any(part => found.has(part.lot)) {
         found.extend(making.from.map(part => part.lot))
       }
@@ -83,6 +85,38 @@ fn Model.has_handled(self, warehouse: PartyName, lot: LotName) -> Bool {
   }))
 }
 
+// The splits and blends that no later one has corrected, whatever became of them.
+fn Model.uncorrected(self) -> List<Making> {
+  movements = @makings.filter(making => not making.from.is_empty())
+  Map.of(movements, making => ((making.warehouse, making.id), making)).values()
+}
+
+// Returns "cleared", or why not. All that it takes from the desk is what's on the books.
+fn Model.answer(self, office: Desk, request: Request) -> Text {
+  books = office.ledger.ancestry.sources
+  booked = books.map((lot, sources) => Making {
+    warehouse: "any",
+    id: "",
+    from: sources.map(source => Part { lot: source, grams: 1 }),
+    into: [Part { lot, grams: 1 }],
+  })
+
+  history = trace_back(request.lot, booked + @uncorrected()).keys()
+  if not @holds_on(request.lot).is_empty() { return "held" }
+  if history.any(lot => not books.has(lot)) {
+    return "it, or one of its sources, hasn't been reported"
+  }
+
+  untested =
+    history.filter(lot => books[lot].is_empty() and not @passes.any(pass => pass.lot == lot))
+  if not untested.is_empty() {
+    return "no passed test yet for {untested.sorted().join(", ")}"
+  }
+
+  left = office.ledger.stock.grams[request.lot]
+  if left < request.grams { "only {left} g are left" } else { "cleared" }
+}
+
 // Returns true if the desk cleared a request.
 fn step(edit model: Model, edit office: Desk, report: Report) -> Bool {
   shipments = office.shipments.size
@@ -93,13 +127,14 @@ fn step(edit model: Model, edit office: Desk, report: Report) -> Bool {
     :lab(_, :failed(sample)) => model.failures.push(sample)
     :warehouse(warehouse, :purchase(bought)) => model.makings.push(Making {
       warehouse,
+      id: bought.id,
       from: [],
       into: [Part { lot: bought.lot, grams: bought.grams }],
     })
     :warehouse(warehouse, :split(split)) =>
-      model.makings.push(Making { warehouse, from: [split.from], into: split.into })
+      model.makings.push(Making { warehouse, id: split.id, from: [split.from], into: split.into })
     :warehouse(warehouse, :blend(blend)) =>
-      model.makings.push(Making { warehouse, from: blend.from, into: [blend.into] })
+      model.makings.push(Making { warehouse, id: blend.id, from: blend.from, into: [blend.into] })
     :warehouse(warehouse, :ship(request)) => {
       model.asked.push((warehouse, request.lot))
       if is_cleared { model.cleared.push((warehouse, request)) }
@@ -262,5 +297,66 @@ test "however muddled the reports are, held coffee is never cleared, and its kee
     }
 
     check_orders(model, office, Name.all.map(name => name.name))
+  }
+}
+
+fn any_part(edit rng: random.Rng) -> Part { Part { lot: "L{rng.below(8)}", grams: 2 } }
+
+// Makes up a report from so few names, ids and grams that movements are parked, refused for every
+// reason, and corrected. Requests are frequent, so that they come between all of those.
+fn slip(edit rng: random.Rng, id: Text) -> Report {
+  warehouse = warehouses[rng.below(2)]
+  (a, b, c) = (any_part(edit rng), any_part(edit rng), any_part(edit rng))
+  reused = "{rng.below(2)}"
+  loss = if rng.below(5) == 0 { 1 } else { 0 }
+  match rng.below(60) {
+    0 => :lab("lab", :failed(Sample { id: "f", lot: a.lot }))
+    1..=12 => :lab("lab", :passed(Pass { id, lot: a.lot, retest_of: ["lab/f"] }))
+    13..=22 =>
+      :warehouse(warehouse, :purchase(Purchase { id: reused, lot: a.lot, grams: 1 + rng.below(9) }))
+    23..=26 => :warehouse(warehouse, :blend(Blend { id: reused, from: [a], into: b, loss }))
+    27..=30 => :warehouse(warehouse, :blend(Blend {
+      id: reused,
+      from: [a, b],
+      into: Part { ..c, grams: 4 },
+      loss,
+    }))
+    31..=34 => :warehouse(warehouse, :split(Split {
+      id: reused,
+      from: Part { ..a, grams: 4 },
+      into: [b, c],
+      loss,
+    }))
+    else => :warehouse(warehouse, :ship(Request { id, lot: a.lot, grams: 1 }))
+  }
+}
+
+// Returns what the warehouse is told, in the words of `Model.answer`.
+fn answer_given(office: Desk, warehouse: PartyName, id: Str) -> Text {
+  for _, message in office.bags[Party.warehouse(warehouse)].pending {
+    if message is :cleared(cleared) and cleared.id == id { return "cleared" }
+    if message is :denied(denied) and denied.id == id {
+      return if denied.why.starts_with("held by ") { "held" } else { denied.why }
+    }
+  }
+
+  "no answer"
+}
+
+test "each answer follows from the books and every uncorrected report" (seed: u64) {
+  set_time_limit(120s)
+  var rng = random.new(seed)
+  for _ in 0..10 {
+    var model = Model {}, office = Desk.new()
+    for n in 0..100 {
+      report = slip(edit rng, "n{n}")
+      if report is :warehouse(warehouse, :ship(request)) {
+        expected = model.answer(office, request)
+        _ = step(edit model, edit office, report)
+        expect answer_given(office, warehouse, request.id) == expected
+      } else if not office.has_seen(report) {
+        _ = step(edit model, edit office, report)
+      }
+    }
   }
 }
