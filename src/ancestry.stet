@@ -1,33 +1,57 @@
-// Where each lot on the books came from, and whether the purchases in it have passed.
+// Where each lot came from, and whether all the coffee in it is known and has passed.
+//
+// A lot's history takes in refused movements, since the coffee may really have been mixed. So it
+// may have lots that aren't on the books, and cycles.
+import ./holds { has }
+import ./parking { Origin }
+import ./refusals { Refusals }
 import ./reports { LotName }
+import ./stock { Movement }
+
+// Which movements make up a history. `booked_only` is for replaying the requests in an old journal,
+// which were answered that way.
+pub type Tracing = booked_only | booked_and_refused
 
 pub type Ancestry {
-  // A purchase has no sources.
+  // The lots on the books, and what they were booked from. A purchase has no sources.
   pub readonly sources: Map<LotName, List<LotName>> = Map(),
+  pub readonly refusals: Refusals = Refusals.new(),
+  pub readonly tracing: Tracing = :booked_and_refused,
   // A result can arrive before its lot does.
   pub readonly passed: Set<LotName> = Set(),
-  // The lots whose purchases were all found to have passed. A pass is never taken back (a later
-  // failure is a hold), so a search can stop at these however long their history is.
+  // The lots whose whole history was found to be sound, at which a search can stop. A pass is never
+  // taken back (a later failure is a hold), so only a refused movement can put one in doubt again.
   pub readonly vouched: Set<LotName> = Set(),
 }
   claim every _, from in @sources {
     every source in from { @sources.has(source) }
   }
-  claim every lot in @vouched {
-    @sources.has(lot)
-      and (@passed.has(lot) or not @sources[lot].is_empty())
-      and every source in @sources[lot] { @vouched.has(source) }
+  claim every lot in @vouched { @is_sound(lot) }
+  claim every source: LotName, lot: LotName {
+    if @vouched.has(lot) and @is_source(source, lot) { @vouched.has(source) }
   }
 
 pub fn Ancestry.new() -> Ancestry { Ancestry {} }
 
-pub spec fn Ancestry.is_source(self, source: LotName, lot: LotName) -> Bool {
+pub spec fn Ancestry.is_booked_source(self, source: LotName, lot: LotName) -> Bool {
   @sources.has(lot) and @sources[lot].has(source)
 }
 
-// Each lot of the line was made from the one before it.
+pub spec fn Ancestry.is_source(self, source: LotName, lot: LotName) -> Bool {
+  @is_booked_source(source, lot)
+    or (@tracing is :booked_and_refused and @refusals.is_source(source, lot))
+}
+
+// Some of each lot of the line went into the next.
 pub spec fn Ancestry.is_line(self, line: [LotName]) -> Bool {
   line.size > 0 and every i in 1..line.size { @is_source(line[i - 1], line[i]) }
+}
+
+// A lot is in its own history.
+pub spec fn Ancestry.is_in_history(self, ancestor: LotName, lot: LotName) -> Bool {
+  any line: List<LotName> {
+    @is_line(line) and line[0] == ancestor and line[line.size - 1] == lot
+  }
 }
 
 // The lot is on the books, and has passed if it's a purchase.
@@ -63,41 +87,89 @@ pub fn Ancestry.add(edit self, lots: [LotName], from: [LotName]) {
 
 pub fn Ancestry.pass(edit self, lot: LotName) { @passed.add(lot) }
 
-// Returns the purchases in this lot that haven't passed.
-pub fn Ancestry.untested(edit self, lot: LotName) -> List<LotName> {
-  require @sources.has(lot)
-  claim if result.is_empty() { @vouched.has(lot) }
-  claim every purchase in result { @sources.has(purchase) and not @is_sound(purchase) }
-  claim identical(@sources, old @sources) and identical(@passed, old @passed)
+pub fn Ancestry.set_tracing(edit self, tracing: Tracing) {
+  @tracing = tracing
+  @vouched = Set()
+}
 
-  found = @unvouched_ancestors(lot)
-  missing =
-    found.keys().filter(ancestor => @sources[ancestor].is_empty() and not @passed.has(ancestor))
+// `children` leads from each lot to at least those that it went into.
+pub fn Ancestry.add_refused(
+  edit self,
+  origin: Origin,
+  movement: Movement,
+  children: Map<LotName, Set<LotName>>,
+) {
+  proved require not @refusals.movements.has(origin)
+  proved require @is_within(children)
+
+  made = movement.into.map(part => part.lot)
+  if @tracing is :booked_and_refused
+      and made.any(lot => @vouched.has(lot))
+      and not @unsound(movement.from.map(part => part.lot)).is_empty() {
+    @doubt(made, children)
+  }
+
+  @refusals.add(origin, movement)
+}
+
+pub fn Ancestry.remove_refused(edit self, origin: Origin) { @refusals.remove(origin) }
+
+pub spec fn Ancestry.is_within(self, children: Map<LotName, Set<LotName>>) -> Bool {
+  every source: LotName, lot: LotName {
+    if @is_source(source, lot) { has(children, source, lot) }
+  }
+}
+
+// Stops vouching for these lots and for all that was made from them.
+fn Ancestry.doubt(edit self, lots: [LotName], children: Map<LotName, Set<LotName>>) {
+  proved require @is_within(children)
+  claim every lot in lots { not @vouched.has(lot) }
+
+  var waiting = copy lots
+  while waiting.pop() is some(next) {
+    if @vouched.swap_remove(next) and children.get(next) is some(made) {
+      waiting.append(made.keys())
+    }
+  }
+}
+
+// Returns the lots in the history of these that aren't on the books, or are purchases with no pass.
+pub fn Ancestry.unsound(edit self, lots: [LotName]) -> List<LotName> {
+  claim if result.is_empty() {
+    every lot in lots { @vouched.has(lot) }
+  }
+
+  claim every lot in result { not @is_sound(lot) }
+  claim identical(self, Ancestry { ..old self, vouched: @vouched })
+
+  found = @unvouched_ancestors(lots)
+  missing = found.keys().filter(lot => {
+    not @sources.has(lot) or (@sources[lot].is_empty() and not @passed.has(lot))
+  })
+
   if missing.is_empty() { @vouched.add_all(found) }
   missing
 }
 
-// These include the lot itself.
-fn Ancestry.unvouched_ancestors(self, lot: LotName) -> Set<LotName> {
-  require @sources.has(lot)
-  claim result.has(lot)
-  claim every ancestor in result {
-    @sources.has(ancestor)
-      and every source in @sources[ancestor] { result.has(source) or @vouched.has(source) }
+// These include the lots themselves, unless they're vouched for.
+fn Ancestry.unvouched_ancestors(self, lots: [LotName]) -> Set<LotName> {
+  claim every lot in lots { result.has(lot) or @vouched.has(lot) }
+  claim every source: LotName, lot: LotName {
+    if result.has(lot) and @is_source(source, lot) { result.has(source) or @vouched.has(source) }
   }
 
-  var found = Set<LotName>(), waiting: List<LotName> = [lot]
+  var found = Set<LotName>(), waiting = copy lots
   while waiting.pop() is some(next) {
-    invariant found.has(lot) or waiting.has(lot)
-    invariant every ancestor in waiting { @sources.has(ancestor) }
-    invariant every ancestor in found {
-      @sources.has(ancestor) and every source in @sources[ancestor] {
+    invariant every lot in lots { found.has(lot) or waiting.has(lot) or @vouched.has(lot) }
+    invariant every source: LotName, lot: LotName {
+      if found.has(lot) and @is_source(source, lot) {
         found.has(source) or waiting.has(source) or @vouched.has(source)
       }
     }
 
-    if not found.add(next) { continue }
-    waiting.extend(@sources[next].filter(source => not @vouched.has(source)))
+    if @vouched.has(next) or not found.add(next) { continue }
+    if @sources.get(next) is some(booked) { waiting.extend(booked) }
+    if @tracing is :booked_and_refused { waiting.append(@refusals.sources_of(next)) }
   }
 
   found

@@ -6,9 +6,9 @@ test "a blend waits for every purchase in it, and its own pass is no substitute"
   ancestry.add(["D"], ["C", "B"])
   ancestry.pass("D")
 
-  expect ancestry.untested("A") == [] and ancestry.untested("D") == ["B"]
+  expect ancestry.unsound(["A"]) == [] and ancestry.unsound(["D"]) == ["B"]
   ancestry.pass("B")
-  expect ancestry.untested("D") == []
+  expect ancestry.unsound(["D"]) == []
 }
 
 test "a lot that's split and blended back a thousand times is searched once" {
@@ -19,5 +19,5 @@ test "a lot that's split and blended back a thousand times is searched once" {
     ancestry.add(["L{n + 1}"], ["L{n}a", "L{n}b"])
   }
 
-  expect ancestry.untested("L1000") == ["L0"]
+  expect ancestry.unsound(["L1000"]) == ["L0"]
 }

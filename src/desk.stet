@@ -1,5 +1,6 @@
 // All of the worker's state. It takes reports one at a time, and fills the mailbags. The same
 // reports in the same order always give the same state, which is how a restart recovers it.
+import ./ancestry { Tracing }
 import ./holds { Failure }
 import ./ledger { Denial, Ledger, Refusal }
 import ./mailbag { Cleared, Denied, Mailbag, Message, Refused }
@@ -46,6 +47,8 @@ pub fn Desk.receive(edit self, report: Report) {
 pub fn Desk.mark_sent(edit self, party: Party, numbers: [Int]) {
   @bags.get_or_insert(party, Mailbag.new()).mark_sent(numbers)
 }
+
+pub fn Desk.set_tracing(edit self, tracing: Tracing) { @ledger.set_tracing(tracing) }
 
 fn Desk.receive_from_lab(edit self, lab: PartyName, report: LabReport) {
   touched = match report {

@@ -1,4 +1,4 @@
-import ./lines { ack, blend, failed, passed, purchase, ship, transfer }
+import ./lines { ack, blend, failed, passed, purchase, ship, split, transfer }
 
 fn party(name: PartyName) -> Party {
   Party { role: if name == "lab" { :lab } else { :warehouse }, name }
@@ -21,6 +21,17 @@ fn Desk.mail(edit self, to: PartyName) -> List<Text> {
     :denied(denied) => "denied {denied.id}: {denied.why}"
     :refused(refused) => "refused {refused.id else "a line"}: {refused.why}"
   })
+}
+
+// Has huila ask to ship, and returns "cleared", or why not.
+fn Desk.ask(edit self, lot: Str, grams: Int) -> Text {
+  count = @bags.get(party("huila"))?.count else 0
+  @hear("huila", [ship("s{count}", lot, grams)])
+  match @bags[party("huila")].pending[count + 1] {
+    :cleared(_) => "cleared"
+    :denied(denied) => denied.why
+    else => "no answer"
+  }
 }
 
 test "a late failure reaches each warehouse that has or shipped some, and no other" {
@@ -79,4 +90,61 @@ test "each refusal and denial says why, to whoever sent the report" {
     "refused A: there's already a lot A",
     "refused A: it names a lot twice",
   ]
+}
+
+const unreported = "it, or one of its sources, hasn't been reported"
+
+test "a lot that has shipped is denied after a top-up, until that's bought and has passed" {
+  var desk = Desk.new()
+  desk.hear("lab", [passed("C")])
+  desk.hear("huila", [purchase("C", 70000)])
+  expect desk.ask("C", 1000) == "cleared"
+
+  desk.hear("huila", [blend([("C", 69000), ("X", 30000)], "C", 99000)])
+  expect desk.ask("C", 1000) == unreported
+  desk.hear("huila", [purchase("X", 30000)])
+  expect desk.ask("C", 1000) == "no passed test yet for X"
+  desk.hear("lab", [passed("X")])
+  expect desk.ask("C", 1000) == "cleared"
+}
+
+test "a refused blend reaches what's made from its lot, earlier or later, and no sister lot" {
+  var desk = Desk.new()
+  desk.hear("lab", [passed("C")])
+  desk.hear("huila", [purchase("C", 10), purchase("U", 1), split("1", "C", [("S1", 5), ("S2", 5)])])
+  if each(false, true) {
+    expect desk.ask("S1", 1) == "cleared" and desk.ask("S2", 1) == "cleared"
+  }
+
+  topped = each("C", "S1")
+  desk.hear("huila", [blend([("U", 1)], topped, 1), split("2", "S1", [("T", 1)])])
+  untested = "no passed test yet for U"
+  expect desk.ask("S1", 1) == untested and desk.ask("T", 1) == untested
+  expect desk.ask("S2", 1) == if topped == "C" { untested } else { "cleared" }
+}
+
+test "only the same warehouse and id correct a refused blend, and holds still follow it" {
+  var desk = Desk.new()
+  desk.hear("lab", [passed("A")])
+  desk.hear("huila", [purchase("A", 1000), blend([("Ax", 1000)], "M", 900, id: "7")])
+
+  (sender, id) = each(("huila", "7"), ("huila", "8"), ("cauca", "7"))
+  desk.hear(sender, [blend([("A", 1000)], "M", 900, loss: 100, id: id)])
+  expect desk.ledger.stock.grams.get("M") == 900
+  expect desk.ask("M", 900) == if sender == "huila" and id == "7" { "cleared" } else { unreported }
+
+  desk.hear("lab", [failed("1", "Ax")])
+  expect desk.ask("M", 900) == "held by lab/1 on Ax"
+}
+
+test "a parked blend that's refused in the end counts, unless a later report has its id" {
+  var desk = Desk.new()
+  desk.hear("lab", [passed("A"), passed("C")])
+  desk.hear("huila", [purchase("A", 5), purchase("C", 5), blend([("U", 5)], "M", 5, id: "7")])
+  is_corrected = each(false, true)
+  if is_corrected { desk.hear("huila", [blend([("X", 5)], "C", 5, id: "7")]) }
+
+  desk.hear("huila", [purchase("U", 4), blend([("A", 5)], "M", 5, id: "8")])
+  expect desk.ask("M", 1) == if is_corrected { "cleared" } else { "no passed test yet for U" }
+  expect desk.ask("C", 1) == if is_corrected { unreported } else { "cleared" }
 }

@@ -6,10 +6,12 @@
 import crc
 import io
 import json { Json }
+import ./ancestry { Tracing }
 import ./desk { Desk }
 import ./reports { Party, Report }
 
-pub type Entry = report(Report) | sent(Party, List<Int>)
+// `tracing` says how the requests after it are judged. Before the first, it's by the books alone.
+pub type Entry = report(Report) | sent(Party, List<Int>) | tracing(Tracing)
 
 data Batch { entries: List<Entry> }
 Batch is Json { is_saved = true }
@@ -27,18 +29,29 @@ pub fn apply(edit state: Desk, entry: Entry) {
   match entry {
     :report(report) => state.receive(report)
     :sent(party, numbers) => state.mark_sent(party, numbers)
+    :tracing(tracing) => state.set_tracing(tracing)
   }
 }
 
 pub fn open(folder: Path) -> (Journal, Desk) {
+  // However old the folder is, refused movements count for new requests.
+  claim if succeeds { result.1.ledger.ancestry.tracing is :booked_and_refused }
+
   var log = io.open_appender("{folder}/journal", wait: 0s)
-  (state, end) = replay(log.file)
+  var (state, end) = replay(log.file)
   if end < log.size { Log.line("dropping the journal's unfinished last line") }
   log.cut_to(end)
 
   // A worker that was killed may have written a batch and not synced it.
   log.sync()
-  (Journal { log }, state)
+  var journal = Journal { log }
+  if state.ledger.ancestry.tracing is :booked_only {
+    entry = Entry.tracing(:booked_and_refused)
+    journal.add([entry])
+    apply(edit state, entry)
+  }
+
+  (journal, state)
 }
 
 // This takes no lock, so it works beside a running worker.
@@ -58,6 +71,7 @@ fn checksum(text: [u8]) -> Text { Int(crc.crc32(0, text)).hex(8) }
 // Also returns where the last whole batch ends.
 fn replay(file: io.File) -> (Desk, Size) {
   var state = Desk.new()
+  state.set_tracing(:booked_only)
   var reader = file.reader(max_bytes: file.size())
   var end: Size = 0
   var line_number = 0

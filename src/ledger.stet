@@ -1,5 +1,5 @@
 // Joins the books, the ancestry and the holds, and decides what may ship.
-import ./ancestry { Ancestry }
+import ./ancestry { Ancestry, Tracing }
 import ./holds { Failure, Holds, has }
 import ./parking { Origin, Parking }
 import ./reports { Grams, LotName }
@@ -15,11 +15,12 @@ pub type Ledger {
 
   // Holds follow every movement on the books.
   claim every parent: LotName, child: LotName {
-    if @ancestry.is_source(parent, child) { has(@holds.children, parent, child) }
+    if @ancestry.is_booked_source(parent, child) { has(@holds.children, parent, child) }
   }
 
-  // They follow the parked ones too.
+  // They follow the parked and the refused ones too.
   claim every _, movement in @parking.movements { is_followed(@holds, movement) }
+  claim every _, movement in @ancestry.refusals.movements { is_followed(@holds, movement) }
 
   // No link is ever forgotten, and only a pass can end a hold.
   claim every method {
@@ -48,6 +49,8 @@ pub data Refused { origin: Origin, why: Refusal }
 pub type Denial = held(List<Failure>) | unknown | untested(List<LotName>) | too_little(Int)
 
 pub fn Ledger.new() -> Ledger { Ledger {} }
+
+pub fn Ledger.set_tracing(edit self, tracing: Tracing) { @ancestry.set_tracing(tracing) }
 
 // Every lot in this one's history is on the books, the purchases among them have passed, and none
 // has a failed test that still stands.
@@ -91,17 +94,23 @@ pub fn Ledger.ship(edit self, lot: LotName, grams: Grams) -> Denial? {
   // No request is denied without cause.
   claim match result {
     some(:held(failures)) => failures.size > 0 and failures.all(each => @holds.covers(each, lot))
-    some(:unknown) => not @ancestry.sources.has(lot)
-    some(:untested(lots)) => lots.size > 0 and lots.all(each => not @ancestry.is_sound(each))
+    some(:unknown) => any each: LotName {
+      @ancestry.is_in_history(each, lot) and not @ancestry.sources.has(each)
+    }
+    some(:untested(lots)) => lots.size > 0 and every each in lots {
+      @ancestry.is_in_history(each, lot)
+        and @ancestry.sources.has(each)
+        and not @ancestry.is_sound(each)
+    }
     some(:too_little(_)) => not @stock.has_enough(lot, grams)
     none => true
   }
 
   failures = @holds.on(lot)
   if not failures.is_empty() { return :held(failures) }
-  if not @ancestry.sources.has(lot) { return :unknown }
-  untested = @ancestry.untested(lot)
-  if not untested.is_empty() { return :untested(untested) }
+  unsound = @ancestry.unsound([lot])
+  if unsound.any(each => not @ancestry.sources.has(each)) { return :unknown }
+  if not unsound.is_empty() { return :untested(unsound) }
   if not @stock.has_enough(lot, grams) { return :too_little(@stock.grams[lot]) }
 
   @stock.ship(lot, grams)
@@ -164,9 +173,23 @@ pub fn Ledger.follow(edit self, movement: Movement) -> Set<LotName> {
 pub fn Ledger.move(edit self, origin: Origin, movement: Movement) -> List<Refused> {
   proved require is_followed(@holds, movement)
 
-  if @flaw_in(origin, movement) is some(why) { return [Refused { origin, why }] }
+  // This corrects a refused movement of the same origin, even if it's refused in its turn.
+  @ancestry.remove_refused(origin)
+  if @flaw_in(origin, movement) is some(why) { return [@refuse(origin, movement, why)] }
   @parking.add(origin, movement)
   @settle([origin])
+}
+
+// A movement that's kept off the books still counts for requests, until it's corrected.
+fn Ledger.refuse(edit self, origin: Origin, movement: Movement, why: Refusal) -> Refused {
+  proved require is_followed(@holds, movement)
+
+  // One that's there already was reported while this one was parked, and so corrects it.
+  if not @ancestry.refusals.movements.has(origin) {
+    @ancestry.add_refused(origin, movement, @holds.children)
+  }
+
+  Refused { origin, why }
 }
 
 // Finds what's wrong with a movement whatever its sources turn out to be.
@@ -194,7 +217,7 @@ fn Ledger.settle(edit self, take origins: List<Origin>) -> List<Refused> {
     @parking.remove(origin)
     if movement.from.first_where(part => not @stock.has_enough(part.lot, part.grams))
         is some(short) {
-      refused.push(Refused { origin, why: :too_little(short.lot) })
+      refused.push(@refuse(origin, movement, :too_little(short.lot)))
       continue
     }
 
@@ -210,7 +233,7 @@ fn Ledger.book(edit self, movement: Movement) {
 
   // Each new lot descends from every source of the movement.
   claim every made in movement.into {
-    every source in movement.from { @ancestry.is_source(source.lot, made.lot) }
+    every source in movement.from { @ancestry.is_booked_source(source.lot, made.lot) }
   }
 
   // allow(slow-guard): it loops over this one movement's lots.

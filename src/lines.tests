@@ -13,6 +13,12 @@ pub fn blend(from: [(Str, Int)], into: Str, grams: Int, loss: Int = 0, id: Str? 
   "\{\"type\":\"blend\",\"id\":\"{id else into}\",\"from\":[{sources}],\"into\":{part(into, grams)},\"loss\":{loss}\}"
 }
 
+pub fn split(id: Str, from: Str, into: [(Str, Int)]) -> Text {
+  source = part(from, into.sum(((_, grams)) => grams))
+  made = into.map(((lot, grams)) => part(lot, grams)).join(",")
+  "\{\"type\":\"split\",\"id\":\"{id}\",\"from\":{source},\"into\":[{made}]\}"
+}
+
 // A split into one part, which goes to another warehouse.
 pub fn transfer(from: Str, into: Str, grams: Int, to: Str) -> Text {
   made = json.object().put("lot", into).put("grams", grams).put("to", to).finish()

@@ -264,3 +264,35 @@ test "an old folder's clearance of a topped-up lot stands, with its number and i
     }
   })
 }
+
+test "new requests in an old folder heed its refused blends, and no crash changes an answer"
+    with scenarios {
+  set_time_limit(120s)
+  with_machine(() => {
+    write_journal(topped_up[..7])
+    report(huila, [ship("4", "C", 50000), ship("5", "C", 10000)])
+    simulate(() => {
+      process = start_worker()
+      wait(1s)
+      process.signal(:kill)
+      _ = process.wait_for_exit(1m)
+    })
+
+    _ = start_worker()
+    wait(2s)
+    expect Set.of(notices(huila)) == Set.of(["3 denied C"])
+    expect last_notice(huila)
+      == `{"type":"denied","notice":3,"id":"5","lot":"C","why":"no passed test yet for U"}`
+    expect run_command("status d").stdout
+      == "bought 100000 g = 50000 g in stock + 50000 g shipped + 0 g lost\n"
+  })
+}
+
+test "an old answer that may not have been sent is sent as it was given" with scenarios {
+  with_machine(() => {
+    write_journal(topped_up[..6])
+    _ = start_worker()
+    wait(2s)
+    expect last_notice(huila) == `{"type":"cleared","notice":2,"id":"4","lot":"C","grams":50000}`
+  })
+}

@@ -3,6 +3,14 @@ import ./reports { Grams, Loss, LotName, Part }
 
 pub data Movement { from: List<Part>, into: List<Part>, loss: Loss }
 
+pub spec fn Movement.draws_on(self, lot: LotName) -> Bool {
+  any part in @from { part.lot == lot }
+}
+
+pub spec fn Movement.makes(self, lot: LotName) -> Bool {
+  any part in @into { part.lot == lot }
+}
+
 pub type Stock {
   pub readonly grams: Map<LotName, Int> = Map(),
   pub readonly bought: i128 = 0,
