@@ -47,11 +47,16 @@ pub spec fn Ancestry.is_line(self, line: [LotName]) -> Bool {
   line.size > 0 and every i in 1..line.size { @is_source(line[i - 1], line[i]) }
 }
 
-// A lot is in its own history.
-pub spec fn Ancestry.is_in_history(self, ancestor: LotName, lot: LotName) -> Bool {
-  any line: List<LotName> {
-    @is_line(line) and line[0] == ancestor and line[line.size - 1] == lot
-  }
+// Unlike a List, this has no limit on its length, so a proof can always add to it.
+pub spec data Line { lots: List<LotName> }
+
+// The ancestor is one of these lots, or a line leads from it to one.
+pub spec fn Ancestry.is_in_history(self, ancestor: LotName, lots: [LotName]) -> Bool {
+  any line: Line { @leads_to(line, lots) and line.lots[0] == ancestor }
+}
+
+pub spec fn Ancestry.leads_to(self, line: Line, lots: [LotName]) -> Bool {
+  @is_line(line.lots) and lots.has(line.lots[line.lots.size - 1])
 }
 
 // The lot is on the books, and has passed if it's a purchase.
@@ -64,6 +69,26 @@ pub proof fn vouching_covers_ancestors(ancestry: Ancestry, line: [LotName]) {
   claim ancestry.is_sound(line[0])
 
   if line.size > 1 { vouching_covers_ancestors(ancestry, line[..line.size - 1]) }
+}
+
+proof fn line_is_history(ancestry: Ancestry, line: Line, lots: [LotName]) {
+  require ancestry.leads_to(line, lots)
+  claim ancestry.is_in_history(line.lots[0], lots)
+}
+
+proof fn sources_are_in_history(ancestry: Ancestry, lot: LotName, lots: [LotName]) {
+  require ancestry.is_in_history(lot, lots)
+  claim every source: LotName {
+    if ancestry.is_source(source, lot) { ancestry.is_in_history(source, lots) }
+  }
+
+  prove every source: LotName, line: Line {
+    if ancestry.leads_to(line, lots) and ancestry.is_source(source, line.lots[0]) {
+      ancestry.is_in_history(source, lots)
+    }
+  } by {
+    line_is_history(ancestry, Line { lots: [source] + line.lots }, lots)
+  }
 }
 
 // Adds new lots that were all made from the same sources.
@@ -101,6 +126,10 @@ pub fn Ancestry.add_refused(
 ) {
   proved require not @refusals.movements.has(origin)
   proved require @is_within(children)
+  claim @refusals.movements.get(origin) == movement
+  claim every other: Origin {
+    other == origin or @refusals.movements.get(other) == (old @refusals).movements.get(other)
+  }
 
   made = movement.into.map(part => part.lot)
   if @tracing is :booked_and_refused
@@ -127,6 +156,14 @@ fn Ancestry.doubt(edit self, lots: [LotName], children: Map<LotName, Set<LotName
 
   var waiting = copy lots
   while waiting.pop() is some(next) {
+    invariant every lot in lots { waiting.has(lot) or not @vouched.has(lot) }
+    invariant every lot in @vouched { (old @vouched).has(lot) }
+    invariant every a: LotName, b: LotName {
+      if (old @vouched).has(a) and has(children, a, b) and @vouched.has(b) {
+        @vouched.has(a) or waiting.has(b)
+      }
+    }
+
     if @vouched.swap_remove(next) and children.get(next) is some(made) {
       waiting.append(made.keys())
     }
@@ -139,7 +176,7 @@ pub fn Ancestry.unsound(edit self, lots: [LotName]) -> List<LotName> {
     every lot in lots { @vouched.has(lot) }
   }
 
-  claim every lot in result { not @is_sound(lot) }
+  claim every lot in result { (old self).is_in_history(lot, lots) and not @is_sound(lot) }
   claim identical(self, Ancestry { ..old self, vouched: @vouched })
 
   found = @unvouched_ancestors(lots)
@@ -153,13 +190,20 @@ pub fn Ancestry.unsound(edit self, lots: [LotName]) -> List<LotName> {
 
 // These include the lots themselves, unless they're vouched for.
 fn Ancestry.unvouched_ancestors(self, lots: [LotName]) -> Set<LotName> {
+  claim every lot in result { @is_in_history(lot, lots) }
   claim every lot in lots { result.has(lot) or @vouched.has(lot) }
   claim every source: LotName, lot: LotName {
     if result.has(lot) and @is_source(source, lot) { result.has(source) or @vouched.has(source) }
   }
 
+  prove every lot in lots { @is_in_history(lot, lots) } by {
+    line_is_history(self, Line { lots: [lot] }, lots)
+  }
+
   var found = Set<LotName>(), waiting = copy lots
   while waiting.pop() is some(next) {
+    invariant every lot in found { @is_in_history(lot, lots) }
+    invariant every lot in waiting { @is_in_history(lot, lots) }
     invariant every lot in lots { found.has(lot) or waiting.has(lot) or @vouched.has(lot) }
     invariant every source: LotName, lot: LotName {
       if found.has(lot) and @is_source(source, lot) {
@@ -168,6 +212,7 @@ fn Ancestry.unvouched_ancestors(self, lots: [LotName]) -> Set<LotName> {
     }
 
     if @vouched.has(next) or not found.add(next) { continue }
+    proof sources_are_in_history(self, next, lots)
     if @sources.get(next) is some(booked) { waiting.extend(booked) }
     if @tracing is :booked_and_refused { waiting.append(@refusals.sources_of(next)) }
   }

@@ -35,6 +35,26 @@ pub type Ledger {
     }
   }
 
+  // A movement only stops counting for requests when another of its origin takes its place.
+  claim every method except [move, refuse] {
+    every origin: Origin, movement: Movement {
+      if (old self).heeds(origin, movement) { @heeds(origin, movement) }
+    }
+  }
+
+// The movement is on the books, parked, or kept as refused.
+pub spec fn Ledger.heeds(self, origin: Origin, movement: Movement) -> Bool {
+  (@ancestry.refusals.movements.get(origin) else @parking.movements.get(origin)) == movement
+    or @is_booked(movement)
+}
+
+// Each new lot descends from every source of the movement.
+pub spec fn Ledger.is_booked(self, movement: Movement) -> Bool {
+  every made in movement.into {
+    every source in movement.from { @ancestry.is_booked_source(source.lot, made.lot) }
+  }
+}
+
 spec fn is_followed(graph: Holds, movement: Movement) -> Bool {
   every source in movement.from {
     every made in movement.into { has(graph.children, source.lot, made.lot) }
@@ -95,10 +115,10 @@ pub fn Ledger.ship(edit self, lot: LotName, grams: Grams) -> Denial? {
   claim match result {
     some(:held(failures)) => failures.size > 0 and failures.all(each => @holds.covers(each, lot))
     some(:unknown) => any each: LotName {
-      @ancestry.is_in_history(each, lot) and not @ancestry.sources.has(each)
+      (old @ancestry).is_in_history(each, [lot]) and not @ancestry.sources.has(each)
     }
     some(:untested(lots)) => lots.size > 0 and every each in lots {
-      @ancestry.is_in_history(each, lot)
+      (old @ancestry).is_in_history(each, [lot])
         and @ancestry.sources.has(each)
         and not @ancestry.is_sound(each)
     }
@@ -173,6 +193,12 @@ pub fn Ledger.follow(edit self, movement: Movement) -> Set<LotName> {
 pub fn Ledger.move(edit self, origin: Origin, movement: Movement) -> List<Refused> {
   proved require is_followed(@holds, movement)
 
+  // Whatever becomes of it, it counts for requests, and so do those of other origins.
+  claim @heeds(origin, movement)
+  claim every other: Origin, earlier: Movement {
+    if other != origin and (old self).heeds(other, earlier) { @heeds(other, earlier) }
+  }
+
   // This corrects a refused movement of the same origin, even if it's refused in its turn.
   @ancestry.remove_refused(origin)
   if @flaw_in(origin, movement) is some(why) { return [@refuse(origin, movement, why)] }
@@ -183,6 +209,11 @@ pub fn Ledger.move(edit self, origin: Origin, movement: Movement) -> List<Refuse
 // A movement that's kept off the books still counts for requests, until it's corrected.
 fn Ledger.refuse(edit self, origin: Origin, movement: Movement, why: Refusal) -> Refused {
   proved require is_followed(@holds, movement)
+  claim @ancestry.refusals.movements.get(origin)
+    == ((old @ancestry).refusals.movements.get(origin) else movement)
+  claim every other: Origin, earlier: Movement {
+    if other != origin and (old self).heeds(other, earlier) { @heeds(other, earlier) }
+  }
 
   // One that's there already was reported while this one was parked, and so corrects it.
   if not @ancestry.refusals.movements.has(origin) {
@@ -207,6 +238,10 @@ fn Ledger.flaw_in(self, origin: Origin, movement: Movement) -> Refusal? {
 fn Ledger.settle(edit self, take origins: List<Origin>) -> List<Refused> {
   var refused = List<Refused>(), next = 0
   while origins.get(next) is some(origin) {
+    invariant every other: Origin, earlier: Movement {
+      if (old self).heeds(other, earlier) { @heeds(other, earlier) }
+    }
+
     next += 1
     movement = @parking.movements.get(origin) else continue
     if movement.from.last_where(part => not @stock.grams.has(part.lot)) is some(missing) {
@@ -230,11 +265,7 @@ fn Ledger.settle(edit self, take origins: List<Origin>) -> List<Refused> {
 
 fn Ledger.book(edit self, movement: Movement) {
   proved require is_followed(@holds, movement)
-
-  // Each new lot descends from every source of the movement.
-  claim every made in movement.into {
-    every source in movement.from { @ancestry.is_booked_source(source.lot, made.lot) }
-  }
+  claim @is_booked(movement)
 
   // allow(slow-guard): it loops over this one movement's lots.
   @stock.move(movement)

@@ -30,6 +30,11 @@ pub fn Parking.add(edit self, origin: Origin, movement: Movement) {
 }
 
 pub fn Parking.remove(edit self, origin: Origin) {
+  claim not @movements.has(origin)
+  claim every other: Origin {
+    other == origin or @movements.get(other) == (old @movements).get(other)
+  }
+
   movement = @movements.swap_remove(origin) else return
   for part in movement.into { @promised.swap_remove(part.lot) }
 }

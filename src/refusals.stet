@@ -17,14 +17,40 @@ pub fn Refusals.new() -> Refusals { Refusals {} }
 
 pub fn Refusals.add(edit self, origin: Origin, movement: Movement) {
   proved require not @movements.has(origin)
+  claim @movements.get(origin) == movement
+  claim every other: Origin {
+    other == origin or @movements.get(other) == (old @movements).get(other)
+  }
 
-  for part in movement.into { @makers.get_or_insert(part.lot, Set()).add(origin) }
+  for at, part in movement.into {
+    invariant every lot: LotName, other: Origin {
+      has(@makers, lot, other)
+        == (has(old @makers, lot, other)
+          or (other == origin and movement.into[..at].any(done => done.lot == lot)))
+    }
+
+    @makers.get_or_insert(part.lot, Set()).add(origin)
+  }
+
   @movements[origin] = movement
 }
 
 pub fn Refusals.remove(edit self, origin: Origin) {
+  claim not @movements.has(origin)
+  claim every other: Origin {
+    other == origin or @movements.get(other) == (old @movements).get(other)
+  }
+
   movement = @movements.swap_remove(origin) else return
-  for part in movement.into { @makers[part.lot].swap_remove(origin) }
+  for at, part in movement.into {
+    invariant every lot: LotName, other: Origin {
+      has(@makers, lot, other)
+        == (has(old @makers, lot, other)
+          and not (other == origin and movement.into[..at].any(done => done.lot == lot)))
+    }
+
+    @makers[part.lot].swap_remove(origin)
+  }
 }
 
 // One of the movements says that some of the source went into the lot.
@@ -40,6 +66,16 @@ pub fn Refusals.sources_of(self, lot: LotName) -> List<LotName> {
   origins = @makers.get(lot) else return []
   var sources = List<LotName>()
   for origin in origins {
+    invariant every source in sources { @is_source(source, lot) }
+    invariant every done: Origin, source: LotName {
+      if origins.has(done)
+          and not _rest.has(done)
+          and @movements.has(done)
+          and @movements[done].draws_on(source) {
+        sources.has(source)
+      }
+    }
+
     sources.append(@movements[origin].from.map(part => part.lot))
   }
 
