@@ -91,8 +91,9 @@ fn Model.uncorrected(self) -> List<Making> {
   Map.of(movements, making => ((making.warehouse, making.id), making)).values()
 }
 
-// Returns "cleared", or why not. All that it takes from the desk is what's on the books.
-fn Model.answer(self, office: Desk, request: Request) -> Text {
+// Returns "cleared", or why not. All that it takes from the desk is what's on the books. A request
+// in an old journal was judged by those alone.
+fn Model.answer(self, office: Desk, request: Request, is_old: Bool) -> Text {
   books = office.ledger.ancestry.sources
   booked = books.map((lot, sources) => Making {
     warehouse: "any",
@@ -101,7 +102,7 @@ fn Model.answer(self, office: Desk, request: Request) -> Text {
     into: [Part { lot, grams: 1 }],
   })
 
-  history = trace_back(request.lot, booked + @uncorrected()).keys()
+  history = trace_back(request.lot, if is_old { booked } else { booked + @uncorrected() }).keys()
   if not @holds_on(request.lot).is_empty() { return "held" }
   if history.any(lot => not books.has(lot)) {
     return "it, or one of its sources, hasn't been reported"
@@ -348,10 +349,13 @@ test "each answer follows from the books and every uncorrected report" (seed: u6
   var rng = random.new(seed)
   for _ in 0..10 {
     var model = Model {}, office = Desk.new()
+    upgrade = if rng.below(2) == 0 { 0 } else { rng.below(100) }
+    office.set_tracing(:booked_only)
     for n in 0..100 {
+      if n == upgrade { office.set_tracing(:booked_and_refused) }
       report = slip(edit rng, "n{n}")
       if report is :warehouse(warehouse, :ship(request)) {
-        expected = model.answer(office, request)
+        expected = model.answer(office, request, is_old: n < upgrade)
         _ = step(edit model, edit office, report)
         expect answer_given(office, warehouse, request.id) == expected
       } else if not office.has_seen(report) {

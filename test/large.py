@@ -44,6 +44,12 @@ def top_up(n):
     yield {"type": "blend", "id": f"b{n}", "from": sources, "into": silo, "loss": 10}
 
 
+def tip_in(n):
+    yield {"type": "purchase", "id": f"u{n}", "lot": f"U{n}", "grams": 10}
+    delivery, silo = {"lot": f"U{n}", "grams": 10}, {"lot": f"S{n}", "grams": 10}
+    yield {"type": "blend", "id": f"r{n}", "from": [delivery], "into": silo}
+
+
 report_rounds(top_up)
 report("labs/lab", ({"type": "passed", "id": f"t{n}", "lot": f"P{n}"} for n in range(ROUNDS)))
 worker = subprocess.Popen([PROGRAM, "run", "d", "--repeat", "1h"])
@@ -62,6 +68,16 @@ try:
     report("labs/lab", [{"type": "passed", "id": "again", "lot": "P0", "retest_of": ["lab/late"]}])
     wait_for("lifted", lambda: count_notices("lift") == 2 * ROUNDS - 1)
     assert run("departed") == ""
+
+    # An untested delivery is tipped into every silo, so the last waits for them all to pass.
+    report_rounds(tip_in)
+    wait_for("refused", lambda: count_notices("refused") == ROUNDS)
+    report(WAREHOUSES[0], [{"type": "ship", "id": "early", "lot": f"S{ROUNDS - 1}", "grams": 1}])
+    wait_for("denied", lambda: count_notices("denied") == 1)
+
+    report("labs/lab", ({"type": "passed", "id": f"u{n}", "lot": f"U{n}"} for n in range(ROUNDS)))
+    report_rounds(lambda n: [{"type": "ship", "id": f"z{n}", "lot": f"S{n}", "grams": 1}])
+    wait_for("cleared again", lambda: count_notices("cleared") == 2 * ROUNDS)
 finally:
     worker.kill()
     worker.wait()
