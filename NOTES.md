@@ -1,10 +1,8 @@
 # Notes
 
 ## Open questions
-- **Should a failed test on a blend or a part reach back to its sources?** Today it holds the tested lot and all that was made from it, which is every sack that contains some of it. The lot's sources and its sister lots stay free. A laboratory that suspects those has to fail the source.
-- **Which tests does a purchase need?** Today one pass of any kind. A pass of a blend doesn't stand in for the purchases in it.
-- **When has coffee left?** Nobody reports a departure, so it counts as gone once it's cleared. It can't be brought back into stock.
-- **How do the feeds arrive?** The spec doesn't say. Today they're files of JSON lines, and whoever can write in a party's folder speaks for that party.
+- **Should a second purchase under a lot's name stop that lot from shipping?** It may be a top-up, but it names no source that could be tested. Today it's refused, and doesn't count for requests.
+- **Should a line that can't be read count, if it looks like a split or a blend?** One with a part of 0 g is an example. Today it's refused as a line, and neither holds nor requests follow it.
 
 ## Rules that must always hold
 1. No coffee is cleared to ship unless all its sources are known and have passed, and no hold covers it.
@@ -13,8 +11,14 @@
 4. Every gram that was bought is in stock, shipped or declared lost. None is made up, and none is used twice.
 5. A warehouse with held coffee is told again and again until it acknowledges, and no other warehouse can delay that.
 6. A crash or a repeated report never loses a report, or counts one twice.
+7. No coffee is cleared while an uncorrected report says that unknown or untested coffee went into it.
+8. A restart or an upgrade never changes an answer that was given.
 
 ## Other rules
+- A failed test holds the tested lot and all that was made from it. Its sources and its sister lots stay free.
+- A purchase needs one pass of any kind. A pass of a blend doesn't stand in for the purchases in it.
+- Coffee counts as gone once it's cleared, and can't be brought back into stock.
+- Whoever can write in a party's folder speaks for that party.
 - A movement or a request may take part of a lot. The rest stays in stock under the same name.
 - A lot's grams are counted for the whole federation, so any warehouse may draw on it or ship it.
 - A hold goes to each warehouse that has named the lot in a report, or been sent it by `to`. If the lot is used up, a new hold goes only to those that shipped some.
@@ -22,8 +26,11 @@
 - Unacknowledged holds and lifts are all sent again at each `--repeat`, and whenever the worker starts.
 - A pass that doesn't name a failed test lifts nothing, however late it comes. Any laboratory may retest, and a retest may arrive before the failure. A failed retest is a new hold.
 - A movement is refused if it doesn't balance, names a lot twice, makes a lot whose name is taken, or draws more than is left. A parked one can be refused for that last reason when its sources arrive.
-- A parked movement reserves its new lots' names, but no grams. Reporting a movement under the same id replaces it. Otherwise a different report under an old id is just a new report.
-- Holds follow a movement even if it was refused or replaced, since the coffee may really have been mixed. Only a retest frees a lot that was linked by mistake.
+- A parked movement reserves its new lots' names, but no grams. Reporting a movement under the same id replaces it, unless the new one doesn't balance, names a lot twice or makes a lot whose name is taken. Apart from that and from correcting a refused movement, a different report under an old id is just a new report.
+- Of a warehouse's splits and blends under one id, a request heeds those that were booked and the one that was reported last. So a correction that's refused counts in place of what it corrects, even if that was parked and is only refused afterwards. A purchase corrects nothing.
+- Holds follow a movement even if it was refused, corrected or replaced, since the coffee may really have been mixed. Only a retest frees a lot that was linked by mistake.
+- A denial gives the first reason that applies: held, not reported, no passed test, too little. A lot that isn't on the books counts as not reported, even if a parked or a refused movement names it.
+- An answer counts as given once its request is in the journal, since it may have been sent just before a crash. A movement that's refused later doesn't take it back.
 - A request is answered once, and a denied one isn't kept for later. It waits until every laboratory's feed has been read to its end, so while one can't be read, no request is answered. Holds still go out.
 - If a hold overtakes a clearance that hasn't been sent, the clearance waits for the lift. Its grams still count as shipped, and `departed` lists them.
 - A line that can't be read is refused and logged. If it's a laboratory's, and its `id` and `lot` can be read, it also counts as a failed test.

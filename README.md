@@ -66,9 +66,18 @@ Every report has a `type`, and an `id` that its sender chooses. A report that's 
 
 Notices are numbered for each party, and may arrive twice. For each lot, the hold or lift with the highest number stands. Skip a line that isn't whole JSON, which a crash can leave.
 
+## Refused splits and blends
+
+The coffee may really have been mixed, so for a request, a refused split or blend counts as having put its sources into the lots that it names as made. Those lots, and all that's made from them earlier or later, are denied while any lot in that history isn't on the books, or is a purchase with no pass.
+
+To correct a slip, the same warehouse reports a different split or blend under the same id. The refused one then no longer counts for requests, though holds still follow it.
+
+In a folder from a version without this rule, the answers that were given stand, and new requests follow the rule. Once this worker has run there, that version calls the journal damaged and stops.
+
 ## What's proved
 
-- A request is cleared only if every lot in its history is on the books, every purchase in that history has passed, and none of those lots has a failed test that still stands. A denial always has a cause.
+- A request is cleared only if every lot in its history is on the books, every purchase in that history has passed, and none of those lots has a failed test that still stands. That history runs through the booked movements and the refused ones that haven't been corrected. A denial always has a cause.
+- A split or a blend stays booked, parked or counted as refused until its warehouse reports another under the same id.
 - A failed test that stands covers every lot that was reported to contain some of it, however far down, and whether the movement was booked, parked or refused.
 - A retest lifts the holds that it names, and no others. Nothing else ends a hold.
 - The grams bought equal those in stock, shipped and lost. No lot goes below zero, and a movement loses just what it declares.
@@ -77,8 +86,8 @@ Notices are numbered for each party, and may arrive twice. For each lot, the hol
 
 ## What's only tested
 
-Reading reports and handing their fields to those rules is only tested. So is which warehouses are told of a hold or a lift, that unaffected lots stay free, that parked movements are booked in the end, and each lot's own grams. Those are compared with a slow model on shuffled reports. The feeds, the timing of repeats, a request waiting for results that are already written, and recovery are tested on a simulated machine with crashes, power cuts and failing disks, and by the scripts in test/. That a movement balances and has enough to draw on is checked again on every booking.
+Reading reports and handing their fields to those rules is only tested. So is which warehouses are told of a hold or a lift, that unaffected lots stay free, that a parked movement's lots can't ship and are booked in the end, that a corrected movement stops counting, which reason a denial gives, and each lot's own grams. Those are compared with a slow model on shuffled reports. The feeds, the timing of repeats, a request waiting for results that are already written, and recovery are tested on a simulated machine with crashes, power cuts and failing disks, and by the scripts in test/. That an upgrade leaves old answers alone is tested on old journals. That a movement balances and has enough to draw on is checked again on every booking.
 
 ## Size
 
-Nothing is ever archived, and every command replays the journal. A million reports took about 1 GB of memory and 5 s to replay, and a failure then reached a chain of 250,000 blends in 100 warehouses in about a second. A request that's denied for a missing test searches all of its lot's history that no earlier search found to have passed, so many of those on one very long chain are slow.
+Nothing is ever archived, and every command replays the journal. A million reports took about 1 GB of memory and 5 s to replay, and a failure then reached a chain of 250,000 blends in 100 warehouses in about a second. A request that's denied for a missing test or an unreported source searches all of its lot's history that no earlier search found to have passed, so many of those on one very long chain are slow. Topping a lot up with unknown or untested coffee means that it, and all that was made from it, are searched again. 5,000 such top-ups at the head of a growing chain, each followed by a pass and a request at its end, took 3 s in all.
