@@ -86,7 +86,7 @@ In a folder from a version without this rule, the answers that were given stand,
 
 ## What's only tested
 
-Reading reports and handing their fields to those rules is only tested. So is which warehouses are told of a hold or a lift, that unaffected lots stay free, that a parked movement's lots can't ship and are booked in the end, that a corrected movement stops counting, which reason a denial gives, and each lot's own grams. Those are compared with a slow model on shuffled reports. The feeds, the timing of repeats, a request waiting for results that are already written, and recovery are tested on a simulated machine with crashes, power cuts and failing disks, and by the scripts in test/. That an upgrade leaves old answers alone is tested on old journals. That a movement balances and has enough to draw on is checked again on every booking.
+Reading reports and handing their fields to those rules is only tested. So is which warehouses are told of a hold or a lift, that unaffected lots stay free, that a parked movement's lots can't ship and are booked in the end, that a corrected movement stops counting, which reason a denial gives, and each lot's own grams. Those are compared with a slow model on shuffled reports. The feeds, the timing of repeats, a request waiting for results that are already written, and recovery are tested on a simulated machine with crashes, power cuts and failing disks, and by the scripts in test/. That an upgrade leaves old answers alone, and that refused movements go on counting from then on, is tested on old journals. That a movement balances and has enough to draw on is checked again on every booking.
 
 ## Size
 
