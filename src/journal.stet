@@ -75,18 +75,19 @@ fn replay(file: io.File) -> (Desk, Size) {
   var reader = file.reader(max_bytes: file.size())
   var end: Size = 0
   var line_number = 0
-  var torn: Int? = none
+  var is_torn = false
   while reader.read_until('\n') is some(line) {
+    // A batch with another after it was synced, and its answers may have been sent.
+    if is_torn { fail Damaged { line: line_number } }
     line_number += 1
     (sum, rest) = line.cut(' ')
     if rest is some(text) and sum == checksum(text).bytes {
-      if torn is some(earlier) { fail Damaged { line: earlier } }
       if reader.position() == end + line.size { break }  // Its line feed is missing.
       batch = json.decode<Batch>(text) catch _ { fail Damaged { line: line_number } }
       for entry in batch.entries { apply(edit state, entry) }
       end += line.size + 1
-    } else if torn is none {
-      torn = line_number
+    } else {
+      is_torn = true
     }
   }
 

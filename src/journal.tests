@@ -37,6 +37,29 @@ test "damage before the last batch stops the worker, and is left for someone to 
   expect Fs.files["journal"] == damaged
 }
 
+test "damage that runs on to the last batch isn't taken for a crash's" {
+  buy(["A", "B", "C"])
+  (from, to, line) = each((`"grams":1`, `"grams":2`, 2), ("\n", "\r\n", 1))
+  damaged = Fs.files["journal"].replace(from, to)
+  Fs.files["journal"] = damaged
+  expect open(".") fails Damaged { line } and read(".") fails Damaged { line }
+  expect Fs.files["journal"] == damaged
+}
+
+test "a last batch that's whole but garbled is dropped" {
+  buy(["A", "B"])
+  Fs.files["journal"] = Fs.files["journal"].replace(`"lot":"B"`, `"lot":"X"`)
+  buy(["C"])
+  expect lots_in_stock() == ["A", "C"]
+}
+
+test "a last batch that's sound but can't be understood stops the worker" {
+  buy(["A"])
+  text = `{"entries":[{"from_a_later_version":1}]}`
+  Fs.files["journal"].extend("{checksum(text)} {text}\n")
+  expect open(".") fails Damaged { line: 3 }
+}
+
 test "only one worker has the journal at a time" {
   _first = open(".")
   expect open(".") fails io.Error { reason: :busy, .. }

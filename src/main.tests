@@ -296,3 +296,13 @@ test "an old answer that may not have been sent is sent as it was given" with sc
     expect last_notice(huila) == `{"type":"cleared","notice":2,"id":"4","lot":"C","grams":50000}`
   })
 }
+
+test "a journal whose line ends were converted stops the worker, and isn't erased" with scenarios {
+  with_machine(() => {
+    converted = topped_up.join("\r\n") + "\r\n"
+    write_file("d/journal", converted)
+    expect run_command(each("run d", "departed d"))
+      == CommandResult { exit_code: 1, stderr: "lotholds: line 1 of the journal is damaged\n" }
+    expect read_file("d/journal") == converted
+  })
+}
