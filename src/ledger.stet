@@ -2,7 +2,7 @@
 import ./ancestry { Ancestry, Tracing }
 import ./holds { Failure, Holds, has }
 import ./parking { Origin, Parking }
-import ./reports { Grams, LotName }
+import ./reports { Grams, LotName, Part }
 import ./stock { Movement, Stock, has_repeat }
 
 pub type Ledger {
@@ -42,15 +42,27 @@ pub type Ledger {
     }
   }
 
+  // Grams change only by a purchase, a clearance or a movement that was reported.
+  claim every method except [buy] { @stock.purchases == old @stock.purchases }
+  claim every method except [ship] { @stock.departures == old @stock.departures }
+  claim every method except [move, book] { @books_only_parked(old self) }
+
+spec fn Ledger.books_only_parked(self, earlier: Ledger) -> Bool {
+  earlier.stock.moved.is_prefix_of(@stock.moved)
+    and every i in earlier.stock.moved.size..@stock.moved.size {
+      any origin: Origin { earlier.parking.movements.get(origin) == @stock.moved[i] }
+    }
+}
+
 // The movement is on the books, parked, or kept as refused.
 pub spec fn Ledger.heeds(self, origin: Origin, movement: Movement) -> Bool {
   (@ancestry.refusals.movements.get(origin) else @parking.movements.get(origin)) == movement
     or @is_booked(movement)
 }
 
-// Each new lot descends from every source of the movement.
+// Its grams have been moved, and each new lot descends from every source.
 pub spec fn Ledger.is_booked(self, movement: Movement) -> Bool {
-  every made in movement.into {
+  @stock.moved.has(movement) and every made in movement.into {
     every source in movement.from { @ancestry.is_booked_source(source.lot, made.lot) }
   }
 }
@@ -107,6 +119,7 @@ pub fn Ledger.ship(edit self, lot: LotName, grams: Grams) -> Denial? {
   claim if result is none { @is_safe(lot) and @holds.on(lot).is_empty() }
   claim if result is none {
     @stock.shipped == old @stock.shipped + grams
+      and @stock.departures == old @stock.departures + [Part { lot, grams }]
   } else {
     identical(@stock, old @stock)
   }
@@ -172,6 +185,12 @@ pub fn Ledger.pass_test(edit self, lot: LotName, retest_of: [Text]) -> Set<LotNa
 
 // Returns the reports that were refused, which are this one or parked ones that it completed.
 pub fn Ledger.buy(edit self, origin: Origin, lot: LotName, grams: Grams) -> List<Refused> {
+  claim if (old @stock).grams.has(lot) or (old @parking).maker_of(lot) is not none {
+    identical(self, old self) and result == [Refused { origin, why: :name_taken(lot) }]
+  } else {
+    @stock.purchases == old @stock.purchases + [Part { lot, grams }]
+  }
+
   if @stock.grams.has(lot) or @parking.maker_of(lot) is not none {
     return [Refused { origin, why: :name_taken(lot) }]
   }
@@ -197,6 +216,14 @@ pub fn Ledger.move(edit self, origin: Origin, movement: Movement) -> List<Refuse
   claim @heeds(origin, movement)
   claim every other: Origin, earlier: Movement {
     if other != origin and (old self).heeds(other, earlier) { @heeds(other, earlier) }
+  }
+
+  // Nothing is booked but it, and parked movements that it doesn't replace.
+  claim (old @stock.moved).is_prefix_of(@stock.moved)
+  claim every i in (old @stock.moved).size..@stock.moved.size {
+    @stock.moved[i] == movement or any other: Origin {
+      other != origin and (old @parking).movements.get(other) == @stock.moved[i]
+    }
   }
 
   // This corrects a refused movement of the same origin, even if it's refused in its turn.
@@ -242,6 +269,11 @@ fn Ledger.settle(edit self, take origins: List<Origin>) -> List<Refused> {
       if (old self).heeds(other, earlier) { @heeds(other, earlier) }
     }
 
+    invariant @books_only_parked(old self)
+    invariant every other, parked in @parking.movements {
+      (old @parking).movements.get(other) == parked
+    }
+
     next += 1
     movement = @parking.movements.get(origin) else continue
     if movement.from.last_where(part => not @stock.grams.has(part.lot)) is some(missing) {
@@ -265,7 +297,7 @@ fn Ledger.settle(edit self, take origins: List<Origin>) -> List<Refused> {
 
 fn Ledger.book(edit self, movement: Movement) {
   proved require is_followed(@holds, movement)
-  claim @is_booked(movement)
+  claim @is_booked(movement) and @stock.moved == old @stock.moved + [movement]
 
   // allow(slow-guard): it loops over this one movement's lots.
   @stock.move(movement)
