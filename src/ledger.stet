@@ -22,6 +22,16 @@ pub type Ledger {
   claim every _, movement in @parking.movements { is_followed(@holds, movement) }
   claim every _, movement in @ancestry.refusals.movements { is_followed(@holds, movement) }
 
+  // A parked movement is sound in itself, and none of its new lots is on the books.
+  claim every _, movement in @parking.movements {
+    movement.is_well_formed() and every part in movement.into { not @stock.grams.has(part.lot) }
+  }
+
+  // No movement stays parked once its sources are known.
+  claim every pub method {
+    if (old self).is_settled() { @is_settled() }
+  }
+
   // No link is ever forgotten, and only a pass can end a hold.
   claim every method {
     every parent: LotName, child: LotName {
@@ -46,6 +56,17 @@ pub type Ledger {
   claim every method except [buy] { @stock.purchases == old @stock.purchases }
   claim every method except [ship] { @stock.departures == old @stock.departures }
   claim every method except [move, book] { @books_only_parked(old self) }
+
+// Each parked movement waits for one of its sources that isn't on the books.
+pub spec fn Ledger.is_settled(self) -> Bool { @is_settled_except([]) }
+
+spec fn Ledger.is_settled_except(self, origins: [Origin]) -> Bool {
+  every origin, movement in @parking.movements {
+    origins.has(origin) or any part in movement.from {
+      not @stock.grams.has(part.lot) and @parking.waits_for(origin, part.lot)
+    }
+  }
+}
 
 spec fn Ledger.books_only_parked(self, earlier: Ledger) -> Bool {
   earlier.stock.moved.is_prefix_of(@stock.moved)
@@ -80,7 +101,11 @@ pub data Refused { origin: Origin, why: Refusal }
 // Why coffee can't ship.
 pub type Denial = held(List<Failure>) | unknown | untested(List<LotName>) | too_little(Int)
 
-pub fn Ledger.new() -> Ledger { Ledger {} }
+pub fn Ledger.new() -> Ledger {
+  claim result.is_settled()
+
+  Ledger {}
+}
 
 pub fn Ledger.set_tracing(edit self, tracing: Tracing) { @ancestry.set_tracing(tracing) }
 
@@ -122,6 +147,11 @@ pub fn Ledger.ship(edit self, lot: LotName, grams: Grams) -> Denial? {
       and @stock.departures == old @stock.departures + [Part { lot, grams }]
   } else {
     identical(@stock, old @stock)
+  }
+
+  // A parked movement's new lots can't ship.
+  claim every _, movement in (old @parking).movements {
+    if movement.makes(lot) { result is some(:held(_) | :unknown) }
   }
 
   // No request is denied without cause.
@@ -197,7 +227,7 @@ pub fn Ledger.buy(edit self, origin: Origin, lot: LotName, grams: Grams) -> List
 
   @stock.buy(lot, grams)
   @ancestry.add([lot], [])
-  @settle(@parking.wake(lot))
+  @settle(@parking.wake([lot]))
 }
 
 // Has holds follow a movement, whatever the books make of it. Returns the lots whose holds that may
@@ -218,6 +248,15 @@ pub fn Ledger.move(edit self, origin: Origin, movement: Movement) -> List<Refuse
     if other != origin and (old self).heeds(other, earlier) { @heeds(other, earlier) }
   }
 
+  // One with no flaw is booked if there's enough to draw on, and parked if a source is unknown.
+  claim if (old self).is_flawless(origin, movement) {
+    if (old @stock).can_supply(movement) {
+      @stock.moved.get((old @stock.moved).size) == movement
+    } else if not (old @stock).knows_sources(movement) {
+      @parking.movements.get(origin) == movement and result.is_empty()
+    }
+  }
+
   // Nothing is booked but it, and parked movements that it doesn't replace.
   claim (old @stock.moved).is_prefix_of(@stock.moved)
   claim every i in (old @stock.moved).size..@stock.moved.size {
@@ -235,6 +274,14 @@ pub fn Ledger.move(edit self, origin: Origin, movement: Movement) -> List<Refuse
 
 // A movement that's kept off the books still counts for requests, until it's corrected.
 fn Ledger.refuse(edit self, origin: Origin, movement: Movement, why: Refusal) -> Refused {
+  // No movement is refused without cause.
+  proved require match why {
+    :too_little(lot) => any part in movement.from {
+      part.lot == lot and @stock.grams.has(lot) and @stock.grams[lot] < part.grams
+    }
+    :unbalanced | :lot_named_twice | :name_taken(_) => not @is_flawless(origin, movement)
+  }
+
   proved require is_followed(@holds, movement)
   claim @ancestry.refusals.movements.get(origin)
     == ((old @ancestry).refusals.movements.get(origin) else movement)
@@ -250,8 +297,19 @@ fn Ledger.refuse(edit self, origin: Origin, movement: Movement, why: Refusal) ->
   Refused { origin, why }
 }
 
+// It's well formed, and its new lots' names are neither on the books nor promised to another.
+pub spec fn Ledger.is_flawless(self, origin: Origin, movement: Movement) -> Bool {
+  movement.is_well_formed() and every part in movement.into {
+    not @stock.grams.has(part.lot) and every other, parked in @parking.movements {
+      other == origin or not parked.makes(part.lot)
+    }
+  }
+}
+
 // Finds what's wrong with a movement whatever its sources turn out to be.
 fn Ledger.flaw_in(self, origin: Origin, movement: Movement) -> Refusal? {
+  claim (result is none) == @is_flawless(origin, movement)
+
   if not movement.is_balanced() { return :unbalanced }
   if has_repeat(movement.from + movement.into) { return :lot_named_twice }
   taken = try movement.into.first_where(part => {
@@ -263,8 +321,34 @@ fn Ledger.flaw_in(self, origin: Origin, movement: Movement) -> Refusal? {
 
 // Books those of these parked movements whose sources are known, and then any that they complete.
 fn Ledger.settle(edit self, take origins: List<Origin>) -> List<Refused> {
+  claim if (old self).is_settled_except(old origins) { @is_settled() }
+  claim if old origins is [first] and (old @parking).movements.get(first) is some(movement) {
+    if (old @stock).can_supply(movement) {
+      @stock.moved.get((old @stock.moved).size) == movement
+    } else if not (old @stock).knows_sources(movement) {
+      @parking.movements.get(first) == movement and result.is_empty()
+    }
+  }
+
+  spec was_settled = @is_settled_except(origins)
   var refused = List<Refused>(), next = 0
   while origins.get(next) is some(origin) {
+    invariant 0 <= next <= origins.size
+    invariant if was_settled { @is_settled_except(origins[next..]) }
+    invariant if next == 0 {
+      identical(self, old self) and origins == old origins and refused.is_empty()
+    }
+
+    invariant if next > 0
+        and old origins is [first]
+        and (old @parking).movements.get(first) is some(wanted) {
+      if (old @stock).can_supply(wanted) {
+        @stock.moved.get((old @stock.moved).size) == wanted
+      } else if not (old @stock).knows_sources(wanted) {
+        @parking.movements.get(first) == wanted and refused.is_empty() and origins.size == 1
+      }
+    }
+
     invariant every other: Origin, earlier: Movement {
       if (old self).heeds(other, earlier) { @heeds(other, earlier) }
     }
@@ -275,21 +359,31 @@ fn Ledger.settle(edit self, take origins: List<Origin>) -> List<Refused> {
     }
 
     next += 1
+    spec rest = origins[next..]
+    prove origins[next - 1..] == [origin] + rest
+    prove if was_settled { @is_settled_except([origin] + rest) }
     movement = @parking.movements.get(origin) else continue
     if movement.from.last_where(part => not @stock.grams.has(part.lot)) is some(missing) {
       @parking.wait(origin, missing.lot)
+      prove if was_settled { @is_settled_except(rest) }
       continue
     }
 
     @parking.remove(origin)
+    prove if was_settled { @is_settled_except(rest) }
     if movement.from.first_where(part => not @stock.has_enough(part.lot, part.grams))
         is some(short) {
       refused.push(@refuse(origin, movement, :too_little(short.lot)))
+      prove if was_settled { @is_settled_except(rest) }
       continue
     }
 
     @book(movement)
-    for part in movement.into { origins.append(@parking.wake(part.lot)) }
+    woken = @parking.wake(movement.into.map(part => part.lot))
+    prove if was_settled { @is_settled_except(rest + woken) }
+    spec waiting = rest + woken
+    origins.append(woken)
+    prove origins[next..] == waiting
   }
 
   refused
@@ -297,6 +391,11 @@ fn Ledger.settle(edit self, take origins: List<Origin>) -> List<Refused> {
 
 fn Ledger.book(edit self, movement: Movement) {
   proved require is_followed(@holds, movement)
+  proved require movement.is_well_formed() and @stock.can_supply(movement)
+  proved require every part in movement.into {
+    not @stock.grams.has(part.lot) and @parking.maker_of(part.lot) is none
+  }
+
   claim @is_booked(movement) and @stock.moved == old @stock.moved + [movement]
 
   // allow(slow-guard): it loops over this one movement's lots.

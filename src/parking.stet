@@ -12,6 +12,13 @@ pub type Parking {
   // Each movement waits for one source at a time. One that was replaced may still be listed.
   waiting: Map<LotName, List<Origin>> = Map(),
 }
+  claim every lot: LotName, origin: Origin {
+    (@promised.get(lot) == origin) == (@movements.has(origin) and @movements[origin].makes(lot))
+  }
+
+pub spec fn Parking.waits_for(self, origin: Origin, source: LotName) -> Bool {
+  @waiting.has(source) and @waiting[source].has(origin)
+}
 
 pub fn Parking.new() -> Parking { Parking {} }
 
@@ -19,13 +26,23 @@ pub fn Parking.maker_of(self, lot: LotName) -> read Origin? { @promised.get(lot)
 
 // This replaces any movement of the same origin.
 pub fn Parking.add(edit self, origin: Origin, movement: Movement) {
+  proved require every part in movement.into { (@maker_of(part.lot) else origin) == origin }
   claim @movements.get(origin) == movement
   claim every other: Origin {
     other == origin or @movements.get(other) == (old @movements).get(other)
   }
 
   @remove(origin)
-  for part in movement.into { @promised[part.lot] = origin }
+  spec before = @promised
+  for at, part in movement.into {
+    invariant every lot: LotName {
+      @promised.get(lot)
+        == if movement.into[..at].any(done => done.lot == lot) { origin } else { before.get(lot) }
+    }
+
+    @promised[part.lot] = origin
+  }
+
   @movements[origin] = movement
 }
 
@@ -36,14 +53,47 @@ pub fn Parking.remove(edit self, origin: Origin) {
   }
 
   movement = @movements.swap_remove(origin) else return
-  for part in movement.into { @promised.swap_remove(part.lot) }
+  for at, part in movement.into {
+    invariant every lot: LotName {
+      @promised.get(lot)
+        == if movement.into[..at].any(done => done.lot == lot) {
+          none
+        } else {
+          (old @promised).get(lot)
+        }
+    }
+
+    @promised.swap_remove(part.lot)
+  }
 }
 
 pub fn Parking.wait(edit self, origin: Origin, source: LotName) {
+  claim every other: Origin, lot: LotName {
+    @waits_for(other, lot)
+      == ((old self).waits_for(other, lot) or (other == origin and lot == source))
+  }
+
   @waiting.get_or_insert(source, []).push(origin)
 }
 
-// Returns the movements that were waiting for this lot, in the order that they began to.
-pub fn Parking.wake(edit self, source: LotName) -> List<Origin> {
-  @waiting.swap_remove(source) else []
+// Returns the movements that were waiting for each of these lots, in the order that they began to.
+pub fn Parking.wake(edit self, sources: [LotName]) -> List<Origin> {
+  claim every origin: Origin, lot: LotName {
+    if (old self).waits_for(origin, lot) {
+      if sources.has(lot) { result.has(origin) } else { @waits_for(origin, lot) }
+    }
+  }
+
+  var woken = List<Origin>()
+  for at, source in sources {
+    invariant every origin: Origin, lot: LotName {
+      if (old self).waits_for(origin, lot) {
+        if sources[..at].has(lot) { woken.has(origin) } else { @waits_for(origin, lot) }
+      }
+    }
+
+    woken.append(@waiting.swap_remove(source) else [])
+  }
+
+  woken
 }

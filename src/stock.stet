@@ -70,10 +70,12 @@ pub fn Movement.is_balanced(self) -> Bool {
 }
 
 pub fn has_repeat(parts: [Part]) -> Bool {
-  claim if not result { are_distinct(parts) }
+  claim result == not are_distinct(parts)
 
   var seen = Set<LotName>()
-  for part in parts {
+  for at, part in parts {
+    invariant every lot: LotName { seen.has(lot) == parts[..at].any(done => done.lot == lot) }
+
     if not seen.add(part.lot) { return true }
   }
 
@@ -84,6 +86,20 @@ pub spec fn are_distinct(parts: [Part]) -> Bool {
   every i in 0..parts.size {
     every j in 0..i { parts[i].lot != parts[j].lot }
   }
+}
+
+// It balances, and names no lot twice.
+pub spec fn Movement.is_well_formed(self) -> Bool {
+  @from.sum(part => part.grams) == @into.sum(part => part.grams) + @loss
+    and are_distinct(@from + @into)
+}
+
+pub spec fn Stock.can_supply(self, movement: Movement) -> Bool {
+  every part in movement.from { @grams.has(part.lot) and @grams[part.lot] >= part.grams }
+}
+
+pub spec fn Stock.knows_sources(self, movement: Movement) -> Bool {
+  every part in movement.from { @grams.has(part.lot) }
 }
 
 pub fn Stock.has_enough(self, lot: LotName, wanted: Grams) -> Bool {
@@ -117,6 +133,8 @@ pub fn Stock.move(edit self, movement: Movement) {
   require not has_repeat(movement.from) and not has_repeat(movement.into)
   require movement.from.all(part => @has_enough(part.lot, part.grams))
   require movement.into.all(part => not @grams.has(part.lot))
+  proved require movement.is_well_formed() and @can_supply(movement)
+  proved require every part in movement.into { not @grams.has(part.lot) }
 
   claim @moved == old @moved + [movement]
 
