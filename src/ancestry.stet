@@ -2,7 +2,7 @@
 //
 // A lot's history takes in refused movements, since the coffee may really have been mixed. So it
 // may have lots that aren't on the books, and cycles.
-import ./holds { has }
+import ./holds { Line, has }
 import ./parking { Origin }
 import ./refusals { Refusals }
 import ./reports { LotName }
@@ -46,9 +46,6 @@ pub spec fn Ancestry.is_source(self, source: LotName, lot: LotName) -> Bool {
 pub spec fn Ancestry.is_line(self, line: [LotName]) -> Bool {
   line.size > 0 and every i in 1..line.size { @is_source(line[i - 1], line[i]) }
 }
-
-// Unlike a List, this has no limit on its length, so a proof can always add to it.
-pub spec data Line { lots: List<LotName> }
 
 // The ancestor is one of these lots, or a line leads from it to one.
 pub spec fn Ancestry.is_in_history(self, ancestor: LotName, lots: [LotName]) -> Bool {

@@ -4,6 +4,8 @@
 // since the coffee was mixed whatever the paperwork says. So the links may even form a cycle.
 import ./reports { LotName }
 
+part proofs/holds
+
 // A failed test, named as LAB/ID, and the lot that was sampled.
 pub data Failure { lot: LotName, test: Text }
 
@@ -11,8 +13,11 @@ pub fn describe(failures: [Failure]) -> Text {
   failures.map(failure => "{failure.test} on {failure.lot}").join(", ")
 }
 
+// The lots that some of each lot went into.
+pub type Links = Map<LotName, Set<LotName>>
+
 pub type Holds {
-  pub readonly children: Map<LotName, Set<LotName>> = Map(),
+  pub readonly children: Links = Map(),
   pub readonly failed: Set<Failure> = Set(),
   // A clean retest can arrive before the failure that it overturns.
   pub readonly lifted: Set<Failure> = Set(),
@@ -27,6 +32,11 @@ pub type Holds {
     if has(@children, parent, child) and has(@marks, parent, failure) and not @lifted.has(failure) {
       has(@marks, child, failure)
     }
+  }
+
+  // A failure reaches only its own lot, and what was reported to have been made from that.
+  claim every lot: LotName, failure: Failure {
+    if has(@marks, lot, failure) { descends(@children, failure.lot, lot) }
   }
 
 pub spec fn has<T: Key>(sets: Map<LotName, Set<T>>, lot: LotName, item: T) -> Bool {
@@ -46,6 +56,22 @@ pub spec fn Holds.is_line(self, line: [LotName]) -> Bool {
   line.size > 0 and every i in 1..line.size { has(@children, line[i - 1], line[i]) }
 }
 
+// Unlike a List, this has no limit on its length, so a proof can always add to it.
+pub spec data Line { lots: List<LotName> }
+
+// The lot is the ancestor, or a line of links leads to it from there.
+pub spec fn descends(children: Links, ancestor: LotName, lot: LotName) -> Bool {
+  opaque
+  any line: Line { joins(children, line, ancestor, lot) }
+}
+
+spec fn joins(children: Links, line: Line, first: LotName, last: LotName) -> Bool {
+  line.lots.size > 0
+    and line.lots[0] == first
+    and line.lots[line.lots.size - 1] == last
+    and every i in 1..line.lots.size { has(children, line.lots[i - 1], line.lots[i]) }
+}
+
 // A failure that stands covers every lot that contains some of that coffee, however far down.
 pub proof fn failure_covers_descendants(holds: Holds, failure: Failure, line: [LotName]) {
   require holds.stands(failure) and holds.is_line(line) and line[0] == failure.lot
@@ -54,6 +80,24 @@ pub proof fn failure_covers_descendants(holds: Holds, failure: Failure, line: [L
   if line.size > 1 {
     failure_covers_descendants(holds, failure, line[..line.size - 1])
   }
+}
+
+// So a failure covers a lot just if it stands, and the lot is its own or was made from it.
+pub proof fn covers_just_descendants(holds: Holds, failure: Failure, lot: LotName) {
+  claim holds.covers(failure, lot)
+    == (holds.stands(failure) and descends(holds.children, failure.lot, lot))
+
+  prove every line: Line {
+    if holds.stands(failure) and joins(holds.children, line, failure.lot, lot) {
+      holds.covers(failure, lot)
+    }
+  } by {
+    failure_covers_descendants(holds, failure, line.lots)
+  }
+}
+
+pub spec fn Holds.agrees_on(self, earlier: Holds, lot: LotName) -> Bool {
+  every failure: Failure { @covers(failure, lot) == earlier.covers(failure, lot) }
 }
 
 pub fn Holds.new() -> Holds { Holds {} }
@@ -70,17 +114,23 @@ pub fn Holds.on(self, lot: LotName) -> List<Failure> {
 
 // Notes that some of each parent went into each child.
 pub fn Holds.link(edit self, parents: [LotName], made: [LotName]) -> Set<LotName> {
+  claim every lot: LotName { result.has(lot) or @agrees_on(old self, lot) }
   claim every a: LotName, b: LotName {
     has(@children, a, b) == (has(old @children, a, b) or (parents.has(a) and made.has(b)))
   }
 
   var touched = Set<LotName>()
-  for parent in parents { touched.add_all(@link_parent(parent, made)) }
+  for parent in parents {
+    invariant every lot: LotName { touched.has(lot) or @agrees_on(old self, lot) }
+
+    touched.add_all(@link_parent(parent, made))
+  }
 
   touched
 }
 
 fn Holds.link_parent(edit self, parent: LotName, made: [LotName]) -> Set<LotName> {
+  claim every lot: LotName { result.has(lot) or @agrees_on(old self, lot) }
   claim every a: LotName, b: LotName {
     has(@children, a, b) == (has(old @children, a, b) or (a == parent and made.has(b)))
   }
@@ -88,12 +138,18 @@ fn Holds.link_parent(edit self, parent: LotName, made: [LotName]) -> Set<LotName
   arriving = @on(parent)
   reached = if arriving.is_empty() { Set<LotName>() } else { descendants(@children, made) }
   @children.get_or_insert(parent, Set()).extend(made)
+  proof more_links_keep_descent(old @children, @children)
+  proof link_joins_lines(@children, parent, made)
   mark(edit @marks, reached, arriving)
   reached
 }
 
 pub fn Holds.impose(edit self, failure: Failure) -> Set<LotName> {
-  claim @failed.has(failure)
+  claim every lot: LotName { result.has(lot) or @agrees_on(old self, lot) }
+  claim every other: Failure {
+    @failed.has(other) == (other == failure or (old @failed).has(other))
+  }
+
   claim identical(@children, old @children) and identical(@lifted, old @lifted)
 
   reached = descendants(@children, [failure.lot])
@@ -108,6 +164,7 @@ pub fn Holds.lift(edit self, failure: Failure) -> Set<LotName> {
     @covers(other, lot) == ((old self).covers(other, lot) and other != failure)
   }
 
+  claim every lot: LotName { result.has(lot) or @agrees_on(old self, lot) }
   claim identical(@children, old @children) and identical(@failed, old @failed)
 
   @lifted.add(failure)
@@ -115,10 +172,18 @@ pub fn Holds.lift(edit self, failure: Failure) -> Set<LotName> {
 }
 
 // These include the lots themselves.
-fn descendants(children: Map<LotName, Set<LotName>>, lots: [LotName]) -> Set<LotName> {
+fn descendants(children: Links, lots: [LotName]) -> Set<LotName> {
   claim every lot in lots { result.has(lot) }
   claim every a: LotName, b: LotName {
     if result.has(a) and has(children, a, b) { result.has(b) }
+  }
+
+  claim every lot: LotName {
+    result.has(lot) == any first in lots { descends(children, first, lot) }
+  }
+
+  prove every lot in lots { descends(children, lot, lot) } by {
+    descends_from_itself(children, lot)
   }
 
   var found = Set<LotName>(), waiting = copy lots
@@ -128,9 +193,17 @@ fn descendants(children: Map<LotName, Set<LotName>>, lots: [LotName]) -> Set<Lot
       if found.has(a) and has(children, a, b) { found.has(b) or waiting.has(b) }
     }
 
+    invariant every lot: LotName {
+      if found.has(lot) or waiting.has(lot) {
+        any first in lots { descends(children, first, lot) }
+      }
+    }
+
+    proof children_descend(children, next)
     if found.add(next) and children.get(next) is some(made) { waiting.append(made.keys()) }
   }
 
+  proof closed_set_has_descendants(children, found)
   found
 }
 

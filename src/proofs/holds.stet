@@ -1,0 +1,98 @@
+// Lemmas about lines of descent.
+part of holds
+
+proof fn line_shows_descent(children: Links, line: Line, first: LotName, last: LotName) {
+  require joins(children, line, first, last)
+  claim descends(children, first, last)
+}
+
+proof fn descends_from_itself(children: Links, lot: LotName) {
+  claim descends(children, lot, lot)
+
+  line_shows_descent(children, Line { lots: [lot] }, lot, lot)
+}
+
+proof fn link_joins(
+  children: Links,
+  first: LotName,
+  parent: LotName,
+  child: LotName,
+  last: LotName,
+) {
+  require descends(children, first, parent) and descends(children, child, last)
+  require has(children, parent, child)
+  claim descends(children, first, last)
+
+  prove every upper: Line, lower: Line {
+    if joins(children, upper, first, parent) and joins(children, lower, child, last) {
+      descends(children, first, last)
+    }
+  } by {
+    line_shows_descent(children, Line { lots: upper.lots + lower.lots }, first, last)
+  }
+}
+
+proof fn link_joins_lines(children: Links, parent: LotName, made: [LotName]) {
+  require every child in made { has(children, parent, child) }
+  claim every first: LotName, child: LotName, last: LotName {
+    if descends(children, first, parent) and made.has(child) and descends(children, child, last) {
+      descends(children, first, last)
+    }
+  } by {
+    link_joins(children, first, parent, child, last)
+  }
+}
+
+proof fn children_descend(children: Links, parent: LotName) {
+  claim every first: LotName, child: LotName {
+    if descends(children, first, parent) and has(children, parent, child) {
+      descends(children, first, child)
+    }
+  } by {
+    descends_from_itself(children, child)
+    link_joins(children, first, parent, child, child)
+  }
+}
+
+proof fn more_links_keep_descent(fewer: Links, more: Links) {
+  require every a: LotName, b: LotName {
+    if has(fewer, a, b) { has(more, a, b) }
+  }
+
+  claim every first: LotName, last: LotName {
+    if descends(fewer, first, last) { descends(more, first, last) }
+  }
+
+  prove every first: LotName, last: LotName, line: Line {
+    if joins(fewer, line, first, last) { descends(more, first, last) }
+  } by {
+    line_shows_descent(more, line, first, last)
+  }
+}
+
+spec fn is_closed(children: Links, lots: Set<LotName>) -> Bool {
+  every a: LotName, b: LotName {
+    if lots.has(a) and has(children, a, b) { lots.has(b) }
+  }
+}
+
+proof fn closed_set_has_descendants(children: Links, lots: Set<LotName>) {
+  require is_closed(children, lots)
+  claim every first: LotName, last: LotName {
+    if lots.has(first) and descends(children, first, last) { lots.has(last) }
+  }
+
+  prove every first: LotName, last: LotName, line: Line {
+    if lots.has(first) and joins(children, line, first, last) { lots.has(last) }
+  } by {
+    line_stays_in(children, lots, line, line.lots.size - 1)
+  }
+}
+
+proof fn line_stays_in(children: Links, lots: Set<LotName>, line: Line, at: Int) {
+  require 0 <= at < line.lots.size and is_closed(children, lots) and lots.has(line.lots[0])
+  require every i in 1..line.lots.size { has(children, line.lots[i - 1], line.lots[i]) }
+  claim lots.has(line.lots[at])
+
+  if at > 0 { line_stays_in(children, lots, line, at - 1) }
+}
