@@ -142,6 +142,8 @@ fn Desk.refuse(edit self, reports: [ledger.Refused]) {
 }
 
 fn Desk.answer(edit self, party: Party, take message: Message) {
+  proved require not message.is_order()
+
   @bags.get_or_insert(party, Mailbag.new()).answer(message)
 }
 

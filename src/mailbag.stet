@@ -26,9 +26,52 @@ pub type Mailbag {
   pub readonly pending: Map<Int, Message> = Map(),
   // The latest order about each lot that has had one. A lift names no failures.
   pub readonly orders: Map<LotName, Order> = Map(),
+  pub readonly acknowledged: ProofOnly<List<Int>> = proof_only([]),
 }
   claim every number, _ in @pending { 1 <= number <= @count }
   claim @count >= 0
+
+  // Only the latest order about a lot is ever pending, and it is until it's acknowledged.
+  claim every number, message in @pending {
+    match message {
+      :hold(hold) => hold.failed.size > 0 and @is_latest(number, hold.lot, hold.failed)
+      :lift(lift) => @is_latest(number, lift.lot, [])
+      :cleared(_) | :denied(_) | :refused(_) => true
+    }
+  }
+  claim every lot, order in @orders {
+    if @pending.get(order.number) is some(message) {
+      (message is :hold(hold) and hold.lot == lot) or (message is :lift(lift) and lift.lot == lot)
+    } else {
+      @acknowledged.has(order.number)
+    }
+  }
+
+  // No notice can be acknowledged ahead of time.
+  claim every number in @acknowledged { number <= @count }
+  claim every method except [acknowledge] { @acknowledged == old @acknowledged }
+
+  // Only `order` changes what the party has been told, and only sending an answer ends it.
+  claim every method except [order] { identical(@orders, old @orders) }
+  claim every method except [mark_sent] {
+    every number, message in old @pending { message.is_order() or @pending.get(number) == message }
+  }
+
+  // A number never gets another meaning.
+  claim every method {
+    @count >= old @count and every number, message in @pending {
+      number > old @count or (old @pending).get(number) == message
+    }
+  }
+
+spec fn Mailbag.is_latest(self, number: Int, lot: LotName, failed: [Failure]) -> Bool {
+  @orders.has(lot) and @orders[lot].number == number and @orders[lot].failed == failed
+}
+
+// The latest order about the lot is a hold that names this failure.
+pub spec fn Mailbag.tells(self, failure: Failure, lot: LotName) -> Bool {
+  @orders.has(lot) and @orders[lot].failed.has(failure)
+}
 
 pub fn Mailbag.new() -> Mailbag { Mailbag {} }
 
@@ -37,6 +80,9 @@ pub fn Mailbag.is_holding(self, lot: LotName) -> Bool {
 }
 
 pub fn Mailbag.answer(edit self, take message: Message) {
+  proved require not message.is_order()
+  claim @count == old @count + 1 and @pending.get(@count) == message
+
   @count += 1
   @pending[@count] = message
 }
@@ -44,6 +90,23 @@ pub fn Mailbag.answer(edit self, take message: Message) {
 // Tells the warehouse which failures hold a lot, unless that's what it was last told.
 pub fn Mailbag.order(edit self, lot: LotName, failed: [Failure], shipped: Int) {
   claim @is_holding(lot) == not failed.is_empty()
+  claim every failure: Failure { @tells(failure, lot) == failed.has(failure) }
+  claim every other: LotName {
+    other == lot or @orders.get(other) == (old @orders).get(other)
+  }
+
+  // News is a new notice, which needs its own acknowledgment. Anything else is no notice at all.
+  claim if ((old @orders).get(lot)?.failed else []) == failed {
+    identical(self, old self)
+  } else {
+    @count == old @count + 1
+      and @pending.get(@count)
+        == if failed.is_empty() {
+          :lift(Lift { lot })
+        } else {
+          :hold(Hold { lot, failed, shipped })
+        }
+  }
 
   // A lift is only ever sent for a lot that no failure holds.
   claim every number, message in @pending {
@@ -68,19 +131,26 @@ pub fn Mailbag.order(edit self, lot: LotName, failed: [Failure], shipped: Int) {
 
 // Returns false if there has been no such notice.
 pub fn Mailbag.acknowledge(edit self, number: Int) -> Bool {
+  claim result == (1 <= number <= @count) and @count == old @count
+  claim @acknowledged == if result { old @acknowledged + [number] } else { old @acknowledged }
+  claim if @pending.get(number) is some(message) { not message.is_order() }
   claim every other: Int {
     other == number or @pending.get(other) == (old @pending).get(other)
   }
 
+  if number < 1 or number > @count { return false }
   if @pending.get(number) is some(message) and message.is_order() { @pending.swap_remove(number) }
-  1 <= number <= @count
+  @acknowledged = proof_only(@acknowledged + [number])
+  true
 }
 
 pub fn Mailbag.mark_sent(edit self, numbers: [Int]) {
-  // Sending an order doesn't stop it from being repeated.
+  // Sending an order doesn't stop it from being repeated, and no unsent answer is lost.
   claim every number, message in old @pending {
-    if message.is_order() { @pending.get(number) == message }
+    if message.is_order() or not numbers.has(number) { @pending.get(number) == message }
   }
+
+  claim @count == old @count
 
   for number in numbers {
     if @pending.get(number) is some(message) and not message.is_order() {
@@ -95,9 +165,18 @@ pub fn Mailbag.due(self, since: Int) -> List<Notice> {
     if message.is_order() and number > since { result.has(Notice { notice: number, message }) }
   }
 
+  claim every due in result { @pending.get(due.notice) == due.message }
+
   // A clearance that a hold has overtaken waits until the hold is lifted.
   claim every due in result {
     if due.message is :cleared(cleared) { not @is_holding(cleared.lot) }
+  }
+
+  // No other answer waits.
+  claim every number, message in @pending {
+    message.is_order()
+      or (message is :cleared(cleared) and @is_holding(cleared.lot))
+      or result.has(Notice { notice: number, message })
   }
 
   @pending
