@@ -3,8 +3,9 @@
 import ./ancestry { Tracing }
 import ./holds { Failure }
 import ./ledger { Denial, Ledger, Refusal }
-import ./mailbag { Cleared, Denied, Mailbag, Message, Refused }
+import ./mailbag { Cleared, Denied, Mailbag, Refused }
 import ./parking { Origin }
+import ./post { Post }
 import ./reports { Grams, LabReport, LotName, Party, PartyName, Report, Request, WarehouseReport }
 import ./stock { Movement }
 
@@ -12,14 +13,10 @@ pub data Shipment { origin: Origin, lot: LotName, grams: Grams }
 
 pub type Desk {
   pub readonly ledger: Ledger = Ledger.new(),
-  pub readonly bags: Map<Party, Mailbag> = Map(),
+  pub readonly post: Post = Post.new(),
   pub readonly shipments: List<Shipment> = [],
-  // The warehouses that may have some of each lot, and how many grams of it each has shipped.
-  keepers: Map<LotName, List<Keeper>> = Map(),
   seen: Set<Report> = Set(),
 }
-
-data Keeper { warehouse: PartyName, shipped: Int = 0 }
 
 pub fn Desk.new() -> Desk { Desk {} }
 
@@ -40,13 +37,11 @@ pub fn Desk.receive(edit self, report: Report) {
     :warehouse(name, sent) => @receive_from_warehouse(name, sent)
     :lab(name, sent) => @receive_from_lab(name, sent)
     :unreadable(sender, sent) =>
-      @answer(sender, :refused(Refused { line: sent.line, why: sent.why }))
+      @post.answer(sender, :refused(Refused { line: sent.line, why: sent.why }))
   }
 }
 
-pub fn Desk.mark_sent(edit self, party: Party, numbers: [Int]) {
-  @bags.get_or_insert(party, Mailbag.new()).mark_sent(numbers)
-}
+pub fn Desk.mark_sent(edit self, party: Party, numbers: [Int]) { @post.mark_sent(party, numbers) }
 
 pub fn Desk.set_tracing(edit self, tracing: Tracing) { @ledger.set_tracing(tracing) }
 
@@ -56,15 +51,18 @@ fn Desk.receive_from_lab(edit self, lab: PartyName, report: LabReport) {
     :failed(sample) => @ledger.fail_test(Failure { lot: sample.lot, test: "{lab}/{sample.id}" })
   }
 
-  for lot in touched { @update_orders(lot) }
+  for lot in touched { @post.update_orders(@ledger, lot) }
 }
 
 fn Desk.receive_from_warehouse(edit self, warehouse: PartyName, report: WarehouseReport) {
   match report {
     :purchase(purchase) => {
-      @refuse(@ledger.buy(Origin { warehouse, id: purchase.id }, purchase.lot, purchase.grams))
-      @add_keeper(purchase.lot, warehouse)
-      @update_orders(purchase.lot)
+      refuse(
+        edit @post,
+        @ledger.buy(Origin { warehouse, id: purchase.id }, purchase.lot, purchase.grams),
+      )
+      @post.add_keeper(purchase.lot, warehouse)
+      @post.update_orders(@ledger, purchase.lot)
     }
     :split(split) => @move(
       Origin { warehouse, id: split.id },
@@ -77,8 +75,8 @@ fn Desk.receive_from_warehouse(edit self, warehouse: PartyName, report: Warehous
     :ship(request) => @ship(warehouse, request)
     :ack(ack) => {
       party = Party.warehouse(warehouse)
-      if not @bags.get_or_insert(party, Mailbag.new()).acknowledge(ack.notice) {
-        @answer(party, :refused(Refused {
+      if not @post.acknowledge(party, ack.notice) {
+        @post.answer(party, :refused(Refused {
           id: ack.id,
           why: "there has been no notice {ack.notice}",
         }))
@@ -89,62 +87,38 @@ fn Desk.receive_from_warehouse(edit self, warehouse: PartyName, report: Warehous
 
 fn Desk.move(edit self, origin: Origin, movement: Movement) {
   var touched = @ledger.follow(movement)
-  @refuse(@ledger.move(origin, movement))
+  refuse(edit @post, @ledger.move(origin, movement))
   for part in movement.from + movement.into {
-    @add_keeper(part.lot, origin.warehouse)
-    if part.to is some(destination) { @add_keeper(part.lot, destination) }
+    @post.add_keeper(part.lot, origin.warehouse)
+    if part.to is some(destination) { @post.add_keeper(part.lot, destination) }
     touched.add(part.lot)
   }
 
-  for lot in touched { @update_orders(lot) }
+  for lot in touched { @post.update_orders(@ledger, lot) }
 }
 
 fn Desk.ship(edit self, warehouse: PartyName, request: Request) {
   Request { id, lot, grams } = request
-  @add_keeper(lot, warehouse)
+  @post.add_keeper(lot, warehouse)
   if @ledger.ship(lot, grams) is some(denial) {
-    @answer(Party.warehouse(warehouse), :denied(Denied { id, lot, why: explain_denial(denial) }))
-    @update_orders(lot)
+    @post.answer(
+      Party.warehouse(warehouse),
+      :denied(Denied { id, lot, why: explain_denial(denial) }),
+    )
+    @post.update_orders(@ledger, lot)
     return
   }
 
   @shipments.push(Shipment { origin: Origin { warehouse, id }, lot, grams })
-  for edit keeper in @keepers[lot] {
-    if keeper.warehouse == warehouse { keeper.shipped += grams }
-  }
-
-  @answer(Party.warehouse(warehouse), :cleared(Cleared { id, lot, grams }))
+  @post.add_shipped(lot, warehouse, grams)
+  @post.answer(Party.warehouse(warehouse), :cleared(Cleared { id, lot, grams }))
 }
 
-fn Desk.add_keeper(edit self, lot: LotName, warehouse: PartyName) {
-  edit keepers = @keepers.get_or_insert(lot, [])
-  if not keepers.any(keeper => keeper.warehouse == warehouse) { keepers.push(Keeper { warehouse }) }
-}
-
-// Brings what the lot's keepers have been told up to date with its holds.
-fn Desk.update_orders(edit self, lot: LotName) {
-  keepers = @keepers.get(lot) else return
-  failed = @ledger.holds.on(lot)
-  is_used_up = @ledger.stock.grams.get(lot) == 0
-  for keeper in keepers {
-    edit bag = @bags.get_or_insert(Party.warehouse(keeper.warehouse), Mailbag.new())
-    if not is_used_up or keeper.shipped > 0 or bag.is_holding(lot) {
-      bag.order(lot, failed, keeper.shipped)
-    }
-  }
-}
-
-fn Desk.refuse(edit self, reports: [ledger.Refused]) {
+fn refuse(edit mail: Post, reports: [ledger.Refused]) {
   for report in reports {
     message = Refused { id: report.origin.id, why: explain_refusal(report.why) }
-    @answer(Party.warehouse(report.origin.warehouse), :refused(message))
+    mail.answer(Party.warehouse(report.origin.warehouse), :refused(message))
   }
-}
-
-fn Desk.answer(edit self, party: Party, take message: Message) {
-  proved require not message.is_order()
-
-  @bags.get_or_insert(party, Mailbag.new()).answer(message)
 }
 
 fn explain_refusal(why: Refusal) -> Text {

@@ -12,7 +12,7 @@ fn Desk.hear(edit self, sender: PartyName, lines: [Text]) {
 
 // Sends the party's mail, and returns it in brief.
 fn Desk.mail(edit self, to: PartyName) -> List<Text> {
-  due = (@bags.get(party(to)) else return []).due(0)
+  due = (@post.bags.get(party(to)) else return []).due(0)
   @mark_sent(party(to), due.map(each => each.notice))
   due.map(each => match each.message {
     :hold(hold) => "hold {hold.lot}: {holds.describe(hold.failed)}, {hold.shipped} g shipped"
@@ -25,9 +25,9 @@ fn Desk.mail(edit self, to: PartyName) -> List<Text> {
 
 // Has huila ask to ship, and returns "cleared", or why not.
 fn Desk.ask(edit self, lot: Str, grams: Int) -> Text {
-  count = @bags.get(party("huila"))?.count else 0
+  count = @post.bags.get(party("huila"))?.count else 0
   @hear("huila", [ship("s{count}", lot, grams)])
-  match @bags[party("huila")].pending[count + 1] {
+  match @post.bags[party("huila")].pending[count + 1] {
     :cleared(_) => "cleared"
     :denied(denied) => denied.why
     else => "no answer"

@@ -152,7 +152,7 @@ fn check_orders(model: Model, office: Desk, lots: [LotName]) {
   for lot in lots {
     expected = model.holds_on(lot)
     for warehouse in warehouses {
-      failed = office.bags.get(Party.warehouse(warehouse))?.orders.get(lot)?.failed else []
+      failed = office.post.bags.get(Party.warehouse(warehouse))?.orders.get(lot)?.failed else []
       told = Set.of(failed.map(failure => "{failure.test} {failure.lot}"))
       has_shipped = model.cleared.any(((by, request)) => by == warehouse and request.lot == lot)
       if not model.has_handled(warehouse, lot) {
@@ -334,7 +334,7 @@ fn slip(edit rng: random.Rng, id: Text) -> Report {
 
 // Returns what the warehouse is told, in the words of `Model.answer`.
 fn answer_given(office: Desk, warehouse: PartyName, id: Str) -> Text {
-  for _, message in office.bags[Party.warehouse(warehouse)].pending {
+  for _, message in office.post.bags[Party.warehouse(warehouse)].pending {
     if message is :cleared(cleared) and cleared.id == id { return "cleared" }
     if message is :denied(denied) and denied.id == id {
       return if denied.why.starts_with("held by ") { "held" } else { denied.why }

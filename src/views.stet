@@ -46,7 +46,7 @@ fn parked(state: Desk) -> List<Text> {
 
 fn unacknowledged(state: Desk) -> List<Text> {
   var lines = List<Text>()
-  for party, bag in state.bags {
+  for party, bag in state.post.bags {
     for due in bag.due(0) {
       order = match due.message {
         :hold(hold) => "hold {hold.lot}"

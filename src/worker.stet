@@ -47,14 +47,14 @@ fn State.unseen(self, take found: List<Report>) -> List<Report> {
   found
 }
 
-fn State.addressees(self) -> List<Party> { @desk.bags.keys() }
+fn State.addressees(self) -> List<Party> { @desk.post.bags.keys() }
 
 fn State.mail_state(self, party: Party) -> MailState {
-  MailState { count: @desk.bags.get(party)?.count else 0, is_current: @is_current }
+  MailState { count: @desk.post.bags.get(party)?.count else 0, is_current: @is_current }
 }
 
 fn State.due(self, party: Party, since: Int) -> List<Notice> {
-  bag = @desk.bags.get(party) else return []
+  bag = @desk.post.bags.get(party) else return []
   bag.due(since).filter(due => @is_current or due.message is not :cleared(_))
 }
 
