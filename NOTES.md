@@ -23,7 +23,7 @@
 - A lot's grams are counted for the whole federation, so any warehouse may draw on it or ship it.
 - A hold goes to each warehouse that has named the lot in a report, or been sent it by `to`. If the lot is used up, a new hold goes only to those that shipped some.
 - A warehouse gets a new hold, which it has to acknowledge, whenever the list of failed tests on its lot changes. Lifts are repeated until they're acknowledged too.
-- Unacknowledged holds and lifts are all sent again at each `--repeat`, and whenever the worker starts.
+- Unacknowledged holds and lifts are all sent again at each `--repeat`, and whenever the worker starts. But a lift isn't sent while its lot is held again. If no new hold replaced it, since the lot is used up, it comes again at the first repeat after the retest.
 - A pass that doesn't name a failed test lifts nothing, however late it comes. Any laboratory may retest, and a retest may arrive before the failure. A failed retest is a new hold.
 - A movement is refused if it doesn't balance, names a lot twice, makes a lot whose name is taken, or draws more than is left. A parked one can be refused for that last reason when its sources arrive.
 - A parked movement reserves its new lots' names, but no grams. Reporting a movement under the same id replaces it, unless the new one doesn't balance, names a lot twice or makes a lot whose name is taken. Apart from that and from correcting a refused movement, a different report under an old id is just a new report.

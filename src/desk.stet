@@ -3,7 +3,7 @@
 import ./ancestry { Tracing }
 import ./holds { Failure }
 import ./ledger { Denial, Ledger, Refusal }
-import ./mailbag { Cleared, Denied, Mailbag, Refused }
+import ./mailbag { Cleared, Denied, Mailbag, Notice, Refused }
 import ./parking { Origin }
 import ./post { Post }
 import ./reports { Grams, LabReport, LotName, Party, PartyName, Report, Request, WarehouseReport }
@@ -39,6 +39,17 @@ pub fn Desk.receive(edit self, report: Report) {
     :unreadable(sender, sent) =>
       @post.answer(sender, :refused(Refused { line: sent.line, why: sent.why }))
   }
+}
+
+// Returns what to send a party now: the orders numbered above `since`, and after those the answers.
+pub fn Desk.due(self, party: Party, since: Int) -> List<Notice> {
+  bag = @post.bags.get(party) else return []
+
+  // A lot that's used up gets no new hold to replace its lift, so the lift waits.
+  bag.due(since).filter(due => match due.message {
+    :lift(lift) => @ledger.holds.on(lift.lot).is_empty()
+    :hold(_) | :cleared(_) | :denied(_) | :refused(_) => true
+  })
 }
 
 pub fn Desk.mark_sent(edit self, party: Party, numbers: [Int]) { @post.mark_sent(party, numbers) }

@@ -12,7 +12,7 @@ fn Desk.hear(edit self, sender: PartyName, lines: [Text]) {
 
 // Sends the party's mail, and returns it in brief.
 fn Desk.mail(edit self, to: PartyName) -> List<Text> {
-  due = (@post.bags.get(party(to)) else return []).due(0)
+  due = @due(party(to), 0)
   @mark_sent(party(to), due.map(each => each.notice))
   due.map(each => match each.message {
     :hold(hold) => "hold {hold.lot}: {holds.describe(hold.failed)}, {hold.shipped} g shipped"

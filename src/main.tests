@@ -62,6 +62,28 @@ test "a hold is repeated until it's acknowledged, and so is its lift" with scena
   })
 }
 
+test "a lift isn't repeated while its lot is held again, even if that's used up" with scenarios {
+  with_machine(() => {
+    _ = start_worker()
+    report(huila, [purchase("A", 10)])
+    for lines in [[failed("1", "A")], [passed("A", ["lab/1"])]] {
+      wait(1s)
+      report(lab, lines)
+    }
+
+    wait(1s)
+    report(huila, [blend([("A", 10)], "B", 10)])
+    wait(1s)
+    report(lab, [failed("2", "A")])
+    wait(10s)
+    expect notices(huila) == ["1 hold A", "2 lift A", "3 hold B", "3 hold B"]
+
+    report(lab, [passed("A", ["lab/2"])])
+    wait(10s)
+    expect notices(huila)[4..] == ["4 lift B", "2 lift A", "4 lift B"]
+  })
+}
+
 test "a restart repeats open holds, and neither answers nor books anything twice" with scenarios {
   with_machine(() => {
     first = start_worker()

@@ -54,8 +54,7 @@ fn State.mail_state(self, party: Party) -> MailState {
 }
 
 fn State.due(self, party: Party, since: Int) -> List<Notice> {
-  bag = @desk.post.bags.get(party) else return []
-  bag.due(since).filter(due => @is_current or due.message is not :cleared(_))
+  @desk.due(party, since).filter(due => @is_current or due.message is not :cleared(_))
 }
 
 fn State.mark_sent(edit self, party: Party, numbers: List<Int>) { @desk.mark_sent(party, numbers) }
