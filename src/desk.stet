@@ -2,7 +2,7 @@
 // reports in the same order always give the same state, which is how a restart recovers it.
 import ./ancestry { Tracing }
 import ./holds { Failure }
-import ./ledger { Denial, Ledger, Refusal }
+import ./ledger { Denial, Ledger }
 import ./mailbag { Cleared, Denied, Mailbag, Notice, Refused }
 import ./parking { Origin }
 import ./post { Post }
@@ -17,6 +17,11 @@ pub type Desk {
   pub readonly shipments: List<Shipment> = [],
   seen: Set<Report> = Set(),
 }
+  // Every warehouse with held coffee has been told, and every hold that has ended has been lifted.
+  claim every lot: LotName { @post.is_up_to_date(@ledger, lot) }
+
+  // Between reports, only a movement with an unknown source is parked.
+  claim @ledger.is_settled()
 
 pub fn Desk.new() -> Desk { Desk {} }
 
@@ -43,13 +48,86 @@ pub fn Desk.receive(edit self, report: Report) {
 
 // Returns what to send a party now: the orders numbered above `since`, and after those the answers.
 pub fn Desk.due(self, party: Party, since: Int) -> List<Notice> {
+  // A hold goes to its lot's keepers, and names only failures that cover the lot. A lift is only
+  // sent for a lot that none does.
+  claim every due in result {
+    every failure: Failure {
+      match due.message {
+        :hold(hold) => if hold.failed.has(failure) {
+          @ledger.holds.covers(failure, hold.lot)
+            and party.role is :warehouse
+            and @post.is_keeper(party.name, hold.lot)
+        }
+        :lift(lift) => not @ledger.holds.covers(failure, lift.lot)
+        :cleared(_) | :denied(_) | :refused(_) => true
+      }
+    }
+  }
+
+  // Nothing new is kept back, but a lift or a clearance whose lot is held.
+  claim if @post.bags.get(party) is some(mail) {
+    every number, message in mail.pending {
+      result.has(Notice { notice: number, message }) or match message {
+        :hold(_) => number <= since
+        :lift(lift) => number <= since or @ledger.holds.is_held(lift.lot)
+        :cleared(cleared) => @ledger.holds.is_held(cleared.lot)
+        :denied(_) | :refused(_) => false
+      }
+    }
+  }
+
   bag = @post.bags.get(party) else return []
+  prove every lot: LotName {
+    if bag.is_holding(lot) { @ledger.holds.is_held(lot) }
+  } by {
+    hold_has_cause(self, party, lot)
+  }
 
   // A lot that's used up gets no new hold to replace its lift, so the lift waits.
   bag.due(since).filter(due => match due.message {
     :lift(lift) => @ledger.holds.on(lift.lot).is_empty()
     :hold(_) | :cleared(_) | :denied(_) | :refused(_) => true
   })
+}
+
+// A warehouse with held coffee has a hold that names the failure. Until it acknowledges that very
+// notice, the hold is due at every repeat.
+pub proof fn held_coffee_is_told(desk: Desk, warehouse: PartyName, failure: Failure, lot: LotName) {
+  require desk.post.has_coffee(desk.ledger, warehouse, lot)
+  require desk.ledger.holds.covers(failure, lot)
+
+  spec party = Party.warehouse(warehouse)
+  claim desk.post.tells(party, failure, lot)
+  claim desk.has_acknowledged(party, lot) or any due in desk.due(party, 0) {
+    due.message is :hold(hold) and hold.lot == lot and hold.failed.has(failure)
+  }
+}
+
+// Once no failure is left, a warehouse that had a hold has a lift, which is due in the same way.
+pub proof fn ended_hold_is_lifted(desk: Desk, party: Party, lot: LotName) {
+  require desk.post.bags.has(party) and desk.post.bags[party].orders.has(lot)
+  require not desk.ledger.holds.is_held(lot)
+  claim not desk.post.bags[party].is_holding(lot)
+  claim desk.has_acknowledged(party, lot)
+    or any due in desk.due(party, 0) { due.message is :lift(lift) and lift.lot == lot }
+
+  hold_has_cause(desk, party, lot)
+}
+
+proof fn hold_has_cause(desk: Desk, party: Party, lot: LotName) {
+  require desk.post.bags.has(party)
+  claim if desk.post.bags[party].is_holding(lot) { desk.ledger.holds.is_held(lot) }
+
+  if desk.post.bags[party].is_holding(lot) {
+    prove desk.post.tells(party, desk.post.bags[party].orders[lot].failed[0], lot)
+  }
+}
+
+// The party has acknowledged its latest order about the lot.
+pub spec fn Desk.has_acknowledged(self, party: Party, lot: LotName) -> Bool {
+  @post.bags.get(party) is some(bag)
+    and bag.orders.get(lot) is some(order)
+    and bag.acknowledged.has(order.number)
 }
 
 pub fn Desk.mark_sent(edit self, party: Party, numbers: [Int]) { @post.mark_sent(party, numbers) }
@@ -62,16 +140,13 @@ fn Desk.receive_from_lab(edit self, lab: PartyName, report: LabReport) {
     :failed(sample) => @ledger.fail_test(Failure { lot: sample.lot, test: "{lab}/{sample.id}" })
   }
 
-  for lot in touched { @post.update_orders(@ledger, lot) }
+  update_orders(edit @post, @ledger, touched)
 }
 
 fn Desk.receive_from_warehouse(edit self, warehouse: PartyName, report: WarehouseReport) {
   match report {
     :purchase(purchase) => {
-      refuse(
-        edit @post,
-        @ledger.buy(Origin { warehouse, id: purchase.id }, purchase.lot, purchase.grams),
-      )
+      @post.refuse(@ledger.buy(Origin { warehouse, id: purchase.id }, purchase.lot, purchase.grams))
       @post.add_keeper(purchase.lot, warehouse)
       @post.update_orders(@ledger, purchase.lot)
     }
@@ -98,14 +173,16 @@ fn Desk.receive_from_warehouse(edit self, warehouse: PartyName, report: Warehous
 
 fn Desk.move(edit self, origin: Origin, movement: Movement) {
   var touched = @ledger.follow(movement)
-  refuse(edit @post, @ledger.move(origin, movement))
+  @post.refuse(@ledger.move(origin, movement))
   for part in movement.from + movement.into {
+    invariant every lot: LotName { touched.has(lot) or @post.is_up_to_date(@ledger, lot) }
+
     @post.add_keeper(part.lot, origin.warehouse)
     if part.to is some(destination) { @post.add_keeper(part.lot, destination) }
     touched.add(part.lot)
   }
 
-  for lot in touched { @post.update_orders(@ledger, lot) }
+  update_orders(edit @post, @ledger, touched)
 }
 
 fn Desk.ship(edit self, warehouse: PartyName, request: Request) {
@@ -125,19 +202,14 @@ fn Desk.ship(edit self, warehouse: PartyName, request: Request) {
   @post.answer(Party.warehouse(warehouse), :cleared(Cleared { id, lot, grams }))
 }
 
-fn refuse(edit mail: Post, reports: [ledger.Refused]) {
-  for report in reports {
-    message = Refused { id: report.origin.id, why: explain_refusal(report.why) }
-    mail.answer(Party.warehouse(report.origin.warehouse), :refused(message))
-  }
-}
+fn update_orders(edit mail: Post, books: Ledger, touched: Set<LotName>) {
+  proved require every lot: LotName { touched.has(lot) or mail.is_up_to_date(books, lot) }
+  claim every lot: LotName { mail.is_up_to_date(books, lot) }
 
-fn explain_refusal(why: Refusal) -> Text {
-  match why {
-    :unbalanced => "the grams that went in aren't those that came out plus the loss"
-    :lot_named_twice => "it names a lot twice"
-    :name_taken(lot) => "there's already a lot {lot}"
-    :too_little(lot) => "there isn't that much left of {lot}"
+  for next in touched {
+    invariant every lot: LotName { _rest.has(lot) or mail.is_up_to_date(books, lot) }
+
+    mail.update_orders(books, next)
   }
 }
 

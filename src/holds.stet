@@ -51,6 +51,10 @@ pub spec fn Holds.covers(self, failure: Failure, lot: LotName) -> Bool {
   has(@marks, lot, failure) and not @lifted.has(failure)
 }
 
+pub spec fn Holds.is_held(self, lot: LotName) -> Bool {
+  any failure: Failure { @covers(failure, lot) }
+}
+
 // Some of each lot of the line was reported to have gone into the next.
 pub spec fn Holds.is_line(self, line: [LotName]) -> Bool {
   line.size > 0 and every i in 1..line.size { has(@children, line[i - 1], line[i]) }
@@ -105,6 +109,7 @@ pub fn Holds.new() -> Holds { Holds {} }
 // Returns the failures that hold this lot, in the order that they reached it.
 pub fn Holds.on(self, lot: LotName) -> List<Failure> {
   claim every failure: Failure { result.has(failure) == @covers(failure, lot) }
+  claim result.is_empty() == not @is_held(lot)
 
   marks = @marks.get(lot) else return []
   marks.keys().filter(failure => not @lifted.has(failure))

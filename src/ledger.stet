@@ -45,6 +45,17 @@ pub type Ledger {
     }
   }
 
+  // Only these change the holds.
+  claim every method except [follow] { identical(@holds.children, old @holds.children) }
+  claim every method except [follow, fail_test, pass_test] { identical(@holds, old @holds) }
+
+  // A lot that's used up stays so.
+  claim every method {
+    every lot: LotName {
+      if (old self).is_used_up(lot) { @is_used_up(lot) }
+    }
+  }
+
   // A movement only stops counting for requests when another of its origin takes its place.
   claim every method except [move, refuse] {
     every origin: Origin, movement: Movement {
@@ -56,6 +67,8 @@ pub type Ledger {
   claim every method except [buy] { @stock.purchases == old @stock.purchases }
   claim every method except [ship] { @stock.departures == old @stock.departures }
   claim every method except [move, book] { @books_only_parked(old self) }
+
+pub fn Ledger.is_used_up(self, lot: LotName) -> Bool { @stock.grams.get(lot) == 0 }
 
 // Each parked movement waits for one of its sources that isn't on the books.
 pub spec fn Ledger.is_settled(self) -> Bool { @is_settled_except([]) }
@@ -190,6 +203,7 @@ pub fn Ledger.ship(edit self, lot: LotName, grams: Grams) -> Denial? {
 
 pub fn Ledger.fail_test(edit self, failure: Failure) -> Set<LotName> {
   claim @holds.failed.has(failure)
+  claim every other: LotName { result.has(other) or @holds.agrees_on(old @holds, other) }
 
   @holds.impose(failure)
 }
@@ -206,9 +220,15 @@ pub fn Ledger.pass_test(edit self, lot: LotName, retest_of: [Text]) -> Set<LotNa
         and not (failure.lot == lot and retest_of.has(failure.test)))
   }
 
+  claim every other: LotName { result.has(other) or @holds.agrees_on(old @holds, other) }
+
   @ancestry.pass(lot)
   var touched = Set<LotName>()
-  for test in retest_of { touched.add_all(@holds.lift(Failure { lot, test })) }
+  for test in retest_of {
+    invariant every other: LotName { touched.has(other) or @holds.agrees_on(old @holds, other) }
+
+    touched.add_all(@holds.lift(Failure { lot, test }))
+  }
 
   touched
 }
@@ -234,6 +254,7 @@ pub fn Ledger.buy(edit self, origin: Origin, lot: LotName, grams: Grams) -> List
 // have changed.
 pub fn Ledger.follow(edit self, movement: Movement) -> Set<LotName> {
   claim is_followed(@holds, movement)
+  claim every other: LotName { result.has(other) or @holds.agrees_on(old @holds, other) }
 
   @holds.link(movement.from.map(part => part.lot), movement.into.map(part => part.lot))
 }
@@ -333,6 +354,10 @@ fn Ledger.settle(edit self, take origins: List<Origin>) -> List<Refused> {
   spec was_settled = @is_settled_except(origins)
   var refused = List<Refused>(), next = 0
   while origins.get(next) is some(origin) {
+    invariant every lot: LotName {
+      if (old self).is_used_up(lot) { @is_used_up(lot) }
+    }
+
     invariant 0 <= next <= origins.size
     invariant if was_settled { @is_settled_except(origins[next..]) }
     invariant if next == 0 {

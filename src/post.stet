@@ -1,6 +1,7 @@
 // Everyone's mailbag, and which warehouses have to hear about each lot.
-import ./ledger { Ledger }
-import ./mailbag { Mailbag, Message }
+import ./holds { Failure }
+import ./ledger { Ledger, Refusal }
+import ./mailbag { Mailbag, Message, Refused }
 import ./reports { Grams, LotName, Party, PartyName }
 
 pub type Post {
@@ -8,8 +9,65 @@ pub type Post {
   // The warehouses that may have some of each lot, and how many grams of it each has shipped.
   keepers: Map<LotName, List<Keeper>> = Map(),
 }
+  claim every _, keepers in @keepers {
+    every keeper in keepers { keeper.shipped >= 0 }
+  }
+
+  // Only a lot's keepers are told of its holds.
+  claim every party: Party, failure: Failure, lot: LotName {
+    if @tells(party, failure, lot) { party.role is :warehouse and @is_keeper(party.name, lot) }
+  }
+
+  claim every method except [update_orders] {
+    every party: Party, failure: Failure, lot: LotName {
+      @tells(party, failure, lot) == (old self).tells(party, failure, lot)
+    }
+  }
+  claim every method except [add_keeper] {
+    every warehouse: PartyName, lot: LotName {
+      @is_keeper(warehouse, lot) == (old self).is_keeper(warehouse, lot)
+    }
+  }
+  claim every method except [add_shipped] {
+    every warehouse: PartyName, lot: LotName {
+      @has_shipped(warehouse, lot) == (old self).has_shipped(warehouse, lot)
+    }
+  }
 
 data Keeper { warehouse: PartyName, shipped: Int = 0 }
+
+pub spec fn Post.is_keeper(self, warehouse: PartyName, lot: LotName) -> Bool {
+  @keepers.has(lot) and any keeper in @keepers[lot] { keeper.warehouse == warehouse }
+}
+
+pub spec fn Post.has_shipped(self, warehouse: PartyName, lot: LotName) -> Bool {
+  @keepers.has(lot)
+    and any keeper in @keepers[lot] { keeper.warehouse == warehouse and keeper.shipped > 0 }
+}
+
+// The party's latest order about the lot is a hold that names this failure.
+pub spec fn Post.tells(self, party: Party, failure: Failure, lot: LotName) -> Bool {
+  @bags.has(party) and @bags[party].tells(failure, lot)
+}
+
+// The warehouse may still have some of the lot, or has shipped some.
+pub spec fn Post.has_coffee(self, books: Ledger, warehouse: PartyName, lot: LotName) -> Bool {
+  @is_keeper(warehouse, lot) and (not books.is_used_up(lot) or @has_shipped(warehouse, lot))
+}
+
+// Each warehouse with some of the lot has been told of every failure that covers it, and nobody is
+// left with a hold for one that doesn't.
+pub spec fn Post.is_up_to_date(self, books: Ledger, lot: LotName) -> Bool {
+  every party: Party, failure: Failure {
+    if books.holds.covers(failure, lot) {
+      if party.role is :warehouse and @has_coffee(books, party.name, lot) {
+        @tells(party, failure, lot)
+      }
+    } else {
+      not @tells(party, failure, lot)
+    }
+  }
+}
 
 pub fn Post.new() -> Post { Post {} }
 
@@ -17,6 +75,22 @@ pub fn Post.answer(edit self, party: Party, take message: Message) {
   proved require not message.is_order()
 
   @bags.get_or_insert(party, Mailbag.new()).answer(message)
+}
+
+pub fn Post.refuse(edit self, reports: [ledger.Refused]) {
+  for report in reports {
+    message = Refused { id: report.origin.id, why: explain_refusal(report.why) }
+    @answer(Party.warehouse(report.origin.warehouse), :refused(message))
+  }
+}
+
+fn explain_refusal(why: Refusal) -> Text {
+  match why {
+    :unbalanced => "the grams that went in aren't those that came out plus the loss"
+    :lot_named_twice => "it names a lot twice"
+    :name_taken(lot) => "there's already a lot {lot}"
+    :too_little(lot) => "there isn't that much left of {lot}"
+  }
 }
 
 // Returns false if there has been no such notice.
@@ -29,22 +103,56 @@ pub fn Post.mark_sent(edit self, party: Party, numbers: [Int]) {
 }
 
 pub fn Post.add_keeper(edit self, lot: LotName, warehouse: PartyName) {
+  claim every name: PartyName, other: LotName {
+    @is_keeper(name, other)
+      == ((old self).is_keeper(name, other) or (name == warehouse and other == lot))
+  }
+
   edit keepers = @keepers.get_or_insert(lot, [])
   if not keepers.any(keeper => keeper.warehouse == warehouse) { keepers.push(Keeper { warehouse }) }
 }
 
 pub fn Post.add_shipped(edit self, lot: LotName, warehouse: PartyName, grams: Grams) {
-  for edit keeper in @keepers[lot] {
-    if keeper.warehouse == warehouse { keeper.shipped += grams }
+  proved require @is_keeper(warehouse, lot)
+  claim every name: PartyName, other: LotName {
+    @has_shipped(name, other)
+      == ((old self).has_shipped(name, other) or (name == warehouse and other == lot))
   }
+
+  edit keepers = @keepers[lot]
+  at = keepers.find_where(keeper => keeper.warehouse == warehouse) else panic("it's a keeper")
+  keepers[at].shipped += grams
 }
 
 // Brings what the lot's keepers have been told up to date with its holds.
 pub fn Post.update_orders(edit self, books: Ledger, lot: LotName) {
+  claim @is_up_to_date(books, lot)
+  claim every party: Party, failure: Failure, other: LotName {
+    other == lot or @tells(party, failure, other) == (old self).tells(party, failure, other)
+  }
+
   keepers = @keepers.get(lot) else return
   failed = books.holds.on(lot)
-  is_used_up = books.stock.grams.get(lot) == 0
-  for keeper in keepers {
+  is_used_up = books.is_used_up(lot)
+  for at, keeper in keepers {
+    invariant every party: Party, failure: Failure, other: LotName {
+      if other == lot
+          and party.role is :warehouse
+          and keepers[..at].any(done => done.warehouse == party.name) {
+        if @tells(party, failure, lot) { failed.has(failure) }
+      } else {
+        @tells(party, failure, other) == (old self).tells(party, failure, other)
+      }
+    }
+
+    invariant every done in keepers[..at] {
+      every failure in failed {
+        if not is_used_up or done.shipped > 0 {
+          @tells(Party.warehouse(done.warehouse), failure, lot)
+        }
+      }
+    }
+
     edit bag = @bags.get_or_insert(Party.warehouse(keeper.warehouse), Mailbag.new())
     if not is_used_up or keeper.shipped > 0 or bag.is_holding(lot) {
       bag.order(lot, failed, keeper.shipped)

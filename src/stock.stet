@@ -55,6 +55,13 @@ pub type Stock {
     }
   }
 
+  // A lot that's used up stays so.
+  claim every method {
+    every lot: LotName {
+      if (old @grams).get(lot) == 0 { @grams.get(lot) == 0 }
+    }
+  }
+
 pub fn Stock.new() -> Stock { Stock {} }
 
 fn weight(parts: [Part]) -> i128 {
