@@ -6,8 +6,12 @@ import ./ledger { Denial, Ledger }
 import ./mailbag { Cleared, Denied, Mailbag, Notice, Refused }
 import ./parking { Origin }
 import ./post { Post }
-import ./reports { Grams, LabReport, LotName, Party, PartyName, Report, Request, WarehouseReport }
+import ./reports {
+  Grams, LabReport, LotName, Part, Party, PartyName, Report, Request, WarehouseReport,
+}
 import ./stock { Movement }
+
+part proofs/desk
 
 pub data Shipment { origin: Origin, lot: LotName, grams: Grams }
 
@@ -22,6 +26,24 @@ pub type Desk {
 
   // Between reports, only a movement with an unknown source is parked.
   claim @ledger.is_settled()
+
+  // The shipments are just what has left the stock, and each shipper goes on hearing of holds.
+  claim @shipments.size == @ledger.stock.departures.size and every at, shipment in @shipments {
+    @ledger.stock.departures[at] == Part { lot: shipment.lot, grams: shipment.grams }
+  }
+  claim every shipment in @shipments { @post.has_shipped(shipment.origin.warehouse, shipment.lot) }
+  claim every method { (old @shipments).is_prefix_of(@shipments) }
+
+  // No warehouse is cleared to ship without a shipment being recorded.
+  claim every party: Party, cleared: Cleared {
+    if @post.clears(party, cleared) {
+      party.role is :warehouse and @shipments.has(Shipment {
+        origin: Origin { warehouse: party.name, id: cleared.id },
+        lot: cleared.lot,
+        grams: cleared.grams,
+      })
+    }
+  }
 
 pub fn Desk.new() -> Desk { Desk {} }
 
@@ -48,20 +70,22 @@ pub fn Desk.receive(edit self, report: Report) {
 
 // Returns what to send a party now: the orders numbered above `since`, and after those the answers.
 pub fn Desk.due(self, party: Party, since: Int) -> List<Notice> {
-  // A hold goes to its lot's keepers, and names only failures that cover the lot. A lift is only
-  // sent for a lot that none does.
+  // A hold goes to its lot's keepers, and names only failures that cover the lot.
   claim every due in result {
-    every failure: Failure {
-      match due.message {
-        :hold(hold) => if hold.failed.has(failure) {
-          @ledger.holds.covers(failure, hold.lot)
-            and party.role is :warehouse
-            and @post.is_keeper(party.name, hold.lot)
-        }
-        :lift(lift) => not @ledger.holds.covers(failure, lift.lot)
-        :cleared(_) | :denied(_) | :refused(_) => true
-      }
+    if due.message is :hold(hold) {
+      every failure in hold.failed { @ledger.holds.covers(failure, hold.lot) }
+        and party.role is :warehouse
+        and @post.is_keeper(party.name, hold.lot)
     }
+  }
+
+  // Neither a lift nor a clearance is sent for a lot that the ledger holds.
+  claim every due in result {
+    if due.message is :lift(lift) { not @ledger.holds.is_held(lift.lot) }
+  }
+
+  claim every due in result {
+    if due.message is :cleared(cleared) { not @ledger.holds.is_held(cleared.lot) }
   }
 
   // Nothing new is kept back, but a lift or a clearance whose lot is held.
@@ -78,9 +102,28 @@ pub fn Desk.due(self, party: Party, since: Int) -> List<Notice> {
 
   bag = @post.bags.get(party) else return []
   prove every lot: LotName {
-    if bag.is_holding(lot) { @ledger.holds.is_held(lot) }
+    if bag.is_holding(lot) {
+      @ledger.holds.is_held(lot) and party.role is :warehouse and @post.is_keeper(party.name, lot)
+    }
   } by {
     hold_has_cause(self, party, lot)
+  }
+
+  prove every number, message in bag.pending {
+    if message is :hold(hold) {
+      bag.is_holding(hold.lot)
+        and every failure in hold.failed { @ledger.holds.covers(failure, hold.lot) }
+    }
+  } by {
+    pending_hold_stands(self, party, number)
+  }
+
+  prove every number, message in bag.pending {
+    if message is :cleared(cleared) and @ledger.holds.is_held(cleared.lot) {
+      bag.is_holding(cleared.lot)
+    }
+  } by {
+    hold_overtakes_clearance(self, party, number)
   }
 
   // A lot that's used up gets no new hold to replace its lift, so the lift waits.
@@ -114,15 +157,6 @@ pub proof fn ended_hold_is_lifted(desk: Desk, party: Party, lot: LotName) {
   hold_has_cause(desk, party, lot)
 }
 
-proof fn hold_has_cause(desk: Desk, party: Party, lot: LotName) {
-  require desk.post.bags.has(party)
-  claim if desk.post.bags[party].is_holding(lot) { desk.ledger.holds.is_held(lot) }
-
-  if desk.post.bags[party].is_holding(lot) {
-    prove desk.post.tells(party, desk.post.bags[party].orders[lot].failed[0], lot)
-  }
-}
-
 // The party has acknowledged its latest order about the lot.
 pub spec fn Desk.has_acknowledged(self, party: Party, lot: LotName) -> Bool {
   @post.bags.get(party) is some(bag)
@@ -140,7 +174,7 @@ fn Desk.receive_from_lab(edit self, lab: PartyName, report: LabReport) {
     :failed(sample) => @ledger.fail_test(Failure { lot: sample.lot, test: "{lab}/{sample.id}" })
   }
 
-  update_orders(edit @post, @ledger, touched)
+  @post.update_all(@ledger, touched)
 }
 
 fn Desk.receive_from_warehouse(edit self, warehouse: PartyName, report: WarehouseReport) {
@@ -182,7 +216,7 @@ fn Desk.move(edit self, origin: Origin, movement: Movement) {
     touched.add(part.lot)
   }
 
-  update_orders(edit @post, @ledger, touched)
+  @post.update_all(@ledger, touched)
 }
 
 fn Desk.ship(edit self, warehouse: PartyName, request: Request) {
@@ -200,17 +234,6 @@ fn Desk.ship(edit self, warehouse: PartyName, request: Request) {
   @shipments.push(Shipment { origin: Origin { warehouse, id }, lot, grams })
   @post.add_shipped(lot, warehouse, grams)
   @post.answer(Party.warehouse(warehouse), :cleared(Cleared { id, lot, grams }))
-}
-
-fn update_orders(edit mail: Post, books: Ledger, touched: Set<LotName>) {
-  proved require every lot: LotName { touched.has(lot) or mail.is_up_to_date(books, lot) }
-  claim every lot: LotName { mail.is_up_to_date(books, lot) }
-
-  for next in touched {
-    invariant every lot: LotName { _rest.has(lot) or mail.is_up_to_date(books, lot) }
-
-    mail.update_orders(books, next)
-  }
 }
 
 fn explain_denial(why: Denial) -> Text {

@@ -1,7 +1,7 @@
 // Everyone's mailbag, and which warehouses have to hear about each lot.
 import ./holds { Failure }
 import ./ledger { Ledger, Refusal }
-import ./mailbag { Mailbag, Message, Refused }
+import ./mailbag { Cleared, Mailbag, Message, Refused }
 import ./reports { Grams, LotName, Party, PartyName }
 
 pub type Post {
@@ -18,7 +18,7 @@ pub type Post {
     if @tells(party, failure, lot) { party.role is :warehouse and @is_keeper(party.name, lot) }
   }
 
-  claim every method except [update_orders] {
+  claim every method except [update_all, update_orders] {
     every party: Party, failure: Failure, lot: LotName {
       @tells(party, failure, lot) == (old self).tells(party, failure, lot)
     }
@@ -31,6 +31,11 @@ pub type Post {
   claim every method except [add_shipped] {
     every warehouse: PartyName, lot: LotName {
       @has_shipped(warehouse, lot) == (old self).has_shipped(warehouse, lot)
+    }
+  }
+  claim every method except [answer] {
+    every party: Party, cleared: Cleared {
+      if @clears(party, cleared) { (old self).clears(party, cleared) }
     }
   }
 
@@ -48,6 +53,11 @@ pub spec fn Post.has_shipped(self, warehouse: PartyName, lot: LotName) -> Bool {
 // The party's latest order about the lot is a hold that names this failure.
 pub spec fn Post.tells(self, party: Party, failure: Failure, lot: LotName) -> Bool {
   @bags.has(party) and @bags[party].tells(failure, lot)
+}
+
+// This clearance has still to be sent to the party.
+pub spec fn Post.clears(self, party: Party, cleared: Cleared) -> Bool {
+  @bags.has(party) and any _, message in @bags[party].pending { message == :cleared(cleared) }
 }
 
 // The warehouse may still have some of the lot, or has shipped some.
@@ -73,6 +83,12 @@ pub fn Post.new() -> Post { Post {} }
 
 pub fn Post.answer(edit self, party: Party, take message: Message) {
   proved require not message.is_order()
+  claim @bags.has(party) and @bags[party].pending.get(@bags[party].count) == message
+  claim every other: Party, cleared: Cleared {
+    if @clears(other, cleared) {
+      (old self).clears(other, cleared) or (other == party and message == :cleared(cleared))
+    }
+  }
 
   @bags.get_or_insert(party, Mailbag.new()).answer(message)
 }
@@ -122,6 +138,17 @@ pub fn Post.add_shipped(edit self, lot: LotName, warehouse: PartyName, grams: Gr
   edit keepers = @keepers[lot]
   at = keepers.find_where(keeper => keeper.warehouse == warehouse) else panic("it's a keeper")
   keepers[at].shipped += grams
+}
+
+pub fn Post.update_all(edit self, books: Ledger, touched: Set<LotName>) {
+  proved require every lot: LotName { touched.has(lot) or @is_up_to_date(books, lot) }
+  claim every lot: LotName { @is_up_to_date(books, lot) }
+
+  for next in touched {
+    invariant every lot: LotName { _rest.has(lot) or @is_up_to_date(books, lot) }
+
+    @update_orders(books, next)
+  }
 }
 
 // Brings what the lot's keepers have been told up to date with its holds.

@@ -2,17 +2,21 @@
 import ./desk { Desk, Shipment }
 import ./holds
 
-// Returns the shipments that a hold now covers, oldest first.
-fn affected_shipments(state: Desk) -> List<Shipment> {
-  state.shipments.filter(shipment => not state.ledger.holds.on(shipment.lot).is_empty())
+// Has a line for each shipment that a hold now covers, oldest first.
+pub fn departed(state: Desk) -> List<Text> {
+  claim result == state.shipments
+    .filter(shipment => state.ledger.holds.is_held(shipment.lot))
+    .map(shipment => describe_departure(state, shipment))
+
+  state.shipments
+    .filter(shipment => not state.ledger.holds.on(shipment.lot).is_empty())
+    .map(shipment => describe_departure(state, shipment))
 }
 
-pub fn departed(state: Desk) -> List<Text> {
-  affected_shipments(state).map(shipment => {
-    failed = holds.describe(state.ledger.holds.on(shipment.lot))
-    origin = shipment.origin
-    "{shipment.lot}: {shipment.grams} g left {origin.warehouse} on request {origin.id}, and is held by {failed}"
-  })
+fn describe_departure(state: Desk, shipment: Shipment) -> Text {
+  failed = holds.describe(state.ledger.holds.on(shipment.lot))
+  origin = shipment.origin
+  "{shipment.lot}: {shipment.grams} g left {origin.warehouse} on request {origin.id}, and is held by {failed}"
 }
 
 pub fn status(state: Desk) -> List<Text> {
