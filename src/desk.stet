@@ -1,9 +1,10 @@
 // All of the worker's state. It takes reports one at a time, and fills the mailbags. The same
 // reports in the same order always give the same state, which is how a restart recovers it.
 import ./ancestry { Tracing }
-import ./holds { Failure }
+import ./holds { Failure, has }
 import ./ledger { Denial, Ledger }
 import ./mailbag { Cleared, Denied, Mailbag, Notice, Refused }
+import ./meaning
 import ./parking { Origin }
 import ./post { Post }
 import ./reports {
@@ -34,6 +35,14 @@ pub type Desk {
   claim every shipment in @shipments { @post.has_shipped(shipment.origin.warehouse, shipment.lot) }
   claim every method { (old @shipments).is_prefix_of(@shipments) }
 
+  // Nothing but a report changes the holds, the stock or the passes.
+  claim every pub method except [receive] {
+    identical(@ledger.holds, old @ledger.holds)
+      and identical(@ledger.stock, old @ledger.stock)
+      and identical(@ledger.ancestry.passed, old @ledger.ancestry.passed)
+      and identical(@seen, old @seen)
+  }
+
   // No warehouse is cleared to ship without a shipment being recorded.
   claim every party: Party, cleared: Cleared {
     if @post.clears(party, cleared) {
@@ -58,6 +67,12 @@ pub fn Desk.receive(edit self, report: Report) {
     if message is :cleared(cleared) { Ledger.ship(_, cleared.lot, cleared.grams) returned none }
   }
 
+  // A new one adds just what it says.
+  claim if not (old self).has_seen(report) { @has_taken_in(report, old self) }
+  claim every other: Report {
+    @has_seen(other) == ((old self).has_seen(other) or other == report)
+  }
+
   if @has_seen(report) { return }
   @seen.add(report)
   match report {
@@ -66,6 +81,36 @@ pub fn Desk.receive(edit self, report: Report) {
     :unreadable(sender, sent) =>
       @post.answer(sender, :refused(Refused { line: sent.line, why: sent.why }))
   }
+}
+
+spec fn Desk.has_taken_in(self, report: Report, earlier: Desk) -> Bool {
+  (now, before) = (@ledger, earlier.ledger)
+  every source: LotName, lot: LotName {
+    has(now.holds.children, source, lot)
+      == (has(before.holds.children, source, lot) or meaning.mixes(report, source, lot))
+  }
+    and every failure: Failure {
+      now.holds.failed.has(failure)
+        == (before.holds.failed.has(failure) or meaning.finds(report, failure))
+    }
+    and every failure: Failure {
+      now.holds.lifted.has(failure)
+        == (before.holds.lifted.has(failure) or meaning.overturns(report, failure))
+    }
+    and every lot: LotName {
+      now.ancestry.passed.has(lot)
+        == (before.ancestry.passed.has(lot) or meaning.passes(report, lot))
+    }
+    and every warehouse: PartyName, lot: LotName {
+      @post.is_keeper(warehouse, lot)
+        == (earlier.post.is_keeper(warehouse, lot) or meaning.places(report, warehouse, lot))
+    }
+    and every origin: Origin, movement: Movement {
+      if meaning.moves(report, origin, movement) { now.heeds(origin, movement) }
+    }
+    and every at in earlier.shipments.size..@shipments.size {
+      meaning.asks(report, @shipments[at].origin, @shipments[at].lot, @shipments[at].grams)
+    }
 }
 
 // Returns what to send a party now: the orders numbered above `since`, and after those the answers.
@@ -169,6 +214,8 @@ pub fn Desk.mark_sent(edit self, party: Party, numbers: [Int]) { @post.mark_sent
 pub fn Desk.set_tracing(edit self, tracing: Tracing) { @ledger.set_tracing(tracing) }
 
 fn Desk.receive_from_lab(edit self, lab: PartyName, report: LabReport) {
+  claim @has_taken_in(:lab(lab, report), old self)
+
   touched = match report {
     :passed(pass) => @ledger.pass_test(pass.lot, pass.retest_of)
     :failed(sample) => @ledger.fail_test(Failure { lot: sample.lot, test: "{lab}/{sample.id}" })
@@ -178,6 +225,13 @@ fn Desk.receive_from_lab(edit self, lab: PartyName, report: LabReport) {
 }
 
 fn Desk.receive_from_warehouse(edit self, warehouse: PartyName, report: WarehouseReport) {
+  spec sent = Report.warehouse(warehouse, report)
+  claim @has_taken_in(sent, old self)
+
+  // The books are given the report's own lots and grams.
+  claim before Ledger.buy(_, _, lot, grams) { meaning.buys(sent, lot, grams) }
+  claim before Ledger.move(_, origin, movement) { meaning.moves(sent, origin, movement) }
+
   match report {
     :purchase(purchase) => {
       @post.refuse(@ledger.buy(Origin { warehouse, id: purchase.id }, purchase.lot, purchase.grams))
@@ -206,9 +260,29 @@ fn Desk.receive_from_warehouse(edit self, warehouse: PartyName, report: Warehous
 }
 
 fn Desk.move(edit self, origin: Origin, movement: Movement) {
+  claim @ledger.heeds(origin, movement) and @shipments == old @shipments
+  claim every source: LotName, lot: LotName {
+    has(@ledger.holds.children, source, lot)
+      == (has(old @ledger.holds.children, source, lot)
+        or (movement.draws_on(source) and movement.makes(lot)))
+  }
+
+  claim every warehouse: PartyName, lot: LotName {
+    @post.is_keeper(warehouse, lot)
+      == ((old @post).is_keeper(warehouse, lot)
+        or meaning.parts_place(movement.from + movement.into, origin.warehouse, warehouse, lot))
+  }
+
   var touched = @ledger.follow(movement)
   @post.refuse(@ledger.move(origin, movement))
-  for part in movement.from + movement.into {
+  parts = movement.from + movement.into
+  for at, part in parts {
+    invariant every warehouse: PartyName, lot: LotName {
+      @post.is_keeper(warehouse, lot)
+        == ((old @post).is_keeper(warehouse, lot)
+          or meaning.parts_place(parts[..at], origin.warehouse, warehouse, lot))
+    }
+
     invariant every lot: LotName { touched.has(lot) or @post.is_up_to_date(@ledger, lot) }
 
     @post.add_keeper(part.lot, origin.warehouse)
@@ -220,6 +294,8 @@ fn Desk.move(edit self, origin: Origin, movement: Movement) {
 }
 
 fn Desk.ship(edit self, warehouse: PartyName, request: Request) {
+  claim @has_taken_in(:warehouse(warehouse, :ship(request)), old self)
+
   Request { id, lot, grams } = request
   @post.add_keeper(lot, warehouse)
   if @ledger.ship(lot, grams) is some(denial) {

@@ -45,9 +45,14 @@ pub type Ledger {
     }
   }
 
-  // Only these change the holds.
+  // Only these change the holds and the passes.
   claim every method except [follow] { identical(@holds.children, old @holds.children) }
   claim every method except [follow, fail_test, pass_test] { identical(@holds, old @holds) }
+  claim every method except [fail_test] { identical(@holds.failed, old @holds.failed) }
+  claim every method except [pass_test] {
+    identical(@holds.lifted, old @holds.lifted)
+      and identical(@ancestry.passed, old @ancestry.passed)
+  }
 
   // A lot that's used up stays so.
   claim every method {
@@ -213,6 +218,11 @@ pub fn Ledger.pass_test(edit self, lot: LotName, retest_of: [Text]) -> Set<LotNa
     @ancestry.passed.has(other) == (other == lot or (old @ancestry).passed.has(other))
   }
 
+  claim every failure: Failure {
+    @holds.lifted.has(failure)
+      == ((old @holds.lifted).has(failure) or (failure.lot == lot and retest_of.has(failure.test)))
+  }
+
   // A pass lifts the holds that it names, and no others.
   claim every failure: Failure, covered: LotName {
     @holds.covers(failure, covered)
@@ -224,7 +234,13 @@ pub fn Ledger.pass_test(edit self, lot: LotName, retest_of: [Text]) -> Set<LotNa
 
   @ancestry.pass(lot)
   var touched = Set<LotName>()
-  for test in retest_of {
+  for at, test in retest_of {
+    invariant every failure: Failure {
+      @holds.lifted.has(failure)
+        == ((old @holds.lifted).has(failure)
+          or (failure.lot == lot and retest_of[..at].has(failure.test)))
+    }
+
     invariant every other: LotName { touched.has(other) or @holds.agrees_on(old @holds, other) }
 
     touched.add_all(@holds.lift(Failure { lot, test }))
@@ -254,6 +270,12 @@ pub fn Ledger.buy(edit self, origin: Origin, lot: LotName, grams: Grams) -> List
 // have changed.
 pub fn Ledger.follow(edit self, movement: Movement) -> Set<LotName> {
   claim is_followed(@holds, movement)
+  claim every source: LotName, lot: LotName {
+    has(@holds.children, source, lot)
+      == (has(old @holds.children, source, lot)
+        or (movement.draws_on(source) and movement.makes(lot)))
+  }
+
   claim every other: LotName { result.has(other) or @holds.agrees_on(old @holds, other) }
 
   @holds.link(movement.from.map(part => part.lot), movement.into.map(part => part.lot))

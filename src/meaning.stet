@@ -1,0 +1,75 @@
+// What each report says, in the terms that the desk's claims use. No code uses these, so that a
+// slip in handing a report's fields to the rules can't be in both.
+import ./holds { Failure }
+import ./parking { Origin }
+import ./reports { Grams, LotName, Part, PartyName, Report }
+import ./stock { Movement }
+
+// The warehouse has named the lot, or is being sent some of it.
+pub spec fn places(report: Report, warehouse: PartyName, lot: LotName) -> Bool {
+  :warehouse(sender, sent) = report else return false
+  match sent {
+    :purchase(purchase) => sender == warehouse and purchase.lot == lot
+    :ship(request) => sender == warehouse and request.lot == lot
+    :split(split) => parts_place([split.from] + split.into, sender, warehouse, lot)
+    :blend(blend) => parts_place(blend.from + [blend.into], sender, warehouse, lot)
+    :ack(_) => false
+  }
+}
+
+pub spec fn parts_place(
+  parts: [Part],
+  sender: PartyName,
+  warehouse: PartyName,
+  lot: LotName,
+) -> Bool {
+  any part in parts {
+    part.lot == lot and (sender == warehouse or part.to == warehouse)
+  }
+}
+
+// Some of the source went into the lot.
+pub spec fn mixes(report: Report, source: LotName, lot: LotName) -> Bool {
+  match report {
+    :warehouse(_, :split(split)) => split.from.lot == source
+      and any part in split.into { part.lot == lot }
+    :warehouse(_, :blend(blend)) => blend.into.lot == lot
+      and any part in blend.from { part.lot == source }
+    else => false
+  }
+}
+
+pub spec fn moves(report: Report, origin: Origin, movement: Movement) -> Bool {
+  match report {
+    :warehouse(warehouse, :split(split)) => origin == Origin { warehouse, id: split.id }
+      and movement == Movement { from: [split.from], into: split.into, loss: split.loss }
+    :warehouse(warehouse, :blend(blend)) => origin == Origin { warehouse, id: blend.id }
+      and movement == Movement { from: blend.from, into: [blend.into], loss: blend.loss }
+    else => false
+  }
+}
+
+pub spec fn buys(report: Report, lot: LotName, grams: Grams) -> Bool {
+  report is :warehouse(_, :purchase(purchase)) and purchase.lot == lot and purchase.grams == grams
+}
+
+pub spec fn asks(report: Report, origin: Origin, lot: LotName, grams: Grams) -> Bool {
+  report is :warehouse(warehouse, :ship(request))
+    and origin == Origin { warehouse, id: request.id }
+    and request.lot == lot
+    and request.grams == grams
+}
+
+pub spec fn finds(report: Report, failure: Failure) -> Bool {
+  report is :lab(lab, :failed(sample))
+    and failure.lot == sample.lot
+    and failure.test == "{lab}/{sample.id}"
+}
+
+pub spec fn overturns(report: Report, failure: Failure) -> Bool {
+  report is :lab(_, :passed(pass)) and failure.lot == pass.lot and pass.retest_of.has(failure.test)
+}
+
+pub spec fn passes(report: Report, lot: LotName) -> Bool {
+  report is :lab(_, :passed(pass)) and pass.lot == lot
+}
