@@ -1,3 +1,4 @@
+import random
 import ./lines { failed, purchase, ship }
 
 const huila = Party.warehouse("huila")
@@ -36,4 +37,62 @@ test "a request also waits for a search for new laboratories" {
   expect inbox.backlog() == 0
   inbox.labs_listed([], inbox.ticket())
   expect inbox.backlog() == 1
+}
+
+// A laboratory's feed, with the ticket and the length that its reader's current pass began with.
+data Feed { lab: Party, written: List<Entry> = [], read: Size = 0, pass: (Int, Size)? = none }
+
+// Begins a pass, reads one result, or ends the pass.
+fn Feed.step(edit self, edit inbox: Inbox) {
+  (ticket, end) = @pass else {
+    @pass = (inbox.ticket(), @written.size)
+    return
+  }
+
+  if @read < end {
+    inbox.add([@written[@read]])
+    @read += 1
+  } else {
+    inbox.lab_read(@lab, ticket)
+    @pass = none
+  }
+}
+
+test "however the passes interleave, a request is taken once, after the results written before it" (
+  seed: u64,
+) {
+  var rng = random.new(seed), inbox = Inbox.new()
+  var feeds = [Feed { lab: cenicafe }, Feed { lab: almacafe }]
+  var search: (Int, List<Party>)? = none, found = List<Party>()
+  var asked = Map<Entry, List<Entry>>(), taken = List<Entry>()
+
+  // Nothing new is written after the first 60 steps, so that the readers catch up.
+  for n in 0..200 {
+    edit feed = feeds[if n < 60 { rng.below(2) } else { n % 2 }]
+    match if n < 60 { rng.below(7) } else { 2 + n % 3 } {
+      0 => feed.written.append(entries(feed.lab, failed("{n}", "A")))
+      1 => {
+        request = entries(huila, ship("{n}", "A", 1))
+        asked[request[0]] = feeds.flat_map(each => each.written)
+        inbox.add(request)
+      }
+      2 => if search.take() is some((ticket, labs)) {
+        inbox.labs_listed(labs, ticket)
+        found = labs
+      } else {
+        // A laboratory has no folder until its first result.
+        search =
+          (inbox.ticket(), feeds.filter(each => not each.written.is_empty()).map(each => each.lab))
+      }
+      3 => for entry in inbox.take_batch(2).entries {
+        if asked.get(entry) is some(earlier) { expect earlier.all(result => taken.has(result)) }
+
+        taken.push(entry)
+      }
+      else => if found.has(feed.lab) { feed.step(edit inbox) }
+    }
+  }
+
+  all = asked.keys() + feeds.flat_map(each => each.written)
+  expect taken.size == all.size and Set.of(taken) == Set.of(all)
 }

@@ -174,6 +174,21 @@ test "warehouses that ask at once, behind a written failure, get no more than is
   })
 }
 
+test "a request waits for a failure at the end of a new laboratory's long feed" with scenarios {
+  with_machine(() => {
+    report(lab, [passed("A")])
+    report(huila, [purchase("A", 10)])
+    _ = start_worker()
+    wait(1s)
+
+    // The blank lines make it several pieces long.
+    report("labs/other", List.filled(8, " ".repeat(100_000)) + [failed("1", "A")])
+    report(huila, [ship("s1", "A", 1)])
+    wait(2s)
+    expect notices(huila) == ["1 hold A", "2 denied A"]
+  })
+}
+
 test "whatever fails, each request gets one answer and each hold arrives" with scenarios {
   set_time_limit(120s)
   with_machine(() => {

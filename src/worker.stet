@@ -91,6 +91,13 @@ pub fn run(top: Path, repeat_interval: Duration) {
 }
 
 fn scout(top: Path) {
+  // The laboratories are listed after the ticket is taken.
+  claim before Intake.labs_listed(labs, ticket) {
+    last Intake.ticket returned ticket
+      and last folders.parties(_, :lab) returned labs
+      and after Intake.ticket returned _ { folders.parties(_, :lab) called }
+  }
+
   loop {
     ticket = Intake.ticket()
     labs = folders.parties(top, :lab)
@@ -133,6 +140,17 @@ fn log_entry(entry: Entry) {
 }
 
 fn reader(top: Path, party: Party) {
+  // A ticket is only handed in by a read that began after it was taken, and reached the feed's end.
+  // By then, what each read found is in the inbox.
+  claim before Intake.lab_read(lab, ticket) {
+    lab == party
+      and last Intake.ticket returned ticket
+      and after Intake.ticket returned _ { folders.read_reports(_, party) called }
+      and after folders.read_reports returned _ { Intake.add called }
+      and last folders.read_reports returned piece
+      and piece.is_last
+  }
+
   var position = Position.start(), trouble = Trouble { job: "reading {party.name}'s reports" }
   while inbox_changed.wait_until(forever, () => Intake.backlog() < max_backlog) {
     ticket = Intake.ticket()
