@@ -43,6 +43,11 @@ pub type Desk {
       and identical(@seen, old @seen)
   }
 
+  // No report changes how requests are judged.
+  claim every method except [set_tracing] {
+    @ledger.ancestry.tracing == old @ledger.ancestry.tracing
+  }
+
   // No warehouse is cleared to ship without a shipment being recorded.
   claim every party: Party, cleared: Cleared {
     if @post.clears(party, cleared) {
@@ -55,6 +60,8 @@ pub type Desk {
   }
 
 pub fn Desk.new() -> Desk { Desk {} }
+
+pub spec fn Desk.heeds_refusals(self) -> Bool { @ledger.ancestry.tracing is :booked_and_refused }
 
 pub fn Desk.has_seen(self, report: Report) -> Bool { @seen.has(report) }
 

@@ -4,7 +4,7 @@
 // had already written. To stop that, a request waits until every laboratory's feed has been read to
 // its end by a pass that began after the request arrived. A pass takes a ticket as it begins, which
 // is the number of requests so far, and hands it in at its end.
-import ./journal { Entry }
+import ./journal { Entry, sets_no_tracing }
 import ./reports { Party, Report }
 
 const no_ticket = -1
@@ -20,8 +20,8 @@ pub type Inbox {
   listed: Int = no_ticket,
 }
   claim every entry in @results { is_result(entry) }
-  claim every entry in @others { not is_result(entry) }
-  claim every report in @requests { is_request(:report(report)) }
+  claim every entry in @others { not is_result(entry) and entry is not :tracing(_) }
+  claim every report in @requests { is_request(report) }
   claim @released >= 0
 
   // No laboratory is forgotten, and only its own reader hands in its ticket.
@@ -31,7 +31,8 @@ pub type Inbox {
   claim every method except [labs_listed] { @listed == old @listed }
 
 spec fn is_result(entry: Entry) -> Bool { entry is :report(:lab(_, _)) }
-spec fn is_request(entry: Entry) -> Bool { entry is :report(:warehouse(_, :ship(_))) }
+spec fn is_request(report: Report) -> Bool { report is :warehouse(_, :ship(_)) }
+spec fn as_entries(found: [Report]) -> [Entry] { found.map(report => Entry.report(report)) }
 
 // The search for laboratories, and each one's reader, has ended a pass that began after the request
 // with this number arrived.
@@ -44,16 +45,15 @@ spec fn Inbox.has_released_from(self, earlier: Inbox) -> Bool {
   count = @released - earlier.released
   0 <= count <= earlier.requests.size
     and @results.items() == earlier.results.items()
-    and @others.items()
-      == earlier.others.items()
-        + earlier.requests.items()[..count].map(request => Entry.report(request))
+    and @others.items() == earlier.others.items() + as_entries(earlier.requests.items()[..count])
     and @requests.items() == earlier.requests.items()[count..]
     and (count == 0 or @is_read_past(@released - 1))
     and (@requests.is_empty() or not @is_read_past(@released))
 }
 
 // `is_current` says that these entries complete what the laboratories had written at the start.
-pub data Batch { entries: List<Entry>, is_current: Bool }
+pub type Batch { pub readonly entries: List<Entry>, pub readonly is_current: Bool }
+  claim sets_no_tracing(@entries)
 
 pub fn Inbox.new() -> Inbox { Inbox {} }
 
@@ -67,24 +67,31 @@ pub fn Inbox.ticket(self) -> Int {
 // How many entries are ready to be taken.
 pub fn Inbox.backlog(self) -> Int { @results.size + @others.size }
 
-pub fn Inbox.add(edit self, take entries: List<Entry>) {
-  // Each entry goes to the end of one queue, and every request has to wait.
-  claim @results.items() == (old @results).items() + (old entries).filter(entry => is_result(entry))
+pub fn Inbox.add(edit self, take found: List<Report>) {
+  // Each report goes to the end of one queue, and every request has to wait.
+  claim @results.items()
+    == (old @results).items() + as_entries((old found).filter(each => each is :lab(_, _)))
+  claim @requests.items() == (old @requests).items() + (old found).filter(each => is_request(each))
   claim @others.items()
     == (old @others).items()
-      + (old entries).filter(entry => not is_result(entry) and not is_request(entry))
-  claim @requests.items().map(request => Entry.report(request))
-    == (old @requests).items().map(request => Entry.report(request))
-      + (old entries).filter(entry => is_request(entry))
+      + as_entries((old found).filter(each => each is not :lab(_, _) and not is_request(each)))
   claim @released == old @released
 
-  for entry in take entries {
-    match entry {
-      :report(:lab(_, _)) => @results.push_back(entry)
-      :report(report) if report is :warehouse(_, :ship(_)) => @requests.push_back(report)
-      else => @others.push_back(entry)
+  for report in take found {
+    match report {
+      :lab(_, _) => @results.push_back(:report(report))
+      :warehouse(_, :ship(_)) => @requests.push_back(report)
+      else => @others.push_back(:report(report))
     }
   }
+}
+
+// Notes that these answers have been sent.
+pub fn Inbox.add_sent(edit self, party: Party, numbers: List<Int>) {
+  claim @others.items() == (old @others).items() + [:sent(party, numbers)]
+  claim identical(self, Inbox { ..old self, others: @others })
+
+  @others.push_back(:sent(party, numbers))
 }
 
 pub fn Inbox.labs_listed(edit self, labs: [Party], ticket: Int) {
@@ -132,8 +139,7 @@ fn Inbox.release(edit self) {
     invariant @released - old @released <= (old @requests).size
     invariant @requests.items() == (old @requests).items()[@released - old @released..]
     invariant @others.items()
-      == (old @others).items()
-        + (old @requests).items()[..@released - old @released].map(each => Entry.report(each))
+      == (old @others).items() + as_entries((old @requests).items()[..@released - old @released])
 
     @others.push_back(:report(request))
     @released += 1

@@ -5,14 +5,12 @@ const huila = Party.warehouse("huila")
 const cenicafe = Party { role: :lab, name: "cenicafe" }
 const almacafe = Party { role: :lab, name: "almacafe" }
 
-fn entries(sender: Party, line: Str) -> List<Entry> {
-  reports.parse(sender, line).map(report => :report(report))
-}
+fn entries(found: [Report]) -> List<Entry> { found.map(report => :report(report)) }
 
 test "a request waits for a later pass over every laboratory, and their results go first" {
-  request = entries(huila, ship("s1", "A", 1))
-  bought = entries(huila, purchase("A", 1))
-  failure = entries(almacafe, failed("1", "A"))
+  request = reports.parse(huila, ship("s1", "A", 1))
+  bought = reports.parse(huila, purchase("A", 1))
+  failure = reports.parse(almacafe, failed("1", "A"))
 
   var inbox = Inbox.new()
   early = inbox.ticket()
@@ -20,27 +18,27 @@ test "a request waits for a later pass over every laboratory, and their results 
   late = inbox.ticket()
   inbox.labs_listed([cenicafe, almacafe], late)
   inbox.lab_read(cenicafe, late)
-  expect inbox.take_batch(9) == Batch { entries: bought, is_current: false }
+  expect inbox.take_batch(9) == Batch { entries: entries(bought), is_current: false }
   inbox.lab_read(almacafe, early)
   expect inbox.take_batch(9) == Batch { entries: [], is_current: true }
 
   inbox.add(bought + failure)
   inbox.lab_read(almacafe, late)
-  expect inbox.take_batch(1).entries == failure
-  expect inbox.take_batch(9).entries == bought + request
+  expect inbox.take_batch(1).entries == entries(failure)
+  expect inbox.take_batch(9).entries == entries(bought + request)
 }
 
 test "a request also waits for a search for new laboratories" {
   var inbox = Inbox.new()
   inbox.labs_listed([], inbox.ticket())
-  inbox.add(entries(huila, ship("s1", "A", 1)))
+  inbox.add(reports.parse(huila, ship("s1", "A", 1)))
   expect inbox.backlog() == 0
   inbox.labs_listed([], inbox.ticket())
   expect inbox.backlog() == 1
 }
 
 // A laboratory's feed, with the ticket and the length that its reader's current pass began with.
-data Feed { lab: Party, written: List<Entry> = [], read: Size = 0, pass: (Int, Size)? = none }
+data Feed { lab: Party, written: List<Report> = [], read: Size = 0, pass: (Int, Size)? = none }
 
 // Begins a pass, reads one result, or ends the pass.
 fn Feed.step(edit self, edit inbox: Inbox) {
@@ -64,15 +62,15 @@ test "however the passes interleave, a request is taken once, after the results 
   var rng = random.new(seed), inbox = Inbox.new()
   var feeds = [Feed { lab: cenicafe }, Feed { lab: almacafe }]
   var search: (Int, List<Party>)? = none, found = List<Party>()
-  var asked = Map<Entry, List<Entry>>(), taken = List<Entry>()
+  var asked = Map<Report, List<Report>>(), taken = List<Report>()
 
   // Nothing new is written after the first 60 steps, so that the readers catch up.
   for n in 0..200 {
     edit feed = feeds[if n < 60 { rng.below(2) } else { n % 2 }]
     match if n < 60 { rng.below(7) } else { 2 + n % 3 } {
-      0 => feed.written.append(entries(feed.lab, failed("{n}", "A")))
+      0 => feed.written.append(reports.parse(feed.lab, failed("{n}", "A")))
       1 => {
-        request = entries(huila, ship("{n}", "A", 1))
+        request = reports.parse(huila, ship("{n}", "A", 1))
         asked[request[0]] = feeds.flat_map(each => each.written)
         inbox.add(request)
       }
@@ -85,9 +83,10 @@ test "however the passes interleave, a request is taken once, after the results 
           (inbox.ticket(), feeds.filter(each => not each.written.is_empty()).map(each => each.lab))
       }
       3 => for entry in inbox.take_batch(2).entries {
-        if asked.get(entry) is some(earlier) { expect earlier.all(result => taken.has(result)) }
+        :report(report) = entry else panic("only reports were added")
+        if asked.get(report) is some(earlier) { expect earlier.all(result => taken.has(result)) }
 
-        taken.push(entry)
+        taken.push(report)
       }
       else => if found.has(feed.lab) { feed.step(edit inbox) }
     }

@@ -13,6 +13,10 @@ import ./reports { Party, Report }
 // `tracing` says how the requests after it are judged. Before the first, it's by the books alone.
 pub type Entry = report(Report) | sent(Party, List<Int>) | tracing(Tracing)
 
+pub spec fn sets_no_tracing(entries: [Entry]) -> Bool {
+  every entry in entries { entry is not :tracing(_) }
+}
+
 data Batch { entries: List<Entry> }
 Batch is Json { is_saved = true }
 
@@ -26,6 +30,9 @@ Damaged is Shown {
 pub type Journal { log: io.Appender }
 
 pub fn apply(edit state: Desk, entry: Entry) {
+  claim state.ledger.ancestry.tracing
+    == if entry is :tracing(tracing) { tracing } else { old state.ledger.ancestry.tracing }
+
   match entry {
     :report(report) => state.receive(report)
     :sent(party, numbers) => state.mark_sent(party, numbers)
@@ -35,7 +42,7 @@ pub fn apply(edit state: Desk, entry: Entry) {
 
 pub fn open(folder: Path) -> (Journal, Desk) {
   // However old the folder is, refused movements count for new requests.
-  claim if succeeds { result.1.ledger.ancestry.tracing is :booked_and_refused }
+  claim if succeeds { result.1.heeds_refusals() }
 
   var log = io.open_appender("{folder}/journal", wait: 0s)
   var (state, end) = replay(log.file)
@@ -58,6 +65,9 @@ pub fn open(folder: Path) -> (Journal, Desk) {
 pub fn read(folder: Path) -> Desk { replay(io.open("{folder}/journal")).0 }
 
 pub fn Journal.add(edit self, entries: [Entry]) {
+  // Nothing is written that would put the old rule back at the next start.
+  proved require not entries.has(:tracing(:booked_only))
+
   // A batch that was added will outlast a power cut.
   claim if succeeds { io.Appender.sync returned _ }
 

@@ -54,6 +54,8 @@ pub type Ledger {
       and identical(@ancestry.passed, old @ancestry.passed)
   }
 
+  claim every method except [set_tracing] { @ancestry.tracing == old @ancestry.tracing }
+
   // A lot that's used up stays so.
   claim every method {
     every lot: LotName {

@@ -325,6 +325,24 @@ test "new requests in an old folder heed its refused blends, and no crash change
   })
 }
 
+test "an upgraded folder keeps the new rule, and its new denials, through later restarts"
+    with scenarios {
+  with_machine(() => {
+    write_journal(topped_up[..7])
+    for id in ["5", "6", "7"] {
+      process = start_worker()
+      report(huila, [ship(id, "C", 1)])
+      wait(2s)
+      process.signal(:kill)
+      wait(1s)
+    }
+
+    expect notices(huila) == ["3 denied C", "4 denied C", "5 denied C"]
+    expect run_command("status d").stdout
+      == "bought 100000 g = 50000 g in stock + 50000 g shipped + 0 g lost\n"
+  })
+}
+
 test "an old answer that may not have been sent is sent as it was given" with scenarios {
   with_machine(() => {
     write_journal(topped_up[..6])

@@ -25,18 +25,32 @@ const inbox_changed = tasks.Notify.new()
 const desk_changed = tasks.Notify.new()
 const party_found = tasks.Notify.new()
 
-shared port Intake = Inbox { add, backlog, is_current, lab_read, labs_listed, take_batch, ticket }
+shared port Intake = Inbox {
+  add,
+  add_sent,
+  backlog,
+  is_current,
+  lab_read,
+  labs_listed,
+  take_batch,
+  ticket,
+}
+
 shared port Office = State { apply, due, mark_sent, mail_state, unseen, addressees }
 shared port Roster = Parties { add, next }
 
 // Clearances that an earlier run left unsent wait for `is_current`, since a failure may have been
 // written while no worker was running.
 type State { desk: Desk, is_current: Bool = false }
+  // Refused movements count for as long as the worker runs.
+  claim @desk.heeds_refusals()
 
 // While this stays the same, a party has no new mail.
 data MailState { count: Int = 0, is_current: Bool = false }
 
 fn State.apply(edit self, batch: Batch) {
+  claim before Desk.receive(receiver, _) { receiver.heeds_refusals() }
+
   for entry in batch.entries { journal.apply(edit @desk, entry) }
   if batch.is_current { @is_current = true }
   desk_changed.wake_all()
@@ -162,7 +176,7 @@ fn reader(top: Path, party: Party) {
     trouble.end()
     position = piece.next
     found = Office.unseen(reports.parse_feed(party, piece.lines, piece.unfinished))
-    Intake.add(found.map(report => :report(report)))
+    Intake.add(found)
     if piece.is_last and party.role is :lab { Intake.lab_read(party, ticket) }
     inbox_changed.wake_all()
     if tasks.sleep(if piece.is_last { poll_interval } else { 0s }) is not :woke { return }
@@ -201,7 +215,7 @@ fn deliver(top: Path, party: Party, notices: [Notice]) {
   answers = notices.filter(due => not due.message.is_order()).map(due => due.notice)
   if answers.is_empty() { return }
   Office.mark_sent(party, answers)
-  Intake.add([:sent(party, answers)])
+  Intake.add_sent(party, answers)
   inbox_changed.wake_all()
 }
 
