@@ -1,9 +1,13 @@
 import cli
 import io
 import printf
+import ./folders
 import ./journal
 import ./views
 import ./worker
+
+// Notices leave only by the couriers, whose claims say what they may send.
+claim never uses folders.add_notices except [worker.courier]
 
 // Follows coffee through splits and blends, and holds every lot that a failed test affects.
 data Options { command: Command }

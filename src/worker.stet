@@ -68,6 +68,11 @@ fn State.mail_state(self, party: Party) -> MailState {
 }
 
 fn State.due(self, party: Party, since: Int) -> List<Notice> {
+  claim every due: Notice {
+    result.has(due)
+      == (@desk.due(party, since).has(due) and (@is_current or due.message is not :cleared(_)))
+  }
+
   @desk.due(party, since).filter(due => @is_current or due.message is not :cleared(_))
 }
 
@@ -185,6 +190,11 @@ fn reader(top: Path, party: Party) {
 
 // Sends new notices at once, and all the unacknowledged orders at every interval.
 fn courier(top: Path, party: Party, repeat_interval: Duration) {
+  // A party is only sent what the desk has just said is due to it.
+  claim before deliver(_, to, notices) {
+    to == party and last Office.due(party, _) returned notices
+  }
+
   var sent = MailState {}, trouble = Trouble { job: "writing {party.name}'s notices" }
   var next_repeat = Clock.monotonic() + repeat_interval
   loop {
@@ -208,6 +218,13 @@ fn courier(top: Path, party: Party, repeat_interval: Duration) {
 }
 
 fn deliver(top: Path, party: Party, notices: [Notice]) {
+  claim before folders.add_notices(_, to, _) { to == party }
+  claim if succeeds { notices.is_empty() or folders.add_notices returned _ }
+
+  // An answer only counts as sent once it's on the disk.
+  claim before Office.mark_sent(to, _) { folders.add_notices(_, to) returned _ }
+  claim before Intake.add_sent(to, _) { folders.add_notices(_, to) returned _ }
+
   if notices.is_empty() { return }
   folders.add_notices(top, party, notices.map(notice => notice.line()).join(""))
 
