@@ -148,3 +148,18 @@ test "a parked blend that's refused in the end counts, unless a later report has
   expect desk.ask("M", 1) == if is_corrected { "cleared" } else { "no passed test yet for U" }
   expect desk.ask("C", 1) == if is_corrected { unreported } else { "cleared" }
 }
+
+// This is an open question in NOTES.md.
+test "a used-up lot that's refilled can't ship, but only the coffee's source gets a hold" {
+  var desk = Desk.new()
+  desk.hear("lab", [passed("S"), passed("U")])
+  desk.hear("huila", [purchase("S", 5), transfer("S", "T", 5, "cauca"), purchase("U", 5)])
+  desk.hear("huila", [transfer("U", "S", 5, "port")])
+  expect desk.ask("S", 1) == "only 0 g are left"
+  _ = desk.mail("huila")
+
+  desk.hear("lab", [failed("1", "U")])
+  expect desk.mail("huila")
+    == ["hold U: lab/1 on U, 0 g shipped", "hold T: lab/1 on U, 0 g shipped"]
+  expect desk.mail("port") == [] and desk.ask("S", 1) == "held by lab/1 on U"
+}

@@ -62,6 +62,32 @@ test "a hold is repeated until it's acknowledged, and so is its lift" with scena
   })
 }
 
+test "a steady stream of answers doesn't put off a hold's repeats" with scenarios {
+  with_machine(() => {
+    report(lab, [failed("1", "A")])
+    report(huila, [purchase("A", 10)])
+    _ = start_worker()
+    for n in 0..25 {
+      report(huila, [ship("s{n}", "B", 1)])
+      wait(1s)
+    }
+
+    expect notices(huila).count(notice => notice == "1 hold A") == 3
+  })
+}
+
+test "a result that can't be read is refused and logged, and holds its lot" with scenarios {
+  with_machine(() => {
+    process = start_worker()
+    report(lab, [passed("A"), `{"type":"FAILED","id":"1","lot":"A"}`])
+    report(huila, [purchase("A", 10), "nonsense", ship("s1", "A", 1)])
+    wait(2s)
+    expect notices(lab) == ["1 refused -"]
+    expect notices(huila) == ["1 hold A", "2 refused -", "3 denied A"]
+    expect process.stderr().count("sent a line that can't be read") == 2
+  })
+}
+
 test "a lift isn't repeated while its lot is held again, even if that's used up" with scenarios {
   with_machine(() => {
     _ = start_worker()

@@ -5,6 +5,7 @@ import ./reports {
   Ack, Blend, Grams, LotName, Part, Party, PartyName, Pass, Purchase, Report, Request, Sample,
   Split,
 }
+import ./views
 
 const warehouses: List<PartyName> = ["huila", "cauca", "port"]
 
@@ -164,6 +165,31 @@ fn check_orders(model: Model, office: Desk, lots: [LotName]) {
   }
 }
 
+// What would be sent now is true, and `departed` has just the cleared requests that are held.
+fn check_notices(model: Model, office: Desk) {
+  for warehouse in warehouses {
+    for due in office.due(Party.warehouse(warehouse), 0) {
+      match due.message {
+        :hold(hold) => {
+          expect Set.of(hold.failed.map(failure => "{failure.test} {failure.lot}"))
+            == model.holds_on(hold.lot)
+          expect hold.shipped == model.cleared.sum(((by, request)) => {
+            if by == warehouse and request.lot == hold.lot { request.grams } else { 0 }
+          })
+        }
+        :lift(lift) => expect model.holds_on(lift.lot).is_empty()
+        :cleared(cleared) => expect model.holds_on(cleared.lot).is_empty()
+        :denied(_) | :refused(_) => {}
+      }
+    }
+  }
+
+  expect views.departed(office).map(line => copy line.cut(',').0)
+    == model.cleared
+      .filter(((_, request)) => not model.holds_on(request.lot).is_empty())
+      .map(((by, request)) => "{request.lot}: {request.grams} g left {by} on request {request.id}")
+}
+
 // Makes up a season in which every report is true, and shuffles its reports.
 fn season(seed: u64) -> (List<Report>, List<LotName>) {
   var rng = random.new(seed), all = List<Report>(), lots = List<Part>()
@@ -242,6 +268,7 @@ test "a season's reports, in any order, give the model's clearances, holds and g
     }
 
     check_orders(model, office, lots)
+    check_notices(model, office)
   }
 
   expect office.ledger.parking.movements.is_empty()
@@ -362,5 +389,26 @@ test "each answer follows from the books and every uncorrected report" (seed: u6
         _ = step(edit model, edit office, report)
       }
     }
+  }
+}
+
+test "as lots fail and are retested again and again, every notice that's due is true" (seed: u64) {
+  set_time_limit(120s)
+  var rng = random.new(seed), model = Model {}, office = Desk.new()
+  lots = List<LotName>.filled_by(8, n => "L{n}")
+  for n in 0..120 {
+    (lot, test) = (any_part(edit rng).lot, rng.below(2))
+    report: Report = match rng.below(8) {
+      0 => :lab("lab", :failed(Sample { id: "{n}", lot }))
+      1 | 2 if model.failures.last_items(2).get(test) is some(sample) =>
+        :lab("lab", :passed(Pass { id: "{n}", lot: sample.lot, retest_of: ["lab/{sample.id}"] }))
+      3 => :warehouse(warehouses[rng.below(2)], :ack(Ack { id: "{n}", notice: rng.below(n + 1) }))
+      else => slip(edit rng, "n{n}")
+    }
+
+    if office.has_seen(report) { continue }
+    _ = step(edit model, edit office, report)
+    check_orders(model, office, lots)
+    check_notices(model, office)
   }
 }
