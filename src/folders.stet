@@ -86,6 +86,9 @@ fn Position.is_in(self, file: io.File) -> Bool {
 // The notices are on the disk when this returns. It fails at once if someone has locked the file.
 pub fn add_notices(top: Path, party: Party, lines: Str) {
   claim if succeeds { io.Appender.sync returned _ }
+  claim if succeeds {
+    after io.Appender.add returned _ { io.Appender.sync returned _ }
+  }
 
   cores.without_blocking(() => {
     folder = io.Folder.open_to_edit(top)

@@ -44,6 +44,11 @@ pub fn open(folder: Path) -> (Journal, Desk) {
   // However old the folder is, refused movements count for new requests.
   claim if succeeds { result.1.heeds_refusals() }
 
+  // What it replayed will outlast a power cut.
+  claim if succeeds {
+    after replay returned _ { io.Appender.sync returned _ }
+  }
+
   var log = io.open_appender("{folder}/journal", wait: 0s)
   var (state, end) = replay(log.file)
   if end < log.size { Log.line("dropping the journal's unfinished last line") }
@@ -70,6 +75,9 @@ pub fn Journal.add(edit self, entries: [Entry]) {
 
   // A batch that was added will outlast a power cut.
   claim if succeeds { io.Appender.sync returned _ }
+  claim if succeeds {
+    after io.Appender.add returned _ { io.Appender.sync returned _ }
+  }
 
   text = json.encode(Batch { entries })
   @log.add("{checksum(text)} {text}\n")

@@ -169,7 +169,8 @@ pub fn Ledger.ship(edit self, lot: LotName, grams: Grams) -> Denial? {
     identical(@stock, old @stock)
   }
 
-  // A parked movement's new lots can't ship.
+  // Neither a lot that's used up nor a parked movement's new lots can ship.
+  claim if (old self).is_used_up(lot) { result is not none }
   claim every _, movement in (old @parking).movements {
     if movement.makes(lot) { result is some(:held(_) | :unknown) }
   }

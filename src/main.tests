@@ -178,6 +178,22 @@ test "a clearance that couldn't be sent is kept back by a failure that came whil
   })
 }
 
+test "after a restart, an unsent clearance waits until every laboratory has been read"
+    with scenarios {
+  with_machine(() => {
+    write_journal(topped_up[..6])
+    write_file("d/{lab}/reports.jsonl/folder", "")
+    report(huila, ["nonsense"])
+    _ = start_worker()
+    wait(5s)
+    expect notices(huila) == ["3 refused -"]
+
+    clear_folder("d/labs/lab/reports.jsonl")
+    wait(2s)
+    expect notices(huila) == ["3 refused -", "2 cleared C"]
+  })
+}
+
 test "warehouses that ask at once, behind a written failure, get no more than is clean and in stock"
     with scenarios {
   with_machine(() => {

@@ -50,6 +50,7 @@ data MailState { count: Int = 0, is_current: Bool = false }
 
 fn State.apply(edit self, batch: Batch) {
   claim before Desk.receive(receiver, _) { receiver.heeds_refusals() }
+  claim @is_current == (old @is_current or batch.is_current)
 
   for entry in batch.entries { journal.apply(edit @desk, entry) }
   if batch.is_current { @is_current = true }
