@@ -90,7 +90,9 @@ pub fn Desk.receive(edit self, report: Report) {
   }
 }
 
+// The links, results, keepers and shipments are the earlier ones, and those that the report gives.
 spec fn Desk.has_taken_in(self, report: Report, earlier: Desk) -> Bool {
+  opaque
   (now, before) = (@ledger, earlier.ledger)
   every source: LotName, lot: LotName {
     has(now.holds.children, source, lot)

@@ -125,11 +125,7 @@ pub fn Holds.link(edit self, parents: [LotName], made: [LotName]) -> Set<LotName
   }
 
   var touched = Set<LotName>()
-  for parent in parents {
-    invariant every lot: LotName { touched.has(lot) or @agrees_on(old self, lot) }
-
-    touched.add_all(@link_parent(parent, made))
-  }
+  for parent in parents { touched.add_all(@link_parent(parent, made)) }
 
   touched
 }

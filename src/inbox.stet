@@ -135,8 +135,6 @@ fn Inbox.release(edit self) {
 
   oldest = @oldest_ticket()
   while @released < oldest and @requests.pop_front() is some(request) {
-    invariant old @released <= @released <= max(oldest, old @released)
-    invariant @released - old @released <= (old @requests).size
     invariant @requests.items() == (old @requests).items()[@released - old @released..]
     invariant @others.items()
       == (old @others).items() + as_entries((old @requests).items()[..@released - old @released])
@@ -160,9 +158,6 @@ pub fn Inbox.take_batch(edit self, max_entries: Int) -> Batch {
   var entries = List<Entry>()
   while entries.size < max_entries
       and (@results.pop_front() else @others.pop_front()) is some(entry) {
-    invariant entries + @results.items() + @others.items()
-      == (old @results).items() + (old @others).items()
-
     entries.push(entry)
   }
 

@@ -315,6 +315,9 @@ pub fn Ledger.move(edit self, origin: Origin, movement: Movement) -> List<Refuse
   @ancestry.remove_refused(origin)
   if @flaw_in(origin, movement) is some(why) { return [@refuse(origin, movement, why)] }
   @parking.add(origin, movement)
+
+  // Only this movement has yet to be looked at.
+  prove if (old self).is_settled() { @is_settled_except([origin]) }
   @settle([origin])
 }
 

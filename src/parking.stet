@@ -85,15 +85,7 @@ pub fn Parking.wake(edit self, sources: [LotName]) -> List<Origin> {
   }
 
   var woken = List<Origin>()
-  for at, source in sources {
-    invariant every origin: Origin, lot: LotName {
-      if (old self).waits_for(origin, lot) {
-        if sources[..at].has(lot) { woken.has(origin) } else { @waits_for(origin, lot) }
-      }
-    }
-
-    woken.append(@waiting.swap_remove(source) else [])
-  }
+  for source in sources { woken.append(@waiting.swap_remove(source) else []) }
 
   woken
 }

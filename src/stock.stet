@@ -196,9 +196,6 @@ fn fill(edit grams: Map<LotName, Int>, parts: [Part]) {
 
   for at, part in parts {
     invariant every i in at..parts.size { not grams.has(parts[i].lot) }
-    invariant every lot: LotName {
-      (grams.get(lot) else 0) == ((old grams).get(lot) else 0) + grams_of(parts[..at], lot)
-    }
 
     grams[part.lot] = part.grams
   }

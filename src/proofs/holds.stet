@@ -62,12 +62,6 @@ proof fn more_links_keep_descent(fewer: Links, more: Links) {
   claim every first: LotName, last: LotName {
     if descends(fewer, first, last) { descends(more, first, last) }
   }
-
-  prove every first: LotName, last: LotName, line: Line {
-    if joins(fewer, line, first, last) { descends(more, first, last) }
-  } by {
-    line_shows_descent(more, line, first, last)
-  }
 }
 
 spec fn is_closed(children: Links, lots: Set<LotName>) -> Bool {
@@ -81,18 +75,4 @@ proof fn closed_set_has_descendants(children: Links, lots: Set<LotName>) {
   claim every first: LotName, last: LotName {
     if lots.has(first) and descends(children, first, last) { lots.has(last) }
   }
-
-  prove every first: LotName, last: LotName, line: Line {
-    if lots.has(first) and joins(children, line, first, last) { lots.has(last) }
-  } by {
-    line_stays_in(children, lots, line, line.lots.size - 1)
-  }
-}
-
-proof fn line_stays_in(children: Links, lots: Set<LotName>, line: Line, at: Int) {
-  require 0 <= at < line.lots.size and is_closed(children, lots) and lots.has(line.lots[0])
-  require every i in 1..line.lots.size { has(children, line.lots[i - 1], line.lots[i]) }
-  claim lots.has(line.lots[at])
-
-  if at > 0 { line_stays_in(children, lots, line, at - 1) }
 }
