@@ -1,6 +1,7 @@
 # Notes
 
 ## Open questions
+- **Should a used-up lot get holds again once a refused report refills it?** Say that S is empty, a refused split puts U into S `to` the port, and U fails. Today the reporter gets a hold on U, and S can never ship. But S has 0 g on the books, so nobody gets a new hold on it, and the port hears nothing. That falls short of rule 5 if the coffee really moved. Sending one would renumber old journals' notices, so it needs another upgrade with no rollback.
 - **Should a second purchase under a lot's name stop that lot from shipping?** It may be a top-up, but it names no source that could be tested. Today it's refused, and doesn't count for requests.
 - **Should a line that can't be read count, if it looks like a split or a blend?** One with a part of 0 g is an example. Today it's refused as a line, and neither holds nor requests follow it.
 
@@ -37,4 +38,4 @@
 - Lot names are compared exactly, so `a` isn't `A`. `status` points out failed tests of lots that aren't on the books.
 - A feed that's replaced, or cut short, is read again from its top. An edit to its earlier lines may go unnoticed until a restart. A missing feed counts as empty.
 - No link in a party's folder is followed. A folder whose name begins with a dot, or has a control character, isn't a party.
-- The worker exits with 1 if another is running on its folder, if it can't list the parties or write its journal, or if the journal is damaged before its last line. A damaged last line is dropped, and its reports are read again from the feeds.
+- The worker exits with 1 if another is running on its folder, if it can't list the parties or write its journal, or if any line of the journal but the last is damaged, even if the last is too. A damaged last line is dropped, and its reports are read again from the feeds.

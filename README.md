@@ -76,17 +76,40 @@ In a folder from a version without this rule, the answers that were given stand,
 
 ## What's proved
 
-- A request is cleared only if every lot in its history is on the books, every purchase in that history has passed, and none of those lots has a failed test that still stands. That history runs through the booked movements and the refused ones that haven't been corrected. A denial always has a cause.
-- A split or a blend stays booked, parked or counted as refused until its warehouse reports another under the same id.
-- A failed test that stands covers every lot that was reported to contain some of it, however far down, and whether the movement was booked, parked or refused.
+The proofs begin at a report that has been parsed, and end at the notices that are handed over to be written. They don't say that the worker never panics, or how soon anything happens.
+
+**Shipping**
+- A request is cleared only if every lot in its history is on the books, every purchase in that history has passed, and none of those lots has a failed test that still stands. A denial always has a cause.
+- That history runs through the booked movements and the refused ones that haven't been corrected. This is so from the moment that the worker has opened its folder, and it never writes the old rule to the journal.
+- A lot that's used up can't ship, and nor can a parked movement's new lots.
+
+**The books**
+- The grams bought equal those in stock, shipped and lost. Each lot has what was bought or moved into it, less what was moved out or shipped, and never less than zero. Those are the reports' own grams and losses, and no lot is made twice.
+- A split or a blend stays booked, parked or counted as refused until its warehouse reports another under the same id. None is refused without cause, and none stays parked once its sources are on the books.
+
+**Holds**
+- A failed test that stands covers its lot and every lot that was reported to contain some of it, however far down, and whether the movement was booked, parked or refused. It covers no other lot.
 - A retest lifts the holds that it names, and no others. Nothing else ends a hold.
-- The grams bought equal those in stock, shipped and lost. No lot goes below zero, and a movement loses just what it declares.
-- Sending a hold, or acknowledging another notice, doesn't stop it from being due again. A clearance isn't due while its warehouse has a hold on that lot.
-- Reports take effect only after the journal has been synced, and a repeated one changes nothing.
+- Each warehouse that has named a held lot, or been sent it, has a hold that names every failed test on it. That leaves out a lot that's used up on the books, unless the warehouse shipped some. No other party gets a hold.
+- A hold is due at every repeat until that very notice is acknowledged or replaced. Once no failed test is left, so is the lift.
+- Neither a lift nor a clearance is due while the lot is held, and a party is only sent what was just found to be due. A failure can still arrive while one is being written.
+- `departed` has one line for each shipment that a hold covers, and no other. Every clearance has a shipment, and the shipments are just what has left the stock.
+
+**The order of things**
+- The inbox loses and repeats nothing, and results go first. It lets a request go just when the search for laboratories, and every laboratory's reader, has handed in a ticket that was taken after the request came. A reader hands one in only after a later read has reached the feed's end.
+- Reports take effect only after the journal has been synced, and a repeated one changes nothing. An answer counts as sent only after the notices have been synced.
+
+## What's checked as it runs
+
+Each line of the journal has a checksum. That a movement balances and has enough to draw on is checked again on every booking, though it's proved too.
 
 ## What's only tested
 
-Reading reports and handing their fields to those rules is only tested. So is which warehouses are told of a hold or a lift, that unaffected lots stay free, that a parked movement's lots can't ship and are booked in the end, that a corrected movement stops counting, which reason a denial gives, and each lot's own grams. Those are compared with a slow model on shuffled reports. The feeds, the timing of repeats, a request waiting for results that are already written, and recovery are tested on a simulated machine with crashes, power cuts and failing disks, and by the scripts in test/. That an upgrade leaves old answers alone, and that refused movements go on counting from then on, is tested on old journals. That a movement balances and has enough to draw on is checked again on every booking.
+- Reading the feeds and parsing reports, and the words of notices, `departed` and `status`.
+- That every purchase, request and acknowledgment reaches the rules above, and each answer its sender. Which reason a denial gives, that a corrected movement stops counting, that a clean lot in stock is cleared, and a hold's `shipped`. Most of those are compared with a slow model on shuffled reports.
+- That the inbox's and the readers' proofs add up to a request waiting for every result that was already written, and that an unsent clearance waits for those after a restart.
+- When repeats happen, that one warehouse can't delay another, and that a restart gives the same answers. These run on a simulated machine with crashes, power cuts and failing disks, and in the scripts in test/.
+- That a damaged journal stops the worker, that an upgrade leaves old answers alone, and that a restart finds where the new rule began.
 
 ## Size
 
