@@ -25,6 +25,11 @@ fn clear_folder(path: Path) {
   main_host().run_function(() => io.remove_tree(path) catch e { panic("{e}") })
 }
 
+// Calls on this folder wait, as on a disk that's slow or stuck, until it's given none.
+fn stall(folder: Text?) {
+  main_host().edit_disk(disk => { expect disk.stall(folder) })
+}
+
 // Returns each whole notice in brief, as in "2 hold C".
 fn notices(party: Str) -> List<Text> {
   (read_file("d/{party}/notices.jsonl") else "").lines().filter_map(line => {
@@ -228,6 +233,23 @@ test "a request waits for a failure at the end of a new laboratory's long feed" 
     report(huila, [ship("s1", "A", 1)])
     wait(2s)
     expect notices(huila) == ["1 hold A", "2 denied A"]
+  })
+}
+
+test "a request waits for a top-up that another warehouse had already written" with scenarios {
+  with_machine(() => {
+    report(lab, [passed("C"), failed("1", "U")])
+    report(huila, [purchase("C", 9), purchase("U", 5)])
+    _ = start_worker()
+    wait(1s)
+
+    report(huila, [blend([("U", 5)], "C", 5)])
+    stall("d/{huila}")
+    report(port, [ship("s1", "C", 9)])
+    wait(3s)
+    stall(none)
+    wait(2s)
+    expect notices(port) == ["2 hold C", "1 denied C"]
   })
 }
 
