@@ -253,6 +253,36 @@ test "a request waits for a top-up that another warehouse had already written" w
   })
 }
 
+test "whichever feed is slow, a request is judged by all that was written before it"
+    with scenarios {
+  set_time_limit(120s)
+  with_machine(() => {
+    // The answer is wrong if the request overtakes the purchase, the pass or the last report.
+    (last, answer) = each(
+      ((port, purchase("B", 1)), "cleared C"),
+      ((port, blend([("U", 5)], "C", 5)), "denied C"),
+      (("labs/other", failed("1", "C")), "denied C"),
+    )
+    feeds = [(huila, purchase("C", 9)), (lab, passed("C")), last]
+
+    // The slow party may be one that the worker knows, or one that it has yet to find.
+    slow = feeds[each(0..feeds.size)].0
+    is_running = each(false, true)
+    if each(false, true) { report(slow, []) }
+    if is_running { _ = start_worker() }
+    wait(1s)
+
+    for (party, line) in feeds { report(party, [line]) }
+    stall("d/{slow}/reports.jsonl")
+    report("warehouses/cauca", [ship("s1", "C", 9)])
+    if not is_running { _ = start_worker() }
+    wait(3s)
+    stall(none)
+    wait(2s)
+    expect notices("warehouses/cauca").has("1 {answer}")
+  })
+}
+
 test "whatever fails, each request gets one answer and each hold arrives" with scenarios {
   set_time_limit(120s)
   with_machine(() => {
