@@ -32,7 +32,7 @@
 - Holds follow a movement even if it was refused, corrected or replaced, since the coffee may really have been mixed. Only a retest frees a lot that was linked by mistake.
 - A denial gives the first reason that applies: held, not reported, no passed test, too little. A lot that isn't on the books counts as not reported, even if a parked or a refused movement names it.
 - An answer counts as given once its request is in the journal, since it may have been sent just before a crash. A movement that's refused later doesn't take it back.
-- A request is answered once, and a denied one isn't kept for later. It waits until every laboratory's feed has been read to its end, so while one can't be read, no request is answered. Holds still go out.
+- A request is answered once, and a denied one isn't kept for later. It waits until every feed has been read to its end. While a laboratory's can't be read, no request is answered, though holds still go out. A warehouse's is passed over while it can't be read, or once one read of it has been stuck for 10 s.
 - If a hold overtakes a clearance that hasn't been sent, the clearance waits for the lift. Its grams still count as shipped, and `departed` lists them.
 - A line that can't be read is refused and logged. If it's a laboratory's, and its `id` and `lot` can be read, it also counts as a failed test.
 - Lot names are compared exactly, so `a` isn't `A`. `status` points out failed tests of lots that aren't on the books.

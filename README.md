@@ -96,7 +96,7 @@ The proofs begin at a report that has been parsed, and end at the notices that a
 - `departed` has one line for each shipment that a hold covers, and no other. Every clearance has a shipment, and the shipments are just what has left the stock.
 
 **The order of things**
-- The inbox loses and repeats nothing, and results go first. It lets a request go just when the search for laboratories, and every laboratory's reader, has handed in a ticket that was taken after the request came. A reader hands one in only after a later read has reached the feed's end.
+- The inbox loses and repeats nothing, and results go first. A request waits until every feed that was found has been read to its end again. Only a warehouse's feed can be passed over.
 - Reports take effect only after the journal has been synced, and a repeated one changes nothing. An answer counts as sent only after the notices have been synced.
 
 ## What's checked as it runs
@@ -107,7 +107,7 @@ Each line of the journal has a checksum. That a movement balances and has enough
 
 - Reading the feeds and parsing reports, and the words of notices, `departed` and `status`.
 - That every purchase, request and acknowledgment reaches the rules above, and each answer its sender. Which reason a denial gives, that a corrected movement stops counting, that a clean lot in stock is cleared, and a hold's `shipped`. Most of those are compared with a slow model on shuffled reports.
-- That the inbox's and the readers' proofs add up to a request waiting for every result that was already written, and that an unsent clearance waits for those after a restart.
+- That the inbox's and the readers' proofs add up to a request waiting for every report that was already written, that a warehouse is only passed over while its feed is broken or stuck, and that an unsent clearance waits for the results after a restart.
 - When repeats happen, that one warehouse can't delay another, and that a restart gives the same answers. These run on a simulated machine with crashes, power cuts and failing disks, and in the scripts in test/.
 - That a damaged journal stops the worker, that an upgrade leaves old answers alone, and that a restart finds where the new rule began.
 

@@ -23,10 +23,11 @@ pub fn create(top: Path) {
   for role in Role.all { folder.make_folders(group(role)) }
 }
 
-pub fn parties(top: Path, role: Role) -> List<Party> {
-  io.Folder.open_to_read(top)
-    .list_names(group(role))
-    .filter_map(name => Party { role, name: try PartyName.of(name) })
+pub fn parties(top: Path) -> List<Party> {
+  folder = io.Folder.open_to_read(top)
+  Role.all.flat_map(role => {
+    folder.list_names(group(role)).filter_map(name => Party { role, name: try PartyName.of(name) })
+  })
 }
 
 // How far a feed has been read.

@@ -49,5 +49,5 @@ test "notices begin on a line of their own" {
 test "hidden names aren't parties" {
   create(".")
   for name in [".git", "huila"] { io.make_folders("warehouses/{name}") }
-  expect parties(".", :warehouse) == [huila] and parties(".", :lab) == []
+  expect parties(".") == [huila]
 }

@@ -1,11 +1,11 @@
 // What has been read and not yet put in the journal, in the order that it should be.
 //
-// Feeds are read independently, so a request to ship could overtake a failure that a laboratory
-// had already written. To stop that, a request waits until every laboratory's feed has been read to
-// its end by a pass that began after the request arrived. A pass takes a ticket as it begins, which
-// is the number of requests so far, and hands it in at its end.
+// Feeds are read independently, so a request to ship could overtake a failure or a top-up that
+// someone had already written. To stop that, a request waits until every feed has been read to its
+// end by a pass that began after the request arrived. A pass takes a ticket as it begins, which is
+// the number of requests so far, and hands it in at its end.
 import ./journal { Entry, sets_no_tracing }
-import ./reports { Party, Report }
+import ./reports { Party, PartyName, Report }
 
 const no_ticket = -1
 
@@ -15,8 +15,8 @@ pub type Inbox {
   requests: Deque<Report> = Deque(),
   // Requests are numbered from 0 as they arrive, so this is also the number of the oldest above.
   released: Int = 0,
-  // The last ticket of each laboratory, and of the search for new ones.
-  labs: Map<Party, Int> = Map(),
+  // The last ticket of each party's reader, and of the search for new parties.
+  tickets: Map<Party, Int> = Map(),
   listed: Int = no_ticket,
 }
   claim every entry in @results { is_result(entry) }
@@ -24,20 +24,20 @@ pub type Inbox {
   claim every report in @requests { is_request(report) }
   claim @released >= 0
 
-  // No laboratory is forgotten, and only its own reader hands in its ticket.
-  claim every method except [lab_read] {
-    every lab, ticket in old @labs { @labs.get(lab) == ticket }
+  // No party is forgotten, and a laboratory's ticket only comes from its own reader.
+  claim every method except [feed_read, pass_over] {
+    every party, ticket in old @tickets { @tickets.get(party) == ticket }
   }
-  claim every method except [labs_listed] { @listed == old @listed }
+  claim every method except [parties_listed] { @listed == old @listed }
 
 spec fn is_result(entry: Entry) -> Bool { entry is :report(:lab(_, _)) }
 spec fn is_request(report: Report) -> Bool { report is :warehouse(_, :ship(_)) }
 spec fn as_entries(found: [Report]) -> [Entry] { found.map(report => Entry.report(report)) }
 
-// The search for laboratories, and each one's reader, has ended a pass that began after the request
+// The search for parties, and each one's reader, has ended a pass that began after the request
 // with this number arrived.
 spec fn Inbox.is_read_past(self, number: Int) -> Bool {
-  @listed > number and every _, ticket in @labs { ticket > number }
+  @listed > number and every _, ticket in @tickets { ticket > number }
 }
 
 // Just the oldest requests, that every pass has gone past, have moved to the end of the others.
@@ -94,45 +94,62 @@ pub fn Inbox.add_sent(edit self, party: Party, numbers: List<Int>) {
   @others.push_back(:sent(party, numbers))
 }
 
-pub fn Inbox.labs_listed(edit self, labs: [Party], ticket: Int) {
-  // A new laboratory holds up every request until it has been read.
-  claim every lab in labs { @labs.get(lab) == ((old @labs).get(lab) else no_ticket) }
+pub fn Inbox.parties_listed(edit self, parties: [Party], ticket: Int) {
+  // A new party holds up every request until it has been read.
+  claim every party in parties {
+    @tickets.get(party) == ((old @tickets).get(party) else no_ticket)
+  }
+
   claim @listed == ticket and @has_released_from(old self)
 
-  for at, lab in labs {
+  for at, party in parties {
     invariant every other: Party {
-      @labs.get(other)
-        == if labs[..at].has(other) {
-          (old @labs).get(other) else no_ticket
+      @tickets.get(other)
+        == if parties[..at].has(other) {
+          (old @tickets).get(other) else no_ticket
         } else {
-          (old @labs).get(other)
+          (old @tickets).get(other)
         }
     }
 
-    _ = @labs.get_or_insert(lab, no_ticket)
+    _ = @tickets.get_or_insert(party, no_ticket)
   }
 
   @listed = ticket
   @release()
 }
 
-pub fn Inbox.lab_read(edit self, lab: Party, ticket: Int) {
-  claim @labs.get(lab) == ticket and @has_released_from(old self)
-  claim every other: Party { other == lab or @labs.get(other) == (old @labs).get(other) }
+pub fn Inbox.feed_read(edit self, party: Party, ticket: Int) {
+  claim @tickets.get(party) == ticket and @has_released_from(old self)
+  claim every other: Party {
+    other == party or @tickets.get(other) == (old @tickets).get(other)
+  }
 
-  @labs[lab] = ticket
+  @tickets[party] = ticket
+  @release()
+}
+
+// The requests that have arrived stop waiting for a warehouse whose feed can't be read.
+pub fn Inbox.pass_over(edit self, warehouse: PartyName) {
+  claim @has_released_from(old self)
+  claim every other: Party {
+    other == Party.warehouse(warehouse) or @tickets.get(other) == (old @tickets).get(other)
+  }
+
+  @tickets[Party.warehouse(warehouse)] = @released + @requests.size
   @release()
 }
 
 fn Inbox.oldest_ticket(self) -> Int {
   claim every number: Int { (result > number) == @is_read_past(number) }
 
-  min(@listed, @labs.values().min() else @listed)
+  min(@listed, @tickets.values().min() else @listed)
 }
 
 fn Inbox.release(edit self) {
   claim @has_released_from(old self)
 
+  if @requests.is_empty() { return }
   oldest = @oldest_ticket()
   while @released < oldest and @requests.pop_front() is some(request) {
     invariant @requests.items() == (old @requests).items()[@released - old @released..]

@@ -16,24 +16,24 @@ test "a request waits for a later pass over every laboratory, and their results 
   early = inbox.ticket()
   inbox.add(request + bought)
   late = inbox.ticket()
-  inbox.labs_listed([cenicafe, almacafe], late)
-  inbox.lab_read(cenicafe, late)
+  inbox.parties_listed([cenicafe, almacafe], late)
+  inbox.feed_read(cenicafe, late)
   expect inbox.take_batch(9) == Batch { entries: entries(bought), is_current: false }
-  inbox.lab_read(almacafe, early)
+  inbox.feed_read(almacafe, early)
   expect inbox.take_batch(9) == Batch { entries: [], is_current: true }
 
   inbox.add(bought + failure)
-  inbox.lab_read(almacafe, late)
+  inbox.feed_read(almacafe, late)
   expect inbox.take_batch(1).entries == entries(failure)
   expect inbox.take_batch(9).entries == entries(bought + request)
 }
 
 test "a request also waits for a search for new laboratories" {
   var inbox = Inbox.new()
-  inbox.labs_listed([], inbox.ticket())
+  inbox.parties_listed([], inbox.ticket())
   inbox.add(reports.parse(huila, ship("s1", "A", 1)))
   expect inbox.backlog() == 0
-  inbox.labs_listed([], inbox.ticket())
+  inbox.parties_listed([], inbox.ticket())
   expect inbox.backlog() == 1
 }
 
@@ -51,7 +51,7 @@ fn Feed.step(edit self, edit inbox: Inbox) {
     inbox.add([@written[@read]])
     @read += 1
   } else {
-    inbox.lab_read(@lab, ticket)
+    inbox.feed_read(@lab, ticket)
     @pass = none
   }
 }
@@ -75,7 +75,7 @@ test "however the passes interleave, a request is taken once, after the results 
         inbox.add(request)
       }
       2 => if search.take() is some((ticket, labs)) {
-        inbox.labs_listed(labs, ticket)
+        inbox.parties_listed(labs, ticket)
         found = labs
       } else {
         // A laboratory has no folder until its first result.

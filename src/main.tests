@@ -283,6 +283,32 @@ test "whichever feed is slow, a request is judged by all that was written before
   })
 }
 
+test "a stuck feed holds up requests for 10 s if it's a warehouse's, and for good if it's a lab's"
+    with scenarios {
+  with_machine(() => {
+    report(lab, [passed("A")])
+    report(huila, [purchase("A", 2)])
+    process = start_worker()
+    wait(1s)
+
+    stuck = each(port, lab)
+    report(stuck, [])  // Only a feed that has changed is opened.
+    stall("d/{stuck}")
+    report(huila, [ship("s1", "A", 1)])
+    wait(9s)
+    expect notices(huila) == []
+    wait(2s)
+    report(huila, [ship("s2", "A", 1)])
+    wait(1s)
+    expect notices(huila).size == if stuck == port { 2 } else { 0 }
+    expect process.stderr().count("reports is stuck") == 1
+
+    stall(none)
+    wait(1s)
+    expect notices(huila) == ["1 cleared A", "2 cleared A"]
+  })
+}
+
 test "whatever fails, each request gets one answer and each hold arrives" with scenarios {
   set_time_limit(120s)
   with_machine(() => {

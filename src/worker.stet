@@ -18,6 +18,9 @@ const poll_interval = 250ms
 const retry_interval = 1s
 const batch_size = 1000
 
+// Requests stop waiting for a warehouse once one read of its feed has taken this long.
+const stuck_after = 10s
+
 // Readers pause while this many entries are waiting for the clerk.
 const max_backlog = 10_000
 
@@ -30,8 +33,9 @@ shared port Intake = Inbox {
   add_sent,
   backlog,
   is_current,
-  lab_read,
-  labs_listed,
+  feed_read,
+  parties_listed,
+  pass_over,
   take_batch,
   ticket,
 }
@@ -111,21 +115,21 @@ pub fn run(top: Path, repeat_interval: Duration) {
 }
 
 fn scout(top: Path) {
-  // The laboratories are listed after the ticket is taken.
-  claim before Intake.labs_listed(labs, ticket) {
+  // The parties are listed after the ticket is taken.
+  claim before Intake.parties_listed(parties, ticket) {
     last Intake.ticket returned ticket
-      and last folders.parties(_, :lab) returned labs
-      and after Intake.ticket returned _ { folders.parties(_, :lab) called }
+      and last folders.parties returned parties
+      and after Intake.ticket returned _ { folders.parties called }
   }
 
   loop {
     ticket = Intake.ticket()
-    labs = folders.parties(top, :lab)
-    Intake.labs_listed(labs, ticket)
+    parties = folders.parties(top)
+    Intake.parties_listed(parties, ticket)
     inbox_changed.wake_all()
 
     // Coffee can be sent to a warehouse that has no folder yet.
-    Roster.add(labs + folders.parties(top, :warehouse) + Office.addressees())
+    Roster.add(parties + Office.addressees())
     if tasks.sleep(poll_interval) is not :woke { return }
   }
 }
@@ -162,8 +166,8 @@ fn log_entry(entry: Entry) {
 fn reader(top: Path, party: Party) {
   // A ticket is only handed in by a read that began after it was taken, and reached the feed's end.
   // By then, what each read found is in the inbox.
-  claim before Intake.lab_read(lab, ticket) {
-    lab == party
+  claim before Intake.feed_read(whose, ticket) {
+    whose == party
       and last Intake.ticket returned ticket
       and after Intake.ticket returned _ { folders.read_reports(_, party) called }
       and after folders.read_reports returned _ { Intake.add called }
@@ -174,7 +178,11 @@ fn reader(top: Path, party: Party) {
   var position = Position.start(), trouble = Trouble { job: "reading {party.name}'s reports" }
   while inbox_changed.wait_until(forever, () => Intake.backlog() < max_backlog) {
     ticket = Intake.ticket()
-    piece = folders.read_reports(top, party, position) catch e {
+    piece = tasks.cancel_when(
+      () => folders.read_reports(top, party, position),
+      () => pass_over_while_stuck(party),
+    ) catch e {
+      pass_over(party)
       if not trouble.pause_after("{e}") { return }
       continue
     }
@@ -183,10 +191,23 @@ fn reader(top: Path, party: Party) {
     position = piece.next
     found = Office.unseen(reports.parse_feed(party, piece.lines, piece.unfinished))
     Intake.add(found)
-    if piece.is_last and party.role is :lab { Intake.lab_read(party, ticket) }
+    if piece.is_last { Intake.feed_read(party, ticket) }
     inbox_changed.wake_all()
     if tasks.sleep(if piece.is_last { poll_interval } else { 0s }) is not :woke { return }
   }
+}
+
+// One warehouse's broken feed mustn't stop the others from shipping. A laboratory's does.
+fn pass_over(party: Party) {
+  if party.role is :lab { return }
+  Intake.pass_over(party.name)
+  inbox_changed.wake_all()
+}
+
+fn pass_over_while_stuck(party: Party) {
+  if tasks.sleep(stuck_after) is not :woke { return }
+  Log.line("reading {party.name}'s reports is stuck")
+  while tasks.sleep(poll_interval) is :woke { pass_over(party) }
 }
 
 // Sends new notices at once, and all the unacknowledged orders at every interval.
