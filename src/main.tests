@@ -93,6 +93,22 @@ test "a result that can't be read is refused and logged, and holds its lot" with
   })
 }
 
+test "a failure holds its lot though its line has a flaw" with scenarios {
+  with_machine(() => {
+    flawed = each(
+      concat([`{"type":"failed","id":"7","lot":"A","note":"caf`, [0xe9], `"}`]),
+      concat([`{"type":"failed","id":"7","lot":"A","ppb":NaN}`, "\n"]),
+      concat([`{"type":"failed","id":7,"lot":"A"}`, "\n"]),
+      concat([`{"type":"pas{"type":"failed","id":"7","lot":"A"}`, "\n"]),
+    )
+    write_file("d/{lab}/reports.jsonl", concat([passed("A"), "\n", flawed]))
+    report(huila, [purchase("A", 10), ship("s1", "A", 1)])
+    _ = start_worker()
+    wait(2s)
+    expect notices(huila) == ["1 hold A", "2 denied A"] and notices(lab) == ["1 refused -"]
+  })
+}
+
 test "a lift isn't repeated while its lot is held again, even if that's used up" with scenarios {
   with_machine(() => {
     _ = start_worker()
