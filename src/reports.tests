@@ -51,3 +51,43 @@ test "a last line is read without its line feed, but not before it's whole" {
   expect parse_feed(cenicafe, "", line[..each(0..line.size)]) == []
   expect parse_feed(cenicafe, "\u{feff}{line}\r\n\r\n", "") == parse(cenicafe, line)
 }
+
+fn failures_found(lines: [u8], unfinished: [u8]) -> List<Sample> {
+  parse_feed(cenicafe, lines, unfinished).filter_map(report => match report {
+    :lab(_, :failed(sample)) => sample
+    else => none
+  })
+}
+
+test "a failure counts once, whatever is around it and whether or not its line has ended" {
+  id = each(`"7"`, "7")
+  extra = each(
+    concat([""]),
+    concat([`,"note":"caf`, [0xe9], `"`]),
+    concat([`,"ppb":NaN`]),
+    concat([`,"by":"Luz","by":"Ana"`]),
+    concat([","]),
+  )
+  failure = concat([`{"type":"failed","id":`, id, `,"lot":"A"`, extra, "}"])
+  expected = [Sample { id: "7", lot: "A" }]
+
+  other = `{"type":"passed","id":"6","lot":"B"}`
+  line = concat([each("", other, "{other}\r"), failure, each("", other, other[..9])])
+  expect failures_found(line + "\n", "") == expected and failures_found("", line) == expected
+
+  // A crash can leave part of a line, or zeros in its place.
+  debris = if each(false, true) { "\u{0}".repeat(9) } else { copy other[..each(1, 9, 16, 35)] }
+  expect failures_found(concat([debris, failure, "\n"]), "") == expected
+}
+
+test "a flawed failure is read whole, whatever is nested in it, and not before it has closed" {
+  line = `{"type":"failed","id":71,"note":"a \"}\" \\","ppb":{"mold":NaN},"lot":"A"}`
+  expect parse_feed(cenicafe, "", line[..each(0..line.size)]) == []
+  expect parse_feed(cenicafe, "", line)
+    is [:unreadable(_, _), :lab(_, :failed(Sample { id: "71", lot: "A" }))]
+}
+
+test "a pass that isn't sound JSON, or has a number for its id, is only refused" {
+  line = each(`{"type":"passed","id":7,"lot":"A"}`, `{"type":"passed","id":"7","lot":"A","x":NaN}`)
+  expect is_unreadable(cenicafe, line)
+}
