@@ -34,7 +34,8 @@
 - An answer counts as given once its request is in the journal, since it may have been sent just before a crash. A movement that's refused later doesn't take it back.
 - A request is answered once, and a denied one isn't kept for later. It waits until every feed has been read to its end. While a laboratory's can't be read, no request is answered, though holds still go out. A warehouse's is passed over while it can't be read, or once one read of it has been stuck for 10 s.
 - If a hold overtakes a clearance that hasn't been sent, the clearance waits for the lift. Its grams still count as shipped, and `departed` lists them.
-- A line that can't be read is refused and logged. If it's a laboratory's, and its `id` and `lot` can be read, it also counts as a failed test.
+- A line that can't be read is refused and logged. A laboratory's also counts as a failed test if it's sound JSON with an `id` and a `lot` in text, whatever its type. So does each `failed` object that can be picked out of it, even with a number for its `id` or `lot`, a NaN or a repeated field.
+- A last line with no line feed is read once its first brace has closed. Until then it holds up nothing.
 - Lot names are compared exactly, so `a` isn't `A`. `status` points out failed tests of lots that aren't on the books.
 - A feed that's replaced, or cut short, is read again from its top. An edit to its earlier lines may go unnoticed until a restart. A missing feed counts as empty.
 - No link in a party's folder is followed. A folder whose name begins with a dot, or has a control character, isn't a party.

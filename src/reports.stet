@@ -54,14 +54,39 @@ Sample is Json
 pub fn parse(sender: Party, line: [u8]) -> List<Report> {
   [decode(sender, line)] catch e {
     text = line.utf8_lossy()
-    var found: List<Report> = [:unreadable(sender, Unreadable { line: text, why: "{e}" })]
+    [Report.unreadable(sender, Unreadable { line: text, why: "{e}" })] + salvage(sender, text)
+  }
+}
 
-    // A result that can't be read may be a failure, so it counts as one if it names its lot.
-    if sender.role is :lab and json.try_decode<Sample>(text) is some(sample) {
-      found.push(:lab(sender.name, :failed(sample)))
-    }
+// Returns the failed tests that can be picked out of a line that can't be read.
+fn salvage(sender: Party, line: Str) -> List<Report> {
+  if sender.role is not :lab { return [] }
 
-    found
+  // Whatever its type, a result may be a failure, so it counts as one if it names its lot.
+  if (json.try_decode<Sample>(line) else flawed_failure(line)) is some(sample) {
+    return [:lab(sender.name, :failed(sample))]
+  }
+
+  // Results may have run together, or into what a crash left.
+  line.split('{').filter_map(piece => {
+    (members, some(_)) = piece.cut('}') else return none
+    Report.lab(sender.name, :failed(try flawed_failure("\{{members}\}")))
+  })
+}
+
+// Reads an object that says it's a failure, and forgives what other programs' JSON often gets
+// wrong.
+fn flawed_failure(text: Str) -> Sample? {
+  options = json.Options { allow_duplicates: true, keep_deeper_raw: true }
+  object = json.parse_with(json.make_strict(text, :null), options) catch _ { return none }
+  if object.at("type").as_text() != "failed" { return none }
+  Sample { id: try name_in(object.at("id")), lot: try LotName.of(try name_in(object.at("lot"))) }
+}
+
+fn name_in(node: json.Node) -> Text? {
+  match node.value() {
+    :text(name) | :number(name) => name
+    else => none
   }
 }
 
@@ -79,14 +104,32 @@ pub fn parse_feed(sender: Party, lines: [u8], unfinished: [u8]) -> List<Report> 
     if not trim(line).is_empty() { found.append(parse(sender, trim(line))) }
   }
 
-  if is_object(trim(unfinished)) { found.append(parse(sender, trim(unfinished))) }
-  found
+  last = trim(unfinished)
+  size = first_object_size(last) else return found
+
+  // If more follows, the line will be refused once it ends, but its failures can't wait for that.
+  found + if size == last.size { parse(sender, last) } else { salvage(sender, last.utf8_lossy()) }
 }
 
 // Some programs begin a file with a byte-order mark.
 fn trim(line: [u8]) -> [u8] { (line.strip_prefix("\u{feff}") else line).trim() }
 
-fn is_object(text: [u8]) -> Bool {
-  _ = json.parse(text) catch _ { return false }
-  text.starts_with("\{")
+// Returns none unless the text begins with a brace that has been closed. It needn't be sound JSON.
+fn first_object_size(text: [u8]) -> Int? {
+  if not text.starts_with("\{") { return none }
+  var depth = 0, is_quoted = false, is_escaped = false
+  for at, byte in text {
+    match byte {
+      _ if is_escaped => is_escaped = false
+      '\\' => is_escaped = true
+      '"' => is_quoted = not is_quoted
+      '{' if not is_quoted => depth += 1
+      '}' if not is_quoted => depth -= 1
+      else => {}
+    }
+
+    if depth == 0 { return at + 1 }
+  }
+
+  none
 }
