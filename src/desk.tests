@@ -149,8 +149,7 @@ test "a parked blend that's refused in the end counts, unless a later report has
   expect desk.ask("C", 1) == if is_corrected { unreported } else { "cleared" }
 }
 
-// This is an open question in NOTES.md.
-test "a used-up lot that's refilled can't ship, but only the coffee's source gets a hold" {
+test "a used-up lot that's refilled can't ship, and its keepers get its holds" {
   var desk = Desk.new()
   desk.hear("lab", [passed("S"), passed("U")])
   desk.hear("huila", [purchase("S", 5), transfer("S", "T", 5, "cauca"), purchase("U", 5)])
@@ -159,7 +158,18 @@ test "a used-up lot that's refilled can't ship, but only the coffee's source get
   _ = desk.mail("huila")
 
   desk.hear("lab", [failed("1", "U")])
-  expect desk.mail("huila")
-    == ["hold U: lab/1 on U, 0 g shipped", "hold T: lab/1 on U, 0 g shipped"]
-  expect desk.mail("port") == [] and desk.ask("S", 1) == "held by lab/1 on U"
+  expect desk.mail("huila") == ["U", "S", "T"].map(lot => "hold {lot}: lab/1 on U, 0 g shipped")
+  expect desk.mail("port") == ["hold S: lab/1 on U, 0 g shipped"]
+  expect desk.ask("S", 1) == "held by lab/1 on U"
+}
+
+test "a lot that's topped up gets its holds after the books have used it up" {
+  var desk = Desk.new()
+  desk.hear("huila", [purchase("C", 7), purchase("U", 3)])
+  desk.hear("cauca", [each(blend([("U", 3)], "C", 3), purchase("C", 3))])
+  desk.hear("huila", [blend([("C", 7)], "D", 7)])
+  _ = desk.mail("cauca")
+
+  desk.hear("lab", [failed("1", "C")])
+  expect desk.mail("cauca") == ["hold C: lab/1 on C, 0 g shipped"]
 }
