@@ -80,6 +80,16 @@ fn Model.grams_left(self, lot: LotName) -> Int {
   left
 }
 
+// The reports, whatever the books made of them, put more into the lot than has come out.
+fn Model.may_have_some(self, lot: LotName) -> Bool {
+  @makings.sum(making => grams_in(making.into, lot) - grams_in(making.from, lot))
+    > @cleared.sum(((_, request)) => if request.lot == lot { request.grams } else { 0 })
+}
+
+fn grams_in(parts: [Part], lot: LotName) -> Int {
+  parts.sum(part => if part.lot == lot { part.grams } else { 0 })
+}
+
 fn Model.has_handled(self, warehouse: PartyName, lot: LotName) -> Bool {
   @asked.has((warehouse, lot)) or @makings.any(making => (making.from + making.into).any(part => {
     part.lot == lot and (making.warehouse == warehouse or part.to == warehouse)
@@ -122,8 +132,10 @@ fn Model.answer(self, office: Desk, request: Request, is_old: Bool) -> Text {
 // Returns true if the desk cleared a request.
 fn step(edit model: Model, edit office: Desk, report: Report) -> Bool {
   shipments = office.shipments.size
+  is_repeat = office.has_seen(report)
   office.receive(report)
   is_cleared = office.shipments.size > shipments
+  if is_repeat { return is_cleared }
   match report {
     :lab(_, :passed(pass)) => model.passes.push(pass)
     :lab(_, :failed(sample)) => model.failures.push(sample)
@@ -152,13 +164,14 @@ fn step(edit model: Model, edit office: Desk, report: Report) -> Bool {
 fn check_orders(model: Model, office: Desk, lots: [LotName]) {
   for lot in lots {
     expected = model.holds_on(lot)
+    is_some_left = office.ledger.stock.grams.get(lot) != 0 or model.may_have_some(lot)
     for warehouse in warehouses {
       failed = office.post.bags.get(Party.warehouse(warehouse))?.orders.get(lot)?.failed else []
       told = Set.of(failed.map(failure => "{failure.test} {failure.lot}"))
       has_shipped = model.cleared.any(((by, request)) => by == warehouse and request.lot == lot)
       if not model.has_handled(warehouse, lot) {
         expect told.is_empty()
-      } else if has_shipped or office.ledger.stock.grams.get(lot) != 0 or not told.is_empty() {
+      } else if has_shipped or is_some_left or not told.is_empty() {
         expect told == expected
       }
     }
