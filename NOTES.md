@@ -1,7 +1,6 @@
 # Notes
 
 ## Open questions
-- **Should a used-up lot get holds again once a refused report refills it?** Say that S is empty, a refused split puts U into S `to` the port, and U fails. Today the reporter gets a hold on U, and S can never ship. But S has 0 g on the books, so nobody gets a new hold on it, and the port hears nothing. That falls short of rule 5 if the coffee really moved. Sending one would renumber old journals' notices, so it needs another upgrade with no rollback.
 - **Should a second purchase under a lot's name stop that lot from shipping?** It may be a top-up, but it names no source that could be tested. Today it's refused, and doesn't count for requests.
 - **Should a line that can't be read count, if it looks like a split or a blend?** One with a part of 0 g is an example. Today it's refused as a line, and neither holds nor requests follow it.
 
@@ -22,7 +21,7 @@
 - Whoever can write in a party's folder speaks for that party.
 - A movement or a request may take part of a lot. The rest stays in stock under the same name.
 - A lot's grams are counted for the whole federation, so any warehouse may draw on it or ship it.
-- A hold goes to each warehouse that has named the lot in a report, or been sent it by `to`. If the lot is used up, a new hold goes only to those that shipped some.
+- A hold goes to each warehouse that has named the lot in a report, or been sent it by `to`. If the lot is used up, a new hold goes only to those that shipped some. But a lot never counts as used up for holds once a second report has bought or made it, even one that was refused, corrected or replaced.
 - A warehouse gets a new hold, which it has to acknowledge, whenever the list of failed tests on its lot changes. Lifts are repeated until they're acknowledged too.
 - Unacknowledged holds and lifts are all sent again at each `--repeat`, and whenever the worker starts. But a lift isn't sent while its lot is held again. If no new hold replaced it, since the lot is used up, it comes again at the first repeat after the retest.
 - A pass that doesn't name a failed test lifts nothing, however late it comes. Any laboratory may retest, and a retest may arrive before the failure. A failed retest is a new hold.

@@ -72,7 +72,11 @@ The coffee may really have been mixed, so for a request, a refused split or blen
 
 To correct a slip, the same warehouse reports a different split or blend under the same id. The refused one then no longer counts for requests, though holds still follow it.
 
-In a folder from a version without this rule, the answers that were given stand, and new requests follow the rule. Once this worker has run there, that version calls the journal damaged and stops.
+A lot that a second report has bought or made may have coffee in it that the books don't show. So it goes on getting holds after they've used it up.
+
+## Upgrading
+
+In a folder from an earlier version, the answers that were given stand, and notices keep their numbers. The first start sends the holds that the earlier version missed. Once this worker has run there, an earlier version calls the journal damaged and stops.
 
 ## What's proved
 
@@ -90,7 +94,7 @@ The proofs begin at a report that has been parsed, and end at the notices that a
 **Holds**
 - A failed test that stands covers its lot and every lot that was reported to contain some of it, however far down, and whether the movement was booked, parked or refused. It covers no other lot.
 - A retest lifts the holds that it names, and no others. Nothing else ends a hold.
-- Each warehouse that has named a held lot, or been sent it, has a hold that names every failed test on it. That leaves out a lot that's used up on the books, unless the warehouse shipped some. No other party gets a hold.
+- Each warehouse that has named a held lot, or been sent it, has a hold that names every failed test on it. That leaves out a lot that's used up on the books, unless the warehouse shipped some or a second report bought or made the lot. No other party gets a hold.
 - A hold is due at every repeat until that very notice is acknowledged or replaced. Once no failed test is left, so is the lift.
 - Neither a lift nor a clearance is due while the lot is held, and a party is only sent what was just found to be due. A failure can still arrive while one is being written.
 - `departed` has one line for each shipment that a hold covers, and no other. Every clearance has a shipment, and the shipments are just what has left the stock.

@@ -43,10 +43,12 @@ pub type Desk {
       and identical(@seen, old @seen)
   }
 
-  // No report changes how requests are judged.
+  // No report changes how requests are judged, or which lots get holds.
   claim every method except [set_tracing] {
     @ledger.ancestry.tracing == old @ledger.ancestry.tracing
   }
+
+  claim every method except [heed_refills] { @post.heeds_refills == old @post.heeds_refills }
 
   // No warehouse is cleared to ship without a shipment being recorded.
   claim every party: Party, cleared: Cleared {
@@ -60,6 +62,13 @@ pub type Desk {
   }
 
 pub fn Desk.new() -> Desk { Desk {} }
+
+// Follows the first version's rules. A journal says where each later one began.
+pub fn Desk.for_replay() -> Desk {
+  var desk = Desk { post: Post.new(heeds_refills: false) }
+  desk.set_tracing(:booked_only)
+  desk
+}
 
 pub spec fn Desk.heeds_refusals(self) -> Bool { @ledger.ancestry.tracing is :booked_and_refused }
 
@@ -90,7 +99,7 @@ pub fn Desk.receive(edit self, report: Report) {
   }
 }
 
-// The links, results, keepers and shipments are the earlier ones, and those that the report gives.
+// The links, results, keepers, fillings and shipments are the earlier ones, and the report's own.
 spec fn Desk.has_taken_in(self, report: Report, earlier: Desk) -> Bool {
   opaque
   (now, before) = (@ledger, earlier.ledger)
@@ -113,6 +122,9 @@ spec fn Desk.has_taken_in(self, report: Report, earlier: Desk) -> Bool {
     and every warehouse: PartyName, lot: LotName {
       @post.is_keeper(warehouse, lot)
         == (earlier.post.is_keeper(warehouse, lot) or meaning.places(report, warehouse, lot))
+    }
+    and every lot: LotName {
+      @post.has_added_filling(earlier.post, lot, meaning.fills(report, lot))
     }
     and every origin: Origin, movement: Movement {
       if meaning.moves(report, origin, movement) { now.heeds(origin, movement) }
@@ -222,6 +234,12 @@ pub fn Desk.mark_sent(edit self, party: Party, numbers: [Int]) { @post.mark_sent
 
 pub fn Desk.set_tracing(edit self, tracing: Tracing) { @ledger.set_tracing(tracing) }
 
+pub fn Desk.heed_refills(edit self) {
+  claim @post.heeds_refills
+
+  @post.heed_refills(@ledger)
+}
+
 fn Desk.receive_from_lab(edit self, lab: PartyName, report: LabReport) {
   claim @has_taken_in(:lab(lab, report), old self)
 
@@ -245,6 +263,7 @@ fn Desk.receive_from_warehouse(edit self, warehouse: PartyName, report: Warehous
     :purchase(purchase) => {
       @post.refuse(@ledger.buy(Origin { warehouse, id: purchase.id }, purchase.lot, purchase.grams))
       @post.add_keeper(purchase.lot, warehouse)
+      @post.add_fillings([purchase.lot])
       @post.update_orders(@ledger, purchase.lot)
     }
     :split(split) => @move(
@@ -282,6 +301,8 @@ fn Desk.move(edit self, origin: Origin, movement: Movement) {
         or meaning.parts_place(movement.from + movement.into, origin.warehouse, warehouse, lot))
   }
 
+  claim every lot: LotName { @post.has_added_filling(old @post, lot, movement.makes(lot)) }
+
   var touched = @ledger.follow(movement)
   @post.refuse(@ledger.move(origin, movement))
   parts = movement.from + movement.into
@@ -293,12 +314,14 @@ fn Desk.move(edit self, origin: Origin, movement: Movement) {
     }
 
     invariant every lot: LotName { touched.has(lot) or @post.is_up_to_date(@ledger, lot) }
+    invariant every done in parts[..at] { touched.has(done.lot) }
 
     @post.add_keeper(part.lot, origin.warehouse)
     if part.to is some(destination) { @post.add_keeper(part.lot, destination) }
     touched.add(part.lot)
   }
 
+  @post.add_fillings(movement.into.map(part => part.lot))
   @post.update_all(@ledger, touched)
 }
 

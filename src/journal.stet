@@ -11,7 +11,8 @@ import ./desk { Desk }
 import ./reports { Party, Report }
 
 // `tracing` says how the requests after it are judged. Before the first, it's by the books alone.
-pub type Entry = report(Report) | sent(Party, List<Int>) | tracing(Tracing)
+// From `heed_refills` on, a refilled lot gets holds even if it's used up on the books.
+pub type Entry = report(Report) | sent(Party, List<Int>) | tracing(Tracing) | heed_refills
 
 pub spec fn sets_no_tracing(entries: [Entry]) -> Bool {
   every entry in entries { entry is not :tracing(_) }
@@ -32,17 +33,20 @@ pub type Journal { log: io.Appender }
 pub fn apply(edit state: Desk, entry: Entry) {
   claim state.ledger.ancestry.tracing
     == if entry is :tracing(tracing) { tracing } else { old state.ledger.ancestry.tracing }
+  claim state.post.heeds_refills == (old state.post.heeds_refills or entry is :heed_refills)
 
   match entry {
     :report(report) => state.receive(report)
     :sent(party, numbers) => state.mark_sent(party, numbers)
     :tracing(tracing) => state.set_tracing(tracing)
+    :heed_refills => state.heed_refills()
   }
 }
 
 pub fn open(folder: Path) -> (Journal, Desk) {
-  // However old the folder is, refused movements count for new requests.
-  claim if succeeds { result.1.heeds_refusals() }
+  // However old the folder is, refused movements count for new requests, and refilled lots get
+  // holds.
+  claim if succeeds { result.1.heeds_refusals() and result.1.post.heeds_refills }
 
   // What it replayed will outlast a power cut.
   claim if succeeds {
@@ -57,10 +61,11 @@ pub fn open(folder: Path) -> (Journal, Desk) {
   // A worker that was killed may have written a batch and not synced it.
   log.sync()
   var journal = Journal { log }
-  if state.ledger.ancestry.tracing is :booked_only {
-    entry = Entry.tracing(:booked_and_refused)
-    journal.add([entry])
-    apply(edit state, entry)
+  if state.ledger.ancestry.tracing is :booked_only or not state.post.heeds_refills {
+    (tracing, refills) = (Entry.tracing(:booked_and_refused), Entry.heed_refills)
+    journal.add([tracing, refills])
+    apply(edit state, tracing)
+    apply(edit state, refills)
   }
 
   (journal, state)
@@ -88,8 +93,7 @@ fn checksum(text: [u8]) -> Text { Int(crc.crc32(0, text)).hex(8) }
 
 // Also returns where the last whole batch ends.
 fn replay(file: io.File) -> (Desk, Size) {
-  var state = Desk.new()
-  state.set_tracing(:booked_only)
+  var state = Desk.for_replay()
   var reader = file.reader(max_bytes: file.size())
   var end: Size = 0
   var line_number = 0

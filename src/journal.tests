@@ -33,7 +33,7 @@ test "damage before the last batch stops the worker, and is left for someone to 
   buy(["A", "B", "C"])
   damaged = Fs.files["journal"].replace(`"lot":"B"`, `"lot":"X"`)
   Fs.files["journal"] = damaged
-  expect open(".") fails Damaged { line: 3 }  // The first line sets the tracing.
+  expect open(".") fails Damaged { line: 3 }  // The first line sets the rules.
   expect Fs.files["journal"] == damaged
 }
 

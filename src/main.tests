@@ -5,7 +5,7 @@ import server/scenarios {
   CommandResult, HostProcess, main_host, read_file, run_command, start_command, wait, write_file,
 }
 import ./lines { ack, blend, failed, passed, purchase, ship, transfer }
-import ./old_journals { overdrawn, topped_up }
+import ./old_journals { overdrawn, refilled, topped_up }
 
 const huila = "warehouses/huila"
 const port = "warehouses/port"
@@ -485,6 +485,26 @@ test "an old answer that may not have been sent is sent as it was given" with sc
     _ = start_worker()
     wait(2s)
     expect last_notice(huila) == `{"type":"cleared","notice":2,"id":"4","lot":"C","grams":50000}`
+  })
+}
+
+test "an old folder's refilled lot gets its holds, after the notices that were already sent"
+    with scenarios {
+  set_time_limit(120s)
+  with_machine(() => {
+    write_journal(refilled)
+    simulate(() => {
+      process = start_worker()
+      wait(1s)
+      process.signal(:kill)
+      _ = process.wait_for_exit(1m)
+    })
+
+    report(port, [ship("2", "X", 1)])
+    _ = start_worker()
+    wait(2s)
+    expect Set.of(notices(huila)) == Set.of(["2 hold U", "3 hold T", "4 hold S"])
+    expect Set.of(notices(port)) == Set.of(["2 hold S", "3 denied X"])
   })
 }
 

@@ -39,6 +39,16 @@ pub spec fn mixes(report: Report, source: LotName, lot: LotName) -> Bool {
   }
 }
 
+// Some coffee was bought as the lot, or went into it.
+pub spec fn fills(report: Report, lot: LotName) -> Bool {
+  match report {
+    :warehouse(_, :purchase(purchase)) => purchase.lot == lot
+    :warehouse(_, :split(split)) => any part in split.into { part.lot == lot }
+    :warehouse(_, :blend(blend)) => blend.into.lot == lot
+    else => false
+  }
+}
+
 pub spec fn moves(report: Report, origin: Origin, movement: Movement) -> Bool {
   match report {
     :warehouse(warehouse, :split(split)) => origin == Origin { warehouse, id: split.id }

@@ -1,4 +1,5 @@
-// Journals that were written when requests took no account of refused movements.
+// Journals that earlier versions wrote. In the first two, requests took no account of refused
+// movements.
 
 // C is topped up with the untested U, and 50000 g of it are cleared. In the last two lines, U fails
 // and huila acknowledges the hold on U.
@@ -26,4 +27,15 @@ pub const overdrawn: List<Text> = [
   `639fcb94 {"entries":[{"report":{"warehouse":["huila",{"type":"split","id":"4","from":{"lot":"C","grams":20000},"into":[{"lot":"S","grams":20000}],"loss":0}]}}]}`,
   `cef51356 {"entries":[{"sent":[{"role":"warehouse","name":"huila"},[3]]}]}`,
   `f78f6aab {"entries":[{"report":{"warehouse":["huila",{"type":"split","id":"5","from":{"lot":"C","grams":10000},"into":[{"lot":"T","grams":9500}],"loss":500}]}}]}`,
+]
+
+// The used-up S is refilled from U and sent to the port, which gets no hold when U fails. The
+// port's notice 1 is then a denial.
+pub const refilled: List<Text> = [
+  `bbc99bea {"entries":[{"tracing":"booked_and_refused"}]}`,
+  `2bad956b {"entries":[{"report":{"warehouse":["huila",{"type":"purchase","id":"1","lot":"S","grams":5}]}},{"report":{"warehouse":["huila",{"type":"split","id":"2","from":{"lot":"S","grams":5},"into":[{"lot":"T","grams":5}],"loss":0}]}},{"report":{"warehouse":["huila",{"type":"purchase","id":"3","lot":"U","grams":5}]}},{"report":{"warehouse":["huila",{"type":"split","id":"4","from":{"lot":"U","grams":5},"into":[{"lot":"S","grams":5,"to":"port"}],"loss":0}]}}]}`,
+  `833db25d {"entries":[{"sent":[{"role":"warehouse","name":"huila"},[1]]}]}`,
+  `15b8926f {"entries":[{"report":{"lab":["lab",{"type":"failed","id":"1","lot":"U"}]}}]}`,
+  `f711744d {"entries":[{"report":{"warehouse":["port",{"type":"ship","id":"1","lot":"X","grams":1}]}}]}`,
+  `587ebf95 {"entries":[{"sent":[{"role":"warehouse","name":"port"},[1]]}]}`,
 ]

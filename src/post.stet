@@ -8,6 +8,12 @@ pub type Post {
   pub readonly bags: Map<Party, Mailbag> = Map(),
   // The warehouses that may have some of each lot, and how many grams of it each has shipped.
   keepers: Map<LotName, List<Keeper>> = Map(),
+  // The lots that one report has put coffee into, and that a second has. The books only take one,
+  // so a refilled lot may have coffee in it when they say that it's used up.
+  pub readonly filled: Set<LotName> = Set(),
+  pub readonly refilled: Set<LotName> = Set(),
+  // This is false for the part of a journal from before refilled lots got holds.
+  pub readonly heeds_refills: Bool = true,
 }
   claim every _, keepers in @keepers {
     every keeper in keepers { keeper.shipped >= 0 }
@@ -18,7 +24,7 @@ pub type Post {
     if @tells(party, failure, lot) { party.role is :warehouse and @is_keeper(party.name, lot) }
   }
 
-  claim every method except [update_all, update_orders] {
+  claim every method except [heed_refills, update_all, update_orders] {
     every party: Party, failure: Failure, lot: LotName {
       @tells(party, failure, lot) == (old self).tells(party, failure, lot)
     }
@@ -33,6 +39,10 @@ pub type Post {
       @has_shipped(warehouse, lot) == (old self).has_shipped(warehouse, lot)
     }
   }
+  claim every method except [add_fillings] {
+    identical(@filled, old @filled) and identical(@refilled, old @refilled)
+  }
+  claim every method except [heed_refills] { @heeds_refills == old @heeds_refills }
   claim every method except [answer] {
     every party: Party, cleared: Cleared {
       if @clears(party, cleared) { (old self).clears(party, cleared) }
@@ -50,6 +60,12 @@ pub spec fn Post.has_shipped(self, warehouse: PartyName, lot: LotName) -> Bool {
     and any keeper in @keepers[lot] { keeper.warehouse == warehouse and keeper.shipped > 0 }
 }
 
+// A lot is refilled by the second report that fills it, and stays so.
+pub spec fn Post.has_added_filling(self, earlier: Post, lot: LotName, is_filled: Bool) -> Bool {
+  @filled.has(lot) == (earlier.filled.has(lot) or is_filled)
+    and @refilled.has(lot) == (earlier.refilled.has(lot) or (earlier.filled.has(lot) and is_filled))
+}
+
 // The party's latest order about the lot is a hold that names this failure.
 pub spec fn Post.tells(self, party: Party, failure: Failure, lot: LotName) -> Bool {
   @bags.has(party) and @bags[party].tells(failure, lot)
@@ -62,7 +78,10 @@ pub spec fn Post.clears(self, party: Party, cleared: Cleared) -> Bool {
 
 // The warehouse may still have some of the lot, or has shipped some.
 pub spec fn Post.has_coffee(self, books: Ledger, warehouse: PartyName, lot: LotName) -> Bool {
-  @is_keeper(warehouse, lot) and (not books.is_used_up(lot) or @has_shipped(warehouse, lot))
+  @is_keeper(warehouse, lot)
+    and (not books.is_used_up(lot)
+      or (@heeds_refills and @refilled.has(lot))
+      or @has_shipped(warehouse, lot))
 }
 
 // Each warehouse with some of the lot has been told of every failure that covers it, and nobody is
@@ -79,7 +98,16 @@ pub spec fn Post.is_up_to_date(self, books: Ledger, lot: LotName) -> Bool {
   }
 }
 
-pub fn Post.new() -> Post { Post {} }
+pub fn Post.new(heeds_refills: Bool = true) -> Post { Post { heeds_refills } }
+
+// Also sends the holds that refilled lots have gone without.
+pub fn Post.heed_refills(edit self, books: Ledger) {
+  proved require every lot: LotName { @is_up_to_date(books, lot) }
+  claim @heeds_refills and every lot: LotName { @is_up_to_date(books, lot) }
+
+  @heeds_refills = true
+  @update_all(books, @refilled)
+}
 
 pub fn Post.answer(edit self, party: Party, take message: Message) {
   proved require not message.is_order()
@@ -128,6 +156,14 @@ pub fn Post.add_keeper(edit self, lot: LotName, warehouse: PartyName) {
   if not keepers.any(keeper => keeper.warehouse == warehouse) { keepers.push(Keeper { warehouse }) }
 }
 
+// Notes that a report has put coffee into these lots, whatever the books make of it.
+pub fn Post.add_fillings(edit self, lots: [LotName]) {
+  claim every lot: LotName { @has_added_filling(old self, lot, lots.has(lot)) }
+
+  @refilled.extend(lots.filter(lot => @filled.has(lot)))
+  @filled.extend(lots)
+}
+
 pub fn Post.add_shipped(edit self, lot: LotName, warehouse: PartyName, grams: Grams) {
   proved require @is_keeper(warehouse, lot)
   claim every name: PartyName, other: LotName {
@@ -160,7 +196,7 @@ pub fn Post.update_orders(edit self, books: Ledger, lot: LotName) {
 
   keepers = @keepers.get(lot) else return
   failed = books.holds.on(lot)
-  is_used_up = books.is_used_up(lot)
+  is_empty = books.is_used_up(lot) and not (@heeds_refills and @refilled.has(lot))
   for at, keeper in keepers {
     invariant every party: Party, failure: Failure, other: LotName {
       if other == lot
@@ -174,14 +210,14 @@ pub fn Post.update_orders(edit self, books: Ledger, lot: LotName) {
 
     invariant every done in keepers[..at] {
       every failure in failed {
-        if not is_used_up or done.shipped > 0 {
+        if not is_empty or done.shipped > 0 {
           @tells(Party.warehouse(done.warehouse), failure, lot)
         }
       }
     }
 
     edit bag = @bags.get_or_insert(Party.warehouse(keeper.warehouse), Mailbag.new())
-    if not is_used_up or keeper.shipped > 0 or bag.is_holding(lot) {
+    if not is_empty or keeper.shipped > 0 or bag.is_holding(lot) {
       bag.order(lot, failed, keeper.shipped)
     }
   }
