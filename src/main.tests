@@ -2,7 +2,8 @@
 import io
 import json
 import server/scenarios {
-  CommandResult, HostProcess, main_host, read_file, run_command, start_command, wait, write_file,
+  CommandResult, HostProcess, main_host, read_file, run_command, set_disk_fault, start_command,
+  wait, write_file,
 }
 import ./lines { ack, blend, failed, passed, purchase, ship, transfer }
 import ./old_journals { overdrawn, refilled, topped_up }
@@ -322,6 +323,22 @@ test "a stuck feed holds up requests for 10 s if it's a warehouse's, and for goo
     stall(none)
     wait(1s)
     expect notices(huila) == ["1 cleared A", "2 cleared A"]
+  })
+}
+
+test "a hold goes ahead of another warehouse's flood of requests" with scenarios {
+  set_time_limit(120s)
+  with_machine(() => {
+    report(port, [purchase("A", 1)])
+    report(huila, List.filled_by(40_000, n => ship("{n}", "B", 1)))
+
+    // The journal then takes 4 s over the flood.
+    set_disk_fault(:slow(100ms))
+    _ = start_worker()
+    while not (read_file("d/journal") else "").contains(`"ship"`) { wait(100ms) }
+    report(lab, [failed("1", "A")])
+    wait(2s)
+    expect notices(port) == ["1 hold A"]
   })
 }
 
