@@ -326,16 +326,21 @@ test "a stuck feed holds up requests for 10 s if it's a warehouse's, and for goo
   })
 }
 
-test "a hold goes ahead of another warehouse's flood of requests" with scenarios {
+test "a hold goes ahead of any flood from other warehouses" with scenarios {
   set_time_limit(120s)
   with_machine(() => {
     report(port, [purchase("A", 1)])
-    report(huila, List.filled_by(40_000, n => ship("{n}", "B", 1)))
+    line = each(ship("#", "B", 1), purchase("#", 1), blend([("B", 1)], "#", 1))
+    senders = each(1, 10)
+    for sender in 0..senders {
+      lines = List.filled_by(40_000 / senders, n => line.replace("#", "{sender}-{n}"))
+      report("warehouses/w{sender}", lines)
+    }
 
     // The journal then takes 4 s over the flood.
     set_disk_fault(:slow(100ms))
     _ = start_worker()
-    while not (read_file("d/journal") else "").contains(`"ship"`) { wait(100ms) }
+    while not (read_file("d/journal") else "").contains(`"w0"`) { wait(100ms) }
     report(lab, [failed("1", "A")])
     wait(2s)
     expect notices(port) == ["1 hold A"]
