@@ -5,7 +5,7 @@
 // end by a pass that began after the request arrived. A pass takes a ticket as it begins, which is
 // the number of requests so far, and hands it in at its end.
 import ./journal { Entry, sets_no_tracing }
-import ./reports { Party, PartyName, Report }
+import ./reports { Party, PartyName, Report, Role }
 
 const no_ticket = -1
 
@@ -66,6 +66,11 @@ pub fn Inbox.ticket(self) -> Int {
 
 // How many entries are ready to be taken.
 pub fn Inbox.backlog(self) -> Int { @results.size + @others.size }
+
+// How many of those would be taken before a new report from such a party.
+pub fn Inbox.backlog_ahead_of(self, role: Role) -> Int {
+  if role is :lab { @results.size } else { @backlog() }
+}
 
 pub fn Inbox.add(edit self, take found: List<Report>) {
   // Each report goes to the end of one queue, and every request has to wait.

@@ -21,7 +21,7 @@ const batch_size = 1000
 // Requests stop waiting for a warehouse once one read of its feed has taken this long.
 const stuck_after = 10s
 
-// Readers pause while this many entries are waiting for the clerk.
+// A reader pauses while this many entries are waiting for the clerk ahead of its own.
 const max_backlog = 10_000
 
 const inbox_changed = tasks.Notify.new()
@@ -32,6 +32,7 @@ shared port Intake = Inbox {
   add,
   add_sent,
   backlog,
+  backlog_ahead_of,
   is_current,
   feed_read,
   parties_listed,
@@ -176,7 +177,7 @@ fn reader(top: Path, party: Party) {
   }
 
   var position = Position.start(), trouble = Trouble { job: "reading {party.name}'s reports" }
-  while inbox_changed.wait_until(forever, () => Intake.backlog() < max_backlog) {
+  while inbox_changed.wait_until(forever, () => Intake.backlog_ahead_of(party.role) < max_backlog) {
     ticket = Intake.ticket()
     piece = tasks.cancel_when(
       () => folders.read_reports(top, party, position),
