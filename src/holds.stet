@@ -25,8 +25,10 @@ pub type Holds {
   pub readonly marks: Map<LotName, Set<Failure>> = Map(),
 }
   claim every failure in @failed { @lifted.has(failure) or has(@marks, failure.lot, failure) }
+
+  // A lot keeps no trace of a failure that was lifted, so its past costs later results nothing.
   claim every lot: LotName, failure: Failure {
-    if has(@marks, lot, failure) { @failed.has(failure) }
+    if has(@marks, lot, failure) { @failed.has(failure) and not @lifted.has(failure) }
   }
   claim every parent: LotName, child: LotName, failure: Failure {
     if has(@children, parent, child) and has(@marks, parent, failure) and not @lifted.has(failure) {
