@@ -118,5 +118,3 @@ Each line of the journal has a checksum. That a movement balances and has enough
 ## Size
 
 Nothing is ever archived, and every command replays the journal. A million reports took about 1 GB of memory and 5 s to replay, and a failure then reached a chain of 250,000 blends in 100 warehouses in about a second. A request that's denied for a missing test or an unreported source searches all of its lot's history that no earlier search found to have passed, so many of those on one very long chain are slow. Topping a lot up with unknown or untested coffee means that it, and all that was made from it, are searched again. 5,000 such top-ups at the head of a growing chain, each followed by a pass and a request at its end, took 3 s in all.
-
-A lifted failure leaves its mark on each lot that it reached, and every later failure or retest there reads those marks. So many of them over the same lots are slow. A random journal with 2,000 failures and their retests, among 1,000 lots that were tangled together, took 83 s to replay.

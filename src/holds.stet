@@ -21,7 +21,7 @@ pub type Holds {
   pub readonly failed: Set<Failure> = Set(),
   // A clean retest can arrive before the failure that it overturns.
   pub readonly lifted: Set<Failure> = Set(),
-  // The failures that have reached each lot. Lifting one leaves its marks, which then don't count.
+  // The failures that hold each lot, in the order that they reached it.
   pub readonly marks: Map<LotName, Set<Failure>> = Map(),
 }
   claim every failure in @failed { @lifted.has(failure) or has(@marks, failure.lot, failure) }
@@ -31,7 +31,7 @@ pub type Holds {
     if has(@marks, lot, failure) { @failed.has(failure) and not @lifted.has(failure) }
   }
   claim every parent: LotName, child: LotName, failure: Failure {
-    if has(@children, parent, child) and has(@marks, parent, failure) and not @lifted.has(failure) {
+    if has(@children, parent, child) and has(@marks, parent, failure) {
       has(@marks, child, failure)
     }
   }
@@ -49,9 +49,7 @@ pub spec fn Holds.stands(self, failure: Failure) -> Bool {
   @failed.has(failure) and not @lifted.has(failure)
 }
 
-pub spec fn Holds.covers(self, failure: Failure, lot: LotName) -> Bool {
-  has(@marks, lot, failure) and not @lifted.has(failure)
-}
+pub spec fn Holds.covers(self, failure: Failure, lot: LotName) -> Bool { has(@marks, lot, failure) }
 
 pub spec fn Holds.is_held(self, lot: LotName) -> Bool {
   any failure: Failure { @covers(failure, lot) }
@@ -114,7 +112,7 @@ pub fn Holds.on(self, lot: LotName) -> List<Failure> {
   claim result.is_empty() == not @is_held(lot)
 
   marks = @marks.get(lot) else return []
-  marks.keys().filter(failure => not @lifted.has(failure))
+  marks.keys()
 }
 
 // Each of the three changes below returns the lots whose holds it may have changed.
@@ -157,7 +155,7 @@ pub fn Holds.impose(edit self, failure: Failure) -> Set<LotName> {
 
   reached = descendants(@children, [failure.lot])
   @failed.add(failure)
-  mark(edit @marks, reached, [failure])
+  if not @lifted.has(failure) { mark(edit @marks, reached, [failure]) }
   reached
 }
 
@@ -170,8 +168,10 @@ pub fn Holds.lift(edit self, failure: Failure) -> Set<LotName> {
   claim every lot: LotName { result.has(lot) or @agrees_on(old self, lot) }
   claim identical(@children, old @children) and identical(@failed, old @failed)
 
+  reached = descendants(@children, [failure.lot])
   @lifted.add(failure)
-  descendants(@children, [failure.lot])
+  unmark(edit @marks, reached, failure)
+  reached
 }
 
 // These include the lots themselves.
@@ -224,5 +224,23 @@ fn mark(edit marks: Map<LotName, Set<Failure>>, lots: Set<LotName>, failures: [F
     }
 
     marks.get_or_insert(next, Set()).extend(failures)
+  }
+}
+
+fn unmark(edit marks: Map<LotName, Set<Failure>>, lots: Set<LotName>, lifted: Failure) {
+  claim every lot: LotName, failure: Failure {
+    has(marks, lot, failure)
+      == (has(old marks, lot, failure) and not (lots.has(lot) and failure == lifted))
+  }
+
+  for next in lots {
+    invariant every lot: LotName, failure: Failure {
+      has(marks, lot, failure)
+        == (has(old marks, lot, failure)
+          and not (lots.has(lot) and not _rest.has(lot) and failure == lifted))
+    }
+
+    // The others keep their order, or a replay would give holds that differ from those it sent.
+    if edit marks.get(next) is some(failures) { failures.retain(failure => failure != lifted) }
   }
 }

@@ -26,3 +26,11 @@ test "links that form a cycle are followed once" {
   for (parent, child) in [("A", "B"), ("B", "A"), ("B", "B")] { _ = holds.link([parent], [child]) }
   expect holds.impose(mold) == Set.of(["A", "B"])
 }
+
+test "lifting a hold leaves the others in the order that they came" {
+  var holds = Holds.new()
+  failures = ["1", "2", "3"].map(id => Failure { lot: "A", test: "lab/{id}" })
+  for failure in failures { _ = holds.impose(failure) }
+  _ = holds.lift(failures[0])
+  expect holds.on("A") == failures[1..]
+}
