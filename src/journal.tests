@@ -46,6 +46,13 @@ test "damage that runs on to the last batch isn't taken for a crash's" {
   expect Fs.files["journal"] == damaged
 }
 
+test "a lost line feed doesn't make the last two batches pass for a crash's" {
+  buy(["A", "B"])
+  edit bytes = Fs.files["journal"]
+  bytes[bytes[..bytes.size - 1].find_last('\n') else panic("it has three lines")] = 'x'
+  expect open(".") fails Damaged { line: 2 }
+}
+
 test "a last batch that's whole but garbled is dropped" {
   buy(["A", "B"])
   Fs.files["journal"] = Fs.files["journal"].replace(`"lot":"B"`, `"lot":"X"`)
