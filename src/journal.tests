@@ -53,6 +53,25 @@ test "a lost line feed doesn't make the last two batches pass for a crash's" {
   expect open(".") fails Damaged { line: 2 }
 }
 
+test "damage to any byte before the last batch stops the worker" {
+  set_time_limit(120s)
+  buy(["A"])
+  at = each(0..Fs.files["journal"].size)
+  buy(["B"])
+  var damaged = copy Fs.files["journal"]
+  byte: u8 = each(0, '\n', '\r', '~')
+  if damaged[at] == byte { return }
+  damaged[at] = byte
+  Fs.files["journal"] = damaged
+  expect open(".") fails Damaged { .. } and Fs.files["journal"] == damaged
+}
+
+test "a last batch that quotes another is still dropped when it's garbled" {
+  buy([`A {"entries":[]}`])
+  Fs.files["journal"] = Fs.files["journal"].replace(`"grams":1`, `"grams":2`)
+  expect lots_in_stock() == []
+}
+
 test "a last batch that's whole but garbled is dropped" {
   buy(["A", "B"])
   Fs.files["journal"] = Fs.files["journal"].replace(`"lot":"B"`, `"lot":"X"`)
