@@ -91,6 +91,12 @@ pub fn Journal.add(edit self, entries: [Entry]) {
 
 fn checksum(text: [u8]) -> Text { Int(crc.crc32(0, text)).hex(8) }
 
+// A batch's first words can't occur inside one, where quotes are escaped. So if they come after
+// the place for the line's own, a line feed has been lost.
+fn begins_second_batch(line: [u8]) -> Bool {
+  line.slice(checksum("").size + 2, line.size) is some(rest) and rest.contains(`{"entries":`)
+}
+
 // Also returns where the last whole batch ends.
 fn replay(file: io.File) -> (Desk, Size) {
   var state = Desk.for_replay()
@@ -108,6 +114,8 @@ fn replay(file: io.File) -> (Desk, Size) {
       batch = json.decode<Batch>(text) catch _ { fail Damaged { line: line_number } }
       for entry in batch.entries { apply(edit state, entry) }
       end += line.size + 1
+    } else if begins_second_batch(line) {
+      fail Damaged { line: line_number }
     } else {
       is_torn = true
     }

@@ -33,8 +33,8 @@ shared port Intake = Inbox {
   add_sent,
   backlog,
   backlog_ahead_of,
-  is_current,
   feed_read,
+  is_current,
   parties_listed,
   pass_over,
   take_batch,
