@@ -1,8 +1,12 @@
 # Notes
 
 ## Open questions
-- **Should a second purchase under a lot's name stop that lot from shipping?** It may be a top-up, but it names no source that could be tested. Today it's refused, and doesn't count for requests.
-- **Should a line that can't be read count, if it looks like a split or a blend?** One with a part of 0 g is an example. Today it's refused as a line, and neither holds nor requests follow it.
+- **Should a second purchase under a lot's name stop that lot from shipping?** Say that huila's S has passed, and cauca buys other coffee as S. That's refused, but cauca is then cleared to ship S, on huila's grams and pass. Denying it would be safer, but a purchase can't be corrected, so one that was sent twice under two ids would block the lot for good.
+- **Should a line that can't be read count, if it looks like a split or a blend?** One with a part of 0 g is an example. Today it's refused as a line, and neither holds nor requests follow it, so a lot that it topped up with failed coffee is cleared.
+- **Should a laboratory's line that yields no result stop requests?** A `failed` with no `id` is refused and logged, and its lot can still be cleared. A last line that's never finished isn't even logged. The alternative is to answer no request until someone has looked at it.
+- **Should requests wait for a warehouse whose feed is broken or stuck?** Today they go ahead, so one warehouse can't stop all shipping, and a top-up that's in that feed isn't heeded until it can be read.
+- **Should a correction be taken back by sending the first report again?** Today that's an exact repeat, and is ignored, so the correction stands. The warehouse has to use a new id.
+- **Do histories grow to tens of thousands of blends?** If so, denied requests can delay every warehouse's holds, which falls short of rule 5. README.md has the figures under Size.
 
 ## Rules that must always hold
 1. No coffee is cleared to ship unless all its sources are known and have passed, and no hold covers it.

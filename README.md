@@ -84,7 +84,7 @@ The proofs begin at a report that has been parsed, and end at the notices that a
 
 **Shipping**
 - A request is cleared only if every lot in its history is on the books, every purchase in that history has passed, and none of those lots has a failed test that still stands. A denial always has a cause.
-- That history runs through the booked movements and the refused ones that haven't been corrected. This is so from the moment that the worker has opened its folder, and it never writes the old rule to the journal.
+- That history runs through the booked movements and the refused ones that haven't been corrected. This is so from the moment that the worker has opened its folder, and it never writes the old rule to the journal. It leaves out a second purchase under a lot's name, and a line that can't be read.
 - A lot that's used up can't ship, and nor can a parked movement's new lots.
 
 **The books**
@@ -100,7 +100,7 @@ The proofs begin at a report that has been parsed, and end at the notices that a
 - `departed` has one line for each shipment that a hold covers, and no other. Every clearance has a shipment, and the shipments are just what has left the stock.
 
 **The order of things**
-- The inbox loses and repeats nothing, and results go first. A request waits until every feed that was found has been read to its end again. Only a warehouse's feed can be passed over.
+- The inbox loses and repeats nothing, and results go first. It lets a request go only when the search for parties, and every party's reader, has reported back since the request came. A reader does so only after a later read has reached its feed's end. A warehouse's reader can be passed over, but not a laboratory's.
 - Reports take effect only after the journal has been synced, and a repeated one changes nothing. An answer counts as sent only after the notices have been synced.
 
 ## What's checked as it runs
@@ -109,12 +109,14 @@ Each line of the journal has a checksum. That a movement balances and has enough
 
 ## What's only tested
 
-- Reading the feeds and parsing reports, and the words of notices, `departed` and `status`.
+- Reading the feeds, parsing reports and picking failures out of flawed lines, and the words of notices, `departed` and `status`.
 - That every purchase, request and acknowledgment reaches the rules above, and each answer its sender. Which reason a denial gives, that a corrected movement stops counting, that a clean lot in stock is cleared, and a hold's `shipped`. Most of those are compared with a slow model on shuffled reports.
 - That the inbox's and the readers' proofs add up to a request waiting for every report that was already written, that a warehouse is only passed over while its feed is broken or stuck, and that an unsent clearance waits for the results after a restart.
-- When repeats happen, that one warehouse can't delay another, and that a restart gives the same answers. These run on a simulated machine with crashes, power cuts and failing disks, and in the scripts in test/.
-- That a damaged journal stops the worker, that an upgrade leaves old answers alone, and that a restart finds where the new rule began.
+- When repeats happen, that one warehouse's flood or broken files don't hold up another's holds, and that a restart gives the same answers. These run on a simulated machine with crashes, power cuts and failing disks, and in the scripts in test/.
+- That a damaged journal stops the worker, that an upgrade leaves old answers alone, and that a restart finds where each new rule began.
 
 ## Size
 
-Nothing is ever archived, and every command replays the journal. A million reports took about 1 GB of memory and 5 s to replay, and a failure then reached a chain of 250,000 blends in 100 warehouses in about a second. A request that's denied for a missing test or an unreported source searches all of its lot's history that no earlier search found to have passed, so many of those on one very long chain are slow. Topping a lot up with unknown or untested coffee means that it, and all that was made from it, are searched again. 5,000 such top-ups at the head of a growing chain, each followed by a pass and a request at its end, took 3 s in all.
+Nothing is ever archived, and every command replays the journal. A million reports took about 1 GB of memory and 5 s to replay, and a failure then reached a chain of 250,000 blends in 100 warehouses in about a second. A request that's denied for a missing test or an unreported source searches all of its lot's history that no earlier search found to have passed, so many of those on one very long chain are slow. 1,000 of them on a chain of 25,000 blends took 10 s, in which no hold went out. Topping a lot up with unknown or untested coffee means that it, and all that was made from it, are searched again. 5,000 such top-ups at the head of a growing chain, each followed by a pass and a request at its end, took 3 s in all.
+
+Requests wait for every feed, so a long upload from one warehouse delays everyone's answers until it has been read. Lines have no limit, and one that can't be read is kept whole in the journal and in its refusal. A feed with 190 MB of zeros in it made a journal of 1.1 GB.
