@@ -5,8 +5,7 @@
 import ./holds { Line, has }
 import ./parking { Origin }
 import ./refusals { Refusals }
-import ./reports { LotName }
-import ./stock { Movement }
+import ./reports { LotName, Mixing }
 
 // Which movements make up a history. `booked_only` is for replaying the requests in an old journal,
 // which were answered that way.
@@ -118,24 +117,24 @@ pub fn Ancestry.set_tracing(edit self, tracing: Tracing) {
 pub fn Ancestry.add_refused(
   edit self,
   origin: Origin,
-  movement: Movement,
+  mixing: Mixing,
   children: Map<LotName, Set<LotName>>,
 ) {
   proved require not @refusals.movements.has(origin)
   proved require @is_within(children)
-  claim @refusals.movements.get(origin) == movement
+  claim @refusals.movements.get(origin) == mixing
   claim every other: Origin {
     other == origin or @refusals.movements.get(other) == (old @refusals).movements.get(other)
   }
 
-  made = movement.into.map(part => part.lot)
+  made = mixing.into.map(part => part.lot)
   if @tracing is :booked_and_refused
       and made.any(lot => @vouched.has(lot))
-      and not @unsound(movement.from.map(part => part.lot)).is_empty() {
+      and not @unsound(mixing.from.map(part => part.lot)).is_empty() {
     @doubt(made, children)
   }
 
-  @refusals.add(origin, movement)
+  @refusals.add(origin, mixing)
 }
 
 pub fn Ancestry.remove_refused(edit self, origin: Origin) { @refusals.remove(origin) }

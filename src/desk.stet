@@ -292,7 +292,7 @@ fn Desk.move(edit self, origin: Origin, movement: Movement) {
   claim every source: LotName, lot: LotName {
     has(@ledger.holds.children, source, lot)
       == (has(old @ledger.holds.children, source, lot)
-        or (movement.draws_on(source) and movement.makes(lot)))
+        or (movement.mixing().draws_on(source) and movement.makes(lot)))
   }
 
   claim every warehouse: PartyName, lot: LotName {
@@ -303,26 +303,10 @@ fn Desk.move(edit self, origin: Origin, movement: Movement) {
 
   claim every lot: LotName { @post.has_added_filling(old @post, lot, movement.makes(lot)) }
 
-  var touched = @ledger.follow(movement)
+  mixing = movement.mixing()
+  touched = @ledger.follow(mixing)
   @post.refuse(@ledger.move(origin, movement))
-  parts = movement.from + movement.into
-  for at, part in parts {
-    invariant every warehouse: PartyName, lot: LotName {
-      @post.is_keeper(warehouse, lot)
-        == ((old @post).is_keeper(warehouse, lot)
-          or meaning.parts_place(parts[..at], origin.warehouse, warehouse, lot))
-    }
-
-    invariant every lot: LotName { touched.has(lot) or @post.is_up_to_date(@ledger, lot) }
-    invariant every done in parts[..at] { touched.has(done.lot) }
-
-    @post.add_keeper(part.lot, origin.warehouse)
-    if part.to is some(destination) { @post.add_keeper(part.lot, destination) }
-    touched.add(part.lot)
-  }
-
-  @post.add_fillings(movement.into.map(part => part.lot))
-  @post.update_all(@ledger, touched)
+  @post.add_mixing(@ledger, origin.warehouse, mixing, touched)
 }
 
 fn Desk.ship(edit self, warehouse: PartyName, request: Request) {

@@ -2,7 +2,7 @@
 import ./ancestry { Ancestry, Tracing }
 import ./holds { Failure, Holds, has }
 import ./parking { Origin, Parking }
-import ./reports { Grams, LotName, Part }
+import ./reports { Grams, LotName, Mixing, Part }
 import ./stock { Movement, Stock, has_repeat }
 
 pub type Ledger {
@@ -19,8 +19,8 @@ pub type Ledger {
   }
 
   // They follow the parked and the refused ones too.
-  claim every _, movement in @parking.movements { is_followed(@holds, movement) }
-  claim every _, movement in @ancestry.refusals.movements { is_followed(@holds, movement) }
+  claim every _, movement in @parking.movements { is_followed(@holds, movement.mixing()) }
+  claim every _, mixing in @ancestry.refusals.movements { is_followed(@holds, mixing) }
 
   // A parked movement is sound in itself, and none of its new lots is on the books.
   claim every _, movement in @parking.movements {
@@ -97,8 +97,10 @@ spec fn Ledger.books_only_parked(self, earlier: Ledger) -> Bool {
 
 // The movement is on the books, parked, or kept as refused.
 pub spec fn Ledger.heeds(self, origin: Origin, movement: Movement) -> Bool {
-  (@ancestry.refusals.movements.get(origin) else @parking.movements.get(origin)) == movement
-    or @is_booked(movement)
+  @is_booked(movement) or match @ancestry.refusals.movements.get(origin) {
+    some(refused) => refused == movement.mixing()
+    none => @parking.movements.get(origin) == movement
+  }
 }
 
 // Its grams have been moved, and each new lot descends from every source.
@@ -108,9 +110,9 @@ pub spec fn Ledger.is_booked(self, movement: Movement) -> Bool {
   }
 }
 
-spec fn is_followed(graph: Holds, movement: Movement) -> Bool {
-  every source in movement.from {
-    every made in movement.into { has(graph.children, source.lot, made.lot) }
+spec fn is_followed(graph: Holds, mixing: Mixing) -> Bool {
+  every source in mixing.from {
+    every made in mixing.into { has(graph.children, source.lot, made.lot) }
   }
 }
 
@@ -271,22 +273,21 @@ pub fn Ledger.buy(edit self, origin: Origin, lot: LotName, grams: Grams) -> List
 
 // Has holds follow a movement, whatever the books make of it. Returns the lots whose holds that may
 // have changed.
-pub fn Ledger.follow(edit self, movement: Movement) -> Set<LotName> {
-  claim is_followed(@holds, movement)
+pub fn Ledger.follow(edit self, mixing: Mixing) -> Set<LotName> {
+  claim is_followed(@holds, mixing)
   claim every source: LotName, lot: LotName {
     has(@holds.children, source, lot)
-      == (has(old @holds.children, source, lot)
-        or (movement.draws_on(source) and movement.makes(lot)))
+      == (has(old @holds.children, source, lot) or (mixing.draws_on(source) and mixing.makes(lot)))
   }
 
   claim every other: LotName { result.has(other) or @holds.agrees_on(old @holds, other) }
 
-  @holds.link(movement.from.map(part => part.lot), movement.into.map(part => part.lot))
+  @holds.link(mixing.from.map(part => part.lot), mixing.into.map(part => part.lot))
 }
 
 // Books a movement, parks it or refuses it. Returns the reports that were refused, as `buy` does.
 pub fn Ledger.move(edit self, origin: Origin, movement: Movement) -> List<Refused> {
-  proved require is_followed(@holds, movement)
+  proved require is_followed(@holds, movement.mixing())
 
   // Whatever becomes of it, it counts for requests, and so do those of other origins.
   claim @heeds(origin, movement)
@@ -331,16 +332,16 @@ fn Ledger.refuse(edit self, origin: Origin, movement: Movement, why: Refusal) ->
     :unbalanced | :lot_named_twice | :name_taken(_) => not @is_flawless(origin, movement)
   }
 
-  proved require is_followed(@holds, movement)
+  proved require is_followed(@holds, movement.mixing())
   claim @ancestry.refusals.movements.get(origin)
-    == ((old @ancestry).refusals.movements.get(origin) else movement)
+    == ((old @ancestry).refusals.movements.get(origin) else movement.mixing())
   claim every other: Origin, earlier: Movement {
     if other != origin and (old self).heeds(other, earlier) { @heeds(other, earlier) }
   }
 
   // One that's there already was reported while this one was parked, and so corrects it.
   if not @ancestry.refusals.movements.has(origin) {
-    @ancestry.add_refused(origin, movement, @holds.children)
+    @ancestry.add_refused(origin, movement.mixing(), @holds.children)
   }
 
   Refused { origin, why }
@@ -443,7 +444,7 @@ fn Ledger.settle(edit self, take origins: List<Origin>) -> List<Refused> {
 }
 
 fn Ledger.book(edit self, movement: Movement) {
-  proved require is_followed(@holds, movement)
+  proved require is_followed(@holds, movement.mixing())
   proved require movement.is_well_formed() and @stock.can_supply(movement)
   proved require every part in movement.into {
     not @stock.grams.has(part.lot) and @parking.maker_of(part.lot) is none

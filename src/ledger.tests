@@ -17,7 +17,7 @@ fn Ledger.report(
   into: [(LotName, Grams)],
 ) -> List<Refusal> {
   movement = Movement { from: parts(from), into: parts(into), loss: 0 }
-  _ = @follow(movement)
+  _ = @follow(movement.mixing())
   @move(Origin { warehouse: "huila", id }, movement).map(refused => refused.why)
 }
 

@@ -2,7 +2,7 @@
 // slip in handing a report's fields to the rules can't be in both.
 import ./holds { Failure }
 import ./parking { Origin }
-import ./reports { Grams, LotName, Part, PartyName, Report }
+import ./reports { Grams, LotName, Mention, Part, PartyName, Report }
 import ./stock { Movement }
 
 // The warehouse has named the lot, or is being sent some of it.
@@ -25,6 +25,17 @@ pub spec fn parts_place(
 ) -> Bool {
   any part in parts {
     part.lot == lot and (sender == warehouse or part.to == warehouse)
+  }
+}
+
+pub spec fn mentions_place(
+  mentions: [Mention],
+  sender: PartyName,
+  warehouse: PartyName,
+  lot: LotName,
+) -> Bool {
+  any mention in mentions {
+    mention.lot == lot and (sender == warehouse or mention.to == warehouse)
   }
 }
 

@@ -2,7 +2,8 @@
 import ./holds { Failure }
 import ./ledger { Ledger, Refusal }
 import ./mailbag { Cleared, Mailbag, Message, Refused }
-import ./reports { Grams, LotName, Party, PartyName }
+import ./meaning
+import ./reports { Grams, LotName, Mixing, Party, PartyName }
 
 pub type Post {
   pub readonly bags: Map<Party, Mailbag> = Map(),
@@ -24,12 +25,12 @@ pub type Post {
     if @tells(party, failure, lot) { party.role is :warehouse and @is_keeper(party.name, lot) }
   }
 
-  claim every method except [heed_refills, update_all, update_orders] {
+  claim every method except [add_mixing, heed_refills, update_all, update_orders] {
     every party: Party, failure: Failure, lot: LotName {
       @tells(party, failure, lot) == (old self).tells(party, failure, lot)
     }
   }
-  claim every method except [add_keeper] {
+  claim every method except [add_keeper, add_mixing] {
     every warehouse: PartyName, lot: LotName {
       @is_keeper(warehouse, lot) == (old self).is_keeper(warehouse, lot)
     }
@@ -39,7 +40,7 @@ pub type Post {
       @has_shipped(warehouse, lot) == (old self).has_shipped(warehouse, lot)
     }
   }
-  claim every method except [add_fillings] {
+  claim every method except [add_fillings, add_mixing] {
     identical(@filled, old @filled) and identical(@refilled, old @refilled)
   }
   claim every method except [heed_refills] { @heeds_refills == old @heeds_refills }
@@ -162,6 +163,44 @@ pub fn Post.add_fillings(edit self, lots: [LotName]) {
 
   @refilled.extend(lots.filter(lot => @filled.has(lot)))
   @filled.extend(lots)
+}
+
+// Notes who has a split's or a blend's lots, and tells the keepers of those and of the touched
+// lots.
+pub fn Post.add_mixing(
+  edit self,
+  books: Ledger,
+  sender: PartyName,
+  mixing: Mixing,
+  take touched: Set<LotName>,
+) {
+  proved require every lot: LotName { touched.has(lot) or @is_up_to_date(books, lot) }
+  claim every lot: LotName { @is_up_to_date(books, lot) }
+  claim every lot: LotName { @has_added_filling(old self, lot, mixing.makes(lot)) }
+  claim every warehouse: PartyName, lot: LotName {
+    @is_keeper(warehouse, lot)
+      == ((old self).is_keeper(warehouse, lot)
+        or meaning.mentions_place(mixing.from + mixing.into, sender, warehouse, lot))
+  }
+
+  parts = mixing.from + mixing.into
+  for at, part in parts {
+    invariant every warehouse: PartyName, lot: LotName {
+      @is_keeper(warehouse, lot)
+        == ((old self).is_keeper(warehouse, lot)
+          or meaning.mentions_place(parts[..at], sender, warehouse, lot))
+    }
+
+    invariant every lot: LotName { touched.has(lot) or @is_up_to_date(books, lot) }
+    invariant every done in parts[..at] { touched.has(done.lot) }
+
+    @add_keeper(part.lot, sender)
+    if part.to is some(destination) { @add_keeper(part.lot, destination) }
+    touched.add(part.lot)
+  }
+
+  @add_fillings(mixing.into.map(part => part.lot))
+  @update_all(books, touched)
 }
 
 pub fn Post.add_shipped(edit self, lot: LotName, warehouse: PartyName, grams: Grams) {

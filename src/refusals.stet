@@ -1,11 +1,10 @@
 // The splits and blends that the books refused, and that haven't been corrected.
 import ./holds { has }
 import ./parking { Origin }
-import ./reports { LotName }
-import ./stock { Movement }
+import ./reports { LotName, Mixing }
 
 pub type Refusals {
-  pub readonly movements: Map<Origin, Movement> = Map(),
+  pub readonly movements: Map<Origin, Mixing> = Map(),
   // Which of those name each lot as made.
   makers: Map<LotName, Set<Origin>> = Map(),
 }
@@ -15,24 +14,24 @@ pub type Refusals {
 
 pub fn Refusals.new() -> Refusals { Refusals {} }
 
-pub fn Refusals.add(edit self, origin: Origin, movement: Movement) {
+pub fn Refusals.add(edit self, origin: Origin, mixing: Mixing) {
   proved require not @movements.has(origin)
-  claim @movements.get(origin) == movement
+  claim @movements.get(origin) == mixing
   claim every other: Origin {
     other == origin or @movements.get(other) == (old @movements).get(other)
   }
 
-  for at, part in movement.into {
+  for at, part in mixing.into {
     invariant every lot: LotName, other: Origin {
       has(@makers, lot, other)
         == (has(old @makers, lot, other)
-          or (other == origin and movement.into[..at].any(done => done.lot == lot)))
+          or (other == origin and mixing.into[..at].any(done => done.lot == lot)))
     }
 
     @makers.get_or_insert(part.lot, Set()).add(origin)
   }
 
-  @movements[origin] = movement
+  @movements[origin] = mixing
 }
 
 pub fn Refusals.remove(edit self, origin: Origin) {
@@ -41,12 +40,12 @@ pub fn Refusals.remove(edit self, origin: Origin) {
     other == origin or @movements.get(other) == (old @movements).get(other)
   }
 
-  movement = @movements.swap_remove(origin) else return
-  for at, part in movement.into {
+  mixing = @movements.swap_remove(origin) else return
+  for at, part in mixing.into {
     invariant every lot: LotName, other: Origin {
       has(@makers, lot, other)
         == (has(old @makers, lot, other)
-          and not (other == origin and movement.into[..at].any(done => done.lot == lot)))
+          and not (other == origin and mixing.into[..at].any(done => done.lot == lot)))
     }
 
     @makers[part.lot].swap_remove(origin)

@@ -20,6 +20,18 @@ pub fn Party.warehouse(name: PartyName) -> Party { Party { role: :warehouse, nam
 // Some grams of a lot. `to` names another warehouse that they're sent to.
 pub data Part { lot: LotName, grams: Grams, to: PartyName? = none }
 
+// Which lots a split or a blend names, and where they're sent. Holds and requests need no more.
+pub data Mixing { from: List<Mention>, into: List<Mention> }
+pub data Mention { lot: LotName, to: PartyName? = none }
+
+pub spec fn Mixing.draws_on(self, lot: LotName) -> Bool {
+  any part in @from { part.lot == lot }
+}
+
+pub spec fn Mixing.makes(self, lot: LotName) -> Bool {
+  any part in @into { part.lot == lot }
+}
+
 pub data Purchase { id: Text, lot: LotName, grams: Grams }
 pub data Split { id: Text, from: Part, into: Parts, loss: Loss = 0 }
 pub data Blend { id: Text, from: Parts, into: Part, loss: Loss = 0 }

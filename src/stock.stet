@@ -1,10 +1,13 @@
 // The books: how many grams of each lot there are, and where the rest went.
-import ./reports { Grams, Loss, LotName, Part }
+import ./reports { Grams, Loss, LotName, Mention, Mixing, Part }
 
 pub data Movement { from: List<Part>, into: List<Part>, loss: Loss }
 
-pub spec fn Movement.draws_on(self, lot: LotName) -> Bool {
-  any part in @from { part.lot == lot }
+pub fn Movement.mixing(self) -> Mixing {
+  Mixing {
+    from: @from.map(part => Mention { lot: part.lot, to: part.to }),
+    into: @into.map(part => Mention { lot: part.lot, to: part.to }),
+  }
 }
 
 pub spec fn Movement.makes(self, lot: LotName) -> Bool {
