@@ -3,8 +3,13 @@ import json
 
 fn part(lot: Str, grams: Int) -> Text { "\{\"lot\":\"{lot}\",\"grams\":{grams}\}" }
 
-pub fn purchase(lot: Str, grams: Int) -> Text {
-  json.object().put("type", "purchase").put("id", lot).put("lot", lot).put("grams", grams).finish()
+pub fn purchase(lot: Str, grams: Int, id: Str? = none) -> Text {
+  json.object()
+    .put("type", "purchase")
+    .put("id", id else lot)
+    .put("lot", lot)
+    .put("grams", grams)
+    .finish()
 }
 
 // Unless it's given an id, that's the name of the lot that it makes.

@@ -6,11 +6,12 @@ import server/scenarios {
   wait, write_file,
 }
 import ./lines { ack, blend, failed, passed, purchase, ship, transfer }
-import ./old_journals { overdrawn, refilled, topped_up }
+import ./old_journals { mistyped, mistyped_blend, overdrawn, refilled, topped_up }
 
 const huila = "warehouses/huila"
 const port = "warehouses/port"
 const lab = "labs/lab"
+const cenicafe = "labs/cenicafe"
 
 fn with_machine(scene: fn()) { scenarios.run(main, autostart: false, scene) }
 
@@ -537,5 +538,107 @@ test "a journal whose line ends were converted stops the worker, and isn't erase
     expect run_command(each("run d", "departed d"))
       == CommandResult { exit_code: 1, stderr: "lotholds: line 1 of the journal is damaged\n" }
     expect read_file("d/journal") == converted
+  })
+}
+
+// Waits until the lines have been taken in.
+fn send(party: Str, lines: [Text]) {
+  report(party, lines)
+  wait(2s)
+}
+
+// Huila has bought C, which has passed, and the untested U.
+fn start_with_stock() -> HostProcess {
+  process = start_command("run d")
+  send(cenicafe, [passed("C")])
+  send(huila, [purchase("C", 70000, id: "1"), purchase("U", 30000, id: "2")])
+  process
+}
+
+// Returns "cleared", or why not.
+fn ask(party: Str, lot: Str, grams: Int) -> Text {
+  id = "s{notices(party).size}"
+  send(party, [ship(id, lot, grams)])
+  answer = json.try_decode<Answer>(last_notice(party)) else return "no answer"
+  if answer.id == id { answer.why else answer.type } else { "no answer" }
+}
+
+data Answer is json.Json { type: Text, id: Text, why: Text? }
+
+const unreported = "it, or one of its sources, hasn't been reported"
+
+test "a mistyped top-up is refused once, and counts for requests and holds" with scenarios {
+  with_machine(() => {
+    _ = start_with_stock()
+    untested = "no passed test yet for U"
+    sound = mistyped_blend.replace("29999.5", "30000")
+    (line, why) = each(
+      (copy mistyped_blend, untested),
+      (mistyped_blend.replace("29999.5", `"30000"`), untested),
+      (mistyped_blend.replace("29999.5", "NaN"), untested),
+      (sound.replace(`"id":"3"`, `"id":3`), untested),
+      (sound.replace("}]", `},{"lot":"V","grams":0}]`), unreported),
+    )
+    send(huila, [line])
+    expect json.parse(last_notice(huila)).at("line").as_text() == line
+    expect ask(huila, "C", 50000) == why
+
+    send(cenicafe, [failed("t2", "U")])
+    expect notices(huila) == ["1 refused -", "2 denied C", "3 hold U", "4 hold C"]
+  })
+}
+
+test "a mistyped top-up is corrected under its id, and holds still follow it" with scenarios {
+  with_machine(() => {
+    _ = start_with_stock()
+    send(huila, [mistyped_blend])
+    send(huila, [blend([("U", 30000)], "D", 30000, id: "3")])
+    expect ask(huila, "C", 50000) == "cleared"
+
+    send(cenicafe, [failed("t2", "U")])
+    expect notices(huila) == ["1 refused -", "2 cleared C", "3 hold D", "4 hold C"]
+    expect run_command("departed d").stdout
+      == "C: 50000 g left huila on request s1, and is held by cenicafe/t2 on U\n"
+  })
+}
+
+test "a warehouse that a mistyped split was sent to gets its hold" with scenarios {
+  with_machine(() => {
+    _ = start_with_stock()
+    send(huila, [transfer("U", "D", 30000, "port").replace("30000", `"30000"`)])
+    send(cenicafe, [failed("t2", "U")])
+    expect notices(port) == ["1 hold D"]
+  })
+}
+
+test "blends with no id don't correct each other" with scenarios {
+  with_machine(() => {
+    _ = start_with_stock()
+    send(huila, [`{"type":"blend","from":[{"lot":"U","grams":1}],"into":{"lot":"C","grams":1}}`])
+    send(huila, [`{"type":"blend","from":[{"lot":"C","grams":1}],"into":{"lot":"E","grams":1}}`])
+    expect ask(huila, "C", 1) == "no passed test yet for U"
+    send(cenicafe, [passed("U")])
+    expect ask(huila, "C", 1) == "cleared"
+  })
+}
+
+test "an old folder's mistyped top-up counts from the first start, unless it was corrected"
+    with scenarios {
+  with_machine(() => {
+    is_corrected = each(false, true)
+    write_journal(if is_corrected { mistyped } else { mistyped[..7] })
+    report(huila, [mistyped_blend, ship("4", "C", 10000)])
+
+    // The correction is in the journal, so it needn't be in the feed.
+    if is_corrected and each(false, true) {
+      report(huila, [blend([("U", 30000)], "D", 30000, id: "3")])
+    }
+
+    _ = start_worker()
+    expect ask(huila, "C", 1) == if is_corrected { "cleared" } else { "no passed test yet for U" }
+    expect notices(huila) == [if is_corrected { "3 cleared C" } else { "3 denied C" }]
+
+    send(cenicafe, [failed("t2", "U")])
+    expect run_command("departed d").stdout.starts_with("C: 10000 g left huila on request 4,")
   })
 }

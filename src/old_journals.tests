@@ -39,3 +39,17 @@ pub const refilled: List<Text> = [
   `f711744d {"entries":[{"report":{"warehouse":["port",{"type":"ship","id":"1","lot":"X","grams":1}]}}]}`,
   `587ebf95 {"entries":[{"sent":[{"role":"warehouse","name":"port"},[1]]}]}`,
 ]
+
+pub const mistyped_blend = `{"type":"blend","id":"3","from":[{"lot":"U","grams":29999.5}],"into":{"lot":"C","grams":29999.5},"loss":0}`
+
+// That blend is only refused, and 10000 g of C are cleared. The last line corrects it.
+pub const mistyped: List<Text> = [
+  `d6c062af {"entries":[{"tracing":"booked_and_refused"},"heed_refills"]}`,
+  `d72671de {"entries":[{"report":{"lab":["cenicafe",{"type":"passed","id":"t1","lot":"C","retest_of":[]}]}}]}`,
+  `1afb8123 {"entries":[{"report":{"warehouse":["huila",{"type":"purchase","id":"1","lot":"C","grams":70000}]}},{"report":{"warehouse":["huila",{"type":"purchase","id":"2","lot":"U","grams":30000}]}}]}`,
+  `8ccf88ac {"entries":[{"report":{"unreadable":[{"role":"warehouse","name":"huila"},{"line":"{\"type\":\"blend\",\"id\":\"3\",\"from\":[{\"lot\":\"U\",\"grams\":29999.5}],\"into\":{\"lot\":\"C\",\"grams\":29999.5},\"loss\":0}","why":"\"from[0].grams\": must be a whole number"}]}}]}`,
+  `833db25d {"entries":[{"sent":[{"role":"warehouse","name":"huila"},[1]]}]}`,
+  `d30fd79a {"entries":[{"report":{"warehouse":["huila",{"type":"ship","id":"4","lot":"C","grams":10000}]}}]}`,
+  `05a9c0f3 {"entries":[{"sent":[{"role":"warehouse","name":"huila"},[2]]}]}`,
+  `af391697 {"entries":[{"report":{"warehouse":["huila",{"type":"blend","id":"3","from":[{"lot":"U","grams":30000}],"into":{"lot":"D","grams":30000},"loss":0}]}}]}`,
+]
