@@ -1,4 +1,5 @@
 // Compares the desk with a slow model that keeps every report and works each answer out afresh.
+import json
 import random
 import ./desk { Desk }
 import ./reports {
@@ -10,7 +11,7 @@ import ./views
 const warehouses: List<PartyName> = ["huila", "cauca", "port"]
 
 // A purchase or a movement.
-data Making { warehouse: PartyName, id: Text, from: List<Part>, into: List<Part> }
+data Making { warehouse: PartyName, id: Text?, from: List<Part>, into: List<Part> }
 
 type Model {
   makings: List<Making> = [],
@@ -96,10 +97,12 @@ fn Model.has_handled(self, warehouse: PartyName, lot: LotName) -> Bool {
   }))
 }
 
-// The splits and blends that no later one has corrected, whatever became of them.
+// The splits and blends that no later one has corrected, whatever became of them. One with no id
+// corrects nothing, and can't be corrected.
 fn Model.uncorrected(self) -> List<Making> {
   movements = @makings.filter(making => not making.from.is_empty())
-  Map.of(movements, making => ((making.warehouse, making.id), making)).values()
+  latest = Map.of(movements, making => ((making.warehouse, making.id), making)).values()
+  latest + movements.filter(making => making.id is none)
 }
 
 // Returns "cleared", or why not. All that it takes from the desk is what's on the books. A request
@@ -135,7 +138,11 @@ fn step(edit model: Model, edit office: Desk, report: Report) -> Bool {
   is_repeat = office.has_seen(report)
   office.receive(report)
   is_cleared = office.shipments.size > shipments
-  if is_repeat { return is_cleared }
+  if not is_repeat { record(edit model, report, is_cleared) }
+  is_cleared
+}
+
+fn record(edit model: Model, report: Report, is_cleared: Bool) {
   match report {
     :lab(_, :passed(pass)) => model.passes.push(pass)
     :lab(_, :failed(sample)) => model.failures.push(sample)
@@ -153,10 +160,8 @@ fn step(edit model: Model, edit office: Desk, report: Report) -> Bool {
       model.asked.push((warehouse, request.lot))
       if is_cleared { model.cleared.push((warehouse, request)) }
     }
-    :warehouse(_, :ack(_)) | :unreadable(_, _) => {}
+    else => {}
   }
-
-  is_cleared
 }
 
 // A warehouse that may have some of a lot, or shipped some, has been told just what holds it. No
@@ -423,5 +428,61 @@ test "as lots fail and are retested again and again, every notice that's due is 
     _ = step(edit model, edit office, report)
     check_orders(model, office, lots)
     check_notices(model, office)
+  }
+}
+
+// Returns a line that means the same as a split's or a blend's, and whether it still has its id.
+fn mistype(edit rng: random.Rng, line: Str) -> (Text, Bool) {
+  (right, wrong, has_id) = match rng.below(8) {
+    0 => (`"grams":2`, `"grams":1.5`, true)
+    1 => (`"grams":2`, `"grams":"2"`, true)
+    2 => (`"grams":2`, `"grams":NaN`, true)
+    3 => (`"grams":2`, `"grams":0`, true)
+    4 => (`"loss":`, `"loss":-1`, true)
+    5 => return (line.replace(`"id":"0"`, `"id":0`).replace(`"id":"1"`, `"id":1`), true)
+    6 => (`"id":`, `"id":null,"number":`, false)
+    else => (`"id":`, `"number":`, false)
+  }
+
+  (line.replace(right, wrong), has_id)
+}
+
+test "a mistyped movement counts as a refused one, even if an earlier version read it first" (
+  seed: u64,
+) {
+  set_time_limit(120s)
+  var rng = random.new(seed), model = Model {}, office = Desk.new()
+  var written = Set<(Party, Text)>()
+  lots = List<LotName>.filled_by(8, n => "L{n}")
+  upgrade = if rng.below(2) == 0 { 0 } else { rng.below(100) }
+  for n in 0..120 {
+    if n == upgrade {
+      for (party, line) in written {
+        for report in reports.parse(party, line) { office.receive(report) }
+      }
+    }
+
+    report = slip(edit rng, "n{n}")
+    match report {
+      :warehouse(warehouse, sent) if sent is :split(_) | :blend(_) and rng.below(2) == 0 => {
+        party = Party.warehouse(warehouse)
+        (line, has_id) = mistype(edit rng, json.encode(sent))
+        if not written.add((party, line)) { continue }
+        record(edit model, report, is_cleared: false)
+        if not has_id { model.makings[model.makings.size - 1].id = none }
+
+        // The earlier version took nothing from the line but its refusal.
+        found = reports.parse(party, line)
+        for each in if n < upgrade { found[..1] } else { found } { office.receive(each) }
+      }
+      :warehouse(warehouse, :ship(request)) if n >= upgrade => {
+        expected = model.answer(office, request, is_old: false)
+        _ = step(edit model, edit office, report)
+        expect answer_given(office, warehouse, request.id) == expected
+      }
+      else => { _ = step(edit model, edit office, report) }
+    }
+
+    if n >= upgrade { check_orders(model, office, lots) }
   }
 }
