@@ -116,15 +116,15 @@ pub fn Ancestry.set_tracing(edit self, tracing: Tracing) {
 // `children` leads from each lot to at least those that it went into.
 pub fn Ancestry.add_refused(
   edit self,
-  origin: Origin,
+  origin: Origin?,
   mixing: Mixing,
   children: Map<LotName, Set<LotName>>,
 ) {
-  proved require not @refusals.movements.has(origin)
+  proved require if origin is some(named) { not @refusals.movements.has(named) }
   proved require @is_within(children)
-  claim @refusals.movements.get(origin) == mixing
+  claim if origin is some(named) { @refusals.movements.get(named) == mixing }
   claim every other: Origin {
-    other == origin or @refusals.movements.get(other) == (old @refusals).movements.get(other)
+    origin == other or @refusals.movements.get(other) == (old @refusals).movements.get(other)
   }
 
   made = mixing.into.map(part => part.lot)
@@ -134,7 +134,7 @@ pub fn Ancestry.add_refused(
     @doubt(made, children)
   }
 
-  @refusals.add(origin, mixing)
+  if origin is some(named) { @refusals.add(named, mixing) } else { @refusals.add_lasting(mixing) }
 }
 
 pub fn Ancestry.remove_refused(edit self, origin: Origin) { @refusals.remove(origin) }

@@ -7,8 +7,9 @@ import ./mailbag { Cleared, Denied, Mailbag, Notice, Refused }
 import ./meaning
 import ./parking { Origin }
 import ./post { Post }
+import ./refused_lines { RefusedLines }
 import ./reports {
-  Grams, LabReport, LotName, Part, Party, PartyName, Report, Request, WarehouseReport,
+  Grams, LabReport, LotName, Mistyped, Part, Party, PartyName, Report, Request, WarehouseReport,
 }
 import ./stock { Movement }
 
@@ -21,6 +22,7 @@ pub type Desk {
   pub readonly post: Post = Post.new(),
   pub readonly shipments: List<Shipment> = [],
   seen: Set<Report> = Set(),
+  refused_lines: RefusedLines = RefusedLines.new(),
 }
   // Every warehouse with held coffee has been told, and every hold that has ended has been lifted.
   claim every lot: LotName { @post.is_up_to_date(@ledger, lot) }
@@ -94,8 +96,11 @@ pub fn Desk.receive(edit self, report: Report) {
   match report {
     :warehouse(name, sent) => @receive_from_warehouse(name, sent)
     :lab(name, sent) => @receive_from_lab(name, sent)
-    :unreadable(sender, sent) =>
+    :unreadable(sender, sent) => {
       @post.answer(sender, :refused(Refused { line: sent.line, why: sent.why }))
+      if sender.role is :warehouse { @refused_lines.add(sender.name, sent.line) }
+    }
+    :mistyped(name, sent) => @receive_mistyped(name, sent)
   }
 }
 
@@ -128,6 +133,11 @@ spec fn Desk.has_taken_in(self, report: Report, earlier: Desk) -> Bool {
     }
     and every origin: Origin, movement: Movement {
       if meaning.moves(report, origin, movement) { now.heeds(origin, movement) }
+    }
+    and every source: LotName, lot: LotName {
+      if report is :mistyped(warehouse, mistyped) and meaning.mixes(report, source, lot) {
+        now.ancestry.refusals.is_source(source, lot) or earlier.has_corrected(warehouse, mistyped)
+      }
     }
     and every at in earlier.shipments.size..@shipments.size {
       meaning.asks(report, @shipments[at].origin, @shipments[at].lot, @shipments[at].grams)
@@ -307,6 +317,26 @@ fn Desk.move(edit self, origin: Origin, movement: Movement) {
   touched = @ledger.follow(mixing)
   @post.refuse(@ledger.move(origin, movement))
   @post.add_mixing(@ledger, origin.warehouse, mixing, touched)
+  @refused_lines.add_movement(origin)
+}
+
+// Its line has had the refusal, so this gets no answer.
+fn Desk.receive_mistyped(edit self, warehouse: PartyName, mistyped: Mistyped) {
+  claim @has_taken_in(:mistyped(warehouse, mistyped), old self)
+
+  is_corrected = @has_corrected(warehouse, mistyped)
+  touched = @ledger.follow(mistyped.mixing)
+  if not is_corrected {
+    origin = mistyped.id.map(id => Origin { warehouse, id })
+    @ledger.refuse_mistyped(origin, mistyped.mixing)
+    if origin is some(named) { @refused_lines.add_movement(named, mistyped.line) }
+  }
+
+  @post.add_mixing(@ledger, warehouse, mistyped.mixing, touched)
+}
+
+fn Desk.has_corrected(self, warehouse: PartyName, mistyped: Mistyped) -> Bool {
+  mistyped.id is some(id) and @refused_lines.is_corrected(Origin { warehouse, id }, mistyped.line)
 }
 
 fn Desk.ship(edit self, warehouse: PartyName, request: Request) {

@@ -21,6 +21,9 @@ pub type Ledger {
   // They follow the parked and the refused ones too.
   claim every _, movement in @parking.movements { is_followed(@holds, movement.mixing()) }
   claim every _, mixing in @ancestry.refusals.movements { is_followed(@holds, mixing) }
+  claim every source: LotName, lot: LotName {
+    if has(@ancestry.refusals.lasting, lot, source) { has(@holds.children, source, lot) }
+  }
 
   // A parked movement is sound in itself, and none of its new lots is on the books.
   claim every _, movement in @parking.movements {
@@ -64,10 +67,15 @@ pub type Ledger {
   }
 
   // A movement only stops counting for requests when another of its origin takes its place.
-  claim every method except [move, refuse] {
+  claim every method except [move, refuse, refuse_mistyped] {
     every origin: Origin, movement: Movement {
       if (old self).heeds(origin, movement) { @heeds(origin, movement) }
     }
+  }
+
+  claim every method except [move, refuse_mistyped] { @keeps_refusals(old self, none) }
+  claim every method except [refuse_mistyped] {
+    identical(@ancestry.refusals.lasting, old @ancestry.refusals.lasting)
   }
 
   // Grams change only by a purchase, a clearance or a movement that was reported.
@@ -100,6 +108,13 @@ pub spec fn Ledger.heeds(self, origin: Origin, movement: Movement) -> Bool {
   @is_booked(movement) or match @ancestry.refusals.movements.get(origin) {
     some(refused) => refused == movement.mixing()
     none => @parking.movements.get(origin) == movement
+  }
+}
+
+// Each refused movement is still there, unless it has the corrected origin.
+spec fn Ledger.keeps_refusals(self, earlier: Ledger, corrected: Origin?) -> Bool {
+  every origin, mixing in earlier.ancestry.refusals.movements {
+    corrected == origin or @ancestry.refusals.movements.get(origin) == mixing
   }
 }
 
@@ -290,7 +305,7 @@ pub fn Ledger.move(edit self, origin: Origin, movement: Movement) -> List<Refuse
   proved require is_followed(@holds, movement.mixing())
 
   // Whatever becomes of it, it counts for requests, and so do those of other origins.
-  claim @heeds(origin, movement)
+  claim @heeds(origin, movement) and @keeps_refusals(old self, origin)
   claim every other: Origin, earlier: Movement {
     if other != origin and (old self).heeds(other, earlier) { @heeds(other, earlier) }
   }
@@ -345,6 +360,27 @@ fn Ledger.refuse(edit self, origin: Origin, movement: Movement, why: Refusal) ->
   }
 
   Refused { origin, why }
+}
+
+// Counts a movement whose line was refused. It corrects an earlier one of its origin, if it has
+// one.
+pub fn Ledger.refuse_mistyped(edit self, origin: Origin?, mixing: Mixing) {
+  proved require is_followed(@holds, mixing)
+  claim if origin is some(named) { @ancestry.refusals.movements.get(named) == mixing }
+  claim @keeps_refusals(old self, origin)
+  claim every other: Origin, earlier: Movement {
+    if origin != other and (old self).heeds(other, earlier) { @heeds(other, earlier) }
+  }
+
+  // One with no origin counts for good.
+  claim every source: LotName, lot: LotName {
+    has(@ancestry.refusals.lasting, lot, source)
+      == (has(old @ancestry.refusals.lasting, lot, source)
+        or (origin is none and mixing.draws_on(source) and mixing.makes(lot)))
+  }
+
+  if origin is some(named) { @ancestry.remove_refused(named) }
+  @ancestry.add_refused(origin, mixing, @holds.children)
 }
 
 // It's well formed, and its new lots' names are neither on the books nor promised to another.
@@ -407,6 +443,7 @@ fn Ledger.settle(edit self, take origins: List<Origin>) -> List<Refused> {
       if (old self).heeds(other, earlier) { @heeds(other, earlier) }
     }
 
+    invariant @keeps_refusals(old self, none)
     invariant @books_only_parked(old self)
     invariant every other, parked in @parking.movements {
       (old @parking).movements.get(other) == parked

@@ -2,11 +2,15 @@
 // slip in handing a report's fields to the rules can't be in both.
 import ./holds { Failure }
 import ./parking { Origin }
-import ./reports { Grams, LotName, Mention, Part, PartyName, Report }
+import ./reports { Grams, LotName, Mention, Mistyped, Part, PartyName, Report }
 import ./stock { Movement }
 
 // The warehouse has named the lot, or is being sent some of it.
 pub spec fn places(report: Report, warehouse: PartyName, lot: LotName) -> Bool {
+  if report is :mistyped(sender, Mistyped { mixing, .. }) {
+    return mentions_place(mixing.from + mixing.into, sender, warehouse, lot)
+  }
+
   :warehouse(sender, sent) = report else return false
   match sent {
     :purchase(purchase) => sender == warehouse and purchase.lot == lot
@@ -46,6 +50,7 @@ pub spec fn mixes(report: Report, source: LotName, lot: LotName) -> Bool {
       and any part in split.into { part.lot == lot }
     :warehouse(_, :blend(blend)) => blend.into.lot == lot
       and any part in blend.from { part.lot == source }
+    :mistyped(_, mistyped) => mistyped.mixing.draws_on(source) and mistyped.mixing.makes(lot)
     else => false
   }
 }
@@ -56,6 +61,7 @@ pub spec fn fills(report: Report, lot: LotName) -> Bool {
     :warehouse(_, :purchase(purchase)) => purchase.lot == lot
     :warehouse(_, :split(split)) => any part in split.into { part.lot == lot }
     :warehouse(_, :blend(blend)) => blend.into.lot == lot
+    :mistyped(_, mistyped) => mistyped.mixing.makes(lot)
     else => false
   }
 }

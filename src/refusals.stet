@@ -7,6 +7,8 @@ pub type Refusals {
   pub readonly movements: Map<Origin, Mixing> = Map(),
   // Which of those name each lot as made.
   makers: Map<LotName, Set<Origin>> = Map(),
+  // What went into each lot by movements with no id, which can't be corrected.
+  pub readonly lasting: Map<LotName, Set<LotName>> = Map(),
 }
   claim every lot: LotName, origin: Origin {
     has(@makers, lot, origin) == (@movements.has(origin) and @movements[origin].makes(lot))
@@ -34,6 +36,24 @@ pub fn Refusals.add(edit self, origin: Origin, mixing: Mixing) {
   @movements[origin] = mixing
 }
 
+pub fn Refusals.add_lasting(edit self, mixing: Mixing) {
+  claim every source: LotName, lot: LotName {
+    has(@lasting, lot, source)
+      == (has(old @lasting, lot, source) or (mixing.draws_on(source) and mixing.makes(lot)))
+  }
+
+  sources = mixing.from.map(part => part.lot)
+  for at, part in mixing.into {
+    invariant every source: LotName, lot: LotName {
+      has(@lasting, lot, source)
+        == (has(old @lasting, lot, source)
+          or (sources.has(source) and mixing.into[..at].any(done => done.lot == lot)))
+    }
+
+    @lasting.get_or_insert(part.lot, Set()).extend(sources)
+  }
+}
+
 pub fn Refusals.remove(edit self, origin: Origin) {
   claim not @movements.has(origin)
   claim every other: Origin {
@@ -54,7 +74,7 @@ pub fn Refusals.remove(edit self, origin: Origin) {
 
 // One of the movements says that some of the source went into the lot.
 pub spec fn Refusals.is_source(self, source: LotName, lot: LotName) -> Bool {
-  any origin: Origin {
+  has(@lasting, lot, source) or any origin: Origin {
     @movements.has(origin) and @movements[origin].draws_on(source) and @movements[origin].makes(lot)
   }
 }
@@ -62,9 +82,13 @@ pub spec fn Refusals.is_source(self, source: LotName, lot: LotName) -> Bool {
 pub fn Refusals.sources_of(self, lot: LotName) -> List<LotName> {
   claim every source: LotName { result.has(source) == @is_source(source, lot) }
 
-  origins = @makers.get(lot) else return []
-  var sources = List<LotName>()
+  var sources = if @lasting.get(lot) is some(lasting) { lasting.keys() } else { List<LotName>() }
+  origins = @makers.get(lot) else return sources
   for origin in origins {
+    invariant every source: LotName {
+      if has(@lasting, lot, source) { sources.has(source) }
+    }
+
     invariant every source in sources { @is_source(source, lot) }
     invariant every done: Origin, source: LotName {
       if origins.has(done)

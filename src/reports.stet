@@ -53,11 +53,15 @@ pub type LabReport = passed(Pass) | failed(Sample)
 
 pub data Unreadable { line: Text, why: Text }
 
-// One line of a feed, with its sender.
+// A split or a blend in a line that can't be read.
+pub data Mistyped { id: Text?, mixing: Mixing, line: Text }
+
+// One line of a feed, or what was picked out of one, with its sender.
 pub type Report =
   | warehouse(PartyName, WarehouseReport)
   | lab(PartyName, LabReport)
   | unreadable(Party, Unreadable)
+  | mistyped(PartyName, Mistyped)
 
 pub WarehouseReport is Json { tag = :member("type") }
 pub LabReport is Json { tag = :member("type") }
@@ -70,9 +74,12 @@ pub fn parse(sender: Party, line: [u8]) -> List<Report> {
   }
 }
 
-// Returns the failed tests that can be picked out of a line that can't be read.
+// Returns what can be picked out of a line that can't be read.
 fn salvage(sender: Party, line: Str) -> List<Report> {
-  if sender.role is not :lab { return [] }
+  if sender.role is :warehouse {
+    movement = mistyped_movement(line) else return []
+    return [:mistyped(sender.name, movement)]
+  }
 
   // Whatever its type, a result may be a failure, so it counts as one if it names its lot.
   if (json.try_decode<Sample>(line) else flawed_failure(line)) is some(sample) {
@@ -86,14 +93,39 @@ fn salvage(sender: Party, line: Str) -> List<Report> {
   })
 }
 
+fn parse_any(text: [u8]) -> json.Doc? {
+  options = json.Options { allow_duplicates: true, keep_deeper_raw: true }
+  json.parse_with(text, options) catch _ { return none }
+}
+
+fn mistyped_movement(line: Str) -> Mistyped? {
+  // Only NaN and Infinity are forgiven, and `make_strict` would also drop comments and commas.
+  _ = try parse_any(line.replace("NaN", "0").replace("Infinity", "0"))
+  object = try parse_any(json.make_strict(line, :null))
+  if object.at("type").as_text() is not some("split" | "blend") { return none }
+  mixing = Mixing { from: mentions_in(object.at("from")), into: mentions_in(object.at("into")) }
+  if mixing.from.is_empty() or mixing.into.is_empty() { return none }
+  Mistyped { id: name_in(object.at("id")), mixing, line }
+}
+
+// Reads a part, or a list of parts.
+fn mentions_in(node: json.Node) -> List<Mention> {
+  parts = if node.as_list() is some(items) { items.list() } else { [node] }
+  parts.filter_map(part => Mention {
+    lot: try lot_in(part),
+    to: if part.at("to").as_text() is some(name) { PartyName.of(name) } else { none },
+  })
+}
+
 // Reads an object that says it's a failure, and forgives what other programs' JSON often gets
 // wrong.
 fn flawed_failure(text: Str) -> Sample? {
-  options = json.Options { allow_duplicates: true, keep_deeper_raw: true }
-  object = json.parse_with(json.make_strict(text, :null), options) catch _ { return none }
+  object = try parse_any(json.make_strict(text, :null))
   if object.at("type").as_text() != "failed" { return none }
-  Sample { id: try name_in(object.at("id")), lot: try LotName.of(try name_in(object.at("lot"))) }
+  Sample { id: try name_in(object.at("id")), lot: try lot_in(object.root()) }
 }
+
+fn lot_in(object: json.Node) -> LotName? { LotName.of(try name_in(object.at("lot"))) }
 
 fn name_in(node: json.Node) -> Text? {
   match node.value() {

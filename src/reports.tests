@@ -22,13 +22,14 @@ test "grams are a positive whole number" {
 }
 
 test "a movement needs a source, a loss that isn't negative, and a destination that's a name" {
+  expect is_unreadable(huila, `{"type":"blend","id":"1","from":[],"into":{"lot":"B","grams":1}}`)
   line = each(
-    `{"type":"blend","id":"1","from":[],"into":{"lot":"B","grams":1}}`,
     `{"type":"blend","id":"1","from":[{"lot":"A","grams":1}],"into":{"lot":"B","grams":2},"loss":-1}`,
     `{"type":"blend","id":"1","from":[{"lot":"A","grams":1}],"into":{"lot":"B","grams":1,"to":".."}}`,
     `{"type":"blend","id":"1","from":[{"lot":"A","grams":1}],"into":{"lot":"B","grams":1,"to":"a/b"}}`,
   )
-  expect is_unreadable(huila, line)
+  [:unreadable(_, _), :mistyped(_, found)] = parse(huila, line) else panic("it's mistyped")
+  expect found.mixing == Mixing { from: [Mention { lot: "A" }], into: [Mention { lot: "B" }] }
 }
 
 test "a warehouse can't pass its own coffee" {
@@ -90,4 +91,33 @@ test "a flawed failure is read whole, whatever is nested in it, and not before i
 test "a pass that isn't sound JSON, or has a number for its id, is only refused" {
   line = each(`{"type":"passed","id":7,"lot":"A"}`, `{"type":"passed","id":"7","lot":"A","x":NaN}`)
   expect is_unreadable(cenicafe, line)
+}
+
+test "a mistyped movement's lots are read from a part or a list, whatever else is wrong" {
+  (written, id): (Text, Text?) = each((`"id":31,`, "31"), (`"id":"",`, ""), (`"id":[],`, none))
+  from = each(`{"lot":"NaN"}`, `[7,{"lot":""},{"lot":"NaN","grams":-Infinity,"to":7}]`)
+  into = each(`{"lot":12,"grams":NaN,"to":"port"}`, `[{"to":"cauca"},{"lot":"12","to":"port"}]`)
+  line = "\{\"type\":\"{each("split", "blend")}\",{written}\"from\":{from},\"into\":{into}\}"
+  mixing = Mixing { from: [Mention { lot: "NaN" }], into: [Mention { lot: "12", to: "port" }] }
+  expect parse(huila, line)[1..] == [:mistyped("huila", Mistyped { id, mixing, line })]
+  expect parse_feed(huila, "", line) == parse(huila, line)
+}
+
+test "any other line that can't be read is only refused" {
+  line = `{"type":"blend","id":"1","from":[{"lot":"A"}],"into":{"lot":"B"}}`
+  expect is_unreadable(cenicafe, line)
+  expect is_unreadable(
+    huila,
+    each(
+      line.replace("blend", "Blend"),
+      line.replace("blend", "purchase"),
+      line.replace(`{"lot":"A"}`, `"A"`),
+      line.replace(`"B"`, "null"),
+      line.replace("}}", "},}"),
+      line.replace("}}", "}"),
+      line + " // again",
+      line + line,
+      "[{line}]",
+    ),
+  )
 }
