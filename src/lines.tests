@@ -34,6 +34,10 @@ pub fn ship(id: Str, lot: Str, grams: Int) -> Text {
   json.object().put("type", "ship").put("id", id).put("lot", lot).put("grams", grams).finish()
 }
 
+pub fn withdraw(id: Str, purchase_id: Str) -> Text {
+  json.object().put("type", "withdraw").put("id", id).put("purchase", purchase_id).finish()
+}
+
 pub fn ack(notice: Int) -> Text {
   json.object().put("type", "ack").put("id", "ack{notice}").put("notice", notice).finish()
 }

@@ -5,10 +5,14 @@ import server/scenarios {
   CommandResult, HostProcess, main_host, read_file, run_command, set_disk_fault, start_command,
   wait, write_file,
 }
-import ./lines { ack, blend, failed, passed, purchase, ship, transfer }
-import ./old_journals { mistyped, mistyped_blend, overdrawn, refilled, topped_up }
+import ./lines { ack, blend, failed, passed, purchase, ship, split, transfer, withdraw }
+import ./old_journals {
+  bought_twice, mistyped, mistyped_and_failed, mistyped_blend, names_taken, overdrawn, refilled,
+  topped_up,
+}
 
 const huila = "warehouses/huila"
+const cauca = "warehouses/cauca"
 const port = "warehouses/port"
 const lab = "labs/lab"
 const cenicafe = "labs/cenicafe"
@@ -640,5 +644,98 @@ test "an old folder's mistyped top-up counts from the first start, unless it was
 
     send(cenicafe, [failed("t2", "U")])
     expect run_command("departed d").stdout.starts_with("C: 10000 g left huila on request 4,")
+  })
+}
+
+test "an old folder's status is as it was until the first start" with scenarios {
+  with_machine(() => {
+    books = "bought 100000 g = 50000 g in stock + 50000 g shipped + 0 g lost\n"
+    write_journal(mistyped_and_failed)
+    expect run_command("status d") == CommandResult {
+      stdout: "{books}failed: cenicafe/t2 on U\nunacknowledged: huila's notice 2, hold U\n",
+    }
+  })
+}
+
+fn refused_purchases() -> List<Text> {
+  run_command("status d").stdout
+    .lines()
+    .filter_map(line => copy try line.strip_prefix("refused purchase: "))
+}
+
+fn restart(process: HostProcess) -> HostProcess {
+  process.signal(:kill)
+  wait(1s)
+  start_command("run d")
+}
+
+test "a second purchase under a lot's name stops it from shipping, until the buyer withdraws it"
+    with scenarios {
+  with_machine(() => {
+    var process = start_with_stock()
+    send(huila, [split("3", "C", [("T", 10000)])])
+    send(cauca, [purchase("C", 50000, id: "1")])
+    for (party, line) in [
+      (cenicafe, ""),
+      (cenicafe, passed("C").replace(`"id":"C"`, `"id":"t2"`)),
+      (huila, withdraw("4", "1")),
+    ] {
+      send(party, [line])
+      if party == huila {
+        expect last_notice(huila)
+          == `{"type":"refused","notice":5,"id":"4","why":"there is no refused purchase 1"}`
+      }
+
+      for asker in [huila, cauca] {
+        expect ask(asker, "C", 1) == unreported and ask(asker, "T", 1) == unreported
+      }
+    }
+
+    restarts = each(false, true)
+    if restarts { process = restart(process) }
+    expect refused_purchases() == ["cauca/1 of C"]
+    send(cauca, [withdraw("3", "1")])
+    if restarts { _ = restart(process) }
+    expect refused_purchases() == []
+    expect ask(huila, "C", 60000) == "cleared" and ask(huila, "T", 10000) == "cleared"
+    expect notices(cauca).size == 7 and notices(huila).size == 9
+  })
+}
+
+test "a withdrawal leaves the warehouse's other refused purchases standing" with scenarios {
+  with_machine(() => {
+    _ = start_with_stock()
+    send(cauca, [purchase("C", 5, id: "1"), purchase("C", 5, id: "2"), withdraw("3", "1")])
+    expect ask(huila, "C", 1) == unreported and refused_purchases() == ["cauca/2 of C"]
+  })
+}
+
+test "an old folder's refused purchases are listed, and its clearances stand" with scenarios {
+  with_machine(() => {
+    write_journal(names_taken)
+    expect run_command("status d").stdout.lines() == [
+      "bought 100000 g = 100000 g in stock + 0 g shipped + 0 g lost",
+      "failed: cenicafe/t2 on U",
+      "parked: huila/3 waits for X",
+      "refused purchase: huila/9 of C",
+      "refused purchase: cauca/1 of D",
+      "unacknowledged: huila's notice 2, hold U",
+    ]
+
+    write_journal(bought_twice)
+    expect run_command("departed d") == CommandResult {
+      stdout: "S: 50000 g left cauca on request 2, and is held by cenicafe/t2 on S\n",
+    }
+
+    write_journal(bought_twice[..7])
+    status = CommandResult {
+      stdout: "bought 70000 g = 20000 g in stock + 50000 g shipped + 0 g lost\n"
+        + "refused purchase: cauca/1 of S\n",
+    }
+
+    expect run_command("status d") == status
+    _ = start_worker()
+    expect ask(cauca, "S", 1) == unreported and notices(cauca) == ["3 denied S"]
+    expect run_command("status d") == status
   })
 }

@@ -53,3 +53,40 @@ pub const mistyped: List<Text> = [
   `05a9c0f3 {"entries":[{"sent":[{"role":"warehouse","name":"huila"},[2]]}]}`,
   `af391697 {"entries":[{"report":{"warehouse":["huila",{"type":"blend","id":"3","from":[{"lot":"U","grams":30000}],"into":{"lot":"D","grams":30000},"loss":0}]}}]}`,
 ]
+
+// Cauca's purchase as S is refused, and it's cleared to ship S. In the last line, S fails.
+pub const bought_twice: List<Text> = [
+  `d6c062af {"entries":[{"tracing":"booked_and_refused"},"heed_refills"]}`,
+  `d654f792 {"entries":[{"report":{"lab":["cenicafe",{"type":"passed","id":"t1","lot":"S","retest_of":[]}]}}]}`,
+  `06b8a5e5 {"entries":[{"report":{"warehouse":["huila",{"type":"purchase","id":"1","lot":"S","grams":70000}]}}]}`,
+  `69263bcf {"entries":[{"report":{"warehouse":["cauca",{"type":"purchase","id":"1","lot":"S","grams":50000}]}}]}`,
+  `7efe2784 {"entries":[{"sent":[{"role":"warehouse","name":"cauca"},[1]]}]}`,
+  `89e458a7 {"entries":[{"report":{"warehouse":["cauca",{"type":"ship","id":"2","lot":"S","grams":50000}]}}]}`,
+  `f86a552a {"entries":[{"sent":[{"role":"warehouse","name":"cauca"},[2]]}]}`,
+  `53b055ab {"entries":[{"report":{"lab":["cenicafe",{"type":"failed","id":"t2","lot":"S"}]}}]}`,
+]
+
+// Purchases are refused under the names of a lot on the books, and of a parked blend's.
+pub const names_taken: List<Text> = [
+  `d6c062af {"entries":[{"tracing":"booked_and_refused"},"heed_refills"]}`,
+  `d72671de {"entries":[{"report":{"lab":["cenicafe",{"type":"passed","id":"t1","lot":"C","retest_of":[]}]}}]}`,
+  `1afb8123 {"entries":[{"report":{"warehouse":["huila",{"type":"purchase","id":"1","lot":"C","grams":70000}]}},{"report":{"warehouse":["huila",{"type":"purchase","id":"2","lot":"U","grams":30000}]}}]}`,
+  `2c32509b {"entries":[{"report":{"warehouse":["huila",{"type":"blend","id":"3","from":[{"lot":"X","grams":500}],"into":{"lot":"D","grams":500},"loss":0}]}}]}`,
+  `4c5bdbf0 {"entries":[{"report":{"warehouse":["huila",{"type":"purchase","id":"9","lot":"C","grams":70000}]}}]}`,
+  `833db25d {"entries":[{"sent":[{"role":"warehouse","name":"huila"},[1]]}]}`,
+  `8d78fafd {"entries":[{"report":{"warehouse":["cauca",{"type":"purchase","id":"1","lot":"D","grams":500}]}}]}`,
+  `7efe2784 {"entries":[{"sent":[{"role":"warehouse","name":"cauca"},[1]]}]}`,
+  `95df5c2c {"entries":[{"report":{"lab":["cenicafe",{"type":"failed","id":"t2","lot":"U"}]}}]}`,
+]
+
+// C is topped up by a mistyped blend, and is cleared after U has failed.
+pub const mistyped_and_failed: List<Text> = [
+  `d6c062af {"entries":[{"tracing":"booked_and_refused"},"heed_refills"]}`,
+  `d72671de {"entries":[{"report":{"lab":["cenicafe",{"type":"passed","id":"t1","lot":"C","retest_of":[]}]}}]}`,
+  `1afb8123 {"entries":[{"report":{"warehouse":["huila",{"type":"purchase","id":"1","lot":"C","grams":70000}]}},{"report":{"warehouse":["huila",{"type":"purchase","id":"2","lot":"U","grams":30000}]}}]}`,
+  `1e45be9e {"entries":[{"report":{"unreadable":[{"role":"warehouse","name":"huila"},{"line":"{\"type\": \"blend\", \"id\": \"3\", \"from\": [{\"lot\": \"U\", \"grams\": 29999.5}], \"into\": {\"lot\": \"C\", \"grams\": 29999.5}, \"loss\": 0}","why":"\"from[0].grams\": must be a whole number"}]}}]}`,
+  `833db25d {"entries":[{"sent":[{"role":"warehouse","name":"huila"},[1]]}]}`,
+  `95df5c2c {"entries":[{"report":{"lab":["cenicafe",{"type":"failed","id":"t2","lot":"U"}]}}]}`,
+  `63d6a418 {"entries":[{"report":{"warehouse":["huila",{"type":"ship","id":"4","lot":"C","grams":50000}]}}]}`,
+  `cef51356 {"entries":[{"sent":[{"role":"warehouse","name":"huila"},[3]]}]}`,
+]
