@@ -15,6 +15,7 @@ data Making { warehouse: PartyName, id: Text?, from: List<Part>, into: List<Part
 
 type Model {
   makings: List<Making> = [],
+  refused_purchases: List<(PartyName, Purchase)> = [],
   passes: List<Pass> = [],
   failures: List<Sample> = [],
   asked: List<(PartyName, LotName)> = [],
@@ -118,7 +119,8 @@ fn Model.answer(self, office: Desk, request: Request, is_old: Bool) -> Text {
 
   history = trace_back(request.lot, if is_old { booked } else { booked + @uncorrected() }).keys()
   if not @holds_on(request.lot).is_empty() { return "held" }
-  if history.any(lot => not books.has(lot)) {
+  has_other_coffee = not is_old and @refused_purchases.any(((_, bought)) => history.has(bought.lot))
+  if has_other_coffee or history.any(lot => not books.has(lot)) {
     return "it, or one of its sources, hasn't been reported"
   }
 
@@ -136,9 +138,15 @@ fn Model.answer(self, office: Desk, request: Request, is_old: Bool) -> Text {
 fn step(edit model: Model, edit office: Desk, report: Report) -> Bool {
   shipments = office.shipments.size
   is_repeat = office.has_seen(report)
+  grams_bought = office.ledger.stock.bought
   office.receive(report)
   is_cleared = office.shipments.size > shipments
-  if not is_repeat { record(edit model, report, is_cleared) }
+  if is_repeat { return is_cleared }
+  record(edit model, report, is_cleared)
+  if report is :warehouse(buyer, :purchase(bought)) and office.ledger.stock.bought == grams_bought {
+    model.refused_purchases.push((buyer, bought))
+  }
+
   is_cleared
 }
 
