@@ -5,21 +5,23 @@
 import ./holds { Line, has }
 import ./parking { Origin }
 import ./refusals { Refusals }
+import ./refused_purchases { RefusedPurchases }
 import ./reports { LotName, Mixing }
 
-// Which movements make up a history. `booked_only` is for replaying the requests in an old journal,
-// which were answered that way.
-pub type Tracing = booked_only | booked_and_refused
+// Which reports make up a history. The first two are for replaying the requests in an old journal,
+// which were answered by the books alone, or by those and the refused movements.
+pub type Tracing = booked_only | booked_and_refused | all_reports
 
 pub type Ancestry {
   // The lots on the books, and what they were booked from. A purchase has no sources.
   pub readonly sources: Map<LotName, List<LotName>> = Map(),
   pub readonly refusals: Refusals = Refusals.new(),
-  pub readonly tracing: Tracing = :booked_and_refused,
+  pub readonly refused_purchases: RefusedPurchases = RefusedPurchases.new(),
+  pub readonly tracing: Tracing = :all_reports,
   // A result can arrive before its lot does.
   pub readonly passed: Set<LotName> = Set(),
   // The lots whose whole history was found to be sound, at which a search can stop. A pass is never
-  // taken back (a later failure is a hold), so only a refused movement can put one in doubt again.
+  // taken back (a later failure is a hold), so only a refused report can put one in doubt again.
   pub readonly vouched: Set<LotName> = Set(),
 }
   claim every _, from in @sources {
@@ -38,7 +40,7 @@ pub spec fn Ancestry.is_booked_source(self, source: LotName, lot: LotName) -> Bo
 
 pub spec fn Ancestry.is_source(self, source: LotName, lot: LotName) -> Bool {
   @is_booked_source(source, lot)
-    or (@tracing is :booked_and_refused and @refusals.is_source(source, lot))
+    or (@tracing is not :booked_only and @refusals.is_source(source, lot))
 }
 
 // Some of each lot of the line went into the next.
@@ -55,9 +57,22 @@ pub spec fn Ancestry.leads_to(self, line: Line, lots: [LotName]) -> Bool {
   @is_line(line.lots) and lots.has(line.lots[line.lots.size - 1])
 }
 
-// The lot is on the books, and has passed if it's a purchase.
+// The lot is on the books, and no refused purchase says that other coffee is in it.
+pub spec fn Ancestry.is_reported(self, lot: LotName) -> Bool {
+  @sources.has(lot) and every origin: Origin {
+    not (@tracing is :all_reports and @refused_purchases.stands(origin, lot))
+  }
+}
+
+pub fn Ancestry.is_unknown(self, lot: LotName) -> Bool {
+  claim result == not @is_reported(lot)
+
+  not @sources.has(lot) or (@tracing is :all_reports and @refused_purchases.has_lot(lot))
+}
+
+// All of the lot has been reported, and it has passed if it's a purchase.
 pub spec fn Ancestry.is_sound(self, lot: LotName) -> Bool {
-  @sources.has(lot) and (@passed.has(lot) or not @sources[lot].is_empty())
+  @is_reported(lot) and (@passed.has(lot) or not @sources[lot].is_empty())
 }
 
 pub proof fn vouching_covers_ancestors(ancestry: Ancestry, line: [LotName]) {
@@ -128,7 +143,7 @@ pub fn Ancestry.add_refused(
   }
 
   made = mixing.into.map(part => part.lot)
-  if @tracing is :booked_and_refused
+  if @tracing is not :booked_only
       and made.any(lot => @vouched.has(lot))
       and not @unsound(mixing.from.map(part => part.lot)).is_empty() {
     @doubt(made, children)
@@ -138,6 +153,18 @@ pub fn Ancestry.add_refused(
 }
 
 pub fn Ancestry.remove_refused(edit self, origin: Origin) { @refusals.remove(origin) }
+
+pub fn Ancestry.add_refused_purchase(
+  edit self,
+  origin: Origin,
+  lot: LotName,
+  children: Map<LotName, Set<LotName>>,
+) {
+  proved require @is_within(children)
+
+  @doubt([lot], children)
+  @refused_purchases.add(origin, lot)
+}
 
 pub spec fn Ancestry.is_within(self, children: Map<LotName, Set<LotName>>) -> Bool {
   every source: LotName, lot: LotName {
@@ -166,7 +193,7 @@ fn Ancestry.doubt(edit self, lots: [LotName], children: Map<LotName, Set<LotName
   }
 }
 
-// Returns the lots in the history of these that aren't on the books, or are purchases with no pass.
+// Returns the lots in the history of these that are unknown, or are purchases with no pass.
 pub fn Ancestry.unsound(edit self, lots: [LotName]) -> List<LotName> {
   claim if result.is_empty() {
     every lot in lots { @vouched.has(lot) }
@@ -177,7 +204,7 @@ pub fn Ancestry.unsound(edit self, lots: [LotName]) -> List<LotName> {
 
   found = @unvouched_ancestors(lots)
   missing = found.keys().filter(lot => {
-    not @sources.has(lot) or (@sources[lot].is_empty() and not @passed.has(lot))
+    @is_unknown(lot) or (@sources[lot].is_empty() and not @passed.has(lot))
   })
 
   if missing.is_empty() { @vouched.add_all(found) }
@@ -210,7 +237,7 @@ fn Ancestry.unvouched_ancestors(self, lots: [LotName]) -> Set<LotName> {
     if @vouched.has(next) or not found.add(next) { continue }
     proof sources_are_in_history(self, next, lots)
     if @sources.get(next) is some(booked) { waiting.extend(booked) }
-    if @tracing is :booked_and_refused { waiting.append(@refusals.sources_of(next)) }
+    if @tracing is not :booked_only { waiting.append(@refusals.sources_of(next)) }
   }
 
   found

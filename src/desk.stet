@@ -37,11 +37,12 @@ pub type Desk {
   claim every shipment in @shipments { @post.has_shipped(shipment.origin.warehouse, shipment.lot) }
   claim every method { (old @shipments).is_prefix_of(@shipments) }
 
-  // Nothing but a report changes the holds, the stock or the passes.
+  // Nothing but a report changes the holds, the stock, the passes or the refused purchases.
   claim every pub method except [receive] {
     identical(@ledger.holds, old @ledger.holds)
       and identical(@ledger.stock, old @ledger.stock)
       and identical(@ledger.ancestry.passed, old @ledger.ancestry.passed)
+      and identical(@ledger.ancestry.refused_purchases, old @ledger.ancestry.refused_purchases)
       and identical(@seen, old @seen)
   }
 
@@ -72,7 +73,7 @@ pub fn Desk.for_replay() -> Desk {
   desk
 }
 
-pub spec fn Desk.heeds_refusals(self) -> Bool { @ledger.ancestry.tracing is :booked_and_refused }
+pub spec fn Desk.heeds_refusals(self) -> Bool { @ledger.ancestry.tracing is :all_reports }
 
 pub fn Desk.has_seen(self, report: Report) -> Bool { @seen.has(report) }
 
@@ -104,7 +105,8 @@ pub fn Desk.receive(edit self, report: Report) {
   }
 }
 
-// The links, results, keepers, fillings and shipments are the earlier ones, and the report's own.
+// The links, results, keepers, fillings, refused purchases and shipments are the earlier ones, and
+// the report's own.
 spec fn Desk.has_taken_in(self, report: Report, earlier: Desk) -> Bool {
   opaque
   (now, before) = (@ledger, earlier.ledger)
@@ -138,6 +140,11 @@ spec fn Desk.has_taken_in(self, report: Report, earlier: Desk) -> Bool {
       if report is :mistyped(warehouse, mistyped) and meaning.mixes(report, source, lot) {
         now.ancestry.refusals.is_source(source, lot) or earlier.has_corrected(warehouse, mistyped)
       }
+    }
+    and every origin: Origin, lot: LotName {
+      now.ancestry.refused_purchases.stands(origin, lot)
+        == (before.ancestry.refused_purchases.stands(origin, lot)
+          or (meaning.buys_as(report, origin, lot) and before.is_taken(lot)))
     }
     and every at in earlier.shipments.size..@shipments.size {
       meaning.asks(report, @shipments[at].origin, @shipments[at].lot, @shipments[at].grams)

@@ -44,8 +44,8 @@ pub fn apply(edit state: Desk, entry: Entry) {
 }
 
 pub fn open(folder: Path) -> (Journal, Desk) {
-  // However old the folder is, refused movements count for new requests, and refilled lots get
-  // holds.
+  // However old the folder is, refused movements and purchases count for new requests, and refilled
+  // lots get holds.
   claim if succeeds { result.1.heeds_refusals() and result.1.post.heeds_refills }
 
   // What it replayed will outlast a power cut.
@@ -61,8 +61,8 @@ pub fn open(folder: Path) -> (Journal, Desk) {
   // A worker that was killed may have written a batch and not synced it.
   log.sync()
   var journal = Journal { log }
-  if state.ledger.ancestry.tracing is :booked_only or not state.post.heeds_refills {
-    (tracing, refills) = (Entry.tracing(:booked_and_refused), Entry.heed_refills)
+  if state.ledger.ancestry.tracing is not :all_reports or not state.post.heeds_refills {
+    (tracing, refills) = (Entry.tracing(:all_reports), Entry.heed_refills)
     journal.add([tracing, refills])
     apply(edit state, tracing)
     apply(edit state, refills)
@@ -75,8 +75,10 @@ pub fn open(folder: Path) -> (Journal, Desk) {
 pub fn read(folder: Path) -> Desk { replay(io.open("{folder}/journal")).0 }
 
 pub fn Journal.add(edit self, entries: [Entry]) {
-  // Nothing is written that would put the old rule back at the next start.
-  proved require not entries.has(:tracing(:booked_only))
+  // Nothing is written that would put an old rule back at the next start.
+  proved require every entry in entries {
+    if entry is :tracing(tracing) { tracing is :all_reports }
+  }
 
   // A batch that was added will outlast a power cut.
   claim if succeeds { io.Appender.sync returned _ }

@@ -78,12 +78,21 @@ pub type Ledger {
     identical(@ancestry.refusals.lasting, old @ancestry.refusals.lasting)
   }
 
+  claim every method except [buy] {
+    identical(@ancestry.refused_purchases, old @ancestry.refused_purchases)
+  }
+
   // Grams change only by a purchase, a clearance or a movement that was reported.
   claim every method except [buy] { @stock.purchases == old @stock.purchases }
   claim every method except [ship] { @stock.departures == old @stock.departures }
   claim every method except [move, book] { @books_only_parked(old self) }
 
 pub fn Ledger.is_used_up(self, lot: LotName) -> Bool { @stock.grams.get(lot) == 0 }
+
+// The name is on the books, or a parked movement has reserved it.
+pub spec fn Ledger.is_taken(self, lot: LotName) -> Bool {
+  @stock.grams.has(lot) or @parking.maker_of(lot) is not none
+}
 
 // Each parked movement waits for one of its sources that isn't on the books.
 pub spec fn Ledger.is_settled(self) -> Bool { @is_settled_except([]) }
@@ -147,7 +156,7 @@ pub fn Ledger.new() -> Ledger {
 pub fn Ledger.set_tracing(edit self, tracing: Tracing) { @ancestry.set_tracing(tracing) }
 
 // Every lot in this one's history is on the books, the purchases among them have passed, and none
-// has a failed test that still stands.
+// has a refused purchase or a failed test that still stands.
 pub spec fn Ledger.is_safe(self, lot: LotName) -> Bool {
   every line: List<LotName> {
     if @ancestry.is_line(line) and line[line.size - 1] == lot { @is_clean(line[0]) }
@@ -196,11 +205,11 @@ pub fn Ledger.ship(edit self, lot: LotName, grams: Grams) -> Denial? {
   claim match result {
     some(:held(failures)) => failures.size > 0 and failures.all(each => @holds.covers(each, lot))
     some(:unknown) => any each: LotName {
-      (old @ancestry).is_in_history(each, [lot]) and not @ancestry.sources.has(each)
+      (old @ancestry).is_in_history(each, [lot]) and not @ancestry.is_reported(each)
     }
     some(:untested(lots)) => lots.size > 0 and every each in lots {
       (old @ancestry).is_in_history(each, [lot])
-        and @ancestry.sources.has(each)
+        and @ancestry.is_reported(each)
         and not @ancestry.is_sound(each)
     }
     some(:too_little(_)) => not @stock.has_enough(lot, grams)
@@ -210,7 +219,7 @@ pub fn Ledger.ship(edit self, lot: LotName, grams: Grams) -> Denial? {
   failures = @holds.on(lot)
   if not failures.is_empty() { return :held(failures) }
   unsound = @ancestry.unsound([lot])
-  if unsound.any(each => not @ancestry.sources.has(each)) { return :unknown }
+  if unsound.any(each => @ancestry.is_unknown(each)) { return :unknown }
   if not unsound.is_empty() { return :untested(unsound) }
   if not @stock.has_enough(lot, grams) { return :too_little(@stock.grams[lot]) }
 
@@ -271,13 +280,23 @@ pub fn Ledger.pass_test(edit self, lot: LotName, retest_of: [Text]) -> Set<LotNa
 
 // Returns the reports that were refused, which are this one or parked ones that it completed.
 pub fn Ledger.buy(edit self, origin: Origin, lot: LotName, grams: Grams) -> List<Refused> {
-  claim if (old @stock).grams.has(lot) or (old @parking).maker_of(lot) is not none {
-    identical(self, old self) and result == [Refused { origin, why: :name_taken(lot) }]
+  claim if (old self).is_taken(lot) {
+    identical(@stock, old @stock)
+      and identical(@parking, old @parking)
+      and result == [Refused { origin, why: :name_taken(lot) }]
   } else {
     @stock.purchases == old @stock.purchases + [Part { lot, grams }]
   }
 
+  // One that's refused counts for requests.
+  claim every buyer: Origin, other: LotName {
+    @ancestry.refused_purchases.stands(buyer, other)
+      == ((old @ancestry).refused_purchases.stands(buyer, other)
+        or (buyer == origin and other == lot and (old self).is_taken(lot)))
+  }
+
   if @stock.grams.has(lot) or @parking.maker_of(lot) is not none {
+    @ancestry.add_refused_purchase(origin, lot, @holds.children)
     return [Refused { origin, why: :name_taken(lot) }]
   }
 

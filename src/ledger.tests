@@ -24,11 +24,12 @@ fn Ledger.report(
 test "a purchase ships once it's known and has passed, and while there's some left" {
   var ledger = Ledger.new()
   expect ledger.ship("A", 1) == :unknown
-  expect ledger.purchase("A", 10) == [] and ledger.purchase("A", 10) == [:name_taken("A")]
+  expect ledger.purchase("A", 10) == []
   expect ledger.ship("A", 1) == :untested(["A"])
 
   _ = ledger.pass_test("A", [])
   expect ledger.ship("A", 7) is none and ledger.ship("A", 7) == :too_little(3)
+  expect ledger.purchase("A", 10) == [:name_taken("A")] and ledger.ship("A", 1) == :unknown
 }
 
 test "only a pass of the same lot that names a failed test lifts its hold" {

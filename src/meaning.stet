@@ -80,6 +80,12 @@ pub spec fn buys(report: Report, lot: LotName, grams: Grams) -> Bool {
   report is :warehouse(_, :purchase(purchase)) and purchase.lot == lot and purchase.grams == grams
 }
 
+pub spec fn buys_as(report: Report, origin: Origin, lot: LotName) -> Bool {
+  report is :warehouse(warehouse, :purchase(purchase))
+    and origin == Origin { warehouse, id: purchase.id }
+    and purchase.lot == lot
+}
+
 pub spec fn asks(report: Report, origin: Origin, lot: LotName, grams: Grams) -> Bool {
   report is :warehouse(warehouse, :ship(request))
     and origin == Origin { warehouse, id: request.id }

@@ -1,6 +1,7 @@
 // Compares the desk with a slow model that keeps every report and works each answer out afresh.
 import json
 import random
+import ./ancestry { Tracing }
 import ./desk { Desk }
 import ./reports {
   Ack, Blend, Grams, LotName, Part, Party, PartyName, Pass, Purchase, Report, Request, Sample,
@@ -107,8 +108,8 @@ fn Model.uncorrected(self) -> List<Making> {
 }
 
 // Returns "cleared", or why not. All that it takes from the desk is what's on the books. A request
-// in an old journal was judged by those alone.
-fn Model.answer(self, office: Desk, request: Request, is_old: Bool) -> Text {
+// in an old journal was judged by those alone, or without the refused purchases.
+fn Model.answer(self, office: Desk, request: Request, tracing: Tracing) -> Text {
   books = office.ledger.ancestry.sources
   booked = books.map((lot, sources) => Making {
     warehouse: "any",
@@ -117,9 +118,11 @@ fn Model.answer(self, office: Desk, request: Request, is_old: Bool) -> Text {
     into: [Part { lot, grams: 1 }],
   })
 
+  is_old = tracing is :booked_only
   history = trace_back(request.lot, if is_old { booked } else { booked + @uncorrected() }).keys()
   if not @holds_on(request.lot).is_empty() { return "held" }
-  has_other_coffee = not is_old and @refused_purchases.any(((_, bought)) => history.has(bought.lot))
+  has_other_coffee =
+    tracing is :all_reports and @refused_purchases.any(((_, bought)) => history.has(bought.lot))
   if has_other_coffee or history.any(lot => not books.has(lot)) {
     return "it, or one of its sources, hasn't been reported"
   }
@@ -403,12 +406,20 @@ test "each answer follows from the books and every uncorrected report" (seed: u6
   for _ in 0..10 {
     var model = Model {}, office = Desk.new()
     upgrade = if rng.below(2) == 0 { 0 } else { rng.below(100) }
-    office.set_tracing(:booked_only)
+    second_upgrade = if rng.below(2) == 0 { upgrade } else { upgrade + rng.below(200) }
     for n in 0..100 {
-      if n == upgrade { office.set_tracing(:booked_and_refused) }
+      tracing: Tracing = if n < upgrade {
+        :booked_only
+      } else if n < second_upgrade {
+        :booked_and_refused
+      } else {
+        :all_reports
+      }
+
+      if n == 0 or n == upgrade or n == second_upgrade { office.set_tracing(tracing) }
       report = slip(edit rng, "n{n}")
       if report is :warehouse(warehouse, :ship(request)) {
-        expected = model.answer(office, request, is_old: n < upgrade)
+        expected = model.answer(office, request, tracing)
         _ = step(edit model, edit office, report)
         expect answer_given(office, warehouse, request.id) == expected
       } else if not office.has_seen(report) {
@@ -484,7 +495,7 @@ test "a mistyped movement counts as a refused one, even if an earlier version re
         for each in if n < upgrade { found[..1] } else { found } { office.receive(each) }
       }
       :warehouse(warehouse, :ship(request)) if n >= upgrade => {
-        expected = model.answer(office, request, is_old: false)
+        expected = model.answer(office, request, :all_reports)
         _ = step(edit model, edit office, report)
         expect answer_given(office, warehouse, request.id) == expected
       }

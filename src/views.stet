@@ -23,7 +23,7 @@ pub fn status(state: Desk) -> List<Text> {
   stock = state.ledger.stock
   in_stock = stock.grams.values().sum(grams => i128(grams))
   books = "bought {stock.bought} g = {in_stock} g in stock + {stock.shipped} g shipped + {stock.lost} g lost"
-  [books] + failures(state) + parked(state) + unacknowledged(state)
+  [books] + failures(state) + parked(state) + refused_purchases(state) + unacknowledged(state)
 }
 
 // A laboratory that misspells a lot's name holds nothing, so that's pointed out.
@@ -45,6 +45,12 @@ fn parked(state: Desk) -> List<Text> {
     missing =
       movement.from.map(part => part.lot).filter(lot => not state.ledger.stock.grams.has(lot))
     "parked: {origin.warehouse}/{origin.id} waits for {missing.join(", ")}"
+  })
+}
+
+fn refused_purchases(state: Desk) -> List<Text> {
+  state.ledger.ancestry.refused_purchases.oldest_first().map(purchase => {
+    "refused purchase: {purchase.origin.warehouse}/{purchase.origin.id} of {purchase.lot}"
   })
 }
 

@@ -47,7 +47,7 @@ shared port Roster = Parties { add, next }
 // Clearances that an earlier run left unsent wait for `is_current`, since a failure may have been
 // written while no worker was running.
 type State { desk: Desk, is_current: Bool = false }
-  // Refused movements count, and refilled lots get holds, for as long as the worker runs.
+  // Refused reports count, and refilled lots get holds, for as long as the worker runs.
   claim @desk.heeds_refusals() and @desk.post.heeds_refills
 
 // While this stays the same, a party has no new mail.

@@ -1,0 +1,41 @@
+// The purchases that were refused because their lot's name was taken, and that still stand.
+import ./holds { has }
+import ./parking { Origin }
+import ./reports { LotName }
+
+// They're numbered in the order that they were refused.
+pub data RefusedPurchase { number: Int, origin: Origin, lot: LotName }
+
+pub type RefusedPurchases {
+  by_origin: Map<Origin, List<RefusedPurchase>> = Map(),
+  // Which of those origins name each lot.
+  buyers: Map<LotName, Set<Origin>> = Map(),
+  count: Int = 0,
+}
+  claim every lot: LotName, origin: Origin { has(@buyers, lot, origin) == @stands(origin, lot) }
+
+pub spec fn RefusedPurchases.stands(self, origin: Origin, lot: LotName) -> Bool {
+  @by_origin.has(origin) and any purchase in @by_origin[origin] { purchase.lot == lot }
+}
+
+pub fn RefusedPurchases.new() -> RefusedPurchases { RefusedPurchases {} }
+
+pub fn RefusedPurchases.has_lot(self, lot: LotName) -> Bool {
+  claim result == any origin: Origin { @stands(origin, lot) }
+
+  @buyers.get(lot) is some(origins) and not origins.is_empty()
+}
+
+pub fn RefusedPurchases.oldest_first(self) -> List<RefusedPurchase> {
+  @by_origin.values().flat_map(purchases => purchases).sorted_by(purchase => purchase.number)
+}
+
+pub fn RefusedPurchases.add(edit self, origin: Origin, lot: LotName) {
+  claim every buyer: Origin, other: LotName {
+    @stands(buyer, other) == ((old self).stands(buyer, other) or (buyer == origin and other == lot))
+  }
+
+  @count += 1
+  @by_origin.get_or_insert(origin, []).push(RefusedPurchase { number: @count, origin, lot })
+  @buyers.get_or_insert(lot, Set()).add(origin)
+}
