@@ -166,6 +166,12 @@ pub fn Ancestry.add_refused_purchase(
   @refused_purchases.add(origin, lot)
 }
 
+pub fn Ancestry.withdraw(edit self, origin: Origin) -> Bool {
+  claim identical(self, Ancestry { ..old self, refused_purchases: @refused_purchases })
+
+  @refused_purchases.withdraw(origin)
+}
+
 pub spec fn Ancestry.is_within(self, children: Map<LotName, Set<LotName>>) -> Bool {
   every source: LotName, lot: LotName {
     if @is_source(source, lot) { has(children, source, lot) }

@@ -22,7 +22,7 @@ pub type Desk {
   pub readonly post: Post = Post.new(),
   pub readonly shipments: List<Shipment> = [],
   seen: Set<Report> = Set(),
-  refused_lines: RefusedLines = RefusedLines.new(),
+  pub readonly refused_lines: RefusedLines = RefusedLines.new(),
 }
   // Every warehouse with held coffee has been told, and every hold that has ended has been lifted.
   claim every lot: LotName { @post.is_up_to_date(@ledger, lot) }
@@ -143,7 +143,8 @@ spec fn Desk.has_taken_in(self, report: Report, earlier: Desk) -> Bool {
     }
     and every origin: Origin, lot: LotName {
       now.ancestry.refused_purchases.stands(origin, lot)
-        == (before.ancestry.refused_purchases.stands(origin, lot)
+        == ((before.ancestry.refused_purchases.stands(origin, lot)
+            and not meaning.withdraws(report, origin))
           or (meaning.buys_as(report, origin, lot) and before.is_taken(lot)))
     }
     and every at in earlier.shipments.size..@shipments.size {
@@ -300,6 +301,18 @@ fn Desk.receive_from_warehouse(edit self, warehouse: PartyName, report: Warehous
           why: "there has been no notice {ack.notice}",
         }))
       }
+    }
+    :withdraw(withdrawal) => if not @ledger.withdraw(Origin {
+      warehouse,
+      id: withdrawal.purchase,
+    }) {
+      @post.answer(
+        Party.warehouse(warehouse),
+        :refused(Refused {
+          id: withdrawal.id,
+          why: "there is no refused purchase {withdrawal.purchase}",
+        }),
+      )
     }
   }
 }

@@ -1,4 +1,5 @@
-import ./lines { ack, blend, failed, passed, purchase, ship, split, transfer }
+import ./views
+import ./lines { ack, blend, failed, passed, purchase, ship, split, transfer, withdraw }
 
 fn party(name: PartyName) -> Party {
   Party { role: if name == "lab" { :lab } else { :warehouse }, name }
@@ -172,4 +173,27 @@ test "a lot that's topped up gets its holds after the books have used it up" {
 
   desk.hear("lab", [failed("1", "C")])
   expect desk.mail("cauca") == ["hold C: lab/1 on C, 0 g shipped"]
+}
+
+test "a withdrawal ends all of its purchases, but none that comes later, and no hold" {
+  var desk = Desk.new()
+  desk.hear("lab", [passed("A"), passed("B")])
+  desk.hear("huila", [purchase("A", 9), purchase("B", 9)])
+  desk.hear("cauca", [purchase("A", 1, id: "1"), purchase("A", 2, id: "2")])
+  desk.hear("cauca", [purchase("B", 3, id: "1"), purchase("B", 4, id: "1")])
+  expect views.status(desk)[1..]
+    == ["1 of A", "2 of A", "1 of B", "1 of B"].map(words => "refused purchase: cauca/{words}")
+
+  desk.hear("cauca", [withdraw("3", "1")])
+  expect desk.ask("A", 1) == unreported and desk.ask("B", 1) == "cleared"
+
+  // The first withdrawal is repeated, which does nothing.
+  desk.hear("cauca", [purchase("B", 5, id: "1"), withdraw("3", "1"), withdraw("4", "2")])
+  expect desk.ask("A", 1) == "cleared" and desk.ask("B", 1) == unreported
+
+  desk.hear("lab", [failed("1", "B")])
+  _ = desk.mail("cauca")
+  desk.hear("cauca", [withdraw("5", "1"), withdraw("6", "1")])
+  expect desk.mail("cauca")
+    == ["hold B: lab/1 on B, 0 g shipped", "refused 6: there is no refused purchase 1"]
 }

@@ -78,7 +78,7 @@ pub type Ledger {
     identical(@ancestry.refusals.lasting, old @ancestry.refusals.lasting)
   }
 
-  claim every method except [buy] {
+  claim every method except [buy, withdraw] {
     identical(@ancestry.refused_purchases, old @ancestry.refused_purchases)
   }
 
@@ -303,6 +303,20 @@ pub fn Ledger.buy(edit self, origin: Origin, lot: LotName, grams: Grams) -> List
   @stock.buy(lot, grams)
   @ancestry.add([lot], [])
   @settle(@parking.wake([lot]))
+}
+
+// Ends the refused purchases of this origin. Returns false if there's none.
+pub fn Ledger.withdraw(edit self, origin: Origin) -> Bool {
+  claim result == any lot: LotName { (old @ancestry).refused_purchases.stands(origin, lot) }
+  claim every buyer: Origin, lot: LotName {
+    @ancestry.refused_purchases.stands(buyer, lot)
+      == ((old @ancestry).refused_purchases.stands(buyer, lot) and buyer != origin)
+  }
+
+  // It changes no grams and no holds.
+  claim identical(self, Ledger { ..old self, ancestry: @ancestry })
+
+  @ancestry.withdraw(origin)
 }
 
 // Has holds follow a movement, whatever the books make of it. Returns the lots whose holds that may

@@ -8,7 +8,7 @@ import server/scenarios {
 import ./lines { ack, blend, failed, passed, purchase, ship, split, transfer, withdraw }
 import ./old_journals {
   bought_twice, mistyped, mistyped_and_failed, mistyped_blend, names_taken, overdrawn, refilled,
-  topped_up,
+  topped_up, withdrawn_early,
 }
 
 const huila = "warehouses/huila"
@@ -737,5 +737,18 @@ test "an old folder's refused purchases are listed, and its clearances stand" wi
     _ = start_worker()
     expect ask(cauca, "S", 1) == unreported and notices(cauca) == ["3 denied S"]
     expect run_command("status d") == status
+  })
+}
+
+test "a line that an earlier version refused stays refused, and gets no second answer"
+    with scenarios {
+  with_machine(() => {
+    write_journal(withdrawn_early)
+    lines = [purchase("C", 50000, id: "1"), withdraw("2", "1"), `{"type":"roast","id":"3"}`]
+    report(cauca, lines)
+    _ = start_worker()
+    expect ask(cauca, "C", 1) == unreported
+    send(cauca, [withdraw("4", "1")])
+    expect ask(cauca, "C", 1) == "cleared" and notices(cauca) == ["4 denied C", "5 cleared C"]
   })
 }

@@ -17,7 +17,7 @@ pub spec fn places(report: Report, warehouse: PartyName, lot: LotName) -> Bool {
     :ship(request) => sender == warehouse and request.lot == lot
     :split(split) => parts_place([split.from] + split.into, sender, warehouse, lot)
     :blend(blend) => parts_place(blend.from + [blend.into], sender, warehouse, lot)
-    :ack(_) => false
+    :ack(_) | :withdraw(_) => false
   }
 }
 
@@ -84,6 +84,11 @@ pub spec fn buys_as(report: Report, origin: Origin, lot: LotName) -> Bool {
   report is :warehouse(warehouse, :purchase(purchase))
     and origin == Origin { warehouse, id: purchase.id }
     and purchase.lot == lot
+}
+
+pub spec fn withdraws(report: Report, origin: Origin) -> Bool {
+  report is :warehouse(warehouse, :withdraw(withdrawal))
+    and origin == Origin { warehouse, id: withdrawal.purchase }
 }
 
 pub spec fn asks(report: Report, origin: Origin, lot: LotName, grams: Grams) -> Bool {

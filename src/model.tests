@@ -5,7 +5,7 @@ import ./ancestry { Tracing }
 import ./desk { Desk }
 import ./reports {
   Ack, Blend, Grams, LotName, Part, Party, PartyName, Pass, Purchase, Report, Request, Sample,
-  Split,
+  Split, Withdrawal,
 }
 import ./views
 
@@ -171,6 +171,9 @@ fn record(edit model: Model, report: Report, is_cleared: Bool) {
       model.asked.push((warehouse, request.lot))
       if is_cleared { model.cleared.push((warehouse, request)) }
     }
+    :warehouse(warehouse, :withdraw(withdrawal)) => model.refused_purchases.retain(
+      ((buyer, bought)) => { buyer != warehouse or bought.id != withdrawal.purchase }
+    )
     else => {}
   }
 }
@@ -360,13 +363,14 @@ test "however muddled the reports are, held coffee is never cleared, and its kee
 fn any_part(edit rng: random.Rng) -> Part { Part { lot: "L{rng.below(8)}", grams: 2 } }
 
 // Makes up a report from so few names, ids and grams that movements are parked, refused for every
-// reason, and corrected. Requests are frequent, so that they come between all of those.
+// reason, and corrected. Requests are frequent, so that they come between all of those, and so are
+// withdrawals, or every lot would soon be blocked.
 fn slip(edit rng: random.Rng, id: Text) -> Report {
   warehouse = warehouses[rng.below(2)]
   (a, b, c) = (any_part(edit rng), any_part(edit rng), any_part(edit rng))
   reused = "{rng.below(2)}"
   loss = if rng.below(5) == 0 { 1 } else { 0 }
-  match rng.below(60) {
+  match rng.below(80) {
     0 => :lab("lab", :failed(Sample { id: "f", lot: a.lot }))
     1..=12 => :lab("lab", :passed(Pass { id, lot: a.lot, retest_of: ["lab/f"] }))
     13..=22 =>
@@ -384,6 +388,7 @@ fn slip(edit rng: random.Rng, id: Text) -> Report {
       into: [b, c],
       loss,
     }))
+    35..=54 => :warehouse(warehouse, :withdraw(Withdrawal { id, purchase: reused }))
     else => :warehouse(warehouse, :ship(Request { id, lot: a.lot, grams: 1 }))
   }
 }
@@ -405,9 +410,9 @@ test "each answer follows from the books and every uncorrected report" (seed: u6
   var rng = random.new(seed)
   for _ in 0..10 {
     var model = Model {}, office = Desk.new()
-    upgrade = if rng.below(2) == 0 { 0 } else { rng.below(100) }
+    upgrade = if rng.below(2) == 0 { 0 } else { rng.below(140) }
     second_upgrade = if rng.below(2) == 0 { upgrade } else { upgrade + rng.below(200) }
-    for n in 0..100 {
+    for n in 0..140 {
       tracing: Tracing = if n < upgrade {
         :booked_only
       } else if n < second_upgrade {
@@ -433,7 +438,7 @@ test "as lots fail and are retested again and again, every notice that's due is 
   set_time_limit(120s)
   var rng = random.new(seed), model = Model {}, office = Desk.new()
   lots = List<LotName>.filled_by(8, n => "L{n}")
-  for n in 0..120 {
+  for n in 0..160 {
     (lot, test) = (any_part(edit rng).lot, rng.below(2))
     report: Report = match rng.below(8) {
       0 => :lab("lab", :failed(Sample { id: "{n}", lot }))
@@ -474,7 +479,7 @@ test "a mistyped movement counts as a refused one, even if an earlier version re
   var written = Set<(Party, Text)>()
   lots = List<LotName>.filled_by(8, n => "L{n}")
   upgrade = if rng.below(2) == 0 { 0 } else { rng.below(100) }
-  for n in 0..120 {
+  for n in 0..160 {
     if n == upgrade {
       for (party, line) in written {
         for report in reports.parse(party, line) { office.receive(report) }

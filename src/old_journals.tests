@@ -90,3 +90,14 @@ pub const mistyped_and_failed: List<Text> = [
   `63d6a418 {"entries":[{"report":{"warehouse":["huila",{"type":"ship","id":"4","lot":"C","grams":50000}]}}]}`,
   `cef51356 {"entries":[{"sent":[{"role":"warehouse","name":"huila"},[3]]}]}`,
 ]
+
+// Cauca's purchase as C is refused, and so are two lines of types that weren't known then.
+pub const withdrawn_early: List<Text> = [
+  `d6c062af {"entries":[{"tracing":"booked_and_refused"},"heed_refills"]}`,
+  `d72671de {"entries":[{"report":{"lab":["cenicafe",{"type":"passed","id":"t1","lot":"C","retest_of":[]}]}}]}`,
+  `1afb8123 {"entries":[{"report":{"warehouse":["huila",{"type":"purchase","id":"1","lot":"C","grams":70000}]}},{"report":{"warehouse":["huila",{"type":"purchase","id":"2","lot":"U","grams":30000}]}}]}`,
+  `c0d1718e {"entries":[{"report":{"warehouse":["cauca",{"type":"purchase","id":"1","lot":"C","grams":50000}]}}]}`,
+  `7efe2784 {"entries":[{"sent":[{"role":"warehouse","name":"cauca"},[1]]}]}`,
+  `46413cc3 {"entries":[{"report":{"unreadable":[{"role":"warehouse","name":"cauca"},{"line":"{\"type\":\"withdraw\",\"id\":\"2\",\"purchase\":\"1\"}","why":"\"type\": must be purchase, split, blend, ship or ack"}]}},{"report":{"unreadable":[{"role":"warehouse","name":"cauca"},{"line":"{\"type\":\"roast\",\"id\":\"3\"}","why":"\"type\": must be purchase, split, blend, ship or ack"}]}}]}`,
+  `ad3237ef {"entries":[{"sent":[{"role":"warehouse","name":"cauca"},[2,3]]}]}`,
+]

@@ -22,6 +22,10 @@ pub fn RefusedLines.add(edit self, warehouse: PartyName, line: Text) {
   _ = numbers.get_or_insert(line, next)
 }
 
+pub fn RefusedLines.has(self, warehouse: PartyName, line: Str) -> Bool {
+  @by_warehouse.get(warehouse) is some(history) and history.numbers.has(line)
+}
+
 // Notes a split or a blend. A mistyped one takes its place at the time that its line was refused.
 pub fn RefusedLines.add_movement(edit self, origin: Origin, line: Text? = none) {
   edit history = @by_warehouse.get(origin.warehouse) else return

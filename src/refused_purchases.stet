@@ -13,6 +13,7 @@ pub type RefusedPurchases {
   count: Int = 0,
 }
   claim every lot: LotName, origin: Origin { has(@buyers, lot, origin) == @stands(origin, lot) }
+  claim every _, purchases in @by_origin { purchases.size > 0 }
 
 pub spec fn RefusedPurchases.stands(self, origin: Origin, lot: LotName) -> Bool {
   @by_origin.has(origin) and any purchase in @by_origin[origin] { purchase.lot == lot }
@@ -38,4 +39,25 @@ pub fn RefusedPurchases.add(edit self, origin: Origin, lot: LotName) {
   @count += 1
   @by_origin.get_or_insert(origin, []).push(RefusedPurchase { number: @count, origin, lot })
   @buyers.get_or_insert(lot, Set()).add(origin)
+}
+
+// Returns false if none stands under this origin.
+pub fn RefusedPurchases.withdraw(edit self, origin: Origin) -> Bool {
+  claim result == any lot: LotName { (old self).stands(origin, lot) }
+  claim every buyer: Origin, lot: LotName {
+    @stands(buyer, lot) == ((old self).stands(buyer, lot) and buyer != origin)
+  }
+
+  purchases = @by_origin.swap_remove(origin) else return false
+  for at, purchase in purchases {
+    invariant every lot: LotName, buyer: Origin {
+      has(@buyers, lot, buyer)
+        == (has(old @buyers, lot, buyer)
+          and not (buyer == origin and purchases[..at].any(done => done.lot == lot)))
+    }
+
+    @buyers[purchase.lot].swap_remove(origin)
+  }
+
+  true
 }

@@ -37,6 +37,10 @@ pub data Split { id: Text, from: Part, into: Parts, loss: Loss = 0 }
 pub data Blend { id: Text, from: Parts, into: Part, loss: Loss = 0 }
 pub data Request { id: Text, lot: LotName, grams: Grams }
 pub data Ack { id: Text, notice: Int }
+
+// Says that none of the coffee of the refused purchases with the id `purchase` is in their lots.
+pub data Withdrawal { id: Text, purchase: Text }
+
 pub type Parts = List<Part> where not it.is_empty(), "can't be empty"
 
 pub type WarehouseReport =
@@ -45,6 +49,7 @@ pub type WarehouseReport =
   | blend(Blend)
   | ship(Request)
   | ack(Ack)
+  | withdraw(Withdrawal)
 
 // `retest_of` names the failed tests of the same lot that this one overturns, each as LAB/ID.
 pub data Pass { id: Text, lot: LotName, retest_of: List<Text> = [] }
@@ -142,17 +147,39 @@ fn decode(sender: Party, line: [u8]) -> Report {
 }
 
 // Reads whole lines, and then a last one that has no line feed yet, if it's a whole object.
-pub fn parse_feed(sender: Party, lines: [u8], unfinished: [u8]) -> List<Report> {
+pub fn parse_feed(
+  sender: Party,
+  lines: [u8],
+  unfinished: [u8],
+  was_refused: fn(Str) -> Bool,
+) -> List<Report> {
   var found = List<Report>()
   for line in lines.split('\n') {
-    if not trim(line).is_empty() { found.append(parse(sender, trim(line))) }
+    if not trim(line).is_empty() { found.append(parse_again(sender, trim(line), was_refused)) }
   }
 
   last = trim(unfinished)
   size = first_object_size(last) else return found
 
   // If more follows, the line will be refused once it ends, but its failures can't wait for that.
-  found + if size == last.size { parse(sender, last) } else { salvage(sender, last.utf8_lossy()) }
+  found
+    + if size == last.size {
+      parse_again(sender, last, was_refused)
+    } else {
+      salvage(sender, last.utf8_lossy())
+    }
+}
+
+// A line that was refused gets no second answer. An earlier version may have refused it in other
+// words, or because it didn't know of withdrawals.
+fn parse_again(sender: Party, line: [u8], was_refused: fn(Str) -> Bool) -> List<Report> {
+  var found = parse(sender, line)
+  if found[0] is :unreadable(_, _) | :warehouse(_, :withdraw(_))
+      and was_refused(line.utf8_lossy()) {
+    _ = found.remove(0)
+  }
+
+  found
 }
 
 // Some programs begin a file with a byte-order mark.

@@ -3,6 +3,10 @@ const cenicafe = Party { role: :lab, name: "cenicafe" }
 
 fn is_unreadable(sender: Party, line: Str) -> Bool { parse(sender, line) is [:unreadable(_, _)] }
 
+fn read_feed(sender: Party, lines: [u8], unfinished: [u8]) -> List<Report> {
+  parse_feed(sender, lines, unfinished, _ => false)
+}
+
 test "a split is read, and fields that aren't ours are skipped" {
   line = `{"type":"split","id":"7","clerk":"Luz","from":{"lot":"A","grams":9},`
     + `"into":[{"lot":"B","grams":8,"to":"armenia"}],"loss":1}`
@@ -48,13 +52,13 @@ test "any line gives some report" (sender: Party, line: List<u8>) {
 
 test "a last line is read without its line feed, but not before it's whole" {
   line = `{"type":"failed","id":"1","lot":"A"}`
-  expect parse_feed(cenicafe, "", line) == parse(cenicafe, line)
-  expect parse_feed(cenicafe, "", line[..each(0..line.size)]) == []
-  expect parse_feed(cenicafe, "\u{feff}{line}\r\n\r\n", "") == parse(cenicafe, line)
+  expect read_feed(cenicafe, "", line) == parse(cenicafe, line)
+  expect read_feed(cenicafe, "", line[..each(0..line.size)]) == []
+  expect read_feed(cenicafe, "\u{feff}{line}\r\n\r\n", "") == parse(cenicafe, line)
 }
 
 fn failures_found(lines: [u8], unfinished: [u8]) -> List<Sample> {
-  parse_feed(cenicafe, lines, unfinished).filter_map(report => match report {
+  read_feed(cenicafe, lines, unfinished).filter_map(report => match report {
     :lab(_, :failed(sample)) => sample
     else => none
   })
@@ -83,8 +87,8 @@ test "a failure counts once, whatever is around it and whether or not its line h
 
 test "a flawed failure is read whole, whatever is nested in it, and not before it has closed" {
   line = `{"type":"failed","id":71,"note":"a \"}\" \\","ppb":{"mold":NaN},"lot":"A"}`
-  expect parse_feed(cenicafe, "", line[..each(0..line.size)]) == []
-  expect parse_feed(cenicafe, "", line)
+  expect read_feed(cenicafe, "", line[..each(0..line.size)]) == []
+  expect read_feed(cenicafe, "", line)
     is [:unreadable(_, _), :lab(_, :failed(Sample { id: "71", lot: "A" }))]
 }
 
@@ -100,7 +104,7 @@ test "a mistyped movement's lots are read from a part or a list, whatever else i
   line = "\{\"type\":\"{each("split", "blend")}\",{written}\"from\":{from},\"into\":{into}\}"
   mixing = Mixing { from: [Mention { lot: "NaN" }], into: [Mention { lot: "12", to: "port" }] }
   expect parse(huila, line)[1..] == [:mistyped("huila", Mistyped { id, mixing, line })]
-  expect parse_feed(huila, "", line) == parse(huila, line)
+  expect read_feed(huila, "", line) == parse(huila, line)
 }
 
 test "any other line that can't be read is only refused" {

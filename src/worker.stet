@@ -41,7 +41,7 @@ shared port Intake = Inbox {
   ticket,
 }
 
-shared port Office = State { apply, due, mark_sent, mail_state, unseen, addressees }
+shared port Office = State { apply, due, mark_sent, mail_state, unseen, has_refused, addressees }
 shared port Roster = Parties { add, next }
 
 // Clearances that an earlier run left unsent wait for `is_current`, since a failure may have been
@@ -65,6 +65,10 @@ fn State.apply(edit self, batch: Batch) {
 fn State.unseen(self, take found: List<Report>) -> List<Report> {
   found.retain(report => not @desk.has_seen(report))
   found
+}
+
+fn State.has_refused(self, party: Party, line: Text) -> Bool {
+  party.role is :warehouse and @desk.refused_lines.has(party.name, line)
 }
 
 fn State.addressees(self) -> List<Party> { @desk.post.bags.keys() }
@@ -190,7 +194,14 @@ fn reader(top: Path, party: Party) {
 
     trouble.end()
     position = piece.next
-    found = Office.unseen(reports.parse_feed(party, piece.lines, piece.unfinished))
+    found = Office.unseen(
+      reports.parse_feed(
+        party,
+        piece.lines,
+        piece.unfinished,
+        line => Office.has_refused(party, line),
+      )
+    )
     Intake.add(found)
     if piece.is_last { Intake.feed_read(party, ticket) }
     inbox_changed.wake_all()
