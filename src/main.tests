@@ -7,8 +7,8 @@ import server/scenarios {
 }
 import ./lines { ack, blend, failed, passed, purchase, ship, split, transfer, withdraw }
 import ./old_journals {
-  bought_twice, mistyped, mistyped_and_failed, mistyped_blend, names_taken, overdrawn, refilled,
-  topped_up, withdrawn_early,
+  bought_twice, failed_with_no_id, mistyped, mistyped_and_failed, mistyped_blend, names_taken,
+  overdrawn, refilled, topped_up, withdrawn_early,
 }
 
 const huila = "warehouses/huila"
@@ -750,5 +750,52 @@ test "a line that an earlier version refused stays refused, and gets no second a
     expect ask(cauca, "C", 1) == unreported
     send(cauca, [withdraw("4", "1")])
     expect ask(cauca, "C", 1) == "cleared" and notices(cauca) == ["4 denied C", "5 cleared C"]
+  })
+}
+
+const failure_with_no_id = `{"type":"failed","lot":"C"}`
+
+test "a failure with no id holds its lot once, under a name that a retest can lift" with scenarios {
+  with_machine(() => {
+    process = start_with_stock()
+    for _ in 0..2 { send(cenicafe, [failure_with_no_id]) }
+    expect ask(huila, "C", 1) == "held by cenicafe/?1 on C"
+    expect process.stderr().count("sent a line that can't be read") == 1
+
+    send(cenicafe, [passed("C", ["cenicafe/?1"])])
+    send(cenicafe, [`{"type":"failed","id":null,"lot":"C"}`])
+    expect notices(huila) == ["1 hold C", "2 denied C", "3 lift C", "4 hold C"]
+
+    _ = restart(process)
+    expect ask(huila, "C", 1) == "held by cenicafe/?2 on C"
+    expect notices(huila)[4..] == ["4 hold C", "5 denied C"]
+    expect notices(cenicafe) == ["1 refused -", "2 refused -"]
+  })
+}
+
+test "an old folder's failure with no id gets its hold at the first start, whatever fails"
+    with scenarios {
+  set_time_limit(120s)
+  with_machine(() => {
+    write_journal(failed_with_no_id)
+    report(cenicafe, [failure_with_no_id])
+    expect run_command("status d") == CommandResult {
+      stdout: "bought 100000 g = 50000 g in stock + 50000 g shipped + 0 g lost\n",
+    }
+
+    expect run_command("departed d") == CommandResult {}
+
+    simulate(() => {
+      process = start_worker()
+      wait(1s)
+      process.signal(:kill)
+      _ = process.wait_for_exit(1m)
+    })
+
+    _ = start_worker()
+    wait(2s)
+    expect Set.of(notices(huila)) == Set.of(["2 hold C"]) and notices(cenicafe) == []
+    expect run_command("departed d").stdout
+      == "C: 50000 g left huila on request 4, and is held by cenicafe/?1 on C\n"
   })
 }

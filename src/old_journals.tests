@@ -101,3 +101,14 @@ pub const withdrawn_early: List<Text> = [
   `46413cc3 {"entries":[{"report":{"unreadable":[{"role":"warehouse","name":"cauca"},{"line":"{\"type\":\"withdraw\",\"id\":\"2\",\"purchase\":\"1\"}","why":"\"type\": must be purchase, split, blend, ship or ack"}]}},{"report":{"unreadable":[{"role":"warehouse","name":"cauca"},{"line":"{\"type\":\"roast\",\"id\":\"3\"}","why":"\"type\": must be purchase, split, blend, ship or ack"}]}}]}`,
   `ad3237ef {"entries":[{"sent":[{"role":"warehouse","name":"cauca"},[2,3]]}]}`,
 ]
+
+// C is cleared after a failure with no id.
+pub const failed_with_no_id: List<Text> = [
+  `d6c062af {"entries":[{"tracing":"booked_and_refused"},"heed_refills"]}`,
+  `d72671de {"entries":[{"report":{"lab":["cenicafe",{"type":"passed","id":"t1","lot":"C","retest_of":[]}]}}]}`,
+  `1afb8123 {"entries":[{"report":{"warehouse":["huila",{"type":"purchase","id":"1","lot":"C","grams":70000}]}},{"report":{"warehouse":["huila",{"type":"purchase","id":"2","lot":"U","grams":30000}]}}]}`,
+  `f41477f4 {"entries":[{"report":{"unreadable":[{"role":"lab","name":"cenicafe"},{"line":"{\"type\":\"failed\",\"lot\":\"C\"}","why":"\"id\": is needed"}]}}]}`,
+  `bb1ebbdd {"entries":[{"sent":[{"role":"lab","name":"cenicafe"},[1]]}]}`,
+  `63d6a418 {"entries":[{"report":{"warehouse":["huila",{"type":"ship","id":"4","lot":"C","grams":50000}]}}]}`,
+  `833db25d {"entries":[{"sent":[{"role":"warehouse","name":"huila"},[1]]}]}`,
+]
