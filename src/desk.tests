@@ -197,3 +197,73 @@ test "a withdrawal ends all of its purchases, but none that comes later, and no 
   expect desk.mail("cauca")
     == ["hold B: lab/1 on B, 0 g shipped", "refused 6: there is no refused purchase 1"]
 }
+
+// Reads a laboratory's feed as it stands after each byte of the line is written.
+fn Desk.hear_slowly(edit self, line: Str) {
+  for size in 0..=line.size {
+    for report in reports.parse_feed(party("lab"), "", line[..size], _ => false) {
+      @receive(report)
+    }
+  }
+
+  @hear("lab", [line])
+}
+
+fn Desk.tests_holding(self, lot: LotName) -> List<Text> {
+  @ledger.holds.on(lot).map(failure => failure.test)
+}
+
+test "whatever a failure has for an id, and whatever is around it, it holds its lot once" {
+  set_time_limit(120s)
+  (id, name) = each(
+    ("", "lab/?1"),
+    (`"id":null,`, "lab/?1"),
+    (`"id":NaN,`, "lab/?1"),
+    (`"id":["7"],`, "lab/?1"),
+    (`"id":7,`, "lab/7"),
+  )
+  lot = each(`"12"`, "12")
+  failure = `{"type":"failed",` + id + `"lot":` + lot + each("}", `,"ppb":NaN,}`)
+  other = `{"type":"passed","id":"6","lot":"B"}`
+  line = each("", other, other[..9]) + failure + each("", other, other[..9])
+
+  var desk = Desk.new()
+  if each(false, true) { desk.hear_slowly(line) }
+  desk.hear("lab", [line])
+  expect desk.tests_holding("12") == [name]
+}
+
+test "a lot that was retested is held again by any other line that says it failed" {
+  failure = `{"type":"failed","lot":"C"}`
+  lines: List<Text> = [
+    failure,
+    `{"type":"failed","id":"?1","lot":"C"}`,
+    `{"type":"failed", "lot":"C"}`,
+    `{"type":"failed","lot":"C","ppb":{"mold":9}}`,
+    `{"result":` + failure + `,"day":1}`,
+    `{"result":` + failure + `,"day":2}`,
+    `{"type":"pas` + failure,
+  ]
+
+  // The second line names its test as the worker does, so after another it's the same test.
+  (first, second) = (each(0..lines.size), each(0..lines.size))
+  var desk = Desk.new()
+  desk.hear("lab", [lines[first]])
+  desk.hear("lab", [passed("C", ["lab/?1"]), lines[second]])
+  expect desk.tests_holding("C") == if first == second or second == 1 { [] } else { ["lab/?2"] }
+}
+
+test "each laboratory's failures with no id are numbered in order, and hide none that has an id" {
+  var desk = Desk.new()
+  for report in reports.parse(Party { role: :lab, name: "other" }, `{"type":"failed","lot":"A"}`) {
+    desk.receive(report)
+  }
+
+  desk.hear("lab", [
+    `{"type":"failed","lot":"A","also":[{"type":"failed","id":"7","lot":"B"}]}`,
+    `{"type":"passed","lot":"C"}`,
+    `{"type":"failed","lot":"B"}{"type":"failed","lot":"A"}`,
+  ])
+  expect desk.tests_holding("A") == ["other/?1", "lab/?1", "lab/?3"]
+  expect desk.tests_holding("B") == ["lab/7", "lab/?2"] and desk.tests_holding("C") == []
+}

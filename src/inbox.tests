@@ -28,6 +28,18 @@ test "a request waits for a later pass over every laboratory, and their results 
   expect inbox.take_batch(9).entries == entries(bought + request)
 }
 
+test "all that a laboratory's line yields, but its refusal, goes ahead of the warehouses' reports" {
+  bought = reports.parse(huila, purchase("A", 1))
+  found = reports.parse(
+    cenicafe,
+    each(`{"type":"failed","id":7,"lot":"A"}`, `{"type":"failed","lot":"A"}`),
+  )
+  var inbox = Inbox.new()
+  inbox.add(bought + found)
+  expect found.size == 2
+    and inbox.take_batch(9).entries == entries(found[1..] + bought + found[..1])
+}
+
 test "a request also waits for a search for new laboratories" {
   var inbox = Inbox.new()
   inbox.parties_listed([], inbox.ticket())
