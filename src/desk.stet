@@ -9,7 +9,8 @@ import ./parking { Origin }
 import ./post { Post }
 import ./refused_lines { RefusedLines }
 import ./reports {
-  Grams, LabReport, LotName, Mistyped, Part, Party, PartyName, Report, Request, WarehouseReport,
+  Grams, LabReport, LotName, Mistyped, Part, Party, PartyName, Report, Request, Unnamed,
+  WarehouseReport,
 }
 import ./stock { Movement }
 
@@ -23,6 +24,8 @@ pub type Desk {
   pub readonly shipments: List<Shipment> = [],
   seen: Set<Report> = Set(),
   pub readonly refused_lines: RefusedLines = RefusedLines.new(),
+  // The number of each laboratory's latest failure with no id.
+  unnamed: Map<PartyName, Int> = Map(),
 }
   // Every warehouse with held coffee has been told, and every hold that has ended has been lifted.
   claim every lot: LotName { @post.is_up_to_date(@ledger, lot) }
@@ -102,6 +105,7 @@ pub fn Desk.receive(edit self, report: Report) {
       if sender.role is :warehouse { @refused_lines.add(sender.name, sent.line) }
     }
     :mistyped(name, sent) => @receive_mistyped(name, sent)
+    :unnamed(name, sent) => @receive_unnamed(name, sent)
   }
 }
 
@@ -116,8 +120,9 @@ spec fn Desk.has_taken_in(self, report: Report, earlier: Desk) -> Bool {
   }
     and every failure: Failure {
       now.holds.failed.has(failure)
-        == (before.holds.failed.has(failure) or meaning.finds(report, failure))
+        == (before.holds.failed.has(failure) or meaning.finds(report, failure, @unnamed))
     }
+    and (if report is :unnamed(lab, _) { @unnamed.has(lab) } else { true })
     and every failure: Failure {
       now.holds.lifted.has(failure)
         == (before.holds.lifted.has(failure) or meaning.overturns(report, failure))
@@ -266,6 +271,19 @@ fn Desk.receive_from_lab(edit self, lab: PartyName, report: LabReport) {
     :failed(sample) => @ledger.fail_test(Failure { lot: sample.lot, test: "{lab}/{sample.id}" })
   }
 
+  @post.update_all(@ledger, touched)
+}
+
+fn Desk.receive_unnamed(edit self, lab: PartyName, sent: Unnamed) {
+  claim @has_taken_in(:unnamed(lab, sent), old self)
+
+  // It isn't taken for an earlier test, which may have been lifted.
+  claim before Ledger.fail_test(books, failure) { not books.holds.failed.has(failure) }
+
+  var number = (@unnamed.get(lab) else 0) + 1
+  while @ledger.holds.failed.has(Failure { lot: sent.lot, test: "{lab}/?{number}" }) { number += 1 }
+  @unnamed[lab] = number
+  touched = @ledger.fail_test(Failure { lot: sent.lot, test: "{lab}/?{number}" })
   @post.update_all(@ledger, touched)
 }
 

@@ -30,7 +30,7 @@ pub type Inbox {
   }
   claim every method except [parties_listed] { @listed == old @listed }
 
-spec fn is_result(entry: Entry) -> Bool { entry is :report(:lab(_, _)) }
+spec fn is_result(entry: Entry) -> Bool { entry is :report(:lab(_, _) | :unnamed(_, _)) }
 spec fn is_request(report: Report) -> Bool { report is :warehouse(_, :ship(_)) }
 spec fn as_entries(found: [Report]) -> [Entry] { found.map(report => Entry.report(report)) }
 
@@ -75,16 +75,17 @@ pub fn Inbox.backlog_ahead_of(self, role: Role) -> Int {
 pub fn Inbox.add(edit self, take found: List<Report>) {
   // Each report goes to the end of one queue, and every request has to wait.
   claim @results.items()
-    == (old @results).items() + as_entries((old found).filter(each => each is :lab(_, _)))
+    == (old @results).items() + as_entries((old found).filter(each => is_result(:report(each))))
   claim @requests.items() == (old @requests).items() + (old found).filter(each => is_request(each))
   claim @others.items()
-    == (old @others).items()
-      + as_entries((old found).filter(each => each is not :lab(_, _) and not is_request(each)))
+    == (old @others).items() + as_entries(
+      (old found).filter(each => not is_result(:report(each)) and not is_request(each))
+    )
   claim @released == old @released
 
   for report in take found {
     match report {
-      :lab(_, _) => @results.push_back(:report(report))
+      :lab(_, _) | :unnamed(_, _) => @results.push_back(:report(report))
       :warehouse(_, :ship(_)) => @requests.push_back(report)
       else => @others.push_back(:report(report))
     }

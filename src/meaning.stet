@@ -98,10 +98,15 @@ pub spec fn asks(report: Report, origin: Origin, lot: LotName, grams: Grams) -> 
     and request.grams == grams
 }
 
-pub spec fn finds(report: Report, failure: Failure) -> Bool {
-  report is :lab(lab, :failed(sample))
-    and failure.lot == sample.lot
-    and failure.test == "{lab}/{sample.id}"
+// A failure with no id is named by its laboratory's number.
+pub spec fn finds(report: Report, failure: Failure, numbers: Map<PartyName, Int>) -> Bool {
+  match report {
+    :lab(lab, :failed(sample)) => failure.lot == sample.lot and failure.test == "{lab}/{sample.id}"
+    :unnamed(lab, unnamed) => failure.lot == unnamed.lot
+      and numbers.get(lab) is some(number)
+      and failure.test == "{lab}/?{number}"
+    else => false
+  }
 }
 
 pub spec fn overturns(report: Report, failure: Failure) -> Bool {

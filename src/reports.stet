@@ -1,5 +1,7 @@
 // What warehouses and laboratories tell the worker, one JSON object to a line.
+import codec
 import json { Json }
+import sha256
 
 pub type LotName = Text where not it.is_empty(), "can't be empty"
 pub type Grams = Int where it >= 1
@@ -61,12 +63,16 @@ pub data Unreadable { line: Text, why: Text }
 // A split or a blend in a line that can't be read.
 pub data Mistyped { id: Text?, mixing: Mixing, line: Text }
 
+// A failed test with no id. The fingerprint tells a repeat from another test of the same lot.
+pub data Unnamed { lot: LotName, fingerprint: Text }
+
 // One line of a feed, or what was picked out of one, with its sender.
 pub type Report =
   | warehouse(PartyName, WarehouseReport)
   | lab(PartyName, LabReport)
   | unreadable(Party, Unreadable)
   | mistyped(PartyName, Mistyped)
+  | unnamed(PartyName, Unnamed)
 
 pub WarehouseReport is Json { tag = :member("type") }
 pub LabReport is Json { tag = :member("type") }
@@ -81,21 +87,49 @@ pub fn parse(sender: Party, line: [u8]) -> List<Report> {
 
 // Returns what can be picked out of a line that can't be read.
 fn salvage(sender: Party, line: Str) -> List<Report> {
-  if sender.role is :warehouse {
-    movement = mistyped_movement(line) else return []
-    return [:mistyped(sender.name, movement)]
+  match sender.role {
+    :warehouse => {
+      movement = mistyped_movement(line) else return []
+      [:mistyped(sender.name, movement)]
+    }
+    :lab => failures_in(sender.name, line)
   }
+}
 
+fn failures_in(lab: PartyName, line: Str) -> List<Report> {
   // Whatever its type, a result may be a failure, so it counts as one if it names its lot.
-  if (json.try_decode<Sample>(line) else flawed_failure(line)) is some(sample) {
-    return [:lab(sender.name, :failed(sample))]
+  if (json.try_decode<Sample>(line) else named_failure(line)) is some(sample) {
+    return [:lab(lab, :failed(sample))]
   }
 
   // Results may have run together, or into what a crash left.
-  line.split('{').filter_map(piece => {
+  pieces = line.split('{').filter_map(piece => {
     (members, some(_)) = piece.cut('}') else return none
-    Report.lab(sender.name, :failed(try flawed_failure("\{{members}\}")))
+    "\{{members}\}"
   })
+
+  pieces.filter_map(piece => Report.lab(lab, :failed(try named_failure(piece))))
+    + unnamed_failures(line, pieces).map(failure => Report.unnamed(lab, failure))
+}
+
+fn named_failure(text: Str) -> Sample? {
+  (some(id), lot) = try flawed_failure(text) else return none
+  Sample { id, lot }
+}
+
+fn unnamed_failures(line: Str, take objects: List<Text>) -> Set<Unnamed> {
+  // A line can be read as soon as its first object has closed, so what follows may yet grow.
+  size = first_object_size(line)
+  start = line[..size else line.size]
+  var hash = sha256.Sha256.new()
+  hash.add(start)
+
+  // The first object is tried whole too, since something may be nested in it.
+  if size is not none { objects.insert(0, start) }
+  Set.of(objects.filter_map(object => {
+    (none, lot) = try flawed_failure(object) else return none
+    Unnamed { lot, fingerprint: codec.hex(hash.digest_with(object)) }
+  }))
 }
 
 fn parse_any(text: [u8]) -> json.Doc? {
@@ -122,12 +156,12 @@ fn mentions_in(node: json.Node) -> List<Mention> {
   })
 }
 
-// Reads an object that says it's a failure, and forgives what other programs' JSON often gets
-// wrong.
-fn flawed_failure(text: Str) -> Sample? {
+// Reads the id and the lot of an object that says it's a failure, and forgives what other programs'
+// JSON often gets wrong.
+fn flawed_failure(text: Str) -> (Text?, LotName)? {
   object = try parse_any(json.make_strict(text, :null))
   if object.at("type").as_text() != "failed" { return none }
-  Sample { id: try name_in(object.at("id")), lot: try lot_in(object.root()) }
+  (name_in(object.at("id")), try lot_in(object.root()))
 }
 
 fn lot_in(object: json.Node) -> LotName? { LotName.of(try name_in(object.at("lot"))) }

@@ -162,6 +162,8 @@ fn log_entry(entry: Entry) {
   match entry {
     :report(:lab(lab, :failed(sample))) =>
       Log.line("lot {sample.lot} failed test {lab}/{sample.id}")
+    :report(:unnamed(lab, failure)) =>
+      Log.line("lot {failure.lot} failed a test of {lab}'s that has no id")
     :report(:unreadable(sender, line)) =>
       Log.line("{sender.name} sent a line that can't be read: {line.why}")
     else => {}
