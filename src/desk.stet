@@ -10,7 +10,7 @@ import ./post { Post }
 import ./refused_lines { RefusedLines }
 import ./reports {
   Grams, LabReport, LotName, Mistyped, Part, Party, PartyName, Report, Request, Unnamed,
-  WarehouseReport,
+  WarehouseReport, Withdrawal,
 }
 import ./stock { Movement }
 
@@ -320,17 +320,11 @@ fn Desk.receive_from_warehouse(edit self, warehouse: PartyName, report: Warehous
         }))
       }
     }
-    :withdraw(withdrawal) => if not @ledger.withdraw(Origin {
-      warehouse,
-      id: withdrawal.purchase,
-    }) {
-      @post.answer(
-        Party.warehouse(warehouse),
-        :refused(Refused {
-          id: withdrawal.id,
-          why: "there is no refused purchase {withdrawal.purchase}",
-        }),
-      )
+    :withdraw(Withdrawal { id, purchase }) => {
+      if not @ledger.withdraw(Origin { warehouse, id: purchase }) {
+        why = "there is no refused purchase {purchase}"
+        @post.answer(Party.warehouse(warehouse), :refused(Refused { id, why }))
+      }
     }
   }
 }
@@ -361,6 +355,11 @@ fn Desk.move(edit self, origin: Origin, movement: Movement) {
 // Its line has had the refusal, so this gets no answer.
 fn Desk.receive_mistyped(edit self, warehouse: PartyName, mistyped: Mistyped) {
   claim @has_taken_in(:mistyped(warehouse, mistyped), old self)
+
+  // It only takes the place of its own warehouse's movement, under its own id.
+  claim before Ledger.refuse_mistyped(_, replaced, _) {
+    replaced?.id == mistyped.id and (replaced?.warehouse else warehouse) == warehouse
+  }
 
   is_corrected = @has_corrected(warehouse, mistyped)
   touched = @ledger.follow(mistyped.mixing)

@@ -196,12 +196,8 @@ pub fn parse_feed(
   size = first_object_size(last) else return found
 
   // If more follows, the line will be refused once it ends, but its failures can't wait for that.
-  found
-    + if size == last.size {
-      parse_again(sender, last, was_refused)
-    } else {
-      salvage(sender, last.utf8_lossy())
-    }
+  if size < last.size { return found + salvage(sender, last.utf8_lossy()) }
+  found + parse_again(sender, last, was_refused)
 }
 
 // A line that was refused gets no second answer. An earlier version may have refused it in other
