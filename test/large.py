@@ -50,6 +50,17 @@ def tip_in(n):
     yield {"type": "blend", "id": f"r{n}", "from": [delivery], "into": silo}
 
 
+def doubt(n):
+    yield {"type": "blend", "id": f"m{n}", "from": {"lot": f"X{n}"}, "into": {"lot": f"S{n}"}}
+    yield {"type": "purchase", "id": f"d{n}", "lot": f"S{n}", "grams": 10}
+
+
+def cure(n):
+    source, made = {"lot": f"U{n}", "grams": 10}, {"lot": f"M{n}", "grams": 10}
+    yield {"type": "blend", "id": f"m{n}", "from": [source], "into": made}
+    yield {"type": "withdraw", "id": f"w{n}", "purchase": f"d{n}"}
+
+
 report_rounds(top_up)
 report("labs/lab", ({"type": "passed", "id": f"t{n}", "lot": f"P{n}"} for n in range(ROUNDS)))
 worker = subprocess.Popen([PROGRAM, "run", "d", "--repeat", "1h"])
@@ -78,6 +89,22 @@ try:
     report("labs/lab", ({"type": "passed", "id": f"u{n}", "lot": f"U{n}"} for n in range(ROUNDS)))
     report_rounds(lambda n: [{"type": "ship", "id": f"z{n}", "lot": f"S{n}", "grams": 1}])
     wait_for("cleared again", lambda: count_notices("cleared") == 2 * ROUNDS)
+
+    # Every silo gets a mistyped top-up and a second purchase, which are then corrected and withdrawn.
+    report_rounds(doubt)
+    wait_for("refused again", lambda: count_notices("refused") == 3 * ROUNDS)
+    assert run("status").count("refused purchase") == ROUNDS
+    report(WAREHOUSES[0], [{"type": "ship", "id": "doubted", "lot": f"S{ROUNDS - 1}", "grams": 1}])
+    wait_for("denied again", lambda: count_notices("denied") == 2)
+
+    report_rounds(cure)
+    wait_for("withdrawn", lambda: "refused purchase" not in run("status"))
+    report_rounds(lambda n: [{"type": "ship", "id": f"y{n}", "lot": f"S{n}", "grams": 1}])
+    wait_for("cured", lambda: count_notices("cleared") == 3 * ROUNDS)
+
+    # The first warehouse has asked for the last silo, so now two know of that one as well.
+    report("labs/lab", [{"type": "failed", "lot": "P0"}])
+    wait_for("held again", lambda: count_notices("hold") == 4 * ROUNDS - 1)
 finally:
     worker.kill()
     worker.wait()
