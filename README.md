@@ -8,7 +8,7 @@ Build it with `stet build -o tmp/lotholds`.
 |-|-|
 | `lotholds run FOLDER [--repeat 5m]` | Runs the worker. It's safe to kill at any time |
 | `lotholds departed FOLDER` | Lists the affected lots that have already left |
-| `lotholds status FOLDER` | Shows the books, failed tests, parked movements and unacknowledged notices |
+| `lotholds status FOLDER` | Shows the books, failed tests, parked movements, refused purchases and unacknowledged notices |
 
 ## Try it
 
@@ -54,6 +54,7 @@ Every report has a `type`, and an `id` that its sender chooses. A report that's 
 | | `blend` | `from` (a list of parts), `into` (a part), optional `loss` |
 | | `ship` | `lot`, `grams` |
 | | `ack` | `notice`, the number of a hold or a lift |
+| | `withdraw` | `purchase`, the id of a refused purchase |
 | a laboratory | `failed` | `lot` |
 | | `passed` | `lot`, optional `retest_of`, which lists the lot's failed tests that it lifts, as in `["cenicafe/t3"]` |
 
@@ -74,17 +75,39 @@ To correct a slip, the same warehouse reports a different split or blend under t
 
 A lot that a second report has bought or made may have coffee in it that the books don't show. So it goes on getting holds after they've used it up.
 
+A warehouse's line that can't be read gets one refusal, and counts as a refused movement if it's one JSON object (NaN is forgiven), its `type` is `split` or `blend`, and its `from` and `into` each name a lot, in a part or a list of parts. Its grams and loss don't matter. A number for `id` or `lot` counts as its digits, and a valid `to` counts too. One with no id in text or as a number corrects nothing, and can't be corrected.
+
+## Refused purchases
+
+A purchase that's refused because its name is taken counts as an unreported source of that lot. The lot, and all that's made from it earlier or later, are denied to every warehouse, and no pass cures that. `status` lists each one, oldest first, as in `refused purchase: cauca/1 of S`.
+
+If none of that coffee is in the lot, the buyer reports `{"type":"withdraw","id":"3","purchase":"1"}`. That withdraws all of its refused purchases with the id 1, and changes no grams and no holds. It gets no answer, unless there's no such purchase, when it's refused.
+
+## Failures with no id
+
+A `failed` that names its lot, but has no id in text or as a number, is refused and logged, and holds the lot all the same. Such tests are named `LAB/?1`, `LAB/?2` and so on, in the order that they're read from that laboratory, and a retest lifts one by that name. An exactly repeated line counts once, even after its retest.
+
+## Limits
+
+- Any other line that can't be read is only refused, unless a failure with an id can be picked out of it. An unfinished last line waits. Neither stops requests.
+- Requests go ahead of a warehouse's feed that's broken, or stuck for 10 s. A top-up in that feed isn't heeded until it can be read.
+- Sending a first report again doesn't take back its correction, since it's a repeat. Use a new id.
+- Histories of tens of thousands of blends aren't expected. With one, denied requests can delay every warehouse's holds by seconds (see Size).
+
 ## Upgrading
 
-In a folder from an earlier version, the answers that were given stand, and notices keep their numbers. The first start sends the holds that the earlier version missed. Once this worker has run there, an earlier version calls the journal damaged and stops.
+In a folder from an earlier version, the answers that were given stand, and notices keep their numbers. Its refused purchases count from the first start. So do its mistyped movements and its failures with no id, if their lines are still in their feeds, and a correction that was already made still counts. That start sends the holds that the earlier version missed. Until then `status` and `departed` print as before, but for the refused purchases.
+
+A `withdraw` that an earlier version refused stays refused, so send it again under a new id. Once this worker has run there, an earlier version calls the journal damaged and stops.
 
 ## What's proved
 
 The proofs begin at a report that has been parsed, and end at the notices that are handed over to be written. They don't say that the worker never panics, or how soon anything happens.
 
 **Shipping**
-- A request is cleared only if every lot in its history is on the books, every purchase in that history has passed, and none of those lots has a failed test that still stands. A denial always has a cause.
-- That history runs through the booked movements and the refused ones that haven't been corrected. This is so from the moment that the worker has opened its folder, and it never writes the old rule to the journal. It leaves out a second purchase under a lot's name, and a line that can't be read.
+- A request is cleared only if every lot in its history is on the books, every purchase in that history has passed, and none of those lots has a failed test or a refused purchase that still stands. A denial always has a cause.
+- That history runs through the booked movements and the refused ones that haven't been corrected, including those that were picked out of mistyped lines. This is so from the moment that the worker has opened its folder, and it never writes an old rule to the journal. Whether a mistyped one had been corrected before it was picked out is only tested.
+- A purchase under a name that's taken stands until its own warehouse withdraws that id. A withdrawal ends no other warehouse's or id's, and changes no grams, holds or passes.
 - A lot that's used up can't ship, and nor can a parked movement's new lots.
 
 **The books**
@@ -93,6 +116,7 @@ The proofs begin at a report that has been parsed, and end at the notices that a
 
 **Holds**
 - A failed test that stands covers its lot and every lot that was reported to contain some of it, however far down, and whether the movement was booked, parked or refused. It covers no other lot.
+- A failure with no id, once it's picked out of its line, is a failed test of its lot, under a name that no earlier failure of that lot has.
 - A retest lifts the holds that it names, and no others. Nothing else ends a hold.
 - Each warehouse that has named a held lot, or been sent it, has a hold that names every failed test on it. That leaves out a lot that's used up on the books, unless the warehouse shipped some or a second report bought or made the lot. No other party gets a hold.
 - A hold is due at every repeat until that very notice is acknowledged or replaced. Once no failed test is left, so is the lift.
@@ -109,8 +133,8 @@ Each line of the journal has a checksum. That a movement balances and has enough
 
 ## What's only tested
 
-- Reading the feeds, parsing reports and picking failures out of flawed lines, and the words of notices, `departed` and `status`.
-- That every purchase, request and acknowledgment reaches the rules above, and each answer its sender. Which reason a denial gives, that a corrected movement stops counting, that a clean lot in stock is cleared, and a hold's `shipped`. Most of those are compared with a slow model on shuffled reports.
+- Reading the feeds, parsing reports, picking failures and movements out of flawed lines and telling their repeats, the numbering of failures with no id, and the words of notices, `departed` and `status`.
+- That every purchase, request and acknowledgment reaches the rules above, and each answer its sender. Which reason a denial gives, that a corrected movement stops counting, that a clean lot in stock is cleared, that a withdrawal is refused only if it has nothing to withdraw, and a hold's `shipped`. Most of those are compared with a slow model on shuffled reports.
 - That the inbox's and the readers' proofs add up to a request waiting for every report that was already written, that a warehouse is only passed over while its feed is broken or stuck, and that an unsent clearance waits for the results after a restart.
 - When repeats happen, that one warehouse's flood or broken files don't hold up another's holds, and that a restart gives the same answers. These run on a simulated machine with crashes, power cuts and failing disks, and in the scripts in test/.
 - That a damaged journal stops the worker, that an upgrade leaves old answers alone, and that a restart finds where each new rule began.
@@ -119,4 +143,4 @@ Each line of the journal has a checksum. That a movement balances and has enough
 
 Nothing is ever archived, and every command replays the journal. A million reports took about 1 GB of memory and 5 s to replay, and a failure then reached a chain of 250,000 blends in 100 warehouses in about a second. A request that's denied for a missing test or an unreported source searches all of its lot's history that no earlier search found to have passed, so many of those on one very long chain are slow. 1,000 of them on a chain of 25,000 blends took 10 s, in which no hold went out. Topping a lot up with unknown or untested coffee means that it, and all that was made from it, are searched again. 5,000 such top-ups at the head of a growing chain, each followed by a pass and a request at its end, took 3 s in all.
 
-Requests wait for every feed, so a long upload from one warehouse delays everyone's answers until it has been read. Lines have no limit, and one that can't be read is kept whole in the journal and in its refusal. A feed with 190 MB of zeros in it made a journal of 1.1 GB.
+Requests wait for every feed, so a long upload from one warehouse delays everyone's answers until it has been read. Lines have no limit, and one that can't be read is kept whole in the journal and in its refusal. A feed with 190 MB of zeros in it made a journal of 1.1 GB. A mistyped movement with a list on both sides takes memory for each pair of lots, so 3,000 into 3,000 took 650 MB, from a line of 100 KB.
