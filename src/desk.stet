@@ -278,7 +278,11 @@ fn Desk.receive_unnamed(edit self, lab: PartyName, sent: Unnamed) {
   claim @has_taken_in(:unnamed(lab, sent), old self)
 
   // It isn't taken for an earlier test, which may have been lifted.
-  claim before Ledger.fail_test(books, failure) { not books.holds.failed.has(failure) }
+  claim every failure: Failure {
+    if meaning.finds(:unnamed(lab, sent), failure, @unnamed) {
+      not (old @ledger).holds.failed.has(failure)
+    }
+  }
 
   var number = (@unnamed.get(lab) else 0) + 1
   while @ledger.holds.failed.has(Failure { lot: sent.lot, test: "{lab}/?{number}" }) { number += 1 }
