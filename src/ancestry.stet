@@ -22,14 +22,14 @@ pub type Ancestry {
   pub readonly passed: Set<LotName> = Set(),
   // The lots whose whole history was found to be sound, at which a search can stop. A pass is never
   // taken back (a later failure is a hold), so only a refused report can put one in doubt again.
-  pub readonly vouched: Set<LotName> = Set(),
+  pub readonly trusted: Set<LotName> = Set(),
 }
   claim every _, from in @sources {
     every source in from { @sources.has(source) }
   }
-  claim every lot in @vouched { @is_sound(lot) }
+  claim every lot in @trusted { @is_sound(lot) }
   claim every source: LotName, lot: LotName {
-    if @vouched.has(lot) and @is_source(source, lot) { @vouched.has(source) }
+    if @trusted.has(lot) and @is_source(source, lot) { @trusted.has(source) }
   }
 
 pub fn Ancestry.new() -> Ancestry { Ancestry {} }
@@ -75,11 +75,11 @@ pub spec fn Ancestry.is_sound(self, lot: LotName) -> Bool {
   @is_reported(lot) and (@passed.has(lot) or not @sources[lot].is_empty())
 }
 
-pub proof fn vouching_covers_ancestors(ancestry: Ancestry, line: [LotName]) {
-  require ancestry.is_line(line) and ancestry.vouched.has(line[line.size - 1])
+pub proof fn trust_covers_ancestors(ancestry: Ancestry, line: [LotName]) {
+  require ancestry.is_line(line) and ancestry.trusted.has(line[line.size - 1])
   claim ancestry.is_sound(line[0])
 
-  if line.size > 1 { vouching_covers_ancestors(ancestry, line[..line.size - 1]) }
+  if line.size > 1 { trust_covers_ancestors(ancestry, line[..line.size - 1]) }
 }
 
 proof fn line_is_history(ancestry: Ancestry, line: Line, lots: [LotName]) {
@@ -125,7 +125,7 @@ pub fn Ancestry.pass(edit self, lot: LotName) { @passed.add(lot) }
 
 pub fn Ancestry.set_tracing(edit self, tracing: Tracing) {
   @tracing = tracing
-  @vouched = Set()
+  @trusted = Set()
 }
 
 // `children` leads from each lot to at least those that it went into.
@@ -144,7 +144,7 @@ pub fn Ancestry.add_refused(
 
   made = mixing.into.map(part => part.lot)
   if @tracing is not :booked_only
-      and made.any(lot => @vouched.has(lot))
+      and made.any(lot => @trusted.has(lot))
       and not @unsound(mixing.from.map(part => part.lot)).is_empty() {
     @doubt(made, children)
   }
@@ -178,22 +178,22 @@ pub spec fn Ancestry.is_within(self, children: Map<LotName, Set<LotName>>) -> Bo
   }
 }
 
-// Stops vouching for these lots and for all that was made from them.
+// Stops trusting these lots and all that was made from them.
 fn Ancestry.doubt(edit self, lots: [LotName], children: Map<LotName, Set<LotName>>) {
   proved require @is_within(children)
-  claim every lot in lots { not @vouched.has(lot) }
+  claim every lot in lots { not @trusted.has(lot) }
 
   var waiting = copy lots
   while waiting.pop() is some(next) {
-    invariant every lot in lots { waiting.has(lot) or not @vouched.has(lot) }
-    invariant every lot in @vouched { (old @vouched).has(lot) }
+    invariant every lot in lots { waiting.has(lot) or not @trusted.has(lot) }
+    invariant every lot in @trusted { (old @trusted).has(lot) }
     invariant every a: LotName, b: LotName {
-      if (old @vouched).has(a) and has(children, a, b) and @vouched.has(b) {
-        @vouched.has(a) or waiting.has(b)
+      if (old @trusted).has(a) and has(children, a, b) and @trusted.has(b) {
+        @trusted.has(a) or waiting.has(b)
       }
     }
 
-    if @vouched.swap_remove(next) and children.get(next) is some(made) {
+    if @trusted.swap_remove(next) and children.get(next) is some(made) {
       waiting.append(made.keys())
     }
   }
@@ -202,27 +202,27 @@ fn Ancestry.doubt(edit self, lots: [LotName], children: Map<LotName, Set<LotName
 // Returns the lots in the history of these that are unknown, or are purchases with no pass.
 pub fn Ancestry.unsound(edit self, lots: [LotName]) -> List<LotName> {
   claim if result.is_empty() {
-    every lot in lots { @vouched.has(lot) }
+    every lot in lots { @trusted.has(lot) }
   }
 
   claim every lot in result { (old self).is_in_history(lot, lots) and not @is_sound(lot) }
-  claim identical(self, Ancestry { ..old self, vouched: @vouched })
+  claim identical(self, Ancestry { ..old self, trusted: @trusted })
 
-  found = @unvouched_ancestors(lots)
+  found = @untrusted_ancestors(lots)
   missing = found.keys().filter(lot => {
     @is_unknown(lot) or (@sources[lot].is_empty() and not @passed.has(lot))
   })
 
-  if missing.is_empty() { @vouched.add_all(found) }
+  if missing.is_empty() { @trusted.add_all(found) }
   missing
 }
 
-// These include the lots themselves, unless they're vouched for.
-fn Ancestry.unvouched_ancestors(self, lots: [LotName]) -> Set<LotName> {
+// These include the lots themselves, unless they're trusted.
+fn Ancestry.untrusted_ancestors(self, lots: [LotName]) -> Set<LotName> {
   claim every lot in result { @is_in_history(lot, lots) }
-  claim every lot in lots { result.has(lot) or @vouched.has(lot) }
+  claim every lot in lots { result.has(lot) or @trusted.has(lot) }
   claim every source: LotName, lot: LotName {
-    if result.has(lot) and @is_source(source, lot) { result.has(source) or @vouched.has(source) }
+    if result.has(lot) and @is_source(source, lot) { result.has(source) or @trusted.has(source) }
   }
 
   prove every lot in lots { @is_in_history(lot, lots) } by {
@@ -233,14 +233,14 @@ fn Ancestry.unvouched_ancestors(self, lots: [LotName]) -> Set<LotName> {
   while waiting.pop() is some(next) {
     invariant every lot in found { @is_in_history(lot, lots) }
     invariant every lot in waiting { @is_in_history(lot, lots) }
-    invariant every lot in lots { found.has(lot) or waiting.has(lot) or @vouched.has(lot) }
+    invariant every lot in lots { found.has(lot) or waiting.has(lot) or @trusted.has(lot) }
     invariant every source: LotName, lot: LotName {
       if found.has(lot) and @is_source(source, lot) {
-        found.has(source) or waiting.has(source) or @vouched.has(source)
+        found.has(source) or waiting.has(source) or @trusted.has(source)
       }
     }
 
-    if @vouched.has(next) or not found.add(next) { continue }
+    if @trusted.has(next) or not found.add(next) { continue }
     proof sources_are_in_history(self, next, lots)
     if @sources.get(next) is some(booked) { waiting.extend(booked) }
     if @tracing is not :booked_only { waiting.append(@refusals.sources_of(next)) }

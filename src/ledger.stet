@@ -169,12 +169,12 @@ pub spec fn Ledger.is_clean(self, lot: LotName) -> Bool {
 }
 
 proof fn ancestor_is_clean(ledger: Ledger, lot: LotName, line: [LotName]) {
-  require ledger.ancestry.vouched.has(lot)
+  require ledger.ancestry.trusted.has(lot)
   require every failure: Failure { not ledger.holds.covers(failure, lot) }
   claim if ledger.ancestry.is_line(line) and line[line.size - 1] == lot { ledger.is_clean(line[0]) }
 
   if ledger.ancestry.is_line(line) and line[line.size - 1] == lot {
-    ancestry.vouching_covers_ancestors(ledger.ancestry, line)
+    ancestry.trust_covers_ancestors(ledger.ancestry, line)
     prove every failure in ledger.holds.failed {
       failure.lot != line[0] or ledger.holds.lifted.has(failure)
     } by {
