@@ -102,7 +102,7 @@ pub fn Desk.receive(edit self, report: Report) {
     :lab(name, sent) => @receive_from_lab(name, sent)
     :unreadable(sender, sent) => {
       @post.answer(sender, :refused(Refused { line: sent.line, why: sent.why }))
-      if sender.role is :warehouse { @refused_lines.add(sender.name, sent.line) }
+      @refused_lines.add(sender, sent.line)
     }
     :mistyped(name, sent) => @receive_mistyped(name, sent)
     :unnamed(name, sent) => @receive_unnamed(name, sent)
@@ -268,7 +268,10 @@ fn Desk.receive_from_lab(edit self, lab: PartyName, report: LabReport) {
 
   touched = match report {
     :passed(pass) => @ledger.pass_test(pass.lot, pass.retest_of)
-    :failed(sample) => @ledger.fail_test(Failure { lot: sample.lot, test: "{lab}/{sample.id}" })
+    :failed(sample) | :recall(sample) => @ledger.fail_test(
+      Failure { lot: sample.lot, test: "{lab}/{sample.id}" },
+      is_recall: report is :recall(_),
+    )
   }
 
   @post.update_all(@ledger, touched)
@@ -287,7 +290,7 @@ fn Desk.receive_unnamed(edit self, lab: PartyName, sent: Unnamed) {
   var number = (@unnamed.get(lab) else 0) + 1
   while @ledger.holds.failed.has(Failure { lot: sent.lot, test: "{lab}/?{number}" }) { number += 1 }
   @unnamed[lab] = number
-  touched = @ledger.fail_test(Failure { lot: sent.lot, test: "{lab}/?{number}" })
+  touched = @ledger.fail_test(Failure { lot: sent.lot, test: "{lab}/?{number}" }, sent.is_recall)
   @post.update_all(@ledger, touched)
 }
 

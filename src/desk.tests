@@ -1,5 +1,5 @@
 import ./views
-import ./lines { ack, blend, failed, passed, purchase, ship, split, transfer, withdraw }
+import ./lines { ack, blend, failed, passed, purchase, recall, ship, split, transfer, withdraw }
 
 fn party(name: PartyName) -> Party {
   Party { role: if name == "lab" { :lab } else { :warehouse }, name }
@@ -223,7 +223,8 @@ test "whatever a failure has for an id, and whatever is around it, it holds its 
     (`"id":7,`, "lab/7"),
   )
   lot = each(`"12"`, "12")
-  failure = `{"type":"failed",` + id + `"lot":` + lot + each("}", `,"ppb":NaN,}`)
+  (kind, word) = each((`{"type":"failed",`, "failed"), (`{"type":"recall",`, "recalled"))
+  failure = kind + id + `"lot":` + lot + each("}", `,"ppb":NaN,}`)
   other = `{"type":"passed","id":"6","lot":"B"}`
   line = each("", other, other[..9]) + failure + each("", other, other[..9])
 
@@ -231,6 +232,7 @@ test "whatever a failure has for an id, and whatever is around it, it holds its 
   if each(false, true) { desk.hear_slowly(line) }
   desk.hear("lab", [line])
   expect desk.tests_holding("12") == [name]
+  expect views.status(desk)[1..] == ["{word}: {name} on 12, which isn't on the books"]
 }
 
 test "a lot that was retested is held again by any other line that says it failed" {
@@ -266,4 +268,15 @@ test "each laboratory's failures with no id are numbered in order, and hide none
   ])
   expect desk.tests_holding("A") == ["other/?1", "lab/?1", "lab/?3"]
   expect desk.tests_holding("B") == ["lab/7", "lab/?2"] and desk.tests_holding("C") == []
+}
+
+test "a test that's reported as failed and as a recall is one recall, which one retest lifts" {
+  var desk = Desk.new()
+  desk.hear("huila", [purchase("A", 1)])
+  desk.hear("lab", each([failed("1", "A"), recall("1", "A")], [recall("1", "A"), failed("1", "A")]))
+  expect views.status(desk)[1..]
+    == ["recalled: lab/1 on A", "unacknowledged: huila's notice 1, hold A"]
+
+  desk.hear("lab", [passed("A", ["lab/1"])])
+  expect views.status(desk)[1..] == ["unacknowledged: huila's notice 2, lift A"]
 }

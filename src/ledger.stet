@@ -2,6 +2,7 @@
 import ./ancestry { Ancestry, Tracing }
 import ./holds { Failure, Holds, has }
 import ./parking { Origin, Parking }
+import ./recalls { Recalls }
 import ./reports { Grams, LotName, Mixing, Part }
 import ./stock { Movement, Stock, has_repeat }
 
@@ -10,6 +11,7 @@ pub type Ledger {
   pub readonly ancestry: Ancestry = Ancestry.new(),
   pub readonly holds: Holds = Holds.new(),
   pub readonly parking: Parking = Parking.new(),
+  pub readonly recalls: Recalls = Recalls.new(),
 }
   claim every lot: LotName { @stock.grams.has(lot) == @ancestry.sources.has(lot) }
 
@@ -235,10 +237,11 @@ pub fn Ledger.ship(edit self, lot: LotName, grams: Grams) -> Denial? {
 
 // These two return the lots whose holds they may have changed.
 
-pub fn Ledger.fail_test(edit self, failure: Failure) -> Set<LotName> {
+pub fn Ledger.fail_test(edit self, failure: Failure, is_recall: Bool = false) -> Set<LotName> {
   claim @holds.failed.has(failure)
   claim every other: LotName { result.has(other) or @holds.agrees_on(old @holds, other) }
 
+  if is_recall { @recalls.add(failure) }
   @holds.impose(failure)
 }
 

@@ -46,6 +46,10 @@ pub fn failed(id: Str, lot: Str) -> Text {
   json.object().put("type", "failed").put("id", id).put("lot", lot).finish()
 }
 
+pub fn recall(id: Str, lot: Str) -> Text {
+  json.object().put("type", "recall").put("id", id).put("lot", lot).finish()
+}
+
 pub fn passed(lot: Str, retest_of: [Text] = []) -> Text {
   json.object()
     .put("type", "passed")

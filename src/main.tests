@@ -5,10 +5,10 @@ import server/scenarios {
   CommandResult, HostProcess, main_host, read_file, run_command, set_disk_fault, start_command,
   wait, write_file,
 }
-import ./lines { ack, blend, failed, passed, purchase, ship, split, transfer, withdraw }
+import ./lines { ack, blend, failed, passed, purchase, recall, ship, split, transfer, withdraw }
 import ./old_journals {
   bought_twice, failed_with_no_id, mistyped, mistyped_and_failed, mistyped_blend, names_taken,
-  overdrawn, refilled, topped_up, withdrawn_early,
+  overdrawn, recalled_early, refilled, topped_up, withdrawn_early,
 }
 
 const huila = "warehouses/huila"
@@ -657,11 +657,11 @@ test "an old folder's status is as it was until the first start" with scenarios 
   })
 }
 
-fn refused_purchases() -> List<Text> {
-  run_command("status d").stdout
-    .lines()
-    .filter_map(line => copy try line.strip_prefix("refused purchase: "))
+fn status_lines(prefix: Str) -> List<Text> {
+  run_command("status d").stdout.lines().filter_map(line => copy try line.strip_prefix(prefix))
 }
+
+fn refused_purchases() -> List<Text> { status_lines("refused purchase: ") }
 
 fn restart(process: HostProcess) -> HostProcess {
   process.signal(:kill)
@@ -797,5 +797,26 @@ test "an old folder's failure with no id gets its hold at the first start, whate
     expect Set.of(notices(huila)) == Set.of(["2 hold C"]) and notices(cenicafe) == []
     expect run_command("departed d").stdout
       == "C: 50000 g left huila on request 4, and is held by cenicafe/?1 on C\n"
+  })
+}
+
+test "a recall that an earlier version refused counts from the first start, and nothing is refused twice"
+    with scenarios {
+  with_machine(() => {
+    write_journal(recalled_early)
+    report(cenicafe, [
+      recall("t9", "S1"),
+      `{"type":"recall","lot":"Z"}`,
+      `{"type":"pending","lot":"A"}`,
+    ])
+    expect status_lines("failed: ") == ["cenicafe/t9 on S1"] and status_lines("recalled: ") == []
+
+    _ = start_worker()
+    wait(2s)
+    expect status_lines("recalled: ") == ["cenicafe/t9 on S1", "cenicafe/?1 on Z"]
+    expect status_lines("failed: ") == [] and notices(cenicafe) == []
+    expect notices(huila).filter(notice => notice.ends_with("S1")) == ["2 hold S1"]
+    expect run_command("status d").stdout
+      .starts_with("bought 110000 g = 80000 g in stock + 30000 g shipped + 0 g lost\n")
   })
 }

@@ -101,7 +101,8 @@ pub spec fn asks(report: Report, origin: Origin, lot: LotName, grams: Grams) -> 
 // A failure with no id is named by its laboratory's number.
 pub spec fn finds(report: Report, failure: Failure, numbers: Map<PartyName, Int>) -> Bool {
   match report {
-    :lab(lab, :failed(sample)) => failure.lot == sample.lot and failure.test == "{lab}/{sample.id}"
+    :lab(lab, :failed(sample) | :recall(sample)) =>
+      failure.lot == sample.lot and failure.test == "{lab}/{sample.id}"
     :unnamed(lab, unnamed) => failure.lot == unnamed.lot
       and numbers.get(lab) is some(number)
       and failure.test == "{lab}/?{number}"

@@ -112,3 +112,26 @@ pub const failed_with_no_id: List<Text> = [
   `63d6a418 {"entries":[{"report":{"warehouse":["huila",{"type":"ship","id":"4","lot":"C","grams":50000}]}}]}`,
   `833db25d {"entries":[{"sent":[{"role":"warehouse","name":"huila"},[1]]}]}`,
 ]
+
+// A and B are blended into K, which is split into S1, S2 and S3. A and Z are blended into M, and
+// all of S3 is cleared.
+pub const sacks: List<Text> = [
+  `d8190ceb {"entries":[{"tracing":"all_reports"},"heed_refills"]}`,
+  `3ab0a237 {"entries":[{"report":{"lab":["cenicafe",{"type":"passed","id":"t1","lot":"A","retest_of":[]}]}}]}`,
+  `17422a1f {"entries":[{"report":{"lab":["cenicafe",{"type":"passed","id":"t2","lot":"B","retest_of":[]}]}}]}`,
+  `207b7f86 {"entries":[{"report":{"lab":["cenicafe",{"type":"passed","id":"t3","lot":"Z","retest_of":[]}]}}]}`,
+  `4091f9e4 {"entries":[{"report":{"warehouse":["huila",{"type":"purchase","id":"1","lot":"A","grams":60000}]}}]}`,
+  `e89ae5da {"entries":[{"report":{"warehouse":["huila",{"type":"purchase","id":"2","lot":"B","grams":40000}]}}]}`,
+  `78a32073 {"entries":[{"report":{"warehouse":["huila",{"type":"purchase","id":"3","lot":"Z","grams":10000}]}}]}`,
+  `f84da135 {"entries":[{"report":{"warehouse":["huila",{"type":"blend","id":"4","from":[{"lot":"A","grams":50000},{"lot":"B","grams":40000}],"into":{"lot":"K","grams":90000},"loss":0}]}}]}`,
+  `0192e553 {"entries":[{"report":{"warehouse":["huila",{"type":"split","id":"5","from":{"lot":"K","grams":90000},"into":[{"lot":"S1","grams":30000},{"lot":"S2","grams":30000,"to":"port"},{"lot":"S3","grams":30000}],"loss":0}]}}]}`,
+  `e8f9baf3 {"entries":[{"report":{"warehouse":["huila",{"type":"blend","id":"6","from":[{"lot":"A","grams":5000},{"lot":"Z","grams":5000}],"into":{"lot":"M","grams":10000},"loss":0}]}}]}`,
+  `c319c272 {"entries":[{"report":{"warehouse":["huila",{"type":"ship","id":"7","lot":"S3","grams":30000}]}}]}`,
+  `833db25d {"entries":[{"sent":[{"role":"warehouse","name":"huila"},[1]]}]}`,
+]
+
+// After those, two recalls and a line of another type are refused. The first counts as a failure.
+pub const recalled_early: List<Text> = sacks + [
+  `35834367 {"entries":[{"report":{"lab":["cenicafe",{"type":"failed","id":"t9","lot":"S1"}]}},{"report":{"unreadable":[{"role":"lab","name":"cenicafe"},{"line":"{\"type\":\"recall\",\"id\":\"t9\",\"lot\":\"S1\"}","why":"\"type\": must be passed or failed"}]}},{"report":{"unreadable":[{"role":"lab","name":"cenicafe"},{"line":"{\"type\":\"recall\",\"lot\":\"Z\"}","why":"\"type\": must be passed or failed"}]}},{"report":{"unreadable":[{"role":"lab","name":"cenicafe"},{"line":"{\"type\":\"pending\",\"lot\":\"A\"}","why":"\"type\": must be passed or failed"}]}}]}`,
+  `68e23e3a {"entries":[{"sent":[{"role":"lab","name":"cenicafe"},[1,2,3]]}]}`,
+]

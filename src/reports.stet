@@ -56,7 +56,9 @@ pub type WarehouseReport =
 // `retest_of` names the failed tests of the same lot that this one overturns, each as LAB/ID.
 pub data Pass { id: Text, lot: LotName, retest_of: List<Text> = [] }
 pub data Sample { id: Text, lot: LotName }
-pub type LabReport = passed(Pass) | failed(Sample)
+
+// A recall is a failed test that also makes suspects of its lot's relatives.
+pub type LabReport = passed(Pass) | failed(Sample) | recall(Sample)
 
 pub data Unreadable { line: Text, why: Text }
 
@@ -64,7 +66,7 @@ pub data Unreadable { line: Text, why: Text }
 pub data Mistyped { id: Text?, mixing: Mixing, line: Text }
 
 // A failed test with no id. The fingerprint tells a repeat from another test of the same lot.
-pub data Unnamed { lot: LotName, fingerprint: Text }
+pub data Unnamed { lot: LotName, fingerprint: Text, is_recall: Bool = false }
 
 // One line of a feed, or what was picked out of one, with its sender.
 pub type Report =
@@ -97,10 +99,10 @@ fn salvage(sender: Party, line: Str) -> List<Report> {
 }
 
 fn failures_in(lab: PartyName, line: Str) -> List<Report> {
+  if named_failure(line) is some(failure) { return [:lab(lab, failure)] }
+
   // Whatever its type, a result may be a failure, so it counts as one if it names its lot.
-  if (json.try_decode<Sample>(line) else named_failure(line)) is some(sample) {
-    return [:lab(lab, :failed(sample))]
-  }
+  if json.try_decode<Sample>(line) is some(sample) { return [:lab(lab, :failed(sample))] }
 
   // Results may have run together, or into what a crash left.
   pieces = line.split('{').filter_map(piece => {
@@ -108,13 +110,13 @@ fn failures_in(lab: PartyName, line: Str) -> List<Report> {
     "\{{members}\}"
   })
 
-  pieces.filter_map(piece => Report.lab(lab, :failed(try named_failure(piece))))
+  pieces.filter_map(piece => Report.lab(lab, try named_failure(piece)))
     + unnamed_failures(line, pieces).map(failure => Report.unnamed(lab, failure))
 }
 
-fn named_failure(text: Str) -> Sample? {
-  (some(id), lot) = try flawed_failure(text) else return none
-  Sample { id, lot }
+fn named_failure(text: Str) -> LabReport? {
+  FlawedFailure { id: some(id), lot, is_recall } = try flawed_failure(text) else return none
+  if is_recall { :recall(Sample { id, lot }) } else { :failed(Sample { id, lot }) }
 }
 
 fn unnamed_failures(line: Str, take objects: List<Text>) -> Set<Unnamed> {
@@ -127,8 +129,8 @@ fn unnamed_failures(line: Str, take objects: List<Text>) -> Set<Unnamed> {
   // The first object is tried whole too, since something may be nested in it.
   if size is not none { objects.insert(0, start) }
   Set.of(objects.filter_map(object => {
-    (none, lot) = try flawed_failure(object) else return none
-    Unnamed { lot, fingerprint: codec.hex(hash.digest_with(object)) }
+    FlawedFailure { id: none, lot, is_recall } = try flawed_failure(object) else return none
+    Unnamed { lot, fingerprint: codec.hex(hash.digest_with(object)), is_recall }
   }))
 }
 
@@ -156,12 +158,16 @@ fn mentions_in(node: json.Node) -> List<Mention> {
   })
 }
 
-// Reads the id and the lot of an object that says it's a failure, and forgives what other programs'
-// JSON often gets wrong.
-fn flawed_failure(text: Str) -> (Text?, LotName)? {
+data FlawedFailure { id: Text?, lot: LotName, is_recall: Bool }
+
+// Reads an object that says it's a failure or a recall, and forgives what other programs' JSON
+// often gets wrong.
+fn flawed_failure(text: Str) -> FlawedFailure? {
   object = try parse_any(json.make_strict(text, :null))
-  if object.at("type").as_text() != "failed" { return none }
-  (name_in(object.at("id")), try lot_in(object.root()))
+  kind = try object.at("type").as_text()
+  if kind is not "failed" | "recall" { return none }
+  lot = try lot_in(object.root())
+  FlawedFailure { id: name_in(object.at("id")), lot, is_recall: kind == "recall" }
 }
 
 fn lot_in(object: json.Node) -> LotName? { LotName.of(try name_in(object.at("lot"))) }
@@ -201,7 +207,7 @@ pub fn parse_feed(
 }
 
 // A line that was refused gets no second answer. An earlier version may have refused it in other
-// words, or because it didn't know of withdrawals.
+// words, or because it didn't know of withdrawals. A recall counts even if it was once refused.
 fn parse_again(sender: Party, line: [u8], was_refused: fn(Str) -> Bool) -> List<Report> {
   var found = parse(sender, line)
   if found[0] is :unreadable(_, _) | :warehouse(_, :withdraw(_))

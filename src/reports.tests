@@ -125,3 +125,9 @@ test "any other line that can't be read is only refused" {
     ),
   )
 }
+
+test "a recall that's sound JSON but isn't UTF-8 is refused, and is still a recall" {
+  line = concat([`{"type":"recall","id":"7","lot":"A","note":"caf`, [0xe9], `"}`])
+  expect parse(cenicafe, line)
+    is [:unreadable(_, _), :lab(_, :recall(Sample { id: "7", lot: "A" }))]
+}

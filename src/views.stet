@@ -36,7 +36,8 @@ fn failures(state: Desk) -> List<Text> {
       ", which isn't on the books"
     }
 
-    "failed: {holds.describe([failure])}{remark}"
+    kind = if state.ledger.recalls.recalled.has(failure) { "recalled" } else { "failed" }
+    "{kind}: {holds.describe([failure])}{remark}"
   })
 }
 

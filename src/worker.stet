@@ -68,7 +68,7 @@ fn State.unseen(self, take found: List<Report>) -> List<Report> {
 }
 
 fn State.has_refused(self, party: Party, line: Text) -> Bool {
-  party.role is :warehouse and @desk.refused_lines.has(party.name, line)
+  @desk.refused_lines.has(party, line)
 }
 
 fn State.addressees(self) -> List<Party> { @desk.post.bags.keys() }
@@ -162,6 +162,10 @@ fn log_entry(entry: Entry) {
   match entry {
     :report(:lab(lab, :failed(sample))) =>
       Log.line("lot {sample.lot} failed test {lab}/{sample.id}")
+    :report(:lab(lab, :recall(sample))) =>
+      Log.line("lot {sample.lot} failed test {lab}/{sample.id}, and is recalled")
+    :report(:unnamed(lab, failure)) if failure.is_recall =>
+      Log.line("lot {failure.lot} failed a test of {lab}'s that has no id, and is recalled")
     :report(:unnamed(lab, failure)) =>
       Log.line("lot {failure.lot} failed a test of {lab}'s that has no id")
     :report(:unreadable(sender, line)) =>
