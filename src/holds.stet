@@ -174,8 +174,20 @@ pub fn Holds.lift(edit self, failure: Failure) -> Set<LotName> {
   reached
 }
 
+// Turns the links round, so that they lead from each lot to those that went into it.
+pub fn reversed(children: Links) -> Links {
+  claim every a: LotName, b: LotName { has(result, b, a) == has(children, a, b) }
+
+  var parents = Links()
+  for parent, made in children {
+    for child in made { parents.get_or_insert(child, Set()).add(parent) }
+  }
+
+  parents
+}
+
 // These include the lots themselves.
-fn descendants(children: Links, lots: [LotName]) -> Set<LotName> {
+pub fn descendants(children: Links, lots: [LotName]) -> Set<LotName> {
   claim every lot in lots { result.has(lot) }
   claim every a: LotName, b: LotName {
     if result.has(a) and has(children, a, b) { result.has(b) }

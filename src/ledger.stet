@@ -12,6 +12,8 @@ pub type Ledger {
   pub readonly holds: Holds = Holds.new(),
   pub readonly parking: Parking = Parking.new(),
   pub readonly recalls: Recalls = Recalls.new(),
+  // The report that each purchase on the books came in.
+  pub readonly bought_by: Map<LotName, Origin> = Map(),
 }
   claim every lot: LotName { @stock.grams.has(lot) == @ancestry.sources.has(lot) }
 
@@ -304,6 +306,7 @@ pub fn Ledger.buy(edit self, origin: Origin, lot: LotName, grams: Grams) -> List
   }
 
   @stock.buy(lot, grams)
+  @bought_by[lot] = origin
   @ancestry.add([lot], [])
   @settle(@parking.wake([lot]))
 }

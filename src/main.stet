@@ -3,6 +3,7 @@ import io
 import printf
 import ./folders
 import ./journal
+import ./lineage
 import ./views
 import ./worker
 
@@ -15,7 +16,8 @@ data Options { command: Command }
 type Command =
   | run(folder: cli.File, Run)  // follow the feeds and send notices, until stopped
   | departed(folder: cli.File)  // list the affected lots that have already left
-  | status(folder: cli.File)    // show the books, failed tests, parked movements and open notices
+  | status(folder: cli.File)  // show the books, failed tests, parked movements and open notices
+  | trace(folder: cli.File, lot: Text)  // list all that a recall of the lot would reach
 
 data Run {
   repeat: Interval = 5m,  // how often unacknowledged holds and lifts are sent again
@@ -31,6 +33,7 @@ fn run(command: Command) {
     :run(folder, options) => worker.run(folder.path(), options.repeat)
     :departed(folder) => print(views.departed(journal.read(folder.path())))
     :status(folder) => print(views.status(journal.read(folder.path())))
+    :trace(folder, lot) => print(lineage.lines(journal.read(folder.path()), lot))
   }
 }
 

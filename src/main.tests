@@ -7,8 +7,8 @@ import server/scenarios {
 }
 import ./lines { ack, blend, failed, passed, purchase, recall, ship, split, transfer, withdraw }
 import ./old_journals {
-  bought_twice, failed_with_no_id, mistyped, mistyped_and_failed, mistyped_blend, names_taken,
-  overdrawn, recalled_early, refilled, topped_up, withdrawn_early,
+  bought_twice, failed_sack, failed_with_no_id, mistyped, mistyped_and_failed, mistyped_blend,
+  names_taken, overdrawn, recalled_early, refilled, tangled_sacks, topped_up, withdrawn_early,
 }
 
 const huila = "warehouses/huila"
@@ -818,5 +818,117 @@ test "a recall that an earlier version refused counts from the first start, and 
     expect notices(huila).filter(notice => notice.ends_with("S1")) == ["2 hold S1"]
     expect run_command("status d").stdout
       .starts_with("bought 110000 g = 80000 g in stock + 30000 g shipped + 0 g lost\n")
+  })
+}
+
+fn traced(lot: Str) -> List<Text> {
+  result = run_command("trace d {lot}")
+  expect result.exit_code == 0 and result.stderr == ""
+  result.stdout.lines().map(line => copy line)
+}
+
+test "trace lists a lot's sources, what was made from it and their other relatives" with scenarios {
+  with_machine(() => {
+    write_journal(failed_sack)
+    expect traced("S1") == [
+      "source A (purchase huila/1): 5000 g in stock, 0 g shipped",
+      "source B (purchase huila/2): 0 g in stock, 0 g shipped",
+      "source K: 0 g in stock, 0 g shipped",
+      "lot S1: 30000 g in stock, 0 g shipped, held by cenicafe/t9 on S1",
+      "related M: 10000 g in stock, 0 g shipped",
+      "related S2: 30000 g in stock, 0 g shipped",
+      "related S3: 0 g in stock, 30000 g shipped",
+      "total: 75000 g in stock, 30000 g shipped",
+    ]
+
+    expect traced("A") == [
+      "lot A (purchase huila/1): 5000 g in stock, 0 g shipped",
+      "made K: 0 g in stock, 0 g shipped",
+      "made M: 10000 g in stock, 0 g shipped",
+      "made S1: 30000 g in stock, 0 g shipped, held by cenicafe/t9 on S1",
+      "made S2: 30000 g in stock, 0 g shipped",
+      "made S3: 0 g in stock, 30000 g shipped",
+      "total: 75000 g in stock, 30000 g shipped",
+    ]
+
+    expect traced("M") == [
+      "source A (purchase huila/1): 5000 g in stock, 0 g shipped",
+      "source Z (purchase huila/3): 5000 g in stock, 0 g shipped",
+      "lot M: 10000 g in stock, 0 g shipped",
+      "related K: 0 g in stock, 0 g shipped",
+      "related S1: 30000 g in stock, 0 g shipped, held by cenicafe/t9 on S1",
+      "related S2: 30000 g in stock, 0 g shipped",
+      "related S3: 0 g in stock, 30000 g shipped",
+      "total: 80000 g in stock, 30000 g shipped",
+    ]
+
+    expect run_command("status d") == CommandResult {
+      stdout: "bought 110000 g = 80000 g in stock + 30000 g shipped + 0 g lost\n"
+        + "failed: cenicafe/t9 on S1\nunacknowledged: huila's notice 2, hold S1\n",
+    }
+
+    expect read_file("d/journal") == failed_sack.join("\n") + "\n"
+  })
+}
+
+test "trace follows parked, refused and mistyped movements, even round a cycle" with scenarios {
+  with_machine(() => {
+    write_journal(tangled_sacks)
+    expect traced("S2") == [
+      "source A (purchase huila/1): 5000 g in stock, 0 g shipped",
+      "source B (purchase huila/2): 0 g in stock, 0 g shipped",
+      "source K: 0 g in stock, 0 g shipped, held by cenicafe/t9 on U",
+      "source S1: 30000 g in stock, 0 g shipped, held by cenicafe/t9 on U",
+      "source U: not on the books, held by cenicafe/t9 on U",
+      "lot S2: 30000 g in stock, 0 g shipped, held by cenicafe/t9 on U",
+      "made W: not on the books, held by cenicafe/t9 on U",
+      "related M: 10000 g in stock, 0 g shipped",
+      "related S10: not on the books, held by cenicafe/t9 on U",
+      "related S3: 0 g in stock, 30000 g shipped, held by cenicafe/t9 on U",
+      "related a: not on the books, held by cenicafe/t9 on U",
+      "total: 75000 g in stock, 30000 g shipped",
+    ]
+
+    expect traced("S1") == [
+      "source A (purchase huila/1): 5000 g in stock, 0 g shipped",
+      "source B (purchase huila/2): 0 g in stock, 0 g shipped",
+      "source U: not on the books, held by cenicafe/t9 on U",
+      "lot S1: 30000 g in stock, 0 g shipped, held by cenicafe/t9 on U",
+      "made K: 0 g in stock, 0 g shipped, held by cenicafe/t9 on U",
+      "made S2: 30000 g in stock, 0 g shipped, held by cenicafe/t9 on U",
+      "made S3: 0 g in stock, 30000 g shipped, held by cenicafe/t9 on U",
+      "made W: not on the books, held by cenicafe/t9 on U",
+      "related M: 10000 g in stock, 0 g shipped",
+      "related S10: not on the books, held by cenicafe/t9 on U",
+      "related a: not on the books, held by cenicafe/t9 on U",
+      "total: 75000 g in stock, 30000 g shipped",
+    ]
+
+    expect traced("V") == [
+      "lot V: not on the books",
+      "made W: not on the books, held by cenicafe/t9 on U",
+      "total: 0 g in stock, 0 g shipped",
+    ]
+  })
+}
+
+test "trace works beside the worker, and only knows the lots of purchases and movements"
+    with scenarios {
+  with_machine(() => {
+    write_journal(failed_sack)
+    _ = start_worker()
+    send(cenicafe, [failed("1", "tested")])
+    send(huila, [ship("8", "asked", 1)])
+    for lot in ["s1", "tested", "asked"] {
+      expect run_command("trace d {lot}") == CommandResult {
+        exit_code: 1,
+        stderr: "lotholds: no purchase, split or blend names the lot {lot}\n",
+      }
+    }
+
+    // The first purchase is refused, since a parked blend has its name until that's replaced.
+    send(huila, [blend([("X", 1)], "P", 1, id: "9"), purchase("P", 2, id: "10")])
+    send(huila, [blend([("X", 1)], "Q", 1, id: "9"), purchase("P", 3, id: "11")])
+    expect traced("P")[1] == "lot P (purchase huila/11): 3 g in stock, 0 g shipped"
   })
 }

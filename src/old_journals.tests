@@ -135,3 +135,21 @@ pub const recalled_early: List<Text> = sacks + [
   `35834367 {"entries":[{"report":{"lab":["cenicafe",{"type":"failed","id":"t9","lot":"S1"}]}},{"report":{"unreadable":[{"role":"lab","name":"cenicafe"},{"line":"{\"type\":\"recall\",\"id\":\"t9\",\"lot\":\"S1\"}","why":"\"type\": must be passed or failed"}]}},{"report":{"unreadable":[{"role":"lab","name":"cenicafe"},{"line":"{\"type\":\"recall\",\"lot\":\"Z\"}","why":"\"type\": must be passed or failed"}]}},{"report":{"unreadable":[{"role":"lab","name":"cenicafe"},{"line":"{\"type\":\"pending\",\"lot\":\"A\"}","why":"\"type\": must be passed or failed"}]}}]}`,
   `68e23e3a {"entries":[{"sent":[{"role":"lab","name":"cenicafe"},[1,2,3]]}]}`,
 ]
+
+// Or S1 fails, and a pass of K names that test.
+pub const failed_sack: List<Text> = sacks + [
+  `5b1b54f3 {"entries":[{"report":{"lab":["cenicafe",{"type":"failed","id":"t9","lot":"S1"}]}}]}`,
+  `7ac2a241 {"entries":[{"report":{"lab":["cenicafe",{"type":"passed","id":"t10","lot":"K","retest_of":["cenicafe/t9"]}]}}]}`,
+]
+
+// Or U goes into K by a mistyped blend, and S1 by a refused one. A blend of V and S2 and a split of
+// U are parked, and U fails.
+pub const tangled_sacks: List<Text> = sacks + [
+  `f7db9bcd {"entries":[{"report":{"warehouse":["huila",{"type":"blend","id":"8","from":[{"lot":"V","grams":500},{"lot":"S2","grams":500}],"into":{"lot":"W","grams":1000},"loss":0}]}}]}`,
+  `66167a36 {"entries":[{"report":{"unreadable":[{"role":"warehouse","name":"huila"},{"line":"{\"type\": \"blend\", \"id\": \"9\", \"from\": [{\"lot\": \"U\", \"grams\": 99.5}], \"into\": {\"lot\": \"K\", \"grams\": 100}, \"loss\": 0}","why":"\"from[0].grams\": must be a whole number"}]}},{"report":{"mistyped":["huila",{"id":"9","mixing":{"from":[{"lot":"U"}],"into":[{"lot":"K"}]},"line":"{\"type\": \"blend\", \"id\": \"9\", \"from\": [{\"lot\": \"U\", \"grams\": 99.5}], \"into\": {\"lot\": \"K\", \"grams\": 100}, \"loss\": 0}"}]}}]}`,
+  `05a9c0f3 {"entries":[{"sent":[{"role":"warehouse","name":"huila"},[2]]}]}`,
+  `e692fa51 {"entries":[{"report":{"warehouse":["huila",{"type":"split","id":"10","from":{"lot":"U","grams":70},"into":[{"lot":"a","grams":35},{"lot":"S10","grams":35}],"loss":0}]}}]}`,
+  `22a8fc98 {"entries":[{"report":{"warehouse":["huila",{"type":"blend","id":"11","from":[{"lot":"S1","grams":10}],"into":{"lot":"K","grams":10},"loss":0}]}}]}`,
+  `cef51356 {"entries":[{"sent":[{"role":"warehouse","name":"huila"},[3]]}]}`,
+  `68082f42 {"entries":[{"report":{"lab":["cenicafe",{"type":"failed","id":"t9","lot":"U"}]}}]}`,
+]
