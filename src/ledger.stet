@@ -243,7 +243,7 @@ pub fn Ledger.fail_test(edit self, failure: Failure, is_recall: Bool = false) ->
   claim @holds.failed.has(failure)
   claim every other: LotName { result.has(other) or @holds.agrees_on(old @holds, other) }
 
-  if is_recall { @recalls.add(failure) }
+  if is_recall { @recalls.add(failure, @holds.children) }
   @holds.impose(failure)
 }
 
@@ -277,6 +277,7 @@ pub fn Ledger.pass_test(edit self, lot: LotName, retest_of: [Text]) -> Set<LotNa
 
     invariant every other: LotName { touched.has(other) or @holds.agrees_on(old @holds, other) }
 
+    @recalls.retest(Failure { lot, test })
     touched.add_all(@holds.lift(Failure { lot, test }))
   }
 
@@ -336,7 +337,9 @@ pub fn Ledger.follow(edit self, mixing: Mixing) -> Set<LotName> {
 
   claim every other: LotName { result.has(other) or @holds.agrees_on(old @holds, other) }
 
-  @holds.link(mixing.from.map(part => part.lot), mixing.into.map(part => part.lot))
+  (sources, lots) = (mixing.from.map(part => part.lot), mixing.into.map(part => part.lot))
+  @recalls.link(sources, lots)
+  @holds.link(sources, lots)
 }
 
 // Books a movement, parks it or refuses it. Returns the reports that were refused, as `buy` does.

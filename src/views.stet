@@ -36,7 +36,7 @@ fn failures(state: Desk) -> List<Text> {
       ", which isn't on the books"
     }
 
-    kind = if state.ledger.recalls.recalled.has(failure) { "recalled" } else { "failed" }
+    kind = if state.ledger.recalls.routes.recalled.has(failure) { "recalled" } else { "failed" }
     "{kind}: {holds.describe([failure])}{remark}"
   })
 }
