@@ -274,7 +274,8 @@ fn Desk.receive_from_lab(edit self, lab: PartyName, report: LabReport) {
     )
   }
 
-  @post.update_all(@ledger, touched)
+  suspects = @ledger.update_suspects()
+  @post.update_all(@ledger, touched.union(suspects))
 }
 
 fn Desk.receive_unnamed(edit self, lab: PartyName, sent: Unnamed) {
@@ -291,7 +292,8 @@ fn Desk.receive_unnamed(edit self, lab: PartyName, sent: Unnamed) {
   while @ledger.holds.failed.has(Failure { lot: sent.lot, test: "{lab}/?{number}" }) { number += 1 }
   @unnamed[lab] = number
   touched = @ledger.fail_test(Failure { lot: sent.lot, test: "{lab}/?{number}" }, sent.is_recall)
-  @post.update_all(@ledger, touched)
+  suspects = @ledger.update_suspects()
+  @post.update_all(@ledger, touched.union(suspects))
 }
 
 fn Desk.receive_from_warehouse(edit self, warehouse: PartyName, report: WarehouseReport) {
@@ -355,7 +357,8 @@ fn Desk.move(edit self, origin: Origin, movement: Movement) {
   mixing = movement.mixing()
   touched = @ledger.follow(mixing)
   @post.refuse(@ledger.move(origin, movement))
-  @post.add_mixing(@ledger, origin.warehouse, mixing, touched)
+  suspects = @ledger.update_suspects()
+  @post.add_mixing(@ledger, origin.warehouse, mixing, touched.union(suspects))
   @refused_lines.add_movement(origin)
 }
 
@@ -376,7 +379,8 @@ fn Desk.receive_mistyped(edit self, warehouse: PartyName, mistyped: Mistyped) {
     if origin is some(named) { @refused_lines.add_movement(named, mistyped.line) }
   }
 
-  @post.add_mixing(@ledger, warehouse, mistyped.mixing, touched)
+  suspects = @ledger.update_suspects()
+  @post.add_mixing(@ledger, warehouse, mistyped.mixing, touched.union(suspects))
 }
 
 fn Desk.has_corrected(self, warehouse: PartyName, mistyped: Mistyped) -> Bool {

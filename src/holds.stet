@@ -2,15 +2,26 @@
 //
 // This follows every movement that was reported, even one that's parked or that the books refused,
 // since the coffee was mixed whatever the paperwork says. So the links may even form a cycle.
+import json { Json }
 import ./reports { LotName }
 
 part proofs/holds
 
-// A failed test, named as LAB/ID, and the lot that was sampled.
-pub data Failure { lot: LotName, test: Text }
+// A failed test, named as LAB/ID, and the lot that was sampled. In a hold, `suspect` says that the
+// test is a recall, and that the held lot is only a relative of the sampled one.
+pub data Failure { lot: LotName, test: Text, suspect: Bool = false }
+pub Failure is Json { omits_defaults = true }
+
+pub fn Failure.as_suspect(self) -> Failure { Failure { ..self, suspect: true } }
+pub fn Failure.as_plain(self) -> Failure { Failure { ..self, suspect: false } }
 
 pub fn describe(failures: [Failure]) -> Text {
-  failures.map(failure => "{failure.test} on {failure.lot}").join(", ")
+  failures
+    .map(failure => {
+      remark = if failure.suspect { " (suspect)" } else { "" }
+      "{failure.test} on {failure.lot}{remark}"
+    })
+    .join(", ")
 }
 
 // The lots that some of each lot went into.
@@ -49,7 +60,10 @@ pub spec fn Holds.stands(self, failure: Failure) -> Bool {
   @failed.has(failure) and not @lifted.has(failure)
 }
 
-pub spec fn Holds.covers(self, failure: Failure, lot: LotName) -> Bool { has(@marks, lot, failure) }
+// A lot that has some of the recalled coffee in it isn't a suspect as well.
+pub spec fn Holds.covers(self, failure: Failure, lot: LotName) -> Bool {
+  has(@marks, lot, failure) and not (failure.suspect and has(@marks, lot, failure.as_plain()))
+}
 
 pub spec fn Holds.is_held(self, lot: LotName) -> Bool {
   any failure: Failure { @covers(failure, lot) }
@@ -112,7 +126,9 @@ pub fn Holds.on(self, lot: LotName) -> List<Failure> {
   claim result.is_empty() == not @is_held(lot)
 
   marks = @marks.get(lot) else return []
-  marks.keys()
+  var failures = marks.keys()
+  failures.retain(failure => not (failure.suspect and marks.has(failure.as_plain())))
+  failures
 }
 
 // Each of the three changes below returns the lots whose holds it may have changed.
@@ -136,7 +152,7 @@ fn Holds.link_parent(edit self, parent: LotName, made: [LotName]) -> Set<LotName
     has(@children, a, b) == (has(old @children, a, b) or (a == parent and made.has(b)))
   }
 
-  arriving = @on(parent)
+  arriving = @on(parent).filter(failure => not failure.suspect)
   reached = if arriving.is_empty() { Set<LotName>() } else { descendants(@children, made) }
   @children.get_or_insert(parent, Set()).extend(made)
   proof more_links_keep_descent(old @children, @children)
@@ -172,6 +188,14 @@ pub fn Holds.lift(edit self, failure: Failure) -> Set<LotName> {
   @lifted.add(failure)
   unmark(edit @marks, reached, failure)
   reached
+}
+
+pub fn Holds.set_suspect(edit self, recall: Failure, lot: LotName, is_suspect: Bool) {
+  if is_suspect {
+    @marks.get_or_insert(lot, Set()).add(recall.as_suspect())
+  } else {
+    unmark(edit @marks, Set.of([lot]), recall.as_suspect())
+  }
 }
 
 // Turns the links round, so that they lead from each lot to those that went into it.

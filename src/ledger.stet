@@ -284,6 +284,19 @@ pub fn Ledger.pass_test(edit self, lot: LotName, retest_of: [Text]) -> Set<LotNa
   touched
 }
 
+// Has the holds catch up with what a report has done to the recalls. Returns the lots whose holds
+// that may have changed.
+pub fn Ledger.update_suspects(edit self) -> Set<LotName> {
+  var touched = Set<LotName>()
+  for visit in @recalls.update(@holds.children) {
+    if visit.trail.way is :back { continue }
+    @holds.set_suspect(visit.trail.recall, visit.lot, @recalls.visits.has(visit))
+    touched.add(visit.lot)
+  }
+
+  touched
+}
+
 // Returns the reports that were refused, which are this one or parked ones that it completed.
 pub fn Ledger.buy(edit self, origin: Origin, lot: LotName, grams: Grams) -> List<Refused> {
   claim if (old self).is_taken(lot) {

@@ -5,6 +5,7 @@ import server/scenarios {
   CommandResult, HostProcess, main_host, read_file, run_command, set_disk_fault, start_command,
   wait, write_file,
 }
+import ./holds
 import ./lines { ack, blend, failed, passed, purchase, recall, ship, split, transfer, withdraw }
 import ./old_journals {
   bought_twice, failed_sack, failed_with_no_id, mistyped, mistyped_and_failed, mistyped_blend,
@@ -930,5 +931,138 @@ test "trace works beside the worker, and only knows the lots of purchases and mo
     send(huila, [blend([("X", 1)], "P", 1, id: "9"), purchase("P", 2, id: "10")])
     send(huila, [blend([("X", 1)], "Q", 1, id: "9"), purchase("P", 3, id: "11")])
     expect traced("P")[1] == "lot P (purchase huila/11): 3 g in stock, 0 g shipped"
+  })
+}
+
+// The story that the tests of recalls share. A restart between any two steps changes nothing.
+type Story {
+  process: HostProcess,
+  restarts: Bool,
+  // The number of the last notice that each warehouse has looked at.
+  seen: Map<Text, Int> = Map(),
+}
+
+const story_reports: List<Text> = [
+  purchase("A", 60000, id: "1"),
+  purchase("B", 40000, id: "2"),
+  purchase("Z", 10000, id: "3"),
+  blend([("A", 50000), ("B", 40000)], "K", 90000, id: "4"),
+  split("5", "K", [("S1", 30000), ("S2", 30000), ("S3", 30000)])
+    .replace(`"S2"`, `"S2","to":"port"`),
+  blend([("A", 5000), ("Z", 5000)], "M", 10000, id: "6"),
+  ship("7", "S3", 30000),
+]
+
+// Runs a scene in which A, B and Z have passed.
+fn before_story(scene: fn(edit Story)) {
+  with_machine(() => {
+    var story = Story { process: start_command("run d"), restarts: each(false, true) }
+    story.step(cenicafe, [passed("A"), passed("B"), passed("Z")])
+    scene(edit story)
+  })
+}
+
+fn after_story(scene: fn(edit Story)) {
+  before_story((edit story) => {
+    story.step(huila, story_reports)
+    expect story.news(huila) == ["cleared S3"]
+    scene(edit story)
+  })
+}
+
+fn Story.step(edit self, party: Str, lines: [Text]) {
+  for line in lines {
+    if @restarts { @process = restart(@process) }
+    send(party, [line])
+  }
+}
+
+data Told is json.Json {
+  notice: Int,
+  type: Text,
+  lot: Text = "-",
+  failed: List<holds.Failure> = [],
+}
+
+// Returns the warehouse's new notices in brief, sorted.
+fn Story.news(edit self, party: Str) -> List<Text> {
+  edit last = @seen.get_or_insert(party, 0)
+  all = (read_file("d/{party}/notices.jsonl") else "").lines()
+    .filter_map(line => { json.try_decode<Told>(line) })
+
+  fresh = Set.of(all.filter(told => told.notice > last))
+  last += fresh.size
+  fresh.map(told => copy "{told.type} {told.lot} {holds.describe(told.failed)}".trim_end()).sorted()
+}
+
+const the_recall = recall("t9", "S1")
+const as_suspect = "cenicafe/t9 on S1 (suspect)"
+
+fn held(lots: [Str], why: Str = as_suspect) -> List<Text> { lots.map(lot => "hold {lot} {why}") }
+fn lifted(lots: [Str]) -> List<Text> { lots.map(lot => "lift {lot}") }
+
+fn holds_of_recall(test: Str = "cenicafe/t9") -> List<Text> {
+  (held(["S1"], "{test} on S1") + held(["A", "M", "S2", "S3"], "{test} on S1 (suspect)")).sorted()
+}
+
+test "a recall holds its lot's sources and their other coffee as suspects" with scenarios {
+  after_story((edit story) => {
+    story.step(cenicafe, [the_recall])
+    expect story.news(huila) == holds_of_recall() and story.news(port) == held(["S2"])
+    sent = read_file("d/{huila}/notices.jsonl") else ""
+    expect sent.contains(`"lot":"S1","failed":[{"lot":"S1","test":"cenicafe/t9"}],"shipped":0}`)
+    expect sent.contains(
+      `"lot":"S3","failed":[{"lot":"S1","test":"cenicafe/t9","suspect":true}],"shipped":30000}`
+    )
+
+    expect traced("S1")[1..3] == [
+      "source B (purchase huila/2): 0 g in stock, 0 g shipped, held by {as_suspect}",
+      "source K: 0 g in stock, 0 g shipped, held by {as_suspect}",
+    ]
+    expect ask(huila, "M", 1) == "held by {as_suspect}" and ask(huila, "Z", 1000) == "cleared"
+    expect run_command("departed d").stdout
+      == "S3: 30000 g left huila on request 7, and is held by {as_suspect}\n"
+    expect status_lines("recalled: ") == ["cenicafe/t9 on S1"]
+  })
+}
+
+test "a recall follows the movements that are reported after it" with scenarios {
+  before_story((edit story) => {
+    story.step(cenicafe, [the_recall])
+    story.step(huila, story_reports)
+
+    expect story.news(huila) == ["denied S3"] + holds_of_recall()
+    expect story.news(port) == held(["S2"])
+  })
+}
+
+test "a failure can become a recall, a retest lifts all of it, and it needs no id" with scenarios {
+  after_story((edit story) => {
+    story.step(cenicafe, [failed("t9", "S1")])
+    expect story.news(huila) == held(["S1"], "cenicafe/t9 on S1")
+    story.step(cenicafe, [the_recall])
+    expect story.news(huila) == held(["A", "M", "S2", "S3"])
+    story.step(cenicafe, [passed("S1", ["cenicafe/t9"])])
+    expect story.news(huila) == lifted(["A", "M", "S1", "S2", "S3"])
+
+    story.step(cenicafe, [`{"type":"recall","lot":"S1"}`])
+    expect story.news(huila) == holds_of_recall("cenicafe/?1")
+    expect notices(cenicafe) == ["1 refused -"]
+    expect story.process.stderr().count("sent a line that can't be read") == 1
+  })
+}
+
+test "what's made from a recalled lot isn't a suspect, and a pass of it lifts nothing"
+    with scenarios {
+  after_story((edit story) => {
+    story.step(cenicafe, [the_recall])
+    _ = story.news(huila)
+    story.step(huila, [blend([("S1", 1000), ("Z", 1000)], "N", 2000)])
+    story.step(cenicafe, [passed("N", ["cenicafe/t9"])])
+    expect story.news(huila) == held(["N"], "cenicafe/t9 on S1")
+
+    story.step(huila, [blend([("S1", 1000)], "M", 1000)])
+    expect story.news(huila) == held(["M"], "cenicafe/t9 on S1") + ["refused -"]
+    expect ask(huila, "Z", 1) == "cleared"
   })
 }

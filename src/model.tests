@@ -3,6 +3,7 @@ import json
 import random
 import ./ancestry { Tracing }
 import ./desk { Desk }
+import ./holds { Failure }
 import ./reports {
   Ack, Blend, Grams, LotName, Part, Party, PartyName, Pass, Purchase, Report, Request, Sample,
   Split, Withdrawal,
@@ -19,6 +20,8 @@ type Model {
   refused_purchases: List<(PartyName, Purchase)> = [],
   passes: List<Pass> = [],
   failures: List<Sample> = [],
+  // These are among the failures too.
+  recalls: List<Sample> = [],
   asked: List<(PartyName, LotName)> = [],
   cleared: List<(PartyName, Request)> = [],
 }
@@ -42,18 +45,24 @@ fn trace_back(lot: LotName, makings: [Making]) -> Set<LotName> {
   found
 }
 
-fn Model.holds_on(self, lot: LotName) -> Set<Text> {
+// A pass of the lot names the test.
+fn Model.is_retested(self, lot: LotName, sample: Sample) -> Bool {
+  @passes.any(pass => pass.lot == lot and pass.retest_of.has("lab/{sample.id}"))
+}
+
+// Some of the recalled lot came from this one, or from one that this was made from.
+fn Model.is_relative(self, lot: LotName, recall: Sample) -> Bool {
+  @contents(lot).has_any(@contents(recall.lot))
+}
+
+fn Model.holds_on(self, lot: LotName) -> Set<Failure> {
   contents = @contents(lot)
-  Set.of(
-    @failures
-      .filter(sample => contents.has(sample.lot))
-      .filter(
-        sample => not @passes.any(
-          pass => pass.lot == sample.lot and pass.retest_of.has("lab/{sample.id}")
-        )
-      )
-      .map(sample => "lab/{sample.id} {sample.lot}")
-  )
+  Set.of(@failures.filter_map(sample => {
+    if @is_retested(sample.lot, sample) { return none }
+    suspect = not contents.has(sample.lot)
+    if suspect and not (@recalls.has(sample) and @is_relative(lot, sample)) { return none }
+    Failure { lot: sample.lot, test: "lab/{sample.id}", suspect }
+  }))
 }
 
 fn Model.is_known(self, lot: LotName) -> Bool {
@@ -157,6 +166,10 @@ fn record(edit model: Model, report: Report, is_cleared: Bool) {
   match report {
     :lab(_, :passed(pass)) => model.passes.push(pass)
     :lab(_, :failed(sample)) => model.failures.push(sample)
+    :lab(_, :recall(sample)) => {
+      model.failures.push(sample)
+      model.recalls.push(sample)
+    }
     :warehouse(warehouse, :purchase(bought)) => model.makings.push(Making {
       warehouse,
       id: bought.id,
@@ -186,7 +199,7 @@ fn check_orders(model: Model, office: Desk, lots: [LotName]) {
     is_some_left = office.ledger.stock.grams.get(lot) != 0 or model.may_have_some(lot)
     for warehouse in warehouses {
       failed = office.post.bags.get(Party.warehouse(warehouse))?.orders.get(lot)?.failed else []
-      told = Set.of(failed.map(failure => "{failure.test} {failure.lot}"))
+      told = Set.of(failed)
       has_shipped = model.cleared.any(((by, request)) => by == warehouse and request.lot == lot)
       if not model.has_handled(warehouse, lot) {
         expect told.is_empty()
@@ -203,8 +216,7 @@ fn check_notices(model: Model, office: Desk) {
     for due in office.due(Party.warehouse(warehouse), 0) {
       match due.message {
         :hold(hold) => {
-          expect Set.of(hold.failed.map(failure => "{failure.test} {failure.lot}"))
-            == model.holds_on(hold.lot)
+          expect Set.of(hold.failed) == model.holds_on(hold.lot)
           expect hold.shipped == model.cleared.sum(((by, request)) => {
             if by == warehouse and request.lot == hold.lot { request.grams } else { 0 }
           })
@@ -271,6 +283,10 @@ fn season(seed: u64) -> (List<Report>, List<LotName>) {
 
     if rng.below(4) == 0 {
       all.push(:lab("lab", :failed(Sample { id: "f{n}", lot: made.lot })))
+      if rng.below(3) == 0 {
+        all.push(:lab("lab", :recall(Sample { id: "f{n}", lot: made.lot })))
+      }
+
       retest = Pass { id: "r{n}", lot: made.lot, retest_of: ["lab/f{n}"] }
       if rng.below(3) > 0 { all.push(:lab("lab", :passed(retest))) }
     }
@@ -319,6 +335,7 @@ type Muddle =
   | blend(Few, Name, Name, Name, Few)
   | ship(Few, Name)
   | fail_test(Few, Name)
+  | recall(Few, Name)
   | retest(Few, Name)
   | ack(Few, Few)
 
@@ -340,6 +357,7 @@ fn Muddle.report(self, id: Text) -> Report {
     }))
     :ship(at, lot) => :warehouse(warehouses[at], :ship(Request { id, lot: lot.name, grams: 1 }))
     :fail_test(test, lot) => :lab("lab", :failed(Sample { id: "{test}", lot: lot.name }))
+    :recall(test, lot) => :lab("lab", :recall(Sample { id: "{test}", lot: lot.name }))
     :retest(test, lot) =>
       :lab("lab", :passed(Pass { id, lot: lot.name, retest_of: ["lab/{test}"] }))
     :ack(at, notice) => :warehouse(warehouses[at], :ack(Ack { id, notice }))
@@ -370,7 +388,7 @@ fn slip(edit rng: random.Rng, id: Text) -> Report {
   (a, b, c) = (any_part(edit rng), any_part(edit rng), any_part(edit rng))
   reused = "{rng.below(2)}"
   loss = if rng.below(5) == 0 { 1 } else { 0 }
-  match rng.below(80) {
+  match rng.below(81) {
     0 => :lab("lab", :failed(Sample { id: "f", lot: a.lot }))
     1..=12 => :lab("lab", :passed(Pass { id, lot: a.lot, retest_of: ["lab/f"] }))
     13..=22 =>
@@ -389,6 +407,7 @@ fn slip(edit rng: random.Rng, id: Text) -> Report {
       loss,
     }))
     35..=54 => :warehouse(warehouse, :withdraw(Withdrawal { id, purchase: reused }))
+    55 => :lab("lab", :recall(Sample { id: "f", lot: a.lot }))
     else => :warehouse(warehouse, :ship(Request { id, lot: a.lot, grams: 1 }))
   }
 }
