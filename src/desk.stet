@@ -309,7 +309,10 @@ fn Desk.receive_from_warehouse(edit self, warehouse: PartyName, report: Warehous
       @post.refuse(@ledger.buy(Origin { warehouse, id: purchase.id }, purchase.lot, purchase.grams))
       @post.add_keeper(purchase.lot, warehouse)
       @post.add_fillings([purchase.lot])
-      @post.update_orders(@ledger, purchase.lot)
+
+      // It may have completed a parked movement into a lot that's vouched for.
+      suspects = @ledger.update_suspects()
+      @post.update_all(@ledger, Set.of([purchase.lot]).union(suspects))
     }
     :split(split) => @move(
       Origin { warehouse, id: split.id },

@@ -280,3 +280,27 @@ test "a test that's reported as failed and as a recall is one recall, which one 
   desk.hear("lab", [passed("A", ["lab/1"])])
   expect views.status(desk)[1..] == ["unacknowledged: huila's notice 2, lift A"]
 }
+
+test "a parked movement carries a recall into a lot that's vouched for, until it's booked" {
+  var desk = Desk.new()
+  desk.hear("lab", [recall("1", "S1"), passed("S2", ["lab/1"])])
+  desk.hear("huila", [split("1", "K", [("S1", 5), ("S2", 5)])])
+  expect desk.ask("S2", 1) == "held by lab/1 on S1 (suspect)"
+
+  desk.hear("lab", [passed("K")])
+  desk.hear("huila", [purchase("K", 11)])
+  expect desk.mail("huila").has("lift S2") and desk.ask("S2", 1) == "cleared"
+
+  // It was booked from K, so more of K brings nothing new.
+  desk.hear("huila", [blend([("K", 1)], "S2", 1)])
+  expect desk.ask("S2", 1) == "cleared" and desk.ask("K", 1) == "held by lab/1 on S1 (suspect)"
+}
+
+test "a top-up of a bulk lot that's vouched for carries a recall back, and on to every sack" {
+  var desk = Desk.new()
+  desk.hear("lab", [passed("A"), passed("U"), recall("1", "S1"), passed("K", ["lab/1"])])
+  desk.hear("huila", [purchase("A", 11), purchase("U", 1), blend([("A", 10)], "K", 10)])
+  desk.hear("huila", [split("1", "K", [("S1", 5), ("S2", 5)]), blend([("U", 1)], "K", 1, id: "2")])
+  expect desk.ask(each("U", "K", "S2"), 1) == "held by lab/1 on S1 (suspect)"
+  expect desk.ask("A", 1) == "cleared"
+}

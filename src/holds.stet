@@ -184,8 +184,10 @@ pub fn Holds.lift(edit self, failure: Failure) -> Set<LotName> {
   claim every lot: LotName { result.has(lot) or @agrees_on(old self, lot) }
   claim identical(@children, old @children) and identical(@failed, old @failed)
 
-  reached = descendants(@children, [failure.lot])
+  // A pass that vouches for a bulk lot's source mustn't cost a search of all the sacks.
   @lifted.add(failure)
+  if not @failed.has(failure) { return Set() }
+  reached = descendants(@children, [failure.lot])
   unmark(edit @marks, reached, failure)
   reached
 }

@@ -243,7 +243,7 @@ pub fn Ledger.fail_test(edit self, failure: Failure, is_recall: Bool = false) ->
   claim @holds.failed.has(failure)
   claim every other: LotName { result.has(other) or @holds.agrees_on(old @holds, other) }
 
-  if is_recall { @recalls.add(failure, @holds.children) }
+  if is_recall { @recalls.add(failure, @holds.children, @ancestry.sources) }
   @holds.impose(failure)
 }
 
@@ -546,5 +546,7 @@ fn Ledger.book(edit self, movement: Movement) {
 
   // allow(slow-guard): it loops over this one movement's lots.
   @stock.move(movement)
-  @ancestry.add(movement.into.map(part => part.lot), movement.from.map(part => part.lot))
+  (sources, lots) = (movement.from.map(part => part.lot), movement.into.map(part => part.lot))
+  @ancestry.add(lots, sources)
+  @recalls.book(sources, lots)
 }

@@ -998,6 +998,8 @@ fn Story.news(edit self, party: Str) -> List<Text> {
 const the_recall = recall("t9", "S1")
 const as_suspect = "cenicafe/t9 on S1 (suspect)"
 
+fn vouch(lot: Str) -> Text { passed(lot, ["cenicafe/t9"]) }
+
 fn held(lots: [Str], why: Str = as_suspect) -> List<Text> { lots.map(lot => "hold {lot} {why}") }
 fn lifted(lots: [Str]) -> List<Text> { lots.map(lot => "lift {lot}") }
 
@@ -1058,11 +1060,77 @@ test "what's made from a recalled lot isn't a suspect, and a pass of it lifts no
     story.step(cenicafe, [the_recall])
     _ = story.news(huila)
     story.step(huila, [blend([("S1", 1000), ("Z", 1000)], "N", 2000)])
-    story.step(cenicafe, [passed("N", ["cenicafe/t9"])])
+    story.step(cenicafe, [vouch("N")])
     expect story.news(huila) == held(["N"], "cenicafe/t9 on S1")
 
     story.step(huila, [blend([("S1", 1000)], "M", 1000)])
     expect story.news(huila) == held(["M"], "cenicafe/t9 on S1") + ["refused -"]
     expect ask(huila, "Z", 1) == "cleared"
+  })
+}
+
+test "vouching for a purchase frees its other coffee, and for the bulk lot all but the recalled sack"
+    with scenarios {
+  after_story((edit story) => {
+    story.step(cenicafe, [the_recall])
+    _ = story.news(huila)
+    story.step(cenicafe, [passed("K")])
+    expect story.news(huila) == []
+
+    is_a_first = each(false, true)
+    if is_a_first {
+      story.step(cenicafe, [vouch("A")])
+      expect story.news(huila) == lifted(["A", "M"])
+    }
+
+    story.step(cenicafe, [vouch("K")])
+    expect story.news(huila)
+      == (if is_a_first { [] } else { lifted(["A", "M"]) }) + lifted(["S2", "S3"])
+    expect ask(huila, "S1", 1) == "held by cenicafe/t9 on S1" and ask(huila, "S2", 1) == "cleared"
+  })
+}
+
+test "a refused top-up carries a recall into a sack that's vouched for" with scenarios {
+  after_story((edit story) => {
+    story.step(cenicafe, [the_recall])
+    for party in [huila, port] { _ = story.news(party) }
+    story.step(cenicafe, [vouch("S2")])
+    expect story.news(huila) == lifted(["S2"]) and story.news(port) == lifted(["S2"])
+
+    story.step(huila, [blend([("A", 1000)], "S2", 1000)])
+    expect story.news(huila) == held(["S2"]) + ["refused -"] and story.news(port) == held(["S2"])
+    story.step(cenicafe, [vouch("A")])
+    expect story.news(huila) == lifted(["A", "M", "S2"]) and story.news(port) == lifted(["S2"])
+  })
+}
+
+test "vouching frees nothing that another test covers" with scenarios {
+  after_story((edit story) => {
+    story.step(cenicafe, [the_recall, failed("t10", "B")])
+    expect story.news(port) == held(["S2"]) + held(["S2"], "{as_suspect}, cenicafe/t10 on B")
+    _ = story.news(huila)
+    story.step(cenicafe, [vouch("K")])
+    expect story.news(huila) == held(["S2", "S3"], "cenicafe/t10 on B") + lifted(["A", "M"])
+    expect ask(huila, "S1", 1) == "held by cenicafe/t9 on S1, cenicafe/t10 on B"
+  })
+}
+
+test "if the bulk lot was vouched for before the recall, no relative is ever held" with scenarios {
+  before_story((edit story) => {
+    story.step(cenicafe, [vouch("K"), the_recall])
+    story.step(huila, story_reports)
+    expect story.news(huila) == ["cleared S3"] + held(["S1"], "cenicafe/t9 on S1")
+    expect story.news(port) == []
+  })
+}
+
+test "a pass in an old folder vouches for its lot once the test that it names is a recall"
+    with scenarios {
+  with_machine(() => {
+    write_journal(failed_sack)
+    report(cenicafe, [the_recall])
+    _ = start_worker()
+    expect ask(huila, "S2", 1) == "cleared" and status_lines("recalled: ") == ["cenicafe/t9 on S1"]
+    expect notices(huila) == ["2 hold S1", "3 cleared S2"]
   })
 }

@@ -22,6 +22,8 @@ type Model {
   failures: List<Sample> = [],
   // These are among the failures too.
   recalls: List<Sample> = [],
+  // What each lot was booked from, which is taken from the desk.
+  booked: Map<LotName, List<LotName>> = Map(),
   asked: List<(PartyName, LotName)> = [],
   cleared: List<(PartyName, Request)> = [],
 }
@@ -50,9 +52,16 @@ fn Model.is_retested(self, lot: LotName, sample: Sample) -> Bool {
   @passes.any(pass => pass.lot == lot and pass.retest_of.has("lab/{sample.id}"))
 }
 
-// Some of the recalled lot came from this one, or from one that this was made from.
+// The two lots share a source that isn't vouched for, once the lots that are have been cut off from
+// those that they were booked from.
 fn Model.is_relative(self, lot: LotName, recall: Sample) -> Bool {
-  @contents(lot).has_any(@contents(recall.lot))
+  uncut = @makings.flat_map(making => making.into.map(made => {
+    cut = if @is_retested(made.lot, recall) { @booked.get(made.lot) else [] } else { [] }
+    Making { ..making, from: making.from.filter(part => not cut.has(part.lot)), into: [made] }
+  }))
+
+  shared = trace_back(lot, uncut).intersection(trace_back(recall.lot, uncut))
+  shared.any(source => not @is_retested(source, recall))
 }
 
 fn Model.holds_on(self, lot: LotName) -> Set<Failure> {
@@ -155,6 +164,7 @@ fn step(edit model: Model, edit office: Desk, report: Report) -> Bool {
   is_cleared = office.shipments.size > shipments
   if is_repeat { return is_cleared }
   record(edit model, report, is_cleared)
+  model.booked = office.ledger.ancestry.sources
   if report is :warehouse(buyer, :purchase(bought)) and office.ledger.stock.bought == grams_bought {
     model.refused_purchases.push((buyer, bought))
   }
@@ -293,6 +303,11 @@ fn season(seed: u64) -> (List<Report>, List<LotName>) {
   }
 
   for lot in lots {
+    if rng.below(3) == 0 {
+      retest_of = List.filled_by(12, n => "lab/f{n}").filter(_ => rng.below(2) == 0)
+      all.push(:lab("lab", :passed(Pass { id: "v", lot: lot.lot, retest_of })))
+    }
+
     all.push(:warehouse(warehouses[rng.below(3)], :ship(Request {
       id: lot.lot,
       lot: lot.lot,
@@ -528,4 +543,63 @@ test "a mistyped movement counts as a refused one, even if an earlier version re
 
     if n >= upgrade { check_orders(model, office, lots) }
   }
+}
+
+// Makes up a family of lots, with two recalls and some vouching. Most movements can be booked once
+// their sources are. The rest top up any lot from any other, so they may go round in a circle.
+fn family(edit rng: random.Rng, lots: [LotName]) -> List<Report> {
+  var all = List<Report>()
+  for n, lot in lots {
+    // Each lot has enough for all the later ones.
+    grams = 3.pow(lots.size - n)
+    sources = Set.of(List.filled_by(min(n, rng.below(4)), _ => lots[rng.below(n)]))
+    from = sources.map(source => Part { lot: source, grams })
+    into = Part { lot, grams: grams * max(from.size, 1) }
+    all.push(:warehouse("huila", match from {
+      [] => :purchase(Purchase { id: lot, lot, grams })
+      else => :blend(Blend { id: lot, from, into })
+    }))
+
+    if rng.below(4) == 0 {
+      source = Part { lot: lots[rng.below(lots.size)], grams: 1 }
+      all.push(:warehouse("cauca", :blend(Blend { id: lot, from: [source], into })))
+    }
+
+    for test in ["lab/1", "lab/2"] {
+      if rng.below(4) == 0 {
+        all.push(:lab("lab", :passed(Pass { id: test, lot, retest_of: [test] })))
+      }
+    }
+  }
+
+  for id in ["1", "2"] {
+    all.push(:lab("lab", :recall(Sample { id, lot: lots[rng.below(lots.size)] })))
+  }
+
+  all
+}
+
+test "recalls hold just the model's lots after every report, and the same ones in any order" (
+  seed: u64,
+) {
+  set_time_limit(120s)
+  var rng = random.new(seed), outcomes = List<List<Set<Failure>>>()
+  lots = List<LotName>.filled_by(10, n => "L{n}")
+  var all = family(edit rng, lots)
+  for _ in 0..3 {
+    var model = Model {}, office = Desk.new()
+    for report in all {
+      _ = step(edit model, edit office, report)
+      for lot in lots {
+        expect Set.of(office.ledger.holds.on(lot)) == model.holds_on(lot)
+      }
+    }
+
+    check_orders(model, office, lots)
+    check_notices(model, office)
+    outcomes.push(lots.map(lot => Set.of(office.ledger.holds.on(lot))))
+    rng.shuffle(edit all)
+  }
+
+  expect outcomes.all(outcome => outcome == outcomes[0])
 }

@@ -18,8 +18,17 @@ pub fn Recalls.new() -> Recalls { Recalls {} }
 // The routes' links are only kept from the first recall on, so other folders don't pay for them.
 pub fn Recalls.is_in_use(self) -> Bool { not @routes.recalled.is_empty() }
 
-pub fn Recalls.add(edit self, recall: Failure, children: Links) {
-  if not @is_in_use() { @routes.parents = holds.reversed(children) }
+pub fn Recalls.add(
+  edit self,
+  recall: Failure,
+  children: Links,
+  booked: Map<LotName, List<LotName>>,
+) {
+  if not @is_in_use() {
+    @routes.parents = holds.reversed(children)
+    for lot, sources in booked { add_links(edit @routes.booked, [lot], sources) }
+  }
+
   @routes.recalled.add(recall)
   @stale.add(Visit.start(recall))
 }
@@ -27,18 +36,32 @@ pub fn Recalls.add(edit self, recall: Failure, children: Links) {
 // Notes that some of each source went into each of the lots.
 pub fn Recalls.link(edit self, sources: [LotName], lots: [LotName]) {
   if not @is_in_use() { return }
-  for lot in lots { @routes.parents.get_or_insert(lot, Set()).extend(sources) }
-  @stale.extend(@visits.across(:onward, sources, lots) + @visits.across(:back, lots, sources))
+  add_links(edit @routes.parents, lots, sources)
+  @stale.extend(@visits.between(sources, lots))
 }
 
-// Notes that a pass of the lot has named the test.
+// Notes that the lots have been booked from the sources.
+pub fn Recalls.book(edit self, sources: [LotName], lots: [LotName]) {
+  if not @is_in_use() { return }
+  add_links(edit @routes.booked, lots, sources)
+  @stale.extend(@visits.between(sources, lots))
+}
+
+// Notes that a pass of the lot has named the test. That ends a recall of the same lot, and vouches
+// for this one in a recall of any other.
 pub fn Recalls.retest(edit self, retest: Failure) {
   @routes.retests.add(retest)
   if @routes.recalled.has(retest) { @stale.add(Visit.start(retest)) }
+  @stale.extend(@visits.across(:onward, [retest.lot], [retest.lot]))
+  @stale.extend(@visits.between(routes.linked(@routes.booked, retest.lot), [retest.lot]))
 }
 
 // Returns the visits that it may have made or taken back.
 pub fn Recalls.update(edit self, children: Links) -> Set<Visit> {
   if @stale.is_empty() { return Set() }
   @visits.update(replace(edit @stale, Set()), @routes, children)
+}
+
+fn add_links(edit links: Links, lots: [LotName], sources: [LotName]) {
+  for lot in lots { links.get_or_insert(lot, Set()).extend(sources) }
 }

@@ -19,7 +19,7 @@ test "a recall reaches its lot's sources and what's made from them, but not thei
   recalled_at = each(0..links.size)
   var reached = Set<LotName>()
   for at, (source, lot) in links {
-    if at == recalled_at { family.recalls.add(mold, family.children) }
+    if at == recalled_at { family.recalls.add(mold, family.children, Map()) }
     family.link(source, [lot])
     reached.add_all(family.changes())
   }
@@ -37,7 +37,7 @@ test "a retest ends a recall, even where the links form a cycle" {
     family.link(source, [lot])
   }
 
-  family.recalls.add(mold, family.children)
+  family.recalls.add(mold, family.children, Map())
   expect family.changes() == Set.of(["S1", "K", "A"])
 
   family.recalls.retest(mold)

@@ -1,7 +1,8 @@
 // Where a recall starts, and which steps it can take.
 //
 // It goes back from the recalled lot to each of its sources, turns there, and goes onward to all
-// that was made from them.
+// that was made from them. It doesn't turn at a lot that's vouched for, or step between that and
+// the lots that it was booked from.
 import ./holds { Failure, Links, has }
 import ./reports { LotName }
 
@@ -24,6 +25,18 @@ pub data Routes {
   retests: Set<Failure> = Set(),
   // The lots that were reported to have gone into each lot.
   parents: Links = Map(),
+  // Those that it was booked from.
+  booked: Links = Map(),
+}
+
+pub fn Routes.is_vouched_for(self, lot: LotName, recall: Failure) -> Bool {
+  @retests.has(Failure { lot, test: recall.test })
+}
+
+// The recall travels either way between the lot and this source.
+pub fn Routes.carries(self, recall: Failure, source: LotName, lot: LotName) -> Bool {
+  is_linked(@parents, lot, source)
+    and not (@is_vouched_for(lot, recall) and is_linked(@booked, lot, source))
 }
 
 pub fn Routes.starts_at(self, visit: Visit) -> Bool {
@@ -32,10 +45,11 @@ pub fn Routes.starts_at(self, visit: Visit) -> Bool {
 }
 
 pub spec fn Routes.leads(self, from: Visit, to: Visit) -> Bool {
-  from.trail.recall == to.trail.recall and match (from.trail.way, to.trail.way) {
-    (:back, :back) => has(@parents, from.lot, to.lot)
-    (:back, :onward) => from.lot == to.lot
-    (:onward, :onward) => has(@parents, to.lot, from.lot)
+  recall = from.trail.recall
+  to.trail.recall == recall and match (from.trail.way, to.trail.way) {
+    (:back, :back) => @carries(recall, to.lot, from.lot)
+    (:back, :onward) => from.lot == to.lot and not @is_vouched_for(to.lot, recall)
+    (:onward, :onward) => @carries(recall, from.lot, to.lot)
     (:onward, :back) => false
   }
 }
@@ -51,10 +65,20 @@ pub fn Routes.steps_from(self, visit: Visit, children: Links) -> List<Visit> {
 
   Visit { trail, lot } = visit
   match trail.way {
-    :back =>
-      [visit.going(:onward)] + linked(@parents, lot).map(source => Visit { trail, lot: source })
-    :onward => linked(children, lot).map(made => Visit { trail, lot: made })
+    :back => {
+      sources = linked(@parents, lot).filter(source => @carries(trail.recall, source, lot))
+      var steps = sources.map(source => Visit { trail, lot: source })
+      if not @is_vouched_for(lot, trail.recall) { steps.insert(0, visit.going(:onward)) }
+      steps
+    }
+    :onward => linked(children, lot)
+      .filter(made => @carries(trail.recall, lot, made))
+      .map(made => Visit { trail, lot: made })
   }
+}
+
+fn is_linked(links: Links, lot: LotName, other: LotName) -> Bool {
+  links.get(lot) is some(others) and others.has(other)
 }
 
 pub fn linked(links: Links, lot: LotName) -> List<LotName> {

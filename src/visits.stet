@@ -18,6 +18,11 @@ pub fn Visits.number(self, trail: Trail, lot: LotName) -> Int? {
 
 pub fn Visits.has(self, visit: Visit) -> Bool { @number(visit.trail, visit.lot) is not none }
 
+// Returns the visits that a recall could make by a step between these sources and these lots.
+pub fn Visits.between(self, sources: [LotName], lots: [LotName]) -> List<Visit> {
+  @across(:onward, sources, lots) + @across(:back, lots, sources)
+}
+
 // Returns the visits that would follow if those that are going this way at any of the first lots
 // stepped to each of the second.
 pub fn Visits.across(self, way: Way, from: [LotName], to: [LotName]) -> List<Visit> {
@@ -37,11 +42,17 @@ fn Visits.has_cause(self, visit: Visit, routes: Routes, children: Links) -> Bool
   Visit { trail, lot } = visit
   own = @number(trail, lot) else @count
   match trail.way {
-    :back => routes.starts_at(visit)
-      or (children.get(lot) is some(made) and made.any(each => @is_before(trail, each, own)))
-    :onward => @is_before(Trail { ..trail, way: :back }, lot, own)
-      or (routes.parents.get(lot) is some(sources)
-        and sources.any(each => @is_before(trail, each, own)))
+    :back => {
+      if routes.starts_at(visit) { return true }
+      made = children.get(lot) else return false
+      made.any(each => @is_before(trail, each, own) and routes.carries(trail.recall, lot, each))
+    }
+    :onward => {
+      is_source = @is_before(Trail { ..trail, way: :back }, lot, own)
+      if is_source and not routes.is_vouched_for(lot, trail.recall) { return true }
+      sources = routes.parents.get(lot) else return false
+      sources.any(each => @is_before(trail, each, own) and routes.carries(trail.recall, each, lot))
+    }
   }
 }
 
