@@ -33,6 +33,9 @@ pub type Desk {
   // Between reports, only a movement with an unknown source is parked.
   claim @ledger.is_settled()
 
+  // Between reports, the holds have caught up with the recalls.
+  claim @ledger.knows_suspects()
+
   // The shipments are just what has left the stock, and each shipper goes on hearing of holds.
   claim @shipments.size == @ledger.stock.departures.size and every at, shipment in @shipments {
     @ledger.stock.departures[at] == Part { lot: shipment.lot, grams: shipment.grams }
@@ -121,6 +124,11 @@ spec fn Desk.has_taken_in(self, report: Report, earlier: Desk) -> Bool {
     and every failure: Failure {
       now.holds.failed.has(failure)
         == (before.holds.failed.has(failure) or meaning.finds(report, failure, @unnamed))
+    }
+    and every failure: Failure {
+      now.recalls.routes.recalled.has(failure)
+        == (before.recalls.routes.recalled.has(failure)
+          or (meaning.recalls(report) and meaning.finds(report, failure, @unnamed)))
     }
     and (if report is :unnamed(lab, _) { @unnamed.has(lab) } else { true })
     and every failure: Failure {
@@ -291,9 +299,17 @@ fn Desk.receive_unnamed(edit self, lab: PartyName, sent: Unnamed) {
   var number = (@unnamed.get(lab) else 0) + 1
   while @ledger.holds.failed.has(Failure { lot: sent.lot, test: "{lab}/?{number}" }) { number += 1 }
   @unnamed[lab] = number
-  touched = @ledger.fail_test(Failure { lot: sent.lot, test: "{lab}/?{number}" }, sent.is_recall)
+  found = Failure { lot: sent.lot, test: "{lab}/?{number}" }
+  prove every other: Failure {
+    meaning.finds(:unnamed(lab, sent), other, @unnamed) == (other == found)
+  }
+
+  touched = @ledger.fail_test(found, sent.is_recall)
   suspects = @ledger.update_suspects()
   @post.update_all(@ledger, touched.union(suspects))
+  prove every other: Failure {
+    @ledger.holds.failed.has(other) == ((old @ledger).holds.failed.has(other) or other == found)
+  }
 }
 
 fn Desk.receive_from_warehouse(edit self, warehouse: PartyName, report: WarehouseReport) {

@@ -35,21 +35,26 @@ pub type Holds {
   // The failures that hold each lot, in the order that they reached it.
   pub readonly marks: Map<LotName, Set<Failure>> = Map(),
 }
-  claim every failure in @failed { @lifted.has(failure) or has(@marks, failure.lot, failure) }
+  claim every failure in @failed {
+    not failure.suspect and (@lifted.has(failure) or has(@marks, failure.lot, failure))
+  }
+
+  // Which lots are suspects is decided elsewhere. The claims after this one are about the rest.
+  claim every method except [set_suspect] { @has_suspects_of(old self) }
 
   // A lot keeps no trace of a failure that was lifted, so its past costs later results nothing.
   claim every lot: LotName, failure: Failure {
-    if has(@marks, lot, failure) { @failed.has(failure) and not @lifted.has(failure) }
+    if has(@marks, lot, failure) { failure.suspect or @stands(failure) }
   }
   claim every parent: LotName, child: LotName, failure: Failure {
     if has(@children, parent, child) and has(@marks, parent, failure) {
-      has(@marks, child, failure)
+      failure.suspect or has(@marks, child, failure)
     }
   }
 
   // A failure reaches only its own lot, and what was reported to have been made from that.
   claim every lot: LotName, failure: Failure {
-    if has(@marks, lot, failure) { descends(@children, failure.lot, lot) }
+    if has(@marks, lot, failure) { failure.suspect or descends(@children, failure.lot, lot) }
   }
 
 pub spec fn has<T: Key>(sets: Map<LotName, Set<T>>, lot: LotName, item: T) -> Bool {
@@ -63,6 +68,14 @@ pub spec fn Holds.stands(self, failure: Failure) -> Bool {
 // A lot that has some of the recalled coffee in it isn't a suspect as well.
 pub spec fn Holds.covers(self, failure: Failure, lot: LotName) -> Bool {
   has(@marks, lot, failure) and not (failure.suspect and has(@marks, lot, failure.as_plain()))
+}
+
+pub spec fn Holds.has_suspects_of(self, earlier: Holds) -> Bool {
+  every failure: Failure, lot: LotName {
+    if failure.suspect {
+      has(@marks, lot, failure) == has(earlier.marks, lot, failure)
+    }
+  }
 }
 
 pub spec fn Holds.is_held(self, lot: LotName) -> Bool {
@@ -102,6 +115,7 @@ pub proof fn failure_covers_descendants(holds: Holds, failure: Failure, line: [L
 
 // So a failure covers a lot just if it stands, and the lot is its own or was made from it.
 pub proof fn covers_just_descendants(holds: Holds, failure: Failure, lot: LotName) {
+  require not failure.suspect
   claim holds.covers(failure, lot)
     == (holds.stands(failure) and descends(holds.children, failure.lot, lot))
 
@@ -162,6 +176,7 @@ fn Holds.link_parent(edit self, parent: LotName, made: [LotName]) -> Set<LotName
 }
 
 pub fn Holds.impose(edit self, failure: Failure) -> Set<LotName> {
+  proved require not failure.suspect
   claim every lot: LotName { result.has(lot) or @agrees_on(old self, lot) }
   claim every other: Failure {
     @failed.has(other) == (other == failure or (old @failed).has(other))
@@ -176,9 +191,11 @@ pub fn Holds.impose(edit self, failure: Failure) -> Set<LotName> {
 }
 
 pub fn Holds.lift(edit self, failure: Failure) -> Set<LotName> {
+  proved require not failure.suspect
+
   // It lifts that hold from every lot, and no other hold from any.
   claim every other: Failure, lot: LotName {
-    @covers(other, lot) == ((old self).covers(other, lot) and other != failure)
+    has(@marks, lot, other) == (has(old @marks, lot, other) and other != failure)
   }
 
   claim every lot: LotName { result.has(lot) or @agrees_on(old self, lot) }
@@ -193,10 +210,39 @@ pub fn Holds.lift(edit self, failure: Failure) -> Set<LotName> {
 }
 
 pub fn Holds.set_suspect(edit self, recall: Failure, lot: LotName, is_suspect: Bool) {
+  claim every failure: Failure, other: LotName {
+    has(@marks, other, failure)
+      == if other == lot and failure == recall.as_suspect() {
+        is_suspect
+      } else {
+        has(old @marks, other, failure)
+      }
+  }
+
+  claim identical(self, Holds { ..old self, marks: @marks })
+
   if is_suspect {
     @marks.get_or_insert(lot, Set()).add(recall.as_suspect())
   } else {
     unmark(edit @marks, Set.of([lot]), recall.as_suspect())
+  }
+}
+
+// Each of the lots has been linked to each source, and nothing else has changed.
+pub spec fn has_added(links: Links, earlier: Links, lots: [LotName], sources: [LotName]) -> Bool {
+  every lot: LotName, source: LotName {
+    has(links, lot, source)
+      == (has(earlier, lot, source) or (lots.has(lot) and sources.has(source)))
+  }
+}
+
+pub fn add_links(edit links: Links, lots: [LotName], sources: [LotName]) {
+  claim has_added(links, old links, lots, sources)
+
+  for at, lot in lots {
+    invariant has_added(links, old links, lots[..at], sources)
+
+    links.get_or_insert(lot, Set()).extend(sources)
   }
 }
 
@@ -206,7 +252,11 @@ pub fn reversed(children: Links) -> Links {
 
   var parents = Links()
   for parent, made in children {
-    for child in made { parents.get_or_insert(child, Set()).add(parent) }
+    invariant every a: LotName, b: LotName {
+      has(parents, b, a) == (has(children, a, b) and not _rest.has(a))
+    }
+
+    add_links(edit parents, made.keys(), [parent])
   }
 
   parents

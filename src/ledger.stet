@@ -2,7 +2,7 @@
 import ./ancestry { Ancestry, Tracing }
 import ./holds { Failure, Holds, has }
 import ./parking { Origin, Parking }
-import ./recalls { Recalls }
+import ./recalls { Recalls, Sources }
 import ./reports { Grams, LotName, Mixing, Part }
 import ./stock { Movement, Stock, has_repeat }
 
@@ -34,6 +34,10 @@ pub type Ledger {
     movement.is_well_formed() and every part in movement.into { not @stock.grams.has(part.lot) }
   }
 
+  // Recalls follow the same movements and passes as holds do, and the suspects are where they
+  // reach.
+  claim has_same_facts(@recalls, @holds, @ancestry.sources)
+
   // No movement stays parked once its sources are known.
   claim every pub method {
     if (old self).is_settled() { @is_settled() }
@@ -54,8 +58,13 @@ pub type Ledger {
 
   // Only these change the holds and the passes.
   claim every method except [follow] { identical(@holds.children, old @holds.children) }
-  claim every method except [follow, fail_test, pass_test] { identical(@holds, old @holds) }
-  claim every method except [fail_test] { identical(@holds.failed, old @holds.failed) }
+  claim every method except [follow, fail_test, pass_test, update_suspects] {
+    identical(@holds, old @holds)
+  }
+  claim every method except [fail_test] {
+    identical(@holds.failed, old @holds.failed)
+      and identical(@recalls.routes.recalled, old @recalls.routes.recalled)
+  }
   claim every method except [pass_test] {
     identical(@holds.lifted, old @holds.lifted)
       and identical(@ancestry.passed, old @ancestry.passed)
@@ -90,6 +99,19 @@ pub type Ledger {
   claim every method except [buy] { @stock.purchases == old @stock.purchases }
   claim every method except [ship] { @stock.departures == old @stock.departures }
   claim every method except [move, book] { @books_only_parked(old self) }
+
+pub spec fn has_same_facts(recalls: Recalls, held: Holds, booked: Sources) -> Bool {
+  opaque
+  recalls.follows(held.children, booked)
+    and every recall in recalls.routes.recalled { held.failed.has(recall) }
+    and every retest: Failure {
+      recalls.routes.retests.has(retest) == held.lifted.has(retest)
+    }
+    and recalls.is_marked_in(held)
+}
+
+// The holds have caught up with the recalls.
+pub spec fn Ledger.knows_suspects(self) -> Bool { @recalls.stale.is_empty() }
 
 pub fn Ledger.is_used_up(self, lot: LotName) -> Bool { @stock.grams.get(lot) == 0 }
 
@@ -152,7 +174,7 @@ pub data Refused { origin: Origin, why: Refusal }
 pub type Denial = held(List<Failure>) | unknown | untested(List<LotName>) | too_little(Int)
 
 pub fn Ledger.new() -> Ledger {
-  claim result.is_settled()
+  claim result.is_settled() and result.knows_suspects()
 
   Ledger {}
 }
@@ -191,6 +213,8 @@ proof fn ancestor_is_clean(ledger: Ledger, lot: LotName, line: [LotName]) {
 
 // Takes the grams out of stock, unless it returns a reason not to.
 pub fn Ledger.ship(edit self, lot: LotName, grams: Grams) -> Denial? {
+  proved require @knows_suspects()
+  claim identical(@recalls, old @recalls)
   claim if result is none { @is_safe(lot) and @holds.on(lot).is_empty() }
   claim if result is none {
     @stock.shipped == old @stock.shipped + grams
@@ -240,7 +264,16 @@ pub fn Ledger.ship(edit self, lot: LotName, grams: Grams) -> Denial? {
 // These two return the lots whose holds they may have changed.
 
 pub fn Ledger.fail_test(edit self, failure: Failure, is_recall: Bool = false) -> Set<LotName> {
-  claim @holds.failed.has(failure)
+  proved require not failure.suspect
+  claim every other: Failure {
+    @holds.failed.has(other) == ((old @holds).failed.has(other) or other == failure)
+  }
+
+  claim every other: Failure {
+    @recalls.routes.recalled.has(other)
+      == ((old @recalls).routes.recalled.has(other) or (is_recall and other == failure))
+  }
+
   claim every other: LotName { result.has(other) or @holds.agrees_on(old @holds, other) }
 
   if is_recall { @recalls.add(failure, @holds.children, @ancestry.sources) }
@@ -254,14 +287,13 @@ pub fn Ledger.pass_test(edit self, lot: LotName, retest_of: [Text]) -> Set<LotNa
 
   claim every failure: Failure {
     @holds.lifted.has(failure)
-      == ((old @holds.lifted).has(failure) or (failure.lot == lot and retest_of.has(failure.test)))
+      == ((old @holds.lifted).has(failure) or is_named(failure, lot, retest_of))
   }
 
-  // A pass lifts the holds that it names, and no others.
+  // A pass lifts the holds that it names, and no others. Suspects wait for `update_suspects`.
   claim every failure: Failure, covered: LotName {
-    @holds.covers(failure, covered)
-      == ((old @holds).covers(failure, covered)
-        and not (failure.lot == lot and retest_of.has(failure.test)))
+    has(@holds.marks, covered, failure)
+      == (has(old @holds.marks, covered, failure) and not is_named(failure, lot, retest_of))
   }
 
   claim every other: LotName { result.has(other) or @holds.agrees_on(old @holds, other) }
@@ -271,8 +303,12 @@ pub fn Ledger.pass_test(edit self, lot: LotName, retest_of: [Text]) -> Set<LotNa
   for at, test in retest_of {
     invariant every failure: Failure {
       @holds.lifted.has(failure)
-        == ((old @holds.lifted).has(failure)
-          or (failure.lot == lot and retest_of[..at].has(failure.test)))
+        == ((old @holds.lifted).has(failure) or is_named(failure, lot, retest_of[..at]))
+    }
+
+    invariant every failure: Failure, covered: LotName {
+      has(@holds.marks, covered, failure)
+        == (has(old @holds.marks, covered, failure) and not is_named(failure, lot, retest_of[..at]))
     }
 
     invariant every other: LotName { touched.has(other) or @holds.agrees_on(old @holds, other) }
@@ -284,17 +320,18 @@ pub fn Ledger.pass_test(edit self, lot: LotName, retest_of: [Text]) -> Set<LotNa
   touched
 }
 
+spec fn is_named(failure: Failure, lot: LotName, tests: [Text]) -> Bool {
+  failure.lot == lot and tests.has(failure.test) and not failure.suspect
+}
+
 // Has the holds catch up with what a report has done to the recalls. Returns the lots whose holds
 // that may have changed.
 pub fn Ledger.update_suspects(edit self) -> Set<LotName> {
-  var touched = Set<LotName>()
-  for visit in @recalls.update(@holds.children) {
-    if visit.trail.way is :back { continue }
-    @holds.set_suspect(visit.trail.recall, visit.lot, @recalls.visits.has(visit))
-    touched.add(visit.lot)
-  }
+  claim @knows_suspects()
+  claim every other: LotName { result.has(other) or @holds.agrees_on(old @holds, other) }
+  claim identical(self, Ledger { ..old self, holds: @holds, recalls: @recalls })
 
-  touched
+  @recalls.mark_suspects(edit @holds)
 }
 
 // Returns the reports that were refused, which are this one or parked ones that it completed.

@@ -100,7 +100,7 @@ pub spec fn asks(report: Report, origin: Origin, lot: LotName, grams: Grams) -> 
 
 // A failure with no id is named by its laboratory's number.
 pub spec fn finds(report: Report, failure: Failure, numbers: Map<PartyName, Int>) -> Bool {
-  match report {
+  not failure.suspect and match report {
     :lab(lab, :failed(sample) | :recall(sample)) =>
       failure.lot == sample.lot and failure.test == "{lab}/{sample.id}"
     :unnamed(lab, unnamed) => failure.lot == unnamed.lot
@@ -110,8 +110,16 @@ pub spec fn finds(report: Report, failure: Failure, numbers: Map<PartyName, Int>
   }
 }
 
+// The failure that it finds is a recall.
+pub spec fn recalls(report: Report) -> Bool {
+  report is :lab(_, :recall(_)) or (report is :unnamed(_, unnamed) and unnamed.is_recall)
+}
+
 pub spec fn overturns(report: Report, failure: Failure) -> Bool {
-  report is :lab(_, :passed(pass)) and failure.lot == pass.lot and pass.retest_of.has(failure.test)
+  not failure.suspect
+    and report is :lab(_, :passed(pass))
+    and failure.lot == pass.lot
+    and pass.retest_of.has(failure.test)
 }
 
 pub spec fn passes(report: Report, lot: LotName) -> Bool {

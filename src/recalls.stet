@@ -2,15 +2,50 @@
 //
 // A change only notes the visits that it may affect, and `update` then works them out. So a report
 // is judged whole, whatever it links and books.
-import ./holds { Failure, Links }
+import ./holds { Failure, Holds, Links, add_links, has, has_added }
 import ./reports { LotName }
 import ./routes { Routes, Visit }
 import ./visits { Visits }
+
+pub type Sources = Map<LotName, List<LotName>>
 
 pub type Recalls {
   pub readonly routes: Routes = Routes {},
   pub readonly visits: Visits = Visits.new(),
   pub readonly stale: Set<Visit> = Set(),
+}
+  claim every visit: Visit { @stale.has(visit) or @visits.is_right(visit, @routes) }
+  claim @visits.are_of(@routes.recalled)
+  claim @is_in_use() or @stale.is_empty()
+
+  claim every method except [update, mark_suspects] { identical(@visits, old @visits) }
+  claim every method except [add] { identical(@routes.recalled, old @routes.recalled) }
+  claim every method except [retest] { identical(@routes.retests, old @routes.retests) }
+  claim every method except [add, link] { identical(@routes.parents, old @routes.parents) }
+  claim every method except [add, book] { identical(@routes.booked, old @routes.booked) }
+
+// The routes have these links, and these booked sources.
+pub spec fn Recalls.follows(self, children: Links, booked: Sources) -> Bool {
+  if @is_in_use() {
+    @routes.mirrors(children) and every source: LotName, lot: LotName {
+      has(@routes.booked, lot, source) == (booked.has(lot) and booked[lot].has(source))
+    }
+  } else {
+    true
+  }
+}
+
+pub spec fn Recalls.reaches(self, recall: Failure, lot: LotName) -> Bool {
+  @visits.has(Visit.onward(recall, lot))
+}
+
+// The holds have each lot that a recall reaches as a suspect, and no other.
+pub spec fn Recalls.is_marked_in(self, held: Holds) -> Bool {
+  every failure: Failure, lot: LotName {
+    if failure.suspect {
+      has(held.marks, lot, failure) == @reaches(failure.as_plain(), lot)
+    }
+  }
 }
 
 pub fn Recalls.new() -> Recalls { Recalls {} }
@@ -18,15 +53,16 @@ pub fn Recalls.new() -> Recalls { Recalls {} }
 // The routes' links are only kept from the first recall on, so other folders don't pay for them.
 pub fn Recalls.is_in_use(self) -> Bool { not @routes.recalled.is_empty() }
 
-pub fn Recalls.add(
-  edit self,
-  recall: Failure,
-  children: Links,
-  booked: Map<LotName, List<LotName>>,
-) {
+pub fn Recalls.add(edit self, recall: Failure, children: Links, booked: Sources) {
+  proved require @follows(children, booked)
+  claim @follows(children, booked)
+  claim every other: Failure {
+    @routes.recalled.has(other) == (other == recall or (old @routes).recalled.has(other))
+  }
+
   if not @is_in_use() {
     @routes.parents = holds.reversed(children)
-    for lot, sources in booked { add_links(edit @routes.booked, [lot], sources) }
+    @routes.booked = as_links(booked)
   }
 
   @routes.recalled.add(recall)
@@ -35,6 +71,10 @@ pub fn Recalls.add(
 
 // Notes that some of each source went into each of the lots.
 pub fn Recalls.link(edit self, sources: [LotName], lots: [LotName]) {
+  claim if @is_in_use() {
+    has_added(@routes.parents, old @routes.parents, lots, sources)
+  }
+
   if not @is_in_use() { return }
   add_links(edit @routes.parents, lots, sources)
   @stale.extend(@visits.between(sources, lots))
@@ -42,6 +82,8 @@ pub fn Recalls.link(edit self, sources: [LotName], lots: [LotName]) {
 
 // Notes that the lots have been booked from the sources.
 pub fn Recalls.book(edit self, sources: [LotName], lots: [LotName]) {
+  claim if @is_in_use() { has_added(@routes.booked, old @routes.booked, lots, sources) }
+
   if not @is_in_use() { return }
   add_links(edit @routes.booked, lots, sources)
   @stale.extend(@visits.between(sources, lots))
@@ -50,18 +92,79 @@ pub fn Recalls.book(edit self, sources: [LotName], lots: [LotName]) {
 // Notes that a pass of the lot has named the test. That ends a recall of the same lot, and vouches
 // for this one in a recall of any other.
 pub fn Recalls.retest(edit self, retest: Failure) {
+  claim every other: Failure {
+    @routes.retests.has(other) == (other == retest or (old @routes).retests.has(other))
+  }
+
+  if @is_in_use() {
+    @stale.add(Visit.start(retest))
+    @stale.extend(@visits.across(:onward, [retest.lot], [retest.lot]))
+    @stale.extend(@visits.between(routes.linked(@routes.booked, retest.lot), [retest.lot]))
+  }
+
   @routes.retests.add(retest)
-  if @routes.recalled.has(retest) { @stale.add(Visit.start(retest)) }
-  @stale.extend(@visits.across(:onward, [retest.lot], [retest.lot]))
-  @stale.extend(@visits.between(routes.linked(@routes.booked, retest.lot), [retest.lot]))
 }
 
 // Returns the visits that it may have made or taken back.
-pub fn Recalls.update(edit self, children: Links) -> Set<Visit> {
+fn Recalls.update(edit self, children: Links) -> Set<Visit> {
+  proved require if @is_in_use() { @routes.mirrors(children) }
+  claim @stale.is_empty()
+  claim every visit: Visit {
+    result.has(visit) or @visits.has(visit) == (old @visits).has(visit)
+  }
+
+  claim every visit in result { @routes.recalled.has(visit.trail.recall) }
+
   if @stale.is_empty() { return Set() }
   @visits.update(replace(edit @stale, Set()), @routes, children)
 }
 
-fn add_links(edit links: Links, lots: [LotName], sources: [LotName]) {
-  for lot in lots { links.get_or_insert(lot, Set()).extend(sources) }
+// Returns the lots whose holds it may have changed.
+pub fn Recalls.mark_suspects(edit self, edit held: Holds) -> Set<LotName> {
+  proved require if @is_in_use() { @routes.mirrors(held.children) }
+  proved require @is_marked_in(held) and every recall in @routes.recalled { not recall.suspect }
+  claim @stale.is_empty() and @is_marked_in(held)
+  claim every lot: LotName { result.has(lot) or held.agrees_on(old held, lot) }
+  claim identical(held.children, old held.children)
+    and identical(held.failed, old held.failed)
+    and identical(held.lifted, old held.lifted)
+
+  var touched = Set<LotName>()
+  changed = @update(held.children)
+  for visit in changed {
+    invariant every failure: Failure, lot: LotName {
+      if failure.suspect and not _rest.has(Visit.onward(failure.as_plain(), lot)) {
+        has(held.marks, lot, failure) == @reaches(failure.as_plain(), lot)
+      }
+    }
+
+    invariant every failure: Failure, lot: LotName {
+      touched.has(lot) or has(held.marks, lot, failure) == has(old held.marks, lot, failure)
+    }
+
+    if visit.trail.way is :back { continue }
+    held.set_suspect(visit.trail.recall, visit.lot, @visits.has(visit))
+    touched.add(visit.lot)
+  }
+
+  touched
+}
+
+// A blend may have thousands of sources, which a list would be too slow to search.
+fn as_links(booked: Sources) -> Links {
+  claim every lot: LotName, source: LotName {
+    has(result, lot, source) == (booked.has(lot) and booked[lot].has(source))
+  }
+
+  var links = Links()
+  for next, sources in booked {
+    invariant every lot: LotName, source: LotName {
+      has(links, lot, source)
+        == (booked.has(lot) and not _rest.has(lot) and booked[lot].has(source))
+    }
+
+    add_links(edit links, [next], sources)
+  }
+
+  links
 }

@@ -16,6 +16,10 @@ pub fn Visit.start(recall: Failure) -> Visit {
   Visit { trail: Trail { recall, way: :back }, lot: recall.lot }
 }
 
+pub spec fn Visit.onward(recall: Failure, lot: LotName) -> Visit {
+  Visit { trail: Trail { recall, way: :onward }, lot }
+}
+
 // The same recall at the same lot.
 pub fn Visit.going(self, way: Way) -> Visit { Visit { ..self, trail: Trail { ..@trail, way } } }
 
@@ -78,6 +82,8 @@ pub fn Routes.steps_from(self, visit: Visit, children: Links) -> List<Visit> {
 }
 
 fn is_linked(links: Links, lot: LotName, other: LotName) -> Bool {
+  claim result == has(links, lot, other)
+
   links.get(lot) is some(others) and others.has(other)
 }
 
