@@ -5,6 +5,7 @@ import ./parking { Origin, Parking }
 import ./recalls { Recalls, Sources }
 import ./reports { Grams, LotName, Mixing, Part }
 import ./stock { Movement, Stock, has_repeat }
+import ./suspects
 
 pub type Ledger {
   pub readonly stock: Stock = Stock.new(),
@@ -221,6 +222,15 @@ pub fn Ledger.ship(edit self, lot: LotName, grams: Grams) -> Denial? {
       and @stock.departures == old @stock.departures + [Part { lot, grams }]
   } else {
     identical(@stock, old @stock)
+  }
+
+  // No suspect can ship.
+  claim every recall: Failure {
+    if result is none { not suspects.is_suspect(old self, recall, lot) }
+  } by {
+    if result is none and (old @holds).stands(recall) {
+      suspects.free_lot_is_clear_of_all(old self, recall, lot)
+    }
   }
 
   // Neither a lot that's used up nor a parked movement's new lots can ship.
