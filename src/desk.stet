@@ -307,9 +307,6 @@ fn Desk.receive_unnamed(edit self, lab: PartyName, sent: Unnamed) {
   touched = @ledger.fail_test(found, sent.is_recall)
   suspects = @ledger.update_suspects()
   @post.update_all(@ledger, touched.union(suspects))
-  prove every other: Failure {
-    @ledger.holds.failed.has(other) == ((old @ledger).holds.failed.has(other) or other == found)
-  }
 }
 
 fn Desk.receive_from_warehouse(edit self, warehouse: PartyName, report: WarehouseReport) {

@@ -124,6 +124,8 @@ pub fn Visits.update(edit self, stale: Set<Visit>, routes: Routes, children: Lin
   var changed = Set<Visit>(), wave = copy stale
   while not wave.is_empty() {
     invariant @has_taken_back(changed, old self)
+
+    // So once there's no wave left, each visit that remains has a cause.
     invariant every visit: Visit {
       if @has(visit) { wave.has(visit) or @is_caused(visit, routes) }
     }
@@ -133,8 +135,6 @@ pub fn Visits.update(edit self, stale: Set<Visit>, routes: Routes, children: Lin
 
   prove every visit: Visit {
     if @is_caused(visit, routes) and not @has(visit) { stale.has(visit) or changed.has(visit) }
-  } by {
-    prove stale.has(visit) or (old self).is_right(visit, routes)
   }
 
   // Some of those may be reached by another route.

@@ -116,7 +116,6 @@ proof fn step_is_taken(books: Ledger, from: Visit, to: Visit) {
   claim books.recalls.visits.has(to)
 
   prove books.recalls.visits.is_right(to, books.recalls.routes)
-  prove books.recalls.visits.has(to) or books.recalls.visits.precedes(from, to)
 }
 
 proof fn goes_back_along(books: Ledger, recall: Failure, line: [LotName], first: LotName) {
@@ -125,12 +124,7 @@ proof fn goes_back_along(books: Ledger, recall: Failure, line: [LotName], first:
   claim books.recalls.visits.has(back(recall, first))
 
   routes_agree(books, recall)
-  if line.size > 1 {
-    goes_back_along(books, recall, line[1..], line[1])
-    step_is_taken(books, back(recall, line[1]), back(recall, first))
-  } else {
-    prove books.recalls.visits.is_right(back(recall, first), books.recalls.routes)
-  }
+  if line.size > 1 { goes_back_along(books, recall, line[1..], line[1]) }
 }
 
 proof fn goes_onward_along(
@@ -165,7 +159,6 @@ proof fn turns_at(books: Ledger, recall: Failure, source: LotName, lot: LotName)
     }
   } by {
     goes_back_along(books, recall, up.lots, source)
-    step_is_taken(books, back(recall, source), Visit.onward(recall, source))
     goes_onward_along(books, recall, down.lots, source, lot)
   }
 }
