@@ -4,6 +4,7 @@ import random
 import ./ancestry { Tracing }
 import ./desk { Desk }
 import ./holds { Failure }
+import ./lineage
 import ./reports {
   Ack, Blend, Grams, LotName, Part, Party, PartyName, Pass, Purchase, Report, Request, Sample,
   Split, Withdrawal,
@@ -602,4 +603,25 @@ test "recalls hold just the model's lots after every report, and the same ones i
   }
 
   expect outcomes.all(outcome => outcome == outcomes[0])
+}
+
+test "trace lists what a recall with no vouching would reach, each lot in its group" (seed: u64) {
+  set_time_limit(120s)
+  var rng = random.new(seed), model = Model {}, office = Desk.new()
+  lots = List<LotName>.filled_by(12, n => "L{n}").sorted()
+  for report in family(edit rng, lots) { _ = step(edit model, edit office, report) }
+
+  traced = lots[rng.below(lots.size)]
+  made = lots.filter(lot => lot != traced and model.contents(lot).has(traced))
+  others = lots.filter(lot => lot != traced and not made.has(lot))
+  sources = others.filter(lot => model.contents(traced).has(lot))
+  recall = Sample { id: "never named", lot: traced }
+  related = others.filter(lot => not sources.has(lot) and model.is_relative(lot, recall))
+
+  lines = lineage.lines(office, traced)
+  expect lines[..lines.size - 1].map(line => copy line.cut(':').0.cut_text(" (").0)
+    == sources.map(lot => "source {lot}")
+      + ["lot {traced}"]
+      + made.map(lot => "made {lot}")
+      + related.map(lot => "related {lot}")
 }
