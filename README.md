@@ -9,6 +9,7 @@ Build it with `stet build -o tmp/lotholds`.
 | `lotholds run FOLDER [--repeat 5m]` | Runs the worker. It's safe to kill at any time |
 | `lotholds departed FOLDER` | Lists the affected lots that have already left |
 | `lotholds status FOLDER` | Shows the books, failed tests, parked movements, refused purchases and unacknowledged notices |
+| `lotholds trace FOLDER LOT` | Lists a lot's sources, what was made from it, and its other relatives |
 
 ## Try it
 
@@ -56,7 +57,8 @@ Every report has a `type`, and an `id` that its sender chooses. A report that's 
 | | `ack` | `notice`, the number of a hold or a lift |
 | | `withdraw` | `purchase`, the id of a refused purchase |
 | a laboratory | `failed` | `lot` |
-| | `passed` | `lot`, optional `retest_of`, which lists the lot's failed tests that it lifts, as in `["cenicafe/t3"]` |
+| | `recall` | `lot` |
+| | `passed` | `lot`, optional `retest_of`, which lists the lot's failed tests that it lifts, and other lots' recalls in which it vouches for this one, as in `["cenicafe/t3"]` |
 
 | Notice | Meaning |
 |-|-|
@@ -66,6 +68,33 @@ Every report has a `type`, and an `id` that its sender chooses. A report that's 
 | `refused` | The report `id`, or the `line`, isn't on the books, and `why` |
 
 Notices are numbered for each party, and may arrive twice. For each lot, the hold or lift with the highest number stands. Skip a line that isn't whole JSON, which a crash can leave.
+
+## Recalls
+
+A plain `failed` leaves its lot's sources and sisters free. `{"type":"recall","id":"t9","lot":"S1"}` is a failed test in every way, flawed lines included, and `status` lists it as `recalled:`. If the same test of that lot is also reported as `failed`, before or after, they're one recall. It also makes *suspects* of:
+
+1. every lot that some of the recalled lot came from, however far back;
+2. everything made from those, however far down. Their other sources stay free.
+
+It follows every movement that holds follow, whenever that's reported. The recalled lot, and all that's made from it, are held as by any failed test, and aren't suspects. A suspect is held like any other lot. Its hold's entry is `{"lot":"S1","test":"cenicafe/t9","suspect":true}`, or in words `cenicafe/t9 on S1 (suspect)`.
+
+A pass of another lot, whose `retest_of` names the recall, *vouches* for that lot, whenever it arrives. The lot is no longer a suspect under 1, and the recall no longer travels, either way, between it and the lots that it was booked from. So one clean sample of the bulk lot frees the sister sacks and the purchases behind it, and one clean sack frees only itself and what's made from it. A refused or parked movement into it, from any other lot, still carries the recall both ways, and a lot that the recall reaches by another route stays a suspect.
+
+Vouching never frees what was made from the recalled lot. A retest of the recalled lot itself lifts the whole recall.
+
+## Tracing
+
+`trace` shows what a recall of LOT would reach if nothing were vouched for. Like `status`, it changes nothing, and works while the worker runs.
+
+```text
+source A (purchase huila/1): 5000 g in stock, 0 g shipped
+source U: not on the books
+lot S1: 30000 g in stock, 0 g shipped, held by cenicafe/t9 on S1
+related S3: 0 g in stock, 30000 g shipped
+total: 35000 g in stock, 30000 g shipped
+```
+
+The groups are `source` (the lots under 1), `lot`, `made` (all that's made from LOT, even if it's also a source) and `related` (the other lots under 2), each sorted by the names' bytes. The bracket names the booked purchase that bought the lot. If no purchase, split or blend names LOT, it exits with 1.
 
 ## Refused splits and blends
 
@@ -85,7 +114,7 @@ If none of that coffee is in the lot, the buyer reports `{"type":"withdraw","id"
 
 ## Failures with no id
 
-A `failed` that names its lot, but has no id in text or as a number, is refused and logged, and holds the lot all the same. Such tests are named `LAB/?1`, `LAB/?2` and so on, in the order that they're read from that laboratory, and a retest lifts one by that name. An exactly repeated line counts once, even after its retest.
+A `failed` or a `recall` that names its lot, but has no id in text or as a number, is refused and logged, and holds the lot all the same. Such tests are named `LAB/?1`, `LAB/?2` and so on, in the order that they're read from that laboratory, and a retest lifts one by that name. An exactly repeated line counts once, even after its retest.
 
 ## Limits
 
@@ -98,7 +127,7 @@ A `failed` that names its lot, but has no id in text or as a number, is refused 
 
 In a folder from an earlier version, the answers that were given stand, and notices keep their numbers. Its refused purchases count from the first start. So do its mistyped movements and its failures with no id, if their lines are still in their feeds, and a correction that was already made still counts. That start sends the holds that the earlier version missed. Until then `status` and `departed` print as before, but for the refused purchases.
 
-A `withdraw` that an earlier version refused stays refused, so send it again under a new id. Once this worker has run there, an earlier version calls the journal damaged and stops.
+A `recall` that an earlier version refused counts from the first start too, if its line is still in its feed, and an old pass that names it vouches for its lot. A `withdraw` that an earlier version refused stays refused, so send it again under a new id. Don't go back to an earlier version, which calls the journal damaged and stops, or takes a recall with no id for a plain failure.
 
 ## What's proved
 
@@ -115,10 +144,11 @@ The proofs begin at a report that has been parsed, and end at the notices that a
 - A split or a blend stays booked, parked or counted as refused until its warehouse reports another under the same id. None is refused without cause, and none stays parked once its sources are on the books.
 
 **Holds**
-- A failed test that stands covers its lot and every lot that was reported to contain some of it, however far down, and whether the movement was booked, parked or refused. It covers no other lot.
+- A failed test that stands covers its lot and every lot that was reported to contain some of it, however far down, and whether the movement was booked, parked or refused. It covers no other lot, unless it's a recall.
+- A recall that stands holds as suspects exactly the lots that the rules under Recalls give, from the movements, bookings and passes so far, whatever their order. No suspect is cleared. A lot is only free if every failed test and every route of every recall leaves it out, whatever was vouched for.
 - A failure with no id, once it's picked out of its line, is a failed test of its lot, under a name that no earlier failure of that lot has.
-- A retest lifts the holds that it names, and no others. Nothing else ends a hold.
-- Each warehouse that has named a held lot, or been sent it, has a hold that names every failed test on it. That leaves out a lot that's used up on the books, unless the warehouse shipped some or a second report bought or made the lot. No other party gets a hold.
+- A retest lifts the holds that it names, and no others. Nothing else ends a hold, except that a suspect is freed once its recall no longer reaches it.
+- Each warehouse that has named a held lot, or been sent it, has a hold that names every failed test on it, and says for which it's only a suspect. That leaves out a lot that's used up on the books, unless the warehouse shipped some or a second report bought or made the lot. No other party gets a hold.
 - A hold is due at every repeat until that very notice is acknowledged or replaced. Once no failed test is left, so is the lift.
 - Neither a lift nor a clearance is due while the lot is held, and a party is only sent what was just found to be due. A failure can still arrive while one is being written.
 - `departed` has one line for each shipment that a hold covers, and no other. Every clearance has a shipment, and the shipments are just what has left the stock.
@@ -133,7 +163,7 @@ Each line of the journal has a checksum. That a movement balances and has enough
 
 ## What's only tested
 
-- Reading the feeds, parsing reports, picking failures and movements out of flawed lines and telling their repeats, the numbering of failures with no id, and the words of notices, `departed` and `status`.
+- Reading the feeds, parsing reports, picking failures and movements out of flawed lines and telling their repeats, the numbering of failures with no id, the words of notices, `departed` and `status`, and all of `trace`.
 - That every purchase, request and acknowledgment reaches the rules above, and each answer its sender. Which reason a denial gives, that a corrected movement stops counting, that a clean lot in stock is cleared, that a withdrawal is refused only if it has nothing to withdraw, and a hold's `shipped`. Most of those are compared with a slow model on shuffled reports.
 - That the inbox's and the readers' proofs add up to a request waiting for every report that was already written, that a warehouse is only passed over while its feed is broken or stuck, and that an unsent clearance waits for the results after a restart.
 - When repeats happen, that one warehouse's flood or broken files don't hold up another's holds, and that a restart gives the same answers. These run on a simulated machine with crashes, power cuts and failing disks, and in the scripts in test/.
@@ -143,4 +173,6 @@ Each line of the journal has a checksum. That a movement balances and has enough
 
 Nothing is ever archived, and every command replays the journal. A million reports took about 1 GB of memory and 5 s to replay, and a failure then reached a chain of 250,000 blends in 100 warehouses in about a second. A request that's denied for a missing test or an unreported source searches all of its lot's history that no earlier search found to have passed, so many of those on one very long chain are slow. 1,000 of them on a chain of 25,000 blends took 10 s, in which no hold went out. Topping a lot up with unknown or untested coffee means that it, and all that was made from it, are searched again. 5,000 such top-ups at the head of a growing chain, each followed by a pass and a request at its end, took 3 s in all.
 
-Requests wait for every feed, so a long upload from one warehouse delays everyone's answers until it has been read. Lines have no limit, and one that can't be read is kept whole in the journal and in its refusal. A feed with 190 MB of zeros in it made a journal of 1.1 GB. A mistyped movement with a list on both sides takes memory for each pair of lots, so 3,000 into 3,000 took 650 MB, from a line of 100 KB.
+A recall's holds reached 20,000 sacks in under half a second. Later reports cost only as much as the part of it that they change, so 1,000 vouchings and 1,000 splits then delayed another hold by less than that. A recall at the end of a chain of 250,000 blends took 3 s and 700 MB more, and so does each replay. Each recall takes memory for every lot that it reaches.
+
+Requests wait for every feed, so a long upload from one warehouse delays everyone's answers until it has been read. Lines have no limit, and one that can't be read is kept whole in the journal and in its refusal. A feed with 190 MB of zeros in it made a journal of 1.1 GB. A mistyped movement with a list on both sides takes memory for each pair of lots, so 3,000 into 3,000 took 650 MB, from a line of 100 KB. A recall of one of those lots took 10 s, and as much memory again. No real report is that large, so there's no limit.
