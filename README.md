@@ -127,7 +127,7 @@ A `failed` or a `recall` that names its lot, but has no id in text or as a numbe
 
 In a folder from an earlier version, the answers that were given stand, and notices keep their numbers. Its refused purchases count from the first start. So do its mistyped movements and its failures with no id, if their lines are still in their feeds, and a correction that was already made still counts. That start sends the holds that the earlier version missed. Until then `status` and `departed` print as before, but for the refused purchases.
 
-A `recall` that an earlier version refused counts from the first start too, if its line is still in its feed, and an old pass that names it vouches for its lot. A `withdraw` that an earlier version refused stays refused, so send it again under a new id. Don't go back to an earlier version, which calls the journal damaged and stops, or takes a recall with no id for a plain failure.
+A `recall` that an earlier version refused counts from the first start too, if its line is still in its feed, and an old pass that names it vouches for its lot. A `withdraw` that an earlier version refused stays refused, so send it again under a new id. Don't go back to an earlier version, which may call the journal damaged and stop, or take a recall with no id for a plain failure.
 
 ## What's proved
 
