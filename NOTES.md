@@ -1,7 +1,7 @@
 # Notes
 
 ## Open questions
-None.
+- What if a warehouse returns part of a request whose clearance hasn't been sent, since a hold overtook it? Sending it later would let the returned grams leave without a new request (rule 12), and sending it for fewer grams would change an answer (rule 8). So it's never sent. The rest still counts as shipped, and if that hasn't left either, the warehouse has to return it too and ask again. Should it be told so? The ticket gives a return no answer.
 
 ## Rules that must always hold
 1. No coffee is cleared to ship unless all its sources are known and have passed, and no hold covers it.
@@ -15,6 +15,8 @@ None.
 9. A withdrawal frees only what that warehouse's own refused purchase blocked.
 10. While a recall stands, it holds exactly the lots that the rules under Recalls in README.md give, in whatever order the reports arrived, and none of them is cleared.
 11. Vouching for a lot never frees one that another test, another recall or another route still covers.
+12. Returned coffee keeps its lot's history, and leaves again only by a new request, which is judged like any other.
+13. A warehouse can only return what it was itself cleared to ship.
 
 ## Other rules
 - A failed test holds the tested lot and all that was made from it. Its sources and its sister lots stay free, unless it's a recall.
@@ -24,11 +26,14 @@ None.
 - Only the exact `type` `recall` makes suspects. A sound line with a misspelled type is a plain failure. Recalls and failures with no id share their laboratory's numbers, and two such lines are never one test.
 - For `trace`, a refused, parked or mistyped movement names its lots, and a request or a test names none.
 - A purchase needs one pass of any kind. A pass of a blend doesn't stand in for the purchases in it.
-- Coffee counts as gone once it's cleared, and can't be brought back into stock.
+- Coffee counts as gone once it's cleared, until it's returned.
+- A return of more than is still out on its request is refused whole, as in "only 40000 g of request 3 are still out". It never draws on an earlier request with the same id.
+- A return doesn't wait for a request that's still unanswered. If it overtakes one, it's judged by the requests that had been cleared by then. A refused return isn't kept for later.
+- A return that an earlier version refused is known by its exact line. If that's written another way, it's a new report.
 - Whoever can write in a party's folder speaks for that party.
 - A movement or a request may take part of a lot. The rest stays in stock under the same name.
 - A lot's grams are counted for the whole federation, so any warehouse may draw on it or ship it.
-- A hold goes to each warehouse that has named the lot in a report, or been sent it by `to`. If the lot is used up, a new hold goes only to those that shipped some. But a lot never counts as used up for holds once a second report has bought or made it, even one that was refused, corrected or replaced.
+- A hold goes to each warehouse that has named the lot in a report, or been sent it by `to`. If the lot is used up, a new hold goes only to those that shipped some and haven't returned it all. If a return puts a held lot back in stock, the others get their holds then. But a lot never counts as used up for holds once a second report has bought or made it, even one that was refused, corrected or replaced.
 - A warehouse gets a new hold, which it has to acknowledge, whenever the list of failed tests on its lot changes, or one of them changes in whether the lot is only a suspect. Lifts are repeated until they're acknowledged too.
 - Unacknowledged holds and lifts are all sent again at each `--repeat`, and whenever the worker starts. But a lift isn't sent while its lot is held again. If no new hold replaced it, since the lot is used up, it comes again at the first repeat after the retest.
 - A pass that doesn't name a failed test lifts nothing, however late it comes. Any laboratory may retest, and a retest may arrive before the failure. A failed retest is a new hold.
@@ -40,7 +45,7 @@ None.
 - A purchase is also refused, and counts as an unreported source, if a parked movement has reserved its name. It stands until it's withdrawn, whatever becomes of that movement. A withdrawal doesn't cover a purchase that's refused after it.
 - An answer counts as given once its request is in the journal, since it may have been sent just before a crash. A movement that's refused later doesn't take it back.
 - A request is answered once, and a denied one isn't kept for later. It waits until every feed has been read to its end. While a laboratory's can't be read, no request is answered, though holds still go out. A warehouse's is passed over while it can't be read, or once one read of it has been stuck for 10 s.
-- If a hold overtakes a clearance that hasn't been sent, the clearance waits for the lift. Its grams still count as shipped, and `departed` lists them.
+- If a hold overtakes a clearance that hasn't been sent, the clearance waits for the lift. Its grams still count as shipped, and `departed` lists them. Once any of them are returned, it's never sent.
 - A line that can't be read is refused and logged. A laboratory's also counts as a failed test if it's sound JSON with an `id` and a `lot` in text, whatever its type. So does each `failed` or `recall` object that can be picked out of it, even with a number for its `id` or `lot`, a NaN or a repeated field.
 - A failure with no id has to have the `type` `failed` or `recall`. Its number skips any name that the laboratory has itself given to a failure of that lot. Where results have run together, one with no id is a repeat if both it and its line's first object are exactly the same.
 - In a mistyped movement, Infinity is forgiven as NaN is, but a comment or a trailing comma isn't. Of a repeated field, the last counts. A part that names no lot is left out, and so is a `to` that isn't valid. It's a repeat only if its line is exactly the same.
