@@ -9,19 +9,23 @@ import ./parking { Origin }
 import ./post { Post }
 import ./refused_lines { RefusedLines }
 import ./reports {
-  Grams, LabReport, LotName, Mistyped, Part, Party, PartyName, Report, Request, Unnamed,
+  Grams, LabReport, LotName, Mistyped, Part, Party, PartyName, Report, Request, Return, Unnamed,
   WarehouseReport, Withdrawal,
 }
 import ./stock { Movement }
 
 part proofs/desk
 
-pub data Shipment { origin: Origin, lot: LotName, grams: Grams }
+pub data Shipment { origin: Origin, lot: LotName, grams: Grams, returned: Int = 0 }
+
+pub fn Shipment.still_out(self) -> Int { @grams - @returned }
 
 pub type Desk {
   pub readonly ledger: Ledger = Ledger.new(),
   pub readonly post: Post = Post.new(),
   pub readonly shipments: List<Shipment> = [],
+  // Where each origin's latest shipment is in that list.
+  latest: Map<Origin, Int> = Map(),
   seen: Set<Report> = Set(),
   pub readonly refused_lines: RefusedLines = RefusedLines.new(),
   // The number of each laboratory's latest failure with no id.
@@ -351,6 +355,9 @@ fn Desk.receive_from_warehouse(edit self, warehouse: PartyName, report: Warehous
         @post.answer(Party.warehouse(warehouse), :refused(Refused { id, why }))
       }
     }
+    :take_back(sent_back) => if @take_back(warehouse, sent_back) is some(why) {
+      @post.answer(Party.warehouse(warehouse), :refused(Refused { id: sent_back.id, why }))
+    }
   }
 }
 
@@ -417,9 +424,27 @@ fn Desk.ship(edit self, warehouse: PartyName, request: Request) {
     return
   }
 
-  @shipments.push(Shipment { origin: Origin { warehouse, id }, lot, grams })
+  origin = Origin { warehouse, id }
+  @latest[origin] = @shipments.size
+  @shipments.push(Shipment { origin, lot, grams })
   @post.add_shipped(lot, warehouse, grams)
   @post.answer(Party.warehouse(warehouse), :cleared(Cleared { id, lot, grams }))
+}
+
+// Puts the grams back in stock, unless it returns a reason not to.
+fn Desk.take_back(edit self, warehouse: PartyName, sent_back: Return) -> Text? {
+  Return { request, grams, .. } = sent_back
+  at = @latest.get(Origin { warehouse, id: request })
+    else return "there is no cleared request {request}"
+  shipment = @shipments[at]
+  if grams > shipment.still_out() {
+    return "only {shipment.still_out()} g of request {request} are still out"
+  }
+
+  @ledger.take_back(shipment.lot, grams)
+  @post.add_returned(shipment.lot, warehouse, grams)
+  @shipments[at].returned += grams
+  none
 }
 
 fn explain_denial(why: Denial) -> Text {

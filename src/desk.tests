@@ -1,5 +1,7 @@
 import ./views
-import ./lines { ack, blend, failed, passed, purchase, recall, ship, split, transfer, withdraw }
+import ./lines {
+  ack, blend, failed, passed, purchase, recall, send_back, ship, split, transfer, withdraw,
+}
 
 fn party(name: PartyName) -> Party {
   Party { role: if name == "lab" { :lab } else { :warehouse }, name }
@@ -303,4 +305,22 @@ test "a top-up of a bulk lot that's vouched for carries a recall back, and on to
   desk.hear("huila", [split("1", "K", [("S1", 5), ("S2", 5)]), blend([("U", 1)], "K", 1, id: "2")])
   expect desk.ask(each("U", "K", "S2"), 1) == "held by lab/1 on S1 (suspect)"
   expect desk.ask("A", 1) == "cleared"
+}
+
+test "a return counts once, and takes no more than is still out on the latest request of its id" {
+  var desk = Desk.new()
+  desk.hear("lab", [passed("A"), passed("B")])
+  desk.hear("huila", [purchase("A", 9), purchase("B", 9), ship("1", "A", 9), ship("1", "B", 5)])
+  desk.hear("huila", [ship("2", "B", 4), ship("1", "A", 1)])
+  expect desk.mail("huila").last() == "denied 1: only 0 g are left"
+
+  desk.hear("huila", [send_back("a", "1", 6), send_back("b", "1", 2), send_back("b", "1", 2)])
+  desk.hear("huila", [send_back("c", "1", Int.max_value()), send_back("d", "1", 3)])
+  desk.hear("huila", [send_back("e", "1", 1)])
+  expect desk.mail("huila") == [
+    "refused a: only 5 g of request 1 are still out",
+    "refused c: only 3 g of request 1 are still out",
+    "refused e: only 0 g of request 1 are still out",
+  ]
+  expect desk.ledger.stock.grams == Map.of_pairs([("A", 0), ("B", 5)])
 }

@@ -73,8 +73,8 @@ pub type Ledger {
 
   claim every method except [set_tracing] { @ancestry.tracing == old @ancestry.tracing }
 
-  // A lot that's used up stays so.
-  claim every method {
+  // A lot that's used up stays so, unless some of it is returned.
+  claim every method except [take_back] {
     every lot: LotName {
       if (old self).is_used_up(lot) { @is_used_up(lot) }
     }
@@ -96,9 +96,10 @@ pub type Ledger {
     identical(@ancestry.refused_purchases, old @ancestry.refused_purchases)
   }
 
-  // Grams change only by a purchase, a clearance or a movement that was reported.
+  // Grams change only by a purchase, a clearance, a return or a movement that was reported.
   claim every method except [buy] { @stock.purchases == old @stock.purchases }
   claim every method except [ship] { @stock.departures == old @stock.departures }
+  claim every method except [take_back] { @stock.returns == old @stock.returns }
   claim every method except [move, book] { @books_only_parked(old self) }
 
 pub spec fn has_same_facts(recalls: Recalls, held: Holds, booked: Sources) -> Bool {
@@ -269,6 +270,16 @@ pub fn Ledger.ship(edit self, lot: LotName, grams: Grams) -> Denial? {
   }
 
   none
+}
+
+// Puts shipped grams back in stock.
+pub fn Ledger.take_back(edit self, lot: LotName, grams: Grams) {
+  claim @stock.returns == old @stock.returns + [Part { lot, grams }]
+
+  // The lot keeps its history, its passes and its holds.
+  claim identical(self, Ledger { ..old self, stock: @stock })
+
+  @stock.take_back(lot, grams)
 }
 
 // These two return the lots whose holds they may have changed.

@@ -18,7 +18,9 @@ pub fn lines(state: Desk, name: Str) -> List<Text> {
   if not state.post.filled.has(lot) and not children.has(lot) { fail UnknownLot { name } }
 
   var shipped = Map<LotName, Int>()
-  for shipment in state.shipments { shipped.get_or_insert(shipment.lot, 0) += shipment.grams }
+  for shipment in state.shipments {
+    shipped.get_or_insert(shipment.lot, 0) += shipment.still_out()
+  }
 
   var found = List<Text>(), total_left: i128 = 0, total_shipped: i128 = 0
   for (relation, relative) in relatives(children, lot).sorted_by(((by, of)) => (Int(by), of[..])) {

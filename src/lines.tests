@@ -38,6 +38,15 @@ pub fn withdraw(id: Str, purchase_id: Str) -> Text {
   json.object().put("type", "withdraw").put("id", id).put("purchase", purchase_id).finish()
 }
 
+pub fn send_back(id: Str, request: Str, grams: Int) -> Text {
+  json.object()
+    .put("type", "return")
+    .put("id", id)
+    .put("request", request)
+    .put("grams", grams)
+    .finish()
+}
+
 pub fn ack(notice: Int) -> Text {
   json.object().put("type", "ack").put("id", "ack{notice}").put("notice", notice).finish()
 }

@@ -4,7 +4,8 @@ import json { Json }
 import ./holds { Failure }
 import ./reports { Grams, LotName }
 
-// `shipped` is how many grams of the lot this warehouse had already been cleared to ship.
+// `shipped` is how many grams of the lot this warehouse had been cleared to ship, and hadn't
+// returned.
 pub data Hold { lot: LotName, failed: List<Failure>, shipped: Int }
 pub data Lift { lot: LotName }
 pub data Cleared { id: Text, lot: LotName, grams: Grams }

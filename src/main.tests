@@ -6,7 +6,9 @@ import server/scenarios {
   wait, write_file,
 }
 import ./holds
-import ./lines { ack, blend, failed, passed, purchase, recall, ship, split, transfer, withdraw }
+import ./lines {
+  ack, blend, failed, passed, purchase, recall, send_back, ship, split, transfer, withdraw,
+}
 import ./old_journals {
   bought_twice, failed_sack, failed_with_no_id, mistyped, mistyped_and_failed, mistyped_blend,
   names_taken, overdrawn, recalled_early, refilled, tangled_sacks, topped_up, withdrawn_early,
@@ -934,7 +936,8 @@ test "trace works beside the worker, and only knows the lots of purchases and mo
   })
 }
 
-// The story that the tests of recalls share. A restart between any two steps changes nothing.
+// A story that the tests of recalls, or of returns, share. A restart between any two steps changes
+// nothing.
 type Story {
   process: HostProcess,
   restarts: Bool,
@@ -1132,5 +1135,100 @@ test "a pass in an old folder vouches for its lot once the test that it names is
     _ = start_worker()
     expect ask(huila, "S2", 1) == "cleared" and status_lines("recalled: ") == ["cenicafe/t9 on S1"]
     expect notices(huila) == ["2 hold S1", "3 cleared S2"]
+  })
+}
+
+// Runs a scene in which huila has been cleared to ship all of S1 on request 3, and some of S2 on 4.
+fn after_shipping(scene: fn(edit Story)) {
+  with_machine(() => {
+    var story = Story { process: start_command("run d"), restarts: each(false, true) }
+    story.step(cenicafe, [passed("A")])
+    story.step(huila, [
+      purchase("A", 100000, id: "1"),
+      split("2", "A", [("S1", 60000), ("S2", 40000)]),
+      ship("3", "S1", 60000),
+      ship("4", "S2", 10000),
+    ])
+    expect story.news(huila) == ["cleared S1", "cleared S2"]
+    scene(edit story)
+  })
+}
+
+fn expect_books(in_stock: Int, shipped: Int) {
+  expect status_lines("bought ")
+    == ["100000 g = {in_stock} g in stock + {shipped} g shipped + 0 g lost"]
+}
+
+test "returned coffee is back in stock though its lot was used up, and can ship again"
+    with scenarios {
+  after_shipping((edit story) => {
+    story.step(huila, [send_back("5", "3", 60000)])
+    expect story.news(huila) == []
+    expect_books(90000, 10000)
+
+    story.step(huila, [ship("6", "S1", 60000)])
+    expect story.news(huila) == ["cleared S1"]
+    expect_books(30000, 70000)
+  })
+}
+
+test "sacks come back a few at a time, and can be blended" with scenarios {
+  after_shipping((edit story) => {
+    story.step(huila, [send_back("5", "3", 20000), send_back("6", "3", 15000)])
+    expect traced("S1").has("lot S1: 35000 g in stock, 25000 g shipped")
+    expect traced("S1").last() == "total: 65000 g in stock, 35000 g shipped"
+    expect ask(huila, "S1", 35001) == "only 35000 g are left"
+
+    story.step(huila, [blend([("S1", 35000), ("S2", 5000)], "M", 40000), ship("7", "M", 40000)])
+    expect story.news(huila) == ["cleared M", "denied S1"]
+  })
+}
+
+test "a later hold and departed leave returned grams out" with scenarios {
+  after_shipping((edit story) => {
+    story.step(huila, [send_back("5", "3", 20000), send_back("6", "4", 10000)])
+    story.step(cenicafe, [failed("t9", "A")])
+    expect story.news(huila) == held(["S1", "S2"], "cenicafe/t9 on A")
+    sent = read_file("d/{huila}/notices.jsonl") else ""
+    expect sent.contains(`"lot":"S1","failed":[{"lot":"A","test":"cenicafe/t9"}],"shipped":40000}`)
+    expect sent.contains(`"lot":"S2","failed":[{"lot":"A","test":"cenicafe/t9"}],"shipped":0}`)
+    expect run_command("departed d").stdout
+      == "S1: 40000 g left huila on request 3, and is held by cenicafe/t9 on A\n"
+  })
+}
+
+test "coffee that's returned under a hold stays held until the retest" with scenarios {
+  after_shipping((edit story) => {
+    story.step(cenicafe, [failed("t9", "A")])
+    expect story.news(huila) == held(["S1", "S2"], "cenicafe/t9 on A")
+    story.step(huila, [send_back("5", "3", 60000)])
+    expect story.news(huila) == []
+    expect run_command("departed d").stdout
+      == "S2: 10000 g left huila on request 4, and is held by cenicafe/t9 on A\n"
+    expect ask(huila, "S1", 60000) == "held by cenicafe/t9 on A"
+
+    story.step(cenicafe, [passed("A", ["cenicafe/t9"])])
+    story.step(huila, [ship("6", "S1", 60000)])
+    expect story.news(huila) == ["cleared S1", "denied S1"] + lifted(["S1", "S2"])
+  })
+}
+
+test "a return is refused unless it names a cleared request of its own warehouse" with scenarios {
+  after_shipping((edit story) => {
+    story.step(huila, [ship("5", "S1", 1)])
+    expect story.news(huila) == ["denied S1"]
+    for (party, request) in [(huila, "5"), (huila, "1"), (huila, "99"), (cauca, "3")] {
+      story.step(party, [send_back("r{request}", request, 1)])
+      expect json.try_decode<Answer>(last_notice(party)) == Answer {
+        type: "refused",
+        id: "r{request}",
+        why: "there is no cleared request {request}",
+      }
+    }
+
+    line = send_back("6", "3", 0)
+    story.step(huila, [line])
+    expect last_notice(huila).starts_with(`{"type":"refused","notice":7,"line":` + json.quote(line))
+    expect_books(30000, 70000)
   })
 }

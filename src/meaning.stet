@@ -17,7 +17,7 @@ pub spec fn places(report: Report, warehouse: PartyName, lot: LotName) -> Bool {
     :ship(request) => sender == warehouse and request.lot == lot
     :split(split) => parts_place([split.from] + split.into, sender, warehouse, lot)
     :blend(blend) => parts_place(blend.from + [blend.into], sender, warehouse, lot)
-    :ack(_) | :withdraw(_) => false
+    :ack(_) | :withdraw(_) | :take_back(_) => false
   }
 }
 

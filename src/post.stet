@@ -7,7 +7,8 @@ import ./reports { Grams, LotName, Mixing, Party, PartyName }
 
 pub type Post {
   pub readonly bags: Map<Party, Mailbag> = Map(),
-  // The warehouses that may have some of each lot, and how many grams of it each has shipped.
+  // The warehouses that may have some of each lot, and how many grams of it each has shipped and
+  // not returned.
   keepers: Map<LotName, List<Keeper>> = Map(),
   // The lots that one report has put coffee into, and that a second has. The books only take one,
   // so a refilled lot may have coffee in it when they say that it's used up.
@@ -35,7 +36,7 @@ pub type Post {
       @is_keeper(warehouse, lot) == (old self).is_keeper(warehouse, lot)
     }
   }
-  claim every method except [add_shipped] {
+  claim every method except [add_shipped, add_returned] {
     every warehouse: PartyName, lot: LotName {
       @has_shipped(warehouse, lot) == (old self).has_shipped(warehouse, lot)
     }
@@ -213,6 +214,12 @@ pub fn Post.add_shipped(edit self, lot: LotName, warehouse: PartyName, grams: Gr
   edit keepers = @keepers[lot]
   at = keepers.find_where(keeper => keeper.warehouse == warehouse) else panic("it's a keeper")
   keepers[at].shipped += grams
+}
+
+pub fn Post.add_returned(edit self, lot: LotName, warehouse: PartyName, grams: Grams) {
+  edit keepers = @keepers[lot]
+  at = keepers.find_where(keeper => keeper.warehouse == warehouse) else panic("it's a keeper")
+  keepers[at].shipped -= grams
 }
 
 pub fn Post.update_all(edit self, books: Ledger, touched: Set<LotName>) {

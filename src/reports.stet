@@ -43,6 +43,9 @@ pub data Ack { id: Text, notice: Int }
 // Says that none of the coffee of the refused purchases with the id `purchase` is in their lots.
 pub data Withdrawal { id: Text, purchase: Text }
 
+// Says that some grams of the latest cleared request with the id `request` are back in stock.
+pub data Return { id: Text, request: Text, grams: Grams }
+
 pub type Parts = List<Part> where not it.is_empty(), "can't be empty"
 
 pub type WarehouseReport =
@@ -52,6 +55,7 @@ pub type WarehouseReport =
   | ship(Request)
   | ack(Ack)
   | withdraw(Withdrawal)
+  | take_back(Return)
 
 // `retest_of` names the failed tests of the same lot that this one overturns, each as LAB/ID.
 pub data Pass { id: Text, lot: LotName, retest_of: List<Text> = [] }
@@ -76,7 +80,11 @@ pub type Report =
   | mistyped(PartyName, Mistyped)
   | unnamed(PartyName, Unnamed)
 
-pub WarehouseReport is Json { tag = :member("type") }
+pub WarehouseReport is Json {
+  tag = :member("type")
+  take_back as "return"
+}
+
 pub LabReport is Json { tag = :member("type") }
 Sample is Json
 

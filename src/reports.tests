@@ -131,3 +131,19 @@ test "a recall that's sound JSON but isn't UTF-8 is refused, and is still a reca
   expect parse(cenicafe, line)
     is [:unreadable(_, _), :lab(_, :recall(Sample { id: "7", lot: "A" }))]
 }
+
+test "a return needs an id and a request in text, and some grams" {
+  line = `{"type":"return","id":"8","request":"3","grams":20000}`
+  expect parse(huila, line)
+    == [:warehouse("huila", :take_back(Return { id: "8", request: "3", grams: 20000 }))]
+  (right, wrong) = each(
+    (`"id":"8",`, ""),
+    (`"request":"3",`, ""),
+    (`,"grams":20000`, ""),
+    (`"3"`, "3"),
+    ("20000", "-1"),
+    ("20000", "1.5"),
+    ("return", "take_back"),
+  )
+  expect is_unreadable(huila, line.replace(right, wrong))
+}

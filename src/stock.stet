@@ -32,20 +32,22 @@ pub type Stock {
   pub readonly purchases: ProofOnly<List<Part>> = proof_only([]),
   pub readonly moved: ProofOnly<List<Movement>> = proof_only([]),
   pub readonly departures: ProofOnly<List<Part>> = proof_only([]),
+  pub readonly returns: ProofOnly<List<Part>> = proof_only([]),
 }
   // Every gram that was bought is in stock, shipped or declared lost.
   claim @bought == @grams.values().sum() + @shipped + @lost
   claim every _, left in @grams { left >= 0 }
   claim @bought == @purchases.sum(part => part.grams)
   claim @lost == @moved.sum(movement => movement.loss)
-  claim @shipped == @departures.sum(part => part.grams)
+  claim @shipped == @departures.sum(part => part.grams) - @returns.sum(part => part.grams)
 
-  // Each lot has what was bought or moved into it, less what was moved out or shipped.
+  // Each lot has what was bought, moved into it or returned, less what was moved out or shipped.
   claim every lot: LotName {
     (@grams.get(lot) else 0)
       == grams_of(@purchases, lot)
         + @moved.sum(movement => movement.change_in(lot))
         - grams_of(@departures, lot)
+        + grams_of(@returns, lot)
   }
 
   // No lot is made twice, and so no movement is booked twice.
@@ -58,8 +60,8 @@ pub type Stock {
     }
   }
 
-  // A lot that's used up stays so.
-  claim every method {
+  // A lot that's used up stays so, unless some of it is returned.
+  claim every method except [take_back] {
     every lot: LotName {
       if (old @grams).get(lot) == 0 { @grams.get(lot) == 0 }
     }
@@ -136,6 +138,17 @@ pub fn Stock.ship(edit self, lot: LotName, grams: Grams) {
   @grams[lot] -= grams
   @shipped += grams
   @departures = proof_only(@departures + [Part { lot, grams }])
+}
+
+pub fn Stock.take_back(edit self, lot: LotName, grams: Grams) {
+  require @grams.has(lot)
+  claim @grams.get(lot) == (old @grams)[lot] + grams and @shipped == old @shipped - grams
+  claim @bought == old @bought and @lost == old @lost
+  claim every other: LotName { other == lot or @grams.get(other) == (old @grams).get(other) }
+
+  @grams[lot] += grams
+  @shipped -= grams
+  @returns = proof_only(@returns + [Part { lot, grams }])
 }
 
 pub fn Stock.move(edit self, movement: Movement) {

@@ -2,21 +2,26 @@
 import ./desk { Desk, Shipment }
 import ./holds
 
-// Has a line for each shipment that a hold now covers, oldest first.
+// Has a line for each shipment that a hold now covers and that isn't all back, oldest first.
 pub fn departed(state: Desk) -> List<Text> {
-  claim result == state.shipments
-    .filter(shipment => state.ledger.holds.is_held(shipment.lot))
-    .map(shipment => describe_departure(state, shipment))
+  claim result
+    == state.shipments
+      .filter(
+        shipment => shipment.returned < shipment.grams and state.ledger.holds.is_held(shipment.lot)
+      )
+      .map(shipment => describe_departure(state, shipment))
 
   state.shipments
-    .filter(shipment => not state.ledger.holds.on(shipment.lot).is_empty())
+    .filter(
+      shipment => shipment.still_out() > 0 and not state.ledger.holds.on(shipment.lot).is_empty()
+    )
     .map(shipment => describe_departure(state, shipment))
 }
 
 fn describe_departure(state: Desk, shipment: Shipment) -> Text {
   failed = holds.describe(state.ledger.holds.on(shipment.lot))
   origin = shipment.origin
-  "{shipment.lot}: {shipment.grams} g left {origin.warehouse} on request {origin.id}, and is held by {failed}"
+  "{shipment.lot}: {shipment.still_out()} g left {origin.warehouse} on request {origin.id}, and is held by {failed}"
 }
 
 pub fn status(state: Desk) -> List<Text> {
