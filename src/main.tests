@@ -10,8 +10,9 @@ import ./lines {
   ack, blend, failed, passed, purchase, recall, send_back, ship, split, transfer, withdraw,
 }
 import ./old_journals {
-  bought_twice, failed_sack, failed_with_no_id, mistyped, mistyped_and_failed, mistyped_blend,
-  names_taken, overdrawn, recalled_early, refilled, tangled_sacks, topped_up, withdrawn_early,
+  bought_twice, early_return, failed_sack, failed_with_no_id, mistyped, mistyped_and_failed,
+  mistyped_blend, names_taken, overdrawn, recalled_early, refilled, returned_early, tangled_sacks,
+  topped_up, withdrawn_early,
 }
 
 const huila = "warehouses/huila"
@@ -1230,5 +1231,48 @@ test "a return is refused unless it names a cleared request of its own warehouse
     story.step(huila, [line])
     expect last_notice(huila).starts_with(`{"type":"refused","notice":7,"line":` + json.quote(line))
     expect_books(30000, 70000)
+  })
+}
+
+test "a return that an earlier version refused stays refused, until it's sent under a new id"
+    with scenarios {
+  with_machine(() => {
+    write_journal(returned_early[..7])
+    report(huila, [ship("3", "S1", 60000), ship("4", "S2", 10000), early_return])
+    process = start_worker()
+    wait(2s)
+    expect run_command("status d") == CommandResult {
+      stdout: "bought 100000 g = 30000 g in stock + 70000 g shipped + 0 g lost\n",
+    }
+
+    expect traced("S1") == [
+      "source A (purchase huila/1): 0 g in stock, 0 g shipped",
+      "lot S1: 0 g in stock, 60000 g shipped",
+      "related S2: 30000 g in stock, 10000 g shipped",
+      "total: 30000 g in stock, 70000 g shipped",
+    ]
+
+    send(huila, [send_back("6", "3", 20000)])
+    expect_books(50000, 50000)
+    _ = restart(process)
+    wait(2s)
+    expect_books(50000, 50000)
+    expect notices(huila) == []
+  })
+}
+
+test "an old folder's refused return changes nothing in departed or trace" with scenarios {
+  with_machine(() => {
+    write_journal(returned_early)
+    report(huila, [early_return])
+    expect run_command("departed d").stdout
+      == "S1: 60000 g left huila on request 3, and is held by cenicafe/t9 on A\n"
+        + "S2: 10000 g left huila on request 4, and is held by cenicafe/t9 on A\n"
+    expect traced("A") == [
+      "lot A (purchase huila/1): 0 g in stock, 0 g shipped, held by cenicafe/t9 on A",
+      "made S1: 0 g in stock, 60000 g shipped, held by cenicafe/t9 on A",
+      "made S2: 30000 g in stock, 10000 g shipped, held by cenicafe/t9 on A",
+      "total: 30000 g in stock, 70000 g shipped",
+    ]
   })
 }

@@ -153,3 +153,18 @@ pub const tangled_sacks: List<Text> = sacks + [
   `cef51356 {"entries":[{"sent":[{"role":"warehouse","name":"huila"},[3]]}]}`,
   `68082f42 {"entries":[{"report":{"lab":["cenicafe",{"type":"failed","id":"t9","lot":"U"}]}}]}`,
 ]
+
+pub const early_return = `{"type":"return","id":"5","request":"3","grams":20000}`
+
+// A is split into S1 and S2. All of S1 and 10000 g of S2 are cleared, and that return is refused.
+// In the last line, A fails.
+pub const returned_early: List<Text> = [
+  `d8190ceb {"entries":[{"tracing":"all_reports"},"heed_refills"]}`,
+  `3ab0a237 {"entries":[{"report":{"lab":["cenicafe",{"type":"passed","id":"t1","lot":"A","retest_of":[]}]}}]}`,
+  `0fcb5750 {"entries":[{"report":{"warehouse":["huila",{"type":"purchase","id":"1","lot":"A","grams":100000}]}},{"report":{"warehouse":["huila",{"type":"split","id":"2","from":{"lot":"A","grams":100000},"into":[{"lot":"S1","grams":60000},{"lot":"S2","grams":40000}],"loss":0}]}}]}`,
+  `179aaa10 {"entries":[{"report":{"warehouse":["huila",{"type":"ship","id":"3","lot":"S1","grams":60000}]}},{"report":{"warehouse":["huila",{"type":"ship","id":"4","lot":"S2","grams":10000}]}}]}`,
+  `387e07f7 {"entries":[{"sent":[{"role":"warehouse","name":"huila"},[1,2]]}]}`,
+  `f576fc33 {"entries":[{"report":{"unreadable":[{"role":"warehouse","name":"huila"},{"line":"{\"type\":\"return\",\"id\":\"5\",\"request\":\"3\",\"grams\":20000}","why":"\"type\": must be purchase, split, blend, ship, ack or withdraw"}]}}]}`,
+  `cef51356 {"entries":[{"sent":[{"role":"warehouse","name":"huila"},[3]]}]}`,
+  `90f91093 {"entries":[{"report":{"lab":["cenicafe",{"type":"failed","id":"t9","lot":"A"}]}}]}`,
+]

@@ -215,10 +215,11 @@ pub fn parse_feed(
 }
 
 // A line that was refused gets no second answer. An earlier version may have refused it in other
-// words, or because it didn't know of withdrawals. A recall counts even if it was once refused.
+// words, or because it didn't know of withdrawals or returns. A recall counts even if it was once
+// refused.
 fn parse_again(sender: Party, line: [u8], was_refused: fn(Str) -> Bool) -> List<Report> {
   var found = parse(sender, line)
-  if found[0] is :unreadable(_, _) | :warehouse(_, :withdraw(_))
+  if found[0] is :unreadable(_, _) | :warehouse(_, :withdraw(_) | :take_back(_))
       and was_refused(line.utf8_lossy()) {
     _ = found.remove(0)
   }
