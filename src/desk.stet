@@ -444,6 +444,9 @@ fn Desk.take_back(edit self, warehouse: PartyName, sent_back: Return) -> Text? {
   @ledger.take_back(shipment.lot, grams)
   @post.add_returned(shipment.lot, warehouse, grams)
   @shipments[at].returned += grams
+
+  // If the lot was used up, only those that shipped some have had its holds.
+  @post.update_orders(@ledger, shipment.lot)
   none
 }
 

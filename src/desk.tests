@@ -324,3 +324,28 @@ test "a return counts once, and takes no more than is still out on the latest re
   ]
   expect desk.ledger.stock.grams == Map.of_pairs([("A", 0), ("B", 5)])
 }
+
+test "a return into a held lot that was used up brings its other keepers their holds" {
+  var desk = Desk.new()
+  desk.hear("lab", [passed("A")])
+  desk.hear("huila", [purchase("A", 5), transfer("A", "S", 5, "port")])
+  if each(false, true) { desk.hear("lab", [failed("1", "A"), passed("A", ["lab/1"])]) }
+  desk.hear("port", [ship("1", "S", 5)])
+  _ = desk.mail("port")
+  desk.hear("lab", [failed("2", "A")])
+  expect desk.mail("huila") == []
+
+  desk.hear("port", [send_back("2", "1", 2)])
+  expect desk.mail("huila") == ["hold S: lab/2 on A, 0 g shipped"]
+  expect desk.mail("port") == ["hold S: lab/2 on A, 5 g shipped"]
+}
+
+test "returned coffee is held in what it goes into, and its shipper has nothing left to chase" {
+  var desk = Desk.new()
+  desk.hear("lab", [passed("A")])
+  desk.hear("huila", [purchase("A", 5), ship("1", "A", 5), send_back("2", "1", 5)])
+  _ = desk.mail("huila")
+  desk.hear("huila", [blend([("A", 5)], "M", 5)])
+  desk.hear("lab", [failed("1", "A")])
+  expect desk.mail("huila") == ["hold M: lab/1 on A, 0 g shipped"] and views.departed(desk) == []
+}
