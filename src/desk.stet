@@ -16,7 +16,8 @@ import ./stock { Movement }
 
 part proofs/desk
 
-pub data Shipment { origin: Origin, lot: LotName, grams: Grams, returned: Int = 0 }
+// `notice` is the number of its clearance.
+pub data Shipment { origin: Origin, lot: LotName, grams: Grams, notice: Int, returned: Int = 0 }
 
 pub fn Shipment.still_out(self) -> Int { @grams - @returned }
 
@@ -63,13 +64,16 @@ pub type Desk {
 
   claim every method except [heed_refills] { @post.heeds_refills == old @post.heeds_refills }
 
-  // No warehouse is cleared to ship without a shipment being recorded.
-  claim every party: Party, cleared: Cleared {
-    if @post.clears(party, cleared) {
+  // No warehouse is cleared to ship without a shipment being recorded, or after returning any of
+  // it.
+  claim every party: Party, notice: Int, cleared: Cleared {
+    if @post.clears(party, notice, cleared) {
       party.role is :warehouse and @shipments.has(Shipment {
         origin: Origin { warehouse: party.name, id: cleared.id },
         lot: cleared.lot,
         grams: cleared.grams,
+        notice,
+        returned: 0,
       })
     }
   }
@@ -424,11 +428,11 @@ fn Desk.ship(edit self, warehouse: PartyName, request: Request) {
     return
   }
 
-  origin = Origin { warehouse, id }
-  @latest[origin] = @shipments.size
-  @shipments.push(Shipment { origin, lot, grams })
+  (origin, party) = (Origin { warehouse, id }, Party.warehouse(warehouse))
   @post.add_shipped(lot, warehouse, grams)
-  @post.answer(Party.warehouse(warehouse), :cleared(Cleared { id, lot, grams }))
+  @post.answer(party, :cleared(Cleared { id, lot, grams }))
+  @latest[origin] = @shipments.size
+  @shipments.push(Shipment { origin, lot, grams, notice: @post.bags[party].count })
 }
 
 // Puts the grams back in stock, unless it returns a reason not to.
@@ -444,6 +448,9 @@ fn Desk.take_back(edit self, warehouse: PartyName, sent_back: Return) -> Text? {
   @ledger.take_back(shipment.lot, grams)
   @post.add_returned(shipment.lot, warehouse, grams)
   @shipments[at].returned += grams
+
+  // A clearance that a hold has kept back mustn't let the returned grams go after the lift.
+  @post.mark_sent(Party.warehouse(warehouse), [shipment.notice])
 
   // If the lot was used up, only those that shipped some have had its holds.
   @post.update_orders(@ledger, shipment.lot)

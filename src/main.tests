@@ -1276,3 +1276,21 @@ test "an old folder's refused return changes nothing in departed or trace" with 
     ]
   })
 }
+
+test "a clearance that a hold kept back isn't sent once some of it has been returned"
+    with scenarios {
+  with_machine(() => {
+    write_file("d/{huila}/notices.jsonl/folder", "")
+    process = start_with_stock()
+    send(huila, [ship("3", "C", 60000), ship("4", "C", 10000)])
+    send(cenicafe, [failed("t9", "C")])
+    clear_folder("d/warehouses/huila/notices.jsonl")
+    grams = each(20000, 60000)
+    send(huila, [send_back("5", "3", grams)])
+    if each(false, true) { _ = restart(process) }
+
+    send(cenicafe, [passed("C", ["cenicafe/t9"])])
+    expect Set.of(notices(huila)) == Set.of(["3 hold C", "4 lift C", "2 cleared C"])
+    expect ask(huila, "C", grams) == "cleared"
+  })
+}

@@ -46,8 +46,8 @@ pub type Post {
   }
   claim every method except [heed_refills] { @heeds_refills == old @heeds_refills }
   claim every method except [answer] {
-    every party: Party, cleared: Cleared {
-      if @clears(party, cleared) { (old self).clears(party, cleared) }
+    every party: Party, number: Int, cleared: Cleared {
+      if @clears(party, number, cleared) { (old self).clears(party, number, cleared) }
     }
   }
 
@@ -73,9 +73,9 @@ pub spec fn Post.tells(self, party: Party, failure: Failure, lot: LotName) -> Bo
   @bags.has(party) and @bags[party].tells(failure, lot)
 }
 
-// This clearance has still to be sent to the party.
-pub spec fn Post.clears(self, party: Party, cleared: Cleared) -> Bool {
-  @bags.has(party) and any _, message in @bags[party].pending { message == :cleared(cleared) }
+// This clearance has still to be sent to the party, under this number.
+pub spec fn Post.clears(self, party: Party, number: Int, cleared: Cleared) -> Bool {
+  @bags.has(party) and @bags[party].pending.get(number) == :cleared(cleared)
 }
 
 // The warehouse may still have some of the lot, or has shipped some.
@@ -114,9 +114,10 @@ pub fn Post.heed_refills(edit self, books: Ledger) {
 pub fn Post.answer(edit self, party: Party, take message: Message) {
   proved require not message.is_order()
   claim @bags.has(party) and @bags[party].pending.get(@bags[party].count) == message
-  claim every other: Party, cleared: Cleared {
-    if @clears(other, cleared) {
-      (old self).clears(other, cleared) or (other == party and message == :cleared(cleared))
+  claim every other: Party, number: Int, cleared: Cleared {
+    if @clears(other, number, cleared) {
+      (old self).clears(other, number, cleared)
+        or (other == party and number == @bags[party].count and message == :cleared(cleared))
     }
   }
 

@@ -34,7 +34,7 @@ proof fn hold_overtakes_clearance(desk: Desk, party: Party, number: Int) {
   }
 
   if desk.post.bags[party].pending[number] is :cleared(cleared) {
-    prove desk.post.clears(party, cleared)
+    prove desk.post.clears(party, number, cleared)
     prove party.role is :warehouse and desk.post.has_shipped(party.name, cleared.lot)
     prove desk.post.has_coffee(desk.ledger, party.name, cleared.lot)
     prove every failure: Failure {
