@@ -1294,3 +1294,42 @@ test "a clearance that a hold kept back isn't sent once some of it has been retu
     expect ask(huila, "C", grams) == "cleared"
   })
 }
+
+test "whatever fails, warehouses that return and ask at once use each gram once" with scenarios {
+  set_time_limit(120s)
+  with_machine(() => {
+    first = start_with_stock()
+    for party in [huila, port] { send(party, [ship("3", "C", 35000)]) }
+    first.signal(:kill)
+    wait(1s)
+
+    for party in [huila, port] {
+      report(party, [send_back("4", "3", 20000), send_back("5", "3", 20000), ship("6", "C", 30000)])
+    }
+
+    simulate(() => {
+      process = start_worker()
+      wait(1s)
+      process.signal(:kill)
+      _ = process.wait_for_exit(1m)
+    })
+
+    _ = start_worker()
+    wait(2s)
+    all = [huila, port].flat_map(party => Set.of(notices(party)).keys()).sorted()
+    expect all
+      == ["1 cleared C", "1 cleared C", "2 refused -", "2 refused -", "3 cleared C", "3 denied C"]
+    expect_books(40000, 60000)
+  })
+}
+
+test "a return doesn't wait for a laboratory's feed, nor for a request that does" with scenarios {
+  with_machine(() => {
+    _ = start_with_stock()
+    send(huila, [ship("3", "C", 60000)])
+    write_file("d/labs/other/reports.jsonl/folder", "")
+    send(huila, [ship("4", "C", 10000), send_back("5", "3", 20000), send_back("6", "4", 1)])
+    expect notices(huila) == ["1 cleared C", "2 refused -"]
+    expect_books(60000, 40000)
+  })
+}

@@ -6,8 +6,8 @@ import ./desk { Desk }
 import ./holds { Failure }
 import ./lineage
 import ./reports {
-  Ack, Blend, Grams, LotName, Part, Party, PartyName, Pass, Purchase, Report, Request, Sample,
-  Split, Withdrawal,
+  Ack, Blend, Grams, LotName, Part, Party, PartyName, Pass, Purchase, Report, Request, Return,
+  Sample, Split, Withdrawal,
 }
 import ./views
 
@@ -27,6 +27,10 @@ type Model {
   booked: Map<LotName, List<LotName>> = Map(),
   asked: List<(PartyName, LotName)> = [],
   cleared: List<(PartyName, Request)> = [],
+  // Each return that was taken, as its request's place in `cleared`, and its grams.
+  returns: List<(Int, Grams)> = [],
+  // What each warehouse had to chase when each of its holds was made, by the notice's number.
+  chased: Map<(PartyName, Int), Int> = Map(),
 }
 
 fn names(parts: [Part], lot: Str) -> Bool { parts.any(part => part.lot == lot) }
@@ -86,9 +90,31 @@ fn Model.has_passed(self, lot: LotName) -> Bool {
   })
 }
 
+// The cleared requests, each with just the grams that are still out, if any are.
+fn Model.still_out(self) -> List<(PartyName, Request)> {
+  List.filled_by(@cleared.size, at => at).filter_map(at => {
+    (by, request) = @cleared[at]
+    (by, Request { ..request, grams: try Grams.of(@grams_out(at)) })
+  })
+}
+
+fn Model.grams_out(self, at: Int) -> Int {
+  @cleared[at].1.grams - @returns.sum(((of, grams)) => if of == at { grams } else { 0 })
+}
+
+fn Model.request_of(self, warehouse: PartyName, sent: Return) -> Int? {
+  @cleared.find_last_where(((by, request)) => by == warehouse and request.id == sent.request)
+}
+
+fn Model.refusal_of(self, warehouse: PartyName, sent: Return) -> Text? {
+  at = @request_of(warehouse, sent) else return "there is no cleared request {sent.request}"
+  if sent.grams <= @grams_out(at) { return none }
+  "only {@grams_out(at)} g of request {sent.request} are still out"
+}
+
 // This supposes that every report is true, so that none is refused.
 fn Model.grams_left(self, lot: LotName) -> Int {
-  var left = -@cleared.sum(((_, request)) => if request.lot == lot { request.grams } else { 0 })
+  var left = -@still_out().sum(((_, request)) => if request.lot == lot { request.grams } else { 0 })
   for making in @makings.filter(each => each.from.all(part => @is_known(part.lot))) {
     for part in making.into {
       if part.lot == lot { left += part.grams }
@@ -105,7 +131,7 @@ fn Model.grams_left(self, lot: LotName) -> Int {
 // The reports, whatever the books made of them, put more into the lot than has come out.
 fn Model.may_have_some(self, lot: LotName) -> Bool {
   @makings.sum(making => grams_in(making.into, lot) - grams_in(making.from, lot))
-    > @cleared.sum(((_, request)) => if request.lot == lot { request.grams } else { 0 })
+    > @still_out().sum(((_, request)) => if request.lot == lot { request.grams } else { 0 })
 }
 
 fn grams_in(parts: [Part], lot: LotName) -> Int {
@@ -198,6 +224,9 @@ fn record(edit model: Model, report: Report, is_cleared: Bool) {
     :warehouse(warehouse, :withdraw(withdrawal)) => model.refused_purchases.retain(
       ((buyer, bought)) => { buyer != warehouse or bought.id != withdrawal.purchase }
     )
+    :warehouse(warehouse, :take_back(sent)) => if model.refusal_of(warehouse, sent) is none {
+      model.returns.push((model.request_of(warehouse, sent) else panic("it's taken"), sent.grams))
+    }
     else => {}
   }
 }
@@ -205,13 +234,14 @@ fn record(edit model: Model, report: Report, is_cleared: Bool) {
 // A warehouse that may have some of a lot, or shipped some, has been told just what holds it. No
 // warehouse is left with a hold that's out of date.
 fn check_orders(model: Model, office: Desk, lots: [LotName]) {
+  still_out = model.still_out()
   for lot in lots {
     expected = model.holds_on(lot)
     is_some_left = office.ledger.stock.grams.get(lot) != 0 or model.may_have_some(lot)
     for warehouse in warehouses {
       failed = office.post.bags.get(Party.warehouse(warehouse))?.orders.get(lot)?.failed else []
       told = Set.of(failed)
-      has_shipped = model.cleared.any(((by, request)) => by == warehouse and request.lot == lot)
+      has_shipped = still_out.any(((by, request)) => by == warehouse and request.lot == lot)
       if not model.has_handled(warehouse, lot) {
         expect told.is_empty()
       } else if has_shipped or is_some_left or not told.is_empty() {
@@ -221,26 +251,34 @@ fn check_orders(model: Model, office: Desk, lots: [LotName]) {
   }
 }
 
-// What would be sent now is true, and `departed` has just the cleared requests that are held.
-fn check_notices(model: Model, office: Desk) {
+// What would be sent now is true, and `departed` has just the grams that are held and still out. A
+// hold keeps its words, so this has to be called after each report if there are returns.
+fn check_notices(edit model: Model, office: Desk) {
+  still_out = model.still_out()
   for warehouse in warehouses {
     for due in office.due(Party.warehouse(warehouse), 0) {
       match due.message {
         :hold(hold) => {
           expect Set.of(hold.failed) == model.holds_on(hold.lot)
-          expect hold.shipped == model.cleared.sum(((by, request)) => {
+          shipped = still_out.sum(((by, request)) => {
             if by == warehouse and request.lot == hold.lot { request.grams } else { 0 }
           })
+
+          expect hold.shipped == model.chased.get_or_insert((warehouse, due.notice), shipped)
         }
         :lift(lift) => expect model.holds_on(lift.lot).is_empty()
-        :cleared(cleared) => expect model.holds_on(cleared.lot).is_empty()
+        :cleared(cleared) => {
+          expect model.holds_on(cleared.lot).is_empty()
+          request = Request { id: cleared.id, lot: cleared.lot, grams: cleared.grams }
+          expect still_out.has((warehouse, request))
+        }
         :denied(_) | :refused(_) => {}
       }
     }
   }
 
   expect views.departed(office).map(line => copy line.cut(',').0)
-    == model.cleared
+    == still_out
       .filter(((_, request)) => not model.holds_on(request.lot).is_empty())
       .map(((by, request)) => "{request.lot}: {request.grams} g left {by} on request {request.id}")
 }
@@ -332,7 +370,7 @@ test "a season's reports, in any order, give the model's clearances, holds and g
     }
 
     check_orders(model, office, lots)
-    check_notices(model, office)
+    check_notices(edit model, office)
   }
 
   expect office.ledger.parking.movements.is_empty()
@@ -432,6 +470,7 @@ fn slip(edit rng: random.Rng, id: Text) -> Report {
 fn answer_given(office: Desk, warehouse: PartyName, id: Str) -> Text {
   for _, message in office.post.bags[Party.warehouse(warehouse)].pending {
     if message is :cleared(cleared) and cleared.id == id { return "cleared" }
+    if message is :refused(refused) and refused.id == id { return refused.why }
     if message is :denied(denied) and denied.id == id {
       return if denied.why.starts_with("held by ") { "held" } else { denied.why }
     }
@@ -486,7 +525,7 @@ test "as lots fail and are retested again and again, every notice that's due is 
     if office.has_seen(report) { continue }
     _ = step(edit model, edit office, report)
     check_orders(model, office, lots)
-    check_notices(model, office)
+    check_notices(edit model, office)
   }
 }
 
@@ -597,7 +636,7 @@ test "recalls hold just the model's lots after every report, and the same ones i
     }
 
     check_orders(model, office, lots)
-    check_notices(model, office)
+    check_notices(edit model, office)
     outcomes.push(lots.map(lot => Set.of(office.ledger.holds.on(lot))))
     rng.shuffle(edit all)
   }
@@ -624,4 +663,60 @@ test "trace lists what a recall with no vouching would reach, each lot in its gr
       + ["lot {traced}"]
       + made.map(lot => "made {lot}")
       + related.map(lot => "related {lot}")
+}
+
+// Makes up a report about a few small lots, which are often used up, returned and held.
+fn come_and_go(edit rng: random.Rng, model: Model, lots: [LotName], id: Text) -> Report {
+  (warehouse, lot) = (warehouses[rng.below(3)], lots[rng.below(lots.size)])
+  (request, grams): (Text, Grams) = ("{rng.below(3)}", 1 + rng.below(4))
+  match rng.below(16) {
+    0 => :lab("lab", :failed(Sample { id, lot }))
+    1 | 2 if model.failures.last() is some(sample) =>
+      :lab("lab", :passed(Pass { id, lot: sample.lot, retest_of: ["lab/{sample.id}"] }))
+    3 => :warehouse(warehouse, :blend(Blend {
+      id,
+      from: [Part { lot, grams }],
+      into: Part { lot: lots[rng.below(lots.size)], grams, to: warehouses[rng.below(3)] },
+    }))
+    4..=9 => :warehouse(warehouse, :ship(Request { id: request, lot, grams }))
+    else => :warehouse(warehouse, :take_back(Return { id, request, grams }))
+  }
+}
+
+test "returns give the model's refusals, grams, holds and departures" (seed: u64) {
+  set_time_limit(120s)
+  var rng = random.new(seed), model = Model {}, office = Desk.new()
+  lots = List<LotName>.filled_by(4, n => "L{n}")
+  for lot in lots[..3] {
+    _ = step(edit model, edit office, :lab("lab", :passed(Pass { id: lot, lot })))
+    bought = Purchase { id: lot, lot, grams: 4 }
+    _ = step(edit model, edit office, :warehouse("huila", :purchase(bought)))
+  }
+
+  for n in 0..100 {
+    report = come_and_go(edit rng, model, lots, "n{n}")
+    if office.has_seen(report) { continue }
+    match report {
+      :warehouse(warehouse, :take_back(sent)) => {
+        refusal = model.refusal_of(warehouse, sent)
+        var grams = copy office.ledger.stock.grams
+        if refusal is none and model.request_of(warehouse, sent) is some(at) {
+          grams[model.cleared[at].1.lot] += sent.grams
+        }
+
+        _ = step(edit model, edit office, report)
+        expect answer_given(office, warehouse, sent.id) == (refusal else "no answer")
+        expect office.ledger.stock.grams == grams
+      }
+      :warehouse(_, :ship(request)) => {
+        expected = model.answer(office, request, :all_reports)
+        expect step(edit model, edit office, report) == (expected == "cleared")
+      }
+      else => { _ = step(edit model, edit office, report) }
+    }
+
+    expect office.ledger.stock.shipped == model.still_out().sum(((_, request)) => request.grams)
+    check_orders(model, office, lots)
+    check_notices(edit model, office)
+  }
 }
