@@ -12,7 +12,7 @@ import ./reports {
   Grams, LabReport, LotName, Mistyped, Part, Party, PartyName, Report, Request, Return, Unnamed,
   WarehouseReport, Withdrawal,
 }
-import ./stock { Movement }
+import ./stock { Movement, grams_of }
 
 part proofs/desk
 
@@ -20,6 +20,17 @@ part proofs/desk
 pub data Shipment { origin: Origin, lot: LotName, grams: Grams, notice: Int, returned: Int = 0 }
 
 pub fn Shipment.still_out(self) -> Int { @grams - @returned }
+
+spec fn returned_to(shipments: [Shipment], lot: LotName) -> Int {
+  shipments.sum(shipment => if shipment.lot == lot { shipment.returned } else { 0 })
+}
+
+spec fn out_from(shipments: [Shipment], warehouse: PartyName, lot: LotName) -> Int {
+  shipments.sum(shipment => {
+    is_theirs = shipment.origin.warehouse == warehouse and shipment.lot == lot
+    if is_theirs { shipment.grams - shipment.returned } else { 0 }
+  })
+}
 
 pub type Desk {
   pub readonly ledger: Ledger = Ledger.new(),
@@ -41,12 +52,34 @@ pub type Desk {
   // Between reports, the holds have caught up with the recalls.
   claim @ledger.knows_suspects()
 
-  // The shipments are just what has left the stock, and each shipper goes on hearing of holds.
+  // The shipments are just what has left the stock, and each shipper goes on hearing of holds
+  // until it's all back.
   claim @shipments.size == @ledger.stock.departures.size and every at, shipment in @shipments {
     @ledger.stock.departures[at] == Part { lot: shipment.lot, grams: shipment.grams }
   }
-  claim every shipment in @shipments { @post.has_shipped(shipment.origin.warehouse, shipment.lot) }
-  claim every method { (old @shipments).is_prefix_of(@shipments) }
+  claim every shipment in @shipments {
+    shipment.returned == shipment.grams
+      or @post.has_shipped(shipment.origin.warehouse, shipment.lot)
+  }
+  claim every method except [receive, receive_from_warehouse, take_back] {
+    (old @shipments).is_prefix_of(@shipments)
+  }
+
+  // No more comes back than was cleared, and each lot gets back just what its shipments do.
+  claim every shipment in @shipments { 0 <= shipment.returned <= shipment.grams }
+  claim every lot: LotName {
+    grams_of(@ledger.stock.returns, lot) == returned_to(@shipments, lot)
+  }
+  claim every warehouse: PartyName, lot: LotName {
+    @post.shipped_by(warehouse, lot) == out_from(@shipments, warehouse, lot)
+  }
+
+  claim every origin, at in @latest {
+    0 <= at < @shipments.size and @shipments[at].origin == origin
+  }
+  claim every at, shipment in @shipments {
+    @latest.get(shipment.origin) is some(last) and at <= last
+  }
 
   // Nothing but a report changes the holds, the stock, the passes or the refused purchases.
   claim every pub method except [receive] {
@@ -120,8 +153,8 @@ pub fn Desk.receive(edit self, report: Report) {
   }
 }
 
-// The links, results, keepers, fillings, refused purchases and shipments are the earlier ones, and
-// the report's own.
+// The links, results, keepers, fillings, refused purchases, shipments and returns are the earlier
+// ones, and the report's own.
 spec fn Desk.has_taken_in(self, report: Report, earlier: Desk) -> Bool {
   opaque
   (now, before) = (@ledger, earlier.ledger)
@@ -170,7 +203,21 @@ spec fn Desk.has_taken_in(self, report: Report, earlier: Desk) -> Bool {
     }
     and every at in earlier.shipments.size..@shipments.size {
       meaning.asks(report, @shipments[at].origin, @shipments[at].lot, @shipments[at].grams)
+        and @shipments[at].returned == 0
     }
+    and takes_returns(report, earlier.shipments, @shipments)
+}
+
+// Each shipment stays as it was, except that the latest of its warehouse and id takes a return that
+// names it, if that many grams are still out.
+spec fn takes_returns(report: Report, earlier: [Shipment], now: [Shipment]) -> Bool {
+  earlier.size <= now.size and every at, was in earlier {
+    grams = meaning.grams_back(report, was.origin)
+    is_latest = every later in at + 1..earlier.size { earlier[later].origin != was.origin }
+    is_taken = is_latest and was.returned + grams <= was.grams
+    now[at] == Shipment { ..was, returned: now[at].returned }
+      and now[at].returned == was.returned + if is_taken { grams } else { 0 }
+  }
 }
 
 // Returns what to send a party now: the orders numbered above `since`, and after those the answers.
@@ -437,6 +484,13 @@ fn Desk.ship(edit self, warehouse: PartyName, request: Request) {
 
 // Puts the grams back in stock, unless it returns a reason not to.
 fn Desk.take_back(edit self, warehouse: PartyName, sent_back: Return) -> Text? {
+  claim @has_taken_in(:warehouse(warehouse, :take_back(sent_back)), old self)
+
+  // One that's refused changes nothing, and no return changes a lot's history or its holds.
+  claim if result is not none { identical(self, old self) }
+  claim identical(@ledger.ancestry, old @ledger.ancestry)
+    and identical(@ledger.holds, old @ledger.holds)
+
   Return { request, grams, .. } = sent_back
   at = @latest.get(Origin { warehouse, id: request })
     else return "there is no cleared request {request}"
@@ -445,6 +499,7 @@ fn Desk.take_back(edit self, warehouse: PartyName, sent_back: Return) -> Text? {
     return "only {shipment.still_out()} g of request {request} are still out"
   }
 
+  proof counts_each_shipment(@shipments, warehouse, shipment.lot)
   @ledger.take_back(shipment.lot, grams)
   @post.add_returned(shipment.lot, warehouse, grams)
   @shipments[at].returned += grams
@@ -453,7 +508,17 @@ fn Desk.take_back(edit self, warehouse: PartyName, sent_back: Return) -> Text? {
   @post.mark_sent(Party.warehouse(warehouse), [shipment.notice])
 
   // If the lot was used up, only those that shipped some have had its holds.
+  prove every lot: LotName { lot == shipment.lot or @post.is_up_to_date(@ledger, lot) } by {
+    prove (old self).post.is_up_to_date(old @ledger, lot)
+  }
+
   @post.update_orders(@ledger, shipment.lot)
+  prove every each in @shipments {
+    each.returned == each.grams or @post.has_shipped(each.origin.warehouse, each.lot)
+  } by {
+    counts_each_shipment(@shipments, each.origin.warehouse, each.lot)
+  }
+
   none
 }
 

@@ -276,6 +276,10 @@ pub fn Ledger.ship(edit self, lot: LotName, grams: Grams) -> Denial? {
 pub fn Ledger.take_back(edit self, lot: LotName, grams: Grams) {
   claim @stock.returns == old @stock.returns + [Part { lot, grams }]
 
+  claim every other: LotName {
+    other == lot or @is_used_up(other) == (old self).is_used_up(other)
+  }
+
   // The lot keeps its history, its passes and its holds.
   claim identical(self, Ledger { ..old self, stock: @stock })
 

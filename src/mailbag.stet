@@ -152,6 +152,9 @@ pub fn Mailbag.mark_sent(edit self, numbers: [Int]) {
   }
 
   claim @count == old @count
+  claim every number in numbers {
+    if @pending.get(number) is some(message) { message.is_order() }
+  }
 
   for number in numbers {
     if @pending.get(number) is some(message) and not message.is_order() {

@@ -98,6 +98,12 @@ pub spec fn asks(report: Report, origin: Origin, lot: LotName, grams: Grams) -> 
     and request.grams == grams
 }
 
+// How many grams it says have come back of the request with this origin.
+pub spec fn grams_back(report: Report, origin: Origin) -> Int {
+  :warehouse(warehouse, :take_back(sent)) = report else return 0
+  if origin == Origin { warehouse, id: sent.request } { sent.grams } else { 0 }
+}
+
 // A failure with no id is named by its laboratory's number.
 pub spec fn finds(report: Report, failure: Failure, numbers: Map<PartyName, Int>) -> Bool {
   not failure.suspect and match report {

@@ -38,7 +38,7 @@ pub type Post {
   }
   claim every method except [add_shipped, add_returned] {
     every warehouse: PartyName, lot: LotName {
-      @has_shipped(warehouse, lot) == (old self).has_shipped(warehouse, lot)
+      @shipped_by(warehouse, lot) == (old self).shipped_by(warehouse, lot)
     }
   }
   claim every method except [add_fillings, add_mixing] {
@@ -57,9 +57,14 @@ pub spec fn Post.is_keeper(self, warehouse: PartyName, lot: LotName) -> Bool {
   @keepers.has(lot) and any keeper in @keepers[lot] { keeper.warehouse == warehouse }
 }
 
+pub spec fn Post.shipped_by(self, warehouse: PartyName, lot: LotName) -> Int {
+  keepers = @keepers.get(lot) else return 0
+  at = keepers.find_where(keeper => keeper.warehouse == warehouse) else return 0
+  keepers[at].shipped
+}
+
 pub spec fn Post.has_shipped(self, warehouse: PartyName, lot: LotName) -> Bool {
-  @keepers.has(lot)
-    and any keeper in @keepers[lot] { keeper.warehouse == warehouse and keeper.shipped > 0 }
+  @shipped_by(warehouse, lot) > 0
 }
 
 // A lot is refilled by the second report that fills it, and stays so.
@@ -146,6 +151,10 @@ pub fn Post.acknowledge(edit self, party: Party, number: Int) -> Bool {
 }
 
 pub fn Post.mark_sent(edit self, party: Party, numbers: [Int]) {
+  claim every number in numbers {
+    every cleared: Cleared { not @clears(party, number, cleared) }
+  }
+
   @bags.get_or_insert(party, Mailbag.new()).mark_sent(numbers)
 }
 
@@ -208,8 +217,9 @@ pub fn Post.add_mixing(
 pub fn Post.add_shipped(edit self, lot: LotName, warehouse: PartyName, grams: Grams) {
   proved require @is_keeper(warehouse, lot)
   claim every name: PartyName, other: LotName {
-    @has_shipped(name, other)
-      == ((old self).has_shipped(name, other) or (name == warehouse and other == lot))
+    @shipped_by(name, other)
+      == (old self).shipped_by(name, other)
+        + if name == warehouse and other == lot { grams } else { 0 }
   }
 
   edit keepers = @keepers[lot]
@@ -218,6 +228,13 @@ pub fn Post.add_shipped(edit self, lot: LotName, warehouse: PartyName, grams: Gr
 }
 
 pub fn Post.add_returned(edit self, lot: LotName, warehouse: PartyName, grams: Grams) {
+  proved require @shipped_by(warehouse, lot) >= grams
+  claim every name: PartyName, other: LotName {
+    @shipped_by(name, other)
+      == (old self).shipped_by(name, other)
+        - if name == warehouse and other == lot { grams } else { 0 }
+  }
+
   edit keepers = @keepers[lot]
   at = keepers.find_where(keeper => keeper.warehouse == warehouse) else panic("it's a keeper")
   keepers[at].shipped -= grams

@@ -1,4 +1,4 @@
-// Lemmas that tie a mailbag's notices to the ledger's holds.
+// Lemmas that tie a mailbag's notices to the ledger's holds, and a keeper's grams to its shipments.
 part of desk
 
 proof fn hold_has_cause(desk: Desk, party: Party, lot: LotName) {
@@ -41,6 +41,15 @@ proof fn hold_overtakes_clearance(desk: Desk, party: Party, number: Int) {
       if desk.ledger.holds.covers(failure, cleared.lot) {
         desk.post.tells(party, failure, cleared.lot)
       }
+    }
+  }
+}
+
+proof fn counts_each_shipment(shipments: [Shipment], warehouse: PartyName, lot: LotName) {
+  require every shipment in shipments { shipment.returned <= shipment.grams }
+  claim every shipment in shipments {
+    if shipment.origin.warehouse == warehouse and shipment.lot == lot {
+      out_from(shipments, warehouse, lot) >= shipment.grams - shipment.returned
     }
   }
 }
