@@ -54,6 +54,7 @@ Every report has a `type`, and an `id` that its sender chooses. A report that's 
 | | `split` | `from` (a part), `into` (a list of parts), optional `loss` |
 | | `blend` | `from` (a list of parts), `into` (a part), optional `loss` |
 | | `ship` | `lot`, `grams` |
+| | `return` | `request`, the id of a cleared request, and `grams` |
 | | `ack` | `notice`, the number of a hold or a lift |
 | | `withdraw` | `purchase`, the id of a refused purchase |
 | a laboratory | `failed` | `lot` |
@@ -68,6 +69,14 @@ Every report has a `type`, and an `id` that its sender chooses. A report that's 
 | `refused` | The report `id`, or the `line`, isn't on the books, and `why` |
 
 Notices are numbered for each party, and may arrive twice. For each lot, the hold or lift with the highest number stands. Skip a line that isn't whole JSON, which a crash can leave.
+
+## Returns
+
+`{"type":"return","id":"8","request":"3","grams":20000}` puts grams of one of the warehouse's own cleared requests back in stock, under the lot's own name, even if that was used up. If several have that id, it means the latest. Several returns may name one request. The coffee keeps its lot's history and holds, and leaves again only by a new request.
+
+Returned grams no longer count as shipped in `status`, `trace`, `departed` or a later hold. A request with none still out has no line in `departed`. A hold that's already out keeps its words.
+
+A return needs no test and waits for nothing. It gets no answer unless it's refused, because there's no such cleared request, or because fewer grams than that are still out. If it restocks a held lot that was used up, the lot's other warehouses get their holds. If the request's clearance hadn't been sent yet, it never is.
 
 ## Recalls
 
@@ -127,7 +136,7 @@ A `failed` or a `recall` that names its lot, but has no id in text or as a numbe
 
 In a folder from an earlier version, the answers that were given stand, and notices keep their numbers. Its refused purchases count from the first start. So do its mistyped movements and its failures with no id, if their lines are still in their feeds, and a correction that was already made still counts. That start sends the holds that the earlier version missed. Until then `status` and `departed` print as before, but for the refused purchases.
 
-A `recall` that an earlier version refused counts from the first start too, if its line is still in its feed, and an old pass that names it vouches for its lot. A `withdraw` that an earlier version refused stays refused, so send it again under a new id. Don't go back to an earlier version, which may call the journal damaged and stop, or take a recall with no id for a plain failure.
+A `recall` that an earlier version refused counts from the first start too, if its line is still in its feed, and an old pass that names it vouches for its lot. A `withdraw` or a `return` that an earlier version refused stays refused, so send it again under a new id. Don't go back to an earlier version, which may call the journal damaged and stop, or take a recall with no id for a plain failure.
 
 ## What's proved
 
@@ -137,21 +146,22 @@ The proofs begin at a report that has been parsed, and end at the notices that a
 - A request is cleared only if every lot in its history is on the books, every purchase in that history has passed, and none of those lots has a failed test or a refused purchase that still stands. A denial always has a cause.
 - That history runs through the booked movements and the refused ones that haven't been corrected, including those that were picked out of mistyped lines. This is so from the moment that the worker has opened its folder, and it never writes an old rule to the journal. Whether a mistyped one had been corrected before it was picked out is only tested.
 - A purchase under a name that's taken stands until its own warehouse withdraws that id. A withdrawal ends no other warehouse's or id's, and changes no grams, holds or passes.
-- A lot that's used up can't ship, and nor can a parked movement's new lots.
+- A lot can't ship while it's used up, and nor can a parked movement's new lots.
 
 **The books**
-- The grams bought equal those in stock, shipped and lost. Each lot has what was bought or moved into it, less what was moved out or shipped, and never less than zero. Those are the reports' own grams and losses, and no lot is made twice.
+- The grams bought equal those in stock, shipped and lost. Each lot has what was bought, moved into it or returned, less what was moved out or shipped, and never less than zero. Those are the reports' own grams and losses, and no lot is made twice.
 - A split or a blend stays booked, parked or counted as refused until its warehouse reports another under the same id. None is refused without cause, and none stays parked once its sources are on the books.
+- A return is taken just if its own warehouse's latest cleared request of that id has that many grams still out. They go back to that request's lot, whose history, passes and holds don't change. Nothing else brings shipped grams back, and no clearance is left to be sent once some of it is back.
 
 **Holds**
 - A failed test that stands covers its lot and every lot that was reported to contain some of it, however far down, and whether the movement was booked, parked or refused. It covers no other lot, unless it's a recall.
 - A recall that stands holds as suspects exactly the lots that the rules under Recalls give, from the movements, bookings and passes so far, whatever their order. No suspect is cleared. A lot is only free if every failed test and every route of every recall leaves it out, whatever was vouched for.
 - A failure with no id, once it's picked out of its line, is a failed test of its lot, under a name that no earlier failure of that lot has.
 - A retest lifts the holds that it names, and no others. Nothing else ends a hold, except that a suspect is freed once its recall no longer reaches it.
-- Each warehouse that has named a held lot, or been sent it, has a hold that names every failed test on it, and says for which it's only a suspect. That leaves out a lot that's used up on the books, unless the warehouse shipped some or a second report bought or made the lot. No other party gets a hold.
+- Each warehouse that has named a held lot, or been sent it, has a hold that names every failed test on it, and says for which it's only a suspect. That leaves out a lot that's used up on the books, unless some that the warehouse shipped is still out, or a second report bought or made the lot. No other party gets a hold.
 - A hold is due at every repeat until that very notice is acknowledged or replaced. Once no failed test is left, so is the lift.
 - Neither a lift nor a clearance is due while the lot is held, and a party is only sent what was just found to be due. A failure can still arrive while one is being written.
-- `departed` has one line for each shipment that a hold covers, and no other. Every clearance has a shipment, and the shipments are just what has left the stock.
+- `departed` has one line for each shipment that a hold covers and that isn't all back, and no other. Every clearance has a shipment, and the shipments, less their returns, are just what has left the stock.
 
 **The order of things**
 - The inbox loses and repeats nothing, and results go first. It lets a request go only when the search for parties, and every party's reader, has reported back since the request came. A reader does so only after a later read has reached its feed's end. A warehouse's reader can be passed over, but not a laboratory's.
@@ -164,15 +174,17 @@ Each line of the journal has a checksum. That a movement balances and has enough
 ## What's only tested
 
 - Reading the feeds, parsing reports, picking failures and movements out of flawed lines and telling their repeats, the numbering of failures with no id, the words of notices, `departed` and `status`, and all of `trace`.
-- That every purchase, request and acknowledgment reaches the rules above, and each answer its sender. Which reason a denial gives, that a corrected movement stops counting, that a clean lot in stock is cleared, that a withdrawal is refused only if it has nothing to withdraw, and a hold's `shipped`. Most of those are compared with a slow model on shuffled reports.
+- That every purchase, request and acknowledgment reaches the rules above, and each answer its sender. Which reason a denial gives, that a corrected movement stops counting, that a clean lot in stock is cleared, that a withdrawal is refused only if it has nothing to withdraw, which returns get a refusal and why, and a hold's `shipped`. Most of those are compared with a slow model on shuffled reports.
 - That the inbox's and the readers' proofs add up to a request waiting for every report that was already written, that a warehouse is only passed over while its feed is broken or stuck, and that an unsent clearance waits for the results after a restart.
 - When repeats happen, that one warehouse's flood or broken files don't hold up another's holds, and that a restart gives the same answers. These run on a simulated machine with crashes, power cuts and failing disks, and in the scripts in test/.
-- That a damaged journal stops the worker, that an upgrade leaves old answers alone, and that a restart finds where each new rule began.
+- That a damaged journal stops the worker, that an upgrade leaves old answers and refused returns alone, and that a restart finds where each new rule began.
 
 ## Size
 
 Nothing is ever archived, and every command replays the journal. A million reports took about 1 GB of memory and 5 s to replay, and a failure then reached a chain of 250,000 blends in 100 warehouses in about a second. A request that's denied for a missing test or an unreported source searches all of its lot's history that no earlier search found to have passed, so many of those on one very long chain are slow. 1,000 of them on a chain of 25,000 blends took 10 s, in which no hold went out. Topping a lot up with unknown or untested coffee means that it, and all that was made from it, are searched again. 5,000 such top-ups at the head of a growing chain, each followed by a pass and a request at its end, took 3 s in all.
 
 A recall's holds reached 20,000 sacks in under half a second. Later reports cost only as much as the part of it that they change, so 1,000 vouchings and 1,000 splits then delayed another hold by less than that. A recall at the end of a chain of 250,000 blends took 3 s and 700 MB more, and so does each replay. Each recall takes memory for every lot that it reaches.
+
+250,000 returns, each into a held sack that was used up, brought another warehouse its holds in about a second.
 
 Requests wait for every feed, so a long upload from one warehouse delays everyone's answers until it has been read. Lines have no limit, and one that can't be read is kept whole in the journal and in its refusal. A feed with 190 MB of zeros in it made a journal of 1.1 GB. A mistyped movement with a list on both sides takes memory for each pair of lots, so 3,000 into 3,000 took 650 MB, from a line of 100 KB. A recall of one of those lots took 10 s, and as much memory again. No real report is that large, so there's no limit.
