@@ -140,32 +140,36 @@ A `recall` that an earlier version refused counts from the first start too, if i
 
 ## What's proved
 
-The proofs begin at a report that has been parsed, and end at the notices that are handed over to be written. They don't say that the worker never panics, or how soon anything happens.
+The proofs begin when the worker takes in a report, and end at the notices that are handed over to be written. So they don't cover a report that's still waiting in its feed, or one that's missed because its line can't be read, even if it's a failed test. They don't say that the worker never panics, or how soon anything happens. REVIEWS.md has cases where that matters.
 
 **Shipping**
 - A request is cleared only if every lot in its history is on the books, every purchase in that history has passed, and none of those lots has a failed test or a refused purchase that still stands. A denial always has a cause.
-- That history runs through the booked movements and the refused ones that haven't been corrected, including those that were picked out of mistyped lines. This is so from the moment that the worker has opened its folder, and it never writes an old rule to the journal. Whether a mistyped one had been corrected before it was picked out is only tested.
+- That history includes the refused and mistyped movements that haven't been corrected, as well as the booked ones. This is so for every new request, even in a folder from an earlier version. Telling whether a mistyped one had already been corrected is only tested.
 - A purchase under a name that's taken stands until its own warehouse withdraws that id. A withdrawal ends no other warehouse's or id's, and changes no grams, holds or passes.
 - A lot can't ship while it's used up, and nor can a parked movement's new lots.
 
 **The books**
 - The grams bought equal those in stock, shipped and lost. Each lot has what was bought, moved into it or returned, less what was moved out or shipped, and never less than zero. Those are the reports' own grams and losses, and no lot is made twice.
 - A split or a blend stays booked, parked or counted as refused until its warehouse reports another under the same id. None is refused without cause, and none stays parked once its sources are on the books.
-- A return is taken just if its own warehouse's latest cleared request of that id has that many grams still out. They go back to that request's lot, whose history, passes and holds don't change. Nothing else brings shipped grams back, and no clearance is left to be sent once some of it is back.
+- A return is booked if its own warehouse's latest cleared request of that id has that many grams still out, and not otherwise. They go back to that request's lot, which keeps its history, its passes and its failed tests. Nothing else brings shipped grams back.
+- Once a return is booked, its request's clearance is no longer due to be sent. Until then it can still go out, even if the return has been written.
 
 **Holds**
 - A failed test that stands covers its lot and every lot that was reported to contain some of it, however far down, and whether the movement was booked, parked or refused. It covers no other lot, unless it's a recall.
 - A recall that stands holds as suspects exactly the lots that the rules under Recalls give, from the movements, bookings and passes so far, whatever their order. No suspect is cleared. A lot is only free if every failed test and every route of every recall leaves it out, whatever was vouched for.
 - A failure with no id, once it's picked out of its line, is a failed test of its lot, under a name that no earlier failure of that lot has.
-- A retest lifts the holds that it names, and no others. Nothing else ends a hold, except that a suspect is freed once its recall no longer reaches it.
-- Each warehouse that has named a held lot, or been sent it, has a hold that names every failed test on it, and says for which it's only a suspect. That leaves out a lot that's used up on the books, unless some that the warehouse shipped is still out, or a second report bought or made the lot. No other party gets a hold.
-- A hold is due at every repeat until that very notice is acknowledged or replaced. Once no failed test is left, so is the lift.
+- A retest lifts the failed tests of its own lot that it names, and no others. Nothing else ends a hold, except that a suspect is freed once its recall no longer reaches it.
+- Each warehouse that has named a held lot, or been sent it, has a hold on it. That lists every failed test on the lot, and marks the recalls in which it's only a suspect. No other party gets one.
+- If the lot is used up on the books, that's promised only to warehouses whose shipments of it are still out, unless a second report bought or made the lot.
+- A hold is due to be sent at every repeat, until it's acknowledged or replaced. So is the lift, once no failed test is left. That nothing but the warehouse's own `ack` of that notice acknowledges it is only tested.
 - Neither a lift nor a clearance is due while the lot is held, and a party is only sent what was just found to be due. A failure can still arrive while one is being written.
 - `departed` has one line for each shipment that a hold covers and that isn't all back, and no other. Every clearance has a shipment, and the shipments, less their returns, are just what has left the stock.
 
 **The order of things**
-- The inbox loses and repeats nothing, and results go first. It lets a request go only when the search for parties, and every party's reader, has reported back since the request came. A reader does so only after a later read has reached its feed's end. A warehouse's reader can be passed over, but not a laboratory's.
-- Reports take effect only after the journal has been synced, and a repeated one changes nothing. An answer counts as sent only after the notices have been synced.
+- The queue of reports that have been read loses and repeats nothing, and laboratories' results go to its front.
+- A request waits until the worker has looked again for new parties, and has read each feed to its end again. A warehouse's feed can be passed over, but not a laboratory's. Only requests wait like this, so a return or a movement can overtake one.
+- A report takes effect only once it's safely in the journal, and a repeated one changes nothing.
+- When the worker sends an answer, it marks it as sent only once it's safely in the party's notices.
 
 ## What's checked as it runs
 
@@ -173,9 +177,9 @@ Each line of the journal has a checksum. That a movement balances and has enough
 
 ## What's only tested
 
-- Reading the feeds, parsing reports, picking failures and movements out of flawed lines and telling their repeats, the numbering of failures with no id, the words of notices, `departed` and `status`, and all of `trace`.
+- Reading the feeds, parsing reports, picking failures and movements out of flawed lines and telling their repeats, the numbering of failures with no id, the words of notices, the words and figures of `departed` and `status`, and all of `trace`.
 - That every purchase, request and acknowledgment reaches the rules above, and each answer its sender. Which reason a denial gives, that a corrected movement stops counting, that a clean lot in stock is cleared, that a withdrawal is refused only if it has nothing to withdraw, which returns get a refusal and why, and a hold's `shipped`. Most of those are compared with a slow model on shuffled reports.
-- That the inbox's and the readers' proofs add up to a request waiting for every report that was already written, that a warehouse is only passed over while its feed is broken or stuck, and that an unsent clearance waits for the results after a restart.
+- That those proved steps add up to a request waiting for every report that was already written, that a warehouse is only passed over while its feed is broken or stuck, and that an unsent clearance waits for the results after a restart.
 - When repeats happen, that one warehouse's flood or broken files don't hold up another's holds, and that a restart gives the same answers. These run on a simulated machine with crashes, power cuts and failing disks, and in the scripts in test/.
 - That a damaged journal stops the worker, that an upgrade leaves old answers and refused returns alone, and that a restart finds where each new rule began.
 
