@@ -11,8 +11,8 @@ import ./lines {
 }
 import ./old_journals {
   bought_twice, early_return, failed_sack, failed_with_no_id, mistyped, mistyped_and_failed,
-  mistyped_blend, names_taken, overdrawn, recalled_early, refilled, returned_early, tangled_sacks,
-  topped_up, withdrawn_early,
+  missed_failure, mistyped_blend, names_taken, overdrawn, recalled_early, refilled, returned_early,
+  tangled_sacks, topped_up, withdrawn_early,
 }
 
 const huila = "warehouses/huila"
@@ -1331,5 +1331,45 @@ test "a return doesn't wait for a laboratory's feed, nor for a request that does
     send(huila, [ship("4", "C", 10000), send_back("5", "3", 20000), send_back("6", "4", 1)])
     expect notices(huila) == ["1 cleared C", "2 refused -"]
     expect_books(60000, 40000)
+  })
+}
+
+const nested_failure = `{"type":"failed","id":"t9","lot":"A","result":{"ota":12}}`
+
+test "a failure with an object or braces inside it holds its coffee, though its line is refused"
+    with scenarios {
+  after_shipping((edit story) => {
+    other = `{"type":"passed","id":"t2","lot":"B"}`
+    plain = "cenicafe/t9 on A"
+    (line, why) = each(
+      (nested_failure + ",", plain),
+      (nested_failure + other, plain),
+      (`{"type":"passed","id":"t2","lo` + nested_failure, plain),
+      (copy `{"type":"failed","id":"t9","lot":"A","n":"{x}"},`, plain),
+      (copy `{"type":"recall","id":"t9","lot":"S1","result":{"ota":12}},`, as_suspect),
+    )
+    story.step(cenicafe, [line])
+    expect story.news(huila) == held(["S1"], why.trim_suffix(" (suspect)")) + held(["S2"], why)
+    expect ask(huila, "S2", 30000) == "held by {why}" and notices(cenicafe) == ["1 refused -"]
+  })
+}
+
+test "a failure that an earlier version missed in a flawed line counts from the first start"
+    with scenarios {
+  with_machine(() => {
+    write_journal(missed_failure)
+    report(cenicafe, [nested_failure + ","])
+    expect run_command("departed d") == CommandResult {}
+    expect run_command("status d") == CommandResult {
+      stdout: "bought 100000 g = 10000 g in stock + 90000 g shipped + 0 g lost\n",
+    }
+
+    _ = start_worker()
+    wait(2s)
+    expect notices(huila) == ["4 hold S2", "5 hold S1"] and notices(cenicafe) == []
+    sent = read_file("d/{huila}/notices.jsonl") else ""
+    expect sent.contains(`"lot":"S1","failed":[{"lot":"A","test":"cenicafe/t9"}],"shipped":60000}`)
+    expect sent.contains(`"lot":"S2","failed":[{"lot":"A","test":"cenicafe/t9"}],"shipped":30000}`)
+    expect_books(10000, 90000)
   })
 }

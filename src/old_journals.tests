@@ -168,3 +168,20 @@ pub const returned_early: List<Text> = [
   `cef51356 {"entries":[{"sent":[{"role":"warehouse","name":"huila"},[3]]}]}`,
   `90f91093 {"entries":[{"report":{"lab":["cenicafe",{"type":"failed","id":"t9","lot":"A"}]}}]}`,
 ]
+
+// A is split into S1 and S2. All of S1 is cleared on request 3, and 10000 g of S2 on request 4.
+const shipped: List<Text> = [
+  `d8190ceb {"entries":[{"tracing":"all_reports"},"heed_refills"]}`,
+  `3ab0a237 {"entries":[{"report":{"lab":["cenicafe",{"type":"passed","id":"t1","lot":"A","retest_of":[]}]}}]}`,
+  `0fcb5750 {"entries":[{"report":{"warehouse":["huila",{"type":"purchase","id":"1","lot":"A","grams":100000}]}},{"report":{"warehouse":["huila",{"type":"split","id":"2","from":{"lot":"A","grams":100000},"into":[{"lot":"S1","grams":60000},{"lot":"S2","grams":40000}],"loss":0}]}}]}`,
+  `179aaa10 {"entries":[{"report":{"warehouse":["huila",{"type":"ship","id":"3","lot":"S1","grams":60000}]}},{"report":{"warehouse":["huila",{"type":"ship","id":"4","lot":"S2","grams":10000}]}}]}`,
+  `387e07f7 {"entries":[{"sent":[{"role":"warehouse","name":"huila"},[1,2]]}]}`,
+]
+
+// A failure in a flawed line is only refused, and 20000 g more of S2 are cleared.
+pub const missed_failure: List<Text> = shipped + [
+  `c411192a {"entries":[{"report":{"unreadable":[{"role":"lab","name":"cenicafe"},{"line":"{\"type\":\"failed\",\"id\":\"t9\",\"lot\":\"A\",\"result\":{\"ota\":12}},","why":"must be JSON, but has a syntax error at byte 57"}]}}]}`,
+  `bb1ebbdd {"entries":[{"sent":[{"role":"lab","name":"cenicafe"},[1]]}]}`,
+  `785a5894 {"entries":[{"report":{"warehouse":["huila",{"type":"ship","id":"5","lot":"S2","grams":20000}]}}]}`,
+  `cef51356 {"entries":[{"sent":[{"role":"warehouse","name":"huila"},[3]]}]}`,
+]
