@@ -1,3 +1,4 @@
+import random
 import ./views
 import ./lines {
   ack, blend, failed, passed, purchase, recall, send_back, ship, split, transfer, withdraw,
@@ -8,9 +9,20 @@ fn party(name: PartyName) -> Party {
 }
 
 fn Desk.hear(edit self, sender: PartyName, lines: [Text]) {
-  for line in lines {
-    for report in reports.parse(party(sender), line) { @receive(report) }
-  }
+  for line in lines { @hear_feed(sender, "{line}\n") }
+}
+
+// Reads a feed from its top, as the worker does.
+fn Desk.hear_feed(edit self, sender: PartyName, feed: Str) {
+  end = (feed.find_last('\n') else -1) + 1
+  found = reports.parse_feed(
+    party(sender),
+    feed[..end],
+    feed[end..],
+    line => @refused_lines.has(party(sender), line),
+  )
+
+  for report in found { @receive(report) }
 }
 
 // Sends the party's mail, and returns it in brief.
@@ -202,12 +214,7 @@ test "a withdrawal ends all of its purchases, but none that comes later, and no 
 
 // Reads a laboratory's feed as it stands after each byte of the line is written.
 fn Desk.hear_slowly(edit self, line: Str) {
-  for size in 0..=line.size {
-    for report in reports.parse_feed(party("lab"), "", line[..size], _ => false) {
-      @receive(report)
-    }
-  }
-
+  for size in 0..=line.size { @hear_feed("lab", line[..size]) }
   @hear("lab", [line])
 }
 
@@ -235,6 +242,64 @@ test "whatever a failure has for an id, and whatever is around it, it holds its 
   desk.hear("lab", [line])
   expect desk.tests_holding("12") == [name]
   expect views.status(desk)[1..] == ["{word}: {name} on 12, which isn't on the books"]
+}
+
+fn any_of(edit rng: random.Rng, choices: [Str]) -> Text { choices[rng.below(choices.size)] }
+
+// Makes up a value in which braces, quotes and backslashes are common.
+fn any_value(edit rng: random.Rng, depth: Int) -> Text {
+  match rng.below(if depth == 0 { 2 } else { 5 }) {
+    0 => any_of(edit rng, ["12", "NaN", `{}`])
+    1 => `"` + List.filled_by(3, _ => any_of(edit rng, [`{`, `}`, `\"`, `\\`, "x"])).join("") + `"`
+    2 => "[{any_value(edit rng, depth - 1)},{any_value(edit rng, depth - 1)}]"
+    else => `{"ota":` + any_value(edit rng, depth - 1) + "}"
+  }
+}
+
+// Makes up a whole pass, what a crash leaves of one, or stray marks.
+fn any_debris(edit rng: random.Rng) -> Text {
+  other = `{"type":"passed","id":"6","n":` + any_value(edit rng, 2) + `,"lot":"B"}`
+  match rng.below(4) {
+    0 => ""
+    1 => other
+    2 => other[..rng.below(other.size)]
+    else => any_of(edit rng, [",", "[", `{`, "}", `"`, `\`, "//", "/*", "\u{0}"])
+  }
+}
+
+test "each whole failure holds its lot once, whatever is in it or around it, as its line grows" (
+  seed: u64,
+) {
+  set_time_limit(120s)
+  var rng = random.new(seed), desk = Desk.new(), line = any_debris(edit rng)
+  var written = List<(LotName, Text, Int)>(), unnamed = 0
+  for n in 0..3 {
+    has_id = rng.below(3) > 0
+    if not has_id { unnamed += 1 }
+    line.add(`{"type":"` + any_of(edit rng, ["failed", "recall"]) + `",`)
+    if has_id { line.add(`"id":"` + "{n}" + `",`) }
+    line.add("\"n\":{any_value(edit rng, 3)},\"lot\":\"L{n}\"\}")
+    written.push(("L{n}", if has_id { "lab/{n}" } else { "lab/?{unnamed}" }, line.size))
+    line.add(any_debris(edit rng))
+  }
+
+  var size = 0
+  while size <= line.size {
+    size += 1 + rng.below(line.size)
+    desk.hear_feed("lab", (line + "\n").first_bytes(size))
+    for (lot, test, end) in written {
+      expect desk.tests_holding(lot) == if end <= size { [test] } else { [] }
+    }
+  }
+
+  expect desk.tests_holding("B") == []
+}
+
+test "a failure counts inside an object that's taken for a failure too" {
+  var desk = Desk.new()
+  outer = each(`{"type":"failed","id":7,"lot":"A",`, `{"type":"batch","id":"7","lot":"A",`)
+  desk.hear("lab", [outer + `"results":[{"type":"failed","id":"8","lot":"B","n":{}}]}`])
+  expect desk.tests_holding("A") == ["lab/7"] and desk.tests_holding("B") == ["lab/8"]
 }
 
 test "a lot that was retested is held again by any other line that says it failed" {
