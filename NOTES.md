@@ -2,6 +2,7 @@
 
 ## Open questions
 - What if a warehouse returns part of a request whose clearance hasn't been sent, since a hold overtook it? Sending it later would let the returned grams leave without a new request (rule 12), and sending it for fewer grams would change an answer (rule 8). So it's never sent. The rest still counts as shipped, and if that hasn't left either, the warehouse has to return it too and ask again. Should it be told so? The ticket gives a return no answer.
+- Should a failure count if it's quoted in a field of a sound result, as in a pass with `"was":{"type":"failed",…}`? That line isn't flawed or refused, and fields that aren't ours are skipped, so it doesn't. It does if the line is read before its last brace is written, since a crash could have left just that.
 
 ## Rules that must always hold
 1. No coffee is cleared to ship unless all its sources are known and have passed, and no hold covers it.
@@ -17,6 +18,7 @@
 11. Vouching for a lot never frees one that another test, another recall or another route still covers.
 12. Returned coffee keeps its lot's history, and leaves again only by a new request, which is judged like any other.
 13. A warehouse can only return what it was itself cleared to ship.
+14. A whole failed test that a laboratory has written holds its coffee, whatever else is on its line.
 
 ## Other rules
 - A failed test holds the tested lot and all that was made from it. Its sources and its sister lots stay free, unless it's a recall.
@@ -46,10 +48,10 @@
 - An answer counts as given once its request is in the journal, since it may have been sent just before a crash. A movement that's refused later doesn't take it back.
 - A request is answered once, and a denied one isn't kept for later. It waits until every feed has been read to its end. While a laboratory's can't be read, no request is answered, though holds still go out. A warehouse's is passed over while it can't be read, or once one read of it has been stuck for 10 s.
 - If a hold overtakes a clearance that hasn't been sent, the clearance waits for the lift. Its grams still count as shipped, and `departed` lists them. Once any of them are returned, it's never sent.
-- A line that can't be read is refused and logged. A laboratory's also counts as a failed test if it's sound JSON with an `id` and a `lot` in text, whatever its type. So does each `failed` or `recall` object that can be picked out of it, even with a number for its `id` or `lot`, a NaN or a repeated field.
-- A failure with no id has to have the `type` `failed` or `recall`. Its number skips any name that the laboratory has itself given to a failure of that lot. Where results have run together, one with no id is a repeat if both it and its line's first object are exactly the same.
+- A line that can't be read is refused and logged. A laboratory's also counts as a failed test if it's sound JSON with an `id` and a `lot` in text, whatever its type. So does each whole `failed` or `recall` object in it, wherever it stands and whatever is inside it, even with a number for its `id` or `lot`, a NaN or a repeated field.
+- A failure with no id has to have the `type` `failed` or `recall`. Its number skips any name that the laboratory has itself given to a failure of that lot. Where results have run together, one with no id is a repeat if both it and its line's first object are exactly the same. If it was read while its line had no line feed and no closed first object, a repeat is one with the same text and the same text before it.
 - In a mistyped movement, Infinity is forgiven as NaN is, but a comment or a trailing comma isn't. Of a repeated field, the last counts. A part that names no lot is left out, and so is a `to` that isn't valid. It's a repeat only if its line is exactly the same.
-- A last line with no line feed is read once its first brace has closed. Until then it holds up nothing.
+- A last line with no line feed is read once its first brace has closed. Until then it holds up nothing, but each whole failure in it counts at once.
 - Lot names are compared exactly, so `a` isn't `A`. `status` points out failed tests of lots that aren't on the books.
 - A feed that's replaced, or cut short, is read again from its top. An edit to its earlier lines may go unnoticed until a restart. A missing feed counts as empty.
 - No link in a party's folder is followed. A folder whose name begins with a dot, or has a control character, isn't a party.

@@ -127,14 +127,14 @@ A `failed` or a `recall` that names its lot, but has no id in text or as a numbe
 
 ## Limits
 
-- Any other line that can't be read is only refused, unless a failure with an id can be picked out of it. An unfinished last line waits. Neither stops requests.
+- Any other line that can't be read is only refused, and an unfinished last line waits. Neither stops requests. But in a laboratory's feed, each whole `failed` or `recall` in such a line counts, wherever it stands and whatever is inside it.
 - Requests go ahead of a warehouse's feed that's broken, or stuck for 10 s. A top-up in that feed isn't heeded until it can be read.
 - Sending a first report again doesn't take back its correction, since it's a repeat. Use a new id.
 - Histories of tens of thousands of blends aren't expected. With one, denied requests can delay every warehouse's holds by seconds (see Size).
 
 ## Upgrading
 
-In a folder from an earlier version, the answers that were given stand, and notices keep their numbers. Its refused purchases count from the first start. So do its mistyped movements and its failures with no id, if their lines are still in their feeds, and a correction that was already made still counts. That start sends the holds that the earlier version missed. Until then `status` and `departed` print as before, but for the refused purchases.
+In a folder from an earlier version, the answers that were given stand, and notices keep their numbers. Its refused purchases count from the first start. So do its mistyped movements, its failures with no id and any that it missed, if their lines are still in their feeds, and a correction that was already made still counts. That start sends the holds that the earlier version missed. Until then `status` and `departed` print as before, but for the refused purchases.
 
 A `recall` that an earlier version refused counts from the first start too, if its line is still in its feed, and an old pass that names it vouches for its lot. A `withdraw` or a `return` that an earlier version refused stays refused, so send it again under a new id. Don't go back to an earlier version, which may call the journal damaged and stop, or take a recall with no id for a plain failure.
 

@@ -20,6 +20,7 @@ fn Desk.hear_feed(edit self, sender: PartyName, feed: Str) {
     feed[..end],
     feed[end..],
     line => @refused_lines.has(party(sender), line),
+    report => @has_seen(report),
   )
 
   for report in found { @receive(report) }

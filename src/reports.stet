@@ -2,6 +2,7 @@
 import codec
 import json { Json }
 import sha256
+import ./braces { Span, first_object_size }
 
 pub type LotName = Text where not it.is_empty(), "can't be empty"
 pub type Grams = Int where it >= 1
@@ -88,58 +89,81 @@ pub WarehouseReport is Json {
 pub LabReport is Json { tag = :member("type") }
 Sample is Json
 
-pub fn parse(sender: Party, line: [u8]) -> List<Report> {
+pub fn never_seen(_report: Report) -> Bool { false }
+
+pub fn parse(sender: Party, line: [u8], has_seen: fn(Report) -> Bool = never_seen) -> List<Report> {
   [decode(sender, line)] catch e {
     text = line.utf8_lossy()
-    [Report.unreadable(sender, Unreadable { line: text, why: "{e}" })] + salvage(sender, text)
+    [Report.unreadable(sender, Unreadable { line: text, why: "{e}" })]
+      + salvage(sender, text, has_seen)
   }
 }
 
 // Returns what can be picked out of a line that can't be read.
-fn salvage(sender: Party, line: Str) -> List<Report> {
+fn salvage(sender: Party, line: Str, has_seen: fn(Report) -> Bool) -> List<Report> {
   match sender.role {
     :warehouse => {
       movement = mistyped_movement(line) else return []
       [:mistyped(sender.name, movement)]
     }
-    :lab => failures_in(sender.name, line)
+    :lab => failures_in(sender.name, line, has_ended: true, has_seen)
   }
 }
 
-fn failures_in(lab: PartyName, line: Str) -> List<Report> {
-  if named_failure(line) is some(failure) { return [:lab(lab, failure)] }
-
-  // Whatever its type, a result may be a failure, so it counts as one if it names its lot.
-  if json.try_decode<Sample>(line) is some(sample) { return [:lab(lab, :failed(sample))] }
-
-  // Results may have run together, or into what a crash left.
-  pieces = line.split('{').filter_map(piece => {
-    (members, some(_)) = piece.cut('}') else return none
-    "\{{members}\}"
+fn failures_in(
+  lab: PartyName,
+  line: Str,
+  has_ended: Bool,
+  has_seen: fn(Report) -> Bool,
+) -> List<Report> {
+  // Results may have run together, or into what a crash left, or be inside something else.
+  var picked = List<(Span, FlawedFailure)>()
+  braces.each_object(line, (span, object) => {
+    if flawed_failure(object) is some(failure) { picked.push((span, failure)) }
   })
 
-  pieces.filter_map(piece => Report.lab(lab, try named_failure(piece)))
-    + unnamed_failures(line, pieces).map(failure => Report.unnamed(lab, failure))
+  picked.sort_by(((span, _)) => span.start)
+  var named = Set<LabReport>()
+  if line_as_failure(line) is some(failure) { named.add(failure) }
+  named.extend(picked.filter_map(((_, failure)) => failure.named()))
+  picked.retain(((_, failure)) => failure.id is none)
+  named.map(failure => Report.lab(lab, failure))
+    + unnamed_failures(lab, line, picked, has_ended, has_seen)
 }
 
-fn named_failure(text: Str) -> LabReport? {
-  FlawedFailure { id: some(id), lot, is_recall } = try flawed_failure(text) else return none
-  if is_recall { :recall(Sample { id, lot }) } else { :failed(Sample { id, lot }) }
+fn line_as_failure(line: Str) -> LabReport? {
+  if flawed_failure(line)?.named() is some(failure) { return failure }
+
+  // Whatever its type, a result may be a failure, so it counts as one if it names its lot.
+  :failed(try json.try_decode<Sample>(line))
 }
 
-fn unnamed_failures(line: Str, take objects: List<Text>) -> Set<Unnamed> {
-  // A line can be read as soon as its first object has closed, so what follows may yet grow.
+// A failure with no id is known by its own text and its line's first object, or the whole line if
+// that never closes. If it's read before either has ended, it's known by the text before it.
+fn unnamed_failures(
+  lab: PartyName,
+  line: Str,
+  picked: [(Span, FlawedFailure)],
+  has_ended: Bool,
+  has_seen: fn(Report) -> Bool,
+) -> List<Report> {
   size = first_object_size(line)
-  start = line[..size else line.size]
-  var hash = sha256.Sha256.new()
-  hash.add(start)
+  var first = sha256.Sha256.new(), preceding = sha256.Sha256.new()
+  first.add(line[..size else line.size])
 
-  // The first object is tried whole too, since something may be nested in it.
-  if size is not none { objects.insert(0, start) }
-  Set.of(objects.filter_map(object => {
-    FlawedFailure { id: none, lot, is_recall } = try flawed_failure(object) else return none
-    Unnamed { lot, fingerprint: codec.hex(hash.digest_with(object)), is_recall }
-  }))
+  var found = List<Report>(), objects = Set<Text>()
+  for (span, failure) in picked {
+    object = line[span.start..span.end]
+    if not objects.add(object) { continue }
+    preceding.add(line[preceding.size()..span.start])
+    early = Report.unnamed(lab, failure.unnamed(preceding.digest_with(object)))
+    is_early = (size is none and not has_ended) or has_seen(early)
+    found.push(
+      if is_early { early } else { :unnamed(lab, failure.unnamed(first.digest_with(object))) }
+    )
+  }
+
+  found
 }
 
 fn parse_any(text: [u8]) -> json.Doc? {
@@ -168,9 +192,18 @@ fn mentions_in(node: json.Node) -> List<Mention> {
 
 data FlawedFailure { id: Text?, lot: LotName, is_recall: Bool }
 
+fn FlawedFailure.named(self) -> LabReport? {
+  sample = Sample { id: try @id, lot: @lot }
+  if @is_recall { :recall(sample) } else { :failed(sample) }
+}
+
+fn FlawedFailure.unnamed(self, digest: [u8]) -> Unnamed {
+  Unnamed { lot: @lot, fingerprint: codec.hex(digest), is_recall: @is_recall }
+}
+
 // Reads an object that says it's a failure or a recall, and forgives what other programs' JSON
 // often gets wrong.
-fn flawed_failure(text: Str) -> FlawedFailure? {
+fn flawed_failure(text: [u8]) -> FlawedFailure? {
   object = try parse_any(json.make_strict(text, :null))
   kind = try object.at("type").as_text()
   if kind is not "failed" | "recall" { return none }
@@ -200,25 +233,35 @@ pub fn parse_feed(
   lines: [u8],
   unfinished: [u8],
   was_refused: fn(Str) -> Bool,
+  has_seen: fn(Report) -> Bool,
 ) -> List<Report> {
   var found = List<Report>()
   for line in lines.split('\n') {
-    if not trim(line).is_empty() { found.append(parse_again(sender, trim(line), was_refused)) }
+    if trim(line).is_empty() { continue }
+    found.append(parse_again(sender, trim(line), was_refused, has_seen))
   }
 
   last = trim(unfinished)
-  size = first_object_size(last) else return found
+  if first_object_size(last) == last.size {
+    found.append(parse_again(sender, last, was_refused, has_seen))
+  } else if sender.role is :lab {
+    // The line is only refused once it ends, but its failures can't wait for that.
+    found.append(failures_in(sender.name, last.utf8_lossy(), has_ended: false, has_seen))
+  }
 
-  // If more follows, the line will be refused once it ends, but its failures can't wait for that.
-  if size < last.size { return found + salvage(sender, last.utf8_lossy()) }
-  found + parse_again(sender, last, was_refused)
+  found
 }
 
 // A line that was refused gets no second answer. An earlier version may have refused it in other
 // words, or because it didn't know of withdrawals or returns. A recall counts even if it was once
 // refused.
-fn parse_again(sender: Party, line: [u8], was_refused: fn(Str) -> Bool) -> List<Report> {
-  var found = parse(sender, line)
+fn parse_again(
+  sender: Party,
+  line: [u8],
+  was_refused: fn(Str) -> Bool,
+  has_seen: fn(Report) -> Bool,
+) -> List<Report> {
+  var found = parse(sender, line, has_seen)
   if found[0] is :unreadable(_, _) | :warehouse(_, :withdraw(_) | :take_back(_))
       and was_refused(line.utf8_lossy()) {
     _ = found.remove(0)
@@ -229,23 +272,3 @@ fn parse_again(sender: Party, line: [u8], was_refused: fn(Str) -> Bool) -> List<
 
 // Some programs begin a file with a byte-order mark.
 fn trim(line: [u8]) -> [u8] { (line.strip_prefix("\u{feff}") else line).trim() }
-
-// Returns none unless the text begins with a brace that has been closed. It needn't be sound JSON.
-fn first_object_size(text: [u8]) -> Int? {
-  if not text.starts_with("\{") { return none }
-  var depth = 0, is_quoted = false, is_escaped = false
-  for at, byte in text {
-    match byte {
-      _ if is_escaped => is_escaped = false
-      '\\' => is_escaped = true
-      '"' => is_quoted = not is_quoted
-      '{' if not is_quoted => depth += 1
-      '}' if not is_quoted => depth -= 1
-      else => {}
-    }
-
-    if depth == 0 { return at + 1 }
-  }
-
-  none
-}

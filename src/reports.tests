@@ -4,7 +4,7 @@ const cenicafe = Party { role: :lab, name: "cenicafe" }
 fn is_unreadable(sender: Party, line: Str) -> Bool { parse(sender, line) is [:unreadable(_, _)] }
 
 fn read_feed(sender: Party, lines: [u8], unfinished: [u8]) -> List<Report> {
-  parse_feed(sender, lines, unfinished, _ => false)
+  parse_feed(sender, lines, unfinished, _ => false, never_seen)
 }
 
 test "a split is read, and fields that aren't ours are skipped" {
@@ -72,6 +72,7 @@ test "a failure counts once, whatever is around it and whether or not its line h
     concat([`,"ppb":NaN`]),
     concat([`,"by":"Luz","by":"Ana"`]),
     concat([","]),
+    concat([` /* 5" sieve */`]),
   )
   failure = concat([`{"type":"failed","id":`, id, `,"lot":"A"`, extra, "}"])
   expected = [Sample { id: "7", lot: "A" }]
@@ -90,6 +91,17 @@ test "a flawed failure is read whole, whatever is nested in it, and not before i
   expect read_feed(cenicafe, "", line[..each(0..line.size)]) == []
   expect read_feed(cenicafe, "", line)
     is [:unreadable(_, _), :lab(_, :failed(Sample { id: "71", lot: "A" }))]
+}
+
+test "a failure is found at the bottom of a very deep line, and a flaw inside one doesn't hide it" {
+  failure = `{"type":"failed","id":"7","lot":"A","result":{ota: high}}`
+  line = `{"a":`.repeat(20_000) + failure + each("", "}").repeat(20_000)
+  expect failures_found(line + "\n", "") == [Sample { id: "7", lot: "A" }]
+}
+
+test "a sound result is just what it says, whatever it quotes" {
+  line = `{"type":"passed","id":"8","lot":"B","was":{"type":"failed","id":"7","lot":"A"}}`
+  expect parse(cenicafe, line) == [:lab("cenicafe", :passed(Pass { id: "8", lot: "B" }))]
 }
 
 test "a pass that isn't sound JSON, or has a number for its id, is only refused" {

@@ -41,7 +41,17 @@ shared port Intake = Inbox {
   ticket,
 }
 
-shared port Office = State { apply, due, mark_sent, mail_state, unseen, has_refused, addressees }
+shared port Office = State {
+  apply,
+  due,
+  mark_sent,
+  mail_state,
+  unseen,
+  has_seen,
+  has_refused,
+  addressees,
+}
+
 shared port Roster = Parties { add, next }
 
 // Clearances that an earlier run left unsent wait for `is_current`, since a failure may have been
@@ -66,6 +76,8 @@ fn State.unseen(self, take found: List<Report>) -> List<Report> {
   found.retain(report => not @desk.has_seen(report))
   found
 }
+
+fn State.has_seen(self, report: Report) -> Bool { @desk.has_seen(report) }
 
 fn State.has_refused(self, party: Party, line: Text) -> Bool {
   @desk.refused_lines.has(party, line)
@@ -206,6 +218,7 @@ fn reader(top: Path, party: Party) {
         piece.lines,
         piece.unfinished,
         line => Office.has_refused(party, line),
+        report => Office.has_seen(report),
       )
     )
     Intake.add(found)
