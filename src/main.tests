@@ -1373,3 +1373,17 @@ test "a failure that an earlier version missed in a flawed line counts from the 
     expect_books(10000, 90000)
   })
 }
+
+test "a failure that overwrites a feed holds its coffee, though it's as long as the old result"
+    with scenarios {
+  after_shipping((edit story) => {
+    (path, ending) = ("d/labs/sgs/reports.jsonl", each("\n\n", "\n\n\n"))
+    write_file(path, `{"type":"passed","id":"t2","lot":"B"}` + ending)
+    wait(2s)
+    if each(false, true) { write_file(path, "") }
+    write_file(path, `{"type":"failed","id":"t9","lot":"A"}` + ending)
+    wait(2s)
+    expect story.news(huila) == held(["S1", "S2"], "sgs/t9 on A")
+    expect ask(huila, "S2", 30000) == "held by sgs/t9 on A"
+  })
+}
