@@ -1,4 +1,5 @@
 import clock { FakeRandom }
+import random
 import system { FakeDisk, FakeLog }
 
 with Fs, Disk, FileInfo, FileControl = FakeDisk.new(),
@@ -30,6 +31,37 @@ test "a feed is read as it grows, and again from its top once it's rewritten" {
   text = each("new\n", "new\nand longer\n")
   Fs.files[feed] = copy text.bytes
   expect read_on(edit position) == (text, "")
+}
+
+// These are all as long as each other, so that one often takes another's place.
+fn any_line(edit rng: random.Rng) -> Text {
+  ["\{1\}\n", "\{2\}\n", "\{3\}\n", "\n\n\n\n", "  \r\n", "\u{feff}\n"][rng.below(6)]
+}
+
+test "whatever overwrites a feed is all read, unless the last report stays in its place" (
+  seed: u64,
+) {
+  var rng = random.new(seed), position = Position.start(), text = ""
+  for _ in 0..20 {
+    earlier = copy text
+    text = List.filled_by(rng.below(5), _ => any_line(edit rng)).join("")
+    text.add(any_line(edit rng).trim_end())
+    is_appended = rng.below(3) == 0
+    if is_appended { text = "{earlier}\n{text}" }
+
+    // The file's time stays as it was, as it does within a tick of the disk's clock.
+    Fs.files[feed] = copy text.bytes
+    (lines, unfinished) = read_on(edit position)
+    if earlier.find_last('{') is some(at) and text.slice(at, at + 3) == earlier[at..at + 3] {
+      if not is_appended { continue }
+
+      // A feed that has only grown isn't read again.
+      expect "{lines}{unfinished}".count("\{") <= text[at..].count("\{")
+      expect "{lines}{unfinished}".count("\{") >= text[earlier.size..].count("\{")
+    } else {
+      expect "{lines}{unfinished}".count("\{") == text.count("\{")
+    }
+  }
 }
 
 test "a long feed comes in pieces, and a line may be longer than one" {
