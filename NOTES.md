@@ -53,6 +53,6 @@
 - In a mistyped movement, Infinity is forgiven as NaN is, but a comment or a trailing comma isn't. Of a repeated field, the last counts. A part that names no lot is left out, and so is a `to` that isn't valid. It's a repeat only if its line is exactly the same.
 - A last line with no line feed is read once its first brace has closed. Until then it holds up nothing, but each whole failure in it counts at once.
 - Lot names are compared exactly, so `a` isn't `A`. `status` points out failed tests of lots that aren't on the books.
-- A feed that's replaced, or cut short, is read again from its top. An edit to its earlier lines may go unnoticed until a restart. A missing feed counts as empty.
+- A missing feed counts as empty.
 - No link in a party's folder is followed. A folder whose name begins with a dot, or has a control character, isn't a party.
 - The worker exits with 1 if another is running on its folder, if it can't list the parties or write its journal, or if any line of the journal but the last is damaged, even if the last is too. A damaged last line is dropped, and its reports are read again from the feeds.

@@ -46,6 +46,8 @@ C: 70000 g left huila on request 4, and is held by cenicafe/t3 on A
 
 Each party has a folder, `warehouses/NAME` or `labs/NAME`. It appends one JSON object per line to `reports.jsonl`, and reads `notices.jsonl`. The worker keeps its state in `FOLDER/journal`.
 
+A feed that's replaced, cut short or overwritten is read again from its top. **A change that leaves the feed's last report in its place may go unnoticed until the worker restarts,** even if it's a failed test. So append a correction, and don't edit an earlier line.
+
 Every report has a `type`, and an `id` that its sender chooses. A report that's exactly repeated is ignored, so ask again under a new id. Lot names are shared by the whole federation. A *part* is `{"lot", "grams"}`, with `"to": NAME` if it goes to another warehouse.
 
 | From | `type` | Fields |

@@ -9,6 +9,10 @@ import ./reports { Party, PartyName, Role }
 // How much of a feed is read at a time, unless one line is longer.
 const piece_bytes = 256 * 1024
 
+// A feed is known by at least this much of its end, since its last lines may be a trailer that's
+// always the same.
+const min_known_bytes = 4096
+
 fn group(role: Role) -> Str {
   match role {
     :warehouse => "warehouses"
@@ -30,11 +34,13 @@ pub fn parties(top: Path) -> List<Party> {
   })
 }
 
-// How far a feed has been read.
+// How far a feed has been read, which is to the end of its last whole line that isn't blank.
 pub type Position {
   at: Size = 0,
-  // The line that ends there, to tell a file that has grown from one that was written again.
-  last_line: List<u8> = [],
+  // What came just before that place, including all of that line, and what came after it. These
+  // tell a file that has grown from one that was written again.
+  behind: List<u8> = [],
+  ahead: List<u8> = [],
   // The file as it was when it was last read to its end.
   finished: io.Stat? = none,
   identity: io.Stat? = none,
@@ -50,7 +56,7 @@ pub data Piece {
   next: Position,
 }
 
-// A feed that was replaced or cut is read again from its top.
+// A feed that was replaced, cut or overwritten is read again from its top.
 pub fn read_reports(top: Path, party: Party, position: Position) -> Piece {
   cores.without_blocking(
     () => read_piece(io.Folder.open_to_read(top), "{folder_of(party)}/reports.jsonl", position)
@@ -59,29 +65,53 @@ pub fn read_reports(top: Path, party: Party, position: Position) -> Piece {
 
 fn read_piece(folder: io.Folder, name: Str, position: Position) -> Piece {
   stat = folder.stat(name) else return Piece { next: Position {} }
-  if position.finished == stat { return Piece { next: position } }
-
   file = folder.open(name)
-  var next = if position.is_in(file) { position } else { Position { identity: file.stat() } }
+  piece = if position.finished == stat { Piece { next: position } } else { position.read_on(file) }
+
+  // This comes second, since the feed may be overwritten as it's read. It's needed even if the
+  // file's size and time are the same, since an overwrite can keep both.
+  if position.is_in(file) { piece } else { Position.start().read_on(file) }
+}
+
+fn Position.read_on(self, file: io.File) -> Piece {
+  stat = file.stat()
   var bytes = List<u8>(), is_last = false
-  while not is_last and (bytes.size < piece_bytes or bytes.find_last('\n') is none) {
-    is_last = not file.read_more(next.at + bytes.size, edit bytes)
+  while not is_last and (bytes.size < piece_bytes or last_report(bytes) is none) {
+    is_last = not file.read_more(@at + bytes.size, edit bytes)
   }
 
-  rest = bytes.split_off((bytes.find_last('\n') else -1) + 1)
-  if not bytes.is_empty() {
-    next.at += bytes.size
-    next.last_line = copy bytes[(bytes[..bytes.size - 1].find_last('\n') else -1) + 1..]
+  (start, end) = last_report(bytes) else (0, 0)
+  ahead = bytes.split_off(end)
+  unfinished = if is_last { copy ahead[(ahead.find_last('\n') else -1) + 1..] } else { [] }
+  known = if end == 0 { @behind.size } else { max(end - start, min_known_bytes) }
+  next = Position {
+    at: @at + end,
+    behind: copy (@behind + bytes).last_items(known),
+    ahead,
+    finished: if is_last { stat } else { none },
+    identity: stat,
   }
 
-  next.finished = if is_last { stat } else { none }
-  Piece { lines: bytes, unfinished: if is_last { rest } else { [] }, is_last, next }
+  Piece { lines: bytes, unfinished, is_last, next }
+}
+
+// Returns where the last whole line that isn't blank begins and ends.
+fn last_report(bytes: [u8]) -> (Int, Int)? {
+  var end = 1 + try bytes.find_last('\n')
+  while end > 0 {
+    start = (bytes[..end - 1].find_last('\n') else -1) + 1
+    if not reports.trim(bytes[start..end]).is_empty() { return (start, end) }
+    end = start
+  }
+
+  none
 }
 
 fn Position.is_in(self, file: io.File) -> Bool {
-  @identity is some(identity)
-    and identity.is_same_file(file.stat())
-    and file.read_exact(@at - @last_line.size, @last_line.size) == @last_line
+  identity = @identity else return true
+  identity.is_same_file(file.stat())
+    and file.read_exact(@at - @behind.size, @behind.size) == @behind
+    and file.read_exact(@at, @ahead.size) == @ahead
 }
 
 // The notices are on the disk when this returns. It fails at once if someone has locked the file.

@@ -64,6 +64,19 @@ test "whatever overwrites a feed is all read, unless the last report stays in it
   }
 }
 
+test "an overwritten feed is read again, though it ends in the same trailer or very long line" {
+  (earlier, later) = each(
+    ("one\n---\n", "two\n---\n"),
+    ("one\n" + "\n".repeat(600_000), "two\n" + "\n".repeat(600_000)),
+    ("one" + "x".repeat(600_000) + "\n", "two" + "x".repeat(600_000) + "\n"),
+  )
+  var position = Position.start()
+  for text in [earlier, later] {
+    Fs.files[feed] = copy text.bytes
+    expect read_on(edit position).0.trim() == text.trim()
+  }
+}
+
 test "a long feed comes in pieces, and a line may be longer than one" {
   text = "short\n".repeat(100_000) + "x".repeat(600_000) + "\nend\n"
   Fs.files[feed] = copy text.bytes

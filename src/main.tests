@@ -254,8 +254,9 @@ test "a request waits for a failure at the end of a new laboratory's long feed" 
     _ = start_worker()
     wait(1s)
 
-    // The blank lines make it several pieces long.
-    report("labs/other", List.filled(8, " ".repeat(100_000)) + [failed("1", "A")])
+    // The spaces make it several pieces long.
+    padded = each("", passed("B")) + " ".repeat(100_000)
+    report("labs/other", List.filled(8, padded) + [failed("1", "A")])
     report(huila, [ship("s1", "A", 1)])
     wait(2s)
     expect notices(huila) == ["1 hold A", "2 denied A"]
@@ -318,7 +319,7 @@ test "a stuck feed holds up requests for 10 s if it's a warehouse's, and for goo
     wait(1s)
 
     stuck = each(port, lab)
-    report(stuck, [])  // Only a feed that has changed is opened.
+    report(stuck, [])  // Only a feed that exists is opened.
     stall("d/{stuck}")
     report(huila, [ship("s1", "A", 1)])
     wait(9s)

@@ -271,4 +271,4 @@ fn parse_again(
 }
 
 // Some programs begin a file with a byte-order mark.
-fn trim(line: [u8]) -> [u8] { (line.strip_prefix("\u{feff}") else line).trim() }
+pub fn trim(line: [u8]) -> [u8] { (line.strip_prefix("\u{feff}") else line).trim() }
