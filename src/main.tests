@@ -10,9 +10,9 @@ import ./lines {
   ack, blend, failed, passed, purchase, recall, send_back, ship, split, transfer, withdraw,
 }
 import ./old_journals {
-  bought_twice, early_return, failed_sack, failed_with_no_id, mistyped, mistyped_and_failed,
-  missed_failure, mistyped_blend, names_taken, overdrawn, recalled_early, refilled, returned_early,
-  tangled_sacks, topped_up, withdrawn_early,
+  bought_twice, early_return, failed_sack, failed_with_no_id, joined_returns, mistyped,
+  mistyped_and_failed, missed_failure, mistyped_blend, names_taken, overdrawn, recalled_early,
+  refilled, returned_early, tangled_sacks, topped_up, withdrawn_early,
 }
 
 const huila = "warehouses/huila"
@@ -1386,5 +1386,51 @@ test "a failure that overwrites a feed holds its coffee, though it's as long as 
     wait(2s)
     expect story.news(huila) == held(["S1", "S2"], "sgs/t9 on A")
     expect ask(huila, "S2", 30000) == "held by sgs/t9 on A"
+  })
+}
+
+fn append(party: Str, text: Str) {
+  path = "d/{party}/reports.jsonl"
+  write_file(path, ((read_file(path) else "").bytes) + text)
+}
+
+test "a return with no line feed counts, and what's appended to it is read as the next line"
+    with scenarios {
+  after_shipping((edit story) => {
+    is_sound = each(true, false)
+    append(huila, send_back("8", "3", 20000))
+    if each(true, false) {
+      wait(2s)
+      if story.restarts { story.process = restart(story.process) }
+    }
+
+    send(huila, [if is_sound { send_back("9", "3", 5000) } else { `{"type":"ret` }])
+    for _ in 0..2 {
+      if is_sound {
+        expect_books(55000, 45000)
+        expect notices(huila)[2..] == []
+      } else {
+        expect_books(50000, 50000)
+        expect notices(huila)[2..] == ["3 refused -"]
+        expect json.parse(last_notice(huila)).at("line").as_text() == `{"type":"ret`
+      }
+
+      story.process = restart(story.process)
+      wait(2s)
+    }
+  })
+}
+
+test "reports that ran together stay refused if an earlier version refused their line"
+    with scenarios {
+  with_machine(() => {
+    write_journal(joined_returns)
+    expect_books(55000, 45000)
+    append(huila, send_back("8", "3", 20000) + send_back("9", "3", 5000))
+    if each(true, false) { report(huila, ["", send_back("11", "3", 5000)]) }
+    _ = start_worker()
+    wait(2s)
+    expect_books(55000, 45000)
+    expect notices(huila) == []
   })
 }

@@ -185,3 +185,11 @@ pub const missed_failure: List<Text> = shipped + [
   `785a5894 {"entries":[{"report":{"warehouse":["huila",{"type":"ship","id":"5","lot":"S2","grams":20000}]}}]}`,
   `cef51356 {"entries":[{"sent":[{"role":"warehouse","name":"huila"},[3]]}]}`,
 ]
+
+// Or a return is booked, and its line is refused once a second has run into it. That's sent again.
+pub const joined_returns: List<Text> = shipped + [
+  `d712f0c4 {"entries":[{"report":{"warehouse":["huila",{"type":"return","id":"8","request":"3","grams":20000}]}}]}`,
+  `439a2c87 {"entries":[{"report":{"unreadable":[{"role":"warehouse","name":"huila"},{"line":"{\"type\":\"return\",\"id\":\"8\",\"request\":\"3\",\"grams\":20000}{\"type\":\"return\",\"id\":\"9\",\"request\":\"3\",\"grams\":5000}","why":"must be JSON, but has a syntax error at byte 54"}]}}]}`,
+  `cef51356 {"entries":[{"sent":[{"role":"warehouse","name":"huila"},[3]]}]}`,
+  `8a7bec59 {"entries":[{"report":{"warehouse":["huila",{"type":"return","id":"11","request":"3","grams":5000}]}}]}`,
+]
