@@ -296,6 +296,44 @@ test "each whole failure holds its lot once, whatever is in it or around it, as 
   expect desk.tests_holding("B") == []
 }
 
+test "however a warehouse's bytes arrive, each report is booked or refused, and never both" (
+  seed: u64,
+) {
+  set_time_limit(120s)
+  var rng = random.new(seed), feed = "", sound = List<LotName>(), flawed = List<Text>()
+  for n in 0..4 {
+    for part in 0..rng.below(4) {
+      sound.push("L{n}-{part}")
+      feed.add(purchase("L{n}-{part}", 1) + any_of(edit rng, ["", " ", "\r", "\u{feff}"]))
+    }
+
+    // After a flaw, the rest of the line is refused.
+    if rng.below(2) == 0 {
+      rest = any_of(edit rng, [",", `{"type":"ret`, purchase("X", 0)]) + purchase("X{n}", 1)
+      flawed.push(rest)
+      feed.add(rest)
+    }
+
+    feed.add("\n")
+  }
+
+  var desk = Desk.new(), size = 0
+  stride = [3, 60, 2000][rng.below(3)]
+  while size < feed.size {
+    size += 1 + rng.below(stride)
+    desk.hear_feed("huila", feed.first_bytes(size))
+  }
+
+  refused = desk.due(party("huila"), 0).filter_map(due => match due.message {
+    :refused(refusal) => refusal.line
+    else => none
+  })
+
+  booked = desk.ledger.stock.grams.keys()
+  expect not refused.any(line => booked.any(lot => line.contains(lot)))
+  expect booked == sound and refused.filter(line => line != purchase("X", 0)) == flawed
+}
+
 test "a failure counts inside an object that's taken for a failure too" {
   var desk = Desk.new()
   outer = each(`{"type":"failed","id":7,"lot":"A",`, `{"type":"batch","id":"7","lot":"A",`)
