@@ -19,6 +19,7 @@
 12. Returned coffee keeps its lot's history, and leaves again only by a new request, which is judged like any other.
 13. A warehouse can only return what it was itself cleared to ship.
 14. A whole failed test that a laboratory has written holds its coffee, whatever else is on its line.
+15. No refusal covers a warehouse's report that was booked.
 
 ## Other rules
 - A failed test holds the tested lot and all that was made from it. Its sources and its sister lots stay free, unless it's a recall.
@@ -51,6 +52,7 @@
 - A line that can't be read is refused and logged. A laboratory's also counts as a failed test if it's sound JSON with an `id` and a `lot` in text, whatever its type. So does each whole `failed` or `recall` object in it, wherever it stands and whatever is inside it, even with a number for its `id` or `lot`, a NaN or a repeated field.
 - A failure with no id has to have the `type` `failed` or `recall`. Its number skips any name that the laboratory has itself given to a failure of that lot. Where results have run together, one with no id is a repeat if both it and its line's first object are exactly the same. If it was read while its line had no line feed and no closed first object, a repeat is one with the same text and the same text before it.
 - In a mistyped movement, Infinity is forgiven as NaN is, but a comment or a trailing comma isn't. Of a repeated field, the last counts. A part that names no lot is left out, and so is a `to` that isn't valid. It's a repeat only if its line is exactly the same.
+- A warehouse's line that doesn't begin with a sound report is refused whole, even if there's one later in it. If its flawed first object was read before the rest was written, that has had a refusal of its own. A laboratory's line is never cut up, so a pass that was read before more was added to its line counts, though the line is refused.
 - A last line with no line feed is read once its first brace has closed. Until then it holds up nothing, but each whole failure in it counts at once.
 - Lot names are compared exactly, so `a` isn't `A`. `status` points out failed tests of lots that aren't on the books.
 - A missing feed counts as empty.

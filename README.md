@@ -46,6 +46,8 @@ C: 70000 g left huila on request 4, and is held by cenicafe/t3 on A
 
 Each party has a folder, `warehouses/NAME` or `labs/NAME`. It appends one JSON object per line to `reports.jsonl`, and reads `notices.jsonl`. The worker keeps its state in `FOLDER/journal`.
 
+In a warehouse's feed, a sound report at the start of a line counts whatever follows it, and the rest is read as the next line.
+
 A feed that's replaced, cut short or overwritten is read again from its top. **A change that leaves the feed's last report in its place may go unnoticed until the worker restarts,** even if it's a failed test. So append a correction, and don't edit an earlier line.
 
 Every report has a `type`, and an `id` that its sender chooses. A report that's exactly repeated is ignored, so ask again under a new id. Lot names are shared by the whole federation. A *part* is `{"lot", "grams"}`, with `"to": NAME` if it goes to another warehouse.
@@ -138,7 +140,7 @@ A `failed` or a `recall` that names its lot, but has no id in text or as a numbe
 
 In a folder from an earlier version, the answers that were given stand, and notices keep their numbers. Its refused purchases count from the first start. So do its mistyped movements, its failures with no id and any that it missed, if their lines are still in their feeds, and a correction that was already made still counts. That start sends the holds that the earlier version missed. Until then `status` and `departed` print as before, but for the refused purchases.
 
-A `recall` that an earlier version refused counts from the first start too, if its line is still in its feed, and an old pass that names it vouches for its lot. A `withdraw` or a `return` that an earlier version refused stays refused, so send it again under a new id. Don't go back to an earlier version, which may call the journal damaged and stop, or take a recall with no id for a plain failure.
+A `recall` that an earlier version refused counts from the first start too, if its line is still in its feed, and an old pass that names it vouches for its lot. A `withdraw` or a `return` that an earlier version refused stays refused, so send it again under a new id. So does a warehouse's line in which reports had run together, though a first report that was booked from it stays booked. Don't go back to an earlier version, which may call the journal damaged and stop, or take a recall with no id for a plain failure.
 
 ## What's proved
 

@@ -237,11 +237,13 @@ pub fn parse_feed(
 ) -> List<Report> {
   var found = List<Report>()
   for line in lines.split('\n') {
-    if trim(line).is_empty() { continue }
-    found.append(parse_again(sender, trim(line), was_refused, has_seen))
+    rest = read_leading(sender, trim(line), was_refused, edit found)
+    if not rest.is_empty() {
+      found.append(parse_again(sender, rest, was_refused, has_seen))
+    }
   }
 
-  last = trim(unfinished)
+  last = read_leading(sender, trim(unfinished), was_refused, edit found)
   if first_object_size(last) == last.size {
     found.append(parse_again(sender, last, was_refused, has_seen))
   } else if sender.role is :lab {
@@ -250,6 +252,28 @@ pub fn parse_feed(
   }
 
   found
+}
+
+// In a warehouse's line, a sound report counts whatever follows it, since it may have been booked
+// before that was written. Returns what's left to be read as a line.
+fn read_leading(
+  sender: Party,
+  line: [u8],
+  was_refused: fn(Str) -> Bool,
+  edit found: List<Report>,
+) -> [u8] {
+  if sender.role is :lab { return line }
+  var rest = line
+  while first_object_size(rest) is some(size) and size < rest.size {
+    _ = decode(sender, rest[..size]) catch _ { break }
+
+    // An earlier version refused such a line whole, and its reports may have been sent again.
+    if rest.size == line.size and was_refused(line.utf8_lossy()) { break }
+    found.append(parse_again(sender, rest[..size], was_refused, never_seen))
+    rest = trim(rest[size..])
+  }
+
+  rest
 }
 
 // A line that was refused gets no second answer. An earlier version may have refused it in other

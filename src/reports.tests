@@ -119,6 +119,15 @@ test "a mistyped movement's lots are read from a part or a list, whatever else i
   expect read_feed(huila, "", line) == parse(huila, line)
 }
 
+test "what follows a warehouse's sound report is a line of its own, but not a laboratory's" {
+  bought = `{"type":"purchase","id":"1","lot":"A","grams":1}`
+  mistyped = `{"type":"blend","id":"1","from":[{"lot":"A"}],"into":{"lot":"B"}}`
+  expect read_feed(huila, bought + mistyped + "\n", "")
+    == parse(huila, bought) + parse(huila, mistyped)
+  expect read_feed(cenicafe, `{"type":"passed","id":"1","lot":"A"}`.repeat(2) + "\n", "")
+    is [:unreadable(_, _)]
+}
+
 test "any other line that can't be read is only refused" {
   line = `{"type":"blend","id":"1","from":[{"lot":"A"}],"into":{"lot":"B"}}`
   expect is_unreadable(cenicafe, line)
