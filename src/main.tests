@@ -11,8 +11,8 @@ import ./lines {
 }
 import ./old_journals {
   bought_twice, early_return, failed_sack, failed_with_no_id, joined_returns, mistyped,
-  mistyped_and_failed, missed_failure, mistyped_blend, names_taken, overdrawn, recalled_early,
-  refilled, returned_early, tangled_sacks, topped_up, withdrawn_early,
+  mistyped_and_failed, missed_failure, mistyped_blend, names_taken, overtaking_return, overdrawn,
+  recalled_early, refilled, returned_early, tangled_sacks, topped_up, withdrawn_early,
 }
 
 const huila = "warehouses/huila"
@@ -1432,5 +1432,82 @@ test "reports that ran together stay refused if an earlier version refused their
     wait(2s)
     expect_books(55000, 45000)
     expect notices(huila) == []
+  })
+}
+
+// Huila's notices can't be written while this runs, and are empty afterwards.
+fn with_notices_locked(scene: fn()) {
+  clear_folder("d/warehouses/huila/notices.jsonl")
+  write_file("d/{huila}/notices.jsonl/folder", "")
+  scene()
+  clear_folder("d/warehouses/huila/notices.jsonl")
+}
+
+test "a return that was written before the retest stops the clearance that a hold kept back"
+    with scenarios {
+  set_time_limit(120s)
+  after_shipping((edit story) => {
+    with_notices_locked(() => {
+      send(huila, [ship("5", "S2", 30000)])
+      send(cenicafe, [failed("t9", "A")])
+    })
+
+    wait(2s)
+    expect story.news(huila) == held(["S1", "S2"], "cenicafe/t9 on A")
+    if story.restarts {
+      story.process.signal(:kill)
+      wait(1s)
+      report(huila, List.filled_by(5000, n => purchase("P{n}", 1)))
+    }
+
+    is_returned = each(true, false)
+    if is_returned { report(huila, [send_back("8", "5", 30000)]) }
+    report(cenicafe, [passed("A", ["cenicafe/t9"])])
+    if story.restarts { _ = start_command("run d") }
+    wait(3s)
+    expect notices(huila).filter(notice => not notice.contains("hold")).join(", ")
+      == "6 lift S2, 7 lift S1" + if is_returned { "" } else { ", 3 cleared S2" }
+
+    (extra, back) = (if story.restarts { 5000 } else { 0 }, if is_returned { 30000 } else { 0 })
+    expect status_lines("bought ")
+      == ["{100000 + extra} g = {extra + back} g in stock + {100000 - back} g shipped + 0 g lost"]
+  })
+}
+
+test "a return waits for the request that it names, and then stops its clearance" with scenarios {
+  after_shipping((edit story) => {
+    id = each("3", "5")
+    send(huila, [ship(id, "S2", 30000), send_back("8", id, 30000)])
+    if story.restarts { _ = restart(story.process) }
+    wait(2s)
+    expect notices(huila)[2..] == []
+    expect traced("S1")[1..3]
+      == ["lot S1: 0 g in stock, 60000 g shipped", "related S2: 30000 g in stock, 10000 g shipped"]
+  })
+}
+
+test "a return that waited is refused if its request is denied" with scenarios {
+  after_shipping((edit _story) => {
+    send(huila, [ship("5", "S2", 40000), send_back("8", "5", 30000)])
+    expect (read_file("d/{huila}/notices.jsonl") else "").lines()[2..] == [
+      `{"type":"denied","notice":3,"id":"5","lot":"S2","why":"only 30000 g are left"}`,
+      `{"type":"refused","notice":4,"id":"8","why":"there is no cleared request 5"}`,
+    ]
+  })
+}
+
+test "a return that overtook its request in an earlier version stays where it went" with scenarios {
+  with_machine(() => {
+    write_journal(overtaking_return)
+    report(huila, [ship("3", "S2", 30000), send_back("8", "3", 30000)])
+    if each(false, true) { _ = start_worker() }
+    wait(2s)
+    expect notices(huila) == []
+      and traced("S1") == [
+        "source A (purchase huila/1): 0 g in stock, 0 g shipped",
+        "lot S1: 30000 g in stock, 30000 g shipped",
+        "related S2: 0 g in stock, 40000 g shipped",
+        "total: 30000 g in stock, 70000 g shipped",
+      ]
   })
 }

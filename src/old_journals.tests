@@ -193,3 +193,10 @@ pub const joined_returns: List<Text> = shipped + [
   `cef51356 {"entries":[{"sent":[{"role":"warehouse","name":"huila"},[3]]}]}`,
   `8a7bec59 {"entries":[{"report":{"warehouse":["huila",{"type":"return","id":"11","request":"3","grams":5000}]}}]}`,
 ]
+
+// Or a return of request 3 overtakes a second request 3, and so goes into S1.
+pub const overtaking_return: List<Text> = shipped + [
+  `169c2f04 {"entries":[{"report":{"warehouse":["huila",{"type":"return","id":"8","request":"3","grams":30000}]}}]}`,
+  `0ffbe57e {"entries":[{"report":{"warehouse":["huila",{"type":"ship","id":"3","lot":"S2","grams":30000}]}}]}`,
+  `cef51356 {"entries":[{"sent":[{"role":"warehouse","name":"huila"},[3]]}]}`,
+]
