@@ -1,5 +1,5 @@
 import random
-import ./lines { failed, purchase, ship }
+import ./lines { failed, purchase, send_back, ship }
 
 const huila = Party.warehouse("huila")
 const cenicafe = Party { role: :lab, name: "cenicafe" }
@@ -106,4 +106,35 @@ test "however the passes interleave, a request is taken once, after the results 
 
   all = asked.keys() + feeds.flat_map(each => each.written)
   expect taken.size == all.size and Set.of(taken) == Set.of(all)
+}
+
+test "a return is taken in its turn among the requests and returns of its id, and waits for no other" (
+  seed: u64,
+) {
+  var rng = random.new(seed), inbox = Inbox.new(), ticket = 0
+  var written = Map<(Party, Text), List<Report>>(), taken = List<Entry>()
+  for n in 0..40 {
+    (party, id) = ([huila, Party.warehouse("cauca")][rng.below(2)], "{rng.below(3)}")
+    edit same = written.get_or_insert((party, id), [])
+    is_return = rng.below(2) == 0
+    found =
+      reports.parse(party, if is_return { send_back("r{n}", id, 1) } else { ship(id, "L{n}", 1) })
+    is_free = is_return and same.all(report => taken.has(:report(report)))
+    same.extend(found)
+    inbox.add(found)
+    match rng.below(6) {
+      0 => ticket = inbox.ticket()
+      1 => inbox.parties_listed([], ticket)
+      else => {}
+    }
+
+    taken.append(inbox.take_batch(99).entries)
+    if is_free { expect taken.has(:report(found[0])) }
+  }
+
+  inbox.parties_listed([], inbox.ticket())
+  taken.append(inbox.take_batch(99).entries)
+  for _, same in written {
+    expect taken.filter(entry => entries(same).has(entry)) == entries(same)
+  }
 }

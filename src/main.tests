@@ -1511,3 +1511,68 @@ test "a return that overtook its request in an earlier version stays where it we
       ]
   })
 }
+
+test "whatever held a clearance up, and whatever slows its return, it's never sent after that"
+    with scenarios {
+  set_time_limit(120s)
+  with_machine(() => {
+    process = start_with_stock()
+    delay: Delay = each(:hold, :restart, :lock)
+    write_file("d/{huila}/notices.jsonl/folder", "")
+    send(huila, [ship("3", "C", 60000), ship("4", "C", 10000)])
+    if delay is :hold { send(cenicafe, [failed("t9", "C")]) }
+    if delay is :restart { process.signal(:kill) }
+    if delay is not :lock { clear_folder("d/warehouses/huila/notices.jsonl") }
+    wait(2s)
+
+    // The feed may be stuck for so long that requests pass it over.
+    stuck_for = each(0s, 3s, 15s)
+    set_disk_fault(:slow(each(0ms, 100ms)))
+    report(huila, List.filled_by(1500, n => purchase("P{n}", 1)) + [send_back("5", "3", 1)])
+    if stuck_for > 0s { stall("d/{huila}/reports.jsonl") }
+    match delay {
+      :hold => report(cenicafe, [passed("C", ["cenicafe/t9"])])
+      :restart => { _ = start_worker() }
+      :lock => clear_folder("d/warehouses/huila/notices.jsonl")
+    }
+
+    wait(stuck_for)
+    stall(none)
+    wait(9s)
+    expect notices(huila).filter(notice => notice.contains("cleared")) == ["2 cleared C"]
+  })
+}
+
+type Delay = hold | restart | lock
+
+test "whatever fails, a return that's written with its request stops the clearance" with scenarios {
+  set_time_limit(120s)
+  with_machine(() => {
+    report(lab, [passed("A")])
+    report(huila, [purchase("A", 9), ship("1", "A", 5), send_back("2", "1", 5), ship("3", "A", 9)])
+    simulate(() => {
+      process = start_worker()
+      wait(1s)
+      process.signal(:kill)
+      _ = process.wait_for_exit(1m)
+    })
+
+    _ = start_worker()
+    wait(2s)
+    expect Set.of(notices(huila)) == Set.of(["2 cleared A"])
+  })
+}
+
+test "a clearance isn't sent while its return is still on its way to the journal" with scenarios {
+  set_time_limit(120s)
+  with_machine(() => {
+    _ = start_with_stock()
+    set_disk_fault(:slow(100ms))
+
+    // A batch has 1,000 entries, so one ends between the request and the return.
+    others = List.filled_by(999, n => ship("u{n}", "U", 1))
+    report(huila, others + [ship("3", "C", 60000), send_back("4", "3", 60000)])
+    wait(9s)
+    expect notices(huila) == List.filled_by(999, n => "{n + 1} denied U")
+  })
+}
