@@ -1,7 +1,6 @@
 # Notes
 
 ## Open questions
-- What if a warehouse returns part of a request whose clearance hasn't been sent, since a hold overtook it? Sending it later would let the returned grams leave without a new request (rule 12), and sending it for fewer grams would change an answer (rule 8). So it's never sent. The rest still counts as shipped, and if that hasn't left either, the warehouse has to return it too and ask again. Should it be told so? The ticket gives a return no answer.
 - Should a failure count if it's quoted in a field of a sound result, as in a pass with `"was":{"type":"failed",…}`? That line isn't flawed or refused, and fields that aren't ours are skipped, so it doesn't. It does if the line is read before its last brace is written, since a crash could have left just that.
 
 ## Rules that must always hold
@@ -16,7 +15,7 @@
 9. A withdrawal frees only what that warehouse's own refused purchase blocked.
 10. While a recall stands, it holds exactly the lots that the rules under Recalls in README.md give, in whatever order the reports arrived, and none of them is cleared.
 11. Vouching for a lot never frees one that another test, another recall or another route still covers.
-12. Returned coffee keeps its lot's history, and leaves again only by a new request, which is judged like any other.
+12. Returned coffee keeps its lot's history, and leaves again only by a new request, which is judged like any other. It never leaves on its old clearance.
 13. A warehouse can only return what it was itself cleared to ship.
 14. A whole failed test that a laboratory has written holds its coffee, whatever else is on its line.
 15. No refusal covers a warehouse's report that was booked.
@@ -31,7 +30,7 @@
 - A purchase needs one pass of any kind. A pass of a blend doesn't stand in for the purchases in it.
 - Coffee counts as gone once it's cleared, until it's returned.
 - A return of more than is still out on its request is refused whole, as in "only 40000 g of request 3 are still out". It never draws on an earlier request with the same id.
-- A return doesn't wait for a request that's still unanswered. If it overtakes one, it's judged by the requests that had been cleared by then. A refused return isn't kept for later.
+- A return waits only for the latest unanswered request that its warehouse wrote earlier under the id that it names. It may overtake other requests, and a movement may overtake both, even one that draws on the returned grams. A refused return isn't kept for later.
 - A return that an earlier version refused is known by its exact line. If that's written another way, it's a new report.
 - Whoever can write in a party's folder speaks for that party.
 - A movement or a request may take part of a lot. The rest stays in stock under the same name.
@@ -49,6 +48,7 @@
 - An answer counts as given once its request is in the journal, since it may have been sent just before a crash. A movement that's refused later doesn't take it back.
 - A request is answered once, and a denied one isn't kept for later. It waits until every feed has been read to its end. While a laboratory's can't be read, no request is answered, though holds still go out. A warehouse's is passed over while it can't be read, or once one read of it has been stuck for 10 s.
 - If a hold overtakes a clearance that hasn't been sent, the clearance waits for the lift. Its grams still count as shipped, and `departed` lists them. Once any of them are returned, it's never sent.
+- A clearance that a hold, a restart or a failed write has held up waits until its own warehouse's feed has been read to its end again, however long that's broken or stuck. Any clearance waits while a return that names its id has been read and not decided. Other notices go ahead of it.
 - A line that can't be read is refused and logged. A laboratory's also counts as a failed test if it's sound JSON with an `id` and a `lot` in text, whatever its type. So does each whole `failed` or `recall` object in it, wherever it stands and whatever is inside it, even with a number for its `id` or `lot`, a NaN or a repeated field.
 - A failure with no id has to have the `type` `failed` or `recall`. Its number skips any name that the laboratory has itself given to a failure of that lot. Where results have run together, one with no id is a repeat if both it and its line's first object are exactly the same. If it was read while its line had no line feed and no closed first object, a repeat is one with the same text and the same text before it.
 - In a mistyped movement, Infinity is forgiven as NaN is, but a comment or a trailing comma isn't. Of a repeated field, the last counts. A part that names no lot is left out, and so is a `to` that isn't valid. It's a repeat only if its line is exactly the same.

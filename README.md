@@ -80,7 +80,9 @@ Notices are numbered for each party, and may arrive twice. For each lot, the hol
 
 Returned grams no longer count as shipped in `status`, `trace`, `departed` or a later hold. A request with none still out has no line in `departed`. A hold that's already out keeps its words.
 
-A return needs no test and waits for nothing. It gets no answer unless it's refused, because there's no such cleared request, or because fewer grams than that are still out. If it restocks a held lot that was used up, the lot's other warehouses get their holds. If the request's clearance hadn't been sent yet, it never is.
+A return needs no test. It waits only for the decision on an earlier-written request that it names. It gets no answer unless it's refused, because there's no such cleared request, or because fewer grams than that are still out. If it restocks a held lot that was used up, the lot's other warehouses get their holds.
+
+If the request's clearance hadn't been sent yet, it never is. That's so for a return that's written together with its request, or before the retest that frees the clearance. A stopped clearance gets no notice, even after a partial return, and the rest still counts as shipped. So return the rest too, and ask again.
 
 ## Recalls
 
@@ -138,7 +140,7 @@ A `failed` or a `recall` that names its lot, but has no id in text or as a numbe
 
 ## Upgrading
 
-In a folder from an earlier version, the answers that were given stand, and notices keep their numbers. Its refused purchases count from the first start. So do its mistyped movements, its failures with no id and any that it missed, if their lines are still in their feeds, and a correction that was already made still counts. That start sends the holds that the earlier version missed. Until then `status` and `departed` print as before, but for the refused purchases.
+In a folder from an earlier version, the answers that were given stand, notices keep their numbers, and booked returns stay where they went. Its refused purchases count from the first start. So do its mistyped movements, its failures with no id and any that it missed, if their lines are still in their feeds, and a correction that was already made still counts. That start sends the holds that the earlier version missed. Until then `status` and `departed` print as before, but for the refused purchases.
 
 A `recall` that an earlier version refused counts from the first start too, if its line is still in its feed, and an old pass that names it vouches for its lot. A `withdraw` or a `return` that an earlier version refused stays refused, so send it again under a new id. So does a warehouse's line in which reports had run together, though a first report that was booked from it stays booked. Don't go back to an earlier version, which may call the journal damaged and stop, or take a recall with no id for a plain failure.
 
@@ -156,7 +158,7 @@ The proofs begin when the worker takes in a report, and end at the notices that 
 - The grams bought equal those in stock, shipped and lost. Each lot has what was bought, moved into it or returned, less what was moved out or shipped, and never less than zero. Those are the reports' own grams and losses, and no lot is made twice.
 - A split or a blend stays booked, parked or counted as refused until its warehouse reports another under the same id. None is refused without cause, and none stays parked once its sources are on the books.
 - A return is booked if its own warehouse's latest cleared request of that id has that many grams still out, and not otherwise. They go back to that request's lot, which keeps its history, its passes and its failed tests. Nothing else brings shipped grams back.
-- Once a return is booked, its request's clearance is no longer due to be sent. Until then it can still go out, even if the return has been written.
+- Once a return is booked, its request's clearance is no longer due to be sent. Nor is it sent while a return that names it has been read and not decided. If a hold overtook it, it waits for a read of its warehouse's feed that began after the lift. A return can still be written while a clearance is on its way out.
 
 **Holds**
 - A failed test that stands covers its lot and every lot that was reported to contain some of it, however far down, and whether the movement was booked, parked or refused. It covers no other lot, unless it's a recall.
@@ -171,7 +173,7 @@ The proofs begin when the worker takes in a report, and end at the notices that 
 
 **The order of things**
 - The queue of reports that have been read loses and repeats nothing, and laboratories' results go to its front.
-- A request waits until the worker has looked again for new parties, and has read each feed to its end again. A warehouse's feed can be passed over, but not a laboratory's. Only requests wait like this, so a return or a movement can overtake one.
+- A request waits until the worker has looked again for new parties, and has read each feed to its end again. A warehouse's feed can be passed over, but not a laboratory's. A return waits behind the latest waiting request that it names. Nothing else waits like this, so a movement can overtake both.
 - A report takes effect only once it's safely in the journal, and a repeated one changes nothing.
 - When the worker sends an answer, it marks it as sent only once it's safely in the party's notices.
 
@@ -183,7 +185,7 @@ Each line of the journal has a checksum. That a movement balances and has enough
 
 - Reading the feeds, parsing reports, picking failures and movements out of flawed lines and telling their repeats, the numbering of failures with no id, the words of notices, the words and figures of `departed` and `status`, and all of `trace`.
 - That every purchase, request and acknowledgment reaches the rules above, and each answer its sender. Which reason a denial gives, that a corrected movement stops counting, that a clean lot in stock is cleared, that a withdrawal is refused only if it has nothing to withdraw, which returns get a refusal and why, and a hold's `shipped`. Most of those are compared with a slow model on shuffled reports.
-- That those proved steps add up to a request waiting for every report that was already written, that a warehouse is only passed over while its feed is broken or stuck, and that an unsent clearance waits for the results after a restart.
+- That those proved steps add up to a request waiting for every report that was already written, that a warehouse is only passed over while its feed is broken or stuck, that an unsent clearance waits for the results after a restart, and for its warehouse's returns after a restart or a failed write, and that it's sent in the end if there's none.
 - When repeats happen, that one warehouse's flood or broken files don't hold up another's holds, and that a restart gives the same answers. These run on a simulated machine with crashes, power cuts and failing disks, and in the scripts in test/.
 - That a damaged journal stops the worker, that an upgrade leaves old answers and refused returns alone, and that a restart finds where each new rule began.
 

@@ -1324,14 +1324,20 @@ test "whatever fails, warehouses that return and ask at once use each gram once"
   })
 }
 
-test "a return doesn't wait for a laboratory's feed, nor for a request that does" with scenarios {
+test "a return waits for a laboratory's feed only if the request that it names does"
+    with scenarios {
   with_machine(() => {
     _ = start_with_stock()
     send(huila, [ship("3", "C", 60000)])
     write_file("d/labs/other/reports.jsonl/folder", "")
     send(huila, [ship("4", "C", 10000), send_back("5", "3", 20000), send_back("6", "4", 1)])
-    expect notices(huila) == ["1 cleared C", "2 refused -"]
+    expect notices(huila) == ["1 cleared C"]
     expect_books(60000, 40000)
+
+    clear_folder("d/labs/other/reports.jsonl")
+    wait(2s)
+    expect notices(huila) == ["1 cleared C"]
+    expect_books(50001, 49999)
   })
 }
 

@@ -9,10 +9,11 @@
 import tasks
 import ./desk { Desk }
 import ./folders { Position }
+import ./gate { Gate }
 import ./inbox { Batch, Inbox }
 import ./journal { Entry, Journal }
 import ./mailbag { Notice }
-import ./reports { Party, Report }
+import ./reports { Party, Report, Return }
 
 const poll_interval = 250ms
 const retry_interval = 1s
@@ -46,7 +47,9 @@ shared port Office = State {
   due,
   mark_sent,
   mail_state,
-  unseen,
+  admit,
+  feed_read,
+  put_off,
   has_seen,
   has_refused,
   addressees,
@@ -56,25 +59,64 @@ shared port Roster = Parties { add, next }
 
 // Clearances that an earlier run left unsent wait for `is_current`, since a failure may have been
 // written while no worker was running.
-type State { desk: Desk, is_current: Bool = false }
+type State { desk: Desk, is_current: Bool = false, gates: Map<Party, Gate> = Map() }
   // Refused reports count, and refilled lots get holds, for as long as the worker runs.
   claim @desk.heeds_refusals() and @desk.post.heeds_refills
 
 // While this stays the same, a party has no new mail.
-data MailState { count: Int = 0, is_current: Bool = false }
+data MailState { count: Int = 0, is_current: Bool = false, openings: Int = 0 }
+
+spec fn State.awaits(self, party: Party, sent: Return) -> Bool {
+  @gates.has(party) and @gates[party].awaits(sent)
+}
 
 fn State.apply(edit self, batch: Batch) {
   claim before Desk.receive(receiver, _) { receiver.heeds_refusals() }
   claim @is_current == (old @is_current or batch.is_current)
 
-  for entry in batch.entries { journal.apply(edit @desk, entry) }
+  for entry in batch.entries {
+    journal.apply(edit @desk, entry)
+    if entry is :report(:warehouse(name, :take_back(sent))) {
+      @gates.get_or_insert(Party.warehouse(name), Gate.new()).return_decided(sent)
+    }
+  }
+
   if batch.is_current { @is_current = true }
   desk_changed.wake_all()
 }
 
-fn State.unseen(self, take found: List<Report>) -> List<Report> {
+// Returns the reports that are new. The returns among them keep their clearances back from now on.
+fn State.admit(edit self, take found: List<Report>) -> List<Report> {
+  claim every report in result {
+    if report is :warehouse(name, :take_back(sent)) { @awaits(Party.warehouse(name), sent) }
+  }
+
   found.retain(report => not @desk.has_seen(report))
+  for at, report in found {
+    invariant every done in found[..at] {
+      if done is :warehouse(name, :take_back(sent)) { @awaits(Party.warehouse(name), sent) }
+    }
+
+    if report is :warehouse(name, :take_back(sent)) {
+      @gates.get_or_insert(Party.warehouse(name), Gate.new()).return_read(sent)
+    }
+  }
+
   found
+}
+
+// Notes that a read, which began when the party had `count` notices, has reached its feed's end.
+fn State.feed_read(edit self, party: Party, count: Int) {
+  if @gates.get_or_insert(party, Gate.new()).feed_read(count)
+      and @desk.post.bags.get(party) is some(bag)
+      and bag.pending.any((_, message) => message is :cleared(_)) {
+    desk_changed.wake_all()
+  }
+}
+
+// Notes that the party's unsent clearances have missed their first chance.
+fn State.put_off(edit self, party: Party) {
+  @gates.get_or_insert(party, Gate.new()).put_off(@desk.post.bags.get(party)?.count else 0)
 }
 
 fn State.has_seen(self, report: Report) -> Bool { @desk.has_seen(report) }
@@ -86,16 +128,43 @@ fn State.has_refused(self, party: Party, line: Text) -> Bool {
 fn State.addressees(self) -> List<Party> { @desk.post.bags.keys() }
 
 fn State.mail_state(self, party: Party) -> MailState {
-  MailState { count: @desk.post.bags.get(party)?.count else 0, is_current: @is_current }
+  MailState {
+    count: @desk.post.bags.get(party)?.count else 0,
+    is_current: @is_current,
+    openings: @gates.get(party)?.openings else 0,
+  }
 }
 
 fn State.due(self, party: Party, since: Int) -> List<Notice> {
+  // Just what the desk says is sent, except that a clearance may have to wait.
   claim every due: Notice {
     result.has(due)
-      == (@desk.due(party, since).has(due) and (@is_current or due.message is not :cleared(_)))
+      == (@desk.due(party, since).has(due)
+        and (due.message is not :cleared(_) or @may_send(party, due)))
   }
 
-  @desk.due(party, since).filter(due => @is_current or due.message is not :cleared(_))
+  // None goes before the results have been read, or while a return that names it is undecided. If
+  // a hold overtook it, the party's feed has been read again since the lift.
+  claim every due in result {
+    if due.message is :cleared(cleared) {
+      last_order = @desk.post.bags[party].orders.get(cleared.lot)?.number else 0
+      @is_current
+        and every sent: Return { sent.request != cleared.id or not @awaits(party, sent) }
+        and (last_order <= due.notice or (@gates.get(party)?.read_past else 0) >= last_order)
+    }
+  }
+
+  var notices = @desk.due(party, since)
+  notices.retain(due => @may_send(party, due))
+  notices
+}
+
+fn State.may_send(self, party: Party, due: Notice) -> Bool {
+  :cleared(cleared) = due.message else return true
+  last_order = @desk.post.bags.get(party)?.orders.get(cleared.lot)?.number else 0
+  @is_current
+    and @gates.get(party) is some(gate)
+    and gate.allows(cleared.id, due.notice, last_order)
 }
 
 fn State.mark_sent(edit self, party: Party, numbers: List<Int>) { @desk.mark_sent(party, numbers) }
@@ -117,6 +186,7 @@ pub fn run(top: Path, repeat_interval: Duration) {
   folders.create(top)
   var (log, recovered) = journal.open(top)
   with Intake = Inbox.new(), Office = State { desk: recovered }, Roster = Parties {} {
+    for party in Office.addressees() { Office.put_off(party) }
     _ = tasks.all(
       () => clerk(edit log),
       () => scout(top),
@@ -198,9 +268,21 @@ fn reader(top: Path, party: Party) {
       and piece.is_last
   }
 
+  // The same goes for the read that lets clearances through.
+  claim before Office.feed_read(whose, count) {
+    whose == party
+      and last Office.mail_state(party) returned mail
+      and mail.count == count
+      and after Office.mail_state returned _ { folders.read_reports(_, party) called }
+      and after folders.read_reports returned _ { Office.admit called }
+      and last folders.read_reports returned piece
+      and piece.is_last
+  }
+
   var position = Position.start(), trouble = Trouble { job: "reading {party.name}'s reports" }
   while inbox_changed.wait_until(forever, () => Intake.backlog_ahead_of(party.role) < max_backlog) {
     ticket = Intake.ticket()
+    mail = Office.mail_state(party)
     piece = tasks.cancel_when(
       () => folders.read_reports(top, party, position),
       () => pass_over_while_stuck(party),
@@ -212,7 +294,7 @@ fn reader(top: Path, party: Party) {
 
     trouble.end()
     position = piece.next
-    found = Office.unseen(
+    found = Office.admit(
       reports.parse_feed(
         party,
         piece.lines,
@@ -222,7 +304,11 @@ fn reader(top: Path, party: Party) {
       )
     )
     Intake.add(found)
-    if piece.is_last { Intake.feed_read(party, ticket) }
+    if piece.is_last {
+      Office.feed_read(party, mail.count)
+      Intake.feed_read(party, ticket)
+    }
+
     inbox_changed.wake_all()
     if tasks.sleep(if piece.is_last { poll_interval } else { 0s }) is not :woke { return }
   }
@@ -259,12 +345,14 @@ fn courier(top: Path, party: Party, repeat_interval: Duration) {
 
     is_repeat = Clock.monotonic() >= next_repeat
     state = Office.mail_state(party)
-    deliver(top, party, Office.due(party, if is_repeat { 0 } else { sent.count })) catch e {
+    due = Office.due(party, if is_repeat { 0 } else { sent.count })
+    deliver(top, party, due) catch e {
       if not trouble.pause_after("{e}") { return }
+      Office.put_off(party)
       continue
     }
 
-    trouble.end()
+    if not due.is_empty() { trouble.end() }
     sent = state
     if is_repeat { next_repeat = Clock.monotonic() + repeat_interval }
   }
