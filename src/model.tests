@@ -720,3 +720,42 @@ test "returns give the model's refusals, grams, holds and departures" (seed: u64
     check_notices(edit model, office)
   }
 }
+
+// Returns the latest hold that's due on each lot, with its number.
+fn holds_due(office: Desk, party: Party) -> Map<LotName, (Int, List<Failure>)> {
+  Map.of_pairs(office.due(party, 0).filter_map(due => {
+    :hold(hold) = due.message else return none
+    (hold.lot, (due.notice, hold.failed))
+  }))
+}
+
+test "a hold gets a new number just when its list changes, and new entries go last" (seed: u64) {
+  set_time_limit(120s)
+  var rng = random.new(seed), office = Desk.new()
+  lots = List<LotName>.filled_by(8, n => "L{n}")
+  var all = family(edit rng, lots)
+  for _ in 0..20 {
+    (id, lot) = ("{rng.below(4)}", lots[rng.below(lots.size)])
+    all.push(:lab("lab", match rng.below(4) {
+      0 => :failed(Sample { id, lot })
+      1 => :recall(Sample { id, lot })
+      else => :passed(Pass { id, lot, retest_of: ["lab/{id}", "lab/{rng.below(4)}"] })
+    }))
+  }
+
+  rng.shuffle(edit all)
+  huila = Party.warehouse("huila")
+  for report in all {
+    (earlier, count) = (holds_due(office, huila), office.post.bags.get(huila)?.count else 0)
+    office.receive(report)
+    for lot, (number, failed) in holds_due(office, huila) {
+      (old_number, old_failed) = earlier.get(lot) else (0, [])
+      expect (number == old_number) == (failed == old_failed)
+      expect failed.starts_with(old_failed.filter(failure => failed.has(failure)))
+    }
+
+    // No number is used up on a notice that's replaced at once.
+    bag = office.post.bags.get(huila) else continue
+    for number in count + 1..=bag.count { expect bag.pending.has(number) }
+  }
+}
