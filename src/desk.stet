@@ -243,7 +243,11 @@ pub fn Desk.due(self, party: Party, since: Int) -> List<Notice> {
   // Nothing new is kept back, but a lift or a clearance whose lot is held.
   claim if @post.bags.get(party) is some(mail) {
     every number, message in mail.pending {
-      result.has(Notice { notice: number, message }) or match message {
+      is_due = any due in result {
+        due.notice == number and message.is_sent_as(due.message, @ledger.holds)
+      }
+
+      is_due or match message {
         :hold(_) => number <= since
         :lift(lift) => number <= since or @ledger.holds.is_held(lift.lot)
         :cleared(cleared) => @ledger.holds.is_held(cleared.lot)
@@ -253,23 +257,6 @@ pub fn Desk.due(self, party: Party, since: Int) -> List<Notice> {
   }
 
   bag = @post.bags.get(party) else return []
-  prove every lot: LotName {
-    if bag.is_holding(lot) {
-      @ledger.holds.is_held(lot) and party.role is :warehouse and @post.is_keeper(party.name, lot)
-    }
-  } by {
-    hold_has_cause(self, party, lot)
-  }
-
-  prove every number, message in bag.pending {
-    if message is :hold(hold) {
-      bag.is_holding(hold.lot)
-        and every failure in hold.failed { @ledger.holds.covers(failure, hold.lot) }
-    }
-  } by {
-    pending_hold_stands(self, party, number)
-  }
-
   prove every number, message in bag.pending {
     if message is :cleared(cleared) and @ledger.holds.is_held(cleared.lot) {
       bag.is_holding(cleared.lot)
@@ -279,10 +266,12 @@ pub fn Desk.due(self, party: Party, since: Int) -> List<Notice> {
   }
 
   // A lot that's used up gets no new hold to replace its lift, so the lift waits.
-  bag.due(since).filter(due => match due.message {
-    :lift(lift) => @ledger.holds.on(lift.lot).is_empty()
-    :hold(_) | :cleared(_) | :denied(_) | :refused(_) => true
-  })
+  bag.due(since)
+    .filter(due => match due.message {
+      :lift(lift) => @ledger.holds.edition(lift.lot) is none
+      :hold(_) | :cleared(_) | :denied(_) | :refused(_) => true
+    })
+    .map(due => Notice { notice: due.notice, message: due.message.message(@ledger.holds) })
 }
 
 // A warehouse with held coffee has a hold that names the failure. Until it acknowledges that very
@@ -292,9 +281,17 @@ pub proof fn held_coffee_is_told(desk: Desk, warehouse: PartyName, failure: Fail
   require desk.ledger.holds.covers(failure, lot)
 
   spec party = Party.warehouse(warehouse)
-  claim desk.post.tells(party, failure, lot)
-  claim desk.has_acknowledged(party, lot) or any due in desk.due(party, 0) {
-    due.message is :hold(hold) and hold.lot == lot and hold.failed.has(failure)
+  claim desk.post.told(party, lot) is some(told) and desk.ledger.holds.edition(lot) == told
+  claim if desk.due(party, 0) returns notices {
+    desk.has_acknowledged(party, lot) or any due in notices {
+      due.message is :hold(hold) and hold.lot == lot and hold.failed.has(failure)
+    }
+  }
+
+  prove desk.post.told(party, lot) is not none
+  spec number = desk.post.bags[party].orders[lot].number
+  prove if desk.post.bags[party].pending.get(number) is some(mail) {
+    number > 0 and mail is :hold(held) and held.lot == lot
   }
 }
 
@@ -303,10 +300,17 @@ pub proof fn ended_hold_is_lifted(desk: Desk, party: Party, lot: LotName) {
   require desk.post.bags.has(party) and desk.post.bags[party].orders.has(lot)
   require not desk.ledger.holds.is_held(lot)
   claim not desk.post.bags[party].is_holding(lot)
-  claim desk.has_acknowledged(party, lot)
-    or any due in desk.due(party, 0) { due.message is :lift(lift) and lift.lot == lot }
+  claim if desk.due(party, 0) returns notices {
+    desk.has_acknowledged(party, lot)
+      or any due in notices { due.message is :lift(lift) and lift.lot == lot }
+  }
 
-  hold_has_cause(desk, party, lot)
+  prove desk.post.told(party, lot) is none
+
+  spec number = desk.post.bags[party].orders[lot].number
+  prove if desk.post.bags[party].pending.get(number) is some(mail) {
+    number > 0 and mail is :lift(lift) and lift.lot == lot
+  }
 }
 
 // The party has acknowledged its latest order about the lot.
@@ -480,6 +484,26 @@ fn Desk.ship(edit self, warehouse: PartyName, request: Request) {
   @post.answer(party, :cleared(Cleared { id, lot, grams }))
   @latest[origin] = @shipments.size
   @shipments.push(Shipment { origin, lot, grams, notice: @post.bags[party].count })
+  prove every each in @shipments {
+    each.returned == each.grams or @post.has_shipped(each.origin.warehouse, each.lot)
+  } by {
+    counts_each_shipment(@shipments, each.origin.warehouse, each.lot)
+  }
+
+  prove every other: LotName { @post.is_up_to_date(@ledger, other) } by {
+    prove (old @post).is_up_to_date(old @ledger, other)
+    prove every each: Party { @post.told(each, other) == (old @post).told(each, other) }
+    prove not (old @ledger).holds.is_held(lot)
+    prove if (old @ledger).is_used_up(other) { @ledger.is_used_up(other) }
+    prove @post.refilled.has(other) == (old @post).refilled.has(other)
+    prove every name: PartyName {
+      other == lot
+        or (@post.is_keeper(name, other) == (old @post).is_keeper(name, other)
+          and @post.shipped_by(name, other) == (old @post).shipped_by(name, other))
+    }
+
+    less_coffee_needs_no_news(old @post, old @ledger, @post, @ledger, other)
+  }
 }
 
 // Puts the grams back in stock, unless it returns a reason not to.

@@ -3,6 +3,7 @@
 // This follows every movement that was reported, even one that's parked or that the books refused,
 // since the coffee was mixed whatever the paperwork says. So the links may even form a cycle.
 import json { Json }
+import ./marks { Marks }
 import ./reports { LotName }
 
 part proofs/holds
@@ -32,11 +33,10 @@ pub type Holds {
   pub readonly failed: Set<Failure> = Set(),
   // A clean retest can arrive before the failure that it overturns.
   pub readonly lifted: Set<Failure> = Set(),
-  // The failures that hold each lot, in the order that they reached it.
-  pub readonly marks: Map<LotName, Set<Failure>> = Map(),
+  pub readonly marks: Marks = Marks.new(),
 }
   claim every failure in @failed {
-    not failure.suspect and (@lifted.has(failure) or has(@marks, failure.lot, failure))
+    not failure.suspect and (@lifted.has(failure) or @marks.has(failure.lot, failure))
   }
 
   // Which lots are suspects is decided elsewhere. The claims after this one are about the rest.
@@ -44,17 +44,17 @@ pub type Holds {
 
   // A lot keeps no trace of a failure that was lifted, so its past costs later results nothing.
   claim every lot: LotName, failure: Failure {
-    if has(@marks, lot, failure) { failure.suspect or @stands(failure) }
+    if @marks.has(lot, failure) { failure.suspect or @stands(failure) }
   }
   claim every parent: LotName, child: LotName, failure: Failure {
-    if has(@children, parent, child) and has(@marks, parent, failure) {
-      failure.suspect or has(@marks, child, failure)
+    if has(@children, parent, child) and @marks.has(parent, failure) {
+      failure.suspect or @marks.has(child, failure)
     }
   }
 
   // A failure reaches only its own lot, and what was reported to have been made from that.
   claim every lot: LotName, failure: Failure {
-    if has(@marks, lot, failure) { failure.suspect or descends(@children, failure.lot, lot) }
+    if @marks.has(lot, failure) { failure.suspect or descends(@children, failure.lot, lot) }
   }
 
 pub spec fn has<T: Key>(sets: Map<LotName, Set<T>>, lot: LotName, item: T) -> Bool {
@@ -65,16 +65,13 @@ pub spec fn Holds.stands(self, failure: Failure) -> Bool {
   @failed.has(failure) and not @lifted.has(failure)
 }
 
-// A lot that has some of the recalled coffee in it isn't a suspect as well.
 pub spec fn Holds.covers(self, failure: Failure, lot: LotName) -> Bool {
-  has(@marks, lot, failure) and not (failure.suspect and has(@marks, lot, failure.as_plain()))
+  @marks.covers(failure, lot)
 }
 
 pub spec fn Holds.has_suspects_of(self, earlier: Holds) -> Bool {
   every failure: Failure, lot: LotName {
-    if failure.suspect {
-      has(@marks, lot, failure) == has(earlier.marks, lot, failure)
-    }
+    if failure.suspect { @marks.has(lot, failure) == earlier.marks.has(lot, failure) }
   }
 }
 
@@ -129,7 +126,8 @@ pub proof fn covers_just_descendants(holds: Holds, failure: Failure, lot: LotNam
 }
 
 pub spec fn Holds.agrees_on(self, earlier: Holds, lot: LotName) -> Bool {
-  every failure: Failure { @covers(failure, lot) == earlier.covers(failure, lot) }
+  @marks.edition(lot) == earlier.marks.edition(lot)
+    and every failure: Failure { @covers(failure, lot) == earlier.covers(failure, lot) }
 }
 
 pub fn Holds.new() -> Holds { Holds {} }
@@ -139,10 +137,15 @@ pub fn Holds.on(self, lot: LotName) -> List<Failure> {
   claim every failure: Failure { result.has(failure) == @covers(failure, lot) }
   claim result.is_empty() == not @is_held(lot)
 
-  marks = @marks.get(lot) else return []
-  var failures = marks.keys()
-  failures.retain(failure => not (failure.suspect and marks.has(failure.as_plain())))
-  failures
+  @marks.on(lot)
+}
+
+// Stands for the lot's list of failures, which is the same for as long as this is. It's none if the
+// lot isn't held.
+pub fn Holds.edition(self, lot: LotName) -> Int? {
+  claim (result is not none) == @is_held(lot)
+
+  @marks.edition(lot)
 }
 
 // Each of the three changes below returns the lots whose holds it may have changed.
@@ -195,7 +198,7 @@ pub fn Holds.lift(edit self, failure: Failure) -> Set<LotName> {
 
   // It lifts that hold from every lot, and no other hold from any.
   claim every other: Failure, lot: LotName {
-    has(@marks, lot, other) == (has(old @marks, lot, other) and other != failure)
+    @marks.has(lot, other) == ((old @marks).has(lot, other) and other != failure)
   }
 
   claim every lot: LotName { result.has(lot) or @agrees_on(old self, lot) }
@@ -211,20 +214,21 @@ pub fn Holds.lift(edit self, failure: Failure) -> Set<LotName> {
 
 pub fn Holds.set_suspect(edit self, recall: Failure, lot: LotName, is_suspect: Bool) {
   claim every failure: Failure, other: LotName {
-    has(@marks, other, failure)
+    @marks.has(other, failure)
       == if other == lot and failure == recall.as_suspect() {
         is_suspect
       } else {
-        has(old @marks, other, failure)
+        (old @marks).has(other, failure)
       }
   }
 
+  claim every other: LotName { other == lot or @agrees_on(old self, other) }
   claim identical(self, Holds { ..old self, marks: @marks })
 
   if is_suspect {
-    @marks.get_or_insert(lot, Set()).add(recall.as_suspect())
+    @marks.add(lot, recall.as_suspect())
   } else {
-    unmark(edit @marks, Set.of([lot]), recall.as_suspect())
+    @marks.remove(lot, recall.as_suspect())
   }
 }
 
@@ -298,37 +302,76 @@ pub fn descendants(children: Links, lots: [LotName]) -> Set<LotName> {
   found
 }
 
-fn mark(edit marks: Map<LotName, Set<Failure>>, lots: Set<LotName>, failures: [Failure]) {
+fn mark(edit marked: Marks, lots: Set<LotName>, failures: [Failure]) {
+  claim every lot: LotName {
+    lots.has(lot) or marked.edition(lot) == (old marked).edition(lot)
+  }
+
   claim every lot: LotName, failure: Failure {
-    has(marks, lot, failure)
-      == (has(old marks, lot, failure) or (lots.has(lot) and failures.has(failure)))
+    marked.has(lot, failure)
+      == ((old marked).has(lot, failure) or (lots.has(lot) and failures.has(failure)))
   }
 
   for next in lots {
+    invariant every lot: LotName {
+      lots.has(lot) or marked.edition(lot) == (old marked).edition(lot)
+    }
+
     invariant every lot: LotName, failure: Failure {
-      has(marks, lot, failure)
-        == (has(old marks, lot, failure)
+      marked.has(lot, failure)
+        == ((old marked).has(lot, failure)
           or (lots.has(lot) and not _rest.has(lot) and failures.has(failure)))
     }
 
-    marks.get_or_insert(next, Set()).extend(failures)
+    mark_lot(edit marked, next, failures)
   }
 }
 
-fn unmark(edit marks: Map<LotName, Set<Failure>>, lots: Set<LotName>, lifted: Failure) {
+fn mark_lot(edit marked: Marks, lot: LotName, failures: [Failure]) {
+  claim every other: LotName {
+    other == lot or marked.edition(other) == (old marked).edition(other)
+  }
+
+  claim every other: LotName, failure: Failure {
+    marked.has(other, failure)
+      == ((old marked).has(other, failure) or (other == lot and failures.has(failure)))
+  }
+
+  for at, next in failures {
+    invariant every other: LotName {
+      other == lot or marked.edition(other) == (old marked).edition(other)
+    }
+
+    invariant every other: LotName, failure: Failure {
+      marked.has(other, failure)
+        == ((old marked).has(other, failure) or (other == lot and failures[..at].has(failure)))
+    }
+
+    marked.add(lot, next)
+  }
+}
+
+fn unmark(edit marked: Marks, lots: Set<LotName>, lifted: Failure) {
+  claim every lot: LotName {
+    lots.has(lot) or marked.edition(lot) == (old marked).edition(lot)
+  }
+
   claim every lot: LotName, failure: Failure {
-    has(marks, lot, failure)
-      == (has(old marks, lot, failure) and not (lots.has(lot) and failure == lifted))
+    marked.has(lot, failure)
+      == ((old marked).has(lot, failure) and not (lots.has(lot) and failure == lifted))
   }
 
   for next in lots {
+    invariant every lot: LotName {
+      lots.has(lot) or marked.edition(lot) == (old marked).edition(lot)
+    }
+
     invariant every lot: LotName, failure: Failure {
-      has(marks, lot, failure)
-        == (has(old marks, lot, failure)
+      marked.has(lot, failure)
+        == ((old marked).has(lot, failure)
           and not (lots.has(lot) and not _rest.has(lot) and failure == lifted))
     }
 
-    // The others keep their order, or a replay would give holds that differ from those it sent.
-    if edit marks.get(next) is some(failures) { failures.retain(failure => failure != lifted) }
+    marked.remove(next, lifted)
   }
 }

@@ -317,8 +317,8 @@ pub fn Ledger.pass_test(edit self, lot: LotName, retest_of: [Text]) -> Set<LotNa
 
   // A pass lifts the holds that it names, and no others. Suspects wait for `update_suspects`.
   claim every failure: Failure, covered: LotName {
-    has(@holds.marks, covered, failure)
-      == (has(old @holds.marks, covered, failure) and not is_named(failure, lot, retest_of))
+    @holds.marks.has(covered, failure)
+      == ((old @holds.marks).has(covered, failure) and not is_named(failure, lot, retest_of))
   }
 
   claim every other: LotName { result.has(other) or @holds.agrees_on(old @holds, other) }
@@ -332,8 +332,9 @@ pub fn Ledger.pass_test(edit self, lot: LotName, retest_of: [Text]) -> Set<LotNa
     }
 
     invariant every failure: Failure, covered: LotName {
-      has(@holds.marks, covered, failure)
-        == (has(old @holds.marks, covered, failure) and not is_named(failure, lot, retest_of[..at]))
+      @holds.marks.has(covered, failure)
+        == ((old @holds.marks).has(covered, failure)
+          and not is_named(failure, lot, retest_of[..at]))
     }
 
     invariant every other: LotName { touched.has(other) or @holds.agrees_on(old @holds, other) }

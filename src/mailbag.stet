@@ -1,7 +1,7 @@
 // The notices that one warehouse or laboratory still has to be sent.
 import format
 import json { Json }
-import ./holds { Failure }
+import ./holds { Failure, Holds }
 import ./reports { Grams, LotName }
 
 // `shipped` is how many grams of the lot this warehouse had been cleared to ship, and hadn't
@@ -18,14 +18,49 @@ pub data Notice { notice: Int, message: Message }
 
 pub fn Message.is_order(self) -> Bool { self is :hold(_) | :lift(_) }
 
-pub data Order { number: Int, failed: List<Failure> }
+// A message as it waits. Most holds are replaced before they're sent, so a hold's list of failures
+// is only filled in then. That's the list that it was made for, or it would have been replaced.
+pub type Mail = hold(Held) | lift(Lift) | cleared(Cleared) | denied(Denied) | refused(Refused)
+pub data Held { lot: LotName, shipped: Int }
+pub data Due { notice: Int, message: Mail }
+
+pub fn Mail.is_order(self) -> Bool { self is :hold(_) | :lift(_) }
+
+// The message says just what the mail does, and a hold lists every failure that covers its lot.
+pub spec fn Mail.is_sent_as(self, message: Message, held: Holds) -> Bool {
+  match self {
+    :hold(Held { lot, shipped }) => message is :hold(hold)
+      and hold.lot == lot
+      and hold.shipped == shipped
+      and every failure: Failure { hold.failed.has(failure) == held.covers(failure, lot) }
+    :lift(lift) => message == :lift(lift)
+    :cleared(cleared) => message == :cleared(cleared)
+    :denied(denied) => message == :denied(denied)
+    :refused(refused) => message == :refused(refused)
+  }
+}
+
+pub fn Mail.message(self, held: Holds) -> Message {
+  claim @is_sent_as(result, held)
+
+  match self {
+    :hold(Held { lot, shipped }) => :hold(Hold { lot, failed: held.on(lot), shipped })
+    :lift(lift) => :lift(lift)
+    :cleared(cleared) => :cleared(cleared)
+    :denied(denied) => :denied(denied)
+    :refused(refused) => :refused(refused)
+  }
+}
+
+// `edition` is that of the lot's list of failures. A lift has none.
+pub data Order { number: Int, edition: Int? }
 
 pub type Mailbag {
   // Notices are numbered from 1.
   pub readonly count: Int = 0,
   // Orders stay here until they're acknowledged or replaced, and answers until they're sent.
-  pub readonly pending: Map<Int, Message> = Map(),
-  // The latest order about each lot that has had one. A lift names no failures.
+  pub readonly pending: Map<Int, Mail> = Map(),
+  // The latest order about each lot that has had one.
   pub readonly orders: Map<LotName, Order> = Map(),
   pub readonly acknowledged: ProofOnly<List<Int>> = proof_only([]),
 }
@@ -35,8 +70,8 @@ pub type Mailbag {
   // Only the latest order about a lot is ever pending, and it is until it's acknowledged.
   claim every number, message in @pending {
     match message {
-      :hold(hold) => hold.failed.size > 0 and @is_latest(number, hold.lot, hold.failed)
-      :lift(lift) => @is_latest(number, lift.lot, [])
+      :hold(hold) => @is_latest(number, hold.lot) and @is_holding(hold.lot)
+      :lift(lift) => @is_latest(number, lift.lot) and not @is_holding(lift.lot)
       :cleared(_) | :denied(_) | :refused(_) => true
     }
   }
@@ -65,22 +100,18 @@ pub type Mailbag {
     }
   }
 
-spec fn Mailbag.is_latest(self, number: Int, lot: LotName, failed: [Failure]) -> Bool {
-  @orders.has(lot) and @orders[lot].number == number and @orders[lot].failed == failed
-}
-
-// The latest order about the lot is a hold that names this failure.
-pub spec fn Mailbag.tells(self, failure: Failure, lot: LotName) -> Bool {
-  @orders.has(lot) and @orders[lot].failed.has(failure)
+spec fn Mailbag.is_latest(self, number: Int, lot: LotName) -> Bool {
+  @orders.has(lot) and @orders[lot].number == number
 }
 
 pub fn Mailbag.new() -> Mailbag { Mailbag {} }
 
-pub fn Mailbag.is_holding(self, lot: LotName) -> Bool {
-  @orders.get(lot) is some(order) and not order.failed.is_empty()
-}
+// The edition that the latest order about the lot names, if that's a hold.
+pub fn Mailbag.told(self, lot: LotName) -> Int? { (try @orders.get(lot)).edition }
 
-pub fn Mailbag.answer(edit self, take message: Message) {
+pub fn Mailbag.is_holding(self, lot: LotName) -> Bool { @told(lot) is not none }
+
+pub fn Mailbag.answer(edit self, take message: Mail) {
   proved require not message.is_order()
   claim @count == old @count + 1 and @pending.get(@count) == message
 
@@ -89,44 +120,39 @@ pub fn Mailbag.answer(edit self, take message: Message) {
 }
 
 // Tells the warehouse which failures hold a lot, unless that's what it was last told.
-pub fn Mailbag.order(edit self, lot: LotName, failed: [Failure], shipped: Int) {
-  claim @is_holding(lot) == not failed.is_empty()
-  claim every failure: Failure { @tells(failure, lot) == failed.has(failure) }
+pub fn Mailbag.order(edit self, lot: LotName, edition: Int?, shipped: Int) {
+  claim @told(lot) == edition
   claim every other: LotName {
     other == lot or @orders.get(other) == (old @orders).get(other)
   }
 
   // News is a new notice, which needs its own acknowledgment. Anything else is no notice at all.
-  claim if ((old @orders).get(lot)?.failed else []) == failed {
+  claim if (old self).told(lot) == edition {
     identical(self, old self)
   } else {
     @count == old @count + 1
       and @pending.get(@count)
-        == if failed.is_empty() {
-          :lift(Lift { lot })
-        } else {
-          :hold(Hold { lot, failed, shipped })
-        }
+        == if edition is none { :lift(Lift { lot }) } else { :hold(Held { lot, shipped }) }
   }
 
   // A lift is only ever sent for a lot that no failure holds.
   claim every number, message in @pending {
-    if number > old @count and message is :lift(lift) { lift.lot == lot and failed.is_empty() }
+    if number > old @count and message is :lift(lift) { lift.lot == lot and edition is none }
   }
 
   if @orders.get(lot) is some(last) {
-    if last.failed == failed { return }
+    if last.edition == edition { return }
     @pending.swap_remove(last.number)
-  } else if failed.is_empty() {
+  } else if edition is none {
     return
   }
 
   @count += 1
-  @orders[lot] = Order { number: @count, failed }
-  @pending[@count] = if failed.is_empty() {
+  @orders[lot] = Order { number: @count, edition }
+  @pending[@count] = if edition is none {
     :lift(Lift { lot })
   } else {
-    :hold(Hold { lot, failed, shipped })
+    :hold(Held { lot, shipped })
   }
 }
 
@@ -164,9 +190,9 @@ pub fn Mailbag.mark_sent(edit self, numbers: [Int]) {
 }
 
 // Returns what to send now: the orders numbered above `since`, and after those the answers.
-pub fn Mailbag.due(self, since: Int) -> List<Notice> {
+pub fn Mailbag.due(self, since: Int) -> List<Due> {
   claim every number, message in @pending {
-    if message.is_order() and number > since { result.has(Notice { notice: number, message }) }
+    if message.is_order() and number > since { result.has(Due { notice: number, message }) }
   }
 
   claim every due in result { @pending.get(due.notice) == due.message }
@@ -180,11 +206,11 @@ pub fn Mailbag.due(self, since: Int) -> List<Notice> {
   claim every number, message in @pending {
     message.is_order()
       or (message is :cleared(cleared) and @is_holding(cleared.lot))
-      or result.has(Notice { notice: number, message })
+      or result.has(Due { notice: number, message })
   }
 
   @pending
-    .map((notice, message) => Notice { notice, message })
+    .map((notice, message) => Due { notice, message })
     .filter(each => match each.message {
       :hold(_) | :lift(_) => each.notice > since
       :cleared(cleared) => not @is_holding(cleared.lot)

@@ -1,12 +1,11 @@
 const mold = Failure { lot: "A", test: "lab/1" }
-const pesticide = Failure { lot: "B", test: "lab/2" }
 
 fn Mailbag.numbers_due(self, since: Int = 0) -> List<Int> { @due(since).map(due => due.notice) }
 
 test "a hold goes first, and is due again until it's acknowledged" {
   var bag = Mailbag.new()
   bag.answer(:refused(Refused { why: "no" }))
-  for _ in 0..2 { bag.order("C", [mold], 0) }
+  for _ in 0..2 { bag.order("C", 1, 0) }
   expect bag.numbers_due() == [2, 1]
 
   bag.mark_sent([1, 2])
@@ -16,19 +15,19 @@ test "a hold goes first, and is due again until it's acknowledged" {
 
 test "a new order replaces the last one for its lot, and needs its own acknowledgment" {
   var bag = Mailbag.new()
-  bag.order("C", [], 0)
-  bag.order("C", [mold], 0)
-  bag.order("C", [], 0)
-  bag.order("C", [pesticide], 0)
+  bag.order("C", none, 0)
+  bag.order("C", 1, 0)
+  bag.order("C", none, 0)
+  bag.order("C", 2, 0)
   expect bag.acknowledge(1) and bag.acknowledge(2) and bag.numbers_due() == [3]
 }
 
 test "a clearance that hasn't been sent waits while its lot is held" {
   var bag = Mailbag.new()
   bag.answer(:cleared(Cleared { id: "9", lot: "C", grams: 5 }))
-  bag.order("C", [mold], 5)
+  bag.order("C", 1, 5)
   expect bag.numbers_due() == [2]
-  bag.order("C", [], 5)
+  bag.order("C", none, 5)
   expect bag.numbers_due() == [3, 1]
 }
 

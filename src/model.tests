@@ -239,8 +239,9 @@ fn check_orders(model: Model, office: Desk, lots: [LotName]) {
     expected = model.holds_on(lot)
     is_some_left = office.ledger.stock.grams.get(lot) != 0 or model.may_have_some(lot)
     for warehouse in warehouses {
-      failed = office.post.bags.get(Party.warehouse(warehouse))?.orders.get(lot)?.failed else []
-      told = Set.of(failed)
+      edition = office.post.bags.get(Party.warehouse(warehouse))?.told(lot)
+      expect edition is none or edition == office.ledger.holds.edition(lot)
+      told = Set.of(if edition is none { [] } else { office.ledger.holds.on(lot) })
       has_shipped = still_out.any(((by, request)) => by == warehouse and request.lot == lot)
       if not model.has_handled(warehouse, lot) {
         expect told.is_empty()

@@ -1,7 +1,6 @@
 // Everyone's mailbag, and which warehouses have to hear about each lot.
-import ./holds { Failure }
 import ./ledger { Ledger, Refusal }
-import ./mailbag { Cleared, Mailbag, Message, Refused }
+import ./mailbag { Cleared, Mail, Mailbag, Refused }
 import ./meaning
 import ./reports { Grams, LotName, Mixing, Party, PartyName }
 
@@ -22,14 +21,12 @@ pub type Post {
   }
 
   // Only a lot's keepers are told of its holds.
-  claim every party: Party, failure: Failure, lot: LotName {
-    if @tells(party, failure, lot) { party.role is :warehouse and @is_keeper(party.name, lot) }
+  claim every party: Party, lot: LotName {
+    if @told(party, lot) is not none { party.role is :warehouse and @is_keeper(party.name, lot) }
   }
 
   claim every method except [add_mixing, heed_refills, update_all, update_orders] {
-    every party: Party, failure: Failure, lot: LotName {
-      @tells(party, failure, lot) == (old self).tells(party, failure, lot)
-    }
+    every party: Party, lot: LotName { @told(party, lot) == (old self).told(party, lot) }
   }
   claim every method except [add_keeper, add_mixing] {
     every warehouse: PartyName, lot: LotName {
@@ -73,9 +70,9 @@ pub spec fn Post.has_added_filling(self, earlier: Post, lot: LotName, is_filled:
     and @refilled.has(lot) == (earlier.refilled.has(lot) or (earlier.filled.has(lot) and is_filled))
 }
 
-// The party's latest order about the lot is a hold that names this failure.
-pub spec fn Post.tells(self, party: Party, failure: Failure, lot: LotName) -> Bool {
-  @bags.has(party) and @bags[party].tells(failure, lot)
+// The edition of the lot's failures that the party's latest order about it names, if that's a hold.
+pub spec fn Post.told(self, party: Party, lot: LotName) -> Int? {
+  if @bags.has(party) { @bags[party].told(lot) } else { none }
 }
 
 // This clearance has still to be sent to the party, under this number.
@@ -94,14 +91,10 @@ pub spec fn Post.has_coffee(self, books: Ledger, warehouse: PartyName, lot: LotN
 // Each warehouse with some of the lot has been told of every failure that covers it, and nobody is
 // left with a hold for one that doesn't.
 pub spec fn Post.is_up_to_date(self, books: Ledger, lot: LotName) -> Bool {
-  every party: Party, failure: Failure {
-    if books.holds.covers(failure, lot) {
-      if party.role is :warehouse and @has_coffee(books, party.name, lot) {
-        @tells(party, failure, lot)
-      }
-    } else {
-      not @tells(party, failure, lot)
-    }
+  every party: Party {
+    @told(party, lot) == books.holds.edition(lot)
+      or (@told(party, lot) is none
+        and not (party.role is :warehouse and @has_coffee(books, party.name, lot)))
   }
 }
 
@@ -116,7 +109,7 @@ pub fn Post.heed_refills(edit self, books: Ledger) {
   @update_all(books, @refilled)
 }
 
-pub fn Post.answer(edit self, party: Party, take message: Message) {
+pub fn Post.answer(edit self, party: Party, take message: Mail) {
   proved require not message.is_order()
   claim @bags.has(party) and @bags[party].pending.get(@bags[party].count) == message
   claim every other: Party, number: Int, cleared: Cleared {
@@ -254,35 +247,31 @@ pub fn Post.update_all(edit self, books: Ledger, touched: Set<LotName>) {
 // Brings what the lot's keepers have been told up to date with its holds.
 pub fn Post.update_orders(edit self, books: Ledger, lot: LotName) {
   claim @is_up_to_date(books, lot)
-  claim every party: Party, failure: Failure, other: LotName {
-    other == lot or @tells(party, failure, other) == (old self).tells(party, failure, other)
+  claim every party: Party, other: LotName {
+    other == lot or @told(party, other) == (old self).told(party, other)
   }
 
   keepers = @keepers.get(lot) else return
-  failed = books.holds.on(lot)
+  edition = books.holds.edition(lot)
   is_empty = books.is_used_up(lot) and not (@heeds_refills and @refilled.has(lot))
   for at, keeper in keepers {
-    invariant every party: Party, failure: Failure, other: LotName {
+    invariant every party: Party, other: LotName {
       if other == lot
           and party.role is :warehouse
           and keepers[..at].any(done => done.warehouse == party.name) {
-        if @tells(party, failure, lot) { failed.has(failure) }
+        @told(party, lot) is none or @told(party, lot) == edition
       } else {
-        @tells(party, failure, other) == (old self).tells(party, failure, other)
+        @told(party, other) == (old self).told(party, other)
       }
     }
 
     invariant every done in keepers[..at] {
-      every failure in failed {
-        if not is_empty or done.shipped > 0 {
-          @tells(Party.warehouse(done.warehouse), failure, lot)
-        }
-      }
+      if not is_empty or done.shipped > 0 { @told(Party.warehouse(done.warehouse), lot) == edition }
     }
 
     edit bag = @bags.get_or_insert(Party.warehouse(keeper.warehouse), Mailbag.new())
     if not is_empty or keeper.shipped > 0 or bag.is_holding(lot) {
-      bag.order(lot, failed, keeper.shipped)
+      bag.order(lot, edition, keeper.shipped)
     }
   }
 }

@@ -43,7 +43,7 @@ pub spec fn Recalls.reaches(self, recall: Failure, lot: LotName) -> Bool {
 pub spec fn Recalls.is_marked_in(self, held: Holds) -> Bool {
   every failure: Failure, lot: LotName {
     if failure.suspect {
-      has(held.marks, lot, failure) == @reaches(failure.as_plain(), lot)
+      held.marks.has(lot, failure) == @reaches(failure.as_plain(), lot)
     }
   }
 }
@@ -134,13 +134,11 @@ pub fn Recalls.mark_suspects(edit self, edit held: Holds) -> Set<LotName> {
   for visit in changed {
     invariant every failure: Failure, lot: LotName {
       if failure.suspect and not _rest.has(Visit.onward(failure.as_plain(), lot)) {
-        has(held.marks, lot, failure) == @reaches(failure.as_plain(), lot)
+        held.marks.has(lot, failure) == @reaches(failure.as_plain(), lot)
       }
     }
 
-    invariant every failure: Failure, lot: LotName {
-      touched.has(lot) or has(held.marks, lot, failure) == has(old held.marks, lot, failure)
-    }
+    invariant every lot: LotName { touched.has(lot) or held.agrees_on(old held, lot) }
 
     if visit.trail.way is :back { continue }
     held.set_suspect(visit.trail.recall, visit.lot, @visits.has(visit))

@@ -1,31 +1,6 @@
 // Lemmas that tie a mailbag's notices to the ledger's holds, and a keeper's grams to its shipments.
 part of desk
 
-proof fn hold_has_cause(desk: Desk, party: Party, lot: LotName) {
-  require desk.post.bags.has(party)
-  claim if desk.post.bags[party].is_holding(lot) {
-    desk.ledger.holds.is_held(lot)
-      and party.role is :warehouse
-      and desk.post.is_keeper(party.name, lot)
-  }
-
-  if desk.post.bags[party].is_holding(lot) {
-    prove desk.post.tells(party, desk.post.bags[party].orders[lot].failed[0], lot)
-  }
-}
-
-proof fn pending_hold_stands(desk: Desk, party: Party, number: Int) {
-  require desk.post.bags.has(party) and desk.post.bags[party].pending.has(number)
-  claim if desk.post.bags[party].pending[number] is :hold(hold) {
-    desk.post.bags[party].is_holding(hold.lot)
-      and every failure in hold.failed { desk.ledger.holds.covers(failure, hold.lot) }
-  }
-
-  if desk.post.bags[party].pending[number] is :hold(hold) {
-    prove every failure in hold.failed { desk.post.tells(party, failure, hold.lot) }
-  }
-}
-
 proof fn hold_overtakes_clearance(desk: Desk, party: Party, number: Int) {
   require desk.post.bags.has(party) and desk.post.bags[party].pending.has(number)
   claim if desk.post.bags[party].pending[number] is :cleared(cleared)
@@ -37,12 +12,24 @@ proof fn hold_overtakes_clearance(desk: Desk, party: Party, number: Int) {
     prove desk.post.clears(party, number, cleared)
     prove party.role is :warehouse and desk.post.has_shipped(party.name, cleared.lot)
     prove desk.post.has_coffee(desk.ledger, party.name, cleared.lot)
-    prove every failure: Failure {
-      if desk.ledger.holds.covers(failure, cleared.lot) {
-        desk.post.tells(party, failure, cleared.lot)
-      }
-    }
+    prove desk.post.told(party, cleared.lot) == desk.ledger.holds.edition(cleared.lot)
   }
+}
+
+proof fn less_coffee_needs_no_news(
+  post: Post,
+  books: Ledger,
+  later: Post,
+  now: Ledger,
+  lot: LotName,
+) {
+  require post.is_up_to_date(books, lot) and identical(now.holds, books.holds)
+  require every party: Party { later.told(party, lot) == post.told(party, lot) }
+  require not books.holds.is_held(lot) or every warehouse: PartyName {
+    if later.has_coffee(now, warehouse, lot) { post.has_coffee(books, warehouse, lot) }
+  }
+
+  claim later.is_up_to_date(now, lot)
 }
 
 proof fn counts_each_shipment(shipments: [Shipment], warehouse: PartyName, lot: LotName) {
