@@ -64,25 +64,36 @@ pub fn read_reports(top: Path, party: Party, position: Position) -> Piece {
 }
 
 fn read_piece(folder: io.Folder, name: Str, position: Position) -> Piece {
-  stat = folder.stat(name) else return Piece { next: Position {} }
-  file = folder.open(name)
-  piece = if position.finished == stat { Piece { next: position } } else { position.read_on(file) }
+  file = folder.open(name) catch io.Error { reason: :missing | :not_folder, .. } {
+    return Piece { next: Position.start() }
+  }
+
+  stat = file.stat()
+  piece = if position.finished == stat {
+    Piece { next: position }
+  } else {
+    position.read_on(file, stat)
+  }
 
   // This comes second, since the feed may be overwritten as it's read. It's needed even if the
   // file's size and time are the same, since an overwrite can keep both.
-  if position.is_in(file) { piece } else { Position.start().read_on(file) }
+  if position.is_in(file, stat) { piece } else { Position.start().read_on(file, stat) }
 }
 
-fn Position.read_on(self, file: io.File) -> Piece {
-  stat = file.stat()
+fn Position.read_on(self, file: io.File, stat: io.Stat) -> Piece {
   var bytes = List<u8>(), is_last = false
-  while not is_last and (bytes.size < piece_bytes or last_report(bytes) is none) {
+  var start = 0, end = 0, searched = 0
+  while not is_last and (bytes.size < piece_bytes or end == 0) {
     is_last = not file.read_more(@at + bytes.size, edit bytes)
+    if last_report(bytes[searched..]) is some((from, to)) {
+      (start, end) = (searched + from, searched + to)
+    }
+
+    searched += (bytes[searched..].find_last('\n') else -1) + 1
   }
 
-  (start, end) = last_report(bytes) else (0, 0)
+  unfinished = if is_last { copy bytes[searched..] } else { [] }
   ahead = bytes.split_off(end)
-  unfinished = if is_last { copy ahead[(ahead.find_last('\n') else -1) + 1..] } else { [] }
   known = if end == 0 { @behind.size } else { max(end - start, min_known_bytes) }
   next = Position {
     at: @at + end,
@@ -107,9 +118,9 @@ fn last_report(bytes: [u8]) -> (Int, Int)? {
   none
 }
 
-fn Position.is_in(self, file: io.File) -> Bool {
+fn Position.is_in(self, file: io.File, stat: io.Stat) -> Bool {
   identity = @identity else return true
-  identity.is_same_file(file.stat())
+  identity.is_same_file(stat)
     and file.read_exact(@at - @behind.size, @behind.size) == @behind
     and file.read_exact(@at, @ahead.size) == @ahead
 }

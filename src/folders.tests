@@ -85,6 +85,12 @@ test "a long feed comes in pieces, and a line may be longer than one" {
   expect read_on(edit position) == (text, "")
 }
 
+test "a stray file among the parties has an empty feed" {
+  Fs.files["warehouses/huila"] = []
+  var position = Position.start()
+  expect read_on(edit position) == ("", "")
+}
+
 test "notices begin on a line of their own" {
   add_notices(".", huila, "one\ntw")
   add_notices(".", huila, "two\n")
