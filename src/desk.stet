@@ -468,6 +468,7 @@ fn Desk.has_corrected(self, warehouse: PartyName, mistyped: Mistyped) -> Bool {
 fn Desk.ship(edit self, warehouse: PartyName, request: Request) {
   claim @has_taken_in(:warehouse(warehouse, :ship(request)), old self)
 
+  prove every other: LotName { @post.is_up_to_date(@ledger, other) }
   Request { id, lot, grams } = request
   @post.add_keeper(lot, warehouse)
   if @ledger.ship(lot, grams) is some(denial) {
@@ -482,27 +483,13 @@ fn Desk.ship(edit self, warehouse: PartyName, request: Request) {
   (origin, party) = (Origin { warehouse, id }, Party.warehouse(warehouse))
   @post.add_shipped(lot, warehouse, grams)
   @post.answer(party, :cleared(Cleared { id, lot, grams }))
+  proof shipping_needs_no_news(old @post, old @ledger, @post, @ledger, lot)
   @latest[origin] = @shipments.size
   @shipments.push(Shipment { origin, lot, grams, notice: @post.bags[party].count })
   prove every each in @shipments {
     each.returned == each.grams or @post.has_shipped(each.origin.warehouse, each.lot)
   } by {
     counts_each_shipment(@shipments, each.origin.warehouse, each.lot)
-  }
-
-  prove every other: LotName { @post.is_up_to_date(@ledger, other) } by {
-    prove (old @post).is_up_to_date(old @ledger, other)
-    prove every each: Party { @post.told(each, other) == (old @post).told(each, other) }
-    prove not (old @ledger).holds.is_held(lot)
-    prove if (old @ledger).is_used_up(other) { @ledger.is_used_up(other) }
-    prove @post.refilled.has(other) == (old @post).refilled.has(other)
-    prove every name: PartyName {
-      other == lot
-        or (@post.is_keeper(name, other) == (old @post).is_keeper(name, other)
-          and @post.shipped_by(name, other) == (old @post).shipped_by(name, other))
-    }
-
-    less_coffee_needs_no_news(old @post, old @ledger, @post, @ledger, other)
   }
 }
 

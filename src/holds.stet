@@ -313,10 +313,6 @@ fn mark(edit marked: Marks, lots: Set<LotName>, failures: [Failure]) {
   }
 
   for next in lots {
-    invariant every lot: LotName {
-      lots.has(lot) or marked.edition(lot) == (old marked).edition(lot)
-    }
-
     invariant every lot: LotName, failure: Failure {
       marked.has(lot, failure)
         == ((old marked).has(lot, failure)
@@ -337,18 +333,7 @@ fn mark_lot(edit marked: Marks, lot: LotName, failures: [Failure]) {
       == ((old marked).has(other, failure) or (other == lot and failures.has(failure)))
   }
 
-  for at, next in failures {
-    invariant every other: LotName {
-      other == lot or marked.edition(other) == (old marked).edition(other)
-    }
-
-    invariant every other: LotName, failure: Failure {
-      marked.has(other, failure)
-        == ((old marked).has(other, failure) or (other == lot and failures[..at].has(failure)))
-    }
-
-    marked.add(lot, next)
-  }
+  for next in failures { marked.add(lot, next) }
 }
 
 fn unmark(edit marked: Marks, lots: Set<LotName>, lifted: Failure) {
@@ -362,10 +347,6 @@ fn unmark(edit marked: Marks, lots: Set<LotName>, lifted: Failure) {
   }
 
   for next in lots {
-    invariant every lot: LotName {
-      lots.has(lot) or marked.edition(lot) == (old marked).edition(lot)
-    }
-
     invariant every lot: LotName, failure: Failure {
       marked.has(lot, failure)
         == ((old marked).has(lot, failure)

@@ -16,20 +16,32 @@ proof fn hold_overtakes_clearance(desk: Desk, party: Party, number: Int) {
   }
 }
 
-proof fn less_coffee_needs_no_news(
+proof fn shipping_needs_no_news(
   post: Post,
   books: Ledger,
   later: Post,
   now: Ledger,
-  lot: LotName,
+  shipped: LotName,
 ) {
-  require post.is_up_to_date(books, lot) and identical(now.holds, books.holds)
-  require every party: Party { later.told(party, lot) == post.told(party, lot) }
-  require not books.holds.is_held(lot) or every warehouse: PartyName {
-    if later.has_coffee(now, warehouse, lot) { post.has_coffee(books, warehouse, lot) }
+  require every lot: LotName { post.is_up_to_date(books, lot) }
+  require identical(now.holds, books.holds) and not books.holds.is_held(shipped)
+  require every lot: LotName {
+    if books.is_used_up(lot) { now.is_used_up(lot) }
   }
 
-  claim later.is_up_to_date(now, lot)
+  require identical(later.refilled, post.refilled) and later.heeds_refills == post.heeds_refills
+  require every party: Party, lot: LotName { later.told(party, lot) == post.told(party, lot) }
+  require every name: PartyName, lot: LotName {
+    lot == shipped or later.is_keeper(name, lot) == post.is_keeper(name, lot)
+  }
+
+  require every name: PartyName, lot: LotName {
+    lot == shipped or later.shipped_by(name, lot) == post.shipped_by(name, lot)
+  }
+
+  claim every lot: LotName { later.is_up_to_date(now, lot) } by {
+    prove post.is_up_to_date(books, lot)
+  }
 }
 
 proof fn counts_each_shipment(shipments: [Shipment], warehouse: PartyName, lot: LotName) {
