@@ -64,6 +64,8 @@ pub fn Gate.put_off(edit self, count: Int) {
 
 // Returns false if that lets nothing through.
 pub fn Gate.feed_read(edit self, count: Int) -> Bool {
+  claim @read_past == max(old @read_past, count)
+
   if count <= @read_past { return false }
   @read_past = count
   @openings += 1

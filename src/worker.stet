@@ -13,7 +13,7 @@ import ./gate { Gate }
 import ./inbox { Batch, Inbox }
 import ./journal { Entry, Journal }
 import ./mailbag { Notice }
-import ./reports { Party, Report, Return }
+import ./reports { Party, PartyName, Report, Return }
 
 const poll_interval = 250ms
 const retry_interval = 1s
@@ -63,6 +63,16 @@ type State { desk: Desk, is_current: Bool = false, gates: Map<Party, Gate> = Map
   // Refused reports count, and refilled lots get holds, for as long as the worker runs.
   claim @desk.heeds_refusals() and @desk.post.heeds_refills
 
+  // A return keeps its clearance back until it's applied, and only a reader moves `read_past` on.
+  claim every method except [apply] {
+    every party: Party, sent: Return {
+      if (old self).awaits(party, sent) { @awaits(party, sent) }
+    }
+  }
+  claim every method except [feed_read] {
+    every party: Party { @read_past(party) <= max((old self).read_past(party), 0) }
+  }
+
 // While this stays the same, a party has no new mail.
 data MailState { count: Int = 0, is_current: Bool = false, openings: Int = 0 }
 
@@ -70,11 +80,27 @@ spec fn State.awaits(self, party: Party, sent: Return) -> Bool {
   @gates.has(party) and @gates[party].awaits(sent)
 }
 
+spec fn State.read_past(self, party: Party) -> Int { @gates.get(party)?.read_past else 0 }
+
+// Each return that was awaited still is, unless it's among the entries.
+spec fn State.keeps_returns(self, earlier: State, entries: [Entry]) -> Bool {
+  every name: PartyName, sent: Return {
+    if earlier.awaits(Party.warehouse(name), sent) {
+      @awaits(Party.warehouse(name), sent)
+        or entries.has(:report(:warehouse(name, :take_back(sent))))
+    }
+  }
+}
+
 fn State.apply(edit self, batch: Batch) {
+  claim @keeps_returns(old self, batch.entries)
   claim before Desk.receive(receiver, _) { receiver.heeds_refusals() }
   claim @is_current == (old @is_current or batch.is_current)
 
-  for entry in batch.entries {
+  for at, entry in batch.entries {
+    invariant @keeps_returns(old self, batch.entries[..at])
+    invariant every party: Party { @read_past(party) <= max((old self).read_past(party), 0) }
+
     journal.apply(edit @desk, entry)
     if entry is :report(:warehouse(name, :take_back(sent))) {
       @gates.get_or_insert(Party.warehouse(name), Gate.new()).return_decided(sent)
@@ -107,6 +133,15 @@ fn State.admit(edit self, take found: List<Report>) -> List<Report> {
 
 // Notes that a read, which began when the party had `count` notices, has reached its feed's end.
 fn State.feed_read(edit self, party: Party, count: Int) {
+  claim every other: Party {
+    @read_past(other)
+      == if other == party {
+        max((old self).read_past(party), count)
+      } else {
+        (old self).read_past(other)
+      }
+  }
+
   if @gates.get_or_insert(party, Gate.new()).feed_read(count)
       and @desk.post.bags.get(party) is some(bag)
       and bag.pending.any((_, message) => message is :cleared(_)) {
@@ -150,7 +185,7 @@ fn State.due(self, party: Party, since: Int) -> List<Notice> {
       last_order = @desk.post.bags[party].orders.get(cleared.lot)?.number else 0
       @is_current
         and every sent: Return { sent.request != cleared.id or not @awaits(party, sent) }
-        and (last_order <= due.notice or (@gates.get(party)?.read_past else 0) >= last_order)
+        and (last_order <= due.notice or @read_past(party) >= last_order)
     }
   }
 
