@@ -8,7 +8,7 @@
 2. A failed test holds every lot that contains some of that coffee, in whatever order the reports arrive.
 3. Lifting one hold never frees a lot that another still covers.
 4. Every gram that was bought is in stock, shipped or declared lost. None is made up, and none is used twice.
-5. A warehouse with held coffee is told again and again until it acknowledges, and no other warehouse can delay that. A delay of seconds is accepted where a history has tens of thousands of blends, which isn't expected.
+5. A warehouse with held coffee is told again and again until it acknowledges, and no other warehouse can delay that. A delay of seconds is accepted where a history has tens of thousands of blends, which isn't expected, or where one bulk lot has hundreds of failed tests.
 6. A crash or a repeated report never loses a report, or counts one twice.
 7. No coffee is cleared while a report that still stands says that unknown, untested or failed coffee went into it, even if its grams or id were mistyped.
 8. A restart or an upgrade never changes an answer that was given.

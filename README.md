@@ -146,7 +146,7 @@ A `recall` that an earlier version refused counts from the first start too, if i
 
 ## What's proved
 
-The proofs begin when the worker takes in a report, and end at the notices that are handed over to be written. So they don't cover a report that's still waiting in its feed, or one that's missed because its line can't be read, even if it's a failed test. They don't say that the worker never panics, or how soon anything happens. REVIEWS.md has cases where that matters.
+The proofs begin when the worker takes in a report, and end at the notices that are handed over to be written. So they don't cover a report that's still waiting in its feed, or one that's missed because its line can't be read, even if it's a failed test. They don't say that the worker never panics, or how soon anything happens.
 
 **Shipping**
 - A request is cleared only if every lot in its history is on the books, every purchase in that history has passed, and none of those lots has a failed test or a refused purchase that still stands. A denial always has a cause.
@@ -183,7 +183,7 @@ Each line of the journal has a checksum. That a movement balances and has enough
 
 ## What's only tested
 
-- Reading the feeds, parsing reports, picking failures and movements out of flawed lines and telling their repeats, the numbering of failures with no id, the words of notices, the words and figures of `departed` and `status`, and all of `trace`.
+- Reading the feeds and noticing that one was overwritten, parsing reports and cutting up a line in which they've run together, picking failures and movements out of flawed lines and telling their repeats, the numbering of failures with no id, the words of notices, the order of a hold's tests, that no hold is replaced unless its list has changed, the words and figures of `departed` and `status`, and all of `trace`.
 - That every purchase, request and acknowledgment reaches the rules above, and each answer its sender. Which reason a denial gives, that a corrected movement stops counting, that a clean lot in stock is cleared, that a withdrawal is refused only if it has nothing to withdraw, which returns get a refusal and why, and a hold's `shipped`. Most of those are compared with a slow model on shuffled reports.
 - That those proved steps add up to a request waiting for every report that was already written, that a warehouse is only passed over while its feed is broken or stuck, that an unsent clearance waits for the results after a restart, and for its warehouse's returns after a restart or a failed write, and that it's sent in the end if there's none.
 - When repeats happen, that one warehouse's flood or broken files don't hold up another's holds, and that a restart gives the same answers. These run on a simulated machine with crashes, power cuts and failing disks, and in the scripts in test/.
@@ -195,6 +195,10 @@ Nothing is ever archived, and every command replays the journal. A million repor
 
 A recall's holds reached 20,000 sacks in under half a second. Later reports cost only as much as the part of it that they change, so 1,000 vouchings and 1,000 splits then delayed another hold by less than that. A recall at the end of a chain of 250,000 blends took 3 s and 700 MB more, and so does each replay. Each recall takes memory for every lot that it reaches.
 
+500 failures among a blend's purchases, with 2,000 sacks below it, delayed another warehouse's hold by under a second. So did their retests, and so did the replay afterwards. The time grows with the failures times the lots that they reach, so with 20,000 sacks each took 4 to 8 s. Recalls of 800 of 2,000 sacks took 5 s, and their retests 7 s, which each replay takes again. Every hold lists all its tests, so 500 on 2,000 sacks are 35 MB of notices each time that they change or are repeated.
+
 250,000 returns, each into a held sack that was used up, brought another warehouse its holds in about a second.
+
+The end of each feed is checked four times a second, which for 2,000 idle warehouses took nearly two cores.
 
 Requests wait for every feed, so a long upload from one warehouse delays everyone's answers until it has been read. Lines have no limit, and one that can't be read is kept whole in the journal and in its refusal. A feed with 190 MB of zeros in it made a journal of 1.1 GB. A mistyped movement with a list on both sides takes memory for each pair of lots, so 3,000 into 3,000 took 650 MB, from a line of 100 KB. A recall of one of those lots took 10 s, and as much memory again. No real report is that large, so there's no limit.

@@ -1,5 +1,7 @@
 # Reviews
 
+Bugs 1 to 6 and gap 3 have since been fixed, though the recalls of bug 4 still take some seconds (see Size in README.md). The owner settled gap 4 as built, and README.md now warns of gap 10.
+
 ## 2027-01-09, at 067915c
 
 All of this was run on the built program.
