@@ -195,7 +195,7 @@ Nothing is ever archived, and every command replays the journal. A million repor
 
 A recall's holds reached 20,000 sacks in under half a second. Later reports cost only as much as the part of it that they change, so 1,000 vouchings and 1,000 splits then delayed another hold by less than that. A recall at the end of a chain of 250,000 blends took 3 s and 700 MB more, and so does each replay. Each recall takes memory for every lot that it reaches.
 
-500 failures among a blend's purchases, with 2,000 sacks below it, delayed another warehouse's hold by under a second. So did their retests, and so did the replay afterwards. The time grows with the failures times the lots that they reach, so with 20,000 sacks each took 4 to 8 s. Recalls of 800 of 2,000 sacks took 5 s, and their retests 7 s, which each replay takes again. Every hold lists all its tests, so 500 on 2,000 sacks are 35 MB of notices each time that they change or are repeated.
+500 failures among a blend's purchases, with 2,000 sacks below it, delayed another warehouse's hold by about a second. So did their retests, and so did the replay afterwards. The time grows with the failures times the lots that they reach, so with 20,000 sacks each took 4 to 8 s. Recalls of 800 of 2,000 sacks took 5 s, and their retests 7 s, which each replay takes again. Every hold lists all its tests, so 500 on 2,000 sacks are 35 MB of notices each time that they change or are repeated.
 
 250,000 returns, each into a held sack that was used up, brought another warehouse its holds in about a second.
 
