@@ -50,7 +50,7 @@ In a warehouse's feed, a sound report at the start of a line counts whatever fol
 
 A feed that's replaced, cut short or overwritten is read again from its top. **A change that leaves the feed's last report in its place may go unnoticed until the worker restarts,** even if it's a failed test. So append a correction, and don't edit an earlier line.
 
-Every report has a `type`, and an `id` that its sender chooses. A report that's exactly repeated is ignored, so ask again under a new id. Lot names are shared by the whole federation. A *part* is `{"lot", "grams"}`, with `"to": NAME` if it goes to another warehouse.
+Every report has a `type`, and an `id` that its sender chooses. A report that's repeated is ignored, even if it differs in fields that the program skips, so ask again under a new id. Lot names are shared by the whole federation. A *part* is `{"lot", "grams"}`, with `"to": NAME` if it goes to another warehouse.
 
 | From | `type` | Fields |
 |-|-|-|
@@ -134,6 +134,7 @@ A `failed` or a `recall` that names its lot, but has no id in text or as a numbe
 ## Limits
 
 - Any other line that can't be read is only refused, and an unfinished last line waits. Neither stops requests. But in a laboratory's feed, each whole `failed` or `recall` in such a line counts, wherever it stands and whatever is inside it.
+- A failure that's quoted inside a sound result doesn't count, unless the line was read before its last brace was written. Laboratories should write each result on its own line.
 - Requests go ahead of a warehouse's feed that's broken, or stuck for 10 s. A top-up in that feed isn't heeded until it can be read.
 - Sending a first report again doesn't take back its correction, since it's a repeat. Use a new id.
 - Histories of tens of thousands of blends aren't expected. With one, denied requests can delay every warehouse's holds by seconds (see Size).
