@@ -12,7 +12,8 @@ import ./lines {
 import ./old_journals {
   bought_twice, early_return, failed_sack, failed_with_no_id, joined_returns, mistyped,
   mistyped_and_failed, missed_failure, mistyped_blend, names_taken, overtaking_return, overdrawn,
-  recalled_early, refilled, returned_early, tangled_sacks, topped_up, withdrawn_early,
+  recalled_and_failed, slips, two_purchases, upgraded_three_times, recalled_early, refilled,
+  returned_early, tangled_sacks, topped_up, withdrawn_early,
 }
 
 const huila = "warehouses/huila"
@@ -826,11 +827,7 @@ test "a recall that an earlier version refused counts from the first start, and 
   })
 }
 
-fn traced(lot: Str) -> List<Text> {
-  result = run_command("trace d {lot}")
-  expect result.exit_code == 0 and result.stderr == ""
-  result.stdout.lines().map(line => copy line)
-}
+fn traced(lot: Str) -> List<Text> { printed("trace d {lot}") }
 
 test "trace lists a lot's sources, what was made from it and their other relatives" with scenarios {
   with_machine(() => {
@@ -1580,5 +1577,83 @@ test "a clearance isn't sent while its return is still on its way to the journal
     report(huila, others + [ship("3", "C", 60000), send_back("4", "3", 60000)])
     wait(9s)
     expect notices(huila) == List.filled_by(999, n => "{n + 1} denied U")
+  })
+}
+
+// Runs a command that has to succeed, and returns its lines.
+fn printed(command: Str) -> List<Text> {
+  result = run_command(command)
+  expect result.exit_code == 0 and result.stderr == ""
+  result.stdout.lines().map(line => copy line)
+}
+
+test "departed, trace and status show a recall and a failure that overlap" with scenarios {
+  with_machine(() => {
+    write_journal(recalled_and_failed)
+    expect printed("departed d") == [
+      "S3: 20000 g left huila on request 5, and is held by cenicafe/t10 on B, cenicafe/t9 on S1",
+      "A: 4000 g left huila on request 6, and is held by cenicafe/t9 on S1 (suspect)",
+      "S2: 30000 g left port on request 1, and is held by cenicafe/t10 on B",
+    ]
+
+    expect traced("S1") == [
+      "source A (purchase huila/1): 6000 g in stock, 4000 g shipped, held by cenicafe/t9 on S1 (suspect)",
+      "source B (purchase huila/2): 0 g in stock, 0 g shipped, held by cenicafe/t9 on S1 (suspect), cenicafe/t10 on B",
+      "source K: 0 g in stock, 0 g shipped, held by cenicafe/t9 on S1 (suspect), cenicafe/t10 on B",
+      "lot S1: 30000 g in stock, 0 g shipped, held by cenicafe/t9 on S1, cenicafe/t10 on B",
+      "made S3: 10000 g in stock, 20000 g shipped, held by cenicafe/t10 on B, cenicafe/t9 on S1",
+      "related S2: 0 g in stock, 30000 g shipped, held by cenicafe/t10 on B",
+      "total: 46000 g in stock, 54000 g shipped",
+    ]
+
+    expect printed("status d") == [
+      "bought 100000 g = 46000 g in stock + 54000 g shipped + 0 g lost",
+      "recalled: cenicafe/t9 on S1",
+      "failed: cenicafe/t10 on B",
+      "unacknowledged: huila's notice 5, hold A",
+      "unacknowledged: huila's notice 7, hold S1",
+      "unacknowledged: huila's notice 9, hold S3",
+      "unacknowledged: port's notice 4, hold S2",
+    ]
+  })
+}
+
+test "status shows a recall with no id, and leaves out what was withdrawn or retested"
+    with scenarios {
+  with_machine(() => {
+    write_journal(slips)
+    expect printed("status d") == [
+      "bought 70000 g = 70000 g in stock + 0 g shipped + 0 g lost",
+      "recalled: cenicafe/?2 on X, which isn't on the books",
+      "refused purchase: cauca/2 of C",
+      "unacknowledged: cauca's notice 4, lift C",
+    ]
+  })
+}
+
+test "each part of a journal is replayed by the rules that were in force" with scenarios {
+  with_machine(() => {
+    write_journal(upgraded_three_times)
+    expect printed("status d") == [
+      "bought 2010 g = 1556 g in stock + 454 g shipped + 0 g lost",
+      "failed: cenicafe/t9 on R",
+      "refused purchase: cauca/1 of S",
+      "refused purchase: cauca/2 of R",
+      "unacknowledged: huila's notice 5, hold T",
+      "unacknowledged: huila's notice 7, hold R",
+      "unacknowledged: cauca's notice 3, hold R",
+    ]
+  })
+}
+
+test "a command skips the journal's torn last line, and stops at an earlier one that's damaged"
+    with scenarios {
+  with_machine(() => {
+    write_file("d/journal", two_purchases.join("\n").cut_text(`","grams":200`).0)
+    expect printed("status d") == ["bought 1000 g = 1000 g in stock + 0 g shipped + 0 g lost"]
+
+    write_journal(two_purchases.map(batch => batch.replace(`"grams":1000`, `"grams":1001`)))
+    expect run_command("departed d")
+      == CommandResult { exit_code: 1, stderr: "lotholds: line 2 of the journal is damaged\n" }
   })
 }

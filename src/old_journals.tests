@@ -1,5 +1,5 @@
-// Journals that earlier versions wrote. In the first two, requests took no account of refused
-// movements.
+// Journals that this version and earlier ones wrote. In the first two, requests took no account of
+// refused movements.
 
 // C is topped up with the untested U, and 50000 g of it are cleared. In the last two lines, U fails
 // and huila acknowledges the hold on U.
@@ -199,4 +199,77 @@ pub const overtaking_return: List<Text> = shipped + [
   `169c2f04 {"entries":[{"report":{"warehouse":["huila",{"type":"return","id":"8","request":"3","grams":30000}]}}]}`,
   `0ffbe57e {"entries":[{"report":{"warehouse":["huila",{"type":"ship","id":"3","lot":"S2","grams":30000}]}}]}`,
   `cef51356 {"entries":[{"sent":[{"role":"warehouse","name":"huila"},[3]]}]}`,
+]
+
+// Sacks of a blend of A and B are shipped, and some of S3 comes back. S1 is recalled, B fails and
+// S2 is vouched for. A blend of S1 into S3 is then refused.
+pub const recalled_and_failed: List<Text> = [
+  `d8190ceb {"entries":[{"tracing":"all_reports"},"heed_refills"]}`,
+  `3ab0a237 {"entries":[{"report":{"lab":["cenicafe",{"type":"passed","id":"t1","lot":"A","retest_of":[]}]}}]}`,
+  `17422a1f {"entries":[{"report":{"lab":["cenicafe",{"type":"passed","id":"t2","lot":"B","retest_of":[]}]}}]}`,
+  `4091f9e4 {"entries":[{"report":{"warehouse":["huila",{"type":"purchase","id":"1","lot":"A","grams":60000}]}}]}`,
+  `e89ae5da {"entries":[{"report":{"warehouse":["huila",{"type":"purchase","id":"2","lot":"B","grams":40000}]}}]}`,
+  `af979efd {"entries":[{"report":{"warehouse":["huila",{"type":"blend","id":"3","from":[{"lot":"A","grams":50000},{"lot":"B","grams":40000}],"into":{"lot":"K","grams":90000},"loss":0}]}}]}`,
+  `91b430e2 {"entries":[{"report":{"warehouse":["huila",{"type":"split","id":"4","from":{"lot":"K","grams":90000},"into":[{"lot":"S1","grams":30000},{"lot":"S2","grams":30000,"to":"port"},{"lot":"S3","grams":30000}],"loss":0}]}}]}`,
+  `aefce394 {"entries":[{"report":{"warehouse":["huila",{"type":"ship","id":"5","lot":"S3","grams":30000}]}}]}`,
+  `833db25d {"entries":[{"sent":[{"role":"warehouse","name":"huila"},[1]]}]}`,
+  `b5b49745 {"entries":[{"report":{"warehouse":["huila",{"type":"ship","id":"6","lot":"A","grams":4000}]}}]}`,
+  `05a9c0f3 {"entries":[{"sent":[{"role":"warehouse","name":"huila"},[2]]}]}`,
+  `10115e02 {"entries":[{"report":{"warehouse":["huila",{"type":"return","id":"7","request":"5","grams":10000}]}}]}`,
+  `f475a16a {"entries":[{"report":{"warehouse":["port",{"type":"ship","id":"1","lot":"S2","grams":30000}]}}]}`,
+  `587ebf95 {"entries":[{"sent":[{"role":"warehouse","name":"port"},[1]]}]}`,
+  `043246b3 {"entries":[{"report":{"lab":["cenicafe",{"type":"recall","id":"t9","lot":"S1"}]}}]}`,
+  `264175e1 {"entries":[{"report":{"lab":["cenicafe",{"type":"failed","id":"t10","lot":"B"}]}}]}`,
+  `92872653 {"entries":[{"report":{"lab":["cenicafe",{"type":"passed","id":"t11","lot":"S2","retest_of":["cenicafe/t9"]}]}}]}`,
+  `ed60fa20 {"entries":[{"report":{"warehouse":["huila",{"type":"blend","id":"8","from":[{"lot":"S1","grams":1000}],"into":{"lot":"S3","grams":1000},"loss":0}]}}]}`,
+  `a432e395 {"entries":[{"sent":[{"role":"warehouse","name":"huila"},[8]]}]}`,
+]
+
+// Cauca buys twice under the name C, and withdraws the first. C has a failure with no id, which is
+// retested, and X has a recall with no id.
+pub const slips: List<Text> = [
+  `d8190ceb {"entries":[{"tracing":"all_reports"},"heed_refills"]}`,
+  `d72671de {"entries":[{"report":{"lab":["cenicafe",{"type":"passed","id":"t1","lot":"C","retest_of":[]}]}}]}`,
+  `af4fefa4 {"entries":[{"report":{"warehouse":["huila",{"type":"purchase","id":"1","lot":"C","grams":70000}]}}]}`,
+  `18a8cec6 {"entries":[{"report":{"warehouse":["cauca",{"type":"purchase","id":"1","lot":"C","grams":5000}]}}]}`,
+  `7efe2784 {"entries":[{"sent":[{"role":"warehouse","name":"cauca"},[1]]}]}`,
+  `e0b74cb6 {"entries":[{"report":{"warehouse":["cauca",{"type":"purchase","id":"2","lot":"C","grams":6000}]}}]}`,
+  `f86a552a {"entries":[{"sent":[{"role":"warehouse","name":"cauca"},[2]]}]}`,
+  `bf8ad6af {"entries":[{"report":{"warehouse":["cauca",{"type":"withdraw","id":"3","purchase":"1"}]}}]}`,
+  `cb97d36a {"entries":[{"report":{"unnamed":["cenicafe",{"lot":"C","fingerprint":"bbb03345cce61ff6a142990f765c84caa02949d44e9ff860f7cc6bbfafcfca14","is_recall":false}]}},{"report":{"unreadable":[{"role":"lab","name":"cenicafe"},{"line":"{\"type\":\"failed\",\"lot\":\"C\"}","why":"\"id\": is needed"}]}}]}`,
+  `bb1ebbdd {"entries":[{"sent":[{"role":"lab","name":"cenicafe"},[1]]}]}`,
+  `3a393d37 {"entries":[{"report":{"lab":["cenicafe",{"type":"passed","id":"t2","lot":"C","retest_of":["cenicafe/?1"]}]}}]}`,
+  `166e3ebf {"entries":[{"report":{"unnamed":["cenicafe",{"lot":"X","fingerprint":"a9e7a73c22204d52a3703dbb4ca0d68c31d12ec69da169d37a1bae3f58b74a14","is_recall":true}]}},{"report":{"unreadable":[{"role":"lab","name":"cenicafe"},{"line":"{\"type\":\"recall\",\"lot\":\"X\"}","why":"\"id\": is needed"}]}}]}`,
+  `3d8ac973 {"entries":[{"sent":[{"role":"lab","name":"cenicafe"},[2]]}]}`,
+  `d2a6280f {"entries":[{"report":{"warehouse":["huila",{"type":"ack","id":"2","notice":2}]}}]}`,
+]
+
+// Each version has written a part of this, and has answered a request by its own rules.
+pub const upgraded_three_times: List<Text> = [
+  `d72671de {"entries":[{"report":{"lab":["cenicafe",{"type":"passed","id":"t1","lot":"C","retest_of":[]}]}}]}`,
+  `8d434687 {"entries":[{"report":{"lab":["cenicafe",{"type":"passed","id":"t2","lot":"S","retest_of":[]}]}}]}`,
+  `3b5f7557 {"entries":[{"report":{"warehouse":["huila",{"type":"purchase","id":"1","lot":"C","grams":1000}]}}]}`,
+  `d3b72f76 {"entries":[{"report":{"warehouse":["huila",{"type":"blend","id":"2","from":[{"lot":"X","grams":5}],"into":{"lot":"C","grams":5},"loss":0}]}}]}`,
+  `5a57c5ef {"entries":[{"report":{"warehouse":["huila",{"type":"ship","id":"3","lot":"C","grams":100}]}}]}`,
+  `bbc99bea {"entries":[{"tracing":"booked_and_refused"}]}`,
+  `5d461719 {"entries":[{"report":{"warehouse":["huila",{"type":"ship","id":"4","lot":"C","grams":20}]}}]}`,
+  `4b24c4ff {"entries":[{"report":{"warehouse":["huila",{"type":"purchase","id":"5","lot":"S","grams":1000}]}}]}`,
+  `dfa0006e {"entries":[{"report":{"warehouse":["cauca",{"type":"purchase","id":"1","lot":"S","grams":7}]}}]}`,
+  `59842964 {"entries":[{"report":{"warehouse":["huila",{"type":"ship","id":"6","lot":"S","grams":300}]}}]}`,
+  `749e735b {"entries":[{"report":{"warehouse":["huila",{"type":"purchase","id":"7","lot":"R","grams":10}]}}]}`,
+  `2fe5b0f4 {"entries":[{"report":{"warehouse":["huila",{"type":"split","id":"8","from":{"lot":"R","grams":10},"into":[{"lot":"T","grams":10}],"loss":0}]}}]}`,
+  `a5b3a081 {"entries":[{"report":{"warehouse":["cauca",{"type":"purchase","id":"2","lot":"R","grams":5}]}}]}`,
+  `62cd265b {"entries":[{"report":{"lab":["cenicafe",{"type":"failed","id":"t9","lot":"R"}]}}]}`,
+  `1a077ee0 {"entries":[{"report":{"warehouse":["huila",{"type":"ship","id":"9","lot":"S","grams":4}]}}]}`,
+  `d6c062af {"entries":[{"tracing":"booked_and_refused"},"heed_refills"]}`,
+  `51c9c7bf {"entries":[{"report":{"warehouse":["huila",{"type":"ship","id":"10","lot":"S","grams":50}]}}]}`,
+  `d8190ceb {"entries":[{"tracing":"all_reports"},"heed_refills"]}`,
+  `ecac06d2 {"entries":[{"report":{"warehouse":["huila",{"type":"ship","id":"11","lot":"S","grams":600}]}}]}`,
+]
+
+// Huila buys 1000 g of A and 200 g of B.
+pub const two_purchases: List<Text> = [
+  `d8190ceb {"entries":[{"tracing":"all_reports"},"heed_refills"]}`,
+  `df9b742a {"entries":[{"report":{"warehouse":["huila",{"type":"purchase","id":"1","lot":"A","grams":1000}]}}]}`,
+  `5aab5002 {"entries":[{"report":{"warehouse":["huila",{"type":"purchase","id":"2","lot":"B","grams":200}]}}]}`,
 ]
