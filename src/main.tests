@@ -1,13 +1,17 @@
 // These tests run the real worker on a simulated machine.
-import io
 import json
 import server/scenarios {
-  CommandResult, HostProcess, main_host, read_file, run_command, set_disk_fault, start_command,
-  wait, write_file,
+  CommandResult, HostProcess, read_file, run_command, set_disk_fault, wait, write_file,
 }
 import ./holds
 import ./lines {
   ack, blend, failed, passed, purchase, recall, send_back, ship, split, transfer, withdraw,
+}
+import ./scenes/machine {
+  append, ask, block_feed, block_notices, cauca, cenicafe, expect_books, huila, lab, last_line,
+  last_notice, notices, notices_text, port, printed, received, report, restart, run_through_faults,
+  send, stall, start_quiet_worker, start_worker, status_lines, stop, traced, unblock_feed,
+  unblock_notices, unreported, write_journal,
 }
 import ./old_journals {
   bought_twice, early_return, failed_sack, failed_with_no_id, joined_returns, mistyped,
@@ -16,44 +20,7 @@ import ./old_journals {
   returned_early, tangled_sacks, topped_up, withdrawn_early,
 }
 
-const huila = "warehouses/huila"
-const cauca = "warehouses/cauca"
-const port = "warehouses/port"
-const lab = "labs/lab"
-const cenicafe = "labs/cenicafe"
-
 fn with_machine(scene: fn()) { scenarios.run(main, autostart: false, scene) }
-
-fn start_worker() -> HostProcess { start_command("run d --repeat 10s") }
-
-fn report(party: Str, lines: [Text]) {
-  path = "d/{party}/reports.jsonl"
-  write_file(path, ((read_file(path) else "").bytes) + lines.join("\n") + "\n")
-}
-
-// A test puts a folder in a file's place, so that the worker can't use the file.
-fn clear_folder(path: Path) {
-  main_host().run_function(() => io.remove_tree(path) catch e { panic("{e}") })
-}
-
-// Calls on this folder wait, as on a disk that's slow or stuck, until it's given none.
-fn stall(folder: Text?) {
-  main_host().edit_disk(disk => { expect disk.stall(folder) })
-}
-
-// Returns each whole notice in brief, as in "2 hold C".
-fn notices(party: Str) -> List<Text> {
-  (read_file("d/{party}/notices.jsonl") else "").lines().filter_map(line => {
-    brief = try json.try_decode<Brief>(line)
-    "{brief.notice} {brief.type} {brief.lot}"
-  })
-}
-
-data Brief is json.Json { notice: Int, type: Text, lot: Text = "-" }
-
-fn last_notice(party: Str) -> Text {
-  (read_file("d/{party}/notices.jsonl") else "").lines().last() else ""
-}
 
 test "a hold is repeated until it's acknowledged, and so is its lift" with scenarios {
   with_machine(() => {
@@ -148,8 +115,7 @@ test "a restart repeats open holds, and neither answers nor books anything twice
     report(lab, [passed("A"), failed("1", "B")])
     report(huila, [purchase("A", 10), purchase("B", 10), ship("s1", "A", 5)])
     wait(2s)
-    first.signal(:kill)
-    wait(1s)
+    stop(first)
 
     report(huila, [ship("s2", "A", 5), ship("s3", "A", 1)])
     _ = start_worker()
@@ -171,8 +137,8 @@ test "a second worker refuses to start, and so does one with a bad interval" wit
 test "a feed that can't be read holds up no hold, and a laboratory's holds up requests"
     with scenarios {
   with_machine(() => {
-    for party in ["labs/other", port] { write_file("d/{party}/reports.jsonl/folder", "") }
-    write_file("d/{port}/notices.jsonl/folder", "")
+    for party in ["labs/other", port] { block_feed(party) }
+    block_notices(port)
     process = start_worker()
     report(lab, [passed("A"), failed("1", "B")])
     report(huila, [
@@ -185,8 +151,8 @@ test "a feed that can't be read holds up no hold, and a laboratory's holds up re
     expect notices(huila) == ["1 hold B", "2 hold C"]
     expect process.stderr().count("reading other's reports failed") == 1
 
-    clear_folder("d/labs/other/reports.jsonl")
-    clear_folder("d/warehouses/port/notices.jsonl")
+    unblock_feed("labs/other")
+    unblock_notices(port)
     wait(2s)
     expect notices(huila)[2..] == ["3 cleared A"] and notices(port) == ["1 hold C"]
   })
@@ -195,13 +161,13 @@ test "a feed that can't be read holds up no hold, and a laboratory's holds up re
 test "a clearance that couldn't be sent is kept back by a failure that came while the worker was down"
     with scenarios {
   with_machine(() => {
-    write_file("d/{huila}/notices.jsonl/folder", "")
+    block_notices(huila)
     first = start_worker()
     report(lab, [passed("A")])
     report(huila, [purchase("A", 1), ship("s1", "A", 1)])
     wait(2s)
     first.signal(:kill)
-    clear_folder("d/warehouses/huila/notices.jsonl")
+    unblock_notices(huila)
 
     report(lab, [failed("1", "A")])
     _ = start_worker()
@@ -214,13 +180,13 @@ test "after a restart, an unsent clearance waits until every laboratory has been
     with scenarios {
   with_machine(() => {
     write_journal(topped_up[..6])
-    write_file("d/{lab}/reports.jsonl/folder", "")
+    block_feed(lab)
     report(huila, ["nonsense"])
     _ = start_worker()
     wait(5s)
     expect notices(huila) == ["3 refused -"]
 
-    clear_folder("d/labs/lab/reports.jsonl")
+    unblock_feed(lab)
     wait(2s)
     expect notices(huila) == ["3 refused -", "2 cleared C"]
   })
@@ -302,12 +268,12 @@ test "whichever feed is slow, a request is judged by all that was written before
 
     for (party, line) in feeds { report(party, [line]) }
     stall("d/{slow}/reports.jsonl")
-    report("warehouses/cauca", [ship("s1", "C", 9)])
+    report(cauca, [ship("s1", "C", 9)])
     if not is_running { _ = start_worker() }
     wait(3s)
     stall(none)
     wait(2s)
-    expect notices("warehouses/cauca").has("1 {answer}")
+    expect notices(cauca).has("1 {answer}")
   })
 }
 
@@ -369,13 +335,7 @@ test "whatever fails, each request gets one answer and each hold arrives" with s
       ship("s2", "A", 4),
       ship("s3", "B", 1),
     ])
-    simulate(() => {
-      process = start_worker()
-      wait(1s)
-      process.signal(:kill)
-      _ = process.wait_for_exit(1m)
-    })
-
+    run_through_faults()
     _ = start_worker()
     wait(2s)
 
@@ -435,7 +395,7 @@ test "a lot that was topped up with untested coffee is denied until that passes"
     report(huila, [purchase("C", 70000), purchase("U", 30000)])
     report(huila, [blend([("U", 30000)], "C", 30000, id: "3"), ship("4", "C", 70000)])
     wait(2s)
-    expect last_notice(huila)
+    expect last_line(huila)
       == `{"type":"denied","notice":2,"id":"4","lot":"C","why":"no passed test yet for U"}`
 
     report(lab, [passed("U")])
@@ -444,8 +404,6 @@ test "a lot that was topped up with untested coffee is denied until that passes"
     expect notices(huila) == ["1 refused -", "2 denied C", "3 cleared C"]
   })
 }
-
-fn write_journal(batches: [Text]) { write_file("d/journal", batches.join("\n") + "\n") }
 
 test "an old folder's clearance of a topped-up lot stands, with its number and its grams"
     with scenarios {
@@ -477,17 +435,11 @@ test "new requests in an old folder heed its refused blends, and no crash change
   with_machine(() => {
     write_journal(topped_up[..7])
     report(huila, [ship("4", "C", 50000), ship("5", "C", 10000)])
-    simulate(() => {
-      process = start_worker()
-      wait(1s)
-      process.signal(:kill)
-      _ = process.wait_for_exit(1m)
-    })
-
+    run_through_faults()
     _ = start_worker()
     wait(2s)
     expect Set.of(notices(huila)) == Set.of(["3 denied C"])
-    expect last_notice(huila)
+    expect last_line(huila)
       == `{"type":"denied","notice":3,"id":"5","lot":"C","why":"no passed test yet for U"}`
     expect run_command("status d").stdout
       == "bought 100000 g = 50000 g in stock + 50000 g shipped + 0 g lost\n"
@@ -502,8 +454,7 @@ test "an upgraded folder keeps the new rule, and its new denials, through later 
       process = start_worker()
       report(huila, [ship(id, "C", 1)])
       wait(2s)
-      process.signal(:kill)
-      wait(1s)
+      stop(process)
     }
 
     expect notices(huila) == ["3 denied C", "4 denied C", "5 denied C"]
@@ -517,7 +468,7 @@ test "an old answer that may not have been sent is sent as it was given" with sc
     write_journal(topped_up[..6])
     _ = start_worker()
     wait(2s)
-    expect last_notice(huila) == `{"type":"cleared","notice":2,"id":"4","lot":"C","grams":50000}`
+    expect last_line(huila) == `{"type":"cleared","notice":2,"id":"4","lot":"C","grams":50000}`
   })
 }
 
@@ -526,13 +477,7 @@ test "an old folder's refilled lot gets its holds, after the notices that were a
   set_time_limit(120s)
   with_machine(() => {
     write_journal(refilled)
-    simulate(() => {
-      process = start_worker()
-      wait(1s)
-      process.signal(:kill)
-      _ = process.wait_for_exit(1m)
-    })
-
+    run_through_faults()
     report(port, [ship("2", "X", 1)])
     _ = start_worker()
     wait(2s)
@@ -551,31 +496,13 @@ test "a journal whose line ends were converted stops the worker, and isn't erase
   })
 }
 
-// Waits until the lines have been taken in.
-fn send(party: Str, lines: [Text]) {
-  report(party, lines)
-  wait(2s)
-}
-
 // Huila has bought C, which has passed, and the untested U.
 fn start_with_stock() -> HostProcess {
-  process = start_command("run d")
+  process = start_quiet_worker()
   send(cenicafe, [passed("C")])
   send(huila, [purchase("C", 70000, id: "1"), purchase("U", 30000, id: "2")])
   process
 }
-
-// Returns "cleared", or why not.
-fn ask(party: Str, lot: Str, grams: Int) -> Text {
-  id = "s{notices(party).size}"
-  send(party, [ship(id, lot, grams)])
-  answer = json.try_decode<Answer>(last_notice(party)) else return "no answer"
-  if answer.id == id { answer.why else answer.type } else { "no answer" }
-}
-
-data Answer is json.Json { type: Text, id: Text, why: Text? }
-
-const unreported = "it, or one of its sources, hasn't been reported"
 
 test "a mistyped top-up is refused once, and counts for requests and holds" with scenarios {
   with_machine(() => {
@@ -590,7 +517,7 @@ test "a mistyped top-up is refused once, and counts for requests and holds" with
       (sound.replace("}]", `},{"lot":"V","grams":0}]`), unreported),
     )
     send(huila, [line])
-    expect json.parse(last_notice(huila)).at("line").as_text() == line
+    expect last_notice(huila)?.line == line
     expect ask(huila, "C", 50000) == why
 
     send(cenicafe, [failed("t2", "U")])
@@ -663,17 +590,7 @@ test "an old folder's status is as it was until the first start" with scenarios 
   })
 }
 
-fn status_lines(prefix: Str) -> List<Text> {
-  run_command("status d").stdout.lines().filter_map(line => copy try line.strip_prefix(prefix))
-}
-
 fn refused_purchases() -> List<Text> { status_lines("refused purchase: ") }
-
-fn restart(process: HostProcess) -> HostProcess {
-  process.signal(:kill)
-  wait(1s)
-  start_command("run d")
-}
 
 test "a second purchase under a lot's name stops it from shipping, until the buyer withdraws it"
     with scenarios {
@@ -688,7 +605,7 @@ test "a second purchase under a lot's name stops it from shipping, until the buy
     ] {
       send(party, [line])
       if party == huila {
-        expect last_notice(huila)
+        expect last_line(huila)
           == `{"type":"refused","notice":5,"id":"4","why":"there is no refused purchase 1"}`
       }
 
@@ -791,13 +708,7 @@ test "an old folder's failure with no id gets its hold at the first start, whate
 
     expect run_command("departed d") == CommandResult {}
 
-    simulate(() => {
-      process = start_worker()
-      wait(1s)
-      process.signal(:kill)
-      _ = process.wait_for_exit(1m)
-    })
-
+    run_through_faults()
     _ = start_worker()
     wait(2s)
     expect Set.of(notices(huila)) == Set.of(["2 hold C"]) and notices(cenicafe) == []
@@ -826,8 +737,6 @@ test "a recall that an earlier version refused counts from the first start, and 
       .starts_with("bought 110000 g = 80000 g in stock + 30000 g shipped + 0 g lost\n")
   })
 }
-
-fn traced(lot: Str) -> List<Text> { printed("trace d {lot}") }
 
 test "trace lists a lot's sources, what was made from it and their other relatives" with scenarios {
   with_machine(() => {
@@ -958,7 +867,7 @@ const story_reports: List<Text> = [
 // Runs a scene in which A, B and Z have passed.
 fn before_story(scene: fn(edit Story)) {
   with_machine(() => {
-    var story = Story { process: start_command("run d"), restarts: each(false, true) }
+    var story = Story { process: start_quiet_worker(), restarts: each(false, true) }
     story.step(cenicafe, [passed("A"), passed("B"), passed("Z")])
     scene(edit story)
   })
@@ -979,30 +888,22 @@ fn Story.step(edit self, party: Str, lines: [Text]) {
   }
 }
 
-data Told is json.Json {
-  notice: Int,
-  type: Text,
-  lot: Text = "-",
-  failed: List<holds.Failure> = [],
-}
-
 // Returns the warehouse's new notices in brief, sorted.
 fn Story.news(edit self, party: Str) -> List<Text> {
   edit last = @seen.get_or_insert(party, 0)
-  all = (read_file("d/{party}/notices.jsonl") else "").lines()
-    .filter_map(line => { json.try_decode<Told>(line) })
-
-  fresh = Set.of(all.filter(told => told.notice > last))
+  fresh = Set.of(received(party).filter(told => told.notice > last))
   last += fresh.size
   fresh.map(told => copy "{told.type} {told.lot} {holds.describe(told.failed)}".trim_end()).sorted()
 }
 
 const the_recall = recall("t9", "S1")
+
 const as_suspect = "cenicafe/t9 on S1 (suspect)"
 
 fn vouch(lot: Str) -> Text { passed(lot, ["cenicafe/t9"]) }
 
 fn held(lots: [Str], why: Str = as_suspect) -> List<Text> { lots.map(lot => "hold {lot} {why}") }
+
 fn lifted(lots: [Str]) -> List<Text> { lots.map(lot => "lift {lot}") }
 
 fn holds_of_recall(test: Str = "cenicafe/t9") -> List<Text> {
@@ -1013,7 +914,7 @@ test "a recall holds its lot's sources and their other coffee as suspects" with 
   after_story((edit story) => {
     story.step(cenicafe, [the_recall])
     expect story.news(huila) == holds_of_recall() and story.news(port) == held(["S2"])
-    sent = read_file("d/{huila}/notices.jsonl") else ""
+    sent = notices_text(huila)
     expect sent.contains(`"lot":"S1","failed":[{"lot":"S1","test":"cenicafe/t9"}],"shipped":0}`)
     expect sent.contains(
       `"lot":"S3","failed":[{"lot":"S1","test":"cenicafe/t9","suspect":true}],"shipped":30000}`
@@ -1140,7 +1041,7 @@ test "a pass in an old folder vouches for its lot once the test that it names is
 // Runs a scene in which huila has been cleared to ship all of S1 on request 3, and some of S2 on 4.
 fn after_shipping(scene: fn(edit Story)) {
   with_machine(() => {
-    var story = Story { process: start_command("run d"), restarts: each(false, true) }
+    var story = Story { process: start_quiet_worker(), restarts: each(false, true) }
     story.step(cenicafe, [passed("A")])
     story.step(huila, [
       purchase("A", 100000, id: "1"),
@@ -1151,11 +1052,6 @@ fn after_shipping(scene: fn(edit Story)) {
     expect story.news(huila) == ["cleared S1", "cleared S2"]
     scene(edit story)
   })
-}
-
-fn expect_books(in_stock: Int, shipped: Int) {
-  expect status_lines("bought ")
-    == ["100000 g = {in_stock} g in stock + {shipped} g shipped + 0 g lost"]
 }
 
 test "returned coffee is back in stock though its lot was used up, and can ship again"
@@ -1188,7 +1084,7 @@ test "a later hold and departed leave returned grams out" with scenarios {
     story.step(huila, [send_back("5", "3", 20000), send_back("6", "4", 10000)])
     story.step(cenicafe, [failed("t9", "A")])
     expect story.news(huila) == held(["S1", "S2"], "cenicafe/t9 on A")
-    sent = read_file("d/{huila}/notices.jsonl") else ""
+    sent = notices_text(huila)
     expect sent.contains(`"lot":"S1","failed":[{"lot":"A","test":"cenicafe/t9"}],"shipped":40000}`)
     expect sent.contains(`"lot":"S2","failed":[{"lot":"A","test":"cenicafe/t9"}],"shipped":0}`)
     expect run_command("departed d").stdout
@@ -1218,16 +1114,15 @@ test "a return is refused unless it names a cleared request of its own warehouse
     expect story.news(huila) == ["denied S1"]
     for (party, request) in [(huila, "5"), (huila, "1"), (huila, "99"), (cauca, "3")] {
       story.step(party, [send_back("r{request}", request, 1)])
-      expect json.try_decode<Answer>(last_notice(party)) == Answer {
-        type: "refused",
-        id: "r{request}",
-        why: "there is no cleared request {request}",
-      }
+      expect last_notice(party) is some(answer)
+        and answer.type == "refused"
+        and answer.id == "r{request}"
+        and answer.why == "there is no cleared request {request}"
     }
 
     line = send_back("6", "3", 0)
     story.step(huila, [line])
-    expect last_notice(huila).starts_with(`{"type":"refused","notice":7,"line":` + json.quote(line))
+    expect last_line(huila).starts_with(`{"type":"refused","notice":7,"line":` + json.quote(line))
     expect_books(30000, 70000)
   })
 }
@@ -1278,11 +1173,11 @@ test "an old folder's refused return changes nothing in departed or trace" with 
 test "a clearance that a hold kept back isn't sent once some of it has been returned"
     with scenarios {
   with_machine(() => {
-    write_file("d/{huila}/notices.jsonl/folder", "")
+    block_notices(huila)
     process = start_with_stock()
     send(huila, [ship("3", "C", 60000), ship("4", "C", 10000)])
     send(cenicafe, [failed("t9", "C")])
-    clear_folder("d/warehouses/huila/notices.jsonl")
+    unblock_notices(huila)
     grams = each(20000, 60000)
     send(huila, [send_back("5", "3", grams)])
     if each(false, true) { _ = restart(process) }
@@ -1298,20 +1193,13 @@ test "whatever fails, warehouses that return and ask at once use each gram once"
   with_machine(() => {
     first = start_with_stock()
     for party in [huila, port] { send(party, [ship("3", "C", 35000)]) }
-    first.signal(:kill)
-    wait(1s)
+    stop(first)
 
     for party in [huila, port] {
       report(party, [send_back("4", "3", 20000), send_back("5", "3", 20000), ship("6", "C", 30000)])
     }
 
-    simulate(() => {
-      process = start_worker()
-      wait(1s)
-      process.signal(:kill)
-      _ = process.wait_for_exit(1m)
-    })
-
+    run_through_faults()
     _ = start_worker()
     wait(2s)
     all = [huila, port].flat_map(party => Set.of(notices(party)).keys()).sorted()
@@ -1326,12 +1214,12 @@ test "a return waits for a laboratory's feed only if the request that it names d
   with_machine(() => {
     _ = start_with_stock()
     send(huila, [ship("3", "C", 60000)])
-    write_file("d/labs/other/reports.jsonl/folder", "")
+    block_feed("labs/other")
     send(huila, [ship("4", "C", 10000), send_back("5", "3", 20000), send_back("6", "4", 1)])
     expect notices(huila) == ["1 cleared C"]
     expect_books(60000, 40000)
 
-    clear_folder("d/labs/other/reports.jsonl")
+    unblock_feed("labs/other")
     wait(2s)
     expect notices(huila) == ["1 cleared C"]
     expect_books(50001, 49999)
@@ -1371,7 +1259,7 @@ test "a failure that an earlier version missed in a flawed line counts from the 
     _ = start_worker()
     wait(2s)
     expect notices(huila) == ["4 hold S2", "5 hold S1"] and notices(cenicafe) == []
-    sent = read_file("d/{huila}/notices.jsonl") else ""
+    sent = notices_text(huila)
     expect sent.contains(`"lot":"S1","failed":[{"lot":"A","test":"cenicafe/t9"}],"shipped":60000}`)
     expect sent.contains(`"lot":"S2","failed":[{"lot":"A","test":"cenicafe/t9"}],"shipped":30000}`)
     expect_books(10000, 90000)
@@ -1392,11 +1280,6 @@ test "a failure that overwrites a feed holds its coffee, though it's as long as 
   })
 }
 
-fn append(party: Str, text: Str) {
-  path = "d/{party}/reports.jsonl"
-  write_file(path, ((read_file(path) else "").bytes) + text)
-}
-
 test "a return with no line feed counts, and what's appended to it is read as the next line"
     with scenarios {
   after_shipping((edit story) => {
@@ -1415,7 +1298,7 @@ test "a return with no line feed counts, and what's appended to it is read as th
       } else {
         expect_books(50000, 50000)
         expect notices(huila)[2..] == ["3 refused -"]
-        expect json.parse(last_notice(huila)).at("line").as_text() == `{"type":"ret`
+        expect last_notice(huila)?.line == `{"type":"ret`
       }
 
       story.process = restart(story.process)
@@ -1438,35 +1321,25 @@ test "reports that ran together stay refused if an earlier version refused their
   })
 }
 
-// Huila's notices can't be written while this runs, and are empty afterwards.
-fn with_notices_locked(scene: fn()) {
-  clear_folder("d/warehouses/huila/notices.jsonl")
-  write_file("d/{huila}/notices.jsonl/folder", "")
-  scene()
-  clear_folder("d/warehouses/huila/notices.jsonl")
-}
-
 test "a return that was written before the retest stops the clearance that a hold kept back"
     with scenarios {
   set_time_limit(120s)
   after_shipping((edit story) => {
-    with_notices_locked(() => {
-      send(huila, [ship("5", "S2", 30000)])
-      send(cenicafe, [failed("t9", "A")])
-    })
-
+    block_notices(huila)
+    send(huila, [ship("5", "S2", 30000)])
+    send(cenicafe, [failed("t9", "A")])
+    unblock_notices(huila)
     wait(2s)
     expect story.news(huila) == held(["S1", "S2"], "cenicafe/t9 on A")
     if story.restarts {
-      story.process.signal(:kill)
-      wait(1s)
+      stop(story.process)
       report(huila, List.filled_by(5000, n => purchase("P{n}", 1)))
     }
 
     is_returned = each(true, false)
     if is_returned { report(huila, [send_back("8", "5", 30000)]) }
     report(cenicafe, [passed("A", ["cenicafe/t9"])])
-    if story.restarts { _ = start_command("run d") }
+    if story.restarts { _ = start_quiet_worker() }
     wait(3s)
     expect notices(huila).filter(notice => not notice.contains("hold")).join(", ")
       == "6 lift S2, 7 lift S1" + if is_returned { "" } else { ", 3 cleared S2" }
@@ -1492,7 +1365,7 @@ test "a return waits for the request that it names, and then stops its clearance
 test "a return that waited is refused if its request is denied" with scenarios {
   after_shipping((edit _story) => {
     send(huila, [ship("5", "S2", 40000), send_back("8", "5", 30000)])
-    expect (read_file("d/{huila}/notices.jsonl") else "").lines()[2..] == [
+    expect notices_text(huila).lines()[2..] == [
       `{"type":"denied","notice":3,"id":"5","lot":"S2","why":"only 30000 g are left"}`,
       `{"type":"refused","notice":4,"id":"8","why":"there is no cleared request 5"}`,
     ]
@@ -1521,11 +1394,11 @@ test "whatever held a clearance up, and whatever slows its return, it's never se
   with_machine(() => {
     process = start_with_stock()
     delay: Delay = each(:hold, :restart, :lock)
-    write_file("d/{huila}/notices.jsonl/folder", "")
+    block_notices(huila)
     send(huila, [ship("3", "C", 60000), ship("4", "C", 10000)])
     if delay is :hold { send(cenicafe, [failed("t9", "C")]) }
     if delay is :restart { process.signal(:kill) }
-    if delay is not :lock { clear_folder("d/warehouses/huila/notices.jsonl") }
+    if delay is not :lock { unblock_notices(huila) }
     wait(2s)
 
     // The feed may be stuck for so long that requests pass it over.
@@ -1536,7 +1409,7 @@ test "whatever held a clearance up, and whatever slows its return, it's never se
     match delay {
       :hold => report(cenicafe, [passed("C", ["cenicafe/t9"])])
       :restart => { _ = start_worker() }
-      :lock => clear_folder("d/warehouses/huila/notices.jsonl")
+      :lock => unblock_notices(huila)
     }
 
     wait(stuck_for)
@@ -1553,13 +1426,7 @@ test "whatever fails, a return that's written with its request stops the clearan
   with_machine(() => {
     report(lab, [passed("A")])
     report(huila, [purchase("A", 9), ship("1", "A", 5), send_back("2", "1", 5), ship("3", "A", 9)])
-    simulate(() => {
-      process = start_worker()
-      wait(1s)
-      process.signal(:kill)
-      _ = process.wait_for_exit(1m)
-    })
-
+    run_through_faults()
     _ = start_worker()
     wait(2s)
     expect Set.of(notices(huila)) == Set.of(["2 cleared A"])
@@ -1578,13 +1445,6 @@ test "a clearance isn't sent while its return is still on its way to the journal
     wait(9s)
     expect notices(huila) == List.filled_by(999, n => "{n + 1} denied U")
   })
-}
-
-// Runs a command that has to succeed, and returns its lines.
-fn printed(command: Str) -> List<Text> {
-  result = run_command(command)
-  expect result.exit_code == 0 and result.stderr == ""
-  result.stdout.lines().map(line => copy line)
 }
 
 test "departed, trace and status show a recall and a failure that overlap" with scenarios {
