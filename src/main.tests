@@ -3,7 +3,6 @@ import json
 import server/scenarios {
   CommandResult, HostProcess, read_file, run_command, set_disk_fault, wait, write_file,
 }
-import ./holds
 import ./lines {
   ack, blend, failed, passed, purchase, recall, send_back, ship, split, transfer, withdraw,
 }
@@ -13,6 +12,10 @@ import ./scenes/machine {
   send, stall, start_quiet_worker, start_worker, status_lines, stop, traced, unblock_feed,
   unblock_notices, unreported, write_journal,
 }
+import ./scenes/stories {
+  after_blending_and_sacking, after_shipping_two_sacks, before_blending_and_sacking,
+  blending_and_sacking, held, lifted, start_with_stock,
+}
 import ./old_journals {
   bought_twice, early_return, failed_sack, failed_with_no_id, joined_returns, mistyped,
   mistyped_and_failed, missed_failure, mistyped_blend, names_taken, overtaking_return, overdrawn,
@@ -20,7 +23,7 @@ import ./old_journals {
   returned_early, tangled_sacks, topped_up, withdrawn_early,
 }
 
-fn with_machine(scene: fn()) { scenarios.run(main, autostart: false, scene) }
+pub fn with_machine(scene: fn()) { scenarios.run(main, autostart: false, scene) }
 
 test "a hold is repeated until it's acknowledged, and so is its lift" with scenarios {
   with_machine(() => {
@@ -496,14 +499,6 @@ test "a journal whose line ends were converted stops the worker, and isn't erase
   })
 }
 
-// Huila has bought C, which has passed, and the untested U.
-fn start_with_stock() -> HostProcess {
-  process = start_quiet_worker()
-  send(cenicafe, [passed("C")])
-  send(huila, [purchase("C", 70000, id: "1"), purchase("U", 30000, id: "2")])
-  process
-}
-
 test "a mistyped top-up is refused once, and counts for requests and holds" with scenarios {
   with_machine(() => {
     _ = start_with_stock()
@@ -844,76 +839,21 @@ test "trace works beside the worker, and only knows the lots of purchases and mo
   })
 }
 
-// A story that the tests of recalls, or of returns, share. A restart between any two steps changes
-// nothing.
-type Story {
-  process: HostProcess,
-  restarts: Bool,
-  // The number of the last notice that each warehouse has looked at.
-  seen: Map<Text, Int> = Map(),
-}
-
-const story_reports: List<Text> = [
-  purchase("A", 60000, id: "1"),
-  purchase("B", 40000, id: "2"),
-  purchase("Z", 10000, id: "3"),
-  blend([("A", 50000), ("B", 40000)], "K", 90000, id: "4"),
-  split("5", "K", [("S1", 30000), ("S2", 30000), ("S3", 30000)])
-    .replace(`"S2"`, `"S2","to":"port"`),
-  blend([("A", 5000), ("Z", 5000)], "M", 10000, id: "6"),
-  ship("7", "S3", 30000),
-]
-
-// Runs a scene in which A, B and Z have passed.
-fn before_story(scene: fn(edit Story)) {
-  with_machine(() => {
-    var story = Story { process: start_quiet_worker(), restarts: each(false, true) }
-    story.step(cenicafe, [passed("A"), passed("B"), passed("Z")])
-    scene(edit story)
-  })
-}
-
-fn after_story(scene: fn(edit Story)) {
-  before_story((edit story) => {
-    story.step(huila, story_reports)
-    expect story.news(huila) == ["cleared S3"]
-    scene(edit story)
-  })
-}
-
-fn Story.step(edit self, party: Str, lines: [Text]) {
-  for line in lines {
-    if @restarts { @process = restart(@process) }
-    send(party, [line])
-  }
-}
-
-// Returns the warehouse's new notices in brief, sorted.
-fn Story.news(edit self, party: Str) -> List<Text> {
-  edit last = @seen.get_or_insert(party, 0)
-  fresh = Set.of(received(party).filter(told => told.notice > last))
-  last += fresh.size
-  fresh.map(told => copy "{told.type} {told.lot} {holds.describe(told.failed)}".trim_end()).sorted()
-}
-
 const the_recall = recall("t9", "S1")
 
 const as_suspect = "cenicafe/t9 on S1 (suspect)"
 
 fn vouch(lot: Str) -> Text { passed(lot, ["cenicafe/t9"]) }
 
-fn held(lots: [Str], why: Str = as_suspect) -> List<Text> { lots.map(lot => "hold {lot} {why}") }
-
-fn lifted(lots: [Str]) -> List<Text> { lots.map(lot => "lift {lot}") }
-
 fn holds_of_recall(test: Str = "cenicafe/t9") -> List<Text> {
   (held(["S1"], "{test} on S1") + held(["A", "M", "S2", "S3"], "{test} on S1 (suspect)")).sorted()
 }
 
 test "a recall holds its lot's sources and their other coffee as suspects" with scenarios {
-  after_story((edit story) => {
-    story.step(cenicafe, [the_recall])
-    expect story.news(huila) == holds_of_recall() and story.news(port) == held(["S2"])
+  after_blending_and_sacking((edit session) => {
+    session.step(cenicafe, [the_recall])
+    expect session.news(huila) == holds_of_recall()
+      and session.news(port) == held(["S2"], as_suspect)
     sent = notices_text(huila)
     expect sent.contains(`"lot":"S1","failed":[{"lot":"S1","test":"cenicafe/t9"}],"shipped":0}`)
     expect sent.contains(
@@ -932,98 +872,100 @@ test "a recall holds its lot's sources and their other coffee as suspects" with 
 }
 
 test "a recall follows the movements that are reported after it" with scenarios {
-  before_story((edit story) => {
-    story.step(cenicafe, [the_recall])
-    story.step(huila, story_reports)
+  before_blending_and_sacking((edit session) => {
+    session.step(cenicafe, [the_recall])
+    session.step(huila, blending_and_sacking)
 
-    expect story.news(huila) == ["denied S3"] + holds_of_recall()
-    expect story.news(port) == held(["S2"])
+    expect session.news(huila) == ["denied S3"] + holds_of_recall()
+    expect session.news(port) == held(["S2"], as_suspect)
   })
 }
 
 test "a failure can become a recall, a retest lifts all of it, and it needs no id" with scenarios {
-  after_story((edit story) => {
-    story.step(cenicafe, [failed("t9", "S1")])
-    expect story.news(huila) == held(["S1"], "cenicafe/t9 on S1")
-    story.step(cenicafe, [the_recall])
-    expect story.news(huila) == held(["A", "M", "S2", "S3"])
-    story.step(cenicafe, [passed("S1", ["cenicafe/t9"])])
-    expect story.news(huila) == lifted(["A", "M", "S1", "S2", "S3"])
+  after_blending_and_sacking((edit session) => {
+    session.step(cenicafe, [failed("t9", "S1")])
+    expect session.news(huila) == held(["S1"], "cenicafe/t9 on S1")
+    session.step(cenicafe, [the_recall])
+    expect session.news(huila) == held(["A", "M", "S2", "S3"], as_suspect)
+    session.step(cenicafe, [passed("S1", ["cenicafe/t9"])])
+    expect session.news(huila) == lifted(["A", "M", "S1", "S2", "S3"])
 
-    story.step(cenicafe, [`{"type":"recall","lot":"S1"}`])
-    expect story.news(huila) == holds_of_recall("cenicafe/?1")
+    session.step(cenicafe, [`{"type":"recall","lot":"S1"}`])
+    expect session.news(huila) == holds_of_recall("cenicafe/?1")
     expect notices(cenicafe) == ["1 refused -"]
-    expect story.process.stderr().count("sent a line that can't be read") == 1
+    expect session.process.stderr().count("sent a line that can't be read") == 1
   })
 }
 
 test "what's made from a recalled lot isn't a suspect, and a pass of it lifts nothing"
     with scenarios {
-  after_story((edit story) => {
-    story.step(cenicafe, [the_recall])
-    _ = story.news(huila)
-    story.step(huila, [blend([("S1", 1000), ("Z", 1000)], "N", 2000)])
-    story.step(cenicafe, [vouch("N")])
-    expect story.news(huila) == held(["N"], "cenicafe/t9 on S1")
+  after_blending_and_sacking((edit session) => {
+    session.step(cenicafe, [the_recall])
+    _ = session.news(huila)
+    session.step(huila, [blend([("S1", 1000), ("Z", 1000)], "N", 2000)])
+    session.step(cenicafe, [vouch("N")])
+    expect session.news(huila) == held(["N"], "cenicafe/t9 on S1")
 
-    story.step(huila, [blend([("S1", 1000)], "M", 1000)])
-    expect story.news(huila) == held(["M"], "cenicafe/t9 on S1") + ["refused -"]
+    session.step(huila, [blend([("S1", 1000)], "M", 1000)])
+    expect session.news(huila) == held(["M"], "cenicafe/t9 on S1") + ["refused -"]
     expect ask(huila, "Z", 1) == "cleared"
   })
 }
 
 test "vouching for a purchase frees its other coffee, and for the bulk lot all but the recalled sack"
     with scenarios {
-  after_story((edit story) => {
-    story.step(cenicafe, [the_recall])
-    _ = story.news(huila)
-    story.step(cenicafe, [passed("K")])
-    expect story.news(huila) == []
+  after_blending_and_sacking((edit session) => {
+    session.step(cenicafe, [the_recall])
+    _ = session.news(huila)
+    session.step(cenicafe, [passed("K")])
+    expect session.news(huila) == []
 
     is_a_first = each(false, true)
     if is_a_first {
-      story.step(cenicafe, [vouch("A")])
-      expect story.news(huila) == lifted(["A", "M"])
+      session.step(cenicafe, [vouch("A")])
+      expect session.news(huila) == lifted(["A", "M"])
     }
 
-    story.step(cenicafe, [vouch("K")])
-    expect story.news(huila)
+    session.step(cenicafe, [vouch("K")])
+    expect session.news(huila)
       == (if is_a_first { [] } else { lifted(["A", "M"]) }) + lifted(["S2", "S3"])
     expect ask(huila, "S1", 1) == "held by cenicafe/t9 on S1" and ask(huila, "S2", 1) == "cleared"
   })
 }
 
 test "a refused top-up carries a recall into a sack that's vouched for" with scenarios {
-  after_story((edit story) => {
-    story.step(cenicafe, [the_recall])
-    for party in [huila, port] { _ = story.news(party) }
-    story.step(cenicafe, [vouch("S2")])
-    expect story.news(huila) == lifted(["S2"]) and story.news(port) == lifted(["S2"])
+  after_blending_and_sacking((edit session) => {
+    session.step(cenicafe, [the_recall])
+    for party in [huila, port] { _ = session.news(party) }
+    session.step(cenicafe, [vouch("S2")])
+    expect session.news(huila) == lifted(["S2"]) and session.news(port) == lifted(["S2"])
 
-    story.step(huila, [blend([("A", 1000)], "S2", 1000)])
-    expect story.news(huila) == held(["S2"]) + ["refused -"] and story.news(port) == held(["S2"])
-    story.step(cenicafe, [vouch("A")])
-    expect story.news(huila) == lifted(["A", "M", "S2"]) and story.news(port) == lifted(["S2"])
+    session.step(huila, [blend([("A", 1000)], "S2", 1000)])
+    expect session.news(huila) == held(["S2"], as_suspect) + ["refused -"]
+      and session.news(port) == held(["S2"], as_suspect)
+    session.step(cenicafe, [vouch("A")])
+    expect session.news(huila) == lifted(["A", "M", "S2"]) and session.news(port) == lifted(["S2"])
   })
 }
 
 test "vouching frees nothing that another test covers" with scenarios {
-  after_story((edit story) => {
-    story.step(cenicafe, [the_recall, failed("t10", "B")])
-    expect story.news(port) == held(["S2"]) + held(["S2"], "{as_suspect}, cenicafe/t10 on B")
-    _ = story.news(huila)
-    story.step(cenicafe, [vouch("K")])
-    expect story.news(huila) == held(["S2", "S3"], "cenicafe/t10 on B") + lifted(["A", "M"])
+  after_blending_and_sacking((edit session) => {
+    session.step(cenicafe, [the_recall, failed("t10", "B")])
+    expect session.news(port)
+      == held(["S2"], as_suspect) + held(["S2"], "{as_suspect}, cenicafe/t10 on B")
+    _ = session.news(huila)
+    session.step(cenicafe, [vouch("K")])
+    expect session.news(huila) == held(["S2", "S3"], "cenicafe/t10 on B") + lifted(["A", "M"])
     expect ask(huila, "S1", 1) == "held by cenicafe/t9 on S1, cenicafe/t10 on B"
   })
 }
 
 test "if the bulk lot was vouched for before the recall, no relative is ever held" with scenarios {
-  before_story((edit story) => {
-    story.step(cenicafe, [vouch("K"), the_recall])
-    story.step(huila, story_reports)
-    expect story.news(huila) == ["cleared S3"] + held(["S1"], "cenicafe/t9 on S1")
-    expect story.news(port) == []
+  before_blending_and_sacking((edit session) => {
+    session.step(cenicafe, [vouch("K"), the_recall])
+    session.step(huila, blending_and_sacking)
+    expect session.news(huila) == ["cleared S3"] + held(["S1"], "cenicafe/t9 on S1")
+    expect session.news(port) == []
   })
 }
 
@@ -1038,52 +980,36 @@ test "a pass in an old folder vouches for its lot once the test that it names is
   })
 }
 
-// Runs a scene in which huila has been cleared to ship all of S1 on request 3, and some of S2 on 4.
-fn after_shipping(scene: fn(edit Story)) {
-  with_machine(() => {
-    var story = Story { process: start_quiet_worker(), restarts: each(false, true) }
-    story.step(cenicafe, [passed("A")])
-    story.step(huila, [
-      purchase("A", 100000, id: "1"),
-      split("2", "A", [("S1", 60000), ("S2", 40000)]),
-      ship("3", "S1", 60000),
-      ship("4", "S2", 10000),
-    ])
-    expect story.news(huila) == ["cleared S1", "cleared S2"]
-    scene(edit story)
-  })
-}
-
 test "returned coffee is back in stock though its lot was used up, and can ship again"
     with scenarios {
-  after_shipping((edit story) => {
-    story.step(huila, [send_back("5", "3", 60000)])
-    expect story.news(huila) == []
+  after_shipping_two_sacks((edit session) => {
+    session.step(huila, [send_back("5", "3", 60000)])
+    expect session.news(huila) == []
     expect_books(90000, 10000)
 
-    story.step(huila, [ship("6", "S1", 60000)])
-    expect story.news(huila) == ["cleared S1"]
+    session.step(huila, [ship("6", "S1", 60000)])
+    expect session.news(huila) == ["cleared S1"]
     expect_books(30000, 70000)
   })
 }
 
 test "sacks come back a few at a time, and can be blended" with scenarios {
-  after_shipping((edit story) => {
-    story.step(huila, [send_back("5", "3", 20000), send_back("6", "3", 15000)])
+  after_shipping_two_sacks((edit session) => {
+    session.step(huila, [send_back("5", "3", 20000), send_back("6", "3", 15000)])
     expect traced("S1").has("lot S1: 35000 g in stock, 25000 g shipped")
     expect traced("S1").last() == "total: 65000 g in stock, 35000 g shipped"
     expect ask(huila, "S1", 35001) == "only 35000 g are left"
 
-    story.step(huila, [blend([("S1", 35000), ("S2", 5000)], "M", 40000), ship("7", "M", 40000)])
-    expect story.news(huila) == ["cleared M", "denied S1"]
+    session.step(huila, [blend([("S1", 35000), ("S2", 5000)], "M", 40000), ship("7", "M", 40000)])
+    expect session.news(huila) == ["cleared M", "denied S1"]
   })
 }
 
 test "a later hold and departed leave returned grams out" with scenarios {
-  after_shipping((edit story) => {
-    story.step(huila, [send_back("5", "3", 20000), send_back("6", "4", 10000)])
-    story.step(cenicafe, [failed("t9", "A")])
-    expect story.news(huila) == held(["S1", "S2"], "cenicafe/t9 on A")
+  after_shipping_two_sacks((edit session) => {
+    session.step(huila, [send_back("5", "3", 20000), send_back("6", "4", 10000)])
+    session.step(cenicafe, [failed("t9", "A")])
+    expect session.news(huila) == held(["S1", "S2"], "cenicafe/t9 on A")
     sent = notices_text(huila)
     expect sent.contains(`"lot":"S1","failed":[{"lot":"A","test":"cenicafe/t9"}],"shipped":40000}`)
     expect sent.contains(`"lot":"S2","failed":[{"lot":"A","test":"cenicafe/t9"}],"shipped":0}`)
@@ -1093,27 +1019,27 @@ test "a later hold and departed leave returned grams out" with scenarios {
 }
 
 test "coffee that's returned under a hold stays held until the retest" with scenarios {
-  after_shipping((edit story) => {
-    story.step(cenicafe, [failed("t9", "A")])
-    expect story.news(huila) == held(["S1", "S2"], "cenicafe/t9 on A")
-    story.step(huila, [send_back("5", "3", 60000)])
-    expect story.news(huila) == []
+  after_shipping_two_sacks((edit session) => {
+    session.step(cenicafe, [failed("t9", "A")])
+    expect session.news(huila) == held(["S1", "S2"], "cenicafe/t9 on A")
+    session.step(huila, [send_back("5", "3", 60000)])
+    expect session.news(huila) == []
     expect run_command("departed d").stdout
       == "S2: 10000 g left huila on request 4, and is held by cenicafe/t9 on A\n"
     expect ask(huila, "S1", 60000) == "held by cenicafe/t9 on A"
 
-    story.step(cenicafe, [passed("A", ["cenicafe/t9"])])
-    story.step(huila, [ship("6", "S1", 60000)])
-    expect story.news(huila) == ["cleared S1", "denied S1"] + lifted(["S1", "S2"])
+    session.step(cenicafe, [passed("A", ["cenicafe/t9"])])
+    session.step(huila, [ship("6", "S1", 60000)])
+    expect session.news(huila) == ["cleared S1", "denied S1"] + lifted(["S1", "S2"])
   })
 }
 
 test "a return is refused unless it names a cleared request of its own warehouse" with scenarios {
-  after_shipping((edit story) => {
-    story.step(huila, [ship("5", "S1", 1)])
-    expect story.news(huila) == ["denied S1"]
+  after_shipping_two_sacks((edit session) => {
+    session.step(huila, [ship("5", "S1", 1)])
+    expect session.news(huila) == ["denied S1"]
     for (party, request) in [(huila, "5"), (huila, "1"), (huila, "99"), (cauca, "3")] {
-      story.step(party, [send_back("r{request}", request, 1)])
+      session.step(party, [send_back("r{request}", request, 1)])
       expect last_notice(party) is some(answer)
         and answer.type == "refused"
         and answer.id == "r{request}"
@@ -1121,7 +1047,7 @@ test "a return is refused unless it names a cleared request of its own warehouse
     }
 
     line = send_back("6", "3", 0)
-    story.step(huila, [line])
+    session.step(huila, [line])
     expect last_line(huila).starts_with(`{"type":"refused","notice":7,"line":` + json.quote(line))
     expect_books(30000, 70000)
   })
@@ -1230,7 +1156,7 @@ const nested_failure = `{"type":"failed","id":"t9","lot":"A","result":{"ota":12}
 
 test "a failure with an object or braces inside it holds its coffee, though its line is refused"
     with scenarios {
-  after_shipping((edit story) => {
+  after_shipping_two_sacks((edit session) => {
     other = `{"type":"passed","id":"t2","lot":"B"}`
     plain = "cenicafe/t9 on A"
     (line, why) = each(
@@ -1240,8 +1166,8 @@ test "a failure with an object or braces inside it holds its coffee, though its 
       (copy `{"type":"failed","id":"t9","lot":"A","n":"{x}"},`, plain),
       (copy `{"type":"recall","id":"t9","lot":"S1","result":{"ota":12}},`, as_suspect),
     )
-    story.step(cenicafe, [line])
-    expect story.news(huila) == held(["S1"], why.trim_suffix(" (suspect)")) + held(["S2"], why)
+    session.step(cenicafe, [line])
+    expect session.news(huila) == held(["S1"], why.trim_suffix(" (suspect)")) + held(["S2"], why)
     expect ask(huila, "S2", 30000) == "held by {why}" and notices(cenicafe) == ["1 refused -"]
   })
 }
@@ -1268,26 +1194,26 @@ test "a failure that an earlier version missed in a flawed line counts from the 
 
 test "a failure that overwrites a feed holds its coffee, though it's as long as the old result"
     with scenarios {
-  after_shipping((edit story) => {
+  after_shipping_two_sacks((edit session) => {
     (path, ending) = ("d/labs/sgs/reports.jsonl", each("\n\n", "\n\n\n"))
     write_file(path, `{"type":"passed","id":"t2","lot":"B"}` + ending)
     wait(2s)
     if each(false, true) { write_file(path, "") }
     write_file(path, `{"type":"failed","id":"t9","lot":"A"}` + ending)
     wait(2s)
-    expect story.news(huila) == held(["S1", "S2"], "sgs/t9 on A")
+    expect session.news(huila) == held(["S1", "S2"], "sgs/t9 on A")
     expect ask(huila, "S2", 30000) == "held by sgs/t9 on A"
   })
 }
 
 test "a return with no line feed counts, and what's appended to it is read as the next line"
     with scenarios {
-  after_shipping((edit story) => {
+  after_shipping_two_sacks((edit session) => {
     is_sound = each(true, false)
     append(huila, send_back("8", "3", 20000))
     if each(true, false) {
       wait(2s)
-      if story.restarts { story.process = restart(story.process) }
+      if session.restarts { session.process = restart(session.process) }
     }
 
     send(huila, [if is_sound { send_back("9", "3", 5000) } else { `{"type":"ret` }])
@@ -1301,7 +1227,7 @@ test "a return with no line feed counts, and what's appended to it is read as th
         expect last_notice(huila)?.line == `{"type":"ret`
       }
 
-      story.process = restart(story.process)
+      session.process = restart(session.process)
       wait(2s)
     }
   })
@@ -1324,37 +1250,37 @@ test "reports that ran together stay refused if an earlier version refused their
 test "a return that was written before the retest stops the clearance that a hold kept back"
     with scenarios {
   set_time_limit(120s)
-  after_shipping((edit story) => {
+  after_shipping_two_sacks((edit session) => {
     block_notices(huila)
     send(huila, [ship("5", "S2", 30000)])
     send(cenicafe, [failed("t9", "A")])
     unblock_notices(huila)
     wait(2s)
-    expect story.news(huila) == held(["S1", "S2"], "cenicafe/t9 on A")
-    if story.restarts {
-      stop(story.process)
+    expect session.news(huila) == held(["S1", "S2"], "cenicafe/t9 on A")
+    if session.restarts {
+      stop(session.process)
       report(huila, List.filled_by(5000, n => purchase("P{n}", 1)))
     }
 
     is_returned = each(true, false)
     if is_returned { report(huila, [send_back("8", "5", 30000)]) }
     report(cenicafe, [passed("A", ["cenicafe/t9"])])
-    if story.restarts { _ = start_quiet_worker() }
+    if session.restarts { _ = start_quiet_worker() }
     wait(3s)
     expect notices(huila).filter(notice => not notice.contains("hold")).join(", ")
       == "6 lift S2, 7 lift S1" + if is_returned { "" } else { ", 3 cleared S2" }
 
-    (extra, back) = (if story.restarts { 5000 } else { 0 }, if is_returned { 30000 } else { 0 })
+    (extra, back) = (if session.restarts { 5000 } else { 0 }, if is_returned { 30000 } else { 0 })
     expect status_lines("bought ")
       == ["{100000 + extra} g = {extra + back} g in stock + {100000 - back} g shipped + 0 g lost"]
   })
 }
 
 test "a return waits for the request that it names, and then stops its clearance" with scenarios {
-  after_shipping((edit story) => {
+  after_shipping_two_sacks((edit session) => {
     id = each("3", "5")
     send(huila, [ship(id, "S2", 30000), send_back("8", id, 30000)])
-    if story.restarts { _ = restart(story.process) }
+    if session.restarts { _ = restart(session.process) }
     wait(2s)
     expect notices(huila)[2..] == []
     expect traced("S1")[1..3]
@@ -1363,7 +1289,7 @@ test "a return waits for the request that it names, and then stops its clearance
 }
 
 test "a return that waited is refused if its request is denied" with scenarios {
-  after_shipping((edit _story) => {
+  after_shipping_two_sacks((edit _session) => {
     send(huila, [ship("5", "S2", 40000), send_back("8", "5", 30000)])
     expect notices_text(huila).lines()[2..] == [
       `{"type":"denied","notice":3,"id":"5","lot":"S2","why":"only 30000 g are left"}`,
