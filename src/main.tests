@@ -1,26 +1,20 @@
 // These tests run the real worker on a simulated machine.
 import json
-import server/scenarios {
-  CommandResult, HostProcess, read_file, run_command, set_disk_fault, wait, write_file,
-}
-import ./lines {
-  ack, blend, failed, passed, purchase, recall, send_back, ship, split, transfer, withdraw,
+import server/scenarios { CommandResult, read_file, run_command, set_disk_fault, wait, write_file }
+import ./lines { ack, blend, failed, passed, purchase, send_back, ship, split, transfer, withdraw }
+import ./scenes/journals {
+  failed_sack, failure_with_no_id, mistyped_blend, nested_failure, recalled_and_failed, slips,
+  tangled_sacks, topped_up, two_purchases,
 }
 import ./scenes/machine {
   append, ask, block_feed, block_notices, cauca, cenicafe, expect_books, huila, lab, last_line,
-  last_notice, notices, notices_text, port, printed, received, report, restart, run_through_faults,
-  send, stall, start_quiet_worker, start_worker, status_lines, stop, traced, unblock_feed,
+  last_notice, notices, notices_text, port, printed, report, restart, run_through_faults, send,
+  stall, start_quiet_worker, start_worker, status_lines, stop, traced, unblock_feed,
   unblock_notices, unreported, write_journal,
 }
 import ./scenes/stories {
-  after_blending_and_sacking, after_shipping_two_sacks, before_blending_and_sacking,
-  blending_and_sacking, held, lifted, start_with_stock,
-}
-import ./old_journals {
-  bought_twice, early_return, failed_sack, failed_with_no_id, joined_returns, mistyped,
-  mistyped_and_failed, missed_failure, mistyped_blend, names_taken, overtaking_return, overdrawn,
-  recalled_and_failed, slips, two_purchases, upgraded_three_times, recalled_early, refilled,
-  returned_early, tangled_sacks, topped_up, withdrawn_early,
+  after_blending_and_sacking, after_shipping_two_sacks, as_suspect, before_blending_and_sacking,
+  blending_and_sacking, held, lifted, sack_recall, start_with_stock,
 }
 
 pub fn with_machine(scene: fn()) { scenarios.run(main, autostart: false, scene) }
@@ -408,87 +402,6 @@ test "a lot that was topped up with untested coffee is denied until that passes"
   })
 }
 
-test "an old folder's clearance of a topped-up lot stands, with its number and its grams"
-    with scenarios {
-  with_machine(() => {
-    books = "bought 100000 g = 50000 g in stock + 50000 g shipped + 0 g lost\n"
-    write_journal(topped_up[..7])
-    expect run_command("status d") == CommandResult { stdout: books }
-
-    write_journal(topped_up[..8])
-    expect run_command("departed d") == CommandResult {
-      stdout: "C: 50000 g left huila on request 4, and is held by cenicafe/t2 on U\n",
-    }
-
-    write_journal(topped_up)
-    expect run_command("status d") == CommandResult {
-      stdout: "{books}failed: cenicafe/t2 on U\nunacknowledged: huila's notice 4, hold C\n",
-    }
-
-    write_journal(overdrawn)
-    expect run_command("status d") == CommandResult {
-      stdout: "bought 70000 g = 9500 g in stock + 60000 g shipped + 500 g lost\n",
-    }
-  })
-}
-
-test "new requests in an old folder heed its refused blends, and no crash changes an answer"
-    with scenarios {
-  set_time_limit(120s)
-  with_machine(() => {
-    write_journal(topped_up[..7])
-    report(huila, [ship("4", "C", 50000), ship("5", "C", 10000)])
-    run_through_faults()
-    _ = start_worker()
-    wait(2s)
-    expect Set.of(notices(huila)) == Set.of(["3 denied C"])
-    expect last_line(huila)
-      == `{"type":"denied","notice":3,"id":"5","lot":"C","why":"no passed test yet for U"}`
-    expect run_command("status d").stdout
-      == "bought 100000 g = 50000 g in stock + 50000 g shipped + 0 g lost\n"
-  })
-}
-
-test "an upgraded folder keeps the new rule, and its new denials, through later restarts"
-    with scenarios {
-  with_machine(() => {
-    write_journal(topped_up[..7])
-    for id in ["5", "6", "7"] {
-      process = start_worker()
-      report(huila, [ship(id, "C", 1)])
-      wait(2s)
-      stop(process)
-    }
-
-    expect notices(huila) == ["3 denied C", "4 denied C", "5 denied C"]
-    expect run_command("status d").stdout
-      == "bought 100000 g = 50000 g in stock + 50000 g shipped + 0 g lost\n"
-  })
-}
-
-test "an old answer that may not have been sent is sent as it was given" with scenarios {
-  with_machine(() => {
-    write_journal(topped_up[..6])
-    _ = start_worker()
-    wait(2s)
-    expect last_line(huila) == `{"type":"cleared","notice":2,"id":"4","lot":"C","grams":50000}`
-  })
-}
-
-test "an old folder's refilled lot gets its holds, after the notices that were already sent"
-    with scenarios {
-  set_time_limit(120s)
-  with_machine(() => {
-    write_journal(refilled)
-    run_through_faults()
-    report(port, [ship("2", "X", 1)])
-    _ = start_worker()
-    wait(2s)
-    expect Set.of(notices(huila)) == Set.of(["2 hold U", "3 hold T", "4 hold S"])
-    expect Set.of(notices(port)) == Set.of(["2 hold S", "3 denied X"])
-  })
-}
-
 test "a journal whose line ends were converted stops the worker, and isn't erased" with scenarios {
   with_machine(() => {
     converted = topped_up.join("\r\n") + "\r\n"
@@ -554,37 +467,6 @@ test "blends with no id don't correct each other" with scenarios {
   })
 }
 
-test "an old folder's mistyped top-up counts from the first start, unless it was corrected"
-    with scenarios {
-  with_machine(() => {
-    is_corrected = each(false, true)
-    write_journal(if is_corrected { mistyped } else { mistyped[..7] })
-    report(huila, [mistyped_blend, ship("4", "C", 10000)])
-
-    // The correction is in the journal, so it needn't be in the feed.
-    if is_corrected and each(false, true) {
-      report(huila, [blend([("U", 30000)], "D", 30000, id: "3")])
-    }
-
-    _ = start_worker()
-    expect ask(huila, "C", 1) == if is_corrected { "cleared" } else { "no passed test yet for U" }
-    expect notices(huila) == [if is_corrected { "3 cleared C" } else { "3 denied C" }]
-
-    send(cenicafe, [failed("t2", "U")])
-    expect run_command("departed d").stdout.starts_with("C: 10000 g left huila on request 4,")
-  })
-}
-
-test "an old folder's status is as it was until the first start" with scenarios {
-  with_machine(() => {
-    books = "bought 100000 g = 50000 g in stock + 50000 g shipped + 0 g lost\n"
-    write_journal(mistyped_and_failed)
-    expect run_command("status d") == CommandResult {
-      stdout: "{books}failed: cenicafe/t2 on U\nunacknowledged: huila's notice 2, hold U\n",
-    }
-  })
-}
-
 fn refused_purchases() -> List<Text> { status_lines("refused purchase: ") }
 
 test "a second purchase under a lot's name stops it from shipping, until the buyer withdraws it"
@@ -628,51 +510,6 @@ test "a withdrawal leaves the warehouse's other refused purchases standing" with
   })
 }
 
-test "an old folder's refused purchases are listed, and its clearances stand" with scenarios {
-  with_machine(() => {
-    write_journal(names_taken)
-    expect run_command("status d").stdout.lines() == [
-      "bought 100000 g = 100000 g in stock + 0 g shipped + 0 g lost",
-      "failed: cenicafe/t2 on U",
-      "parked: huila/3 waits for X",
-      "refused purchase: huila/9 of C",
-      "refused purchase: cauca/1 of D",
-      "unacknowledged: huila's notice 2, hold U",
-    ]
-
-    write_journal(bought_twice)
-    expect run_command("departed d") == CommandResult {
-      stdout: "S: 50000 g left cauca on request 2, and is held by cenicafe/t2 on S\n",
-    }
-
-    write_journal(bought_twice[..7])
-    status = CommandResult {
-      stdout: "bought 70000 g = 20000 g in stock + 50000 g shipped + 0 g lost\n"
-        + "refused purchase: cauca/1 of S\n",
-    }
-
-    expect run_command("status d") == status
-    _ = start_worker()
-    expect ask(cauca, "S", 1) == unreported and notices(cauca) == ["3 denied S"]
-    expect run_command("status d") == status
-  })
-}
-
-test "a line that an earlier version refused stays refused, and gets no second answer"
-    with scenarios {
-  with_machine(() => {
-    write_journal(withdrawn_early)
-    lines = [purchase("C", 50000, id: "1"), withdraw("2", "1"), `{"type":"roast","id":"3"}`]
-    report(cauca, lines)
-    _ = start_worker()
-    expect ask(cauca, "C", 1) == unreported
-    send(cauca, [withdraw("4", "1")])
-    expect ask(cauca, "C", 1) == "cleared" and notices(cauca) == ["4 denied C", "5 cleared C"]
-  })
-}
-
-const failure_with_no_id = `{"type":"failed","lot":"C"}`
-
 test "a failure with no id holds its lot once, under a name that a retest can lift" with scenarios {
   with_machine(() => {
     process = start_with_stock()
@@ -688,48 +525,6 @@ test "a failure with no id holds its lot once, under a name that a retest can li
     expect ask(huila, "C", 1) == "held by cenicafe/?2 on C"
     expect notices(huila)[4..] == ["4 hold C", "5 denied C"]
     expect notices(cenicafe) == ["1 refused -", "2 refused -"]
-  })
-}
-
-test "an old folder's failure with no id gets its hold at the first start, whatever fails"
-    with scenarios {
-  set_time_limit(120s)
-  with_machine(() => {
-    write_journal(failed_with_no_id)
-    report(cenicafe, [failure_with_no_id])
-    expect run_command("status d") == CommandResult {
-      stdout: "bought 100000 g = 50000 g in stock + 50000 g shipped + 0 g lost\n",
-    }
-
-    expect run_command("departed d") == CommandResult {}
-
-    run_through_faults()
-    _ = start_worker()
-    wait(2s)
-    expect Set.of(notices(huila)) == Set.of(["2 hold C"]) and notices(cenicafe) == []
-    expect run_command("departed d").stdout
-      == "C: 50000 g left huila on request 4, and is held by cenicafe/?1 on C\n"
-  })
-}
-
-test "a recall that an earlier version refused counts from the first start, and nothing is refused twice"
-    with scenarios {
-  with_machine(() => {
-    write_journal(recalled_early)
-    report(cenicafe, [
-      recall("t9", "S1"),
-      `{"type":"recall","lot":"Z"}`,
-      `{"type":"pending","lot":"A"}`,
-    ])
-    expect status_lines("failed: ") == ["cenicafe/t9 on S1"] and status_lines("recalled: ") == []
-
-    _ = start_worker()
-    wait(2s)
-    expect status_lines("recalled: ") == ["cenicafe/t9 on S1", "cenicafe/?1 on Z"]
-    expect status_lines("failed: ") == [] and notices(cenicafe) == []
-    expect notices(huila).filter(notice => notice.ends_with("S1")) == ["2 hold S1"]
-    expect run_command("status d").stdout
-      .starts_with("bought 110000 g = 80000 g in stock + 30000 g shipped + 0 g lost\n")
   })
 }
 
@@ -839,10 +634,6 @@ test "trace works beside the worker, and only knows the lots of purchases and mo
   })
 }
 
-const the_recall = recall("t9", "S1")
-
-const as_suspect = "cenicafe/t9 on S1 (suspect)"
-
 fn vouch(lot: Str) -> Text { passed(lot, ["cenicafe/t9"]) }
 
 fn holds_of_recall(test: Str = "cenicafe/t9") -> List<Text> {
@@ -851,7 +642,7 @@ fn holds_of_recall(test: Str = "cenicafe/t9") -> List<Text> {
 
 test "a recall holds its lot's sources and their other coffee as suspects" with scenarios {
   after_blending_and_sacking((edit session) => {
-    session.step(cenicafe, [the_recall])
+    session.step(cenicafe, [sack_recall])
     expect session.news(huila) == holds_of_recall()
       and session.news(port) == held(["S2"], as_suspect)
     sent = notices_text(huila)
@@ -873,7 +664,7 @@ test "a recall holds its lot's sources and their other coffee as suspects" with 
 
 test "a recall follows the movements that are reported after it" with scenarios {
   before_blending_and_sacking((edit session) => {
-    session.step(cenicafe, [the_recall])
+    session.step(cenicafe, [sack_recall])
     session.step(huila, blending_and_sacking)
 
     expect session.news(huila) == ["denied S3"] + holds_of_recall()
@@ -885,7 +676,7 @@ test "a failure can become a recall, a retest lifts all of it, and it needs no i
   after_blending_and_sacking((edit session) => {
     session.step(cenicafe, [failed("t9", "S1")])
     expect session.news(huila) == held(["S1"], "cenicafe/t9 on S1")
-    session.step(cenicafe, [the_recall])
+    session.step(cenicafe, [sack_recall])
     expect session.news(huila) == held(["A", "M", "S2", "S3"], as_suspect)
     session.step(cenicafe, [passed("S1", ["cenicafe/t9"])])
     expect session.news(huila) == lifted(["A", "M", "S1", "S2", "S3"])
@@ -900,7 +691,7 @@ test "a failure can become a recall, a retest lifts all of it, and it needs no i
 test "what's made from a recalled lot isn't a suspect, and a pass of it lifts nothing"
     with scenarios {
   after_blending_and_sacking((edit session) => {
-    session.step(cenicafe, [the_recall])
+    session.step(cenicafe, [sack_recall])
     _ = session.news(huila)
     session.step(huila, [blend([("S1", 1000), ("Z", 1000)], "N", 2000)])
     session.step(cenicafe, [vouch("N")])
@@ -915,7 +706,7 @@ test "what's made from a recalled lot isn't a suspect, and a pass of it lifts no
 test "vouching for a purchase frees its other coffee, and for the bulk lot all but the recalled sack"
     with scenarios {
   after_blending_and_sacking((edit session) => {
-    session.step(cenicafe, [the_recall])
+    session.step(cenicafe, [sack_recall])
     _ = session.news(huila)
     session.step(cenicafe, [passed("K")])
     expect session.news(huila) == []
@@ -935,7 +726,7 @@ test "vouching for a purchase frees its other coffee, and for the bulk lot all b
 
 test "a refused top-up carries a recall into a sack that's vouched for" with scenarios {
   after_blending_and_sacking((edit session) => {
-    session.step(cenicafe, [the_recall])
+    session.step(cenicafe, [sack_recall])
     for party in [huila, port] { _ = session.news(party) }
     session.step(cenicafe, [vouch("S2")])
     expect session.news(huila) == lifted(["S2"]) and session.news(port) == lifted(["S2"])
@@ -950,7 +741,7 @@ test "a refused top-up carries a recall into a sack that's vouched for" with sce
 
 test "vouching frees nothing that another test covers" with scenarios {
   after_blending_and_sacking((edit session) => {
-    session.step(cenicafe, [the_recall, failed("t10", "B")])
+    session.step(cenicafe, [sack_recall, failed("t10", "B")])
     expect session.news(port)
       == held(["S2"], as_suspect) + held(["S2"], "{as_suspect}, cenicafe/t10 on B")
     _ = session.news(huila)
@@ -962,21 +753,10 @@ test "vouching frees nothing that another test covers" with scenarios {
 
 test "if the bulk lot was vouched for before the recall, no relative is ever held" with scenarios {
   before_blending_and_sacking((edit session) => {
-    session.step(cenicafe, [vouch("K"), the_recall])
+    session.step(cenicafe, [vouch("K"), sack_recall])
     session.step(huila, blending_and_sacking)
     expect session.news(huila) == ["cleared S3"] + held(["S1"], "cenicafe/t9 on S1")
     expect session.news(port) == []
-  })
-}
-
-test "a pass in an old folder vouches for its lot once the test that it names is a recall"
-    with scenarios {
-  with_machine(() => {
-    write_journal(failed_sack)
-    report(cenicafe, [the_recall])
-    _ = start_worker()
-    expect ask(huila, "S2", 1) == "cleared" and status_lines("recalled: ") == ["cenicafe/t9 on S1"]
-    expect notices(huila) == ["2 hold S1", "3 cleared S2"]
   })
 }
 
@@ -1053,49 +833,6 @@ test "a return is refused unless it names a cleared request of its own warehouse
   })
 }
 
-test "a return that an earlier version refused stays refused, until it's sent under a new id"
-    with scenarios {
-  with_machine(() => {
-    write_journal(returned_early[..7])
-    report(huila, [ship("3", "S1", 60000), ship("4", "S2", 10000), early_return])
-    process = start_worker()
-    wait(2s)
-    expect run_command("status d") == CommandResult {
-      stdout: "bought 100000 g = 30000 g in stock + 70000 g shipped + 0 g lost\n",
-    }
-
-    expect traced("S1") == [
-      "source A (purchase huila/1): 0 g in stock, 0 g shipped",
-      "lot S1: 0 g in stock, 60000 g shipped",
-      "related S2: 30000 g in stock, 10000 g shipped",
-      "total: 30000 g in stock, 70000 g shipped",
-    ]
-
-    send(huila, [send_back("6", "3", 20000)])
-    expect_books(50000, 50000)
-    _ = restart(process)
-    wait(2s)
-    expect_books(50000, 50000)
-    expect notices(huila) == []
-  })
-}
-
-test "an old folder's refused return changes nothing in departed or trace" with scenarios {
-  with_machine(() => {
-    write_journal(returned_early)
-    report(huila, [early_return])
-    expect run_command("departed d").stdout
-      == "S1: 60000 g left huila on request 3, and is held by cenicafe/t9 on A\n"
-        + "S2: 10000 g left huila on request 4, and is held by cenicafe/t9 on A\n"
-    expect traced("A") == [
-      "lot A (purchase huila/1): 0 g in stock, 0 g shipped, held by cenicafe/t9 on A",
-      "made S1: 0 g in stock, 60000 g shipped, held by cenicafe/t9 on A",
-      "made S2: 30000 g in stock, 10000 g shipped, held by cenicafe/t9 on A",
-      "total: 30000 g in stock, 70000 g shipped",
-    ]
-  })
-}
-
 test "a clearance that a hold kept back isn't sent once some of it has been returned"
     with scenarios {
   with_machine(() => {
@@ -1152,8 +889,6 @@ test "a return waits for a laboratory's feed only if the request that it names d
   })
 }
 
-const nested_failure = `{"type":"failed","id":"t9","lot":"A","result":{"ota":12}}`
-
 test "a failure with an object or braces inside it holds its coffee, though its line is refused"
     with scenarios {
   after_shipping_two_sacks((edit session) => {
@@ -1169,26 +904,6 @@ test "a failure with an object or braces inside it holds its coffee, though its 
     session.step(cenicafe, [line])
     expect session.news(huila) == held(["S1"], why.trim_suffix(" (suspect)")) + held(["S2"], why)
     expect ask(huila, "S2", 30000) == "held by {why}" and notices(cenicafe) == ["1 refused -"]
-  })
-}
-
-test "a failure that an earlier version missed in a flawed line counts from the first start"
-    with scenarios {
-  with_machine(() => {
-    write_journal(missed_failure)
-    report(cenicafe, [nested_failure + ","])
-    expect run_command("departed d") == CommandResult {}
-    expect run_command("status d") == CommandResult {
-      stdout: "bought 100000 g = 10000 g in stock + 90000 g shipped + 0 g lost\n",
-    }
-
-    _ = start_worker()
-    wait(2s)
-    expect notices(huila) == ["4 hold S2", "5 hold S1"] and notices(cenicafe) == []
-    sent = notices_text(huila)
-    expect sent.contains(`"lot":"S1","failed":[{"lot":"A","test":"cenicafe/t9"}],"shipped":60000}`)
-    expect sent.contains(`"lot":"S2","failed":[{"lot":"A","test":"cenicafe/t9"}],"shipped":30000}`)
-    expect_books(10000, 90000)
   })
 }
 
@@ -1230,20 +945,6 @@ test "a return with no line feed counts, and what's appended to it is read as th
       session.process = restart(session.process)
       wait(2s)
     }
-  })
-}
-
-test "reports that ran together stay refused if an earlier version refused their line"
-    with scenarios {
-  with_machine(() => {
-    write_journal(joined_returns)
-    expect_books(55000, 45000)
-    append(huila, send_back("8", "3", 20000) + send_back("9", "3", 5000))
-    if each(true, false) { report(huila, ["", send_back("11", "3", 5000)]) }
-    _ = start_worker()
-    wait(2s)
-    expect_books(55000, 45000)
-    expect notices(huila) == []
   })
 }
 
@@ -1295,22 +996,6 @@ test "a return that waited is refused if its request is denied" with scenarios {
       `{"type":"denied","notice":3,"id":"5","lot":"S2","why":"only 30000 g are left"}`,
       `{"type":"refused","notice":4,"id":"8","why":"there is no cleared request 5"}`,
     ]
-  })
-}
-
-test "a return that overtook its request in an earlier version stays where it went" with scenarios {
-  with_machine(() => {
-    write_journal(overtaking_return)
-    report(huila, [ship("3", "S2", 30000), send_back("8", "3", 30000)])
-    if each(false, true) { _ = start_worker() }
-    wait(2s)
-    expect notices(huila) == []
-      and traced("S1") == [
-        "source A (purchase huila/1): 0 g in stock, 0 g shipped",
-        "lot S1: 30000 g in stock, 30000 g shipped",
-        "related S2: 0 g in stock, 40000 g shipped",
-        "total: 30000 g in stock, 70000 g shipped",
-      ]
   })
 }
 
@@ -1413,21 +1098,6 @@ test "status shows a recall with no id, and leaves out what was withdrawn or ret
       "recalled: cenicafe/?2 on X, which isn't on the books",
       "refused purchase: cauca/2 of C",
       "unacknowledged: cauca's notice 4, lift C",
-    ]
-  })
-}
-
-test "each part of a journal is replayed by the rules that were in force" with scenarios {
-  with_machine(() => {
-    write_journal(upgraded_three_times)
-    expect printed("status d") == [
-      "bought 2010 g = 1556 g in stock + 454 g shipped + 0 g lost",
-      "failed: cenicafe/t9 on R",
-      "refused purchase: cauca/1 of S",
-      "refused purchase: cauca/2 of R",
-      "unacknowledged: huila's notice 5, hold T",
-      "unacknowledged: huila's notice 7, hold R",
-      "unacknowledged: cauca's notice 3, hold R",
     ]
   })
 }

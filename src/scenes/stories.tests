@@ -1,7 +1,7 @@
 // The beginnings that several tests share, and a way to follow what happens next.
 import server/scenarios { HostProcess }
 import ../holds
-import ../lines { blend, passed, purchase, ship, split }
+import ../lines { blend, passed, purchase, recall, ship, split }
 import ../main { with_machine }
 import ./machine { cenicafe, huila, received, restart, send, start_quiet_worker }
 
@@ -57,6 +57,10 @@ pub const blending_and_sacking: List<Text> = [
   blend([("A", 5000), ("Z", 5000)], "M", 10000, id: "6"),
   ship("7", "S3", 30000),
 ]
+
+// A recall of the first sack, and how a hold on one of its relatives lists that.
+pub const sack_recall = recall("t9", "S1")
+pub const as_suspect = "cenicafe/t9 on S1 (suspect)"
 
 // Runs a scene in which A, B and Z have passed, and huila has reported nothing yet.
 pub fn before_blending_and_sacking(scene: fn(edit Session)) {

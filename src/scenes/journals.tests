@@ -102,7 +102,9 @@ pub const withdrawn_early: List<Text> = [
   `ad3237ef {"entries":[{"sent":[{"role":"warehouse","name":"cauca"},[2,3]]}]}`,
 ]
 
-// C is cleared after a failure with no id.
+pub const failure_with_no_id = `{"type":"failed","lot":"C"}`
+
+// C is cleared after that failure.
 pub const failed_with_no_id: List<Text> = [
   `d6c062af {"entries":[{"tracing":"booked_and_refused"},"heed_refills"]}`,
   `d72671de {"entries":[{"report":{"lab":["cenicafe",{"type":"passed","id":"t1","lot":"C","retest_of":[]}]}}]}`,
@@ -178,7 +180,9 @@ const shipped: List<Text> = [
   `387e07f7 {"entries":[{"sent":[{"role":"warehouse","name":"huila"},[1,2]]}]}`,
 ]
 
-// A failure in a flawed line is only refused, and 20000 g more of S2 are cleared.
+pub const nested_failure = `{"type":"failed","id":"t9","lot":"A","result":{"ota":12}}`
+
+// That failure, with a comma after it, is only refused, and 20000 g more of S2 are cleared.
 pub const missed_failure: List<Text> = shipped + [
   `c411192a {"entries":[{"report":{"unreadable":[{"role":"lab","name":"cenicafe"},{"line":"{\"type\":\"failed\",\"id\":\"t9\",\"lot\":\"A\",\"result\":{\"ota\":12}},","why":"must be JSON, but has a syntax error at byte 57"}]}}]}`,
   `bb1ebbdd {"entries":[{"sent":[{"role":"lab","name":"cenicafe"},[1]]}]}`,
