@@ -1,4 +1,5 @@
-// These tests run the real worker on a simulated machine.
+// These tests run the real worker on a simulated machine. Those of starts and crashes are here, and
+// the rest are in scenes/, by subject.
 import server/scenarios { CommandResult, read_file, run_command, wait, write_file }
 import ./lines { failed, passed, purchase, ship }
 import ./scenes/journals { topped_up }
