@@ -1,40 +1,22 @@
 #!/usr/bin/env python3
 # A silo is topped up and shipped from again and again, across many warehouses, and then the first
 # purchase fails. The movements are written newest first, so they all have to be parked.
-import json, os, subprocess, sys, time
+import sys
+from harness import Folder
 
 ROUNDS = int(sys.argv[1]) if len(sys.argv) > 1 else 25_000
-WAREHOUSES = [f"warehouses/w{n}" for n in range(100)]
-PROGRAM = os.environ["PROGRAM"]
-
-
-def report(party, reports):
-    os.makedirs(f"d/{party}", exist_ok=True)
-    with open(f"d/{party}/reports.jsonl", "a") as feed:
-        feed.writelines(json.dumps(each) + "\n" for each in reports)
+WAREHOUSES = [f"w{n}" for n in range(100)]
+folder = Folder(seconds=120)
 
 
 def report_rounds(make):
-    for first, party in enumerate(WAREHOUSES):
+    for first, warehouse in enumerate(WAREHOUSES):
         rounds = reversed(range(first, ROUNDS, len(WAREHOUSES)))
-        report(party, (each for n in rounds for each in make(n)))
+        folder.report(f"warehouses/{warehouse}", (each for n in rounds for each in make(n)))
 
 
 def count_notices(kind):
-    paths = [f"d/{party}/notices.jsonl" for party in WAREHOUSES]
-    return sum(open(path).read().count(f'"type":"{kind}"') for path in paths if os.path.exists(path))
-
-
-def run(command):
-    return subprocess.run([PROGRAM, command, "d"], capture_output=True, text=True).stdout
-
-
-def wait_for(what, test):
-    began = time.time()
-    while not test():
-        assert worker.poll() is None and time.time() < began + 120, what
-        time.sleep(0.2)
-    print(f"{what}: {time.time() - began:.1f} s", flush=True)
+    return sum(folder.count(warehouse, kind) for warehouse in WAREHOUSES)
 
 
 def top_up(n):
@@ -62,49 +44,45 @@ def cure(n):
 
 
 report_rounds(top_up)
-report("labs/lab", ({"type": "passed", "id": f"t{n}", "lot": f"P{n}"} for n in range(ROUNDS)))
-worker = subprocess.Popen([PROGRAM, "run", "d", "--repeat", "1h"])
-try:
+folder.report("labs/lab", ({"type": "passed", "id": f"t{n}", "lot": f"P{n}"} for n in range(ROUNDS)))
+with folder:
     books = f"bought {1000 * ROUNDS} g = {990 * ROUNDS} g in stock + 0 g shipped + {10 * ROUNDS} g lost\n"
-    wait_for("booked", lambda: run("status") == books)
+    folder.wait_for("booked", lambda: folder.has("journal") and folder.run("status") == books)
 
     report_rounds(lambda n: [{"type": "ship", "id": f"s{n}", "lot": f"S{n}", "grams": 400}])
-    wait_for("cleared", lambda: count_notices("cleared") == ROUNDS)
+    folder.wait_for("cleared", lambda: count_notices("cleared") == ROUNDS)
 
     # Each silo but the last is known to two warehouses, the one that filled it and the next.
-    report("labs/lab", [{"type": "failed", "id": "late", "lot": "P0"}])
-    wait_for("held", lambda: count_notices("hold") == 2 * ROUNDS - 1)
-    assert len(run("departed").splitlines()) == ROUNDS
+    folder.report("labs/lab", [{"type": "failed", "id": "late", "lot": "P0"}])
+    folder.wait_for("held", lambda: count_notices("hold") == 2 * ROUNDS - 1)
+    assert len(folder.run("departed").splitlines()) == ROUNDS
 
-    report("labs/lab", [{"type": "passed", "id": "again", "lot": "P0", "retest_of": ["lab/late"]}])
-    wait_for("lifted", lambda: count_notices("lift") == 2 * ROUNDS - 1)
-    assert run("departed") == ""
+    folder.report("labs/lab", [{"type": "passed", "id": "again", "lot": "P0", "retest_of": ["lab/late"]}])
+    folder.wait_for("lifted", lambda: count_notices("lift") == 2 * ROUNDS - 1)
+    assert folder.run("departed") == ""
 
     # An untested delivery is tipped into every silo, so the last waits for them all to pass.
     report_rounds(tip_in)
-    wait_for("refused", lambda: count_notices("refused") == ROUNDS)
-    report(WAREHOUSES[0], [{"type": "ship", "id": "early", "lot": f"S{ROUNDS - 1}", "grams": 1}])
-    wait_for("denied", lambda: count_notices("denied") == 1)
+    folder.wait_for("refused", lambda: count_notices("refused") == ROUNDS)
+    folder.report("warehouses/w0", [{"type": "ship", "id": "early", "lot": f"S{ROUNDS - 1}", "grams": 1}])
+    folder.wait_for("denied", lambda: count_notices("denied") == 1)
 
-    report("labs/lab", ({"type": "passed", "id": f"u{n}", "lot": f"U{n}"} for n in range(ROUNDS)))
+    folder.report("labs/lab", ({"type": "passed", "id": f"u{n}", "lot": f"U{n}"} for n in range(ROUNDS)))
     report_rounds(lambda n: [{"type": "ship", "id": f"z{n}", "lot": f"S{n}", "grams": 1}])
-    wait_for("cleared again", lambda: count_notices("cleared") == 2 * ROUNDS)
+    folder.wait_for("cleared again", lambda: count_notices("cleared") == 2 * ROUNDS)
 
     # Every silo gets a mistyped top-up and a second purchase, which are then corrected and withdrawn.
     report_rounds(doubt)
-    wait_for("refused again", lambda: count_notices("refused") == 3 * ROUNDS)
-    assert run("status").count("refused purchase") == ROUNDS
-    report(WAREHOUSES[0], [{"type": "ship", "id": "doubted", "lot": f"S{ROUNDS - 1}", "grams": 1}])
-    wait_for("denied again", lambda: count_notices("denied") == 2)
+    folder.wait_for("refused again", lambda: count_notices("refused") == 3 * ROUNDS)
+    assert folder.run("status").count("refused purchase") == ROUNDS
+    folder.report("warehouses/w0", [{"type": "ship", "id": "doubted", "lot": f"S{ROUNDS - 1}", "grams": 1}])
+    folder.wait_for("denied again", lambda: count_notices("denied") == 2)
 
     report_rounds(cure)
-    wait_for("withdrawn", lambda: "refused purchase" not in run("status"))
+    folder.wait_for("withdrawn", lambda: "refused purchase" not in folder.run("status"))
     report_rounds(lambda n: [{"type": "ship", "id": f"y{n}", "lot": f"S{n}", "grams": 1}])
-    wait_for("cured", lambda: count_notices("cleared") == 3 * ROUNDS)
+    folder.wait_for("cured", lambda: count_notices("cleared") == 3 * ROUNDS)
 
     # The first warehouse has asked for the last silo, so now two know of that one as well.
-    report("labs/lab", [{"type": "failed", "lot": "P0"}])
-    wait_for("held again", lambda: count_notices("hold") == 4 * ROUNDS - 1)
-finally:
-    worker.kill()
-    worker.wait()
+    folder.report("labs/lab", [{"type": "failed", "lot": "P0"}])
+    folder.wait_for("held again", lambda: count_notices("hold") == 4 * ROUNDS - 1)

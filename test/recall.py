@@ -1,33 +1,10 @@
 #!/usr/bin/env python3
 # A bulk lot is split into 20,000 sacks, and one is recalled. Whatever is then vouched for, split or
 # blended, a failure in another warehouse has to be held within 5 s.
-import json, os, subprocess, time
+from harness import Folder
 
 SACKS, PURCHASES = 20_000, 1000
-PROGRAM = os.environ["PROGRAM"]
-
-
-def report(party, reports):
-    os.makedirs(f"d/{party}", exist_ok=True)
-    with open(f"d/{party}/reports.jsonl", "a") as feed:
-        feed.writelines(json.dumps(each) + "\n" for each in reports)
-
-
-def count(warehouse, kind):
-    path = f"d/warehouses/{warehouse}/notices.jsonl"
-    return open(path).read().count(f'"type":"{kind}"') if os.path.exists(path) else 0
-
-
-def run(*args):
-    return subprocess.run([PROGRAM, *args], capture_output=True, text=True, check=True).stdout
-
-
-def wait_for(what, test, seconds=5):
-    began = time.time()
-    while not test():
-        assert worker.poll() is None and time.time() < began + seconds, what
-        time.sleep(0.1)
-    print(f"{what}: {time.time() - began:.1f} s", flush=True)
+folder = Folder(seconds=5)
 
 
 def parts(prefix, numbers, grams):
@@ -36,36 +13,35 @@ def parts(prefix, numbers, grams):
 
 def vouch(prefix, numbers):
     passes = ({"type": "passed", "id": f"v{prefix}{n}", "lot": f"{prefix}{n}"} for n in numbers)
-    report("labs/lab", ({**each, "retest_of": ["lab/t9"]} for each in passes))
+    folder.report("labs/lab", ({**each, "retest_of": ["lab/t9"]} for each in passes))
 
 
 def fail_elsewhere(what):
-    held = count("cauca", "hold")
-    report("labs/lab", [{"type": "failed", "id": what, "lot": "C"}])
-    wait_for(what, lambda: count("cauca", "hold") > held)
+    held = folder.count("cauca", "hold")
+    folder.report("labs/lab", [{"type": "failed", "id": what, "lot": "C"}])
+    folder.wait_for(what, lambda: folder.count("cauca", "hold") > held)
 
 
 def wait_for_orders(what, holds, lifts):
-    wait_for(what, lambda: (count("huila", "hold"), count("huila", "lift")) == (holds, lifts))
+    folder.wait_for(what, lambda: (folder.count("huila", "hold"), folder.count("huila", "lift")) == (holds, lifts))
 
 
 bulk = {"lot": "K0", "grams": 10 * SACKS}
 bought = parts("P", range(PURCHASES), 10 * SACKS // PURCHASES)
-report("warehouses/cauca", [{"type": "purchase", "id": "c", "lot": "C", "grams": 1}])
-report("warehouses/huila", [
+folder.report("warehouses/cauca", [{"type": "purchase", "id": "c", "lot": "C", "grams": 1}])
+folder.report("warehouses/huila", [
     *({"type": "purchase", "id": part["lot"], **part} for part in bought),
     {"type": "blend", "id": "bulk", "from": bought, "into": bulk},
     {"type": "split", "id": "sacks", "from": bulk, "into": parts("S", range(SACKS), 10)},
 ])
-worker = subprocess.Popen([PROGRAM, "run", "d", "--repeat", "1h"], stderr=subprocess.DEVNULL)
-try:
-    wait_for("booked", lambda: os.path.exists("d/journal") and '"sacks"' in open("d/journal").read(), 60)
-    report("labs/lab", [{"type": "recall", "id": "t9", "lot": f"S{SACKS - 1}"}])
+with folder:
+    folder.wait_for("booked", lambda: '"sacks"' in folder.read("journal"), 60)
+    folder.report("labs/lab", [{"type": "recall", "id": "t9", "lot": f"S{SACKS - 1}"}])
     wait_for_orders("recalled", SACKS, 0)
-    assert len(run("trace", "d", "S0").splitlines()) == PURCHASES + 1 + SACKS + 1
+    assert len(folder.run("trace", "S0").splitlines()) == PURCHASES + 1 + SACKS + 1
 
     vouch("S", range(1000))
-    report("warehouses/huila", (
+    folder.report("warehouses/huila", (
         {"type": "split", "id": f"s{n}", "from": {"lot": f"S{n}", "grams": 2}, "into": parts(f"T{n}-", range(2), 1)}
         for n in range(1000, 2000)
     ))
@@ -78,13 +54,10 @@ try:
 
     # This blend stays a suspect too, as its sources are freed one by one.
     rest = parts("S", range(2000, SACKS - 1), 1)
-    report("warehouses/huila", [{"type": "blend", "id": "silo", "from": rest, "into": {"lot": "silo", "grams": len(rest)}}])
+    folder.report("warehouses/huila", [{"type": "blend", "id": "silo", "from": rest, "into": {"lot": "silo", "grams": len(rest)}}])
     wait_for_orders("blended", SACKS + 2001, 1000)
     vouch("S", range(2000, 3000))
     fail_elsewhere("after the blend's sources")
 
     vouch("K", [0])
     wait_for_orders("all but one lifted", SACKS + 2001, SACKS + 2000)
-finally:
-    worker.kill()
-    worker.wait()

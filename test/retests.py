@@ -1,22 +1,10 @@
 #!/usr/bin/env python3
 # Purchases at the head of a chain of silos fail and are retested, again and again. A failure that
 # comes after them all still has to be held within seconds.
-import json, os, subprocess, time
+from harness import Folder
 
 SILOS, FAILURES = 200, 4000
-
-
-def report(party, reports):
-    os.makedirs(f"d/{party}", exist_ok=True)
-    with open(f"d/{party}/reports.jsonl", "a") as feed:
-        feed.writelines(json.dumps(each) + "\n" for each in reports)
-
-
-def wait_for(path, text):
-    deadline = time.time() + 40
-    while not (os.path.exists(path) and text in open(path).read()):
-        assert worker.poll() is None and time.time() < deadline, f"{path} never had {text}"
-        time.sleep(0.2)
+folder = Folder(seconds=40)
 
 
 def top_ups():
@@ -33,12 +21,8 @@ def retests():
         yield {"type": "passed", "id": f"r{n}", "lot": f"P{n % 10}", "retest_of": [f"lab/f{n}"]}
 
 
-report("warehouses/huila", top_ups())
-worker = subprocess.Popen([os.environ["PROGRAM"], "run", "d"], stderr=subprocess.DEVNULL)
-try:
-    wait_for("d/journal", f'"b{SILOS - 1}"')
-    report("labs/lab", [*retests(), {"type": "failed", "id": "last", "lot": "P0"}])
-    wait_for("d/warehouses/huila/notices.jsonl", '"failed":[{"lot":"P0","test":"lab/last"}]')
-finally:
-    worker.kill()
-    worker.wait()
+folder.report("warehouses/huila", top_ups())
+with folder:
+    folder.wait_for("booked", lambda: f'"b{SILOS - 1}"' in folder.read("journal"))
+    folder.report("labs/lab", [*retests(), {"type": "failed", "id": "last", "lot": "P0"}])
+    folder.wait_for("held", lambda: '"failed":[{"lot":"P0","test":"lab/last"}]' in folder.notices("huila"))
