@@ -2,7 +2,7 @@
 //
 // A lot's history takes in refused movements, since the coffee may really have been mixed. So it
 // may have lots that aren't on the books, and cycles.
-import ./holds { Line, has }
+import ./links { Line, Links, has }
 import ./parking { Origin }
 import ./refusals { Refusals }
 import ./refused_purchases { RefusedPurchases }
@@ -129,12 +129,7 @@ pub fn Ancestry.set_tracing(edit self, tracing: Tracing) {
 }
 
 // `children` leads from each lot to at least those that it went into.
-pub fn Ancestry.add_refused(
-  edit self,
-  origin: Origin?,
-  mixing: Mixing,
-  children: Map<LotName, Set<LotName>>,
-) {
+pub fn Ancestry.add_refused(edit self, origin: Origin?, mixing: Mixing, children: Links) {
   proved require if origin is some(named) { not @refusals.movements.has(named) }
   proved require @is_within(children)
   claim if origin is some(named) { @refusals.movements.get(named) == mixing }
@@ -154,12 +149,7 @@ pub fn Ancestry.add_refused(
 
 pub fn Ancestry.remove_refused(edit self, origin: Origin) { @refusals.remove(origin) }
 
-pub fn Ancestry.add_refused_purchase(
-  edit self,
-  origin: Origin,
-  lot: LotName,
-  children: Map<LotName, Set<LotName>>,
-) {
+pub fn Ancestry.add_refused_purchase(edit self, origin: Origin, lot: LotName, children: Links) {
   proved require @is_within(children)
 
   @doubt([lot], children)
@@ -172,14 +162,14 @@ pub fn Ancestry.withdraw(edit self, origin: Origin) -> Bool {
   @refused_purchases.withdraw(origin)
 }
 
-pub spec fn Ancestry.is_within(self, children: Map<LotName, Set<LotName>>) -> Bool {
+pub spec fn Ancestry.is_within(self, children: Links) -> Bool {
   every source: LotName, lot: LotName {
     if @is_source(source, lot) { has(children, source, lot) }
   }
 }
 
 // Stops trusting these lots and all that was made from them.
-fn Ancestry.doubt(edit self, lots: [LotName], children: Map<LotName, Set<LotName>>) {
+fn Ancestry.doubt(edit self, lots: [LotName], children: Links) {
   proved require @is_within(children)
   claim every lot in lots { not @trusted.has(lot) }
 

@@ -1,8 +1,9 @@
 // All of the worker's state. It takes reports one at a time, and fills the mailbags. The same
 // reports in the same order always give the same state, which is how a restart recovers it.
 import ./ancestry { Tracing }
-import ./holds { Failure, has }
+import ./holds { Failure }
 import ./ledger { Denial, Ledger }
+import ./links { has }
 import ./mailbag { Cleared, Denied, Mailbag, Notice, Refused }
 import ./meaning
 import ./parking { Origin }

@@ -3,10 +3,9 @@
 // This follows every movement that was reported, even one that's parked or that the books refused,
 // since the coffee was mixed whatever the paperwork says. So the links may even form a cycle.
 import json { Json }
+import ./links { Line, Links, descendants, descends, has, joins }
 import ./marks { Marks }
 import ./reports { LotName }
-
-part proofs/holds
 
 // A failed test, named as LAB/ID, and the lot that was sampled. In a hold, `suspect` says that the
 // test is a recall, and that the held lot is only a relative of the sampled one.
@@ -25,10 +24,8 @@ pub fn describe(failures: [Failure]) -> Text {
     .join(", ")
 }
 
-// The lots that some of each lot went into.
-pub type Links = Map<LotName, Set<LotName>>
-
 pub type Holds {
+  // The lots that some of each lot went into.
   pub readonly children: Links = Map(),
   pub readonly failed: Set<Failure> = Set(),
   // A clean retest can arrive before the failure that it overturns.
@@ -57,10 +54,6 @@ pub type Holds {
     if @marks.has(lot, failure) { failure.suspect or descends(@children, failure.lot, lot) }
   }
 
-pub spec fn has<T: Key>(sets: Map<LotName, Set<T>>, lot: LotName, item: T) -> Bool {
-  sets.has(lot) and sets[lot].has(item)
-}
-
 pub spec fn Holds.stands(self, failure: Failure) -> Bool {
   @failed.has(failure) and not @lifted.has(failure)
 }
@@ -82,22 +75,6 @@ pub spec fn Holds.is_held(self, lot: LotName) -> Bool {
 // Some of each lot of the line was reported to have gone into the next.
 pub spec fn Holds.is_line(self, line: [LotName]) -> Bool {
   line.size > 0 and every i in 1..line.size { has(@children, line[i - 1], line[i]) }
-}
-
-// Unlike a List, this has no limit on its length, so a proof can always add to it.
-pub spec data Line { lots: List<LotName> }
-
-// The lot is the ancestor, or a line of links leads to it from there.
-pub spec fn descends(children: Links, ancestor: LotName, lot: LotName) -> Bool {
-  opaque
-  any line: Line { joins(children, line, ancestor, lot) }
-}
-
-spec fn joins(children: Links, line: Line, first: LotName, last: LotName) -> Bool {
-  line.lots.size > 0
-    and line.lots[0] == first
-    and line.lots[line.lots.size - 1] == last
-    and every i in 1..line.lots.size { has(children, line.lots[i - 1], line.lots[i]) }
 }
 
 // A failure that stands covers every lot that contains some of that coffee, however far down.
@@ -172,8 +149,8 @@ fn Holds.link_parent(edit self, parent: LotName, made: [LotName]) -> Set<LotName
   arriving = @on(parent).filter(failure => not failure.suspect)
   reached = if arriving.is_empty() { Set<LotName>() } else { descendants(@children, made) }
   @children.get_or_insert(parent, Set()).extend(made)
-  proof more_links_keep_descent(old @children, @children)
-  proof link_joins_lines(@children, parent, made)
+  proof links.more_links_keep_descent(old @children, @children)
+  proof links.link_joins_lines(@children, parent, made)
   mark(edit @marks, reached, arriving)
   reached
 }
@@ -230,76 +207,6 @@ pub fn Holds.set_suspect(edit self, recall: Failure, lot: LotName, is_suspect: B
   } else {
     @marks.remove(lot, recall.as_suspect())
   }
-}
-
-// Each of the lots has been linked to each source, and nothing else has changed.
-pub spec fn has_added(links: Links, earlier: Links, lots: [LotName], sources: [LotName]) -> Bool {
-  every lot: LotName, source: LotName {
-    has(links, lot, source)
-      == (has(earlier, lot, source) or (lots.has(lot) and sources.has(source)))
-  }
-}
-
-pub fn add_links(edit links: Links, lots: [LotName], sources: [LotName]) {
-  claim has_added(links, old links, lots, sources)
-
-  for at, lot in lots {
-    invariant has_added(links, old links, lots[..at], sources)
-
-    links.get_or_insert(lot, Set()).extend(sources)
-  }
-}
-
-// Turns the links round, so that they lead from each lot to those that went into it.
-pub fn reversed(children: Links) -> Links {
-  claim every a: LotName, b: LotName { has(result, b, a) == has(children, a, b) }
-
-  var parents = Links()
-  for parent, made in children {
-    invariant every a: LotName, b: LotName {
-      has(parents, b, a) == (has(children, a, b) and not _rest.has(a))
-    }
-
-    add_links(edit parents, made.keys(), [parent])
-  }
-
-  parents
-}
-
-// These include the lots themselves.
-pub fn descendants(children: Links, lots: [LotName]) -> Set<LotName> {
-  claim every lot in lots { result.has(lot) }
-  claim every a: LotName, b: LotName {
-    if result.has(a) and has(children, a, b) { result.has(b) }
-  }
-
-  claim every lot: LotName {
-    result.has(lot) == any first in lots { descends(children, first, lot) }
-  }
-
-  prove every lot in lots { descends(children, lot, lot) } by {
-    descends_from_itself(children, lot)
-  }
-
-  var found = Set<LotName>(), waiting = copy lots
-  while waiting.pop() is some(next) {
-    invariant every lot in lots { found.has(lot) or waiting.has(lot) }
-    invariant every a: LotName, b: LotName {
-      if found.has(a) and has(children, a, b) { found.has(b) or waiting.has(b) }
-    }
-
-    invariant every lot: LotName {
-      if found.has(lot) or waiting.has(lot) {
-        any first in lots { descends(children, first, lot) }
-      }
-    }
-
-    proof children_descend(children, next)
-    if found.add(next) and children.get(next) is some(made) { waiting.append(made.keys()) }
-  }
-
-  proof closed_set_has_descendants(children, found)
-  found
 }
 
 fn mark(edit marked: Marks, lots: Set<LotName>, failures: [Failure]) {

@@ -1,6 +1,7 @@
 // Joins the books, the ancestry and the holds, and decides what may ship.
 import ./ancestry { Ancestry, Tracing }
-import ./holds { Failure, Holds, has }
+import ./holds { Failure, Holds }
+import ./links { has }
 import ./parking { Origin, Parking }
 import ./recalls { Recalls, Sources }
 import ./reports { Grams, LotName, Mixing, Part }

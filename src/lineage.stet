@@ -1,6 +1,7 @@
 // What the command `trace` prints: all that a recall would reach if nothing were vouched for.
 import ./desk { Desk }
-import ./holds { Links, descendants }
+import ./holds
+import ./links { Links, descendants }
 import ./reports { LotName }
 
 // The groups are printed in this order.
@@ -47,7 +48,7 @@ pub fn lines(state: Desk, name: Str) -> List<Text> {
 }
 
 fn relatives(children: Links, lot: LotName) -> List<(Relation, LotName)> {
-  sources = descendants(holds.reversed(children), [lot])
+  sources = descendants(links.reversed(children), [lot])
   made = descendants(children, [lot])
   descendants(children, sources.keys()).map(other => {
     relation: Relation = if other == lot {

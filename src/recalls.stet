@@ -2,7 +2,8 @@
 //
 // A change only notes the visits that it may affect, and `update` then works them out. So a report
 // is judged whole, whatever it links and books.
-import ./holds { Failure, Holds, Links, add_links, has, has_added }
+import ./holds { Failure, Holds }
+import ./links { Links, add_links, has, has_added }
 import ./reports { LotName }
 import ./routes { Routes, Visit }
 import ./visits { Visits }
@@ -61,8 +62,8 @@ pub fn Recalls.add(edit self, recall: Failure, children: Links, booked: Sources)
   }
 
   if not @is_in_use() {
-    @routes.parents = holds.reversed(children)
-    @routes.booked = as_links(booked)
+    @routes.parents = links.reversed(children)
+    @routes.booked = links.from_lists(booked)
   }
 
   @routes.recalled.add(recall)
@@ -99,7 +100,7 @@ pub fn Recalls.retest(edit self, retest: Failure) {
   if @is_in_use() {
     @stale.add(Visit.start(retest))
     @stale.extend(@visits.across(:onward, [retest.lot], [retest.lot]))
-    @stale.extend(@visits.between(routes.linked(@routes.booked, retest.lot), [retest.lot]))
+    @stale.extend(@visits.between(links.linked(@routes.booked, retest.lot), [retest.lot]))
   }
 
   @routes.retests.add(retest)
@@ -146,23 +147,4 @@ pub fn Recalls.mark_suspects(edit self, edit held: Holds) -> Set<LotName> {
   }
 
   touched
-}
-
-// A blend may have thousands of sources, which a list would be too slow to search.
-fn as_links(booked: Sources) -> Links {
-  claim every lot: LotName, source: LotName {
-    has(result, lot, source) == (booked.has(lot) and booked[lot].has(source))
-  }
-
-  var links = Links()
-  for next, sources in booked {
-    invariant every lot: LotName, source: LotName {
-      has(links, lot, source)
-        == (booked.has(lot) and not _rest.has(lot) and booked[lot].has(source))
-    }
-
-    add_links(edit links, [next], sources)
-  }
-
-  links
 }

@@ -15,10 +15,10 @@ fn Family.changes(edit self) -> Set<LotName> {
 
 test "a recall reaches its lot's sources and what's made from them, but not their other sources" {
   var family = Family {}
-  links: List<(LotName, LotName)> = [("K", "S1"), ("A", "M"), ("Z", "M"), ("A", "K"), ("K", "S2")]
-  recalled_at = each(0..links.size)
+  pairs: List<(LotName, LotName)> = [("K", "S1"), ("A", "M"), ("Z", "M"), ("A", "K"), ("K", "S2")]
+  recalled_at = each(0..pairs.size)
   var reached = Set<LotName>()
-  for at, (source, lot) in links {
+  for at, (source, lot) in pairs {
     if at == recalled_at { family.recalls.add(mold, family.children, Map()) }
     family.link(source, [lot])
     reached.add_all(family.changes())

@@ -1,5 +1,5 @@
 // The splits and blends that the books refused, and that haven't been corrected.
-import ./holds { has }
+import ./links { Links, add_links, has, linked }
 import ./parking { Origin }
 import ./reports { LotName, Mixing }
 
@@ -8,7 +8,7 @@ pub type Refusals {
   // Which of those name each lot as made.
   makers: Map<LotName, Set<Origin>> = Map(),
   // What went into each lot by movements with no id, which can't be corrected.
-  pub readonly lasting: Map<LotName, Set<LotName>> = Map(),
+  pub readonly lasting: Links = Map(),
 }
   claim every lot: LotName, origin: Origin {
     has(@makers, lot, origin) == (@movements.has(origin) and @movements[origin].makes(lot))
@@ -42,16 +42,7 @@ pub fn Refusals.add_lasting(edit self, mixing: Mixing) {
       == (has(old @lasting, lot, source) or (mixing.draws_on(source) and mixing.makes(lot)))
   }
 
-  sources = mixing.from.map(part => part.lot)
-  for at, part in mixing.into {
-    invariant every source: LotName, lot: LotName {
-      has(@lasting, lot, source)
-        == (has(old @lasting, lot, source)
-          or (sources.has(source) and mixing.into[..at].any(done => done.lot == lot)))
-    }
-
-    @lasting.get_or_insert(part.lot, Set()).extend(sources)
-  }
+  add_links(edit @lasting, mixing.into.map(part => part.lot), mixing.from.map(part => part.lot))
 }
 
 pub fn Refusals.remove(edit self, origin: Origin) {
@@ -82,7 +73,7 @@ pub spec fn Refusals.is_source(self, source: LotName, lot: LotName) -> Bool {
 pub fn Refusals.sources_of(self, lot: LotName) -> List<LotName> {
   claim every source: LotName { result.has(source) == @is_source(source, lot) }
 
-  var sources = if @lasting.get(lot) is some(lasting) { lasting.keys() } else { List<LotName>() }
+  var sources = linked(@lasting, lot)
   origins = @makers.get(lot) else return sources
   for origin in origins {
     invariant every source: LotName {

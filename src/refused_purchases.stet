@@ -1,5 +1,5 @@
 // The purchases that were refused because their lot's name was taken, and that still stand.
-import ./holds { has }
+import ./links { has }
 import ./parking { Origin }
 import ./reports { LotName }
 

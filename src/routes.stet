@@ -3,7 +3,8 @@
 // It goes back from the recalled lot to each of its sources, turns there, and goes onward to all
 // that was made from them. It doesn't turn at a lot that's vouched for, or step between that and
 // the lots that it was booked from.
-import ./holds { Failure, Links, has }
+import ./holds { Failure }
+import ./links { Links, has, is_linked, linked }
 import ./reports { LotName }
 
 pub type Way = back | onward
@@ -29,7 +30,7 @@ pub data Routes {
   retests: Set<Failure> = Set(),
   // The lots that were reported to have gone into each lot.
   parents: Links = Map(),
-  // Those that it was booked from.
+  // Those that it was booked from. A blend may have thousands, which a list is too slow to search.
   booked: Links = Map(),
 }
 
@@ -79,17 +80,4 @@ pub fn Routes.steps_from(self, visit: Visit, children: Links) -> List<Visit> {
       .filter(made => @carries(trail.recall, lot, made))
       .map(made => Visit { trail, lot: made })
   }
-}
-
-fn is_linked(links: Links, lot: LotName, other: LotName) -> Bool {
-  claim result == has(links, lot, other)
-
-  links.get(lot) is some(others) and others.has(other)
-}
-
-pub fn linked(links: Links, lot: LotName) -> List<LotName> {
-  claim every other: LotName { result.has(other) == has(links, lot, other) }
-
-  others = links.get(lot) else return []
-  others.keys()
 }

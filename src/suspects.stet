@@ -1,7 +1,8 @@
 // The rules that make a lot a suspect, in the ledger's own terms, and the proof that the holds keep
 // to them. No code uses these, so that a slip in the search can't be in both.
-import ./holds { Failure, Line, descends, has }
+import ./holds { Failure }
 import ./ledger { Ledger }
+import ./links { Line, descends, has }
 import ./reports { LotName }
 import ./routes { Trail, Visit }
 

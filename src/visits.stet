@@ -1,6 +1,7 @@
 // Where each recall has got to. A change to the routes only costs as much as the part that it
 // affects, since a bulk lot may have tens of thousands of sacks, each with its own reports.
-import ./holds { Failure, Links }
+import ./holds { Failure }
+import ./links { Links }
 import ./reports { LotName }
 import ./routes { Routes, Trail, Visit, Way }
 

@@ -1,5 +1,5 @@
 // Lemmas about lines of descent.
-part of holds
+part of links
 
 proof fn line_shows_descent(children: Links, line: Line, first: LotName, last: LotName) {
   require joins(children, line, first, last)
@@ -32,7 +32,7 @@ proof fn link_joins(
   }
 }
 
-proof fn link_joins_lines(children: Links, parent: LotName, made: [LotName]) {
+pub proof fn link_joins_lines(children: Links, parent: LotName, made: [LotName]) {
   require every child in made { has(children, parent, child) }
   claim every first: LotName, child: LotName, last: LotName {
     if descends(children, first, parent) and made.has(child) and descends(children, child, last) {
@@ -54,7 +54,7 @@ proof fn children_descend(children: Links, parent: LotName) {
   }
 }
 
-proof fn more_links_keep_descent(fewer: Links, more: Links) {
+pub proof fn more_links_keep_descent(fewer: Links, more: Links) {
   require every a: LotName, b: LotName {
     if has(fewer, a, b) { has(more, a, b) }
   }
