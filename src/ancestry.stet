@@ -2,7 +2,7 @@
 //
 // A lot's history takes in refused movements, since the coffee may really have been mixed. So it
 // may have lots that aren't on the books, and cycles.
-import ./links { Line, Links, has }
+import ./links { Chain, Links, has }
 import ./parking { Origin }
 import ./refusals { Refusals }
 import ./refused_purchases { RefusedPurchases }
@@ -43,18 +43,18 @@ pub spec fn Ancestry.is_source(self, source: LotName, lot: LotName) -> Bool {
     or (@tracing is not :booked_only and @refusals.is_source(source, lot))
 }
 
-// Some of each lot of the line went into the next.
-pub spec fn Ancestry.is_line(self, line: [LotName]) -> Bool {
-  line.size > 0 and every i in 1..line.size { @is_source(line[i - 1], line[i]) }
+// Some of each lot of the chain went into the next.
+pub spec fn Ancestry.is_chain(self, chain: [LotName]) -> Bool {
+  chain.size > 0 and every i in 1..chain.size { @is_source(chain[i - 1], chain[i]) }
 }
 
-// The ancestor is one of these lots, or a line leads from it to one.
+// The ancestor is one of these lots, or a chain leads from it to one.
 pub spec fn Ancestry.is_in_history(self, ancestor: LotName, lots: [LotName]) -> Bool {
-  any line: Line { @leads_to(line, lots) and line.lots[0] == ancestor }
+  any chain: Chain { @leads_to(chain, lots) and chain.lots[0] == ancestor }
 }
 
-pub spec fn Ancestry.leads_to(self, line: Line, lots: [LotName]) -> Bool {
-  @is_line(line.lots) and lots.has(line.lots[line.lots.size - 1])
+pub spec fn Ancestry.leads_to(self, chain: Chain, lots: [LotName]) -> Bool {
+  @is_chain(chain.lots) and lots.has(chain.lots[chain.lots.size - 1])
 }
 
 // The lot is on the books, and no refused purchase says that other coffee is in it.
@@ -75,16 +75,16 @@ pub spec fn Ancestry.is_sound(self, lot: LotName) -> Bool {
   @is_reported(lot) and (@passed.has(lot) or not @sources[lot].is_empty())
 }
 
-pub proof fn trust_covers_ancestors(ancestry: Ancestry, line: [LotName]) {
-  require ancestry.is_line(line) and ancestry.trusted.has(line[line.size - 1])
-  claim ancestry.is_sound(line[0])
+pub proof fn trust_covers_ancestors(ancestry: Ancestry, chain: [LotName]) {
+  require ancestry.is_chain(chain) and ancestry.trusted.has(chain[chain.size - 1])
+  claim ancestry.is_sound(chain[0])
 
-  if line.size > 1 { trust_covers_ancestors(ancestry, line[..line.size - 1]) }
+  if chain.size > 1 { trust_covers_ancestors(ancestry, chain[..chain.size - 1]) }
 }
 
-proof fn line_is_history(ancestry: Ancestry, line: Line, lots: [LotName]) {
-  require ancestry.leads_to(line, lots)
-  claim ancestry.is_in_history(line.lots[0], lots)
+proof fn chain_is_history(ancestry: Ancestry, chain: Chain, lots: [LotName]) {
+  require ancestry.leads_to(chain, lots)
+  claim ancestry.is_in_history(chain.lots[0], lots)
 }
 
 proof fn sources_are_in_history(ancestry: Ancestry, lot: LotName, lots: [LotName]) {
@@ -93,12 +93,12 @@ proof fn sources_are_in_history(ancestry: Ancestry, lot: LotName, lots: [LotName
     if ancestry.is_source(source, lot) { ancestry.is_in_history(source, lots) }
   }
 
-  prove every source: LotName, line: Line {
-    if ancestry.leads_to(line, lots) and ancestry.is_source(source, line.lots[0]) {
+  prove every source: LotName, chain: Chain {
+    if ancestry.leads_to(chain, lots) and ancestry.is_source(source, chain.lots[0]) {
       ancestry.is_in_history(source, lots)
     }
   } by {
-    line_is_history(ancestry, Line { lots: [source] + line.lots }, lots)
+    chain_is_history(ancestry, Chain { lots: [source] + chain.lots }, lots)
   }
 }
 
@@ -216,7 +216,7 @@ fn Ancestry.untrusted_ancestors(self, lots: [LotName]) -> Set<LotName> {
   }
 
   prove every lot in lots { @is_in_history(lot, lots) } by {
-    line_is_history(self, Line { lots: [lot] }, lots)
+    chain_is_history(self, Chain { lots: [lot] }, lots)
   }
 
   var found = Set<LotName>(), waiting = copy lots

@@ -3,7 +3,7 @@
 // This follows every movement that was reported, even one that's parked or that the books refused,
 // since the coffee was mixed whatever the paperwork says. So the links may even form a cycle.
 import json { Json }
-import ./links { Line, Links, descendants, descends, has, joins }
+import ./links { Chain, Links, descendants, descends, has, joins }
 import ./marks { Marks }
 import ./reports { LotName }
 
@@ -72,18 +72,18 @@ pub spec fn Holds.is_held(self, lot: LotName) -> Bool {
   any failure: Failure { @covers(failure, lot) }
 }
 
-// Some of each lot of the line was reported to have gone into the next.
-pub spec fn Holds.is_line(self, line: [LotName]) -> Bool {
-  line.size > 0 and every i in 1..line.size { has(@children, line[i - 1], line[i]) }
+// Some of each lot of the chain was reported to have gone into the next.
+pub spec fn Holds.is_chain(self, chain: [LotName]) -> Bool {
+  chain.size > 0 and every i in 1..chain.size { has(@children, chain[i - 1], chain[i]) }
 }
 
 // A failure that stands covers every lot that contains some of that coffee, however far down.
-pub proof fn failure_covers_descendants(holds: Holds, failure: Failure, line: [LotName]) {
-  require holds.stands(failure) and holds.is_line(line) and line[0] == failure.lot
-  claim holds.covers(failure, line[line.size - 1])
+pub proof fn failure_covers_descendants(holds: Holds, failure: Failure, chain: [LotName]) {
+  require holds.stands(failure) and holds.is_chain(chain) and chain[0] == failure.lot
+  claim holds.covers(failure, chain[chain.size - 1])
 
-  if line.size > 1 {
-    failure_covers_descendants(holds, failure, line[..line.size - 1])
+  if chain.size > 1 {
+    failure_covers_descendants(holds, failure, chain[..chain.size - 1])
   }
 }
 
@@ -93,12 +93,12 @@ pub proof fn covers_just_descendants(holds: Holds, failure: Failure, lot: LotNam
   claim holds.covers(failure, lot)
     == (holds.stands(failure) and descends(holds.children, failure.lot, lot))
 
-  prove every line: Line {
-    if holds.stands(failure) and joins(holds.children, line, failure.lot, lot) {
+  prove every chain: Chain {
+    if holds.stands(failure) and joins(holds.children, chain, failure.lot, lot) {
       holds.covers(failure, lot)
     }
   } by {
-    failure_covers_descendants(holds, failure, line.lots)
+    failure_covers_descendants(holds, failure, chain.lots)
   }
 }
 
@@ -150,7 +150,7 @@ fn Holds.link_parent(edit self, parent: LotName, made: [LotName]) -> Set<LotName
   reached = if arriving.is_empty() { Set<LotName>() } else { descendants(@children, made) }
   @children.get_or_insert(parent, Set()).extend(made)
   proof links.more_links_keep_descent(old @children, @children)
-  proof links.link_joins_lines(@children, parent, made)
+  proof links.link_joins_chains(@children, parent, made)
   mark(edit @marks, reached, arriving)
   reached
 }

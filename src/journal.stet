@@ -18,8 +18,8 @@ pub spec fn sets_no_tracing(entries: [Entry]) -> Bool {
   every entry in entries { entry is not :tracing(_) }
 }
 
-data Batch { entries: List<Entry> }
-Batch is Json { is_saved = true }
+data SavedBatch { entries: List<Entry> }
+SavedBatch is Json { is_saved = true }
 
 pub data Damaged { line: Int }
 
@@ -86,7 +86,7 @@ pub fn Journal.add(edit self, entries: [Entry]) {
     after io.Appender.add returned _ { io.Appender.sync returned _ }
   }
 
-  text = json.encode(Batch { entries })
+  text = json.encode(SavedBatch { entries })
   @log.add("{checksum(text)} {text}\n")
   @log.sync()
 }
@@ -113,7 +113,7 @@ fn replay(file: io.File) -> (Desk, Size) {
     (sum, rest) = line.cut(' ')
     if rest is some(text) and sum == checksum(text).bytes {
       if reader.position() == end + line.size { break }  // Its line feed is missing.
-      batch = json.decode<Batch>(text) catch _ { fail Damaged { line: line_number } }
+      batch = json.decode<SavedBatch>(text) catch _ { fail Damaged { line: line_number } }
       for entry in batch.entries { apply(edit state, entry) }
       end += line.size + 1
     } else if begins_second_batch(line) {

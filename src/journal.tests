@@ -92,7 +92,7 @@ test "only one worker has the journal at a time" {
   expect lots_in_stock() == []
 }
 
-test "any batch reads back as it was written, and is one line" (batch: Batch) {
+test "any batch reads back as it was written, and is one line" (batch: SavedBatch) {
   text = json.encode(batch)
-  expect json.decode<Batch>(text) == batch and not text.has('\n')
+  expect json.decode<SavedBatch>(text) == batch and not text.has('\n')
 }

@@ -171,7 +171,7 @@ spec fn is_followed(graph: Holds, mixing: Mixing) -> Bool {
 
 // Why a purchase or a movement can't go on the books.
 pub type Refusal = unbalanced | lot_named_twice | name_taken(LotName) | too_little(LotName)
-pub data Refused { origin: Origin, why: Refusal }
+pub data RefusedReport { origin: Origin, why: Refusal }
 
 // Why coffee can't ship.
 pub type Denial = held(List<Failure>) | unknown | untested(List<LotName>) | too_little(Int)
@@ -187,8 +187,8 @@ pub fn Ledger.set_tracing(edit self, tracing: Tracing) { @ancestry.set_tracing(t
 // Every lot in this one's history is on the books, the purchases among them have passed, and none
 // has a refused purchase or a failed test that still stands.
 pub spec fn Ledger.is_safe(self, lot: LotName) -> Bool {
-  every line: List<LotName> {
-    if @ancestry.is_line(line) and line[line.size - 1] == lot { @is_clean(line[0]) }
+  every chain: List<LotName> {
+    if @ancestry.is_chain(chain) and chain[chain.size - 1] == lot { @is_clean(chain[0]) }
   }
 }
 
@@ -197,18 +197,20 @@ pub spec fn Ledger.is_clean(self, lot: LotName) -> Bool {
     and every failure in @holds.failed { failure.lot != lot or @holds.lifted.has(failure) }
 }
 
-proof fn ancestor_is_clean(ledger: Ledger, lot: LotName, line: [LotName]) {
+proof fn ancestor_is_clean(ledger: Ledger, lot: LotName, chain: [LotName]) {
   require ledger.ancestry.trusted.has(lot)
   require every failure: Failure { not ledger.holds.covers(failure, lot) }
-  claim if ledger.ancestry.is_line(line) and line[line.size - 1] == lot { ledger.is_clean(line[0]) }
+  claim if ledger.ancestry.is_chain(chain) and chain[chain.size - 1] == lot {
+    ledger.is_clean(chain[0])
+  }
 
-  if ledger.ancestry.is_line(line) and line[line.size - 1] == lot {
-    ancestry.trust_covers_ancestors(ledger.ancestry, line)
+  if ledger.ancestry.is_chain(chain) and chain[chain.size - 1] == lot {
+    ancestry.trust_covers_ancestors(ledger.ancestry, chain)
     prove every failure in ledger.holds.failed {
-      failure.lot != line[0] or ledger.holds.lifted.has(failure)
+      failure.lot != chain[0] or ledger.holds.lifted.has(failure)
     } by {
-      if ledger.holds.stands(failure) and failure.lot == line[0] {
-        holds.failure_covers_descendants(ledger.holds, failure, line)
+      if ledger.holds.stands(failure) and failure.lot == chain[0] {
+        holds.failure_covers_descendants(ledger.holds, failure, chain)
       }
     }
   }
@@ -264,10 +266,10 @@ pub fn Ledger.ship(edit self, lot: LotName, grams: Grams) -> Denial? {
   if not @stock.has_enough(lot, grams) { return :too_little(@stock.grams[lot]) }
 
   @stock.ship(lot, grams)
-  prove every line: List<LotName> {
-    if @ancestry.is_line(line) and line[line.size - 1] == lot { @is_clean(line[0]) }
+  prove every chain: List<LotName> {
+    if @ancestry.is_chain(chain) and chain[chain.size - 1] == lot { @is_clean(chain[0]) }
   } by {
-    ancestor_is_clean(self, lot, line)
+    ancestor_is_clean(self, lot, chain)
   }
 
   none
@@ -362,11 +364,11 @@ pub fn Ledger.update_suspects(edit self) -> Set<LotName> {
 }
 
 // Returns the reports that were refused, which are this one or parked ones that it completed.
-pub fn Ledger.buy(edit self, origin: Origin, lot: LotName, grams: Grams) -> List<Refused> {
+pub fn Ledger.buy(edit self, origin: Origin, lot: LotName, grams: Grams) -> List<RefusedReport> {
   claim if (old self).is_taken(lot) {
     identical(@stock, old @stock)
       and identical(@parking, old @parking)
-      and result == [Refused { origin, why: :name_taken(lot) }]
+      and result == [RefusedReport { origin, why: :name_taken(lot) }]
   } else {
     @stock.purchases == old @stock.purchases + [Part { lot, grams }]
   }
@@ -380,7 +382,7 @@ pub fn Ledger.buy(edit self, origin: Origin, lot: LotName, grams: Grams) -> List
 
   if @stock.grams.has(lot) or @parking.maker_of(lot) is not none {
     @ancestry.add_refused_purchase(origin, lot, @holds.children)
-    return [Refused { origin, why: :name_taken(lot) }]
+    return [RefusedReport { origin, why: :name_taken(lot) }]
   }
 
   @stock.buy(lot, grams)
@@ -420,7 +422,7 @@ pub fn Ledger.follow(edit self, mixing: Mixing) -> Set<LotName> {
 }
 
 // Books a movement, parks it or refuses it. Returns the reports that were refused, as `buy` does.
-pub fn Ledger.move(edit self, origin: Origin, movement: Movement) -> List<Refused> {
+pub fn Ledger.move(edit self, origin: Origin, movement: Movement) -> List<RefusedReport> {
   proved require is_followed(@holds, movement.mixing())
 
   // Whatever becomes of it, it counts for requests, and so do those of other origins.
@@ -457,7 +459,7 @@ pub fn Ledger.move(edit self, origin: Origin, movement: Movement) -> List<Refuse
 }
 
 // A movement that's kept off the books still counts for requests, until it's corrected.
-fn Ledger.refuse(edit self, origin: Origin, movement: Movement, why: Refusal) -> Refused {
+fn Ledger.refuse(edit self, origin: Origin, movement: Movement, why: Refusal) -> RefusedReport {
   // No movement is refused without cause.
   proved require match why {
     :too_little(lot) => any part in movement.from {
@@ -478,7 +480,7 @@ fn Ledger.refuse(edit self, origin: Origin, movement: Movement, why: Refusal) ->
     @ancestry.add_refused(origin, movement.mixing(), @holds.children)
   }
 
-  Refused { origin, why }
+  RefusedReport { origin, why }
 }
 
 // Counts a movement whose line was refused. It corrects an earlier one of its origin, if it has
@@ -525,7 +527,7 @@ fn Ledger.flaw_in(self, origin: Origin, movement: Movement) -> Refusal? {
 }
 
 // Books those of these parked movements whose sources are known, and then any that they complete.
-fn Ledger.settle(edit self, take origins: List<Origin>) -> List<Refused> {
+fn Ledger.settle(edit self, take origins: List<Origin>) -> List<RefusedReport> {
   claim if (old self).is_settled_except(old origins) { @is_settled() }
   claim if old origins is [first] and (old @parking).movements.get(first) is some(movement) {
     if (old @stock).can_supply(movement) {
@@ -536,7 +538,7 @@ fn Ledger.settle(edit self, take origins: List<Origin>) -> List<Refused> {
   }
 
   spec was_settled = @is_settled_except(origins)
-  var refused = List<Refused>(), next = 0
+  var refused = List<RefusedReport>(), next = 0
   while origins.get(next) is some(origin) {
     invariant every lot: LotName {
       if (old self).is_used_up(lot) { @is_used_up(lot) }

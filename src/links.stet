@@ -78,19 +78,19 @@ pub fn reversed(children: Links) -> Links {
 }
 
 // Unlike a List, this has no limit on its length, so a proof can always add to it.
-pub spec data Line { lots: List<LotName> }
+pub spec data Chain { lots: List<LotName> }
 
-// The lot is the ancestor, or a line of links leads to it from there.
+// The lot is the ancestor, or a chain of links leads to it from there.
 pub spec fn descends(children: Links, ancestor: LotName, lot: LotName) -> Bool {
   opaque
-  any line: Line { joins(children, line, ancestor, lot) }
+  any chain: Chain { joins(children, chain, ancestor, lot) }
 }
 
-pub spec fn joins(children: Links, line: Line, first: LotName, last: LotName) -> Bool {
-  line.lots.size > 0
-    and line.lots[0] == first
-    and line.lots[line.lots.size - 1] == last
-    and every i in 1..line.lots.size { has(children, line.lots[i - 1], line.lots[i]) }
+pub spec fn joins(children: Links, chain: Chain, first: LotName, last: LotName) -> Bool {
+  chain.lots.size > 0
+    and chain.lots[0] == first
+    and chain.lots[chain.lots.size - 1] == last
+    and every i in 1..chain.lots.size { has(children, chain.lots[i - 1], chain.lots[i]) }
 }
 
 // These include the lots themselves.

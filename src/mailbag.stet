@@ -220,8 +220,8 @@ pub fn Mailbag.due(self, since: Int) -> List<Due> {
 }
 
 Message is Json { tag = :member("type") }
-data Line is Json { notice: Int, message: format.Flat<Message> }
+data FlatNotice is Json { notice: Int, message: format.Flat<Message> }
 
 pub fn Notice.line(self) -> Text {
-  json.encode(Line { notice: @notice, message: format.Flat { value: @message } }) + "\n"
+  json.encode(FlatNotice { notice: @notice, message: format.Flat { value: @message } }) + "\n"
 }

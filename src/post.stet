@@ -122,7 +122,7 @@ pub fn Post.answer(edit self, party: Party, take message: Mail) {
   @bags.get_or_insert(party, Mailbag.new()).answer(message)
 }
 
-pub fn Post.refuse(edit self, reports: [ledger.Refused]) {
+pub fn Post.refuse(edit self, reports: [ledger.RefusedReport]) {
   for report in reports {
     message = Refused { id: report.origin.id, why: explain_refusal(report.why) }
     @answer(Party.warehouse(report.origin.warehouse), :refused(message))

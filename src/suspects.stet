@@ -2,7 +2,7 @@
 // to them. No code uses these, so that a slip in the search can't be in both.
 import ./holds { Failure }
 import ./ledger { Ledger }
-import ./links { Line, descends, has }
+import ./links { Chain, descends, has }
 import ./reports { LotName }
 import ./routes { Trail, Visit }
 
@@ -20,23 +20,23 @@ pub spec fn carries(books: Ledger, recall: Failure, source: LotName, lot: LotNam
     and not (is_vouched_for(books, recall, lot) and books.ancestry.is_booked_source(source, lot))
 }
 
-// The lots are the same, or a line of such links leads from the first to the last.
+// The lots are the same, or a chain of such links leads from the first to the last.
 pub spec fn travels(books: Ledger, recall: Failure, first: LotName, last: LotName) -> Bool {
   opaque
-  any line: Line { is_route(books, recall, line.lots, first, last) }
+  any chain: Chain { is_route(books, recall, chain.lots, first, last) }
 }
 
 spec fn is_route(
   books: Ledger,
   recall: Failure,
-  line: [LotName],
+  chain: [LotName],
   first: LotName,
   last: LotName,
 ) -> Bool {
-  line.size > 0
-    and line[0] == first
-    and line[line.size - 1] == last
-    and every i in 1..line.size { carries(books, recall, line[i - 1], line[i]) }
+  chain.size > 0
+    and chain[0] == first
+    and chain[chain.size - 1] == last
+    and every i in 1..chain.size { carries(books, recall, chain[i - 1], chain[i]) }
 }
 
 pub spec fn stands(books: Ledger, recall: Failure) -> Bool {

@@ -1,15 +1,15 @@
-// Lemmas about lines of descent.
+// Lemmas about chains of descent.
 part of links
 
-proof fn line_shows_descent(children: Links, line: Line, first: LotName, last: LotName) {
-  require joins(children, line, first, last)
+proof fn chain_shows_descent(children: Links, chain: Chain, first: LotName, last: LotName) {
+  require joins(children, chain, first, last)
   claim descends(children, first, last)
 }
 
 proof fn descends_from_itself(children: Links, lot: LotName) {
   claim descends(children, lot, lot)
 
-  line_shows_descent(children, Line { lots: [lot] }, lot, lot)
+  chain_shows_descent(children, Chain { lots: [lot] }, lot, lot)
 }
 
 proof fn link_joins(
@@ -23,16 +23,16 @@ proof fn link_joins(
   require has(children, parent, child)
   claim descends(children, first, last)
 
-  prove every upper: Line, lower: Line {
+  prove every upper: Chain, lower: Chain {
     if joins(children, upper, first, parent) and joins(children, lower, child, last) {
       descends(children, first, last)
     }
   } by {
-    line_shows_descent(children, Line { lots: upper.lots + lower.lots }, first, last)
+    chain_shows_descent(children, Chain { lots: upper.lots + lower.lots }, first, last)
   }
 }
 
-pub proof fn link_joins_lines(children: Links, parent: LotName, made: [LotName]) {
+pub proof fn link_joins_chains(children: Links, parent: LotName, made: [LotName]) {
   require every child in made { has(children, parent, child) }
   claim every first: LotName, child: LotName, last: LotName {
     if descends(children, first, parent) and made.has(child) and descends(children, child, last) {

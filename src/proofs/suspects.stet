@@ -18,15 +18,21 @@ proof fn routes_agree(books: Ledger, recall: Failure) {
   }
 }
 
-proof fn route_travels(books: Ledger, recall: Failure, line: Line, first: LotName, last: LotName) {
-  require is_route(books, recall, line.lots, first, last)
+proof fn route_travels(
+  books: Ledger,
+  recall: Failure,
+  chain: Chain,
+  first: LotName,
+  last: LotName,
+) {
+  require is_route(books, recall, chain.lots, first, last)
   claim travels(books, recall, first, last)
 }
 
 proof fn travels_to_itself(books: Ledger, recall: Failure, lot: LotName) {
   claim travels(books, recall, lot, lot)
 
-  route_travels(books, recall, Line { lots: [lot] }, lot, lot)
+  route_travels(books, recall, Chain { lots: [lot] }, lot, lot)
 }
 
 proof fn travels_further_back(
@@ -39,10 +45,10 @@ proof fn travels_further_back(
   require carries(books, recall, source, first) and travels(books, recall, first, last)
   claim travels(books, recall, source, last)
 
-  prove every line: Line {
-    if is_route(books, recall, line.lots, first, last) { travels(books, recall, source, last) }
+  prove every chain: Chain {
+    if is_route(books, recall, chain.lots, first, last) { travels(books, recall, source, last) }
   } by {
-    route_travels(books, recall, Line { lots: [source] + line.lots }, source, last)
+    route_travels(books, recall, Chain { lots: [source] + chain.lots }, source, last)
   }
 }
 
@@ -56,10 +62,10 @@ proof fn travels_further_on(
   require travels(books, recall, first, last) and carries(books, recall, last, made)
   claim travels(books, recall, first, made)
 
-  prove every line: Line {
-    if is_route(books, recall, line.lots, first, last) { travels(books, recall, first, made) }
+  prove every chain: Chain {
+    if is_route(books, recall, chain.lots, first, last) { travels(books, recall, first, made) }
   } by {
-    route_travels(books, recall, Line { lots: line.lots + [made] }, first, made)
+    route_travels(books, recall, Chain { lots: chain.lots + [made] }, first, made)
   }
 }
 
@@ -118,30 +124,30 @@ proof fn step_is_taken(books: Ledger, from: Visit, to: Visit) {
   prove books.recalls.visits.is_right(to, books.recalls.routes)
 }
 
-proof fn goes_back_along(books: Ledger, recall: Failure, line: [LotName], first: LotName) {
+proof fn goes_back_along(books: Ledger, recall: Failure, chain: [LotName], first: LotName) {
   require books.knows_suspects() and stands(books, recall)
-  require is_route(books, recall, line, first, recall.lot)
+  require is_route(books, recall, chain, first, recall.lot)
   claim books.recalls.visits.has(back(recall, first))
 
   routes_agree(books, recall)
-  if line.size > 1 { goes_back_along(books, recall, line[1..], line[1]) }
+  if chain.size > 1 { goes_back_along(books, recall, chain[1..], chain[1]) }
 }
 
 proof fn goes_onward_along(
   books: Ledger,
   recall: Failure,
-  line: [LotName],
+  chain: [LotName],
   first: LotName,
   last: LotName,
 ) {
   require books.knows_suspects() and books.recalls.reaches(recall, first)
-  require is_route(books, recall, line, first, last)
+  require is_route(books, recall, chain, first, last)
   claim books.recalls.reaches(recall, last)
 
   routes_agree(books, recall)
-  if line.size > 1 {
-    goes_onward_along(books, recall, line[..line.size - 1], first, line[line.size - 2])
-    step_is_taken(books, Visit.onward(recall, line[line.size - 2]), Visit.onward(recall, last))
+  if chain.size > 1 {
+    goes_onward_along(books, recall, chain[..chain.size - 1], first, chain[chain.size - 2])
+    step_is_taken(books, Visit.onward(recall, chain[chain.size - 2]), Visit.onward(recall, last))
   }
 }
 
@@ -152,7 +158,7 @@ proof fn turns_at(books: Ledger, recall: Failure, source: LotName, lot: LotName)
   claim books.recalls.reaches(recall, lot)
 
   routes_agree(books, recall)
-  prove every up: Line, down: Line {
+  prove every up: Chain, down: Chain {
     if is_route(books, recall, up.lots, source, recall.lot)
         and is_route(books, recall, down.lots, source, lot) {
       books.recalls.reaches(recall, lot)
