@@ -4,7 +4,7 @@
 // may have lots that aren't on the books, and cycles.
 import ./links { Chain, Links, has }
 import ./parking { Origin }
-import ./refusals { Refusals }
+import ./refused_movements { RefusedMovements }
 import ./refused_purchases { RefusedPurchases }
 import ./reports { LotName, Mixing }
 
@@ -15,7 +15,7 @@ pub type Tracing = booked_only | booked_and_refused | all_reports
 pub type Ancestry {
   // The lots on the books, and what they were booked from. A purchase has no sources.
   pub readonly sources: Map<LotName, List<LotName>> = Map(),
-  pub readonly refusals: Refusals = Refusals.new(),
+  pub readonly refused_movements: RefusedMovements = RefusedMovements.new(),
   pub readonly refused_purchases: RefusedPurchases = RefusedPurchases.new(),
   pub readonly tracing: Tracing = :all_reports,
   // A result can arrive before its lot does.
@@ -40,7 +40,7 @@ pub spec fn Ancestry.is_booked_source(self, source: LotName, lot: LotName) -> Bo
 
 pub spec fn Ancestry.is_source(self, source: LotName, lot: LotName) -> Bool {
   @is_booked_source(source, lot)
-    or (@tracing is not :booked_only and @refusals.is_source(source, lot))
+    or (@tracing is not :booked_only and @refused_movements.is_source(source, lot))
 }
 
 // Some of each lot of the chain went into the next.
@@ -130,11 +130,12 @@ pub fn Ancestry.set_tracing(edit self, tracing: Tracing) {
 
 // `children` leads from each lot to at least those that it went into.
 pub fn Ancestry.add_refused(edit self, origin: Origin?, mixing: Mixing, children: Links) {
-  proved require if origin is some(named) { not @refusals.movements.has(named) }
+  proved require if origin is some(named) { not @refused_movements.by_origin.has(named) }
   proved require @is_within(children)
-  claim if origin is some(named) { @refusals.movements.get(named) == mixing }
+  claim if origin is some(named) { @refused_movements.by_origin.get(named) == mixing }
   claim every other: Origin {
-    origin == other or @refusals.movements.get(other) == (old @refusals).movements.get(other)
+    origin == other
+      or @refused_movements.by_origin.get(other) == (old @refused_movements).by_origin.get(other)
   }
 
   made = mixing.into.map(part => part.lot)
@@ -144,10 +145,14 @@ pub fn Ancestry.add_refused(edit self, origin: Origin?, mixing: Mixing, children
     @doubt(made, children)
   }
 
-  if origin is some(named) { @refusals.add(named, mixing) } else { @refusals.add_lasting(mixing) }
+  if origin is some(named) {
+    @refused_movements.add(named, mixing)
+  } else {
+    @refused_movements.add_lasting(mixing)
+  }
 }
 
-pub fn Ancestry.remove_refused(edit self, origin: Origin) { @refusals.remove(origin) }
+pub fn Ancestry.remove_refused(edit self, origin: Origin) { @refused_movements.remove(origin) }
 
 pub fn Ancestry.add_refused_purchase(edit self, origin: Origin, lot: LotName, children: Links) {
   proved require @is_within(children)
@@ -233,7 +238,7 @@ fn Ancestry.untrusted_ancestors(self, lots: [LotName]) -> Set<LotName> {
     if @trusted.has(next) or not found.add(next) { continue }
     proof sources_are_in_history(self, next, lots)
     if @sources.get(next) is some(booked) { waiting.extend(booked) }
-    if @tracing is not :booked_only { waiting.append(@refusals.sources_of(next)) }
+    if @tracing is not :booked_only { waiting.append(@refused_movements.sources_of(next)) }
   }
 
   found

@@ -193,7 +193,8 @@ spec fn Desk.has_taken_in(self, report: Report, earlier: Desk) -> Bool {
     }
     and every source: LotName, lot: LotName {
       if report is :mistyped(warehouse, mistyped) and meaning.mixes(report, source, lot) {
-        now.ancestry.refusals.is_source(source, lot) or earlier.has_corrected(warehouse, mistyped)
+        now.ancestry.refused_movements.is_source(source, lot)
+          or earlier.has_corrected(warehouse, mistyped)
       }
     }
     and every origin: Origin, lot: LotName {

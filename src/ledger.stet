@@ -26,9 +26,9 @@ pub type Ledger {
 
   // They follow the parked and the refused ones too.
   claim every _, movement in @parking.movements { is_followed(@holds, movement.mixing()) }
-  claim every _, mixing in @ancestry.refusals.movements { is_followed(@holds, mixing) }
+  claim every _, mixing in @ancestry.refused_movements.by_origin { is_followed(@holds, mixing) }
   claim every source: LotName, lot: LotName {
-    if has(@ancestry.refusals.lasting, lot, source) { has(@holds.children, source, lot) }
+    if has(@ancestry.refused_movements.lasting, lot, source) { has(@holds.children, source, lot) }
   }
 
   // A parked movement is sound in itself, and none of its new lots is on the books.
@@ -88,9 +88,9 @@ pub type Ledger {
     }
   }
 
-  claim every method except [move, refuse_mistyped] { @keeps_refusals(old self, none) }
+  claim every method except [move, refuse_mistyped] { @keeps_refused_movements(old self, none) }
   claim every method except [refuse_mistyped] {
-    identical(@ancestry.refusals.lasting, old @ancestry.refusals.lasting)
+    identical(@ancestry.refused_movements.lasting, old @ancestry.refused_movements.lasting)
   }
 
   claim every method except [buy, withdraw] {
@@ -143,16 +143,16 @@ spec fn Ledger.books_only_parked(self, earlier: Ledger) -> Bool {
 
 // The movement is on the books, parked, or kept as refused.
 pub spec fn Ledger.heeds(self, origin: Origin, movement: Movement) -> Bool {
-  @is_booked(movement) or match @ancestry.refusals.movements.get(origin) {
+  @is_booked(movement) or match @ancestry.refused_movements.by_origin.get(origin) {
     some(refused) => refused == movement.mixing()
     none => @parking.movements.get(origin) == movement
   }
 }
 
 // Each refused movement is still there, unless it has the corrected origin.
-spec fn Ledger.keeps_refusals(self, earlier: Ledger, corrected: Origin?) -> Bool {
-  every origin, mixing in earlier.ancestry.refusals.movements {
-    corrected == origin or @ancestry.refusals.movements.get(origin) == mixing
+spec fn Ledger.keeps_refused_movements(self, earlier: Ledger, corrected: Origin?) -> Bool {
+  every origin, mixing in earlier.ancestry.refused_movements.by_origin {
+    corrected == origin or @ancestry.refused_movements.by_origin.get(origin) == mixing
   }
 }
 
@@ -426,7 +426,7 @@ pub fn Ledger.move(edit self, origin: Origin, movement: Movement) -> List<Refuse
   proved require is_followed(@holds, movement.mixing())
 
   // Whatever becomes of it, it counts for requests, and so do those of other origins.
-  claim @heeds(origin, movement) and @keeps_refusals(old self, origin)
+  claim @heeds(origin, movement) and @keeps_refused_movements(old self, origin)
   claim every other: Origin, earlier: Movement {
     if other != origin and (old self).heeds(other, earlier) { @heeds(other, earlier) }
   }
@@ -469,14 +469,14 @@ fn Ledger.refuse(edit self, origin: Origin, movement: Movement, why: Refusal) ->
   }
 
   proved require is_followed(@holds, movement.mixing())
-  claim @ancestry.refusals.movements.get(origin)
-    == ((old @ancestry).refusals.movements.get(origin) else movement.mixing())
+  claim @ancestry.refused_movements.by_origin.get(origin)
+    == ((old @ancestry).refused_movements.by_origin.get(origin) else movement.mixing())
   claim every other: Origin, earlier: Movement {
     if other != origin and (old self).heeds(other, earlier) { @heeds(other, earlier) }
   }
 
   // One that's there already was reported while this one was parked, and so corrects it.
-  if not @ancestry.refusals.movements.has(origin) {
+  if not @ancestry.refused_movements.by_origin.has(origin) {
     @ancestry.add_refused(origin, movement.mixing(), @holds.children)
   }
 
@@ -487,16 +487,16 @@ fn Ledger.refuse(edit self, origin: Origin, movement: Movement, why: Refusal) ->
 // one.
 pub fn Ledger.refuse_mistyped(edit self, origin: Origin?, mixing: Mixing) {
   proved require is_followed(@holds, mixing)
-  claim if origin is some(named) { @ancestry.refusals.movements.get(named) == mixing }
-  claim @keeps_refusals(old self, origin)
+  claim if origin is some(named) { @ancestry.refused_movements.by_origin.get(named) == mixing }
+  claim @keeps_refused_movements(old self, origin)
   claim every other: Origin, earlier: Movement {
     if origin != other and (old self).heeds(other, earlier) { @heeds(other, earlier) }
   }
 
   // One with no origin counts for good.
   claim every source: LotName, lot: LotName {
-    has(@ancestry.refusals.lasting, lot, source)
-      == (has(old @ancestry.refusals.lasting, lot, source)
+    has(@ancestry.refused_movements.lasting, lot, source)
+      == (has(old @ancestry.refused_movements.lasting, lot, source)
         or (origin is none and mixing.draws_on(source) and mixing.makes(lot)))
   }
 
@@ -564,7 +564,7 @@ fn Ledger.settle(edit self, take origins: List<Origin>) -> List<RefusedReport> {
       if (old self).heeds(other, earlier) { @heeds(other, earlier) }
     }
 
-    invariant @keeps_refusals(old self, none)
+    invariant @keeps_refused_movements(old self, none)
     invariant @books_only_parked(old self)
     invariant every other, parked in @parking.movements {
       (old @parking).movements.get(other) == parked

@@ -106,7 +106,7 @@ pub fn Recalls.retest(edit self, retest: Failure) {
   @routes.retests.add(retest)
 }
 
-// Returns the visits that it may have made or taken back.
+// Returns the visits that it may have made or removed.
 fn Recalls.update(edit self, children: Links) -> Set<Visit> {
   proved require if @is_in_use() { @routes.mirrors(children) }
   claim @stale.is_empty()

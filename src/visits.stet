@@ -113,7 +113,7 @@ fn Visits.is_before(self, trail: Trail, lot: LotName, limit: Int) -> Bool {
 }
 
 // Catches up with a change to the routes, which may have given or taken the causes of the stale
-// visits. Returns the visits that it may have made or taken back.
+// visits. Returns the visits that it may have made or removed.
 pub fn Visits.update(edit self, stale: Set<Visit>, routes: Routes, children: Links) -> Set<Visit> {
   proved require routes.mirrors(children) and @are_of(routes.recalled)
   proved require every visit: Visit { stale.has(visit) or @is_right(visit, routes) }
@@ -124,14 +124,14 @@ pub fn Visits.update(edit self, stale: Set<Visit>, routes: Routes, children: Lin
   // It goes a wave at a time, so that a blend is looked at once, and not for each of its sources.
   var changed = Set<Visit>(), wave = copy stale
   while not wave.is_empty() {
-    invariant @has_taken_back(changed, old self)
+    invariant @has_removed(changed, old self)
 
     // So once there's no wave left, each visit that remains has a cause.
     invariant every visit: Visit {
       if @has(visit) { wave.has(visit) or @is_caused(visit, routes) }
     }
 
-    wave = @take_back(wave, routes, children, edit changed)
+    wave = @remove_uncaused(wave, routes, children, edit changed)
   }
 
   prove every visit: Visit {
@@ -200,9 +200,9 @@ fn Visits.spread(
 }
 
 // It has just the earlier visits, with the same numbers, but for these.
-spec fn Visits.has_taken_back(self, taken: Set<Visit>, earlier: Visits) -> Bool {
+spec fn Visits.has_removed(self, removed: Set<Visit>, earlier: Visits) -> Bool {
   every visit: Visit {
-    if taken.has(visit) {
+    if removed.has(visit) {
       earlier.has(visit) and not @has(visit)
     } else {
       @number(visit.trail, visit.lot) == earlier.number(visit.trail, visit.lot)
@@ -210,8 +210,8 @@ spec fn Visits.has_taken_back(self, taken: Set<Visit>, earlier: Visits) -> Bool 
   }
 }
 
-// Takes back those of these visits that have no cause. Returns the ones that they led to.
-fn Visits.take_back(
+// Removes those of these visits that have no cause. Returns the ones that they led to.
+fn Visits.remove_uncaused(
   edit self,
   wave: Set<Visit>,
   routes: Routes,
@@ -228,7 +228,7 @@ fn Visits.take_back(
   }
 
   claim every earlier: Visits {
-    if (old self).has_taken_back(old changed, earlier) { @has_taken_back(changed, earlier) }
+    if (old self).has_removed(old changed, earlier) { @has_removed(changed, earlier) }
   }
 
   var next = Set<Visit>()
@@ -240,7 +240,7 @@ fn Visits.take_back(
     }
 
     invariant every earlier: Visits {
-      if (old self).has_taken_back(old changed, earlier) { @has_taken_back(changed, earlier) }
+      if (old self).has_removed(old changed, earlier) { @has_removed(changed, earlier) }
     }
 
     if not @has(visit) or @has_cause(visit, routes, children) { continue }

@@ -3,24 +3,24 @@ import ./links { Links, add_links, has, linked }
 import ./parking { Origin }
 import ./reports { LotName, Mixing }
 
-pub type Refusals {
-  pub readonly movements: Map<Origin, Mixing> = Map(),
+pub type RefusedMovements {
+  pub readonly by_origin: Map<Origin, Mixing> = Map(),
   // Which of those name each lot as made.
   makers: Map<LotName, Set<Origin>> = Map(),
   // What went into each lot by movements with no id, which can't be corrected.
   pub readonly lasting: Links = Map(),
 }
   claim every lot: LotName, origin: Origin {
-    has(@makers, lot, origin) == (@movements.has(origin) and @movements[origin].makes(lot))
+    has(@makers, lot, origin) == (@by_origin.has(origin) and @by_origin[origin].makes(lot))
   }
 
-pub fn Refusals.new() -> Refusals { Refusals {} }
+pub fn RefusedMovements.new() -> RefusedMovements { RefusedMovements {} }
 
-pub fn Refusals.add(edit self, origin: Origin, mixing: Mixing) {
-  proved require not @movements.has(origin)
-  claim @movements.get(origin) == mixing
+pub fn RefusedMovements.add(edit self, origin: Origin, mixing: Mixing) {
+  proved require not @by_origin.has(origin)
+  claim @by_origin.get(origin) == mixing
   claim every other: Origin {
-    other == origin or @movements.get(other) == (old @movements).get(other)
+    other == origin or @by_origin.get(other) == (old @by_origin).get(other)
   }
 
   for at, part in mixing.into {
@@ -33,10 +33,10 @@ pub fn Refusals.add(edit self, origin: Origin, mixing: Mixing) {
     @makers.get_or_insert(part.lot, Set()).add(origin)
   }
 
-  @movements[origin] = mixing
+  @by_origin[origin] = mixing
 }
 
-pub fn Refusals.add_lasting(edit self, mixing: Mixing) {
+pub fn RefusedMovements.add_lasting(edit self, mixing: Mixing) {
   claim every source: LotName, lot: LotName {
     has(@lasting, lot, source)
       == (has(old @lasting, lot, source) or (mixing.draws_on(source) and mixing.makes(lot)))
@@ -45,13 +45,13 @@ pub fn Refusals.add_lasting(edit self, mixing: Mixing) {
   add_links(edit @lasting, mixing.into.map(part => part.lot), mixing.from.map(part => part.lot))
 }
 
-pub fn Refusals.remove(edit self, origin: Origin) {
-  claim not @movements.has(origin)
+pub fn RefusedMovements.remove(edit self, origin: Origin) {
+  claim not @by_origin.has(origin)
   claim every other: Origin {
-    other == origin or @movements.get(other) == (old @movements).get(other)
+    other == origin or @by_origin.get(other) == (old @by_origin).get(other)
   }
 
-  mixing = @movements.swap_remove(origin) else return
+  mixing = @by_origin.swap_remove(origin) else return
   for at, part in mixing.into {
     invariant every lot: LotName, other: Origin {
       has(@makers, lot, other)
@@ -64,13 +64,13 @@ pub fn Refusals.remove(edit self, origin: Origin) {
 }
 
 // One of the movements says that some of the source went into the lot.
-pub spec fn Refusals.is_source(self, source: LotName, lot: LotName) -> Bool {
+pub spec fn RefusedMovements.is_source(self, source: LotName, lot: LotName) -> Bool {
   has(@lasting, lot, source) or any origin: Origin {
-    @movements.has(origin) and @movements[origin].draws_on(source) and @movements[origin].makes(lot)
+    @by_origin.has(origin) and @by_origin[origin].draws_on(source) and @by_origin[origin].makes(lot)
   }
 }
 
-pub fn Refusals.sources_of(self, lot: LotName) -> List<LotName> {
+pub fn RefusedMovements.sources_of(self, lot: LotName) -> List<LotName> {
   claim every source: LotName { result.has(source) == @is_source(source, lot) }
 
   var sources = linked(@lasting, lot)
@@ -84,13 +84,13 @@ pub fn Refusals.sources_of(self, lot: LotName) -> List<LotName> {
     invariant every done: Origin, source: LotName {
       if origins.has(done)
           and not _rest.has(done)
-          and @movements.has(done)
-          and @movements[done].draws_on(source) {
+          and @by_origin.has(done)
+          and @by_origin[done].draws_on(source) {
         sources.has(source)
       }
     }
 
-    sources.append(@movements[origin].from.map(part => part.lot))
+    sources.append(@by_origin[origin].from.map(part => part.lot))
   }
 
   sources
