@@ -1,7 +1,7 @@
 // All of the worker's state. It takes reports one at a time, and fills the mailbags. The same
 // reports in the same order always give the same state, which is how a restart recovers it.
 import ./ancestry { Tracing }
-import ./holds { Failure }
+import ./holds { Failure, Retest }
 import ./ledger { Denial, Ledger }
 import ./links { has }
 import ./mailbag { Cleared, Denied, Mailbag, Notice, Refused }
@@ -173,9 +173,9 @@ spec fn Desk.has_taken_in(self, report: Report, earlier: Desk) -> Bool {
           or (meaning.recalls(report) and meaning.finds(report, failure, @unnamed)))
     }
     and (if report is :unnamed(lab, _) { @unnamed.has(lab) } else { true })
-    and every failure: Failure {
-      now.holds.lifted.has(failure)
-        == (before.holds.lifted.has(failure) or meaning.overturns(report, failure))
+    and every retest: Retest {
+      now.holds.retests.has(retest)
+        == (before.holds.retests.has(retest) or meaning.retests(report, retest))
     }
     and every lot: LotName {
       now.ancestry.passed.has(lot)

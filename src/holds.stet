@@ -15,6 +15,16 @@ pub Failure is Json { omits_defaults = true }
 pub fn Failure.as_suspect(self) -> Failure { Failure { ..self, suspect: true } }
 pub fn Failure.as_plain(self) -> Failure { Failure { ..self, suspect: false } }
 
+// A pass of the lot has named the test. That lifts the test if it's one of the same lot. If it's a
+// recall of another, it vouches for this one.
+pub data Retest { lot: LotName, test: Text }
+
+// The retest that would lift it.
+pub fn Failure.retest(self) -> Retest { Retest { lot: @lot, test: @test } }
+
+// The failure that it would lift.
+pub fn Retest.failure(self) -> Failure { Failure { lot: @lot, test: @test } }
+
 pub fn describe(failures: [Failure]) -> Text {
   failures
     .map(failure => {
@@ -28,12 +38,12 @@ pub type Holds {
   // The lots that some of each lot went into.
   pub readonly children: Links = Map(),
   pub readonly failed: Set<Failure> = Set(),
-  // A clean retest can arrive before the failure that it overturns.
-  pub readonly lifted: Set<Failure> = Set(),
+  // A retest can arrive before the failure that it names.
+  pub readonly retests: Set<Retest> = Set(),
   pub readonly marks: Marks = Marks.new(),
 }
   claim every failure in @failed {
-    not failure.suspect and (@lifted.has(failure) or @marks.has(failure.lot, failure))
+    not failure.suspect and (@is_lifted(failure) or @marks.has(failure.lot, failure))
   }
 
   // Which lots are suspects is decided elsewhere. The claims after this one are about the rest.
@@ -54,8 +64,12 @@ pub type Holds {
     if @marks.has(lot, failure) { failure.suspect or descends(@children, failure.lot, lot) }
   }
 
+pub spec fn Holds.is_lifted(self, failure: Failure) -> Bool {
+  @retests.has(Retest { lot: failure.lot, test: failure.test })
+}
+
 pub spec fn Holds.stands(self, failure: Failure) -> Bool {
-  @failed.has(failure) and not @lifted.has(failure)
+  @failed.has(failure) and not @is_lifted(failure)
 }
 
 pub spec fn Holds.covers(self, failure: Failure, lot: LotName) -> Bool {
@@ -162,27 +176,29 @@ pub fn Holds.impose(edit self, failure: Failure) -> Set<LotName> {
     @failed.has(other) == (other == failure or (old @failed).has(other))
   }
 
-  claim identical(@children, old @children) and identical(@lifted, old @lifted)
+  claim identical(@children, old @children) and identical(@retests, old @retests)
 
   reached = descendants(@children, [failure.lot])
   @failed.add(failure)
-  if not @lifted.has(failure) { mark(edit @marks, reached, [failure]) }
+  if not @retests.has(failure.retest()) { mark(edit @marks, reached, [failure]) }
   reached
 }
 
-pub fn Holds.lift(edit self, failure: Failure) -> Set<LotName> {
-  proved require not failure.suspect
+pub fn Holds.retest(edit self, retest: Retest) -> Set<LotName> {
+  spec named = Failure { lot: retest.lot, test: retest.test }
 
   // It lifts that hold from every lot, and no other hold from any.
   claim every other: Failure, lot: LotName {
-    @marks.has(lot, other) == ((old @marks).has(lot, other) and other != failure)
+    @marks.has(lot, other) == ((old @marks).has(lot, other) and other != named)
   }
 
   claim every lot: LotName { result.has(lot) or @agrees_on(old self, lot) }
   claim identical(@children, old @children) and identical(@failed, old @failed)
 
+  @retests.add(retest)
+
   // A pass that vouches for a bulk lot's source mustn't cost a search of all the sacks.
-  @lifted.add(failure)
+  failure = retest.failure()
   if not @failed.has(failure) { return Set() }
   reached = descendants(@children, [failure.lot])
   unmark(edit @marks, reached, failure)

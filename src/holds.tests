@@ -8,15 +8,15 @@ test "a lot stays held until the last of its holds is lifted" {
   expect holds.impose(pesticide) == Set.of(["B", "C", "D"])
   expect holds.on("D") == [mold, pesticide] and holds.on("A") == [mold]
 
-  _ = holds.lift(mold)
+  _ = holds.retest(mold.retest())
   expect holds.on("D") == [pesticide] and holds.on("A") == []
-  _ = holds.lift(pesticide)
+  _ = holds.retest(pesticide.retest())
   expect holds.on("D") == []
 }
 
 test "a retest can overtake the failure that it overturns" {
   var holds = Holds.new()
-  _ = holds.lift(mold)
+  _ = holds.retest(mold.retest())
   _ = holds.impose(mold)
   expect holds.on("A") == []
 }
@@ -31,6 +31,6 @@ test "lifting a hold leaves the others in the order that they came" {
   var holds = Holds.new()
   failures = ["1", "2", "3"].map(id => Failure { lot: "A", test: "lab/{id}" })
   for failure in failures { _ = holds.impose(failure) }
-  _ = holds.lift(failures[0])
+  _ = holds.retest(failures[0].retest())
   expect holds.on("A") == failures[1..]
 }

@@ -1,6 +1,6 @@
 // Joins the books, the ancestry and the holds, and decides what may ship.
 import ./ancestry { Ancestry, Tracing }
-import ./holds { Failure, Holds }
+import ./holds { Failure, Holds, Retest }
 import ./links { has }
 import ./parking { Origin, Parking }
 import ./recalls { Recalls, Sources }
@@ -68,7 +68,7 @@ pub type Ledger {
       and identical(@recalls.routes.recalled, old @recalls.routes.recalled)
   }
   claim every method except [pass_test] {
-    identical(@holds.lifted, old @holds.lifted)
+    identical(@holds.retests, old @holds.retests)
       and identical(@ancestry.passed, old @ancestry.passed)
   }
 
@@ -107,8 +107,8 @@ pub spec fn has_same_facts(recalls: Recalls, held: Holds, booked: Sources) -> Bo
   opaque
   recalls.follows(held.children, booked)
     and every recall in recalls.routes.recalled { held.failed.has(recall) }
-    and every retest: Failure {
-      recalls.routes.retests.has(retest) == held.lifted.has(retest)
+    and every retest: Retest {
+      recalls.routes.retests.has(retest) == held.retests.has(retest)
     }
     and recalls.is_marked_in(held)
 }
@@ -194,7 +194,7 @@ pub spec fn Ledger.is_safe(self, lot: LotName) -> Bool {
 
 pub spec fn Ledger.is_clean(self, lot: LotName) -> Bool {
   @ancestry.is_sound(lot)
-    and every failure in @holds.failed { failure.lot != lot or @holds.lifted.has(failure) }
+    and every failure in @holds.failed { failure.lot != lot or @holds.is_lifted(failure) }
 }
 
 proof fn ancestor_is_clean(ledger: Ledger, lot: LotName, chain: [LotName]) {
@@ -207,7 +207,7 @@ proof fn ancestor_is_clean(ledger: Ledger, lot: LotName, chain: [LotName]) {
   if ledger.ancestry.is_chain(chain) and chain[chain.size - 1] == lot {
     ancestry.trust_covers_ancestors(ledger.ancestry, chain)
     prove every failure in ledger.holds.failed {
-      failure.lot != chain[0] or ledger.holds.lifted.has(failure)
+      failure.lot != chain[0] or ledger.holds.is_lifted(failure)
     } by {
       if ledger.holds.stands(failure) and failure.lot == chain[0] {
         holds.failure_covers_descendants(ledger.holds, failure, chain)
@@ -313,9 +313,9 @@ pub fn Ledger.pass_test(edit self, lot: LotName, retest_of: [Text]) -> Set<LotNa
     @ancestry.passed.has(other) == (other == lot or (old @ancestry).passed.has(other))
   }
 
-  claim every failure: Failure {
-    @holds.lifted.has(failure)
-      == ((old @holds.lifted).has(failure) or is_named(failure, lot, retest_of))
+  claim every retest: Retest {
+    @holds.retests.has(retest)
+      == ((old @holds.retests).has(retest) or (retest.lot == lot and retest_of.has(retest.test)))
   }
 
   // A pass lifts the holds that it names, and no others. Suspects wait for `update_suspects`.
@@ -329,9 +329,10 @@ pub fn Ledger.pass_test(edit self, lot: LotName, retest_of: [Text]) -> Set<LotNa
   @ancestry.pass(lot)
   var touched = Set<LotName>()
   for at, test in retest_of {
-    invariant every failure: Failure {
-      @holds.lifted.has(failure)
-        == ((old @holds.lifted).has(failure) or is_named(failure, lot, retest_of[..at]))
+    invariant every retest: Retest {
+      @holds.retests.has(retest)
+        == ((old @holds.retests).has(retest)
+          or (retest.lot == lot and retest_of[..at].has(retest.test)))
     }
 
     invariant every failure: Failure, covered: LotName {
@@ -342,8 +343,8 @@ pub fn Ledger.pass_test(edit self, lot: LotName, retest_of: [Text]) -> Set<LotNa
 
     invariant every other: LotName { touched.has(other) or @holds.agrees_on(old @holds, other) }
 
-    @recalls.retest(Failure { lot, test })
-    touched.add_all(@holds.lift(Failure { lot, test }))
+    @recalls.retest(Retest { lot, test })
+    touched.add_all(@holds.retest(Retest { lot, test }))
   }
 
   touched

@@ -1,6 +1,6 @@
 // What each report says, in the terms that the desk's claims use. No code uses these, so that a
 // slip in handing a report's fields to the rules can't be in both.
-import ./holds { Failure }
+import ./holds { Failure, Retest }
 import ./parking { Origin }
 import ./reports { Grams, LotName, Mention, Mistyped, Part, PartyName, Report }
 import ./stock { Movement }
@@ -121,11 +121,8 @@ pub spec fn recalls(report: Report) -> Bool {
   report is :lab(_, :recall(_)) or (report is :unnamed(_, unnamed) and unnamed.is_recall)
 }
 
-pub spec fn overturns(report: Report, failure: Failure) -> Bool {
-  not failure.suspect
-    and report is :lab(_, :passed(pass))
-    and failure.lot == pass.lot
-    and pass.retest_of.has(failure.test)
+pub spec fn retests(report: Report, retest: Retest) -> Bool {
+  report is :lab(_, :passed(pass)) and retest.lot == pass.lot and pass.retest_of.has(retest.test)
 }
 
 pub spec fn passes(report: Report, lot: LotName) -> Bool {

@@ -2,7 +2,7 @@
 //
 // A change only notes the visits that it may affect, and `update` then works them out. So a report
 // is judged whole, whatever it links and books.
-import ./holds { Failure, Holds }
+import ./holds { Failure, Holds, Retest }
 import ./links { Links, add_links, has, has_added }
 import ./reports { LotName }
 import ./routes { Routes, Visit }
@@ -90,15 +90,14 @@ pub fn Recalls.book(edit self, sources: [LotName], lots: [LotName]) {
   @stale.extend(@visits.between(sources, lots))
 }
 
-// Notes that a pass of the lot has named the test. That ends a recall of the same lot, and vouches
-// for this one in a recall of any other.
-pub fn Recalls.retest(edit self, retest: Failure) {
-  claim every other: Failure {
+// It may end a recall of its own lot, or vouch for that lot in a recall of any other.
+pub fn Recalls.retest(edit self, retest: Retest) {
+  claim every other: Retest {
     @routes.retests.has(other) == (other == retest or (old @routes).retests.has(other))
   }
 
   if @is_in_use() {
-    @stale.add(Visit.start(retest))
+    @stale.add(Visit.start(retest.failure()))
     @stale.extend(@visits.across(:onward, [retest.lot], [retest.lot]))
     @stale.extend(@visits.between(links.linked(@routes.booked, retest.lot), [retest.lot]))
   }
@@ -128,7 +127,7 @@ pub fn Recalls.mark_suspects(edit self, edit held: Holds) -> Set<LotName> {
   claim every lot: LotName { result.has(lot) or held.agrees_on(old held, lot) }
   claim identical(held.children, old held.children)
     and identical(held.failed, old held.failed)
-    and identical(held.lifted, old held.lifted)
+    and identical(held.retests, old held.retests)
 
   var touched = Set<LotName>()
   changed = @update(held.children)

@@ -40,7 +40,7 @@ test "a retest ends a recall, even where the links form a cycle" {
   family.recalls.add(mold, family.children, Map())
   expect family.changes() == Set.of(["S1", "K", "A"])
 
-  family.recalls.retest(mold)
+  family.recalls.retest(mold.retest())
   expect family.changes() == Set.of(["S1", "K", "A"])
   lots: List<LotName> = ["S1", "K", "A"]
   expect family.recalls.visits.across(each(:back, :onward), lots, lots) == []

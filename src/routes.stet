@@ -3,7 +3,7 @@
 // It goes back from the recalled lot to each of its sources, turns there, and goes onward to all
 // that was made from them. It doesn't turn at a lot that's vouched for, or step between that and
 // the lots that it was booked from.
-import ./holds { Failure }
+import ./holds { Failure, Retest }
 import ./links { Links, has, is_linked, linked }
 import ./reports { LotName }
 
@@ -26,8 +26,7 @@ pub fn Visit.going(self, way: Way) -> Visit { Visit { ..self, trail: Trail { ..@
 
 pub data Routes {
   recalled: Set<Failure> = Set(),
-  // Each test that a pass has named, with the lot that passed.
-  retests: Set<Failure> = Set(),
+  retests: Set<Retest> = Set(),
   // The lots that were reported to have gone into each lot.
   parents: Links = Map(),
   // Those that it was booked from. A blend may have thousands, which a list is too slow to search.
@@ -35,7 +34,7 @@ pub data Routes {
 }
 
 pub fn Routes.is_vouched_for(self, lot: LotName, recall: Failure) -> Bool {
-  @retests.has(Failure { lot, test: recall.test })
+  @retests.has(Retest { lot, test: recall.test })
 }
 
 // The recall travels either way between the lot and this source.
@@ -46,7 +45,10 @@ pub fn Routes.carries(self, recall: Failure, source: LotName, lot: LotName) -> B
 
 pub fn Routes.starts_at(self, visit: Visit) -> Bool {
   Trail { recall, way } = visit.trail
-  way is :back and visit.lot == recall.lot and @recalled.has(recall) and not @retests.has(recall)
+  way is :back
+    and visit.lot == recall.lot
+    and @recalled.has(recall)
+    and not @retests.has(recall.retest())
 }
 
 pub spec fn Routes.leads(self, from: Visit, to: Visit) -> Bool {

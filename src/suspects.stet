@@ -1,6 +1,6 @@
 // The rules that make a lot a suspect, in the ledger's own terms, and the proof that the holds keep
 // to them. No code uses these, so that a slip in the search can't be in both.
-import ./holds { Failure }
+import ./holds { Failure, Retest }
 import ./ledger { Ledger }
 import ./links { Chain, descends, has }
 import ./reports { LotName }
@@ -10,7 +10,7 @@ part proofs/suspects
 
 // A pass of the lot has named the recall.
 pub spec fn is_vouched_for(books: Ledger, recall: Failure, lot: LotName) -> Bool {
-  books.holds.lifted.has(Failure { lot, test: recall.test })
+  books.holds.retests.has(Retest { lot, test: recall.test })
 }
 
 // A recall follows every link that holds do, except between a lot that's vouched for and those that

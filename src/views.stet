@@ -33,7 +33,8 @@ pub fn status(state: Desk) -> List<Text> {
 
 // A laboratory that misspells a lot's name holds nothing, so that's pointed out.
 fn failures(state: Desk) -> List<Text> {
-  standing = state.ledger.holds.failed.difference(state.ledger.holds.lifted)
+  held = state.ledger.holds
+  standing = held.failed.filter(failure => not held.retests.has(failure.retest()))
   standing.map(failure => {
     remark = if state.ledger.stock.grams.has(failure.lot) {
       ""

@@ -8,7 +8,7 @@ spec fn back(recall: Failure, lot: LotName) -> Visit {
 proof fn routes_agree(books: Ledger, recall: Failure) {
   require books.recalls.routes.recalled.has(recall)
   claim not recall.suspect and books.holds.failed.has(recall)
-  claim books.recalls.routes.retests.has(recall) == books.holds.lifted.has(recall)
+  claim books.recalls.routes.retests.has(recall.retest()) == books.holds.is_lifted(recall)
   claim every lot: LotName {
     books.recalls.routes.is_vouched_for(lot, recall) == is_vouched_for(books, recall, lot)
   }
