@@ -517,8 +517,8 @@ fn Desk.take_back(edit self, warehouse: PartyName, sent_back: Return) -> Text? {
   @post.add_returned(shipment.lot, warehouse, grams)
   @shipments[at].returned += grams
 
-  // A clearance that a hold has kept back mustn't let the returned grams go after the lift.
-  @post.mark_sent(Party.warehouse(warehouse), [shipment.notice])
+  // If the clearance hasn't been sent, whatever the reason, it mustn't let the returned grams go.
+  @post.cancel_clearance(Party.warehouse(warehouse), shipment.notice)
 
   // If the lot was used up, only those that shipped some have had its holds.
   prove every lot: LotName { lot == shipment.lot or @post.is_up_to_date(@ledger, lot) } by {

@@ -87,9 +87,10 @@ pub type Mailbag {
   claim every number in @acknowledged { number <= @count }
   claim every method except [acknowledge] { @acknowledged == old @acknowledged }
 
-  // Only `order` changes what the party has been told, and only sending an answer ends it.
+  // Only `order` changes what the party has been told, and an answer stays until it's sent or
+  // canceled.
   claim every method except [order] { identical(@orders, old @orders) }
-  claim every method except [mark_sent] {
+  claim every method except [mark_sent, cancel_clearance] {
     every number, message in old @pending { message.is_order() or @pending.get(number) == message }
   }
 
@@ -187,6 +188,16 @@ pub fn Mailbag.mark_sent(edit self, numbers: [Int]) {
       @pending.swap_remove(number)
     }
   }
+}
+
+// Drops the clearance with this number, if it hasn't been sent.
+pub fn Mailbag.cancel_clearance(edit self, number: Int) {
+  claim @pending.get(number) is not some(:cleared(_)) and @count == old @count
+  claim every other, message in old @pending {
+    (other == number and message is :cleared(_)) or @pending.get(other) == message
+  }
+
+  if @pending.get(number) is some(:cleared(_)) { @pending.swap_remove(number) }
 }
 
 // Returns what to send now: the orders numbered above `since`, and after those the answers.

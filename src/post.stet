@@ -151,6 +151,12 @@ pub fn Post.mark_sent(edit self, party: Party, numbers: [Int]) {
   @bags.get_or_insert(party, Mailbag.new()).mark_sent(numbers)
 }
 
+pub fn Post.cancel_clearance(edit self, party: Party, number: Int) {
+  claim every cleared: Cleared { not @clears(party, number, cleared) }
+
+  @bags.get_or_insert(party, Mailbag.new()).cancel_clearance(number)
+}
+
 pub fn Post.add_keeper(edit self, lot: LotName, warehouse: PartyName) {
   claim every name: PartyName, other: LotName {
     @is_keeper(name, other)
