@@ -246,7 +246,7 @@ pub fn Desk.due(self, party: Party, since: Int) -> List<Notice> {
   claim if @post.bags.get(party) is some(mail) {
     every number, message in mail.pending {
       is_due = any due in result {
-        due.notice == number and message.is_sent_as(due.message, @ledger.holds)
+        due.number == number and message.is_sent_as(due.message, @ledger.holds)
       }
 
       is_due or match message {
@@ -273,7 +273,7 @@ pub fn Desk.due(self, party: Party, since: Int) -> List<Notice> {
       :lift(lift) => @ledger.holds.edition(lift.lot) is none
       :hold(_) | :cleared(_) | :denied(_) | :refused(_) => true
     })
-    .map(due => Notice { notice: due.notice, message: due.message.message(@ledger.holds) })
+    .map(due => Notice { number: due.number, message: due.message.with_failures(@ledger.holds) })
 }
 
 // A warehouse with held coffee has a hold that names the failure. Until it acknowledges that very
@@ -292,8 +292,8 @@ pub proof fn held_coffee_is_told(desk: Desk, warehouse: PartyName, failure: Fail
 
   prove desk.post.told(party, lot) is not none
   spec number = desk.post.bags[party].orders[lot].number
-  prove if desk.post.bags[party].pending.get(number) is some(mail) {
-    number > 0 and mail is :hold(held) and held.lot == lot
+  prove if desk.post.bags[party].pending.get(number) is some(message) {
+    number > 0 and message is :hold(held) and held.lot == lot
   }
 }
 
@@ -310,8 +310,8 @@ pub proof fn ended_hold_is_lifted(desk: Desk, party: Party, lot: LotName) {
   prove desk.post.told(party, lot) is none
 
   spec number = desk.post.bags[party].orders[lot].number
-  prove if desk.post.bags[party].pending.get(number) is some(mail) {
-    number > 0 and mail is :lift(lift) and lift.lot == lot
+  prove if desk.post.bags[party].pending.get(number) is some(message) {
+    number > 0 and message is :lift(lift) and lift.lot == lot
   }
 }
 

@@ -29,7 +29,7 @@ fn Desk.hear_feed(edit self, sender: PartyName, feed: Str) {
 // Sends the party's mail, and returns it in brief.
 fn Desk.mail(edit self, to: PartyName) -> List<Text> {
   due = @due(party(to), 0)
-  @mark_sent(party(to), due.map(each => each.notice))
+  @mark_sent(party(to), due.map(each => each.number))
   due.map(each => match each.message {
     :hold(hold) => "hold {hold.lot}: {holds.describe(hold.failed)}, {hold.shipped} g shipped"
     :lift(lift) => "lift {lift.lot}"

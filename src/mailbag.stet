@@ -5,8 +5,8 @@ import ./holds { Failure, Holds }
 import ./reports { Grams, LotName }
 
 // `shipped` is how many grams of the lot this warehouse had been cleared to ship, and hadn't
-// returned.
-pub data Hold { lot: LotName, failed: List<Failure>, shipped: Int }
+// returned. `failed` is empty while the hold waits in a mailbag (see `Message.with_failures`).
+pub data Hold { lot: LotName, failed: List<Failure> = [], shipped: Int }
 pub data Lift { lot: LotName }
 pub data Cleared { id: Text, lot: LotName, grams: Grams }
 pub data Denied { id: Text, lot: LotName, why: Text }
@@ -14,42 +14,25 @@ pub data Refused { id: Text? = none, line: Text? = none, why: Text }
 
 // Holds and lifts are orders, which are repeated until they're acknowledged. The rest are answers.
 pub type Message = hold(Hold) | lift(Lift) | cleared(Cleared) | denied(Denied) | refused(Refused)
-pub data Notice { notice: Int, message: Message }
+pub data Notice { number: Int, message: Message }
 
 pub fn Message.is_order(self) -> Bool { self is :hold(_) | :lift(_) }
 
-// A message as it waits. Most holds are replaced before they're sent, so a hold's list of failures
-// is only filled in then. That's the list that it was made for, or it would have been replaced.
-pub type Mail = hold(Held) | lift(Lift) | cleared(Cleared) | denied(Denied) | refused(Refused)
-pub data Held { lot: LotName, shipped: Int }
-pub data Due { notice: Int, message: Mail }
-
-pub fn Mail.is_order(self) -> Bool { self is :hold(_) | :lift(_) }
-
-// The message says just what the mail does, and a hold lists every failure that covers its lot.
-pub spec fn Mail.is_sent_as(self, message: Message, held: Holds) -> Bool {
-  match self {
-    :hold(Held { lot, shipped }) => message is :hold(hold)
-      and hold.lot == lot
-      and hold.shipped == shipped
-      and every failure: Failure { hold.failed.has(failure) == held.covers(failure, lot) }
-    :lift(lift) => message == :lift(lift)
-    :cleared(cleared) => message == :cleared(cleared)
-    :denied(denied) => message == :denied(denied)
-    :refused(refused) => message == :refused(refused)
-  }
+// What's sent says just what this does, and a hold lists every failure that covers its lot.
+pub spec fn Message.is_sent_as(self, sent: Message, held: Holds) -> Bool {
+  :hold(waiting) = self else return sent == self
+  sent is :hold(hold)
+    and hold.lot == waiting.lot
+    and hold.shipped == waiting.shipped
+    and every failure: Failure { hold.failed.has(failure) == held.covers(failure, hold.lot) }
 }
 
-pub fn Mail.message(self, held: Holds) -> Message {
+// Most holds are replaced before they're sent, so a hold's list of failures is only filled in then.
+// That's the list that it was made for, or it would have been replaced.
+pub fn Message.with_failures(self, held: Holds) -> Message {
   claim @is_sent_as(result, held)
 
-  match self {
-    :hold(Held { lot, shipped }) => :hold(Hold { lot, failed: held.on(lot), shipped })
-    :lift(lift) => :lift(lift)
-    :cleared(cleared) => :cleared(cleared)
-    :denied(denied) => :denied(denied)
-    :refused(refused) => :refused(refused)
-  }
+  if self is :hold(hold) { :hold(Hold { ..hold, failed: held.on(hold.lot) }) } else { self }
 }
 
 // `edition` is that of the lot's list of failures. A lift has none.
@@ -59,7 +42,7 @@ pub type Mailbag {
   // Notices are numbered from 1.
   pub readonly count: Int = 0,
   // Orders stay here until they're acknowledged or replaced, and answers until they're sent.
-  pub readonly pending: Map<Int, Mail> = Map(),
+  pub readonly pending: Map<Int, Message> = Map(),
   // The latest order about each lot that has had one.
   pub readonly orders: Map<LotName, Order> = Map(),
   pub readonly acknowledged: ProofOnly<List<Int>> = proof_only([]),
@@ -112,7 +95,7 @@ pub fn Mailbag.told(self, lot: LotName) -> Int? { (try @orders.get(lot)).edition
 
 pub fn Mailbag.is_holding(self, lot: LotName) -> Bool { @told(lot) is not none }
 
-pub fn Mailbag.answer(edit self, take message: Mail) {
+pub fn Mailbag.answer(edit self, take message: Message) {
   proved require not message.is_order()
   claim @count == old @count + 1 and @pending.get(@count) == message
 
@@ -133,7 +116,7 @@ pub fn Mailbag.order(edit self, lot: LotName, edition: Int?, shipped: Int) {
   } else {
     @count == old @count + 1
       and @pending.get(@count)
-        == if edition is none { :lift(Lift { lot }) } else { :hold(Held { lot, shipped }) }
+        == if edition is none { :lift(Lift { lot }) } else { :hold(Hold { lot, shipped }) }
   }
 
   // A lift is only ever sent for a lot that no failure holds.
@@ -153,7 +136,7 @@ pub fn Mailbag.order(edit self, lot: LotName, edition: Int?, shipped: Int) {
   @pending[@count] = if edition is none {
     :lift(Lift { lot })
   } else {
-    :hold(Held { lot, shipped })
+    :hold(Hold { lot, shipped })
   }
 }
 
@@ -201,12 +184,12 @@ pub fn Mailbag.cancel_clearance(edit self, number: Int) {
 }
 
 // Returns what to send now: the orders numbered above `since`, and after those the answers.
-pub fn Mailbag.due(self, since: Int) -> List<Due> {
+pub fn Mailbag.due(self, since: Int) -> List<Notice> {
   claim every number, message in @pending {
-    if message.is_order() and number > since { result.has(Due { notice: number, message }) }
+    if message.is_order() and number > since { result.has(Notice { number, message }) }
   }
 
-  claim every due in result { @pending.get(due.notice) == due.message }
+  claim every due in result { @pending.get(due.number) == due.message }
 
   // A clearance that a hold has overtaken waits until the hold is lifted.
   claim every due in result {
@@ -217,22 +200,22 @@ pub fn Mailbag.due(self, since: Int) -> List<Due> {
   claim every number, message in @pending {
     message.is_order()
       or (message is :cleared(cleared) and @is_holding(cleared.lot))
-      or result.has(Due { notice: number, message })
+      or result.has(Notice { number, message })
   }
 
   @pending
-    .map((notice, message) => Due { notice, message })
+    .map((number, message) => Notice { number, message })
     .filter(each => match each.message {
-      :hold(_) | :lift(_) => each.notice > since
+      :hold(_) | :lift(_) => each.number > since
       :cleared(cleared) => not @is_holding(cleared.lot)
       :denied(_) | :refused(_) => true
     })
-    .sorted_by(each => (not each.message.is_order(), each.notice))
+    .sorted_by(each => (not each.message.is_order(), each.number))
 }
 
 Message is Json { tag = :member("type") }
 data FlatNotice is Json { notice: Int, message: format.Flat<Message> }
 
 pub fn Notice.line(self) -> Text {
-  json.encode(FlatNotice { notice: @notice, message: format.Flat { value: @message } }) + "\n"
+  json.encode(FlatNotice { notice: @number, message: format.Flat { value: @message } }) + "\n"
 }

@@ -1,6 +1,6 @@
 const mold = Failure { lot: "A", test: "lab/1" }
 
-fn Mailbag.numbers_due(self, since: Int = 0) -> List<Int> { @due(since).map(due => due.notice) }
+fn Mailbag.numbers_due(self, since: Int = 0) -> List<Int> { @due(since).map(due => due.number) }
 
 test "a hold goes first, and is due again until it's acknowledged" {
   var bag = Mailbag.new()
@@ -32,7 +32,7 @@ test "a clearance that hasn't been sent waits while its lot is held" {
 }
 
 test "a notice is one flat line" {
-  hold = Notice { notice: 4, message: :hold(Hold { lot: "C", failed: [mold], shipped: 0 }) }
+  hold = Notice { number: 4, message: :hold(Hold { lot: "C", failed: [mold], shipped: 0 }) }
   expect hold.line()
     == `{"type":"hold","notice":4,"lot":"C","failed":[{"lot":"A","test":"lab/1"}],"shipped":0}`
       + "\n"

@@ -265,7 +265,7 @@ fn check_notices(edit model: Model, office: Desk) {
             if by == warehouse and request.lot == hold.lot { request.grams } else { 0 }
           })
 
-          expect hold.shipped == model.chased.get_or_insert((warehouse, due.notice), shipped)
+          expect hold.shipped == model.chased.get_or_insert((warehouse, due.number), shipped)
         }
         :lift(lift) => expect model.holds_on(lift.lot).is_empty()
         :cleared(cleared) => {
@@ -726,7 +726,7 @@ test "returns give the model's refusals, grams, holds and departures" (seed: u64
 fn holds_due(office: Desk, party: Party) -> Map<LotName, (Int, List<Failure>)> {
   Map.of_pairs(office.due(party, 0).filter_map(due => {
     :hold(hold) = due.message else return none
-    (hold.lot, (due.notice, hold.failed))
+    (hold.lot, (due.number, hold.failed))
   }))
 }
 

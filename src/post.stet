@@ -1,6 +1,6 @@
 // Everyone's mailbag, and which warehouses have to hear about each lot.
 import ./ledger { Ledger, Refusal }
-import ./mailbag { Cleared, Mail, Mailbag, Refused }
+import ./mailbag { Cleared, Mailbag, Message, Refused }
 import ./meaning
 import ./reports { Grams, LotName, Mixing, Party, PartyName }
 
@@ -109,7 +109,7 @@ pub fn Post.heed_refills(edit self, books: Ledger) {
   @update_all(books, @refilled)
 }
 
-pub fn Post.answer(edit self, party: Party, take message: Mail) {
+pub fn Post.answer(edit self, party: Party, take message: Message) {
   proved require not message.is_order()
   claim @bags.has(party) and @bags[party].pending.get(@bags[party].count) == message
   claim every other: Party, number: Int, cleared: Cleared {

@@ -71,7 +71,7 @@ fn unacknowledged(state: Desk) -> List<Text> {
         :cleared(_) | :denied(_) | :refused(_) => continue
       }
 
-      lines.push("unacknowledged: {party.name}'s notice {due.notice}, {order}")
+      lines.push("unacknowledged: {party.name}'s notice {due.number}, {order}")
     }
   }
 

@@ -185,7 +185,7 @@ fn State.due(self, party: Party, since: Int) -> List<Notice> {
       last_order = @desk.post.bags[party].orders.get(cleared.lot)?.number else 0
       @is_current
         and every sent: Return { sent.request != cleared.id or not @awaits(party, sent) }
-        and (last_order <= due.notice or @read_past(party) >= last_order)
+        and (last_order <= due.number or @read_past(party) >= last_order)
     }
   }
 
@@ -199,7 +199,7 @@ fn State.may_send(self, party: Party, due: Notice) -> Bool {
   last_order = @desk.post.bags.get(party)?.orders.get(cleared.lot)?.number else 0
   @is_current
     and @gates.get(party) is some(gate)
-    and gate.allows(cleared.id, due.notice, last_order)
+    and gate.allows(cleared.id, due.number, last_order)
 }
 
 fn State.mark_sent(edit self, party: Party, numbers: List<Int>) { @desk.mark_sent(party, numbers) }
@@ -405,7 +405,7 @@ fn deliver(top: Path, party: Party, notices: [Notice]) {
   folders.add_notices(top, party, notices.map(notice => notice.line()).join(""))
 
   // If a crash keeps this out of the journal, the answers are sent again with the same numbers.
-  answers = notices.filter(due => not due.message.is_order()).map(due => due.notice)
+  answers = notices.filter(due => not due.message.is_order()).map(due => due.number)
   if answers.is_empty() { return }
   Office.mark_sent(party, answers)
   Intake.add_sent(party, answers)
