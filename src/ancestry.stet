@@ -7,17 +7,15 @@ import ./parking { Origin }
 import ./refused_movements { RefusedMovements }
 import ./refused_purchases { RefusedPurchases }
 import ./reports { LotName, Mixing }
-
-// Which reports make up a history. The first two are for replaying the requests in an old journal,
-// which were answered by the books alone, or by those and the refused movements.
-pub type Tracing = booked_only | booked_and_refused | all_reports
+import ./upgrades { Rules, current_rules }
 
 pub type Ancestry {
   // The lots on the books, and what they were booked from. A purchase has no sources.
   pub readonly sources: Map<LotName, List<LotName>> = Map(),
   pub readonly refused_movements: RefusedMovements = RefusedMovements.new(),
   pub readonly refused_purchases: RefusedPurchases = RefusedPurchases.new(),
-  pub readonly tracing: Tracing = :all_reports,
+  // The rules in force are kept here, since `trusted` only holds for as long as they do.
+  pub readonly rules: Rules = current_rules,
   // A result can arrive before its lot does.
   pub readonly passed: Set<LotName> = Set(),
   // The lots whose whole history was found to be sound, at which a search can stop. A pass is never
@@ -40,7 +38,7 @@ pub spec fn Ancestry.is_booked_source(self, source: LotName, lot: LotName) -> Bo
 
 pub spec fn Ancestry.is_source(self, source: LotName, lot: LotName) -> Bool {
   @is_booked_source(source, lot)
-    or (@tracing is not :booked_only and @refused_movements.is_source(source, lot))
+    or (@rules.evidence is not :booked_only and @refused_movements.is_source(source, lot))
 }
 
 // Some of each lot of the chain went into the next.
@@ -60,14 +58,14 @@ pub spec fn Ancestry.leads_to(self, chain: Chain, lots: [LotName]) -> Bool {
 // The lot is on the books, and no refused purchase says that other coffee is in it.
 pub spec fn Ancestry.is_reported(self, lot: LotName) -> Bool {
   @sources.has(lot) and every origin: Origin {
-    not (@tracing is :all_reports and @refused_purchases.stands(origin, lot))
+    not (@rules.evidence is :all_reports and @refused_purchases.stands(origin, lot))
   }
 }
 
 pub fn Ancestry.is_unknown(self, lot: LotName) -> Bool {
   claim result == not @is_reported(lot)
 
-  not @sources.has(lot) or (@tracing is :all_reports and @refused_purchases.has_lot(lot))
+  not @sources.has(lot) or (@rules.counts_refused_purchases() and @refused_purchases.has_lot(lot))
 }
 
 // All of the lot has been reported, and it has passed if it's a purchase.
@@ -123,8 +121,8 @@ pub fn Ancestry.add(edit self, lots: [LotName], from: [LotName]) {
 
 pub fn Ancestry.pass(edit self, lot: LotName) { @passed.add(lot) }
 
-pub fn Ancestry.set_tracing(edit self, tracing: Tracing) {
-  @tracing = tracing
+pub fn Ancestry.set_rules(edit self, rules: Rules) {
+  @rules = rules
   @trusted = Set()
 }
 
@@ -139,7 +137,7 @@ pub fn Ancestry.add_refused(edit self, origin: Origin?, mixing: Mixing, children
   }
 
   made = mixing.into.map(part => part.lot)
-  if @tracing is not :booked_only
+  if @rules.counts_refused_movements()
       and made.any(lot => @trusted.has(lot))
       and not @unsound(mixing.from.map(part => part.lot)).is_empty() {
     @doubt(made, children)
@@ -238,7 +236,7 @@ fn Ancestry.untrusted_ancestors(self, lots: [LotName]) -> Set<LotName> {
     if @trusted.has(next) or not found.add(next) { continue }
     proof sources_are_in_history(self, next, lots)
     if @sources.get(next) is some(booked) { waiting.extend(booked) }
-    if @tracing is not :booked_only { waiting.append(@refused_movements.sources_of(next)) }
+    if @rules.counts_refused_movements() { waiting.append(@refused_movements.sources_of(next)) }
   }
 
   found

@@ -1,6 +1,5 @@
 // All of the worker's state. It takes reports one at a time, and fills the mailbags. The same
 // reports in the same order always give the same state, which is how a restart recovers it.
-import ./ancestry { Tracing }
 import ./holds { Failure, Retest }
 import ./ledger { Denial, Ledger }
 import ./links { has }
@@ -8,12 +7,12 @@ import ./mailbag { Cleared, Denied, Mailbag, Notice, Refused }
 import ./meaning
 import ./parking { Origin }
 import ./post { Post }
-import ./refused_lines { RefusedLines }
 import ./reports {
   Grams, LabReport, LotName, Mistyped, Part, Party, PartyName, Report, Request, Return, Unnamed,
   WarehouseReport, Withdrawal,
 }
 import ./stock { Movement, grams_of }
+import ./upgrades { RefusedLines, Rules }
 
 part proofs/desk
 
@@ -92,11 +91,7 @@ pub type Desk {
   }
 
   // No report changes how requests are judged, or which lots get holds.
-  claim every method except [set_tracing] {
-    @ledger.ancestry.tracing == old @ledger.ancestry.tracing
-  }
-
-  claim every method except [heed_refills] { @post.heeds_refills == old @post.heeds_refills }
+  claim every method except [set_rules] { @ledger.ancestry.rules == old @ledger.ancestry.rules }
 
   // No warehouse is cleared to ship without a shipment being recorded, or after returning any of
   // it.
@@ -114,14 +109,7 @@ pub type Desk {
 
 pub fn Desk.new() -> Desk { Desk {} }
 
-// Follows the first version's rules. A journal says where each later one began.
-pub fn Desk.for_replay() -> Desk {
-  var desk = Desk { post: Post.new(heeds_refills: false) }
-  desk.set_tracing(:booked_only)
-  desk
-}
-
-pub spec fn Desk.heeds_refusals(self) -> Bool { @ledger.ancestry.tracing is :all_reports }
+pub spec fn Desk.has_current_rules(self) -> Bool { @ledger.ancestry.rules.are_current() }
 
 pub fn Desk.has_seen(self, report: Report) -> Bool { @seen.has(report) }
 
@@ -324,12 +312,12 @@ pub spec fn Desk.has_acknowledged(self, party: Party, lot: LotName) -> Bool {
 
 pub fn Desk.mark_sent(edit self, party: Party, numbers: [Int]) { @post.mark_sent(party, numbers) }
 
-pub fn Desk.set_tracing(edit self, tracing: Tracing) { @ledger.set_tracing(tracing) }
+// Also sends any holds that refilled lots have gone without.
+pub fn Desk.set_rules(edit self, rules: Rules) {
+  claim @ledger.ancestry.rules == rules
 
-pub fn Desk.heed_refills(edit self) {
-  claim @post.heeds_refills
-
-  @post.heed_refills(@ledger)
+  @ledger.set_rules(rules)
+  @post.update_all(@ledger, @post.refilled)
 }
 
 fn Desk.receive_from_lab(edit self, lab: PartyName, report: LabReport) {

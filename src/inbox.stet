@@ -6,7 +6,7 @@
 // the number of requests so far, and hands it in at its end.
 //
 // A return waits behind the request that it names, if that's still waiting, and behind no other.
-import ./journal { Entry, sets_no_tracing }
+import ./journal { Entry, sets_no_evidence }
 import ./parking { Origin }
 import ./reports { Party, PartyName, Report, Role }
 
@@ -25,7 +25,7 @@ pub type Inbox {
   listed: Int = no_ticket,
 }
   claim every entry in @results { is_result(entry) }
-  claim every entry in @others { not is_result(entry) and entry is not :tracing(_) }
+  claim every entry in @others { not is_result(entry) and entry is not :judge_by(_) }
   claim every waiting in @requests {
     is_request(waiting.request) and every report in waiting.returns { is_return(report) }
   }
@@ -105,7 +105,7 @@ spec fn Inbox.has_released_from(self, earlier: Inbox) -> Bool {
 
 // `is_current` says that these entries complete what the laboratories had written at the start.
 pub type Batch { pub readonly entries: List<Entry>, pub readonly is_current: Bool }
-  claim sets_no_tracing(@entries)
+  claim sets_no_evidence(@entries)
 
 pub fn Inbox.new() -> Inbox { Inbox {} }
 

@@ -6,16 +6,17 @@
 import crc
 import io
 import json { Json }
-import ./ancestry { Tracing }
 import ./desk { Desk }
 import ./reports { Party, Report }
+import ./upgrades { Evidence, Rules, current_rules, first_rules }
 
-// `tracing` says how the requests after it are judged. Before the first, it's by the books alone.
-// From `heed_refills` on, a refilled lot gets holds even if it's used up on the books.
-pub type Entry = report(Report) | sent(Party, List<Int>) | tracing(Tracing) | heed_refills
+// The last two each change one of the rules, for the entries that follow.
+pub type Entry = report(Report) | sent(Party, List<Int>) | judge_by(Evidence) | heed_refills
 
-pub spec fn sets_no_tracing(entries: [Entry]) -> Bool {
-  every entry in entries { entry is not :tracing(_) }
+pub Entry is Json { judge_by as "tracing" }
+
+pub spec fn sets_no_evidence(entries: [Entry]) -> Bool {
+  every entry in entries { entry is not :judge_by(_) }
 }
 
 data SavedBatch { entries: List<Entry> }
@@ -31,22 +32,24 @@ Damaged is Shown {
 pub type Journal { log: io.Appender }
 
 pub fn apply(edit state: Desk, entry: Entry) {
-  claim state.ledger.ancestry.tracing
-    == if entry is :tracing(tracing) { tracing } else { old state.ledger.ancestry.tracing }
-  claim state.post.heeds_refills == (old state.post.heeds_refills or entry is :heed_refills)
+  spec earlier = old state.ledger.ancestry.rules
+  claim state.ledger.ancestry.rules == Rules {
+    evidence: if entry is :judge_by(evidence) { evidence } else { earlier.evidence },
+    heeds_refills: earlier.heeds_refills or entry is :heed_refills,
+  }
 
   match entry {
     :report(report) => state.receive(report)
     :sent(party, numbers) => state.mark_sent(party, numbers)
-    :tracing(tracing) => state.set_tracing(tracing)
-    :heed_refills => state.heed_refills()
+    :judge_by(evidence) => state.set_rules(Rules { ..state.ledger.rules(), evidence })
+    :heed_refills => state.set_rules(Rules { ..state.ledger.rules(), heeds_refills: true })
   }
 }
 
 pub fn open(folder: Path) -> (Journal, Desk) {
   // However old the folder is, refused movements and purchases count for new requests, and refilled
   // lots get holds.
-  claim if succeeds { result.1.heeds_refusals() and result.1.post.heeds_refills }
+  claim if succeeds { result.1.has_current_rules() }
 
   // What it replayed will outlast a power cut.
   claim if succeeds {
@@ -61,10 +64,10 @@ pub fn open(folder: Path) -> (Journal, Desk) {
   // A worker that was killed may have written a batch and not synced it.
   log.sync()
   var journal = Journal { log }
-  if state.ledger.ancestry.tracing is not :all_reports or not state.post.heeds_refills {
-    (tracing, refills) = (Entry.tracing(:all_reports), Entry.heed_refills)
-    journal.add([tracing, refills])
-    apply(edit state, tracing)
+  if state.ledger.rules() != current_rules {
+    (evidence, refills) = (Entry.judge_by(current_rules.evidence), Entry.heed_refills)
+    journal.add([evidence, refills])
+    apply(edit state, evidence)
     apply(edit state, refills)
   }
 
@@ -77,7 +80,7 @@ pub fn read(folder: Path) -> Desk { replay(io.open("{folder}/journal")).0 }
 pub fn Journal.add(edit self, entries: [Entry]) {
   // Nothing is written that would put an old rule back at the next start.
   proved require every entry in entries {
-    if entry is :tracing(tracing) { tracing is :all_reports }
+    if entry is :judge_by(evidence) { evidence is :all_reports }
   }
 
   // A batch that was added will outlast a power cut.
@@ -101,7 +104,8 @@ fn begins_second_batch(line: [u8]) -> Bool {
 
 // Also returns where the last whole batch ends.
 fn replay(file: io.File) -> (Desk, Size) {
-  var state = Desk.for_replay()
+  var state = Desk.new()
+  state.set_rules(first_rules)
   var reader = file.reader(max_bytes: file.size())
   var end: Size = 0
   var line_number = 0

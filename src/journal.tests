@@ -86,6 +86,12 @@ test "a last batch that's sound but can't be understood stops the worker" {
   expect open(".") fails Damaged { line: 3 }
 }
 
+test "a new journal begins by setting the rules, in the words that earlier versions used" {
+  buy([])
+  expect Fs.files["journal"].utf8()
+    == `d8190ceb {"entries":[{"tracing":"all_reports"},"heed_refills"]}` + "\n"
+}
+
 test "only one worker has the journal at a time" {
   _first = open(".")
   expect open(".") fails io.Error { reason: :busy, .. }

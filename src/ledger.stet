@@ -1,5 +1,5 @@
 // Joins the books, the ancestry and the holds, and decides what may ship.
-import ./ancestry { Ancestry, Tracing }
+import ./ancestry { Ancestry }
 import ./holds { Failure, Holds, Retest }
 import ./links { has }
 import ./parking { Origin, Parking }
@@ -7,6 +7,7 @@ import ./recalls { Recalls, Sources }
 import ./reports { Grams, LotName, Mixing, Part }
 import ./stock { Movement, Stock, has_repeat }
 import ./suspects
+import ./upgrades { Rules }
 
 pub type Ledger {
   pub readonly stock: Stock = Stock.new(),
@@ -72,7 +73,7 @@ pub type Ledger {
       and identical(@ancestry.passed, old @ancestry.passed)
   }
 
-  claim every method except [set_tracing] { @ancestry.tracing == old @ancestry.tracing }
+  claim every method except [set_rules] { @ancestry.rules == old @ancestry.rules }
 
   // A lot that's used up stays so, unless some of it is returned.
   claim every method except [take_back] {
@@ -182,7 +183,9 @@ pub fn Ledger.new() -> Ledger {
   Ledger {}
 }
 
-pub fn Ledger.set_tracing(edit self, tracing: Tracing) { @ancestry.set_tracing(tracing) }
+pub fn Ledger.rules(self) -> Rules { @ancestry.rules }
+
+pub fn Ledger.set_rules(edit self, rules: Rules) { @ancestry.set_rules(rules) }
 
 // Every lot in this one's history is on the books, the purchases among them have passed, and none
 // has a refused purchase or a failed test that still stands.

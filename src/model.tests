@@ -1,7 +1,6 @@
 // Compares the desk with a slow model that keeps every report and works each answer out afresh.
 import json
 import random
-import ./ancestry { Tracing }
 import ./desk { Desk }
 import ./holds { Failure }
 import ./lineage
@@ -9,6 +8,7 @@ import ./reports {
   Ack, Blend, Grams, LotName, Part, Party, PartyName, Pass, Purchase, Report, Request, Return,
   Sample, Split, Withdrawal,
 }
+import ./upgrades { Evidence, Rules, current_rules }
 import ./views
 
 const warehouses: List<PartyName> = ["huila", "cauca", "port"]
@@ -154,7 +154,7 @@ fn Model.uncorrected(self) -> List<Making> {
 
 // Returns "cleared", or why not. All that it takes from the desk is what's on the books. A request
 // in an old journal was judged by those alone, or without the refused purchases.
-fn Model.answer(self, office: Desk, request: Request, tracing: Tracing) -> Text {
+fn Model.answer(self, office: Desk, request: Request, evidence: Evidence) -> Text {
   books = office.ledger.ancestry.sources
   booked = books.map((lot, sources) => Making {
     warehouse: "any",
@@ -163,11 +163,11 @@ fn Model.answer(self, office: Desk, request: Request, tracing: Tracing) -> Text 
     into: [Part { lot, grams: 1 }],
   })
 
-  is_old = tracing is :booked_only
+  is_old = evidence is :booked_only
   history = trace_back(request.lot, if is_old { booked } else { booked + @uncorrected() }).keys()
   if not @holds_on(request.lot).is_empty() { return "held" }
   has_other_coffee =
-    tracing is :all_reports and @refused_purchases.any(((_, bought)) => history.has(bought.lot))
+    evidence is :all_reports and @refused_purchases.any(((_, bought)) => history.has(bought.lot))
   if has_other_coffee or history.any(lot => not books.has(lot)) {
     return "it, or one of its sources, hasn't been reported"
   }
@@ -488,7 +488,7 @@ test "each answer follows from the books and every uncorrected report" (seed: u6
     upgrade = if rng.below(2) == 0 { 0 } else { rng.below(140) }
     second_upgrade = if rng.below(2) == 0 { upgrade } else { upgrade + rng.below(200) }
     for n in 0..140 {
-      tracing: Tracing = if n < upgrade {
+      evidence: Evidence = if n < upgrade {
         :booked_only
       } else if n < second_upgrade {
         :booked_and_refused
@@ -496,10 +496,13 @@ test "each answer follows from the books and every uncorrected report" (seed: u6
         :all_reports
       }
 
-      if n == 0 or n == upgrade or n == second_upgrade { office.set_tracing(tracing) }
+      if n == 0 or n == upgrade or n == second_upgrade {
+        office.set_rules(Rules { ..current_rules, evidence })
+      }
+
       report = slip(edit rng, "n{n}")
       if report is :warehouse(warehouse, :ship(request)) {
-        expected = model.answer(office, request, tracing)
+        expected = model.answer(office, request, evidence)
         _ = step(edit model, edit office, report)
         expect answer_given(office, warehouse, request.id) == expected
       } else if not office.has_seen(report) {

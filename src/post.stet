@@ -13,8 +13,6 @@ pub type Post {
   // so a refilled lot may have coffee in it when they say that it's used up.
   pub readonly filled: Set<LotName> = Set(),
   pub readonly refilled: Set<LotName> = Set(),
-  // This is false for the part of a journal from before refilled lots got holds.
-  pub readonly heeds_refills: Bool = true,
 }
   claim every _, keepers in @keepers {
     every keeper in keepers { keeper.shipped >= 0 }
@@ -25,7 +23,7 @@ pub type Post {
     if @told(party, lot) is not none { party.role is :warehouse and @is_keeper(party.name, lot) }
   }
 
-  claim every method except [add_mixing, heed_refills, update_all, update_orders] {
+  claim every method except [add_mixing, update_all, update_orders] {
     every party: Party, lot: LotName { @told(party, lot) == (old self).told(party, lot) }
   }
   claim every method except [add_keeper, add_mixing] {
@@ -41,7 +39,6 @@ pub type Post {
   claim every method except [add_fillings, add_mixing] {
     identical(@filled, old @filled) and identical(@refilled, old @refilled)
   }
-  claim every method except [heed_refills] { @heeds_refills == old @heeds_refills }
   claim every method except [answer] {
     every party: Party, number: Int, cleared: Cleared {
       if @clears(party, number, cleared) { (old self).clears(party, number, cleared) }
@@ -84,7 +81,7 @@ pub spec fn Post.clears(self, party: Party, number: Int, cleared: Cleared) -> Bo
 pub spec fn Post.has_coffee(self, books: Ledger, warehouse: PartyName, lot: LotName) -> Bool {
   @is_keeper(warehouse, lot)
     and (not books.is_used_up(lot)
-      or (@heeds_refills and @refilled.has(lot))
+      or (books.ancestry.rules.heeds_refills and @refilled.has(lot))
       or @has_shipped(warehouse, lot))
 }
 
@@ -98,16 +95,7 @@ pub spec fn Post.is_up_to_date(self, books: Ledger, lot: LotName) -> Bool {
   }
 }
 
-pub fn Post.new(heeds_refills: Bool = true) -> Post { Post { heeds_refills } }
-
-// Also sends the holds that refilled lots have gone without.
-pub fn Post.heed_refills(edit self, books: Ledger) {
-  proved require every lot: LotName { @is_up_to_date(books, lot) }
-  claim @heeds_refills and every lot: LotName { @is_up_to_date(books, lot) }
-
-  @heeds_refills = true
-  @update_all(books, @refilled)
-}
+pub fn Post.new() -> Post { Post {} }
 
 pub fn Post.answer(edit self, party: Party, take message: Message) {
   proved require not message.is_order()
@@ -259,7 +247,7 @@ pub fn Post.update_orders(edit self, books: Ledger, lot: LotName) {
 
   keepers = @keepers.get(lot) else return
   edition = books.holds.edition(lot)
-  is_empty = books.is_used_up(lot) and not (@heeds_refills and @refilled.has(lot))
+  is_empty = books.is_used_up(lot) and not (books.rules().heeds_refills and @refilled.has(lot))
   for at, keeper in keepers {
     invariant every party: Party, other: LotName {
       if other == lot

@@ -61,7 +61,7 @@ shared port Roster = Parties { add, next }
 // written while no worker was running.
 type State { desk: Desk, is_current: Bool = false, gates: Map<Party, Gate> = Map() }
   // Refused reports count, and refilled lots get holds, for as long as the worker runs.
-  claim @desk.heeds_refusals() and @desk.post.heeds_refills
+  claim @desk.has_current_rules()
 
   // A return keeps its clearance back until it's applied, and only a reader moves `read_past` on.
   claim every method except [apply] {
@@ -94,7 +94,7 @@ spec fn State.keeps_returns(self, earlier: State, entries: [Entry]) -> Bool {
 
 fn State.apply(edit self, batch: Batch) {
   claim @keeps_returns(old self, batch.entries)
-  claim before Desk.receive(receiver, _) { receiver.heeds_refusals() }
+  claim before Desk.receive(receiver, _) { receiver.has_current_rules() }
   claim @is_current == (old @is_current or batch.is_current)
 
   for at, entry in batch.entries {

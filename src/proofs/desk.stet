@@ -29,7 +29,7 @@ proof fn shipping_needs_no_news(
     if books.is_used_up(lot) { now.is_used_up(lot) }
   }
 
-  require identical(later.refilled, post.refilled) and later.heeds_refills == post.heeds_refills
+  require identical(later.refilled, post.refilled) and now.ancestry.rules == books.ancestry.rules
   require every party: Party, lot: LotName { later.told(party, lot) == post.told(party, lot) }
   require every name: PartyName, lot: LotName {
     lot == shipped or later.is_keeper(name, lot) == post.is_keeper(name, lot)
