@@ -1,8 +1,7 @@
 // What warehouses and laboratories tell the worker, one JSON object to a line.
-import codec
 import json { Json }
-import sha256
-import ./braces { Span, first_object_size }
+import ./braces { first_object_size }
+import ./salvage
 
 pub type LotName = Text where not it.is_empty(), "can't be empty"
 pub type Grams = Int where it >= 1
@@ -87,7 +86,11 @@ pub WarehouseReport is Json {
 }
 
 pub LabReport is Json { tag = :member("type") }
-Sample is Json
+pub Sample is Json
+
+fn known_as(each: salvage.Salvaged, has_seen: fn(Report) -> Bool) -> Report {
+  if each.alias is some(alias) and has_seen(alias) { alias } else { each.report }
+}
 
 pub fn never_seen(_report: Report) -> Bool { false }
 
@@ -95,128 +98,7 @@ pub fn parse(sender: Party, line: [u8], has_seen: fn(Report) -> Bool = never_see
   [decode(sender, line)] catch e {
     text = line.utf8_lossy()
     [Report.unreadable(sender, Unreadable { line: text, why: "{e}" })]
-      + salvage(sender, text, has_seen)
-  }
-}
-
-// Returns what can be picked out of a line that can't be read.
-fn salvage(sender: Party, line: Str, has_seen: fn(Report) -> Bool) -> List<Report> {
-  match sender.role {
-    :warehouse => {
-      movement = mistyped_movement(line) else return []
-      [:mistyped(sender.name, movement)]
-    }
-    :lab => failures_in(sender.name, line, has_ended: true, has_seen)
-  }
-}
-
-fn failures_in(
-  lab: PartyName,
-  line: Str,
-  has_ended: Bool,
-  has_seen: fn(Report) -> Bool,
-) -> List<Report> {
-  // Results may have run together, or into what a crash left, or be inside something else.
-  var picked = List<(Span, FlawedFailure)>()
-  braces.each_object(line, (span, object) => {
-    if flawed_failure(object) is some(failure) { picked.push((span, failure)) }
-  })
-
-  picked.sort_by(((span, _)) => span.start)
-  var named = Set<LabReport>()
-  if line_as_failure(line) is some(failure) { named.add(failure) }
-  named.extend(picked.filter_map(((_, failure)) => failure.named()))
-  picked.retain(((_, failure)) => failure.id is none)
-  named.map(failure => Report.lab(lab, failure))
-    + unnamed_failures(lab, line, picked, has_ended, has_seen)
-}
-
-fn line_as_failure(line: Str) -> LabReport? {
-  if flawed_failure(line)?.named() is some(failure) { return failure }
-
-  // Whatever its type, a result may be a failure, so it counts as one if it names its lot.
-  :failed(try json.try_decode<Sample>(line))
-}
-
-// A failure with no id is known by its own text and its line's first object, or the whole line if
-// that never closes. If it's read before either has ended, it's known by the text before it.
-fn unnamed_failures(
-  lab: PartyName,
-  line: Str,
-  picked: [(Span, FlawedFailure)],
-  has_ended: Bool,
-  has_seen: fn(Report) -> Bool,
-) -> List<Report> {
-  size = first_object_size(line)
-  var first = sha256.Sha256.new(), preceding = sha256.Sha256.new()
-  first.add(line[..size else line.size])
-
-  var found = List<Report>(), objects = Set<Text>()
-  for (span, failure) in picked {
-    object = line[span.start..span.end]
-    if not objects.add(object) { continue }
-    preceding.add(line[preceding.size()..span.start])
-    early = Report.unnamed(lab, failure.unnamed(preceding.digest_with(object)))
-    is_early = (size is none and not has_ended) or has_seen(early)
-    found.push(
-      if is_early { early } else { :unnamed(lab, failure.unnamed(first.digest_with(object))) }
-    )
-  }
-
-  found
-}
-
-fn parse_any(text: [u8]) -> json.Doc? {
-  options = json.Options { allow_duplicates: true, keep_deeper_raw: true }
-  json.parse_with(text, options) catch _ { return none }
-}
-
-fn mistyped_movement(line: Str) -> Mistyped? {
-  // Only NaN and Infinity are forgiven, and `make_strict` would also drop comments and commas.
-  _ = try parse_any(line.replace("NaN", "0").replace("Infinity", "0"))
-  object = try parse_any(json.make_strict(line, :null))
-  if object.at("type").as_text() is not some("split" | "blend") { return none }
-  mixing = Mixing { from: mentions_in(object.at("from")), into: mentions_in(object.at("into")) }
-  if mixing.from.is_empty() or mixing.into.is_empty() { return none }
-  Mistyped { id: name_in(object.at("id")), mixing, line }
-}
-
-// Reads a part, or a list of parts.
-fn mentions_in(node: json.Node) -> List<Mention> {
-  parts = if node.as_list() is some(items) { items.list() } else { [node] }
-  parts.filter_map(part => Mention {
-    lot: try lot_in(part),
-    to: if part.at("to").as_text() is some(name) { PartyName.of(name) } else { none },
-  })
-}
-
-data FlawedFailure { id: Text?, lot: LotName, is_recall: Bool }
-
-fn FlawedFailure.named(self) -> LabReport? {
-  sample = Sample { id: try @id, lot: @lot }
-  if @is_recall { :recall(sample) } else { :failed(sample) }
-}
-
-fn FlawedFailure.unnamed(self, digest: [u8]) -> Unnamed {
-  Unnamed { lot: @lot, fingerprint: codec.hex(digest), is_recall: @is_recall }
-}
-
-// Reads an object that says it's a failure or a recall, and forgives what other programs' JSON
-// often gets wrong.
-fn flawed_failure(text: [u8]) -> FlawedFailure? {
-  object = try parse_any(json.make_strict(text, :null))
-  kind = try object.at("type").as_text()
-  if kind is not "failed" | "recall" { return none }
-  lot = try lot_in(object.root())
-  FlawedFailure { id: name_in(object.at("id")), lot, is_recall: kind == "recall" }
-}
-
-fn lot_in(object: json.Node) -> LotName? { LotName.of(try name_in(object.at("lot"))) }
-
-fn name_in(node: json.Node) -> Text? {
-  match node.value() {
-    :text(name) | :number(name) => name
-    else => none
+      + salvage.from_line(sender, line, has_ended: true).map(each => known_as(each, has_seen))
   }
 }
 
@@ -246,9 +128,9 @@ pub fn parse_feed(
   last = read_leading(sender, trim(unfinished), was_refused, edit found)
   if first_object_size(last) == last.size {
     found.append(parse_again(sender, last, was_refused, has_seen))
-  } else if sender.role is :lab {
-    // The line is only refused once it ends, but its failures can't wait for that.
-    found.append(failures_in(sender.name, last.utf8_lossy(), has_ended: false, has_seen))
+  } else {
+    salvaged = salvage.from_line(sender, last, has_ended: false)
+    found.append(salvaged.map(each => known_as(each, has_seen)))
   }
 
   found
