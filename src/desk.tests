@@ -1,4 +1,5 @@
 import random
+import ./feeds { reports_of }
 import ./views
 import ./lines {
   ack, blend, failed, passed, purchase, recall, send_back, ship, split, transfer, withdraw,
@@ -15,14 +16,7 @@ fn Desk.hear(edit self, sender: PartyName, lines: [Text]) {
 // Reads a feed from its top, as the worker does.
 fn Desk.hear_feed(edit self, sender: PartyName, feed: Str) {
   end = (feed.find_last('\n') else -1) + 1
-  found = reports.parse_feed(
-    party(sender),
-    feed[..end],
-    feed[end..],
-    line => @refused_lines.has(party(sender), line),
-    report => @has_seen(report),
-  )
-
+  found = feeds.reports_in(self, party(sender), feed[..end], feed[end..])
   for report in found { @receive(report) }
 }
 
@@ -363,7 +357,7 @@ test "a lot that was retested is held again by any other line that says it faile
 
 test "each laboratory's failures with no id are numbered in order, and hide none that has an id" {
   var desk = Desk.new()
-  for report in reports.parse(Party { role: :lab, name: "other" }, `{"type":"failed","lot":"A"}`) {
+  for report in reports_of(Party { role: :lab, name: "other" }, `{"type":"failed","lot":"A"}`) {
     desk.receive(report)
   }
 

@@ -4,6 +4,7 @@
 // this thread, so that one stuck disk holds up only the party that it belongs to.
 import cores
 import io
+import ./feeds
 import ./reports { Party, PartyName, Role }
 
 // How much of a feed is read at a time, unless one line is longer.
@@ -111,7 +112,7 @@ fn last_report(bytes: [u8]) -> (Int, Int)? {
   var end = 1 + try bytes.find_last('\n')
   while end > 0 {
     start = (bytes[..end - 1].find_last('\n') else -1) + 1
-    if not reports.trim(bytes[start..end]).is_empty() { return (start, end) }
+    if not feeds.trim(bytes[start..end]).is_empty() { return (start, end) }
     end = start
   }
 

@@ -1,4 +1,5 @@
 import random
+import ./feeds { reports_of }
 import ./lines { failed, purchase, send_back, ship }
 
 const huila = Party.warehouse("huila")
@@ -8,9 +9,9 @@ const almacafe = Party { role: :lab, name: "almacafe" }
 fn entries(found: [Report]) -> List<Entry> { found.map(report => :report(report)) }
 
 test "a request waits for a later pass over every laboratory, and their results go first" {
-  request = reports.parse(huila, ship("s1", "A", 1))
-  bought = reports.parse(huila, purchase("A", 1))
-  failure = reports.parse(almacafe, failed("1", "A"))
+  request = reports_of(huila, ship("s1", "A", 1))
+  bought = reports_of(huila, purchase("A", 1))
+  failure = reports_of(almacafe, failed("1", "A"))
 
   var inbox = Inbox.new()
   early = inbox.ticket()
@@ -29,11 +30,9 @@ test "a request waits for a later pass over every laboratory, and their results 
 }
 
 test "all that a laboratory's line yields, but its refusal, goes ahead of the warehouses' reports" {
-  bought = reports.parse(huila, purchase("A", 1))
-  found = reports.parse(
-    cenicafe,
-    each(`{"type":"failed","id":7,"lot":"A"}`, `{"type":"failed","lot":"A"}`),
-  )
+  bought = reports_of(huila, purchase("A", 1))
+  found =
+    reports_of(cenicafe, each(`{"type":"failed","id":7,"lot":"A"}`, `{"type":"failed","lot":"A"}`))
   var inbox = Inbox.new()
   inbox.add(bought + found)
   expect found.size == 2
@@ -43,7 +42,7 @@ test "all that a laboratory's line yields, but its refusal, goes ahead of the wa
 test "a request also waits for a search for new laboratories" {
   var inbox = Inbox.new()
   inbox.parties_listed([], inbox.ticket())
-  inbox.add(reports.parse(huila, ship("s1", "A", 1)))
+  inbox.add(reports_of(huila, ship("s1", "A", 1)))
   expect inbox.backlog() == 0
   inbox.parties_listed([], inbox.ticket())
   expect inbox.backlog() == 1
@@ -80,9 +79,9 @@ test "however the passes interleave, a request is taken once, after the results 
   for n in 0..200 {
     edit feed = feeds[if n < 60 { rng.below(2) } else { n % 2 }]
     match if n < 60 { rng.below(7) } else { 2 + n % 3 } {
-      0 => feed.written.append(reports.parse(feed.lab, failed("{n}", "A")))
+      0 => feed.written.append(reports_of(feed.lab, failed("{n}", "A")))
       1 => {
-        request = reports.parse(huila, ship("{n}", "A", 1))
+        request = reports_of(huila, ship("{n}", "A", 1))
         asked[request[0]] = feeds.flat_map(each => each.written)
         inbox.add(request)
       }
@@ -118,7 +117,7 @@ test "a return is taken in its turn among the requests and returns of its id, an
     edit same = written.get_or_insert((party, id), [])
     is_return = rng.below(2) == 0
     found =
-      reports.parse(party, if is_return { send_back("r{n}", id, 1) } else { ship(id, "L{n}", 1) })
+      reports_of(party, if is_return { send_back("r{n}", id, 1) } else { ship(id, "L{n}", 1) })
     is_free = is_return and same.all(report => taken.has(:report(report)))
     same.extend(found)
     inbox.add(found)

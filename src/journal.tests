@@ -1,5 +1,6 @@
 import clock { FakeRandom }
 import system { FakeDisk, FakeLog }
+import ./feeds { reports_of }
 import ./lines { purchase }
 
 with Fs, Disk, FileInfo, FileControl = FakeDisk.new(),
@@ -10,7 +11,7 @@ fn buy(lots: [Text]) {
   var journal = open(".").0
   for lot in lots {
     journal.add(
-      reports.parse(Party.warehouse("huila"), purchase(lot, 1)).map(report => :report(report))
+      reports_of(Party.warehouse("huila"), purchase(lot, 1)).map(report => :report(report))
     )
   }
 }

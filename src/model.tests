@@ -2,6 +2,7 @@
 import json
 import random
 import ./desk { Desk }
+import ./feeds { reports_of }
 import ./holds { Failure }
 import ./lineage
 import ./reports {
@@ -560,7 +561,7 @@ test "a mistyped movement counts as a refused one, even if an earlier version re
   for n in 0..160 {
     if n == upgrade {
       for (party, line) in written {
-        for report in reports.parse(party, line) { office.receive(report) }
+        for report in reports_of(party, line) { office.receive(report) }
       }
     }
 
@@ -574,7 +575,7 @@ test "a mistyped movement counts as a refused one, even if an earlier version re
         if not has_id { model.makings[model.makings.size - 1].id = none }
 
         // The earlier version took nothing from the line but its refusal.
-        found = reports.parse(party, line)
+        found = reports_of(party, line)
         for each in if n < upgrade { found[..1] } else { found } { office.receive(each) }
       }
       :warehouse(warehouse, :ship(request)) if n >= upgrade => {

@@ -1,7 +1,5 @@
 // What warehouses and laboratories tell the worker, one JSON object to a line.
 import json { Json }
-import ./braces { first_object_size }
-import ./salvage
 
 pub type LotName = Text where not it.is_empty(), "can't be empty"
 pub type Grams = Int where it >= 1
@@ -88,18 +86,16 @@ pub WarehouseReport is Json {
 pub LabReport is Json { tag = :member("type") }
 pub Sample is Json
 
-fn known_as(each: salvage.Salvaged, has_seen: fn(Report) -> Bool) -> Report {
-  if each.alias is some(alias) and has_seen(alias) { alias } else { each.report }
+// A line that isn't one sound report is unreadable.
+pub fn from_line(sender: Party, line: [u8]) -> Report {
+  decode(sender, line) catch e {
+    :unreadable(sender, Unreadable { line: line.utf8_lossy(), why: "{e}" })
+  }
 }
 
-pub fn never_seen(_report: Report) -> Bool { false }
-
-pub fn parse(sender: Party, line: [u8], has_seen: fn(Report) -> Bool = never_seen) -> List<Report> {
-  [decode(sender, line)] catch e {
-    text = line.utf8_lossy()
-    [Report.unreadable(sender, Unreadable { line: text, why: "{e}" })]
-      + salvage.from_line(sender, line, has_ended: true).map(each => known_as(each, has_seen))
-  }
+pub fn is_sound(sender: Party, text: [u8]) -> Bool {
+  _ = decode(sender, text) catch _ { return false }
+  true
 }
 
 fn decode(sender: Party, line: [u8]) -> Report {
@@ -108,73 +104,3 @@ fn decode(sender: Party, line: [u8]) -> Report {
     :lab => :lab(sender.name, json.decode<LabReport>(line))
   }
 }
-
-// Reads whole lines, and then a last one that has no line feed yet, if it's a whole object.
-pub fn parse_feed(
-  sender: Party,
-  lines: [u8],
-  unfinished: [u8],
-  was_refused: fn(Str) -> Bool,
-  has_seen: fn(Report) -> Bool,
-) -> List<Report> {
-  var found = List<Report>()
-  for line in lines.split('\n') {
-    rest = read_leading(sender, trim(line), was_refused, edit found)
-    if not rest.is_empty() {
-      found.append(parse_again(sender, rest, was_refused, has_seen))
-    }
-  }
-
-  last = read_leading(sender, trim(unfinished), was_refused, edit found)
-  if first_object_size(last) == last.size {
-    found.append(parse_again(sender, last, was_refused, has_seen))
-  } else {
-    salvaged = salvage.from_line(sender, last, has_ended: false)
-    found.append(salvaged.map(each => known_as(each, has_seen)))
-  }
-
-  found
-}
-
-// In a warehouse's line, a sound report counts whatever follows it, since it may have been booked
-// before that was written. Returns what's left to be read as a line.
-fn read_leading(
-  sender: Party,
-  line: [u8],
-  was_refused: fn(Str) -> Bool,
-  edit found: List<Report>,
-) -> [u8] {
-  if sender.role is :lab { return line }
-  var rest = line
-  while first_object_size(rest) is some(size) and size < rest.size {
-    _ = decode(sender, rest[..size]) catch _ { break }
-
-    // An earlier version refused such a line whole, and its reports may have been sent again.
-    if rest.size == line.size and was_refused(line.utf8_lossy()) { break }
-    found.append(parse_again(sender, rest[..size], was_refused, never_seen))
-    rest = trim(rest[size..])
-  }
-
-  rest
-}
-
-// A line that was refused gets no second answer. An earlier version may have refused it in other
-// words, or because it didn't know of withdrawals or returns. A recall counts even if it was once
-// refused.
-fn parse_again(
-  sender: Party,
-  line: [u8],
-  was_refused: fn(Str) -> Bool,
-  has_seen: fn(Report) -> Bool,
-) -> List<Report> {
-  var found = parse(sender, line, has_seen)
-  if found[0] is :unreadable(_, _) | :warehouse(_, :withdraw(_) | :take_back(_))
-      and was_refused(line.utf8_lossy()) {
-    _ = found.remove(0)
-  }
-
-  found
-}
-
-// Some programs begin a file with a byte-order mark.
-pub fn trim(line: [u8]) -> [u8] { (line.strip_prefix("\u{feff}") else line).trim() }

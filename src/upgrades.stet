@@ -5,7 +5,7 @@
 // - The feeds are read again at each start, and today's version finds more in some lines than an
 //   earlier one did. `RefusedLines` says what that may add to a line that was refused.
 import ./parking { Origin }
-import ./reports { Party }
+import ./reports { Party, Report }
 
 // Which reports a request is judged by: those on the books, the refused movements too, or the
 // refused purchases as well. These words are in the journal.
@@ -46,8 +46,19 @@ pub fn RefusedLines.add(edit self, sender: Party, line: Text) {
   _ = numbers.get_or_insert(line, next)
 }
 
-pub fn RefusedLines.has(self, sender: Party, line: Str) -> Bool {
-  @by_sender.get(sender) is some(history) and history.numbers.has(line)
+fn RefusedLines.has(self, sender: Party, line: [u8]) -> Bool {
+  @by_sender.get(sender) is some(history) and history.numbers.has(line.utf8_lossy())
+}
+
+// An earlier version refused the whole of a line in which reports had run together, and they may
+// have been sent again since. So a line that was refused is never cut up.
+pub fn RefusedLines.keeps_whole(self, sender: Party, line: [u8]) -> Bool { @has(sender, line) }
+
+// A line that was refused gets no second answer. An earlier version may have refused it in other
+// words, or because it didn't know of withdrawals or returns. A recall counts even if it was once
+// refused, and so does all that can be salvaged.
+pub fn RefusedLines.has_answered(self, sender: Party, line: [u8], report: Report) -> Bool {
+  report is :unreadable(_, _) | :warehouse(_, :withdraw(_) | :take_back(_)) and @has(sender, line)
 }
 
 // Notes a split or a blend. A mistyped one takes its place at the time that its line was refused.

@@ -8,6 +8,7 @@
 // The desk only learns what's in the journal, so no notice is sent that a crash could take back.
 import tasks
 import ./desk { Desk }
+import ./feeds
 import ./folders { Position }
 import ./gate { Gate }
 import ./inbox { Batch, Inbox }
@@ -50,8 +51,6 @@ shared port Office = State {
   admit,
   feed_read,
   put_off,
-  has_seen,
-  has_refused,
   addressees,
 }
 
@@ -111,12 +110,14 @@ fn State.apply(edit self, batch: Batch) {
   desk_changed.wake_all()
 }
 
-// Returns the reports that are new. The returns among them keep their clearances back from now on.
-fn State.admit(edit self, take found: List<Report>) -> List<Report> {
+// Returns the new reports in a piece of a feed. The returns among them keep their clearances back
+// from now on.
+fn State.admit(edit self, sender: Party, lines: [u8], unfinished: [u8]) -> List<Report> {
   claim every report in result {
     if report is :warehouse(name, :take_back(sent)) { @awaits(Party.warehouse(name), sent) }
   }
 
+  var found = feeds.reports_in(@desk, sender, lines, unfinished)
   found.retain(report => not @desk.has_seen(report))
   for at, report in found {
     invariant every done in found[..at] {
@@ -152,12 +153,6 @@ fn State.feed_read(edit self, party: Party, count: Int) {
 // Notes that the party's unsent clearances have missed their first chance.
 fn State.put_off(edit self, party: Party) {
   @gates.get_or_insert(party, Gate.new()).put_off(@desk.post.bags.get(party)?.count else 0)
-}
-
-fn State.has_seen(self, report: Report) -> Bool { @desk.has_seen(report) }
-
-fn State.has_refused(self, party: Party, line: Text) -> Bool {
-  @desk.refused_lines.has(party, line)
 }
 
 fn State.addressees(self) -> List<Party> { @desk.post.bags.keys() }
@@ -329,16 +324,7 @@ fn reader(top: Path, party: Party) {
 
     trouble.end()
     position = piece.next
-    found = Office.admit(
-      reports.parse_feed(
-        party,
-        piece.lines,
-        piece.unfinished,
-        line => Office.has_refused(party, line),
-        report => Office.has_seen(report),
-      )
-    )
-    Intake.add(found)
+    Intake.add(Office.admit(party, piece.lines, piece.unfinished))
     if piece.is_last {
       Office.feed_read(party, mail.count)
       Intake.feed_read(party, ticket)
