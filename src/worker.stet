@@ -1,20 +1,19 @@
-// The running worker. Its tasks share the inbox and the desk:
+// The running worker. Its tasks share the inbox, and the dispatcher, which has the desk and a gate
+// for each party:
 //
 //   the scout           finds parties, and gives each a reader and a courier
-//   a party's reader    feed -> inbox
-//   the clerk           inbox -> journal -> desk
-//   a party's courier   desk -> notices
+//   a party's reader    feed -> inbox, and tells the gate of its returns and of the feed's end
+//   the clerk           inbox -> journal -> desk, and tells the gate which returns are decided
+//   a party's courier   desk -> gate -> notices
 //
 // The desk only learns what's in the journal, so no notice is sent that a crash could take back.
 import tasks
-import ./desk { Desk }
-import ./feeds
+import ./dispatcher { Dispatcher, MailState }
 import ./folders { Position }
-import ./gate { Gate }
-import ./inbox { Batch, Inbox }
+import ./inbox { Inbox }
 import ./journal { Entry, Journal }
 import ./mailbag { Notice }
-import ./reports { Party, PartyName, Report, Return }
+import ./reports { Party }
 
 const poll_interval = 250ms
 const retry_interval = 1s
@@ -27,7 +26,7 @@ const stuck_after = 10s
 const max_backlog = 10_000
 
 const inbox_changed = tasks.Notify.new()
-const desk_changed = tasks.Notify.new()
+const mail_changed = tasks.Notify.new()
 const party_found = tasks.Notify.new()
 
 shared port Intake = Inbox {
@@ -43,7 +42,7 @@ shared port Intake = Inbox {
   ticket,
 }
 
-shared port Office = State {
+shared port Office = Dispatcher {
   apply,
   due,
   mark_sent,
@@ -55,149 +54,6 @@ shared port Office = State {
 }
 
 shared port Roster = Parties { add, next }
-
-// Clearances that an earlier run left unsent wait for `is_current`, since a failure may have been
-// written while no worker was running.
-type State { desk: Desk, is_current: Bool = false, gates: Map<Party, Gate> = Map() }
-  // Refused reports count, and refilled lots get holds, for as long as the worker runs.
-  claim @desk.has_current_rules()
-
-  // A return keeps its clearance back until it's applied, and only a reader moves `read_past` on.
-  claim every method except [apply] {
-    every party: Party, sent: Return {
-      if (old self).awaits(party, sent) { @awaits(party, sent) }
-    }
-  }
-  claim every method except [feed_read] {
-    every party: Party { @read_past(party) <= max((old self).read_past(party), 0) }
-  }
-
-// While this stays the same, a party has no new mail.
-data MailState { count: Int = 0, is_current: Bool = false, openings: Int = 0 }
-
-spec fn State.awaits(self, party: Party, sent: Return) -> Bool {
-  @gates.has(party) and @gates[party].awaits(sent)
-}
-
-spec fn State.read_past(self, party: Party) -> Int { @gates.get(party)?.read_past else 0 }
-
-// Each return that was awaited still is, unless it's among the entries.
-spec fn State.keeps_returns(self, earlier: State, entries: [Entry]) -> Bool {
-  every name: PartyName, sent: Return {
-    if earlier.awaits(Party.warehouse(name), sent) {
-      @awaits(Party.warehouse(name), sent)
-        or entries.has(:report(:warehouse(name, :take_back(sent))))
-    }
-  }
-}
-
-fn State.apply(edit self, batch: Batch) {
-  claim @keeps_returns(old self, batch.entries)
-  claim before Desk.receive(receiver, _) { receiver.has_current_rules() }
-  claim @is_current == (old @is_current or batch.is_current)
-
-  for at, entry in batch.entries {
-    invariant @keeps_returns(old self, batch.entries[..at])
-    invariant every party: Party { @read_past(party) <= max((old self).read_past(party), 0) }
-
-    journal.apply(edit @desk, entry)
-    if entry is :report(:warehouse(name, :take_back(sent))) {
-      @gates.get_or_insert(Party.warehouse(name), Gate.new()).return_decided(sent)
-    }
-  }
-
-  if batch.is_current { @is_current = true }
-  desk_changed.wake_all()
-}
-
-// Returns the new reports in a piece of a feed. The returns among them keep their clearances back
-// from now on.
-fn State.admit(edit self, sender: Party, lines: [u8], unfinished: [u8]) -> List<Report> {
-  claim every report in result {
-    if report is :warehouse(name, :take_back(sent)) { @awaits(Party.warehouse(name), sent) }
-  }
-
-  var found = feeds.reports_in(@desk, sender, lines, unfinished)
-  found.retain(report => not @desk.has_seen(report))
-  for at, report in found {
-    invariant every done in found[..at] {
-      if done is :warehouse(name, :take_back(sent)) { @awaits(Party.warehouse(name), sent) }
-    }
-
-    if report is :warehouse(name, :take_back(sent)) {
-      @gates.get_or_insert(Party.warehouse(name), Gate.new()).return_read(sent)
-    }
-  }
-
-  found
-}
-
-// Notes that a read, which began when the party had `count` notices, has reached its feed's end.
-fn State.feed_read(edit self, party: Party, count: Int) {
-  claim every other: Party {
-    @read_past(other)
-      == if other == party {
-        max((old self).read_past(party), count)
-      } else {
-        (old self).read_past(other)
-      }
-  }
-
-  if @gates.get_or_insert(party, Gate.new()).feed_read(count)
-      and @desk.post.bags.get(party) is some(bag)
-      and bag.pending.any((_, message) => message is :cleared(_)) {
-    desk_changed.wake_all()
-  }
-}
-
-// Notes that the party's unsent clearances have missed their first chance.
-fn State.put_off(edit self, party: Party) {
-  @gates.get_or_insert(party, Gate.new()).put_off(@desk.post.bags.get(party)?.count else 0)
-}
-
-fn State.addressees(self) -> List<Party> { @desk.post.bags.keys() }
-
-fn State.mail_state(self, party: Party) -> MailState {
-  MailState {
-    count: @desk.post.bags.get(party)?.count else 0,
-    is_current: @is_current,
-    openings: @gates.get(party)?.openings else 0,
-  }
-}
-
-fn State.due(self, party: Party, since: Int) -> List<Notice> {
-  // Just what the desk says is sent, except that a clearance may have to wait.
-  claim every due: Notice {
-    result.has(due)
-      == (@desk.due(party, since).has(due)
-        and (due.message is not :cleared(_) or @may_send(party, due)))
-  }
-
-  // None goes before the results have been read, or while a return that names it is undecided. If
-  // a hold overtook it, the party's feed has been read again since the lift.
-  claim every due in result {
-    if due.message is :cleared(cleared) {
-      last_order = @desk.post.bags[party].orders.get(cleared.lot)?.number else 0
-      @is_current
-        and every sent: Return { sent.request != cleared.id or not @awaits(party, sent) }
-        and (last_order <= due.number or @read_past(party) >= last_order)
-    }
-  }
-
-  var notices = @desk.due(party, since)
-  notices.retain(due => @may_send(party, due))
-  notices
-}
-
-fn State.may_send(self, party: Party, due: Notice) -> Bool {
-  :cleared(cleared) = due.message else return true
-  last_order = @desk.post.bags.get(party)?.orders.get(cleared.lot)?.number else 0
-  @is_current
-    and @gates.get(party) is some(gate)
-    and gate.allows(cleared.id, due.number, last_order)
-}
-
-fn State.mark_sent(edit self, party: Party, numbers: List<Int>) { @desk.mark_sent(party, numbers) }
 
 type Parties { known: Set<Party> = Set(), new: Deque<Party> = Deque() }
 
@@ -215,7 +71,7 @@ fn Parties.next(edit self) -> Party? { @new.pop_front() }
 pub fn run(top: Path, repeat_interval: Duration) {
   folders.create(top)
   var (log, recovered) = journal.open(top)
-  with Intake = Inbox.new(), Office = State { desk: recovered }, Roster = Parties {} {
+  with Intake = Inbox.new(), Office = Dispatcher.new(recovered), Roster = Parties {} {
     for party in Office.addressees() { Office.put_off(party) }
     _ = tasks.all(
       () => clerk(edit log),
@@ -265,6 +121,7 @@ fn clerk(edit log: Journal) {
     inbox_changed.wake_all()
     if not batch.entries.is_empty() { log.add(batch.entries) }
     Office.apply(batch)
+    mail_changed.wake_all()
     is_current = is_current or batch.is_current
     for entry in batch.entries { log_entry(entry) }
   }
@@ -326,7 +183,7 @@ fn reader(top: Path, party: Party) {
     position = piece.next
     Intake.add(Office.admit(party, piece.lines, piece.unfinished))
     if piece.is_last {
-      Office.feed_read(party, mail.count)
+      if Office.feed_read(party, mail.count) { mail_changed.wake_all() }
       Intake.feed_read(party, ticket)
     }
 
@@ -358,7 +215,7 @@ fn courier(top: Path, party: Party, repeat_interval: Duration) {
   var sent = MailState {}, trouble = Trouble { job: "writing {party.name}'s notices" }
   var next_repeat = Clock.monotonic() + repeat_interval
   loop {
-    _ = desk_changed.wait_until(
+    _ = mail_changed.wait_until(
       next_repeat - Clock.monotonic(),
       () => Office.mail_state(party) != sent,
     )
