@@ -210,7 +210,8 @@ spec fn takes_returns(report: Report, earlier: [Shipment], now: [Shipment]) -> B
   }
 }
 
-// Returns what to send a party now: the orders numbered above `since`, and after those the answers.
+// Returns what's due to a party: the orders numbered above `since`, and after those the answers. A
+// clearance may still have to wait, and `Dispatcher.may_send` lists all the reasons.
 pub fn Desk.due(self, party: Party, since: Int) -> List<Notice> {
   // A hold goes to its lot's keepers, and names only failures that cover the lot.
   claim every due in result {
@@ -230,6 +231,11 @@ pub fn Desk.due(self, party: Party, since: Int) -> List<Notice> {
     if due.message is :cleared(cleared) { not @ledger.holds.is_held(cleared.lot) }
   }
 
+  // Nor is a clearance sent while the last that its warehouse was told of the lot is a hold.
+  claim every due in result {
+    if due.message is :cleared(cleared) { @post.told(party, cleared.lot) is none }
+  }
+
   // Nothing new is kept back, but a lift or a clearance whose lot is held.
   claim if @post.bags.get(party) is some(mail) {
     every number, message in mail.pending {
@@ -247,19 +253,13 @@ pub fn Desk.due(self, party: Party, since: Int) -> List<Notice> {
   }
 
   bag = @post.bags.get(party) else return []
-  prove every number, message in bag.pending {
-    if message is :cleared(cleared) and @ledger.holds.is_held(cleared.lot) {
-      bag.is_holding(cleared.lot)
-    }
-  } by {
-    hold_overtakes_clearance(self, party, number)
-  }
 
-  // A lot that's used up gets no new hold to replace its lift, so the lift waits.
-  bag.due(since)
+  // A lot that's used up gets no new hold to replace its lift, so the lift waits too.
+  bag.waiting(since)
     .filter(due => match due.message {
+      :cleared(cleared) => @ledger.holds.edition(cleared.lot) is none
       :lift(lift) => @ledger.holds.edition(lift.lot) is none
-      :hold(_) | :cleared(_) | :denied(_) | :refused(_) => true
+      :hold(_) | :denied(_) | :refused(_) => true
     })
     .map(due => Notice { number: due.number, message: due.message.with_failures(@ledger.holds) })
 }

@@ -74,6 +74,16 @@ test "a lift is sent only once no hold is left" {
   expect desk.mail("huila") == ["lift C", "cleared s2"]
 }
 
+test "a clearance that hasn't been sent waits while its lot is held" {
+  var desk = Desk.new()
+  desk.hear("lab", [passed("C")])
+  desk.hear("huila", [purchase("C", 5), ship("9", "C", 5)])
+  desk.hear("lab", [failed("1", "C")])
+  expect desk.due(party("huila"), 0).map(due => due.number) == [2]
+  desk.hear("lab", [passed("C", ["lab/1"])])
+  expect desk.due(party("huila"), 0).map(due => due.number) == [3, 1]
+}
+
 test "a repeated report counts once" {
   var desk = Desk.new()
   desk.hear("lab", [passed("A")])

@@ -8,20 +8,22 @@ import ./journal { Entry }
 import ./mailbag { Notice }
 import ./reports { Party, PartyName, Report, Return }
 
-// Clearances that an earlier run left unsent wait for `is_current`, since a failure may have been
-// written while no worker was running.
+// `is_current` says that all that the laboratories had written at the start has been taken in.
 pub type Dispatcher { desk: Desk, is_current: Bool = false, gates: Map<Party, Gate> = Map() }
   // Refused reports count, and refilled lots get holds, for as long as the worker runs.
   claim @desk.has_current_rules()
 
-  // A return keeps its clearance back until it's applied, and only a reader moves `read_past` on.
+  // A return keeps its clearance back until it's applied, and only a reader says that a feed has
+  // been read.
   claim every method except [apply] {
     every party: Party, sent: Return {
       if (old self).awaits(party, sent) { @awaits(party, sent) }
     }
   }
   claim every method except [feed_read] {
-    every party: Party { @read_past(party) <= max((old self).read_past(party), 0) }
+    every party: Party {
+      @read_after_notice(party) <= max((old self).read_after_notice(party), 0)
+    }
   }
 
 // While this stays the same, a party has no new mail.
@@ -31,7 +33,9 @@ spec fn Dispatcher.awaits(self, party: Party, sent: Return) -> Bool {
   @gates.has(party) and @gates[party].awaits(sent)
 }
 
-spec fn Dispatcher.read_past(self, party: Party) -> Int { @gates.get(party)?.read_past else 0 }
+spec fn Dispatcher.read_after_notice(self, party: Party) -> Int {
+  @gates.get(party)?.read_after_notice else 0
+}
 
 // Each return that was awaited still is, unless it's among the entries.
 spec fn Dispatcher.keeps_returns(self, earlier: Dispatcher, entries: [Entry]) -> Bool {
@@ -56,7 +60,9 @@ pub fn Dispatcher.apply(edit self, batch: Batch) {
 
   for at, entry in batch.entries {
     invariant @keeps_returns(old self, batch.entries[..at])
-    invariant every party: Party { @read_past(party) <= max((old self).read_past(party), 0) }
+    invariant every party: Party {
+      @read_after_notice(party) <= max((old self).read_after_notice(party), 0)
+    }
 
     journal.apply(edit @desk, entry)
     if entry is :report(:warehouse(name, :take_back(sent))) {
@@ -93,11 +99,11 @@ pub fn Dispatcher.admit(edit self, sender: Party, lines: [u8], unfinished: [u8])
 // Returns true if that may let a clearance through.
 pub fn Dispatcher.feed_read(edit self, party: Party, count: Int) -> Bool {
   claim every other: Party {
-    @read_past(other)
+    @read_after_notice(other)
       == if other == party {
-        max((old self).read_past(party), count)
+        max((old self).read_after_notice(party), count)
       } else {
-        (old self).read_past(other)
+        (old self).read_after_notice(other)
       }
   }
 
@@ -136,7 +142,7 @@ pub fn Dispatcher.due(self, party: Party, since: Int) -> List<Notice> {
       last_order = @desk.post.bags[party].orders.get(cleared.lot)?.number else 0
       @is_current
         and every sent: Return { sent.request != cleared.id or not @awaits(party, sent) }
-        and (last_order <= due.number or @read_past(party) >= last_order)
+        and (last_order <= due.number or @read_after_notice(party) >= last_order)
     }
   }
 
@@ -145,12 +151,24 @@ pub fn Dispatcher.due(self, party: Party, since: Int) -> List<Notice> {
   notices
 }
 
+// A clearance is sent only when all of these hold. The desk has seen to the first two.
+//
+// 1. None of it has been returned, or `Desk.take_back` would have canceled it.
+// 2. Its lot isn't held, or `Desk.due` would have left it out.
+// 3. The laboratories' results have been taken in since the worker started, since a failure may
+//    have been written while none was running.
+// 4. No return that names it has been read and not decided.
+// 5. If it was held up, by a hold, a restart or a failed write, its warehouse's feed has been read
+//    to its end since, in case a return is in there. If it wasn't, its request has just waited for
+//    that feed.
 fn Dispatcher.may_send(self, party: Party, due: Notice) -> Bool {
   :cleared(cleared) = due.message else return true
+  gate = @gates.get(party) else return false
   last_order = @desk.post.bags.get(party)?.orders.get(cleared.lot)?.number else 0
+  was_held_up = due.number <= gate.missed or due.number < last_order
   @is_current
-    and @gates.get(party) is some(gate)
-    and gate.allows(cleared.id, due.number, last_order)
+    and not gate.has_return_of(cleared.id)
+    and (not was_held_up or gate.read_after_notice >= max(due.number, last_order))
 }
 
 pub fn Dispatcher.mark_sent(edit self, party: Party, numbers: List<Int>) {

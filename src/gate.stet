@@ -1,9 +1,5 @@
-// Keeps one warehouse's clearances back while a return of them may be on its way.
-//
-// A return that has been read keeps its request's clearance back until it's decided. One that's
-// still in the feed can't be seen. A request has just waited for that feed, so its clearance goes
-// at once. But if that has been held up, by a hold, a restart or a failed write, it waits until the
-// feed has been read to its end again.
+// What's known of one warehouse's feed, so that its clearances can be kept back while a return of
+// them may be on its way. `Dispatcher.may_send` has the rule.
 //
 // Time is told here by the warehouse's notice numbers.
 import ./reports { Return }
@@ -12,9 +8,9 @@ pub type Gate {
   // The returns that have been read and not decided, by the request that they name.
   returns: Map<Text, Set<Return>> = Map(),
   // The clearances up to this number have missed their first chance to be sent.
-  missed: Int = 0,
+  pub readonly missed: Int = 0,
   // Since then, the feed has been read to its end by a pass that began after this notice was made.
-  pub readonly read_past: Int = 0,
+  pub readonly read_after_notice: Int = 0,
   // While this stays the same, no clearance has been let through.
   pub readonly openings: Int = 0,
 }
@@ -23,7 +19,7 @@ pub type Gate {
       if (old self).awaits(sent) { @awaits(sent) }
     }
   }
-  claim every method except [feed_read] { @read_past <= max(old @read_past, 0) }
+  claim every method except [feed_read] { @read_after_notice <= max(old @read_after_notice, 0) }
 
 // The return has been read, and not decided.
 pub spec fn Gate.awaits(self, sent: Return) -> Bool {
@@ -32,11 +28,7 @@ pub spec fn Gate.awaits(self, sent: Return) -> Bool {
 
 pub fn Gate.new() -> Gate { Gate {} }
 
-// `last_order` is the number of the latest hold or lift of the clearance's lot.
-pub fn Gate.allows(self, request: Text, notice: Int, last_order: Int) -> Bool {
-  was_held_up = notice <= @missed or notice < last_order
-  not @returns.has(request) and (not was_held_up or @read_past >= max(notice, last_order))
-}
+pub fn Gate.has_return_of(self, request: Text) -> Bool { @returns.has(request) }
 
 pub fn Gate.return_read(edit self, sent: Return) {
   claim @awaits(sent)
@@ -59,15 +51,15 @@ pub fn Gate.return_decided(edit self, sent: Return) {
 
 pub fn Gate.put_off(edit self, count: Int) {
   @missed = count
-  @read_past = 0
+  @read_after_notice = 0
 }
 
 // Returns false if that lets nothing through.
 pub fn Gate.feed_read(edit self, count: Int) -> Bool {
-  claim @read_past == max(old @read_past, count)
+  claim @read_after_notice == max(old @read_after_notice, count)
 
-  if count <= @read_past { return false }
-  @read_past = count
+  if count <= @read_after_notice { return false }
+  @read_after_notice = count
   @openings += 1
   true
 }

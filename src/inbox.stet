@@ -88,7 +88,7 @@ fn origin_of(report: Report) -> Origin? {
 
 // The search for parties, and each one's reader, has ended a pass that began after the request
 // with this number arrived.
-spec fn Inbox.is_read_past(self, number: Int) -> Bool {
+spec fn Inbox.is_read_after_request(self, number: Int) -> Bool {
   @listed > number and every _, ticket in @tickets { ticket > number }
 }
 
@@ -99,8 +99,8 @@ spec fn Inbox.has_released_from(self, earlier: Inbox) -> Bool {
     and @results.items() == earlier.results.items()
     and @others.items() == earlier.others.items() + in_turn(earlier.requests.items()[..count])
     and @requests.items() == earlier.requests.items()[count..]
-    and (count == 0 or @is_read_past(@released - 1))
-    and (@requests.is_empty() or not @is_read_past(@released))
+    and (count == 0 or @is_read_after_request(@released - 1))
+    and (@requests.is_empty() or not @is_read_after_request(@released))
 }
 
 // `is_current` says that these entries complete what the laboratories had written at the start.
@@ -277,7 +277,7 @@ pub fn Inbox.pass_over(edit self, warehouse: PartyName) {
 }
 
 fn Inbox.oldest_ticket(self) -> Int {
-  claim every number: Int { (result > number) == @is_read_past(number) }
+  claim every number: Int { (result > number) == @is_read_after_request(number) }
 
   min(@listed, @tickets.values().min() else @listed)
 }
@@ -327,7 +327,7 @@ pub fn Inbox.take_batch(edit self, max_entries: Int) -> Batch {
     == (old @results).items() + (old @others).items()
   claim result.entries.size == min(max(max_entries, 0), (old self).backlog())
   claim @requests.items() == (old @requests).items() and @released == old @released
-  claim if result.is_current { @results.is_empty() and @is_read_past(no_ticket) }
+  claim if result.is_current { @results.is_empty() and @is_read_after_request(no_ticket) }
 
   var entries = List<Entry>()
   while entries.size < max_entries

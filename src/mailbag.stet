@@ -183,34 +183,18 @@ pub fn Mailbag.cancel_clearance(edit self, number: Int) {
   if @pending.get(number) is some(:cleared(_)) { @pending.swap_remove(number) }
 }
 
-// Returns what to send now: the orders numbered above `since`, and after those the answers.
-pub fn Mailbag.due(self, since: Int) -> List<Notice> {
+// Returns the orders numbered above `since`, and after those the answers.
+pub fn Mailbag.waiting(self, since: Int) -> List<Notice> {
   claim every number, message in @pending {
-    if message.is_order() and number > since { result.has(Notice { number, message }) }
+    if not message.is_order() or number > since { result.has(Notice { number, message }) }
   }
 
-  claim every due in result { @pending.get(due.number) == due.message }
-
-  // A clearance that a hold has overtaken waits until the hold is lifted.
-  claim every due in result {
-    if due.message is :cleared(cleared) { not @is_holding(cleared.lot) }
-  }
-
-  // No other answer waits.
-  claim every number, message in @pending {
-    message.is_order()
-      or (message is :cleared(cleared) and @is_holding(cleared.lot))
-      or result.has(Notice { number, message })
-  }
+  claim every notice in result { @pending.get(notice.number) == notice.message }
 
   @pending
     .map((number, message) => Notice { number, message })
-    .filter(each => match each.message {
-      :hold(_) | :lift(_) => each.number > since
-      :cleared(cleared) => not @is_holding(cleared.lot)
-      :denied(_) | :refused(_) => true
-    })
-    .sorted_by(each => (not each.message.is_order(), each.number))
+    .filter(notice => not notice.message.is_order() or notice.number > since)
+    .sorted_by(notice => (not notice.message.is_order(), notice.number))
 }
 
 Message is Json { tag = :member("type") }

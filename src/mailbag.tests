@@ -1,6 +1,6 @@
 const mold = Failure { lot: "A", test: "lab/1" }
 
-fn Mailbag.numbers_due(self, since: Int = 0) -> List<Int> { @due(since).map(due => due.number) }
+fn Mailbag.numbers_due(self, since: Int = 0) -> List<Int> { @waiting(since).map(due => due.number) }
 
 test "a hold goes first, and is due again until it's acknowledged" {
   var bag = Mailbag.new()
@@ -20,15 +20,6 @@ test "a new order replaces the last one for its lot, and needs its own acknowled
   bag.order("C", none, 0)
   bag.order("C", 2, 0)
   expect bag.acknowledge(1) and bag.acknowledge(2) and bag.numbers_due() == [3]
-}
-
-test "a clearance that hasn't been sent waits while its lot is held" {
-  var bag = Mailbag.new()
-  bag.answer(:cleared(Cleared { id: "9", lot: "C", grams: 5 }))
-  bag.order("C", 1, 5)
-  expect bag.numbers_due() == [2]
-  bag.order("C", none, 5)
-  expect bag.numbers_due() == [3, 1]
 }
 
 test "a notice is one flat line" {

@@ -64,7 +64,7 @@ fn refused_purchases(state: Desk) -> List<Text> {
 fn unacknowledged(state: Desk) -> List<Text> {
   var lines = List<Text>()
   for party, bag in state.post.bags {
-    for due in bag.due(0) {
+    for due in bag.waiting(0) {
       order = match due.message {
         :hold(hold) => "hold {hold.lot}"
         :lift(lift) => "lift {lift.lot}"

@@ -1,21 +1,6 @@
 // Lemmas that tie a mailbag's notices to the ledger's holds, and a keeper's grams to its shipments.
 part of desk
 
-proof fn hold_overtakes_clearance(desk: Desk, party: Party, number: Int) {
-  require desk.post.bags.has(party) and desk.post.bags[party].pending.has(number)
-  claim if desk.post.bags[party].pending[number] is :cleared(cleared)
-      and desk.ledger.holds.is_held(cleared.lot) {
-    desk.post.bags[party].is_holding(cleared.lot)
-  }
-
-  if desk.post.bags[party].pending[number] is :cleared(cleared) {
-    prove desk.post.clears(party, number, cleared)
-    prove party.role is :warehouse and desk.post.has_shipped(party.name, cleared.lot)
-    prove desk.post.has_coffee(desk.ledger, party.name, cleared.lot)
-    prove desk.post.told(party, cleared.lot) == desk.ledger.holds.edition(cleared.lot)
-  }
-}
-
 proof fn shipping_needs_no_news(
   post: Post,
   books: Ledger,
