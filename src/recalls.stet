@@ -17,6 +17,7 @@ pub type Recalls {
 }
   claim every visit: Visit { @stale.has(visit) or @visits.is_right(visit, @routes) }
   claim @visits.are_of(@routes.recalled)
+  claim every recall in @routes.recalled { not recall.suspect }
   claim @is_in_use() or @stale.is_empty()
 
   claim every method except [update, mark_suspects] { identical(@visits, old @visits) }
@@ -55,7 +56,7 @@ pub fn Recalls.new() -> Recalls { Recalls {} }
 pub fn Recalls.is_in_use(self) -> Bool { not @routes.recalled.is_empty() }
 
 pub fn Recalls.add(edit self, recall: Failure, children: Links, booked: Sources) {
-  proved require @follows(children, booked)
+  proved require @follows(children, booked) and not recall.suspect
   claim @follows(children, booked)
   claim every other: Failure {
     @routes.recalled.has(other) == (other == recall or (old @routes).recalled.has(other))
@@ -122,7 +123,7 @@ fn Recalls.update(edit self, children: Links) -> Set<Visit> {
 // Returns the lots whose holds it may have changed.
 pub fn Recalls.mark_suspects(edit self, edit held: Holds) -> Set<LotName> {
   proved require if @is_in_use() { @routes.mirrors(held.children) }
-  proved require @is_marked_in(held) and every recall in @routes.recalled { not recall.suspect }
+  proved require @is_marked_in(held)
   claim @stale.is_empty() and @is_marked_in(held)
   claim every lot: LotName { result.has(lot) or held.agrees_on(old held, lot) }
   claim identical(held.children, old held.children)
