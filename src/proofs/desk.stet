@@ -24,9 +24,7 @@ proof fn shipping_needs_no_news(
     lot == shipped or later.shipped_by(name, lot) == post.shipped_by(name, lot)
   }
 
-  claim every lot: LotName { later.is_up_to_date(now, lot) } by {
-    prove post.is_up_to_date(books, lot)
-  }
+  claim every lot: LotName { later.is_up_to_date(now, lot) }
 }
 
 proof fn counts_each_shipment(shipments: [Shipment], warehouse: PartyName, lot: LotName) {
