@@ -24,14 +24,18 @@ pub fn reports_in(state: Desk, sender: Party, lines: [u8], unfinished: [u8]) -> 
   found
 }
 
+fn parts_of(state: Desk, sender: Party, line: [u8]) -> List<[u8]> {
+  parts = cut(sender, line)
+  is_cut = parts.first() is some(first) and first.size < line.size
+  if is_cut and state.refused_lines.keeps_whole(sender, line) { [line] } else { parts }
+}
+
 // In a warehouse's line, a sound report counts whatever follows it, since it may have been booked
 // before that was written. So it's cut off, and the rest is read as the next line.
-fn parts_of(state: Desk, sender: Party, line: [u8]) -> List<[u8]> {
-  if line.is_empty() { return [] }
-  if sender.role is :lab or state.refused_lines.keeps_whole(sender, line) { return [line] }
-
+fn cut(sender: Party, line: [u8]) -> List<[u8]> {
   var parts = List<[u8]>(), rest = line
-  while first_object_size(rest) is some(size)
+  while sender.role is :warehouse
+      and first_object_size(rest) is some(size)
       and size < rest.size
       and reports.is_sound(sender, rest[..size]) {
     parts.push(rest[..size])
