@@ -1,10 +1,10 @@
 # Notes
 
 ## Rules that must always hold
-Each exception is one of the limits in README.md, which says more about it.
+README.md says more about the exceptions, under Limits, Upgrading and Size.
 
 1. No coffee is cleared to ship unless no hold covers it, and all its sources are known and have passed. Its sources include all that a report which still stands says went into it, even a split or a blend whose grams or id were mistyped.
-   Except: any other line that can't be read doesn't count, not even a mistyped second purchase. Nor does a report in a warehouse's feed that's broken or stuck, or a movement whose id has been used again. A clearance that waits to be sent is stopped only by a hold or a return.
+   Except: any other line that can't be read doesn't count, not even a mistyped second purchase. Nor does a report in a warehouse's feed that's broken or stuck, or a movement whose id has been used again. A clearance that waits to be sent is stopped only by a hold or a return, and one that's already going out by neither.
 2. A failed test that a laboratory has written holds every lot that contains some of that coffee, in whatever order the reports arrive and whatever else is on its line.
    Except: a failure holds nothing if it isn't a whole JSON object, is quoted inside a sound result, or is taken for a repeat. It misses a lot whose name it spells in other bytes. One that's edited into an earlier line may go unnoticed until a restart.
 3. While a recall stands, it holds exactly the lots that the rules under Recalls in README.md give, in whatever order the reports arrived.
@@ -38,7 +38,7 @@ Each exception is one of the limits in README.md, which says more about it.
 - A denial gives the first reason that applies: held, not reported, no passed test, too little. A lot that isn't on the books counts as not reported, even if a parked or a refused movement names it.
 - A request is answered once, and neither a denied request nor a refused return is kept for later. An answer counts as given once its request is in the journal, and a movement that's refused later doesn't take it back.
 - Coffee counts as shipped from then until it's returned. So `departed` lists a clearance that a hold has overtaken, though that isn't sent until the lift.
-- A clearance that a hold, a restart or a failed write has held up waits until its own warehouse's feed has been read to its end again, however long that's broken or stuck. Other notices go ahead of it.
+- A clearance that a hold, a restart or a failed write has held up waits until its own warehouse's feed has been read to its end again, however long that's broken or stuck. Any clearance waits while a return that names its id has been read and not decided. Other notices go ahead of it.
 - A return of more than is still out on its request is refused whole, and never draws on an earlier request with the same id.
 
 **Holds and recalls**
@@ -53,7 +53,7 @@ Each exception is one of the limits in README.md, which says more about it.
 **Flawed lines**
 - A laboratory's line that's refused counts as a plain failure if it's sound JSON with an `id` and a `lot` in text, whatever its type. Only the exact `type` `recall` makes suspects.
 - A `failed` or a `recall` in a flawed line counts even with a number for its `id` or `lot`, a NaN or a repeated field.
-- Recalls and failures with no id share their laboratory's numbers, which skip any name that the laboratory has itself given to a failure of that lot.
+- Recalls and failures with no id share their laboratory's numbers, which skip any name that the laboratory has itself given to a failure of that lot. A recall and a failure with no id are never one test.
 - Where results have run together, one with no id is a repeat if both it and its line's first object are exactly the same. If it was read while its line had no line feed and no closed first object, a repeat is one with the same text and the same text before it.
 - In a mistyped movement, Infinity is forgiven as NaN is, but a comment or a trailing comma isn't. Of a repeated field, the last counts. A part that names no lot is left out. It's a repeat only if its line is exactly the same.
 - A warehouse's line that doesn't begin with a sound report is refused whole, even if there's one later in it. If its flawed first object was read before the rest was written, that has had a refusal of its own.
